@@ -15,4 +15,13 @@ pub type Title = Text where 1 <= it.char_count() <= 200
 pub type Urgency = routine | important | critical
 pub Urgency is Json
 
-pub data Version { title: Title, urgency: Urgency }
+pub const max_editions = 16
+
+// An edition is saved in one change, and the store limits that to 64 MiB.
+pub const max_edition_bytes = 50_000_000
+pub type EditionSize = Int where 1 <= it <= max_edition_bytes
+
+// One file of a version, such as a map or plain text. `tag` is its ETag, which no other has.
+pub data Edition { name: Name, tag: Text, media_type: Text, size: EditionSize, sha256: Text }
+
+pub data Version { title: Title, urgency: Urgency, editions: List<Edition> = [] }

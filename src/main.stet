@@ -7,6 +7,7 @@ import server/auth
 import server/config
 import server/http
 import server/saved_state
+import server/saved_state_disk
 import ./publishing
 import ./state { database, staff_role }
 
@@ -24,11 +25,15 @@ fn main() {
   host = settings.host("HOST") else "127.0.0.1"
   port = settings.port("PORT") else 8080
   staff = config.tokens_from_env("STAFF_TOKENS")
-  http_config = http.Config { max_body: 65_536, staff_role, logged_params: ["name", "number"] }
+  http_config = http.Config {
+    max_body: 65_536,
+    staff_role,
+    logged_params: ["name", "number", "edition"],
+  }
 
   // Check the settings first, since opening the data may upgrade it, and that can't be undone.
   http_config.validate(host)
-  with saved_state.Store = database.open() {
+  with saved_state.Store = saved_state_disk.open(database) {
     cores.each(config.core_count(port), _ => {
       http.serve(
         host,

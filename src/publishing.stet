@@ -1,22 +1,95 @@
 // The routes by which staff prepare and publish notices.
+import codec
+import error
 import json { Json }
+import sha256
 import server/http { Request, Response, Staff }
 import server/verbs { Verbs }
-import ./catalog { Name, Title, Urgency, Version }
-import ./state { database }
+import ./catalog { Edition, EditionSize, Name, Title, Urgency, Version }
+import ./state { Chunk, chunk_bytes, database }
 
-pub fn add_routes(edit router: http.Router<Text>) {
-  router.write("POST /notices/:name/versions", add_draft)
+const upload_limits = http.Options {
+  max_body: catalog.max_edition_bytes,
+  memory: 512 << 20,
+  cpu: 10s,
+  time_limit: 5m,
 }
 
-data VersionView is Json { number: Int, title: Text, urgency: Urgency }
+pub fn add_routes(edit router: http.Router<Text>) {
+  router.read("GET /notices/:name/versions", list_versions)
+  router.write("POST /notices/:name/versions", add_draft)
+  router.with(upload_limits, group => {
+    group.write("PUT /notices/:name/versions/:number/editions/:edition", add_edition)
+  })
+}
+
+data EditionView is Json { name: Text, media_type: Text, size: Int, sha256: Text }
+
+data VersionView is Json { number: Int, title: Text, urgency: Urgency, editions: List<EditionView> }
+
+fn view(number: Int, version: Version) -> VersionView {
+  editions = version.editions.sorted_by(each => -each.size).map(each => EditionView {
+    name: each.name,
+    media_type: each.media_type,
+    size: each.size,
+    sha256: each.sha256,
+  })
+
+  VersionView { number, title: version.title, urgency: version.urgency, editions }
+}
+
+data Wanted is http.Query { from: Text = "" }
+data VersionPage is Json { versions: List<VersionView>, next: Text? }
+
+fn list_versions(_: Staff<Text>, request: Request, name: Name, wanted: Wanted) -> VersionPage {
+  database.read(request, state => {
+    newest_first = state.versions.all().under(name).reversed()
+    page = newest_first.page(wanted.from, 50, ((_, number), version) => view(number, version))
+    VersionPage { versions: page.items, next: page.next }
+  })
+}
 
 data NewDraft is Json { title: Title, urgency: Urgency }
 
 fn add_draft(caller: Staff<Text>, request: Request, name: Name, new: NewDraft) -> Response {
   database.write(request, caller, (state, _) => {
     number = state.versions.count_under(name) + 1
-    state.versions.insert((name, number), Version { title: new.title, urgency: new.urgency })
-    http.json_of(201, VersionView { number, title: new.title, urgency: new.urgency })
+    version = Version { title: new.title, urgency: new.urgency }
+    state.versions.insert((name, number), version)
+    http.json_of(201, view(number, version))
+  })
+}
+
+fn add_edition(
+  caller: Staff<Text>,
+  request: Request,
+  name: Name,
+  number: Int,
+  edition: Name,
+  body: http.Body,
+) -> Response {
+  size = EditionSize.of(body.bytes.size) else fail error.bad_request("the file is empty")
+  media_type = request.header("content-type") else "application/octet-stream"
+  error.check(media_type.size <= 200, "the content type is too long")
+  digest = request.compute(() => codec.hex(sha256.sha256(body.bytes)))
+
+  database.write(request, caller, (state, tx) => {
+    var version = error.found(state.versions.get((name, number)))
+    if version.editions.any(each => each.name == edition) {
+      fail error.conflict("an edition can't be replaced, so add a version", code: "edition_exists")
+    }
+
+    if version.editions.size >= catalog.max_editions {
+      fail error.conflict("this version has too many editions", code: "too_many_editions")
+    }
+
+    tag = "{number}-{tx.new_id()}"
+    for index, bytes in body.bytes.chunks(chunk_bytes) {
+      state.chunks.insert((tag, index), Chunk { bytes })
+    }
+
+    version.editions.push(Edition { name: edition, tag, media_type, size, sha256: digest })
+    state.versions.put((name, number), version)
+    http.json_of(201, view(number, version))
   })
 }

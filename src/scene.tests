@@ -1,5 +1,6 @@
 // Helpers for the tests that run the real server on a simulated network, disk and clock.
-import server/scenarios { TestClient, as_user }
+import json
+import server/scenarios { Reply, TestClient, as_user }
 import ./main
 
 const staff_token = "a-long-token-for-sam"
@@ -10,4 +11,14 @@ pub fn with_server(scene: fn()) {
 
 pub fn staff() -> TestClient {
   as_user("sam").with_header("authorization", "Bearer {staff_token}")
+}
+
+// Returns the new draft's number.
+pub fn new_draft(name: Str, urgency: Str = "critical") -> Int {
+  body = json.object().put("title", "About {name}").put("urgency", urgency).finish()
+  staff().post("/notices/{name}/versions", body).int_at("number")
+}
+
+pub fn upload(name: Str, number: Int, edition: Str, contents: Str) -> Reply {
+  staff().put("/notices/{name}/versions/{number}/editions/{edition}", contents, :text)
 }
