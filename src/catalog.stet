@@ -24,4 +24,22 @@ pub type EditionSize = Int where 1 <= it <= max_edition_bytes
 // One file of a version, such as a map or plain text. `tag` is its ETag, which no other has.
 pub data Edition { name: Name, tag: Text, media_type: Text, size: EditionSize, sha256: Text }
 
-pub data Version { title: Title, urgency: Urgency, editions: List<Edition> = [] }
+// A version is a draft until it has `published_at`.
+pub data Version {
+  title: Title,
+  urgency: Urgency,
+  editions: List<Edition> = [],
+  published_at: Moment? = none,
+} where published_at is none or not editions.is_empty()
+
+// The highest numbers that a notice has used, or 0. They outlast a deleted version, so its number
+// is never used again, and the version before it doesn't come back.
+pub data Notice { last_drafted: Int = 0, last_published: Int = 0 }
+
+pub type Status = draft | current | superseded
+pub Status is Json
+
+pub fn Notice.status_of(self, number: Int, version: Version) -> Status {
+  if version.published_at is none { return :draft }
+  if number == @last_published { :current } else { :superseded }
+}

@@ -5,8 +5,8 @@ import json { Json }
 import sha256
 import server/http { Request, Response, Staff }
 import server/verbs { Verbs }
-import ./catalog { Edition, EditionSize, Name, Title, Urgency, Version }
-import ./state { Chunk, chunk_bytes, database }
+import ./catalog { Edition, EditionSize, Name, Notice, Status, Title, Urgency, Version }
+import ./state { Chunk, State, chunk_bytes, database }
 
 const upload_limits = http.Options {
   max_body: catalog.max_edition_bytes,
@@ -18,6 +18,9 @@ const upload_limits = http.Options {
 pub fn add_routes(edit router: http.Router<Text>) {
   router.read("GET /notices/:name/versions", list_versions)
   router.write("POST /notices/:name/versions", add_draft)
+  router.write("POST /notices/:name/versions/:number/publish", publish)
+  router.write("PATCH /notices/:name/versions/:number", rank)
+  router.write("DELETE /notices/:name/versions/:number", delete_version)
   router.with(upload_limits, group => {
     group.write("PUT /notices/:name/versions/:number/editions/:edition", add_edition)
   })
@@ -25,9 +28,17 @@ pub fn add_routes(edit router: http.Router<Text>) {
 
 data EditionView is Json { name: Text, media_type: Text, size: Int, sha256: Text }
 
-data VersionView is Json { number: Int, title: Text, urgency: Urgency, editions: List<EditionView> }
+data VersionView is Json {
+  number: Int,
+  status: Status,
+  title: Text,
+  urgency: Urgency,
+  editions: List<EditionView>,
+}
 
-fn view(number: Int, version: Version) -> VersionView {
+fn view(state: State, name: Str, number: Int, version: Version) -> VersionView {
+  notice = state.notices.get(name) else panic("a version has no notice")
+  status = notice.status_of(number, version)
   editions = version.editions.sorted_by(each => -each.size).map(each => EditionView {
     name: each.name,
     media_type: each.media_type,
@@ -35,7 +46,7 @@ fn view(number: Int, version: Version) -> VersionView {
     sha256: each.sha256,
   })
 
-  VersionView { number, title: version.title, urgency: version.urgency, editions }
+  VersionView { number, status, title: version.title, urgency: version.urgency, editions }
 }
 
 data Wanted is http.Query { from: Text = "" }
@@ -44,7 +55,10 @@ data VersionPage is Json { versions: List<VersionView>, next: Text? }
 fn list_versions(_: Staff<Text>, request: Request, name: Name, wanted: Wanted) -> VersionPage {
   database.read(request, state => {
     newest_first = state.versions.all().under(name).reversed()
-    page = newest_first.page(wanted.from, 50, ((_, number), version) => view(number, version))
+    page = newest_first.page(wanted.from, 50, ((_, number), version) => {
+      view(state, name, number, version)
+    })
+
     VersionPage { versions: page.items, next: page.next }
   })
 }
@@ -53,10 +67,12 @@ data NewDraft is Json { title: Title, urgency: Urgency }
 
 fn add_draft(caller: Staff<Text>, request: Request, name: Name, new: NewDraft) -> Response {
   database.write(request, caller, (state, _) => {
-    number = state.versions.count_under(name) + 1
+    notice = state.notices.get(name) else Notice {}
+    number = notice.last_drafted + 1
+    state.notices.put(name, Notice { ..notice, last_drafted: number })
     version = Version { title: new.title, urgency: new.urgency }
     state.versions.insert((name, number), version)
-    http.json_of(201, view(number, version))
+    http.json_of(201, view(state, name, number, version))
   })
 }
 
@@ -90,6 +106,52 @@ fn add_edition(
 
     version.editions.push(Edition { name: edition, tag, media_type, size, sha256: digest })
     state.versions.put((name, number), version)
-    http.json_of(201, view(number, version))
+    http.json_of(201, view(state, name, number, version))
+  })
+}
+
+// All of the version's editions take the place of the last one's in this one change.
+fn publish(caller: Staff<Text>, request: Request, name: Name, number: Int) -> Response {
+  database.write(request, caller, (state, tx) => {
+    notice = error.found(state.notices.get(name))
+    var version = error.found(state.versions.get((name, number)))
+    if number < notice.last_published {
+      fail error.conflict("a later version has been published", code: "superseded")
+    }
+
+    if version.editions.is_empty() {
+      fail error.conflict("upload an edition first", code: "no_editions")
+    }
+
+    version.published_at = version.published_at else tx.now
+    state.versions.put((name, number), version)
+    state.notices.put(name, Notice { ..notice, last_published: number })
+    http.json_of(200, view(state, name, number, version))
+  })
+}
+
+data Ranking is Json { urgency: Urgency }
+
+fn rank(caller: Staff<Text>, request: Request, name: Name, number: Int, new: Ranking) -> Response {
+  database.write(request, caller, (state, _) => {
+    var version = error.found(state.versions.get((name, number)))
+    version.urgency = new.urgency
+    state.versions.put((name, number), version)
+    http.json_of(200, view(state, name, number, version))
+  })
+}
+
+// Deleting the current version withdraws the notice, until another is published.
+fn delete_version(caller: Staff<Text>, request: Request, name: Name, number: Int) -> Response {
+  database.write(request, caller, (state, _) => {
+    version = error.found(state.versions.get((name, number)))
+    for edition in version.editions {
+      for index in 0..edition.size.ceil_div(chunk_bytes) {
+        state.chunks.remove((edition.tag, index))
+      }
+    }
+
+    state.versions.remove((name, number))
+    http.empty(204)
   })
 }

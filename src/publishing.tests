@@ -1,6 +1,6 @@
 import tasks
 import server/scenarios { anonymous, kill, power_loss, start }
-import ./scene { new_draft, staff, upload, with_server }
+import ./scene { new_draft, publish_draft, release, staff, upload, with_server }
 
 with scenarios
 
@@ -62,5 +62,42 @@ test "of two uploads under one name at once, only one is kept" {
     })
 
     expect statuses.sorted() == [201, 409]
+  })
+}
+
+fn statuses_of(name: Str) -> List<Text> {
+  listed = staff().get("/notices/{name}/versions")
+  List.filled_by(listed.int_at("versions.size"), i => listed.text_at("versions.{i}.status"))
+}
+
+test "publishing supersedes the last version, and can't be turned back" {
+  with_server(() => {
+    release("flood", [("text", "one")])
+    skipped = new_draft("flood")
+    expect publish_draft("flood", skipped).text_at("error") == "no_editions"
+    expect upload("flood", skipped, "text", "two").status() == 201
+    release("flood", [("text", "three")])
+
+    for number in [1, skipped] { expect publish_draft("flood", number).status() == 409 }
+    expect publish_draft("flood", 3).status() == 200
+    expect statuses_of("flood") == ["current", "draft", "superseded"]
+  })
+}
+
+test "deleting the current version brings back neither the last one nor its number" {
+  with_server(() => {
+    for text in ["one", "two"] { release("flood", [("text", text)]) }
+    expect staff().delete("/notices/flood/versions/2").status() == 204
+    expect statuses_of("flood") == ["superseded"]
+    expect publish_draft("flood", 1).status() == 409
+    expect new_draft("flood") == 3
+  })
+}
+
+test "staff can change a version's urgency" {
+  with_server(() => {
+    release("flood", [("text", "one")], "routine")
+    expect staff().patch("/notices/flood/versions/1", `{"urgency":"important"}`).status() == 200
+    expect staff().get("/notices/flood/versions").text_at("versions.0.urgency") == "important"
   })
 }

@@ -22,3 +22,17 @@ pub fn new_draft(name: Str, urgency: Str = "critical") -> Int {
 pub fn upload(name: Str, number: Int, edition: Str, contents: Str) -> Reply {
   staff().put("/notices/{name}/versions/{number}/editions/{edition}", contents, :text)
 }
+
+pub fn publish_draft(name: Str, number: Int) -> Reply {
+  staff().post("/notices/{name}/versions/{number}/publish", "")
+}
+
+// Publishes a new version, whose editions are each a name and the file's contents.
+pub fn release(name: Str, editions: [(Str, Str)], urgency: Str = "critical") {
+  number = new_draft(name, urgency)
+  for (edition, contents) in editions {
+    expect upload(name, number, edition, contents).status() == 201
+  }
+
+  expect publish_draft(name, number).status() == 200
+}

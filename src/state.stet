@@ -1,7 +1,7 @@
 // The stored data, and the rules that every change to it follows.
 import server/saved_state { Tx }
 import server/store
-import ./catalog { Version }
+import ./catalog { Notice, Version }
 
 pub const staff_role = 2
 
@@ -9,6 +9,7 @@ pub const chunk_bytes = 16_384
 pub data Chunk { bytes: List<u8> }
 
 pub type State {
+  pub notices: store.Table<Text, Notice> = store.Table(),
   // The key is the notice's name and the version's number.
   pub versions: store.Table<(Text, Int), Version> = store.Table(),
   // The editions' bytes, by tag and position. They're rows and not uploaded files, so that a
@@ -22,10 +23,20 @@ pub const database = saved_state.Database<State>.new()
 
 pub State is saved_state.Stored {
   fn rules(before: State, after: State, edit tx: Tx) {
-    State { versions, chunks } = after
+    State { notices, versions, chunks } = after
 
-    by_staff = versions.all_changes(before.versions, (_, _, _) => tx.role >= staff_role)
+    is_staff = tx.role >= staff_role
+    by_staff = notices.all_changes(before.notices, (_, _, _) => is_staff)
+      and versions.all_changes(before.versions, (_, _, _) => is_staff)
+      and chunks.all_changes(before.chunks, (_, _, _) => is_staff)
     tx.guard_rule("only staff change notices", by_staff)
+
+    moves_forward = notices.all_changes(before.notices, (_, was, now) => {
+      earlier = was else return true
+      now is some(later) and later.last_published >= earlier.last_published
+    })
+
+    tx.guard_rule("a notice never goes back to an older version", moves_forward)
 
     keeps_editions = versions.all_changes(before.versions, (_, was, now) => {
       if was is some(earlier) and now is some(later) {

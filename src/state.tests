@@ -1,0 +1,40 @@
+// These tests break each rule in `State.rules` on purpose, since the routes never do.
+import ./catalog { Edition }
+
+const text = Edition { name: "text", tag: "2-a", media_type: "text/plain", size: 1, sha256: "" }
+
+// Returns whether the rules allow this edit, starting from a notice whose version 2 is current.
+fn is_allowed(role: Int, make_edit: fn(edit State)) -> Bool {
+  var before = State {}
+  before.notices.put("flood", Notice { last_drafted: 2, last_published: 2 })
+  before.versions.put(("flood", 2), version_with([text]))
+  before.chunks.put((text.tag, 0), Chunk { bytes: [1] })
+
+  var after = copy before, tx = saved_state.fake_tx("sam", Moment.epoch(), role)
+  make_edit(edit after)
+  saved_state.run_rules(before, after, edit tx)
+  tx.broken_rule is none
+}
+
+fn version_with(take editions: List<Edition>) -> Version {
+  Version { title: "Leave now", urgency: :critical, editions }
+}
+
+test "only staff change notices" {
+  role = each(0..=staff_role)
+  expect is_allowed(role, state => state.notices.put("fire", Notice {})) == (role == staff_role)
+  expect is_allowed(role, state => state.versions.remove(("flood", 2))) == (role == staff_role)
+  expect is_allowed(role, state => state.chunks.remove((text.tag, 0))) == (role == staff_role)
+}
+
+test "a notice never goes back to an older version" {
+  older = Notice { last_drafted: 2, last_published: 1 }
+  expect not is_allowed(staff_role, state => state.notices.put("flood", older))
+  expect not is_allowed(staff_role, state => state.notices.remove("flood"))
+}
+
+test "an edition and its bytes never change" {
+  other = version_with([Edition { ..text, size: 2 }])
+  expect not is_allowed(staff_role, state => state.versions.put(("flood", 2), other))
+  expect not is_allowed(staff_role, state => state.chunks.put((text.tag, 0), Chunk { bytes: [2] }))
+}
