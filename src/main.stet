@@ -8,10 +8,12 @@ import server/config
 import server/http
 import server/saved_state
 import server/saved_state_disk
+import ./downloads
 import ./publishing
 import ./state { database, staff_role }
 
 fn add_routes(edit router: http.Router<Text>) {
+  downloads.add_routes(edit router)
   publishing.add_routes(edit router)
   router.health("/healthz", () => true)
 }

@@ -36,3 +36,11 @@ pub fn release(name: Str, editions: [(Str, Str)], urgency: Str = "critical") {
 
   expect publish_draft(name, number).status() == 200
 }
+
+// Returns a file of `size` bytes that doesn't repeat itself, so a piece out of place shows.
+pub fn numbered(word: Str, size: Int) -> Text {
+  var text = ""
+  while text.size < size { text.add("{word}{text.size} ") }
+  text.truncate(size)
+  text
+}

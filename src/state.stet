@@ -21,6 +21,13 @@ pub State is store.Tables
 
 pub const database = saved_state.Database<State>.new()
 
+pub data Published { number: Int, version: Version }
+
+pub fn State.current(self, name: Str) -> Published? {
+  number = (try @notices.get(name)).last_published
+  Published { number, version: try @versions.get((name, number)) }
+}
+
 pub State is saved_state.Stored {
   fn rules(before: State, after: State, edit tx: Tx) {
     State { notices, versions, chunks } = after
