@@ -24,6 +24,10 @@ pub type EditionSize = Int where 1 <= it <= max_edition_bytes
 // One file of a version, such as a map or plain text. `tag` is its ETag, which no other has.
 pub data Edition { name: Name, tag: Text, media_type: Text, size: EditionSize, sha256: Text }
 
+pub fn new_tag(version_number: Int, unique_id: Str) -> Text { "{version_number}-{unique_id}" }
+
+pub fn version_number_in(tag: Str) -> Int? { tag.cut('-').0.to_int() }
+
 // A version is a draft until it has `published_at`.
 pub data Version {
   title: Title,

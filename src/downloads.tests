@@ -1,5 +1,5 @@
 import server/scenarios { anonymous, kill, start }
-import ./scene { new_draft, numbered, release, staff, upload, with_server }
+import ./scene { new_draft, numbered, release, resuming, staff, upload, with_server }
 
 with scenarios
 
@@ -42,5 +42,80 @@ test "an uploaded page can't run as part of the site" {
 
     reply = anonymous().get("/notices/flood")
     expect reply.body == "<b>Go</b>" and reply.header("content-type").starts_with("text/plain")
+  })
+}
+
+test "any part of a download can be resumed, across the edges of its chunks" {
+  with_server(() => {
+    map = numbered("map", 40_000)
+    release("flood", [("map", map)])
+    began = anonymous().get("/notices/flood")
+    edges = [0, 1, 16_383, 16_384, 16_385, 32_768, 39_999]
+    for first in edges {
+      for last in edges.filter(last => last >= first) {
+        rest = resuming(anonymous(), began, "{first}-{last}").get("/notices/flood")
+        expect rest.status() == 206 and rest.body == map[first..last + 1]
+        expect rest.header("content-range") == "bytes {first}-{last}/40000"
+      }
+    }
+
+    expect resuming(anonymous(), began, "-5").get("/notices/flood").body == map[39_995..]
+    expect resuming(anonymous(), began, "40000-").get("/notices/flood").status() == 416
+    expect resuming(anonymous(), began, "1-2,5-6").get("/notices/flood").status() == 400
+  })
+}
+
+test "a resume keeps its edition past a richer one, a new version and a restart" {
+  with_server(() => {
+    release("flood", [("text", "Stay home tonight")])
+    began = anonymous().get("/notices/flood")
+    chrome = resuming(anonymous(), began, "5-")
+    firefox =
+      anonymous().with_header("if-match", began.header("etag")).with_header("range", "bytes=5-")
+
+    expect upload("flood", 1, "map", numbered("map", 900)).status() == 201
+    expect chrome.get("/notices/flood").body == "home tonight"
+
+    release("flood", [("text", "Leave at once now")])
+    kill()
+    start([])
+    for browser in [chrome, firefox] {
+      rest = browser.get("/notices/flood")
+      expect rest.body == "home tonight" and rest.header("notice-status") == "superseded"
+    }
+
+    // Without a range it's a new download.
+    fresh = anonymous().with_header("if-range", began.header("etag")).get("/notices/flood")
+    expect fresh.body == "Leave at once now"
+
+    expect staff().delete("/notices/flood/versions/1").status() == 204
+    expect chrome.get("/notices/flood").status() == 410
+  })
+}
+
+test "a resume that doesn't name one of the notice's editions is refused" {
+  with_server(() => {
+    for name in ["flood", "fire"] { release(name, [("text", "Leave now")]) }
+    began = anonymous().get("/notices/fire")
+    expect resuming(anonymous(), began, "5-").get("/notices/flood").status() == 410
+
+    unnamed = anonymous().with_header("range", "bytes=5-")
+    expect unnamed.get("/notices/flood").status() == 428
+    by_date = unnamed.with_header("if-range", "Mon, 01 Mar 2027 09:00:00 GMT")
+    expect by_date.get("/notices/flood").status() == 428
+
+    // A range from the first byte has nothing to be joined to.
+    expect anonymous().with_header("range", "bytes=0-4").get("/notices/flood").body == "Leave"
+  })
+}
+
+test "a client that has the edition isn't sent it again" {
+  with_server(() => {
+    release("flood", [("text", "Stay home")])
+    poller =
+      anonymous().with_header("if-none-match", anonymous().get("/notices/flood").header("etag"))
+    expect poller.get("/notices/flood").status() == 304
+    release("flood", [("text", "Leave now")])
+    expect poller.get("/notices/flood").body == "Leave now"
   })
 }

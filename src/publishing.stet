@@ -99,7 +99,7 @@ fn add_edition(
       fail error.conflict("this version has too many editions", code: "too_many_editions")
     }
 
-    tag = "{number}-{tx.new_id()}"
+    tag = catalog.new_tag(number, tx.new_id())
     for index, bytes in body.bytes.chunks(chunk_bytes) {
       state.chunks.insert((tag, index), Chunk { bytes })
     }

@@ -44,3 +44,8 @@ pub fn numbered(word: Str, size: Int) -> Text {
   text.truncate(size)
   text
 }
+
+// Returns a client that continues the download that `began` was the reply to.
+pub fn resuming(client: TestClient, began: Reply, range: Str) -> TestClient {
+  client.with_header("if-range", began.header("etag")).with_header("range", "bytes={range}")
+}

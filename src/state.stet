@@ -1,7 +1,7 @@
 // The stored data, and the rules that every change to it follows.
 import server/saved_state { Tx }
 import server/store
-import ./catalog { Notice, Version }
+import ./catalog { Edition, Notice, Status, Version }
 
 pub const staff_role = 2
 
@@ -21,11 +21,24 @@ pub State is store.Tables
 
 pub const database = saved_state.Database<State>.new()
 
-pub data Published { number: Int, version: Version }
+// A version that's current or superseded.
+pub data Published { number: Int, status: Status, version: Version }
+
+fn State.published(self, name: Str, number: Int) -> Published? {
+  version = try @versions.get((name, number))
+  status = (try @notices.get(name)).status_of(number, version)
+  if status is :draft { none } else { Published { number, status, version } }
+}
 
 pub fn State.current(self, name: Str) -> Published? {
-  number = (try @notices.get(name)).last_published
-  Published { number, version: try @versions.get((name, number)) }
+  @published(name, (try @notices.get(name)).last_published)
+}
+
+// Finds the edition that a download began with, even if its version is now superseded.
+pub fn State.find_edition(self, name: Str, tag: Str) -> (Published, Edition)? {
+  published = try @published(name, try catalog.version_number_in(tag))
+  edition = try published.version.editions.first_where(each => each.tag == tag)
+  (published, edition)
 }
 
 pub State is saved_state.Stored {

@@ -1,5 +1,4 @@
 // These tests break each rule in `State.rules` on purpose, since the routes never do.
-import ./catalog { Edition }
 
 const text = Edition { name: "text", tag: "2-a", media_type: "text/plain", size: 1, sha256: "" }
 
