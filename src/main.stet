@@ -3,23 +3,20 @@
 import cores
 import settings
 import system
-import server/auth
 import server/config
 import server/http
 import server/saved_state
 import server/saved_state_disk
 import ./downloads
 import ./publishing
+import ./responders
 import ./state { database, staff_role }
 
 fn add_routes(edit router: http.Router<Text>) {
   downloads.add_routes(edit router)
   publishing.add_routes(edit router)
+  responders.add_routes(edit router)
   router.health("/healthz", () => true)
-}
-
-fn sign_in(staff: config.Tokens, request: http.SignInRequest) -> auth.SignIn<Text> {
-  auth.by_proof(auth.verify_token(request.bearer(), staff), staff_role)
 }
 
 fn main() {
@@ -41,7 +38,7 @@ fn main() {
         host,
         port,
         http_config,
-        request => sign_in(staff, request),
+        request => responders.sign_in(staff, request),
         http.coded_errors,
         add_routes,
         store: database.upkeep(),

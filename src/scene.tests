@@ -9,8 +9,15 @@ pub fn with_server(scene: fn()) {
   scenarios.run(main.main, settings: ["STAFF_TOKENS=sam:{staff_token}"], scene)
 }
 
-pub fn staff() -> TestClient {
-  as_user("sam").with_header("authorization", "Bearer {staff_token}")
+pub fn with_key(name: Str, key: Str) -> TestClient {
+  as_user(name).with_header("authorization", "Bearer {key}")
+}
+
+pub fn staff() -> TestClient { with_key("sam", staff_token) }
+
+pub fn new_responder(name: Str) -> TestClient {
+  reply = staff().post("/responders", json.object().put("name", name).finish())
+  with_key("responder {name}", reply.text_at("key"))
 }
 
 // Returns the new draft's number.

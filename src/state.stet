@@ -1,12 +1,23 @@
 // The stored data, and the rules that every change to it follows.
+import error
 import server/saved_state { Tx }
 import server/store
 import ./catalog { Edition, Notice, Status, Version }
 
+pub const responder_role = 1
 pub const staff_role = 2
 
 pub const chunk_bytes = 16_384
 pub data Chunk { bytes: List<u8> }
+
+pub data Responder { key_hash: Text, issued_by: Text }
+pub data ResponderIndexes { key_hash: store.Index<Text> }
+
+pub ResponderIndexes is store.Indexes<Text, Responder> {
+  fn add_keys(edit self, _name: Text, responder: Responder) {
+    @key_hash.add_unique(responder.key_hash)
+  }
+}
 
 pub type State {
   pub notices: store.Table<Text, Notice> = store.Table(),
@@ -15,6 +26,7 @@ pub type State {
   // The editions' bytes, by tag and position. They're rows and not uploaded files, so that a
   // download can read them a little at a time, at the pace that the budget allows.
   pub chunks: store.Table<(Text, Int), Chunk, store.OnDisk> = store.Table(),
+  pub responders: store.Table<Text, Responder, store.InMemory, ResponderIndexes> = store.Table(),
 }
 
 pub State is store.Tables
@@ -42,14 +54,24 @@ pub fn State.find_edition(self, name: Str, tag: Str) -> (Published, Edition)? {
 }
 
 pub State is saved_state.Stored {
+  fn check_caller(self, user: saved_state.AppUser, _now: Moment) {
+    hash = user.key_hash else return
+    if @responders.find(it => it.key_hash, hash) is none {
+      fail error.new(401, code: "key_revoked")
+    }
+  }
+
   fn rules(before: State, after: State, edit tx: Tx) {
-    State { notices, versions, chunks } = after
+    State { notices, versions, chunks, responders } = after
 
     is_staff = tx.role >= staff_role
     by_staff = notices.all_changes(before.notices, (_, _, _) => is_staff)
       and versions.all_changes(before.versions, (_, _, _) => is_staff)
       and chunks.all_changes(before.chunks, (_, _, _) => is_staff)
     tx.guard_rule("only staff change notices", by_staff)
+
+    keys_by_staff = responders.all_changes(before.responders, (_, _, _) => is_staff)
+    tx.guard_rule("only staff issue and revoke keys", keys_by_staff)
 
     moves_forward = notices.all_changes(before.notices, (_, was, now) => {
       earlier = was else return true

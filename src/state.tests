@@ -37,3 +37,9 @@ test "an edition and its bytes never change" {
   expect not is_allowed(staff_role, state => state.versions.put(("flood", 2), other))
   expect not is_allowed(staff_role, state => state.chunks.put((text.tag, 0), Chunk { bytes: [2] }))
 }
+
+test "only staff issue and revoke keys" {
+  role = each(0..=staff_role)
+  responder = Responder { key_hash: "00", issued_by: "sam" }
+  expect is_allowed(role, state => state.responders.put("medic", responder)) == (role == staff_role)
+}

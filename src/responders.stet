@@ -1,0 +1,69 @@
+// Responders' keys, which staff issue and revoke, and signing in with those or a staff token.
+import codec
+import error
+import json { Json }
+import server/auth
+import server/config
+import server/http { Request, Response, Staff }
+import server/verbs { Verbs }
+import ./catalog { Name }
+import ./state { Responder, database, responder_role, staff_role }
+
+pub fn sign_in(staff: config.Tokens, request: http.SignInRequest) -> auth.SignIn<Text> {
+  if auth.verify_token(request.bearer(), staff) is some(proof) {
+    return auth.by_proof(proof, staff_role)
+  }
+
+  auth.by_hash(request.bearer(), hash => {
+    (name, _) =
+      database.state().responders.find(it => it.key_hash, codec.hex(hash)) else return :unknown
+    :found("responder:{name}", responder_role)
+  })
+}
+
+pub fn add_routes(edit router: http.Router<Text>) {
+  router.read("GET /responders", list)
+  router.write("POST /responders", issue_key)
+  router.write("DELETE /responders/:name", revoke_key)
+}
+
+data Wanted is http.Query { from: Text = "" }
+data ResponderView is Json { name: Text, issued_by: Text }
+data ResponderPage is Json { responders: List<ResponderView>, next: Text? }
+
+fn list(_: Staff<Text>, request: Request, wanted: Wanted) -> ResponderPage {
+  database.read(request, state => {
+    page = state.responders.all().page(wanted.from, 200, (name, responder) => {
+      ResponderView { name, issued_by: responder.issued_by }
+    })
+
+    ResponderPage { responders: page.items, next: page.next }
+  })
+}
+
+data NewResponder is Json { name: Name }
+
+fn issue_key(caller: Staff<Text>, request: Request, new: NewResponder) -> Response {
+  database.write(request, caller, (state, tx) => {
+    if state.responders.has(new.name) {
+      fail error.conflict("that responder already has a key", code: "name_taken")
+    }
+
+    key = auth.new_token()
+    state.responders.insert(new.name, Responder {
+      key_hash: codec.hex(key.hash),
+      issued_by: tx.user_id,
+    })
+
+    http.json_of(201, ResponderView { name: new.name, issued_by: tx.user_id })
+      .with_token("key", key)
+  })
+}
+
+fn revoke_key(caller: Staff<Text>, request: Request, name: Name) -> Response {
+  database.write(request, caller, (state, _) => {
+    if not state.responders.has(name) { fail error.not_found() }
+    state.responders.remove(name)
+    http.empty(204)
+  })
+}

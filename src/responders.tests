@@ -1,0 +1,28 @@
+import server/scenarios { anonymous, count_writes_containing, kill, start }
+import ./scene { new_responder, staff, with_key, with_server }
+
+with scenarios
+
+// A responder is known but isn't staff, so a staff route tells a good key from a bad one.
+test "a key works until it's revoked, and only its hash is saved" {
+  with_server(() => {
+    key = staff().post("/responders", `{"name":"medic-1"}`).text_at("key")
+    expect staff().post("/responders", `{"name":"medic-1"}`).status() == 409
+    expect count_writes_containing(key) == 0 and count_writes_containing("medic-1") > 0
+    kill()
+    start([])
+
+    expect with_key("medic-1", key).get("/responders").status() == 403
+    expect staff().get("/responders").text_at("responders.0.issued_by") == "sam"
+    expect staff().delete("/responders/medic-1").status() == 204
+    expect with_key("medic-1", key).get("/responders").status() == 401
+    expect staff().delete("/responders/medic-1").status() == 404
+  })
+}
+
+test "only staff issue keys, even to a responder with a staff member's name" {
+  with_server(() => {
+    expect anonymous().post("/responders", `{"name":"me"}`).status() == 401
+    expect new_responder("sam").post("/responders", `{"name":"me"}`).status() == 403
+  })
+}
