@@ -8,12 +8,14 @@ import server/http
 import server/saved_state
 import server/saved_state_disk
 import ./downloads
+import ./operations
 import ./publishing
 import ./responders
 import ./state { database, staff_role }
 
 fn add_routes(edit router: http.Router<Text>) {
   downloads.add_routes(edit router)
+  operations.add_routes(edit router)
   publishing.add_routes(edit router)
   responders.add_routes(edit router)
   router.health("/healthz", () => true)

@@ -56,3 +56,8 @@ pub fn numbered(word: Str, size: Int) -> Text {
 pub fn resuming(client: TestClient, began: Reply, range: Str) -> TestClient {
   client.with_header("if-range", began.header("etag")).with_header("range", "bytes={range}")
 }
+
+pub fn put_budget(bytes_per_second: Int, responder_percent: Int) -> Reply {
+  body = json.object().put("bytes_per_second", bytes_per_second)
+  staff().put("/budget", body.put("responder_percent", responder_percent).finish())
+}

@@ -2,6 +2,7 @@
 import error
 import server/saved_state { Tx }
 import server/store
+import ./budget { Budget }
 import ./catalog { Edition, Notice, Status, Version }
 
 pub const responder_role = 1
@@ -20,6 +21,7 @@ pub ResponderIndexes is store.Indexes<Text, Responder> {
 }
 
 pub type State {
+  pub budget: Budget = budget.initial,
   pub notices: store.Table<Text, Notice> = store.Table(),
   // The key is the notice's name and the version's number.
   pub versions: store.Table<(Text, Int), Version> = store.Table(),
@@ -62,7 +64,7 @@ pub State is saved_state.Stored {
   }
 
   fn rules(before: State, after: State, edit tx: Tx) {
-    State { notices, versions, chunks, responders } = after
+    State { budget: _, notices, versions, chunks, responders } = after
 
     is_staff = tx.role >= staff_role
     by_staff = notices.all_changes(before.notices, (_, _, _) => is_staff)
@@ -72,6 +74,7 @@ pub State is saved_state.Stored {
 
     keys_by_staff = responders.all_changes(before.responders, (_, _, _) => is_staff)
     tx.guard_rule("only staff issue and revoke keys", keys_by_staff)
+    tx.guard_rule("only staff change the budget", is_staff or after.budget == before.budget)
 
     moves_forward = notices.all_changes(before.notices, (_, was, now) => {
       earlier = was else return true

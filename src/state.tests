@@ -43,3 +43,8 @@ test "only staff issue and revoke keys" {
   responder = Responder { key_hash: "00", issued_by: "sam" }
   expect is_allowed(role, state => state.responders.put("medic", responder)) == (role == staff_role)
 }
+
+test "only staff change the budget" {
+  role = each(0..=staff_role)
+  expect is_allowed(role, state => state.budget.responder_percent = 1) == (role == staff_role)
+}
