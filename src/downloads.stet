@@ -1,16 +1,23 @@
 // The route by which anyone downloads a notice, or resumes a download.
 import error
-import server/http { Anyone, Request, Response }
+import server/http { IfSignedIn, Request, Response }
 import server/verbs { Verbs }
+import ./budget { Audience }
 import ./catalog { Edition, Name }
-import ./state { Published, chunk_bytes, database }
+import ./responders
+import ./state { Published, database }
+import ./transfer
 
 pub fn add_routes(edit router: http.Router<Text>) { router.stream("GET /notices/:name", download) }
 
-fn download(_: Anyone, edit out: http.Stream, request: Request, name: Name) {
+// Who is asking for which notice.
+data Ask { audience: Audience, name: Text }
+
+fn download(visitor: IfSignedIn<Text>, edit out: http.Stream, request: Request, name: Name) {
+  ask = Ask { audience: responders.audience_of(visitor), name }
   match resumed_tag(request) {
-    some(tag) => resume(edit out, request, name, tag)
-    none => begin(edit out, request, name)
+    some(tag) => resume(edit out, request, ask, tag)
+    none => begin(edit out, request, ask)
   }
 }
 
@@ -28,8 +35,8 @@ fn resumed_tag(request: Request) -> Text? {
   fail error.new(428, "to resume, send the download's ETag as If-Range", code: "etag_required")
 }
 
-fn begin(edit out: http.Stream, request: Request, name: Str) {
-  current = error.found(database.state().current(name))
+fn begin(edit out: http.Stream, request: Request, ask: Ask) {
+  current = error.found(database.state().current(ask.name))
   edition = current.version.editions.max_by(each => each.size) else panic("it has no editions")
   span = match request.check_preconditions(http_version(edition)) {
     :full => none
@@ -37,18 +44,18 @@ fn begin(edit out: http.Stream, request: Request, name: Str) {
     other => return out.send(other.empty_response(http_version(edition)))
   }
 
-  send(edit out, request, name, current, edition, span)
+  send(edit out, request, ask, current, edition, span)
 }
 
-fn resume(edit out: http.Stream, request: Request, name: Str, tag: Str) {
-  (published, edition) = database.state().find_edition(name, tag) else fail gone()
+fn resume(edit out: http.Stream, request: Request, ask: Ask, tag: Str) {
+  (published, edition) = database.state().find_edition(ask.name, tag) else fail gone()
   span = match request.check_preconditions(http_version(edition)) {
     :full => fail error.bad_request("ask for one range of bytes", code: "bad_range")
     :partial(first, upto) => Span { first, upto }
     other => return out.send(other.empty_response(http_version(edition)))
   }
 
-  send(edit out, request, name, published, edition, span)
+  send(edit out, request, ask, published, edition, span)
 }
 
 // The bytes from `first` up to but not including `upto`.
@@ -62,30 +69,30 @@ fn http_version(edition: Edition) -> http.Version {
 fn send(
   edit out: http.Stream,
   request: Request,
-  name: Str,
+  ask: Ask,
   published: Published,
   edition: Edition,
   part: Span?,
 ) {
   // The library only sends part of a file such as an SVG as an attachment.
-  file_name = "{name}-{edition.name}"
+  file_name = "{ask.name}-{edition.name}"
   head = match part {
     none => http.user_file(edition.media_type, []).as_inline(file_name)
     some(_) => http.user_file_download(edition.media_type, file_name, [])
   }
 
   (first, upto) = (part?.first else 0, part?.upto else edition.size)
-  out.send_with(labeled(head, published, edition), to => {
+  out.send_with(labeled(head, ask, published, edition), to => {
     if part is none { to.set_length(upto) } else { to.set_range(first, upto, edition.size) }
-    while first + to.size_so_far < upto {
-      at = first + to.size_so_far
-      to.add(bytes_from(request, edition, at).first_items(upto - at))
-    }
+    transfer.send_body(edit to, ask.audience, upto - first, (offset, count) => {
+      database.read(request, state => state.bytes_of(edition.tag, first + offset, count))
+        else fail gone()
+    })
   })
 }
 
 // No cache may keep a download, or it could show it again once it's superseded.
-fn labeled(take head: Response, published: Published, edition: Edition) -> Response {
+fn labeled(take head: Response, ask: Ask, published: Published, edition: Edition) -> Response {
   head
     .header("cache-control", "no-store")
     .header("accept-ranges", "bytes")
@@ -93,15 +100,7 @@ fn labeled(take head: Response, published: Published, edition: Edition) -> Respo
     .header("notice-version", "{published.number}")
     .header("notice-status", published.status.name)
     .header("notice-edition", edition.name)
-}
-
-// Returns the edition's bytes from `at` to the end of that chunk. It fails if staff have deleted
-// the version meanwhile, which breaks the download off.
-fn bytes_from(request: Request, edition: Edition, at: Int) -> List<u8> {
-  database.read(request, state => {
-    chunk = state.chunks.get((edition.tag, at / chunk_bytes)) else fail gone()
-    copy chunk.bytes[at % chunk_bytes..]
-  })
+    .header("notice-share", ask.audience.name)
 }
 
 fn gone() -> error.Error {

@@ -8,6 +8,7 @@ import server/http
 import server/saved_state
 import server/saved_state_disk
 import ./downloads
+import ./link { Lanes, Link }
 import ./operations
 import ./publishing
 import ./responders
@@ -34,7 +35,7 @@ fn main() {
 
   // Check the settings first, since opening the data may upgrade it, and that can't be undone.
   http_config.validate(host)
-  with saved_state.Store = saved_state_disk.open(database) {
+  with saved_state.Store = saved_state_disk.open(database), Link = Lanes.new() {
     cores.each(config.core_count(port), _ => {
       http.serve(
         host,

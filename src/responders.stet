@@ -4,8 +4,9 @@ import error
 import json { Json }
 import server/auth
 import server/config
-import server/http { Request, Response, Staff }
+import server/http { IfSignedIn, Request, Response, Staff }
 import server/verbs { Verbs }
+import ./budget { Audience }
 import ./catalog { Name }
 import ./state { Responder, database, responder_role, staff_role }
 
@@ -19,6 +20,13 @@ pub fn sign_in(staff: config.Tokens, request: http.SignInRequest) -> auth.SignIn
       database.state().responders.find(it => it.key_hash, codec.hex(hash)) else return :unknown
     :found("responder:{name}", responder_role)
   })
+}
+
+// Only a responder's key opens the responders' share. Staff download as the public does.
+pub fn audience_of(visitor: IfSignedIn<Text>) -> Audience {
+  claim (result is :responders) == (visitor.caller is some(known) and known.role == responder_role)
+
+  if visitor.caller?.role == responder_role { :responders } else { :public }
 }
 
 pub fn add_routes(edit router: http.Router<Text>) {

@@ -55,6 +55,20 @@ pub fn State.find_edition(self, name: Str, tag: Str) -> (Published, Edition)? {
   (published, edition)
 }
 
+// Returns `count` bytes from inside an edition, or none if its version has been deleted.
+pub fn State.bytes_of(self, tag: Str, first: Int, count: Int) -> List<u8>? {
+  var bytes = List<u8>()
+  while bytes.size < count {
+    at = first + bytes.size
+    chunk = try @chunks.get((tag, at / chunk_bytes))
+    bytes.extend(
+      chunk.bytes[at % chunk_bytes..min(at % chunk_bytes + count - bytes.size, chunk_bytes)]
+    )
+  }
+
+  bytes
+}
+
 pub State is saved_state.Stored {
   fn check_caller(self, user: saved_state.AppUser, _now: Moment) {
     hash = user.key_hash else return

@@ -1,0 +1,33 @@
+// Sends a response's body at the pace that its audience's share allows.
+import error
+import tasks
+import server/http { BodyWriter }
+import ./budget { Audience }
+import ./link { Booked, Link }
+import ./state { database }
+
+// `read` is given an offset into the body and a count, and returns that many bytes.
+pub fn send_body(
+  edit to: BodyWriter,
+  audience: Audience,
+  size: Int,
+  read: fn(Int, Int) -> List<u8> fails error.Error,
+) {
+  var sent = 0
+  while sent < size {
+    count = min(size - sent, link.piece_bytes(database.state().budget.rate(audience)))
+    wait_for_turn(audience, if sent == 0 { budget.header_bytes + count } else { count })
+    piece = read(sent, count)
+    if piece.size != count { panic("a piece isn't the size that was booked") }
+    to.add_now(piece)
+    sent += count
+  }
+}
+
+fn wait_for_turn(audience: Audience, bytes: Booked) {
+  now = Clock.monotonic()
+  turn = Link.book(audience, database.state().budget, bytes, now)
+  if tasks.sleep(max(turn - now, 0s)) is not :woke {
+    fail error.stopped("the download was stopped")
+  }
+}

@@ -1,0 +1,84 @@
+import server/scenarios { Reply, TestClient, anonymous, wait }
+import ./scene { new_responder, numbered, put_budget, release, staff, with_server }
+
+with scenarios
+
+fn timed_get(client: TestClient, path: Str) -> (Reply, Duration) {
+  began = Clock.monotonic()
+  reply = client.get(path)
+  (reply, Clock.monotonic() - began)
+}
+
+// With its headers, this is 40,000 bytes: 2 s of the responders' share, or 0.5 s of the public's.
+fn set_up() -> Text {
+  map = numbered("map", 40_000 - 512)
+  expect put_budget(100_000, 20).status() == 200
+  release("flood", [("map", map)])
+  map
+}
+
+test "a crowd gets its own share and no more, and doesn't slow a responder" {
+  with_server(() => {
+    map = set_up()
+    medic = new_responder("medic")
+    (_, alone) = timed_get(medic, "/notices/flood")
+    expect 1900ms <= alone <= 2s
+    wait(1s)
+
+    results = tasks.map_index(
+      11,
+      i => timed_get(if i == 10 { medic } else { anonymous() }, "/notices/flood"),
+    )
+    expect results.all(((reply, _)) => reply.body == map)
+    expect 1900ms <= results[10].1 <= 2s and results[10].0.header("notice-share") == "responders"
+    expect results[..10].map(((_, took)) => took).max() is some(slowest) and 4900ms <= slowest <= 5s
+  })
+}
+
+test "staff and a wrong key download as the public" {
+  with_server(() => {
+    _ = set_up()
+    for client in [staff(), scene.with_key("eve", "a-key-that-was-never-issued")] {
+      expect client.get("/notices/flood").header("notice-share") == "public"
+    }
+  })
+}
+
+test "a new budget applies to a download that's under way" {
+  with_server(() => {
+    map = set_up()
+    ((reply, took), _) = tasks.all(
+      () => timed_get(new_responder("medic"), "/notices/flood"),
+      () => {
+        wait(1s)
+        put_budget(10_000, 20)
+      },
+    )
+
+    expect reply.body == map and 9s <= took <= 11s
+  })
+}
+
+test "a download under way outlasts a new version, and breaks off if its own is deleted" {
+  with_server(() => {
+    map = set_up()
+    medic = new_responder("medic")
+    (whole, _) = tasks.all(
+      () => medic.get("/notices/flood"),
+      () => {
+        wait(1s)
+        release("flood", [("map", numbered("new", 40_000))])
+      },
+    )
+    expect whole.body == map
+
+    (broken, _) = tasks.all(
+      () => medic.get("/notices/flood"),
+      () => {
+        wait(1s)
+        staff().delete("/notices/flood/versions/2")
+      },
+    )
+    expect broken.end is not :status(_)
+  })
+}
