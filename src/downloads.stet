@@ -4,6 +4,7 @@ import server/http { IfSignedIn, Request, Response }
 import server/verbs { Verbs }
 import ./budget { Audience }
 import ./catalog { Edition, Name }
+import ./choice
 import ./responders
 import ./state { Published, database }
 import ./transfer
@@ -37,7 +38,8 @@ fn resumed_tag(request: Request) -> Text? {
 
 fn begin(edit out: http.Stream, request: Request, ask: Ask) {
   current = error.found(database.state().current(ask.name))
-  edition = current.version.editions.max_by(each => each.size) else panic("it has no editions")
+  lane = transfer.lane_of(ask.audience)
+  edition = choice.choose(current.version, lane) else return out.send(transfer.retry_later(lane))
   span = match request.check_preconditions(http_version(edition)) {
     :full => none
     :partial(first, upto) => some(Span { first, upto })
@@ -53,6 +55,11 @@ fn resume(edit out: http.Stream, request: Request, ask: Ask, tag: Str) {
     :full => fail error.bad_request("ask for one range of bytes", code: "bad_range")
     :partial(first, upto) => Span { first, upto }
     other => return out.send(other.empty_response(http_version(edition)))
+  }
+
+  lane = transfer.lane_of(ask.audience)
+  if not choice.may_resume(published.version, span.upto - span.first, lane) {
+    return out.send(transfer.retry_later(lane))
   }
 
   send(edit out, request, ask, published, edition, span)

@@ -18,7 +18,7 @@ pub type Lanes {
   responders: MonotonicTime = MonotonicTime.distant_past(),
 }
 
-pub locked port Link = Lanes { book }
+pub locked port Link = Lanes { book, wait }
 
 pub fn Lanes.new() -> Lanes { Lanes {} }
 
@@ -36,6 +36,11 @@ fn Lanes.free_at(self, audience: Audience) -> MonotonicTime {
     :public => @public
     :responders => @responders
   }
+}
+
+// Returns how long a piece that's booked now has to queue behind the others.
+pub fn Lanes.wait(self, audience: Audience, now: MonotonicTime) -> Duration {
+  max(@free_at(audience) - now, 0s)
 }
 
 // Returns when the bytes may be sent.

@@ -1,10 +1,26 @@
 // Sends a response's body at the pace that its audience's share allows.
 import error
+import json
 import tasks
-import server/http { BodyWriter }
+import server/http { BodyWriter, Response }
 import ./budget { Audience }
+import ./choice { Lane }
 import ./link { Booked, Link }
 import ./state { database }
+
+pub fn lane_of(audience: Audience) -> Lane {
+  Lane {
+    rate: database.state().budget.rate(audience),
+    wait: Link.wait(audience, Clock.monotonic()),
+  }
+}
+
+// The retry times are spread at random, so that a crowd doesn't come back all at once.
+pub fn retry_later(lane: Lane) -> Response {
+  seconds = lane.wait.seconds() + 1 + Random.below(10)
+  body = json.object().put("error", "busy").put("message", "try again in {seconds} s").finish()
+  http.json(503, body).header("retry-after", "{seconds}")
+}
 
 // `read` is given an offset into the body and a count, and returns that many bytes.
 pub fn send_body(

@@ -1,0 +1,93 @@
+// Scenes in which far more people ask than the budget can serve.
+import tasks
+import server/scenarios { Reply, anonymous, wait }
+import ./scene { new_responder, numbered, put_budget, release, resuming, with_server }
+
+with scenarios
+
+// Each audience gets 10,000 bytes a second, which is ten of the texts with their headers.
+fn set_up() {
+  expect put_budget(20_000, 50).status() == 200
+  release_flood("old")
+}
+
+fn release_flood(word: Str) {
+  release("flood", [
+    ("map", numbered(word, 30_000)),
+    ("leaflet", numbered(word, 4_000)),
+    ("text", numbered(word, 488)),
+  ])
+}
+
+fn crowd(size: Int, path: Str) -> List<Reply> { tasks.map_index(size, _ => anonymous().get(path)) }
+
+fn outcome(reply: Reply) -> Text {
+  if reply.status() == 503 { "retry" } else { reply.header("notice-edition") }
+}
+
+test "a sudden crowd gets lighter editions and then retry times, and a responder gets the map" {
+  with_server(() => {
+    set_up()
+    medic = new_responder("medic")
+    (replies, for_medic) = tasks.all(
+      () => crowd(120, "/notices/flood"),
+      () => {
+        wait(10ms)
+        medic.get("/notices/flood")
+      },
+    )
+
+    expect outcome(for_medic) == "map"
+    expect Set.of(replies.map(outcome)) == Set.of(["map", "leaflet", "text", "retry"])
+    delays = replies
+      .filter(reply => reply.status() == 503)
+      .map(reply => reply.header("retry-after").to_int())
+    expect delays.all(delay => delay is some(seconds) and 4 <= seconds <= 15)
+    expect Set.of(delays).size > 3
+  })
+}
+
+test "a crowd for a routine notice leaves room for a critical one" {
+  with_server(() => {
+    set_up()
+    release("bins", [("text", numbered("bins", 488))], "routine")
+    (bins, flood) = tasks.all(
+      () => crowd(60, "/notices/bins"),
+      () => {
+        wait(10ms)
+        crowd(10, "/notices/flood")
+      },
+    )
+
+    expect bins.any(reply => reply.status() == 503) and flood.all(reply => reply.status() == 200)
+  })
+}
+
+test "a crowd is never given the old text of a notice whose new version is only a map" {
+  with_server(() => {
+    set_up()
+    map = numbered("new", 2_000)
+    release("flood", [("map", map)])
+    replies = crowd(80, "/notices/flood")
+    expect replies.any(reply => reply.status() == 503)
+    expect replies.all(reply => reply.status() == 503 or reply.body == map)
+  })
+}
+
+test "a resume in a crowd waits for its own edition" {
+  with_server(() => {
+    set_up()
+    began = anonymous().get("/notices/flood")
+    client = resuming(anonymous(), began, "100-")
+    (_, refused) = tasks.all(
+      () => crowd(60, "/notices/flood"),
+      () => {
+        wait(10ms)
+        client.get("/notices/flood")
+      },
+    )
+
+    expect refused.status() == 503
+    expect client.get("/notices/flood").body == began.body[100..]
+  })
+}
