@@ -12,6 +12,7 @@ fn is_name(text: Str) -> Bool {
 
 pub type Title = Text where 1 <= it.char_count() <= 200
 
+// In rising order.
 pub type Urgency = routine | important | critical
 pub Urgency is Json
 
