@@ -1,0 +1,60 @@
+// The largest edition of a notice that an audience is offered. It drops at once, and rises slowly.
+import ./catalog { EditionSize }
+import ./plan { Sizes }
+
+// How many seconds in a row there must be room before each step up.
+pub const calm_needed = 15
+pub type CalmSeconds = Int where 0 <= it < calm_needed
+
+// It's in bytes, and doesn't name an edition, so that it carries over to the notice's next version.
+pub data Ceiling { max_bytes: EditionSize? = none, calm_seconds: CalmSeconds = 0 }
+
+pub fn Ceiling.allows(self, size: Int) -> Bool { @max_bytes is not some(most) or size <= most }
+
+// Returns the size of the richest edition under the ceiling, or else of the lightest.
+pub fn Ceiling.offer(self, sizes: Sizes) -> EditionSize {
+  claim sizes.has(result) and (@allows(result) or result == sizes[0])
+  claim every size in sizes {
+    if @allows(size) { size <= result }
+  }
+
+  sizes.last_where(size => @allows(size)) else sizes[0]
+}
+
+// Returns the ceiling after one more second. `affordable` is the edition that fits the share, and
+// `comfortable` is the one that fits with room to spare. The gap between the two stops a steady
+// demand from flipping between editions.
+pub fn Ceiling.next(
+  self,
+  sizes: Sizes,
+  affordable: EditionSize,
+  comfortable: EditionSize,
+) -> Ceiling {
+  require sizes.has(affordable)
+
+  // It never offers more than fits, nor drops further than it has to.
+  claim min(@offer(sizes), affordable) <= result.offer(sizes) <= affordable
+
+  // It rises only after a full calm spell, and never skips an edition.
+  claim if result.offer(sizes) > @offer(sizes) {
+    @calm_seconds == calm_needed - 1
+      and result.calm_seconds == 0
+      and result.offer(sizes) <= comfortable
+  }
+
+  claim not sizes.any(size => @offer(sizes) < size < result.offer(sizes))
+  claim result.calm_seconds == 0 or result.calm_seconds == @calm_seconds + 1
+  claim if result.calm_seconds > 0 {
+    every size in sizes { size <= @offer(sizes) } or min(affordable, comfortable) > @offer(sizes)
+  }
+
+  offered = @offer(sizes)
+  if affordable < offered { return Ceiling { max_bytes: affordable } }
+  if @max_bytes is none { return Ceiling {} }
+
+  // A new version may be under the ceiling already, and then the step only lifts it.
+  step = sizes.first_where(size => size > offered) else offered
+  if step > min(affordable, comfortable) { return Ceiling { ..self, calm_seconds: 0 } }
+  if @calm_seconds + 1 < calm_needed { return Ceiling { ..self, calm_seconds: @calm_seconds + 1 } }
+  if step == sizes.last() { Ceiling {} } else { Ceiling { max_bytes: step } }
+}
