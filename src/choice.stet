@@ -1,6 +1,7 @@
 // Decides what one request gets: which edition, or when to try again.
 import ./budget { Rate }
 import ./catalog { Edition, Urgency, Version }
+import ./ceiling { Ceiling }
 import ./link
 
 // The state of an audience's lane. `wait` is how long a piece that's booked now has to queue.
@@ -26,27 +27,33 @@ fn Lane.has_room_for(self, urgency: Urgency, bytes: Int) -> Bool {
   @admits(urgency, bytes) and @wait * bytes.ceil_div(link.piece_bytes(@rate)) <= patience
 }
 
-// Returns the richest edition that there's room for, or else the lightest. Returns none if the
-// client has to retry.
-pub fn choose(version: Version, lane: Lane) -> Edition? {
+// Returns the richest edition that's under the ceiling and that there's room for, or else the
+// lightest. Returns none if the client has to retry.
+pub fn choose(version: Version, ceiling: Ceiling, lane: Lane) -> Edition? {
   claim if result is some(chosen) { version.editions.has(chosen) }
   claim (result is none)
     == not version.editions.any(each => lane.admits(version.urgency, each.size))
   claim if result is some(chosen) {
     every other in version.editions {
-      if other.size < chosen.size { lane.has_room_for(version.urgency, chosen.size) }
+      if other.size < chosen.size {
+        ceiling.allows(chosen.size) and lane.has_room_for(version.urgency, chosen.size)
+      }
     }
   }
 
   claim if result is some(chosen) {
     every other in version.editions {
-      if lane.has_room_for(version.urgency, other.size) { other.size <= chosen.size }
+      if ceiling.allows(other.size) and lane.has_room_for(version.urgency, other.size) {
+        other.size <= chosen.size
+      }
     }
   }
 
   lightest = try version.editions.min_by(each => each.size)
   if not lane.admits(version.urgency, lightest.size) { return none }
-  fitting = version.editions.filter(each => lane.has_room_for(version.urgency, each.size))
+  fitting = version.editions.filter(
+    each => ceiling.allows(each.size) and lane.has_room_for(version.urgency, each.size)
+  )
   fitting.max_by(each => each.size) else lightest
 }
 
@@ -62,16 +69,22 @@ pub fn may_resume(version: Version, bytes: Int, lane: Lane) -> Bool {
 }
 
 // Whatever their sizes, a notice isn't turned away while a less urgent one would get in.
-pub proof fn urgent_notices_come_first(more: Version, less: Version, lane: Lane) {
+pub proof fn urgent_notices_come_first(
+  more: Version,
+  less: Version,
+  ceilings: (Ceiling, Ceiling),
+  lane: Lane,
+) {
   require Int(more.urgency) > Int(less.urgency), not more.editions.is_empty()
 
-  claim if choose(less, lane) is not none { choose(more, lane) is not none }
+  claim if choose(less, ceilings.0, lane) is not none { choose(more, ceilings.1, lane) is not none }
 }
 
 // No edition is too large ever to be sent.
 pub proof fn an_idle_lane_turns_nobody_away(version: Version, edition: Edition, rate: Rate) {
   require version.editions.has(edition)
 
-  claim choose(version, Lane { rate, wait: 0s }) is some(chosen) and chosen.size >= edition.size
+  claim choose(version, Ceiling {}, Lane { rate, wait: 0s }) is some(chosen)
+    and chosen.size >= edition.size
   claim every bytes in 1..=edition.size { may_resume(version, bytes, Lane { rate, wait: 0s }) }
 }

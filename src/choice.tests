@@ -8,7 +8,11 @@ fn version_of(urgency: Urgency, sizes: [EditionSize]) -> Version {
 
 // At this rate a piece is 5,000 bytes, so the editions take 20, 1 and 200 turns.
 fn chosen_size(urgency: Urgency, wait: Duration) -> Int? {
-  choose(version_of(urgency, [100_000, 900, 1_000_000]), Lane { rate: 100_000, wait })?.size
+  choose(
+    version_of(urgency, [100_000, 900, 1_000_000]),
+    Ceiling {},
+    Lane { rate: 100_000, wait },
+  )?.size
 }
 
 test chosen_size {
@@ -27,8 +31,8 @@ test chosen_size {
 
 test "a notice with only a large edition leaves room in the queue for plain text" {
   only_map = version_of(:critical, [1_000_000])
-  expect choose(only_map, Lane { rate: 100_000, wait: 2s }) is not none
-  expect choose(only_map, Lane { rate: 100_000, wait: 2001ms }) is none
+  expect choose(only_map, Ceiling {}, Lane { rate: 100_000, wait: 2s }) is not none
+  expect choose(only_map, Ceiling {}, Lane { rate: 100_000, wait: 2001ms }) is none
 }
 
 test "in a queue, the end of a map can be resumed but not most of it" {

@@ -1,24 +1,34 @@
 // The route by which anyone downloads a notice, or resumes a download.
 import error
+import shared_state
+import tasks
 import server/http { IfSignedIn, Request, Response }
 import server/verbs { Verbs }
-import ./budget { Audience }
-import ./catalog { Edition, Name }
-import ./choice
+import ./catalog { Edition, Name, Version }
+import ./ceiling { Ceiling }
+import ./choice { Lane }
+import ./demand { Outcome, Topic, Traffic }
 import ./responders
 import ./state { Published, database }
 import ./transfer
 
-pub fn add_routes(edit router: http.Router<Text>) { router.stream("GET /notices/:name", download) }
+pub fn add_routes(edit router: http.Router<Text>) {
+  router.stream("GET /notices/:name", download)
+  router.background(review_each_second)
+}
 
-// Who is asking for which notice.
-data Ask { audience: Audience, name: Text }
+fn review_each_second() {
+  while tasks.sleep(1s) is :woke {
+    state = database.state()
+    shared_state.change(Traffic, (demand, _) => demand.review(state))
+  }
+}
 
 fn download(visitor: IfSignedIn<Text>, edit out: http.Stream, request: Request, name: Name) {
-  ask = Ask { audience: responders.audience_of(visitor), name }
+  topic = Topic { audience: responders.audience_of(visitor), name }
   match resumed_tag(request) {
-    some(tag) => resume(edit out, request, ask, tag)
-    none => begin(edit out, request, ask)
+    some(tag) => resume(edit out, request, topic, tag)
+    none => begin(edit out, request, topic)
   }
 }
 
@@ -36,33 +46,59 @@ fn resumed_tag(request: Request) -> Text? {
   fail error.new(428, "to resume, send the download's ETag as If-Range", code: "etag_required")
 }
 
-fn begin(edit out: http.Stream, request: Request, ask: Ask) {
-  current = error.found(database.state().current(ask.name))
-  lane = transfer.lane_of(ask.audience)
-  edition = choice.choose(current.version, lane) else return out.send(transfer.retry_later(lane))
+fn begin(edit out: http.Stream, request: Request, topic: Topic) {
+  current = error.found(database.state().current(topic.name))
+  ceiling = shared_state.read(Traffic, demand => demand.ceiling(topic))
+  lane = transfer.lane_of(topic.audience)
+  edition = choice.choose(current.version, ceiling, lane)
+    else return turn_away(edit out, request, topic, lane)
   span = match request.check_preconditions(http_version(edition)) {
     :full => none
     :partial(first, upto) => some(Span { first, upto })
     other => return out.send(other.empty_response(http_version(edition)))
   }
 
-  send(edit out, request, ask, current, edition, span)
+  count(request, topic, outcome_of(current.version, ceiling, edition))
+  send(edit out, request, topic, current, edition, span)
 }
 
-fn resume(edit out: http.Stream, request: Request, ask: Ask, tag: Str) {
-  (published, edition) = database.state().find_edition(ask.name, tag) else fail gone()
+fn resume(edit out: http.Stream, request: Request, topic: Topic, tag: Str) {
+  (published, edition) = database.state().find_edition(topic.name, tag) else fail gone()
   span = match request.check_preconditions(http_version(edition)) {
     :full => fail error.bad_request("ask for one range of bytes", code: "bad_range")
     :partial(first, upto) => Span { first, upto }
     other => return out.send(other.empty_response(http_version(edition)))
   }
 
-  lane = transfer.lane_of(ask.audience)
+  lane = transfer.lane_of(topic.audience)
   if not choice.may_resume(published.version, span.upto - span.first, lane) {
-    return out.send(transfer.retry_later(lane))
+    return turn_away(edit out, request, topic, lane)
   }
 
-  send(edit out, request, ask, published, edition, span)
+  count(request, topic, :resumed)
+  send(edit out, request, topic, published, edition, span)
+}
+
+fn turn_away(edit out: http.Stream, request: Request, topic: Topic, lane: Lane) {
+  count(request, topic, :told_to_retry)
+  out.send(transfer.retry_later(topic.audience, lane))
+}
+
+fn outcome_of(version: Version, ceiling: Ceiling, sent: Edition) -> Outcome {
+  richer = version.editions.filter(each => each.size > sent.size)
+  if richer.is_empty() { return :richest }
+  if richer.any(each => ceiling.allows(each.size)) {
+    :lighter_for_queue
+  } else {
+    :lighter_for_demand
+  }
+}
+
+// A HEAD isn't demand, or a monitor that checks a large map would have it reduced.
+fn count(request: Request, topic: Topic, outcome: Outcome) {
+  if request.method != "HEAD" {
+    shared_state.change(Traffic, (demand, _) => demand.count(topic, outcome))
+  }
 }
 
 // The bytes from `first` up to but not including `upto`.
@@ -76,30 +112,30 @@ fn http_version(edition: Edition) -> http.Version {
 fn send(
   edit out: http.Stream,
   request: Request,
-  ask: Ask,
+  topic: Topic,
   published: Published,
   edition: Edition,
   part: Span?,
 ) {
   // The library only sends part of a file such as an SVG as an attachment.
-  file_name = "{ask.name}-{edition.name}"
+  file_name = "{topic.name}-{edition.name}"
   head = match part {
     none => http.user_file(edition.media_type, []).as_inline(file_name)
     some(_) => http.user_file_download(edition.media_type, file_name, [])
   }
 
   (first, upto) = (part?.first else 0, part?.upto else edition.size)
-  out.send_with(labeled(head, ask, published, edition), to => {
+  out.send_with(labeled(head, topic, published, edition), to => {
     if part is none { to.set_length(upto) } else { to.set_range(first, upto, edition.size) }
-    transfer.send_body(edit to, ask.audience, upto - first, (offset, count) => {
-      database.read(request, state => state.bytes_of(edition.tag, first + offset, count))
+    transfer.send_body(edit to, topic.audience, upto - first, (offset, size) => {
+      database.read(request, state => state.bytes_of(edition.tag, first + offset, size))
         else fail gone()
     })
   })
 }
 
 // No cache may keep a download, or it could show it again once it's superseded.
-fn labeled(take head: Response, ask: Ask, published: Published, edition: Edition) -> Response {
+fn labeled(take head: Response, topic: Topic, published: Published, edition: Edition) -> Response {
   head
     .header("cache-control", "no-store")
     .header("accept-ranges", "bytes")
@@ -107,7 +143,7 @@ fn labeled(take head: Response, ask: Ask, published: Published, edition: Edition
     .header("notice-version", "{published.number}")
     .header("notice-status", published.status.name)
     .header("notice-edition", edition.name)
-    .header("notice-share", ask.audience.name)
+    .header("notice-share", topic.audience.name)
 }
 
 fn gone() -> error.Error {

@@ -7,6 +7,7 @@ import server/config
 import server/http
 import server/saved_state
 import server/saved_state_disk
+import ./demand { Traffic }
 import ./downloads
 import ./link { Lanes, Link }
 import ./operations
@@ -35,7 +36,9 @@ fn main() {
 
   // Check the settings first, since opening the data may upgrade it, and that can't be undone.
   http_config.validate(host)
-  with saved_state.Store = saved_state_disk.open(database), Link = Lanes.new() {
+  with saved_state.Store = saved_state_disk.open(database),
+      Link = Lanes.new(),
+      Traffic = demand.new() {
     cores.each(config.core_count(port), _ => {
       http.serve(
         host,

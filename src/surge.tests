@@ -1,6 +1,6 @@
 // Scenes in which far more people ask than the budget can serve.
 import tasks
-import server/scenarios { Reply, anonymous, wait }
+import server/scenarios { Reply, TestClient, anonymous, wait }
 import ./scene { new_responder, numbered, put_budget, release, resuming, with_server }
 
 with scenarios
@@ -89,5 +89,62 @@ test "a resume in a crowd waits for its own edition" {
 
     expect refused.status() == 503
     expect client.get("/notices/flood").body == began.body[100..]
+  })
+}
+
+// A HEAD shows the edition on offer, and doesn't add to the demand.
+fn on_offer(client: TestClient) -> Text { outcome(client.call("HEAD", "/notices/flood", "")) }
+
+test "after a surge the editions come back one at a time, and responders never lost theirs" {
+  with_server(() => {
+    set_up()
+    medic = new_responder("medic")
+    began = Clock.monotonic()
+    _ = crowd(120, "/notices/flood")
+
+    // The surge counts for 30 s, and each step then takes 15 s.
+    for (at, edition) in [
+      (10s, "text"),
+      (43s, "text"),
+      (47s, "leaflet"),
+      (58s, "leaflet"),
+      (62s, "map"),
+    ] {
+      wait(began + at - Clock.monotonic())
+      expect on_offer(anonymous()) == edition and on_offer(medic) == "map"
+    }
+  })
+}
+
+test "a steady demand settles on the edition that fits, and a new version keeps to it" {
+  with_server(() => {
+    set_up()
+    replies = tasks.map_index(60, second => {
+      wait(second * 1s)
+      if second == 40 { release_flood("new") }
+      anonymous().get("/notices/flood")
+    })
+
+    expect replies[20..40].all(reply => reply.body == numbered("old", 4_000))
+    expect replies[40..].all(reply => reply.body == numbered("new", 4_000))
+  })
+}
+
+test "a larger crowd is spread over more time" {
+  with_server(() => {
+    set_up()
+    expect put_budget(10_000, 90).status() == 200
+    (_, late) = tasks.all(
+      () => crowd(100, "/notices/flood"),
+      () => {
+        wait(1500ms)
+        crowd(20, "/notices/flood")
+      },
+    )
+
+    refused = late.filter(reply => reply.status() == 503)
+    expect refused.any(
+      reply => reply.header("retry-after").to_int() is some(seconds) and seconds > 50
+    )
   })
 }

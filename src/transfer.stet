@@ -1,10 +1,12 @@
 // Sends a response's body at the pace that its audience's share allows.
 import error
 import json
+import shared_state
 import tasks
 import server/http { BodyWriter, Response }
 import ./budget { Audience }
 import ./choice { Lane }
+import ./demand { Traffic }
 import ./link { Booked, Link }
 import ./state { database }
 
@@ -15,9 +17,11 @@ pub fn lane_of(audience: Audience) -> Lane {
   }
 }
 
-// The retry times are spread at random, so that a crowd doesn't come back all at once.
-pub fn retry_later(lane: Lane) -> Response {
-  seconds = lane.wait.seconds() + 1 + Random.below(10)
+// The retry times are spread at random, so that a crowd doesn't come back all at once. The larger
+// the crowd, the wider the spread.
+pub fn retry_later(audience: Audience, lane: Lane) -> Response {
+  spread = shared_state.read(Traffic, demand => demand.time_to_clear(audience)).clamp(10s, 5m)
+  seconds = lane.wait.seconds() + 1 + Random.below(spread.seconds())
   body = json.object().put("error", "busy").put("message", "try again in {seconds} s").finish()
   http.json(503, body).header("retry-after", "{seconds}")
 }
