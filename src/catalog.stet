@@ -37,6 +37,9 @@ pub data Version {
   published_at: Moment? = none,
 } where published_at is none or not editions.is_empty()
 
+// Lightest first.
+pub fn Version.sizes(self) -> List<EditionSize> { @editions.map(each => each.size).sorted() }
+
 // The highest numbers that a notice has used, or 0. They outlast a deleted version, so its number
 // is never used again, and the version before it doesn't come back.
 pub data Notice { last_drafted: Int = 0, last_published: Int = 0 }

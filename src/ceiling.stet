@@ -1,5 +1,5 @@
 // The largest edition of a notice that an audience is offered. It drops at once, and rises slowly.
-import ./catalog { EditionSize }
+import ./catalog { EditionSize, Version }
 import ./plan { Sizes }
 
 // How many seconds in a row there must be room before each step up.
@@ -19,6 +19,12 @@ pub fn Ceiling.offer(self, sizes: Sizes) -> EditionSize {
   }
 
   sizes.last_where(size => @allows(size)) else sizes[0]
+}
+
+pub fn Ceiling.edition_name(self, version: Version) -> Text {
+  size = @offer(version.sizes())
+  edition = version.editions.first_where(each => each.size == size) else panic("no such size")
+  edition.name
 }
 
 // Returns the ceiling after one more second. `affordable` is the edition that fits the share, and

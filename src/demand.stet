@@ -3,7 +3,6 @@
 import json { Json }
 import shared_state { SharedState, Table, Visitor }
 import ./budget { Audience }
-import ./catalog { Version }
 import ./ceiling { Ceiling }
 import ./plan { Load }
 import ./state { State }
@@ -83,6 +82,15 @@ pub fn Demand.time_to_clear(self, audience: Audience) -> Duration {
   @seconds_to_clear[Int(audience)] * 1s
 }
 
+// Returns each of the audience's watched notices, with its requests in the last window.
+pub fn Demand.recent(self, audience: Audience) -> List<(Topic, Tally)> {
+  @topics_of(audience).map(topic => (topic, sum_of(@watches.at(topic).past_seconds)))
+}
+
+fn Demand.topics_of(self, audience: Audience) -> List<Topic> {
+  @watches.keys_where((topic, _) => topic.audience == audience).sorted_by(topic => topic.name[..])
+}
+
 // Call this once a second.
 pub fn Demand.review(edit self, state: State) {
   @watches.retain((topic, _) => state.current(topic.name) is not none)
@@ -93,15 +101,15 @@ pub fn Demand.review(edit self, state: State) {
 }
 
 fn Demand.review_audience(edit self, state: State, audience: Audience) {
-  topics =
-    @watches.keys_where((topic, _) => topic.audience == audience).sorted_by(topic => topic.name[..])
+  topics = @topics_of(audience)
   var loads = List<Load>()
   for topic in topics {
     edit watch = @watches.at_to_edit(topic)
     watch.past_seconds.push(replace(edit watch.this_second, Tally {}))
     if watch.past_seconds.size > window_seconds { watch.past_seconds.remove(0) }
     current = state.current(topic.name) else panic("a withdrawn notice is still watched")
-    loads.push(load_of(current.version, sum_of(watch.past_seconds)))
+    requests = sum_of(watch.past_seconds).requests()
+    loads.push(Load { urgency: current.version.urgency, requests, sizes: current.version.sizes() })
   }
 
   rate = state.budget.rate(audience)
@@ -113,9 +121,4 @@ fn Demand.review_audience(edit self, state: State, audience: Audience) {
     edit watch = @watches.at_to_edit(topic)
     watch.ceiling = watch.ceiling.next(loads[i].sizes, affordable[i].size, comfortable[i].size)
   }
-}
-
-fn load_of(version: Version, tally: Tally) -> Load {
-  sizes = version.editions.map(each => each.size).sorted()
-  Load { urgency: version.urgency, requests: tally.requests(), sizes }
 }

@@ -1,10 +1,17 @@
-// The routes by which operators set the budget.
+// The routes by which operators set the budget, and see what it led to.
+import json { Json }
+import shared_state
 import server/http { Request, Response, Staff }
 import server/verbs { Verbs }
-import ./budget { Budget }
+import ./budget { Audience, Budget }
+import ./catalog { Urgency }
+import ./ceiling { Ceiling }
+import ./demand { Tally, Traffic }
 import ./state { database }
+import ./transfer
 
 pub fn add_routes(edit router: http.Router<Text>) {
+  router.read("GET /status", show_status)
   router.read("GET /budget", show_budget)
 
   // allow(mass-assignment): an operator sets the whole budget.
@@ -18,4 +25,46 @@ fn set_budget(caller: Staff<Text>, request: Request, new: Budget) -> Response {
     state.budget = new
     http.json_of(200, new)
   })
+}
+
+data NoticeStatus is Json {
+  name: Text,
+  urgency: Urgency,
+  richest: Text,
+  offered: Text,
+  calm_seconds: Int,
+  requests: Tally,
+}
+
+data ShareStatus is Json { bytes_per_second: Int, queue_ms: Int, notices: List<NoticeStatus> }
+data Status is Json { window_seconds: Int, public: ShareStatus, responders: ShareStatus }
+
+fn show_status(_: Staff<Text>) -> Status {
+  Status {
+    window_seconds: demand.window_seconds,
+    public: share_status(:public),
+    responders: share_status(:responders),
+  }
+}
+
+fn share_status(audience: Audience) -> ShareStatus {
+  state = database.state()
+  notices = shared_state.read(
+    Traffic,
+    traffic => traffic.recent(audience).filter_map(((topic, requests)) => {
+      version = (try state.current(topic.name)).version
+      limit = traffic.ceiling(topic)
+      NoticeStatus {
+        name: topic.name,
+        urgency: version.urgency,
+        richest: Ceiling {}.edition_name(version),
+        offered: limit.edition_name(version),
+        calm_seconds: limit.calm_seconds,
+        requests,
+      }
+    }),
+  )
+
+  lane = transfer.lane_of(audience)
+  ShareStatus { bytes_per_second: lane.rate, queue_ms: lane.wait.ms(), notices }
 }

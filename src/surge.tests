@@ -1,7 +1,7 @@
 // Scenes in which far more people ask than the budget can serve.
 import tasks
 import server/scenarios { Reply, TestClient, anonymous, wait }
-import ./scene { new_responder, numbered, put_budget, release, resuming, with_server }
+import ./scene { new_responder, numbered, put_budget, release, resuming, staff, with_server }
 
 with scenarios
 
@@ -146,5 +146,31 @@ test "a larger crowd is spread over more time" {
     expect refused.any(
       reply => reply.header("retry-after").to_int() is some(seconds) and seconds > 50
     )
+  })
+}
+
+test "the status shows what's on offer, and how each recent request was answered" {
+  with_server(() => {
+    set_up()
+    outcomes = crowd(120, "/notices/flood").map(outcome)
+    expect outcome(anonymous().get("/notices/flood")) == "text"
+    wait(1s)
+
+    status = staff().get("/status")
+    expect status.text_at("public.notices.0.richest") == "map"
+    expect status.text_at("public.notices.0.offered") == "text"
+    for (field, count) in [
+      ("richest", outcomes.count(each => each == "map")),
+      ("lighter_for_queue", outcomes.count(each => each is "leaflet" | "text")),
+      ("told_to_retry", outcomes.count(each => each == "retry")),
+      ("lighter_for_demand", 1),
+    ] {
+      expect status.int_at("public.notices.0.requests.{field}") == count
+    }
+
+    expect status.int_at("responders.notices.size") == 0
+    expect anonymous().get("/status").status() == 401
+    wait(1m)
+    expect staff().get("/status").int_at("public.notices.size") == 0
   })
 }
