@@ -1,5 +1,5 @@
 // The largest edition of a notice that an audience is offered. It drops at once, and rises slowly.
-import ./catalog { EditionSize, Version }
+import ./catalog { Edition, EditionSize, Version }
 import ./plan { Sizes }
 
 // How many seconds in a row there must be room before each step up.
@@ -21,10 +21,9 @@ pub fn Ceiling.offer(self, sizes: Sizes) -> EditionSize {
   sizes.last_where(size => @allows(size)) else sizes[0]
 }
 
-pub fn Ceiling.edition_name(self, version: Version) -> Text {
+pub fn Ceiling.edition_of(self, version: Version) -> Edition {
   size = @offer(version.sizes())
-  edition = version.editions.first_where(each => each.size == size) else panic("no such size")
-  edition.name
+  version.editions.first_where(each => each.size == size) else panic("no such size")
 }
 
 // Returns the ceiling after one more second. `affordable` is the edition that fits the share, and

@@ -1,16 +1,20 @@
 // Counts the recent requests for each notice, and once a second moves the ceilings to suit them.
 // It's all in memory, so that a slow or full disk can't stop the service from stepping down.
 import json { Json }
-import shared_state { SharedState, Table, Visitor }
+import shared_state { Queue, SharedState, Table, Visitor }
 import ./budget { Audience }
 import ./ceiling { Ceiling }
+import ./history { Entry, Event, Reading }
 import ./plan { Load }
-import ./state { State }
+import ./state { Published, State }
 
 pub const window_seconds = 30
 
 // A richer edition comes back only if demand for it would fit in this much of the share.
 const comfortable_percent = 75
+
+// While the disk is failing, this many entries wait for it. Any more are only logged.
+const max_unsaved = 10_000
 
 // How a request was answered. A lighter edition is due to the ceiling, which follows demand, or to
 // the queue at that moment.
@@ -57,18 +61,30 @@ type Watch {
   ceiling: Ceiling = Ceiling {},
 }
 
+fn Watch.tally(self) -> Tally { sum_of(@past_seconds) }
+
+fn Watch.end_second(edit self) {
+  @past_seconds.push(replace(edit @this_second, Tally {}))
+  if @past_seconds.size > window_seconds { @past_seconds.remove(0) }
+}
+
 // A topic is watched while it has recent requests or a ceiling.
 pub type Demand {
   watches: Table<Topic, Watch> = Table(),
   // How long each audience's share would take to give every recent request its lightest edition.
   seconds_to_clear: [Int; 2] = [0, 0],
+  reviews: Size = 0,
+  unsaved: Queue<Entry> = Queue(),
 }
 
 pub locked port Traffic = SharedState<Demand>
 
 pub fn new() -> SharedState<Demand> { shared_state.new(Demand {}, Demand.visit_tables) }
 
-fn Demand.visit_tables(edit self, edit visitor: Visitor) { @watches.visit(edit visitor) }
+fn Demand.visit_tables(edit self, edit visitor: Visitor) {
+  @watches.visit(edit visitor)
+  @unsaved.visit(edit visitor)
+}
 
 pub fn Demand.count(edit self, topic: Topic, outcome: Outcome) {
   @watches.get_or_insert(topic, Watch {}).this_second.count(outcome)
@@ -84,41 +100,109 @@ pub fn Demand.time_to_clear(self, audience: Audience) -> Duration {
 
 // Returns each of the audience's watched notices, with its requests in the last window.
 pub fn Demand.recent(self, audience: Audience) -> List<(Topic, Tally)> {
-  @topics_of(audience).map(topic => (topic, sum_of(@watches.at(topic).past_seconds)))
+  @topics_of(audience).map(topic => (topic, @watches.at(topic).tally()))
 }
 
 fn Demand.topics_of(self, audience: Audience) -> List<Topic> {
   @watches.keys_where((topic, _) => topic.audience == audience).sorted_by(topic => topic.name[..])
 }
 
-// Call this once a second.
-pub fn Demand.review(edit self, state: State) {
-  @watches.retain((topic, _) => state.current(topic.name) is not none)
-  for audience in Audience.all { @review_audience(state, audience) }
-  @watches.retain(
-    (_, watch) => watch.ceiling != Ceiling {} or sum_of(watch.past_seconds) != Tally {}
-  )
+// Oldest first.
+pub fn Demand.unsaved_entries(self) -> List<Entry> {
+  var entries = List<Entry>()
+  @unsaved.each(entry => entries.push(entry))
+  entries
 }
 
-fn Demand.review_audience(edit self, state: State, audience: Audience) {
-  topics = @topics_of(audience)
-  var loads = List<Load>()
-  for topic in topics {
-    edit watch = @watches.at_to_edit(topic)
-    watch.past_seconds.push(replace(edit watch.this_second, Tally {}))
-    if watch.past_seconds.size > window_seconds { watch.past_seconds.remove(0) }
-    current = state.current(topic.name) else panic("a withdrawn notice is still watched")
-    requests = sum_of(watch.past_seconds).requests()
-    loads.push(Load { urgency: current.version.urgency, requests, sizes: current.version.sizes() })
-  }
+pub fn Demand.mark_saved(edit self, count: Size) {
+  for _ in 0..count { @unsaved.pop_front() }
+}
 
-  rate = state.budget.rate(audience)
-  capacity = rate * window_seconds
-  affordable = plan.divide(loads, capacity)
-  comfortable = plan.divide(loads, capacity * comfortable_percent / 100)
-  @seconds_to_clear[Int(audience)] = plan.least_bytes(loads) / rate
+// Call this once a second.
+pub fn Demand.review(edit self, state: State, now: Moment) {
+  @reviews += 1
+  @watches.retain((topic, _) => state.current(topic.name) is not none)
+  for audience in Audience.all { @review_audience(state, audience, now) }
+  @watches.retain((_, watch) => watch.ceiling != Ceiling {} or watch.tally() != Tally {})
+}
+
+fn Demand.review_audience(edit self, state: State, audience: Audience, now: Moment) {
+  topics = @topics_of(audience)
+  notices = topics.map(topic => state.current(topic.name) else panic("it was withdrawn"))
+  var loads = List<Load>()
   for i, topic in topics {
     edit watch = @watches.at_to_edit(topic)
-    watch.ceiling = watch.ceiling.next(loads[i].sizes, affordable[i].size, comfortable[i].size)
+    watch.end_second()
+    version = notices[i].version
+    loads.push(Load {
+      urgency: version.urgency,
+      requests: watch.tally().requests(),
+      sizes: version.sizes(),
+    })
   }
+
+  share = state.budget.rate(audience)
+  affordable = plan.divide(loads, share * window_seconds)
+  comfortable = plan.divide(loads, share * window_seconds * comfortable_percent / 100)
+  granted = affordable.sum(grant => grant.bytes())
+  @seconds_to_clear[Int(audience)] = plan.least_bytes(loads) / share
+
+  for i, topic in topics {
+    was = @ceiling(topic)
+    next = was.next(loads[i].sizes, affordable[i].size, comfortable[i].size)
+    @watches.at_to_edit(topic).ceiling = next
+    if next.max_bytes != was.max_bytes {
+      bytes_for_others = granted - affordable[i].bytes()
+      reading = Reading {
+        seconds: window_seconds,
+        requests: loads[i].requests,
+        share,
+        bytes_for_others,
+      }
+
+      @note_move(topic, notices[i], was, reading, now)
+    }
+
+    if @reviews % window_seconds == 0 { @note_crowding(topic, notices[i], now) }
+  }
+}
+
+fn Demand.note_move(
+  edit self,
+  topic: Topic,
+  notice: Published,
+  was: Ceiling,
+  reading: Reading,
+  now: Moment,
+) {
+  (before, after) = (was.edition_of(notice.version), @ceiling(topic).edition_of(notice.version))
+  if after.size < before.size {
+    @note(topic, notice, :reduced, reading.explain(before.name, before.size), now)
+  } else {
+    @note(topic, notice, :restored, reading.explain(after.name, after.size), now)
+  }
+}
+
+fn Demand.note_crowding(edit self, topic: Topic, notice: Published, now: Moment) {
+  tally = @watches.at(topic).tally()
+  if tally.lighter_for_queue + tally.told_to_retry == 0 { return }
+  why = history.explain_crowding(window_seconds, tally.lighter_for_queue, tally.told_to_retry)
+  @note(topic, notice, :crowded, why, now)
+}
+
+fn Demand.note(edit self, topic: Topic, notice: Published, event: Event, why: Str, at: Moment) {
+  offered = @ceiling(topic).edition_of(notice.version).name
+  if @unsaved.size() >= max_unsaved {
+    return Log.line("not saved in the history: {topic.name} {event.name} for {topic.audience.name}")
+  }
+
+  @unsaved.push_back(Entry {
+    at,
+    audience: topic.audience,
+    notice: topic.name,
+    version: notice.number,
+    event,
+    offered,
+    why,
+  })
 }

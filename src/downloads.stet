@@ -1,7 +1,6 @@
 // The route by which anyone downloads a notice, or resumes a download.
 import error
 import shared_state
-import tasks
 import server/http { IfSignedIn, Request, Response }
 import server/verbs { Verbs }
 import ./catalog { Edition, Name, Version }
@@ -12,17 +11,7 @@ import ./responders
 import ./state { Published, database }
 import ./transfer
 
-pub fn add_routes(edit router: http.Router<Text>) {
-  router.stream("GET /notices/:name", download)
-  router.background(review_each_second)
-}
-
-fn review_each_second() {
-  while tasks.sleep(1s) is :woke {
-    state = database.state()
-    shared_state.change(Traffic, (demand, _) => demand.review(state))
-  }
-}
+pub fn add_routes(edit router: http.Router<Text>) { router.stream("GET /notices/:name", download) }
 
 fn download(visitor: IfSignedIn<Text>, edit out: http.Stream, request: Request, name: Name) {
   topic = Topic { audience: responders.audience_of(visitor), name }

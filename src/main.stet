@@ -14,12 +14,14 @@ import ./operations
 import ./publishing
 import ./responders
 import ./state { database, staff_role }
+import ./upkeep
 
 fn add_routes(edit router: http.Router<Text>) {
   downloads.add_routes(edit router)
   operations.add_routes(edit router)
   publishing.add_routes(edit router)
   responders.add_routes(edit router)
+  upkeep.add_tasks(edit router)
   router.health("/healthz", () => true)
 }
 

@@ -7,11 +7,13 @@ import ./budget { Audience, Budget }
 import ./catalog { Urgency }
 import ./ceiling { Ceiling }
 import ./demand { Tally, Traffic }
+import ./history { Event }
 import ./state { database }
 import ./transfer
 
 pub fn add_routes(edit router: http.Router<Text>) {
   router.read("GET /status", show_status)
+  router.read("GET /history", list_history)
   router.read("GET /budget", show_budget)
 
   // allow(mass-assignment): an operator sets the whole budget.
@@ -57,8 +59,8 @@ fn share_status(audience: Audience) -> ShareStatus {
       NoticeStatus {
         name: topic.name,
         urgency: version.urgency,
-        richest: Ceiling {}.edition_name(version),
-        offered: limit.edition_name(version),
+        richest: Ceiling {}.edition_of(version).name,
+        offered: limit.edition_of(version).name,
         calm_seconds: limit.calm_seconds,
         requests,
       }
@@ -67,4 +69,33 @@ fn share_status(audience: Audience) -> ShareStatus {
 
   lane = transfer.lane_of(audience)
   ShareStatus { bytes_per_second: lane.rate, queue_ms: lane.wait.ms(), notices }
+}
+
+data EntryView is Json {
+  at: Moment,
+  audience: Audience,
+  notice: Text,
+  version: Int,
+  event: Event,
+  offered: Text,
+  why: Text,
+}
+
+data Wanted is http.Query { from: Text = "" }
+data HistoryPage is Json { entries: List<EntryView>, next: Text? }
+
+fn list_history(_: Staff<Text>, request: Request, wanted: Wanted) -> HistoryPage {
+  database.read(request, state => {
+    page = state.history.all().reversed().page(wanted.from, 100, (_, entry) => EntryView {
+      at: entry.at,
+      audience: entry.audience,
+      notice: entry.notice,
+      version: entry.version,
+      event: entry.event,
+      offered: entry.offered,
+      why: entry.why,
+    })
+
+    HistoryPage { entries: page.items, next: page.next }
+  })
 }

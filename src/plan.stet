@@ -11,6 +11,8 @@ pub data Load { urgency: Urgency, requests: Size, sizes: Sizes }
 // The edition that all of a notice's requests can have.
 pub data Grant { requests: Size, size: EditionSize }
 
+pub fn Grant.bytes(self) -> Int { @requests * (@size + header_bytes) }
+
 spec fn total(grants: [Grant]) -> Int {
   grants.sum(grant => grant.requests * (grant.size + header_bytes))
 }

@@ -4,6 +4,7 @@ import server/saved_state { Tx }
 import server/store
 import ./budget { Budget }
 import ./catalog { Edition, Notice, Status, Version }
+import ./history { Entry }
 
 pub const responder_role = 1
 pub const staff_role = 2
@@ -29,6 +30,7 @@ pub type State {
   // download can read them a little at a time, at the pace that the budget allows.
   pub chunks: store.Table<(Text, Int), Chunk, store.OnDisk> = store.Table(),
   pub responders: store.Table<Text, Responder, store.InMemory, ResponderIndexes> = store.Table(),
+  pub history: store.Table<history.Key, Entry> = store.Table(),
 }
 
 pub State is store.Tables
@@ -69,6 +71,13 @@ pub fn State.bytes_of(self, tag: Str, first: Int, count: Int) -> List<u8>? {
   bytes
 }
 
+// Adds the entries to the history, and then drops its oldest until `max_entries` are left.
+pub fn State.record(edit self, entries: [Entry], max_entries: Size) {
+  for entry in entries { @history.put(entry.key(), entry) }
+  excess = max(@history.size() - max_entries, 0)
+  for key in @history.all().limit(excess).keys() { @history.remove(key) }
+}
+
 pub State is saved_state.Stored {
   fn check_caller(self, user: saved_state.AppUser, _now: Moment) {
     hash = user.key_hash else return
@@ -78,7 +87,7 @@ pub State is saved_state.Stored {
   }
 
   fn rules(before: State, after: State, edit tx: Tx) {
-    State { budget: _, notices, versions, chunks, responders } = after
+    State { budget: _, notices, versions, chunks, responders, history: _ } = after
 
     is_staff = tx.role >= staff_role
     by_staff = notices.all_changes(before.notices, (_, _, _) => is_staff)

@@ -48,3 +48,21 @@ test "only staff change the budget" {
   role = each(0..=staff_role)
   expect is_allowed(role, state => state.budget.responder_percent = 1) == (role == staff_role)
 }
+
+test "the history keeps its newest entries, and each only once" {
+  entries = List.filled_by(4, i => Entry {
+    at: Moment.epoch() + i * 1s,
+    audience: :public,
+    notice: "flood",
+    version: 1,
+    event: :reduced,
+    offered: "text",
+    why: "",
+  })
+
+  var state = State {}
+  state.record(entries[..2], 3)
+  expect state.history.size() == 2
+  state.record(entries[1..], 3)
+  expect state.history.all().values() == entries[1..]
+}

@@ -1,6 +1,6 @@
 // Scenes in which far more people ask than the budget can serve.
 import tasks
-import server/scenarios { Reply, TestClient, anonymous, wait }
+import server/scenarios { Reply, TestClient, anonymous, kill, set_disk_fault, start, wait }
 import ./scene { new_responder, numbered, put_budget, release, resuming, staff, with_server }
 
 with scenarios
@@ -172,5 +172,46 @@ test "the status shows what's on offer, and how each recent request was answered
     expect anonymous().get("/status").status() == 401
     wait(1m)
     expect staff().get("/status").int_at("public.notices.size") == 0
+  })
+}
+
+// Oldest first.
+fn history_field(field: Str) -> List<Text> {
+  listed = staff().get("/history")
+  List
+    .filled_by(listed.int_at("entries.size"), i => listed.text_at("entries.{i}.{field}"))
+    .reversed()
+}
+
+test "the history says what was reduced and why, and outlasts a crash" {
+  with_server(() => {
+    set_up()
+    refused = crowd(120, "/notices/flood").count(reply => reply.status() == 503)
+    wait(70s)
+    kill()
+    start([])
+
+    expect history_field("event") == ["reduced", "crowded", "restored", "restored"]
+    expect history_field("offered") == ["text", "text", "leaflet", "map"]
+    why = history_field("why")
+    expect why[0]
+      == "At 120 requests in 30 s, map takes 122,048 bytes/s. "
+        + "The share is 10,000 bytes/s, and other notices take 0."
+    expect why[1].ends_with("and {refused} a time to retry.")
+    expect anonymous().get("/history").status() == 401
+  })
+}
+
+test "with a full disk it still steps down, and saves the history once there's room" {
+  with_server(() => {
+    set_up()
+    set_disk_fault(:full)
+    _ = crowd(120, "/notices/flood")
+    wait(2s)
+    expect on_offer(anonymous()) == "text" and history_field("event").is_empty()
+
+    set_disk_fault(:ok)
+    wait(15s)
+    expect history_field("event") == ["reduced", "crowded"]
   })
 }

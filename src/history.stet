@@ -1,0 +1,39 @@
+// The record of what was reduced or restored, and why, in words for an operator.
+import json { Json }
+import ./budget { Audience, Rate }
+
+pub type Event = reduced | restored | crowded
+pub Event is Json
+
+// `offered` names the richest edition on offer from then on.
+pub data Entry {
+  at: Moment,
+  audience: Audience,
+  notice: Text,
+  version: Int,
+  event: Event,
+  offered: Text,
+  why: Text,
+}
+
+// Saving an entry twice, after a save whose outcome wasn't known, leaves one row.
+pub type Key = (Moment, Text, Text, Text)
+
+pub fn Entry.key(self) -> Key { (@at, @audience.name, @notice, @event.name) }
+
+// The demand for one notice in the last `seconds`, and what the others were granted for theirs.
+pub data Reading { seconds: Int, requests: Int, share: Rate, bytes_for_others: Int }
+
+// `edition` is the one that no longer fits, or that fits again, and `size` is its size.
+pub fn Reading.explain(self, edition: Str, size: Int) -> Text {
+  needed = @requests * (size + budget.header_bytes) / @seconds
+  others = @bytes_for_others / @seconds
+  "At {@requests.with_noun("request", "requests")} in {@seconds} s, {edition} takes "
+    + "{needed.with_commas()} bytes/s. The share is {@share.with_commas()} bytes/s, "
+    + "and other notices take {others.with_commas()}."
+}
+
+pub fn explain_crowding(seconds: Int, lighter: Int, told_to_retry: Int) -> Text {
+  "In {seconds} s, a long queue gave {lighter.with_commas()} a lighter edition than was on offer, "
+    + "and {told_to_retry.with_commas()} a time to retry."
+}

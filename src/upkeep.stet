@@ -1,0 +1,32 @@
+// The background work that follows demand. Reviewing and saving are separate tasks, so that a
+// review never waits for the disk.
+import shared_state
+import tasks
+import server/http
+import server/rules
+import ./demand { Traffic }
+import ./state { database }
+
+const max_history = 100_000
+
+pub fn add_tasks(edit router: http.Router<Text>) {
+  router.background(review_each_second)
+  router.background(save_each_second)
+}
+
+fn review_each_second() {
+  while tasks.sleep(1s) is :woke {
+    (state, now) = (database.state(), Clock.now())
+    shared_state.change(Traffic, (traffic, _) => traffic.review(state, now))
+  }
+}
+
+// If a save fails, the server logs that and starts this again, and the entries are still there.
+fn save_each_second() {
+  while tasks.sleep(1s) is :woke {
+    entries = shared_state.read(Traffic, traffic => traffic.unsaved_entries())
+    if entries.is_empty() { continue }
+    database.change(rules.no_caller(), (state, _) => state.record(entries, max_history))
+    shared_state.change(Traffic, (traffic, _) => traffic.mark_saved(entries.size))
+  }
+}
