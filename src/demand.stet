@@ -1,8 +1,9 @@
 // Counts the recent requests for each notice, and once a second moves the ceilings to suit them.
-// It's all in memory, so that a slow or full disk can't stop the service from stepping down.
+// It works in memory, so that a slow or full disk can't stop the service from stepping down.
 import json { Json }
 import shared_state { Queue, SharedState, Table, Visitor }
 import ./budget { Audience }
+import ./catalog { EditionSize }
 import ./ceiling { Ceiling }
 import ./history { Entry, Event, Reading }
 import ./plan { Load }
@@ -79,7 +80,16 @@ pub type Demand {
 
 pub locked port Traffic = SharedState<Demand>
 
-pub fn new() -> SharedState<Demand> { shared_state.new(Demand {}, Demand.visit_tables) }
+// It begins with the saved ceilings, so that a restart in a surge doesn't bring the maps back.
+pub fn new(state: State) -> SharedState<Demand> {
+  var demand = Demand {}
+  for ((audience_name, name), max_bytes) in state.ceilings.all().to_list() {
+    audience = Audience.from_name(audience_name) else panic("a ceiling has an unknown audience")
+    demand.watches.put(Topic { audience, name }, Watch { ceiling: Ceiling { max_bytes } })
+  }
+
+  shared_state.new(demand, Demand.visit_tables)
+}
 
 fn Demand.visit_tables(edit self, edit visitor: Visitor) {
   @watches.visit(edit visitor)
@@ -112,6 +122,18 @@ pub fn Demand.unsaved_entries(self) -> List<Entry> {
   var entries = List<Entry>()
   @unsaved.each(entry => entries.push(entry))
   entries
+}
+
+// Returns the rows for `State.ceilings`.
+pub fn Demand.ceilings(self) -> List<((Text, Text), EditionSize)> {
+  var rows = List<((Text, Text), EditionSize)>()
+  @watches.each((topic, watch) => {
+    if watch.ceiling.max_bytes is some(most) {
+      rows.push(((topic.audience.name, topic.name), most))
+    }
+  })
+
+  rows
 }
 
 pub fn Demand.mark_saved(edit self, count: Size) {

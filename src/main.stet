@@ -38,19 +38,20 @@ fn main() {
 
   // Check the settings first, since opening the data may upgrade it, and that can't be undone.
   http_config.validate(host)
-  with saved_state.Store = saved_state_disk.open(database),
-      Link = Lanes.new(),
-      Traffic = demand.new() {
-    cores.each(config.core_count(port), _ => {
-      http.serve(
-        host,
-        port,
-        http_config,
-        request => responders.sign_in(staff, request),
-        http.coded_errors,
-        add_routes,
-        store: database.upkeep(),
-      )
-    })
+  with saved_state.Store = saved_state_disk.open(database) {
+    // These are outside `cores.each`, so that all of the cores share one budget.
+    with Link = Lanes.new(), Traffic = demand.new(database.state()) {
+      cores.each(config.core_count(port), _ => {
+        http.serve(
+          host,
+          port,
+          http_config,
+          request => responders.sign_in(staff, request),
+          http.coded_errors,
+          add_routes,
+          store: database.upkeep(),
+        )
+      })
+    }
   }
 }

@@ -3,7 +3,7 @@ import error
 import server/saved_state { Tx }
 import server/store
 import ./budget { Budget }
-import ./catalog { Edition, Notice, Status, Version }
+import ./catalog { Edition, EditionSize, Notice, Status, Version }
 import ./history { Entry }
 
 pub const responder_role = 1
@@ -31,6 +31,8 @@ pub type State {
   pub chunks: store.Table<(Text, Int), Chunk, store.OnDisk> = store.Table(),
   pub responders: store.Table<Text, Responder, store.InMemory, ResponderIndexes> = store.Table(),
   pub history: store.Table<history.Key, Entry> = store.Table(),
+  // The ceilings as of the last entry in the history, by audience and notice, for the next start.
+  pub ceilings: store.Table<(Text, Text), EditionSize> = store.Table(),
 }
 
 pub State is store.Tables
@@ -87,7 +89,7 @@ pub State is saved_state.Stored {
   }
 
   fn rules(before: State, after: State, edit tx: Tx) {
-    State { budget: _, notices, versions, chunks, responders, history: _ } = after
+    State { budget: _, notices, versions, chunks, responders, history: _, ceilings: _ } = after
 
     is_staff = tx.role >= staff_role
     by_staff = notices.all_changes(before.notices, (_, _, _) => is_staff)

@@ -215,3 +215,16 @@ test "with a full disk it still steps down, and saves the history once there's r
     expect history_field("event") == ["reduced", "crowded"]
   })
 }
+
+test "a restart keeps the ceilings, and they still rise a step at a time" {
+  with_server(() => {
+    set_up()
+    _ = crowd(120, "/notices/flood")
+    for edition in ["text", "leaflet", "map"] {
+      kill()
+      start([])
+      expect on_offer(anonymous()) == edition
+      wait(18s)
+    }
+  })
+}

@@ -24,9 +24,15 @@ fn review_each_second() {
 // If a save fails, the server logs that and starts this again, and the entries are still there.
 fn save_each_second() {
   while tasks.sleep(1s) is :woke {
-    entries = shared_state.read(Traffic, traffic => traffic.unsaved_entries())
+    (entries, ceilings) =
+      shared_state.read(Traffic, traffic => (traffic.unsaved_entries(), traffic.ceilings()))
     if entries.is_empty() { continue }
-    database.change(rules.no_caller(), (state, _) => state.record(entries, max_history))
+    database.change(rules.no_caller(), (state, _) => {
+      state.record(entries, max_history)
+      state.ceilings.clear()
+      for (key, max_bytes) in ceilings { state.ceilings.put(key, max_bytes) }
+    })
+
     shared_state.change(Traffic, (traffic, _) => traffic.mark_saved(entries.size))
   }
 }
