@@ -13,7 +13,7 @@ const patience = 30s
 // A download of several pieces rejoins the queue after each one. So it gets in only up to half of
 // the limit, or a few large files could keep the queue full and shut out plain text for minutes.
 // Each limit is twice the last, so that even then the more urgent notice comes first.
-fn Lane.admits(self, urgency: Urgency, bytes: Int) -> Bool {
+pub fn Lane.admits(self, urgency: Urgency, bytes: Int) -> Bool {
   limit = match urgency {
     :routine => 1s
     :important => 2s

@@ -10,6 +10,7 @@ import server/saved_state_disk
 import ./demand { Traffic }
 import ./downloads
 import ./link { Lanes, Link }
+import ./listing
 import ./operations
 import ./publishing
 import ./responders
@@ -18,6 +19,7 @@ import ./upkeep
 
 fn add_routes(edit router: http.Router<Text>) {
   downloads.add_routes(edit router)
+  listing.add_routes(edit router)
   operations.add_routes(edit router)
   publishing.add_routes(edit router)
   responders.add_routes(edit router)

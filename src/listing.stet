@@ -1,0 +1,54 @@
+// The list of current notices. It's public traffic too, so it's paced like a download.
+import json { Json }
+import server/http { IfSignedIn, Request }
+import server/verbs { Verbs }
+import ./catalog { Urgency }
+import ./responders
+import ./state { State, database }
+import ./transfer
+
+pub fn add_routes(edit router: http.Router<Text>) { router.stream("GET /notices", list) }
+
+data NoticeView is Json {
+  name: Text,
+  title: Text,
+  urgency: Urgency,
+  version: Int,
+  published_at: Moment?,
+}
+
+data NoticePage is Json { notices: List<NoticeView>, next: Text? }
+data Wanted is http.Query { from: Text = "" }
+
+fn list(visitor: IfSignedIn<Text>, edit out: http.Stream, request: Request, wanted: Wanted) {
+  audience = responders.audience_of(visitor)
+  body = database.read(request, state => json.encode(page_of(state, wanted.from)))
+
+  // It's how people find a critical notice, so it queues as one.
+  lane = transfer.lane_of(audience)
+  if not lane.admits(:critical, body.size) { return out.send(transfer.retry_later(audience, lane)) }
+  out.send_with(http.json(200, "").header("cache-control", "no-store"), to => {
+    to.set_length(body.size)
+    transfer.send_body(
+      edit to,
+      audience,
+      body.size,
+      (offset, size) => copy body.bytes[offset..offset + size],
+    )
+  })
+}
+
+fn page_of(state: State, cursor: Str) -> NoticePage {
+  page = state.notices.all().page(cursor, 50, (name, _) => {
+    current = try state.current(name)
+    NoticeView {
+      name,
+      title: current.version.title,
+      urgency: current.version.urgency,
+      version: current.number,
+      published_at: current.version.published_at,
+    }
+  })
+
+  NoticePage { notices: page.items, next: page.next }
+}
