@@ -156,6 +156,8 @@ fn Demand.review_audience(edit self, state: State, audience: Audience, now: Mome
     edit watch = @watches.at_to_edit(topic)
     watch.end_second()
     version = notices[i].version
+
+    // allow(slow-guard): a version has at most 16 editions.
     loads.push(Load {
       urgency: version.urgency,
       requests: watch.tally().requests(),

@@ -5,7 +5,7 @@ import server/http { IfSignedIn, Request, Response }
 import server/verbs { Verbs }
 import ./catalog { Edition, Name, Version }
 import ./ceiling { Ceiling }
-import ./choice { Lane }
+import ./choice
 import ./demand { Outcome, Topic, Traffic }
 import ./responders
 import ./state { Published, database }
@@ -15,10 +15,12 @@ pub fn add_routes(edit router: http.Router<Text>) { router.stream("GET /notices/
 
 fn download(visitor: IfSignedIn<Text>, edit out: http.Stream, request: Request, name: Name) {
   topic = Topic { audience: responders.audience_of(visitor), name }
-  match resumed_tag(request) {
+  was_handled = transfer.try_with_stream(topic.audience, () => match resumed_tag(request) {
     some(tag) => resume(edit out, request, topic, tag)
     none => begin(edit out, request, topic)
-  }
+  })
+
+  if not was_handled { turn_away(edit out, request, topic) }
 }
 
 // Returns the tag of the edition that the request continues, or none if it begins a download.
@@ -39,8 +41,8 @@ fn begin(edit out: http.Stream, request: Request, topic: Topic) {
   current = error.found(database.state().current(topic.name))
   ceiling = shared_state.read(Traffic, demand => demand.ceiling(topic))
   lane = transfer.lane_of(topic.audience)
-  edition = choice.choose(current.version, ceiling, lane)
-    else return turn_away(edit out, request, topic, lane)
+  edition =
+    choice.choose(current.version, ceiling, lane) else return turn_away(edit out, request, topic)
   span = match request.check_preconditions(http_version(edition)) {
     :full => none
     :partial(first, upto) => some(Span { first, upto })
@@ -61,16 +63,17 @@ fn resume(edit out: http.Stream, request: Request, topic: Topic, tag: Str) {
 
   lane = transfer.lane_of(topic.audience)
   if not choice.may_resume(published.version, span.upto - span.first, lane) {
-    return turn_away(edit out, request, topic, lane)
+    return turn_away(edit out, request, topic)
   }
 
   count(request, topic, :resumed)
   send(edit out, request, topic, published, edition, span)
 }
 
-fn turn_away(edit out: http.Stream, request: Request, topic: Topic, lane: Lane) {
-  count(request, topic, :told_to_retry)
-  out.send(transfer.retry_later(topic.audience, lane))
+fn turn_away(edit out: http.Stream, request: Request, topic: Topic) {
+  // Made-up names mustn't fill the memory with counts.
+  if database.state().notices.has(topic.name) { count(request, topic, :told_to_retry) }
+  out.send(transfer.retry_later(topic.audience))
 }
 
 fn outcome_of(version: Version, ceiling: Ceiling, sent: Edition) -> Outcome {

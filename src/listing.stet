@@ -2,6 +2,7 @@
 import json { Json }
 import server/http { IfSignedIn, Request }
 import server/verbs { Verbs }
+import ./budget { Audience }
 import ./catalog { Urgency }
 import ./responders
 import ./state { State, database }
@@ -25,15 +26,19 @@ fn list(visitor: IfSignedIn<Text>, edit out: http.Stream, request: Request, want
   body = database.read(request, state => json.encode(page_of(state, wanted.from)))
 
   // It's how people find a critical notice, so it queues as one.
-  lane = transfer.lane_of(audience)
-  if not lane.admits(:critical, body.size) { return out.send(transfer.retry_later(audience, lane)) }
+  was_sent = transfer.lane_of(audience).admits(:critical, body.size)
+    and transfer.try_with_stream(audience, () => send(edit out, audience, body))
+  if not was_sent { out.send(transfer.retry_later(audience)) }
+}
+
+fn send(edit out: http.Stream, audience: Audience, body: [u8]) {
   out.send_with(http.json(200, "").header("cache-control", "no-store"), to => {
     to.set_length(body.size)
     transfer.send_body(
       edit to,
       audience,
       body.size,
-      (offset, size) => copy body.bytes[offset..offset + size],
+      (offset, size) => copy body[offset..offset + size],
     )
   })
 }

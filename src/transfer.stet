@@ -4,11 +4,25 @@ import json
 import shared_state
 import tasks
 import server/http { BodyWriter, Response }
+import server/slots
 import ./budget { Audience }
 import ./choice { Lane }
 import ./demand { Traffic }
 import ./link { Booked, Link }
 import ./state { database }
+
+// A client that stops reading takes no bytes, but keeps one of the server's streams. So the public
+// may hold only half of those. Returns false, without calling `respond`, if it already does.
+pub fn try_with_stream(audience: Audience, respond: fn() fails error.Error) -> Bool {
+  if audience is :responders {
+    respond()
+    return true
+  }
+
+  capacity = http.capacity() else panic("the server isn't running")
+  limit = slots.Limit { name: "public downloads", max_per_key: capacity.max_long_running / 2 }
+  slots.try_run(limit, "", respond) is not none
+}
 
 pub fn lane_of(audience: Audience) -> Lane {
   Lane {
@@ -19,9 +33,9 @@ pub fn lane_of(audience: Audience) -> Lane {
 
 // The retry times are spread at random, so that a crowd doesn't come back all at once. The larger
 // the crowd, the wider the spread.
-pub fn retry_later(audience: Audience, lane: Lane) -> Response {
+pub fn retry_later(audience: Audience) -> Response {
   spread = shared_state.read(Traffic, demand => demand.time_to_clear(audience)).clamp(10s, 5m)
-  seconds = lane.wait.seconds() + 1 + Random.below(spread.seconds())
+  seconds = lane_of(audience).wait.seconds() + 1 + Random.below(spread.seconds())
   body = json.object().put("error", "busy").put("message", "try again in {seconds} s").finish()
   http.json(503, body).header("retry-after", "{seconds}")
 }

@@ -1,0 +1,148 @@
+#!/usr/bin/env python3
+"""Tries the built server with real sockets: the largest edition, a flood, and stalled clients."""
+import hashlib
+import http.client
+import json
+import os
+import socket
+import subprocess
+import time
+from concurrent.futures import ThreadPoolExecutor
+
+PORT = int(os.environ["PORT"])
+STAFF = "a-long-token-for-sam"
+LARGEST = 50_000_000
+
+
+def start(**settings):
+    env = {**os.environ, "STAFF_TOKENS": f"sam:{STAFF}", **settings}
+    server = subprocess.Popen([os.environ["PROGRAM"]], env=env, stdout=subprocess.PIPE)
+    assert server.stdout.readline(), "the server didn't start"
+    return server
+
+
+def call(method, path, body=None, key=None, headers=None):
+    headers = dict(headers or {})
+    if key:
+        headers["authorization"] = f"Bearer {key}"
+    if isinstance(body, dict):
+        body, headers["content-type"] = json.dumps(body), "application/json"
+    connection = http.client.HTTPConnection("127.0.0.1", PORT, timeout=40)
+    try:
+        connection.request(method, path, body, headers)
+        reply = connection.getresponse()
+        return reply, reply.read()
+    finally:
+        connection.close()
+
+
+def as_staff(method, path, body=None):
+    reply, contents = call(method, path, body, STAFF)
+    assert reply.status < 300, (path, reply.status, contents)
+    return json.loads(contents) if contents else None
+
+
+def release(name, editions):
+    draft = as_staff("POST", f"/notices/{name}/versions", {"title": name, "urgency": "critical"})
+    version = f"/notices/{name}/versions/{draft['number']}"
+    for edition, contents in editions.items():
+        as_staff("PUT", f"{version}/editions/{edition}", contents)
+    return as_staff("POST", f"{version}/publish")
+
+
+def set_budget(bytes_per_second):
+    as_staff("PUT", "/budget", {"bytes_per_second": bytes_per_second, "responder_percent": 50})
+
+
+def check_largest_edition(atlas, responder):
+    reply, contents = call("GET", "/notices/atlas", key=responder)
+    assert contents == atlas
+
+    resume = {"range": "bytes=49000001-", "if-range": reply.headers["etag"]}
+    assert call("GET", "/notices/atlas", headers=resume)[1] == atlas[49_000_001:]
+    too_large = call("PUT", "/notices/atlas/versions/1/editions/more", atlas + b"!", STAFF)
+    assert too_large[0].status == 413
+
+
+def check_flood(responder):
+    share, seconds = 100_000, 5
+    editions = {"map": os.urandom(200_000), "text": os.urandom(9_000)}
+    release("flood", editions)
+    set_budget(2 * share)
+    began = time.monotonic()
+
+    def keep_asking(_):
+        received = refused = 0
+        while time.monotonic() < began + seconds:
+            reply, contents = call("GET", "/notices/flood")
+            if reply.status == 503:
+                assert int(reply.headers["retry-after"]) > 0
+                refused += 1
+                time.sleep(0.05)
+            else:
+                assert contents == editions[reply.headers["notice-edition"]]
+                received += len(contents)
+        return received, refused
+
+    with ThreadPoolExecutor(100) as pool:
+        crowd = pool.map(keep_asking, range(100))
+        time.sleep(1)
+        asked = time.monotonic()
+        assert call("GET", "/notices/flood", key=responder)[1] == editions["map"]
+        responder_took = time.monotonic() - asked
+        received, refused = map(sum, zip(*crowd))
+
+    took = time.monotonic() - began
+    print(f"public: {received / took:.0f} bytes/s, {refused} refused; responder: {responder_took:.1f} s")
+    assert received <= share * (took + 0.1) and refused > 0
+    assert as_staff("GET", "/history")["entries"][-1]["event"] == "reduced"
+
+    # The map takes 2 s of the responders' share, and would take over a minute in the public's queue.
+    assert responder_took < 10
+
+
+def check_stalled_crowd(responder):
+    set_budget(100_000_000_000)
+    stalled = []
+    for _ in range(900):
+        client = socket.socket()
+        client.setsockopt(socket.SOL_SOCKET, socket.SO_RCVBUF, 4096)
+        client.connect(("127.0.0.1", PORT))
+        client.sendall(b"GET /notices/atlas HTTP/1.1\r\nhost: localhost\r\n\r\n")
+        stalled.append(client)
+
+    for client in stalled:
+        client.settimeout(20)
+    statuses = [client.recv(12)[-3:] for client in stalled]
+    assert set(statuses) == {b"200", b"503"}
+    assert call("GET", "/notices/flood", key=responder)[0].status == 200
+    for client in stalled:
+        client.close()
+
+
+def main():
+    atlas = os.urandom(LARGEST)
+    server = start()
+    try:
+        responder = as_staff("POST", "/responders", {"name": "medic"})["key"]
+        set_budget(100_000_000_000)
+        saved = release("atlas", {"map": atlas})["editions"][0]
+        assert saved["sha256"] == hashlib.sha256(atlas).hexdigest()
+        server.kill()
+        server.wait()
+
+        server = start()
+        check_largest_edition(atlas, responder)
+        check_flood(responder)
+        server.terminate()
+        assert server.wait(15) == 0
+
+        # With this much memory, the server has room for fewer downloads than will stall.
+        server = start(STET_MEMORY="256M")
+        check_stalled_crowd(responder)
+        as_staff("DELETE", "/notices/atlas/versions/1")
+    finally:
+        server.kill()
+
+
+main()
