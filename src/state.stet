@@ -49,11 +49,30 @@ fn State.published(self, name: Str, number: Int) -> Published? {
 }
 
 pub fn State.current(self, name: Str) -> Published? {
+  // It's the version that was published last, and never a draft or an older one.
+  claim if result is some(found) {
+    @notices.row(name)?.last_published == found.number
+      and @versions.row((name, found.number)) == found.version
+      and found.version.published_at is not none
+  }
+
+  claim if @notices.row(name) is some(notice)
+      and @versions.row((name, notice.last_published)) is some(last) {
+    (result is none) == (last.published_at is none)
+  }
+
   @published(name, (try @notices.get(name)).last_published)
 }
 
 // Finds the edition that a download began with, even if its version is now superseded.
 pub fn State.find_edition(self, name: Str, tag: Str) -> (Published, Edition)? {
+  claim if result is some((found, same)) {
+    same.tag == tag
+      and found.version.editions.has(same)
+      and found.version.published_at is not none
+      and @versions.row((name, found.number)) == found.version
+  }
+
   published = try @published(name, try catalog.version_number_in(tag))
   edition = try published.version.editions.first_where(each => each.tag == tag)
   (published, edition)
@@ -106,7 +125,8 @@ pub State is saved_state.Stored {
       now is some(later) and later.last_published >= earlier.last_published
     })
 
-    tx.guard_rule("a notice never goes back to an older version", moves_forward)
+    kept_order = tx.keeps_rule("a notice never goes back to an older version", moves_forward)
+    proved require kept_order
 
     keeps_editions = versions.all_changes(before.versions, (_, was, now) => {
       if was is some(earlier) and now is some(later) {
@@ -116,7 +136,8 @@ pub State is saved_state.Stored {
       }
     })
 
-    tx.guard_rule("a version's editions are never replaced", keeps_editions)
+    kept_editions = tx.keeps_rule("a version's editions are never replaced", keeps_editions)
+    proved require kept_editions
 
     keeps_bytes = chunks.all_changes(before.chunks, (_, was, now) => was is none or now is none)
     tx.guard_rule("an edition's bytes are never rewritten", keeps_bytes)

@@ -47,6 +47,13 @@ pub fn send_body(
   size: Int,
   read: fn(Int, Int) -> List<u8> fails error.Error,
 ) {
+  // Each piece has waited for a turn of its own, in this audience's lane, that covers its size.
+  claim before BodyWriter.add_now(_, piece) {
+    last wait_for_turn(lane, booked) returned _ and lane == audience and piece.size <= booked
+  }
+
+  claim before BodyWriter.add_now(_, _) { BodyWriter.add_now.calls.size < wait_for_turn.calls.size }
+
   var sent = 0
   while sent < size {
     count = min(size - sent, link.piece_bytes(database.state().budget.rate(audience)))
@@ -59,6 +66,9 @@ pub fn send_body(
 }
 
 fn wait_for_turn(audience: Audience, bytes: Booked) {
+  claim before Link.book(lane, _, booked, _) { lane == audience and booked == bytes }
+  claim if succeeds { Link.book called }
+
   now = Clock.monotonic()
   turn = Link.book(audience, database.state().budget, bytes, now)
   if tasks.sleep(max(turn - now, 0s)) is not :woke {
