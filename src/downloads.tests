@@ -106,6 +106,8 @@ test "a resume that doesn't name one of the notice's editions is refused" {
 
     // A range from the first byte has nothing to be joined to.
     expect anonymous().with_header("range", "bytes=0-4").get("/notices/flood").body == "Leave"
+    expect anonymous().with_header("range", "bytes=0-0,5-").get("/notices/flood").body
+      == "Leave now"
   })
 }
 

@@ -26,3 +26,11 @@ test "only staff issue keys, even to a responder with a staff member's name" {
     expect new_responder("sam").post("/responders", `{"name":"me"}`).status() == 403
   })
 }
+
+test "a name that no path could revoke is refused" {
+  with_server(() => {
+    for body in [`{"name":"."}`, `{"name":".."}`, `{"name":"a/b"}`, `{"name":""}`] {
+      expect staff().post("/responders", body).status() == 400
+    }
+  })
+}
