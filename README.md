@@ -1,3 +1,92 @@
 # Downloads During a Disaster
 
-An HTTP file service for emergency notices. SPEC.md says what it's for.
+An HTTP file service for emergency notices. Staff upload each notice in several editions. The
+service splits a byte budget between responders and the public, and sends each download at the pace
+of its share. When demand outgrows a share, it steps down to lighter editions and then to retry
+times, the least urgent notices first. It steps back up slowly, and records what it did and why.
+
+## Running it
+`stet build` writes the program to tmp/main.
+
+    export TOKEN=$(head -c 24 /dev/urandom | base64)
+    STAFF_TOKENS=sam:$TOKEN tmp/main &
+
+`STAFF_TOKENS` is a comma-separated list of name:token pairs. `HOST` (127.0.0.1), `PORT` (8080) and
+`DATA` (data) say where it listens and saves. In public, put TLS in front of it and set `HOSTS` to
+its names. A proxy there mustn't cache downloads.
+
+    staff() { curl -sS -w '\n' -H "Authorization: Bearer $TOKEN" "127.0.0.1:8080$@"; }
+    echo 'Leave the valley by the north road.' > flood.txt
+    head -c 300000 /dev/urandom > map.pdf
+
+    staff /budget -X PUT --json '{"bytes_per_second": 1000000, "responder_percent": 30}'
+    staff /notices/flood/versions --json '{"title": "Leave the valley", "urgency": "critical"}'
+    staff /notices/flood/versions/1/editions/map.pdf -T map.pdf -H 'Content-Type: application/pdf'
+    staff /notices/flood/versions/1/editions/text.txt -T flood.txt -H 'Content-Type: text/plain'
+    staff /notices/flood/versions/1/publish -X POST
+    staff /responders --json '{"name": "engine-7"}'    # Its key is shown only this once.
+
+    # Download part of the notice, and then resume it.
+    ETAG=$(curl -sS 127.0.0.1:8080/notices/flood -r 0-999 -o got -w '%header{etag}')
+    curl -sS 127.0.0.1:8080/notices/flood -C - -H "If-Range: $ETAG" -o got
+
+    staff /status
+    staff /history
+
+## Routes
+| Who | Route | What it does |
+|-|-|-|
+| Anyone | `GET /notices` | Lists the current notices |
+| Anyone | `GET /notices/:name` | Sends an edition, or 503 with `Retry-After` |
+| Staff | `GET`, `POST /notices/:name/versions` | Lists versions, or drafts one with a `title` and an `urgency`: `routine`, `important` or `critical` |
+| Staff | `PUT …/versions/:number/editions/:edition` | Adds a file of up to 50 MB. A version may have 16 |
+| Staff | `POST …/versions/:number/publish` | Makes it current, and supersedes the last |
+| Staff | `PATCH`, `DELETE …/versions/:number` | Changes its `urgency`, or deletes it |
+| Staff | `GET`, `POST /responders`, `DELETE /responders/:name` | Lists, issues and revokes keys |
+| Staff | `GET`, `PUT /budget` | At first it's 1,250,000 bytes/s, with 30% for responders |
+| Staff | `GET /status` | What's on offer now, and how the last 30 s of requests were answered |
+| Staff | `GET /history` | Each reduction, restoration and spell of crowding, with its reason |
+| Anyone | `GET /healthz` | Says that the server is up |
+
+A responder sends their key as a bearer token. A download's `notice-version`, `notice-status`,
+`notice-edition` and `notice-share` headers say what was sent, and from whose share. To resume,
+send `Range`, with the download's `ETag` as `If-Range` or `If-Match`. A list that has more gives
+`next`, to pass as `?from=`.
+
+## How it decides
+- **Pace** (src/link.stet). Each piece of a response books time in its audience's lane, and waits
+  its turn. Responders and the public have separate lanes.
+- **Demand** (src/demand.stet, plan.stet, ceiling.stet). Every second, each share is divided among
+  the requests of the last 30 s. A notice whose edition no longer fits gets a lower ceiling at once.
+  It rises by one edition after each 15 s in which that would fit in 75% of the share.
+- **Each request** (src/choice.stet) gets the richest edition under the ceiling that wouldn't spend
+  over 30 s queuing, or else the lightest. It gets a retry time if the lane's queue is over 1 s for
+  a routine notice, 2 s for an important one or 4 s for a critical one. Those limits are halved for
+  a file of more than one piece, which is 50 ms of the share or 64 KiB, whichever is less.
+
+## What's proved, and what's tested
+**Proved**
+- Under one budget, the turns that the public is given in any period add up to no more than its
+  share of that period plus 0.1 s. No public booking changes a responder's turn, and the
+  responders' share is at least their percentage.
+- Every piece of a download has first booked a turn of its own that covers its size. Only a caller
+  signed in as a responder is given the responders' audience.
+- Looking up a notice gives the version that's recorded as its last published, and never a draft.
+  No route can move that record back. The chosen edition is one of that version's.
+- An edition that's found for a resume has the tag that was asked for, and isn't a draft's. No route
+  can replace a version's edition.
+- The queue doesn't turn away a new download while it would let in a less urgent one. With no queue
+  and no ceiling, the richest edition is chosen.
+- The editions planned for recent demand fit the capacity, unless even the lightest don't. A ceiling
+  never offers more than was planned, and rises by one edition, only after 15 calm reviews.
+
+**Checked on every change:** only staff change notices, keys or the budget, and an edition's bytes
+are never rewritten.
+
+**Only tested:** that the routes join those parts up rightly, including sleeping until a turn,
+sign-in, ranges and the bytes that are sent; counting demand, and giving spare bytes to the more
+urgent notice; retry times, the status and the history; and crashes, power failures and a full
+disk. test/load.py tries the built server with a 50 MB edition, a flood and 900 stalled clients.
+
+**Outside the budget:** refusals and other replies with no file, staff's traffic, and TCP and TLS
+overhead. Set the budget below the link's real speed. See the first question in NOTES.md.
