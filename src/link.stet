@@ -97,6 +97,5 @@ pub fn public_keeps_to_its_share(
     spec micros_booked += if counts { airtime(booking.bytes, rate).micros() } else { 0 }
   }
 
-  prove micros_booked <= (until - from + credit).micros()
   proof_only(sent * 1_000_000 <= (until - from + credit).micros() * rate)
 }

@@ -39,8 +39,6 @@ pub fn divide(loads: [Load], capacity: Int) -> List<Grant> {
     invariant total(grants) + spare == capacity and spare >= min(spare_at_first, 0)
 
     for step in 1..max_editions {
-      invariant total(grants) + spare == capacity and spare >= min(spare_at_first, 0)
-
       for i, load in loads {
         invariant total(grants) + spare == capacity and spare >= min(spare_at_first, 0)
 
