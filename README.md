@@ -13,7 +13,8 @@ times, the least urgent notices first. It steps back up slowly, and records what
 
 `STAFF_TOKENS` is a comma-separated list of name:token pairs. `HOST` (127.0.0.1), `PORT` (8080) and
 `DATA` (data) say where it listens and saves. In public, put TLS in front of it and set `HOSTS` to
-its names. A proxy there mustn't cache downloads.
+its names. A proxy there mustn't cache downloads. Allow 1 GB of memory, since the largest upload
+takes about 400 MB while it's saved.
 
     staff() { curl -sS -w '\n' -H "Authorization: Bearer $TOKEN" "127.0.0.1:8080$@"; }
     echo 'Leave the valley by the north road.' > flood.txt
@@ -84,9 +85,10 @@ send `Range`, with the download's `ETag` as `If-Range` or `If-Match`. A list tha
 are never rewritten.
 
 **Only tested:** that the routes join those parts up rightly, including sleeping until a turn,
-sign-in, ranges and the bytes that are sent; counting demand, and giving spare bytes to the more
-urgent notice; retry times, the status and the history; and crashes, power failures and a full
-disk. test/load.py tries the built server with a 50 MB edition, a flood and 900 stalled clients.
+sign-in, ranges and the bytes that are sent; counting demand, giving spare bytes to the more
+urgent notice, and that a ceiling does rise in the end; retry times, the status and the history; and
+crashes, power failures and a full disk.
+test/load.py tries the built server with a 50 MB edition, a flood and 900 stalled clients.
 
 **Outside the budget:** refusals and other replies with no file, staff's traffic, and TCP and TLS
 overhead. Set the budget below the link's real speed. See the first question in NOTES.md.
