@@ -5,8 +5,11 @@ import ./main
 
 const staff_token = "a-long-token-for-sam"
 
-pub fn with_server(scene: fn()) {
-  scenarios.run(main.main, settings: ["STAFF_TOKENS=sam:{staff_token}"], scene)
+pub fn with_server(scene: fn()) { with_settings([], scene) }
+
+pub fn with_settings(settings: [Str], scene: fn()) {
+  tokens = "STAFF_TOKENS=sam:{staff_token}"
+  scenarios.run(main.main, settings: [tokens[..]] + settings, scene)
 }
 
 pub fn with_key(name: Str, key: Str) -> TestClient {
