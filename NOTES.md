@@ -36,7 +36,8 @@
   or deleted gets 410. A range that starts at byte 0 and names no ETag is a new download.
 - In a long queue, a resume gets a retry time until what's left would get in as a new download.
 - Staff, and anyone with a wrong or revoked key, download from the public's share.
-- Each download or list is charged 512 bytes for its headers.
+- A reply is charged its real size, and up to 150 bytes more for headers that the library may add.
+  Plans for demand take a download's headers as 512 bytes.
 - A new budget applies from each download's next piece. Turns that are already booked stand.
 - Retry times are spread at random over the time that recent demand would take to clear, which is
   taken as 10 s to 5 minutes.

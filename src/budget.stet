@@ -15,7 +15,8 @@ pub data Budget is Json { bytes_per_second: BytesPerSecond, responder_percent: P
 // A 10 Mbit/s link, until an operator says otherwise.
 pub const initial = Budget { bytes_per_second: 1_250_000, responder_percent: 30 }
 
-// What each response is charged for its headers, which can outweigh a notice in plain text.
+// What a plan allows for a download's headers, which can outweigh a notice in plain text. What a
+// reply is really charged for them comes from src/wire.stet.
 pub const header_bytes = 512
 
 pub fn Budget.rate(self, audience: Audience) -> Rate {

@@ -10,6 +10,7 @@ import ./demand { Outcome, Topic, Traffic }
 import ./responders
 import ./state { Published, database }
 import ./transfer
+import ./wire
 
 pub fn add_routes(edit router: http.Router<Text>) { router.stream("GET /notices/:name", download) }
 
@@ -111,15 +112,19 @@ fn send(
 ) {
   // The library only sends part of a file such as an SVG as an attachment.
   file_name = "{topic.name}-{edition.name}"
-  head = match part {
+  file = match part {
     none => http.user_file(edition.media_type, []).as_inline(file_name)
     some(_) => http.user_file_download(edition.media_type, file_name, [])
   }
 
   (first, upto) = (part?.first else 0, part?.upto else edition.size)
-  out.send_with(labeled(head, topic, published, edition), to => {
+  head = labeled(file, topic, published, edition)
+  range_bytes = wire.header_bytes("content-range", "bytes {first}-{upto}/{edition.size}")
+  head_bytes = wire.head_bytes(request, head, upto - first)
+    + if part is none { 0 } else { range_bytes }
+  out.send_with(head, to => {
     if part is none { to.set_length(upto) } else { to.set_range(first, upto, edition.size) }
-    transfer.send_body(edit to, topic.audience, upto - first, (offset, size) => {
+    transfer.send_body(edit to, topic.audience, head_bytes, upto - first, (offset, size) => {
       database.read(request, state => state.bytes_of(edition.tag, first + offset, size))
         else fail gone()
     })

@@ -10,7 +10,9 @@ import ./budget { Audience, Budget, Rate }
 pub const credit = 100ms
 
 pub const max_piece_bytes = 65_536
-pub type Booked = Int where 0 <= it <= max_piece_bytes + budget.header_bytes
+
+// A piece, and the headers that may go with it.
+pub type Booked = Int where 0 <= it <= 2 * max_piece_bytes
 
 // Each field is when that lane's last booking ends.
 pub type Lanes {

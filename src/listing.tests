@@ -31,10 +31,12 @@ test "a crowd for the list is held to the public's share" {
   with_server(() => {
     expect put_budget(10_000, 50).status() == 200
     medic = new_responder("medic")
-    statuses =
-      tasks.map_index(61, i => (if i == 60 { medic } else { anonymous() }).get("/notices").status())
+    statuses = tasks.map_index(
+      101,
+      i => (if i == 100 { medic } else { anonymous() }).get("/notices").status(),
+    )
 
-    // Each costs 526 bytes, and 4.1 s of the share is 20,500. The last one in may overrun that.
-    expect statuses[..60].count(status => status == 200) == 39 and statuses[60] == 200
+    // Each costs 266 bytes, and 4.1 s of the share is 20,500. The last one in may overrun that.
+    expect statuses[..100].count(status => status == 200) == 78 and statuses[100] == 200
   })
 }

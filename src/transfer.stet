@@ -40,10 +40,12 @@ pub fn retry_later(audience: Audience) -> Response {
   http.json(503, body).header("retry-after", "{seconds}")
 }
 
-// `read` is given an offset into the body and a count, and returns that many bytes.
+// `read` is given an offset into the body and a count, and returns that many bytes. The headers,
+// which take `head_bytes`, go with the first piece.
 pub fn send_body(
   edit to: BodyWriter,
   audience: Audience,
+  head_bytes: Size,
   size: Int,
   read: fn(Int, Int) -> List<u8> fails error.Error,
 ) {
@@ -57,7 +59,7 @@ pub fn send_body(
   var sent = 0
   while sent < size {
     count = min(size - sent, link.piece_bytes(database.state().budget.rate(audience)))
-    wait_for_turn(audience, if sent == 0 { budget.header_bytes + count } else { count })
+    wait_for_turn(audience, if sent == 0 { head_bytes + count } else { count })
     piece = read(sent, count)
     if piece.size != count { panic("a piece isn't the size that was booked") }
     to.add_now(piece)

@@ -1,0 +1,48 @@
+// How many bytes a reply takes on the link besides its body. The library adds headers as it sends,
+// and doesn't say which, so this allows for each that it may add. src/share.tests compares the
+// result with the bytes that arrive.
+import server/http { Request, Response }
+
+// A Response can't list its headers, so a new one has to be named here.
+const header_names: List<Text> = [
+  "accept-ranges", "cache-control", "content-disposition", "content-security-policy",
+  "content-type", "etag", "notice-edition", "notice-share", "notice-status", "notice-version",
+  "referrer-policy", "x-content-type-options",
+]
+
+pub fn header_bytes(name: Str, value: Str) -> Int { name.size + value.size + ": \r\n".size }
+
+// Returns at least the size of the status line and the headers.
+pub fn head_bytes(request: Request, response: Response, body_size: Int) -> Int {
+  own = header_names.filter_map(name => header_bytes(name, try response.get_header(name)))
+  own.sum() + framing_bytes(request, body_size) + added_bytes(response)
+}
+
+// What HTTP itself needs, with the longest status line that a notice can get.
+fn framing_bytes(request: Request, body_size: Int) -> Int {
+  "HTTP/1.1 416 Range Not Satisfiable\r\n\r\n".size
+    + header_bytes("date", "Fri, 08 Jan 2027 09:00:00 GMT")
+    + header_bytes("content-length", "{body_size}")
+    + header_bytes("connection", "close")
+    + if request.has_body() { "HTTP/1.1 100 Continue\r\n\r\n".size } else { 0 }
+}
+
+fn added_bytes(response: Response) -> Int {
+  // This goes to a caller with a wrong key, whom a handler can't tell from a guest.
+  var bytes = header_bytes("www-authenticate", `Bearer error="invalid_token"`)
+  if response.get_header("content-type") is not none
+      and response.get_header("x-content-type-options") is none {
+    bytes += header_bytes("x-content-type-options", "nosniff")
+  }
+
+  // A file of a type that the library doesn't know gets a second policy.
+  if response.get_header("content-security-policy") is not none {
+    bytes += header_bytes("content-security-policy", "sandbox; default-src 'none'")
+  }
+
+  if Env.get("STET_BEHIND_PROXY") is some(proxy) and proxy.starts_with("https") {
+    bytes += header_bytes("strict-transport-security", "max-age=31536000")
+  }
+
+  bytes
+}
