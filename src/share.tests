@@ -22,11 +22,12 @@ fn allowed_bytes(rate: Int, time: Duration) -> Int { (time + 100ms).micros() * r
 data Arrival { at: Duration, reply: Reply }
 
 // For `time`, each client asks again as soon as it's answered. Returns the replies as they came.
+// No client's part of the share is near 100 replies, and stopping there lets a failure show soon.
 fn flood(clients: Int, time: Duration, ask: concurrent fn(Int) -> Reply) -> List<Arrival> {
   began = Clock.monotonic()
   by_client = tasks.map_index(clients, i => {
     var arrivals = List<Arrival>()
-    while Clock.monotonic() < began + time {
+    while Clock.monotonic() < began + time and arrivals.size < 100 {
       reply = ask(i)
       arrivals.push(Arrival { at: Clock.monotonic() - began, reply })
     }
@@ -59,6 +60,114 @@ test "ten clients that fetch a short text with long names are within the share" 
     arrivals = flood(10, 10s, _ => client.get("/notices/{name}"))
     expect_within(public_share, arrivals)
     expect arrivals.all(arrival => arrival.reply.status() is 200 | 206)
+  })
+}
+
+fn release_flood() {
+  release("flood", [("map", numbered("map", 20_000)), ("text", numbered("go", 2_000))])
+}
+
+fn withdraw(name: Str) {
+  release(name, [("text", "Go")])
+  expect staff().delete("/notices/{name}/versions/1").status() == 204
+}
+
+fn timed(ask: fn() -> Reply) -> Arrival {
+  began = Clock.monotonic()
+  reply = ask()
+  Arrival { at: Clock.monotonic() - began, reply }
+}
+
+// Returns the bytes of the replies that carried an edition and had arrived by `time`.
+fn edition_bytes(arrivals: [Arrival], time: Duration) -> Int {
+  arrivals
+    .filter(
+      each => each.at <= time and each.reply.status() == 200 and not each.reply.body.is_empty()
+    )
+    .sum(each => size_of(each.reply))
+}
+
+test "500 clients that ask again at once are within the share, and don't slow a responder" {
+  set_time_limit(2m)
+  with_server(() => {
+    set_small_budget()
+    release_flood()
+    medic = new_responder("medic")
+    (arrivals, for_medic) = tasks.all(
+      () => flood(500, 20s, _ => anonymous().get("/notices/flood")),
+      () => {
+        wait(10s)
+        timed(() => medic.get("/notices/flood"))
+      },
+    )
+
+    expect_within(public_share, arrivals)
+    expect edition_bytes(arrivals, 20s) >= 175_000
+    for refused in arrivals.map(each => each.reply).filter(reply => reply.status() != 200) {
+      expect refused.status() == 503 and refused.text_at("error") == "busy"
+      expect refused.header("retry-after").to_int() is some(seconds) and seconds > 0
+    }
+
+    expect for_medic.reply.body == numbered("map", 20_000) and for_medic.at < 1300ms
+  })
+}
+
+test "100 clients that repeat a request for a short reply are within the share" {
+  set_time_limit(2m)
+  status = each(200, 304, 404, 428, 410, 416)
+  with_server(() => {
+    set_small_budget()
+    release("flood", [("text", numbered("go", 2_000))])
+    withdraw("fire")
+    tag = anonymous().get("/notices/flood").header("etag")
+    wait(1s)
+
+    arrivals = flood(100, 10s, _ => {
+      from_5 = anonymous().with_header("range", "bytes=5-")
+      past_end = anonymous().with_header("range", "bytes=2000-")
+      match status {
+        200 => anonymous().call("HEAD", "/notices/flood", "")
+        304 => anonymous().with_header("if-none-match", tag).get("/notices/flood")
+        404 => anonymous().get("/notices/fire")
+        428 => from_5.get("/notices/flood")
+        410 => from_5.with_header("if-range", `"1-unknown"`).get("/notices/flood")
+        else => past_end.with_header("if-range", tag).get("/notices/flood")
+      }
+    })
+
+    expect_within(public_share, arrivals)
+    expect arrivals.all(arrival => arrival.reply.status() == status)
+  })
+}
+
+test "a flood for a withdrawn notice doesn't keep anyone from a current one" {
+  with_server(() => {
+    set_small_budget()
+    release("flood", [("text", numbered("go", 2_000))])
+    withdraw("fire")
+    (_, got) = tasks.all(
+      () => flood(100, 10s, _ => anonymous().get("/notices/fire")),
+      () => {
+        wait(5s)
+        timed(() => anonymous().get("/notices/flood"))
+      },
+    )
+
+    expect got.reply.body == numbered("go", 2_000) and got.at < 300ms
+  })
+}
+
+test "on a quiet service, a short reply comes at once" {
+  with_server(() => {
+    release_flood()
+    tag = anonymous().get("/notices/flood").header("etag")
+    for (status, got) in [
+      (200, timed(() => anonymous().call("HEAD", "/notices/flood", ""))),
+      (304, timed(() => anonymous().with_header("if-none-match", tag).get("/notices/flood"))),
+      (404, timed(() => anonymous().get("/notices/fire"))),
+    ] {
+      expect got.reply.status() == status and got.at < 10ms
+    }
   })
 }
 
