@@ -6,6 +6,10 @@ limits src/main.stet
   may read $BACKUP_SENT
   // `including` lets an operator link a subfolder to another disk, which they name in MORE_DATA.
   may edit ($DATA or data) including $MORE_DATA
-  // A streamed body has to be paced, and only src/transfer does that.
+  // All that a stream sends has to be paced, and only src/transfer does that.
+  only src/transfer may use http.Stream.send, http.Stream.send_with, http.Stream.send_file
+  only src/transfer may use http.Stream.respond, http.Stream.start, http.Stream.start_response
+  only src/transfer may use http.Stream.start_sized, http.Stream.start_download
+  only src/transfer may use http.Stream.start_download_range
   only src/transfer may use http.BodyWriter.add, http.BodyWriter.add_now
   nobody may use saved_state.Tx.skip_proof

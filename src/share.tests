@@ -78,11 +78,11 @@ fn timed(ask: fn() -> Reply) -> Arrival {
   Arrival { at: Clock.monotonic() - began, reply }
 }
 
-// Returns the bytes of the replies that carried an edition and had arrived by `time`.
-fn edition_bytes(arrivals: [Arrival], time: Duration) -> Int {
+// Returns the bytes of the replies that carried an edition or a list, and had arrived by `time`.
+fn notice_bytes(arrivals: [Arrival], time: Duration) -> Int {
   arrivals
     .filter(
-      each => each.at <= time and each.reply.status() == 200 and not each.reply.body.is_empty()
+      each => each.at <= time and each.reply.status() < 300 and not each.reply.body.is_empty()
     )
     .sum(each => size_of(each.reply))
 }
@@ -102,7 +102,7 @@ test "500 clients that ask again at once are within the share, and don't slow a 
     )
 
     expect_within(public_share, arrivals)
-    expect edition_bytes(arrivals, 20s) >= 175_000
+    expect notice_bytes(arrivals, 20s) >= 175_000
     for refused in arrivals.map(each => each.reply).filter(reply => reply.status() != 200) {
       expect refused.status() == 503 and refused.text_at("error") == "busy"
       expect refused.header("retry-after").to_int() is some(seconds) and seconds > 0
@@ -193,7 +193,26 @@ data Setting {
   is_behind_tls: Bool,
 }
 
-type Ask = whole | first_byte | resume | list
+type Ask =
+  | whole
+  | first_byte
+  | resume
+  | list
+  | head
+  | head_of_list
+  | unchanged
+  | wrong_match
+  | no_tag
+  | unknown_tag
+  | past_end
+  | two_ranges
+  | missing
+  | head_of_missing
+  | bad_name
+  | bad_path
+  | bad_query
+  | large_body
+  | other_owner
 
 // `began` is the reply to an earlier download of the notice.
 fn Ask.send(self, client: TestClient, path: Str, began: Reply) -> Reply {
@@ -202,6 +221,22 @@ fn Ask.send(self, client: TestClient, path: Str, began: Reply) -> Reply {
     :first_byte => client.with_header("range", "bytes=0-0").get(path)
     :resume => resuming(client, began, "-1").get(path)
     :list => client.get("/notices")
+    :head => client.call("HEAD", path, "")
+    :head_of_list => client.call("HEAD", "/notices", "")
+    :unchanged => client.with_header("if-none-match", began.header("etag")).get(path)
+    :wrong_match => client.with_header("if-match", `"other"`).get(path)
+    :no_tag => client.with_header("range", "bytes=5-").get(path)
+    :unknown_tag =>
+      client.with_header("range", "bytes=5-").with_header("if-range", `"1-x"`).get(path)
+    :past_end => resuming(client, began, "999-").get(path)
+    :two_ranges => resuming(client, began, "0-0,2-").get(path)
+    :missing => client.get("/notices/missing")
+    :head_of_missing => client.call("HEAD", "/notices/missing", "")
+    :bad_name => client.get("/notices/NOT-A-NAME")
+    :bad_path => client.get("/notices/a%2Fb")
+    :bad_query => client.get("/notices?from=a&from=b")
+    :large_body => client.call("GET", path, "x".repeat(70_000))
+    :other_owner => client.with_header("stet-owner", "someone-else").get(path)
   }
 }
 
@@ -239,5 +274,30 @@ test "any reply is charged its real size or a little more, to its own share" (se
       charged = allowed_bytes(100, Clock.monotonic() - asked_at)
       expect size <= charged <= size + 150
     }
+  })
+}
+
+type Asks = List<Ask> where 1 <= it.size <= 4
+
+// On this share, 20 clients who want the notice are asking for more than fits, and are told to
+// retry.
+test "whatever a crowd asks, it's within its share, and a quarter of that is notices" (
+  setting: Setting,
+  asks: Asks,
+) {
+  set_time_limit(5m)
+  with_settings(if setting.is_behind_tls { ["STET_BEHIND_PROXY=https"] } else { [] }, () => {
+    (path, client) = (setting.publish(), setting.client())
+    began = client.get(path)
+    expect put_budget(10_000, if setting.caller is :responder { 20 } else { 80 }).status() == 200
+    wait(1s)
+
+    arrivals = flood(40, 20s, i => {
+      ask = if i % 2 == 0 { Ask.whole } else { asks[i / 2 % asks.size] }
+      ask.send(client, path, began)
+    })
+
+    expect_within(2_000, arrivals)
+    expect notice_bytes(arrivals, 20s) >= 2_000 * 20 / 4
   })
 }
