@@ -4,7 +4,8 @@ import ./catalog { Edition, Urgency, Version }
 import ./ceiling { Ceiling }
 import ./link
 
-// The state of an audience's lane. `wait` is how long a piece that's booked now has to queue.
+// The state of an audience's lane. `wait` is how long a piece that's booked now has to queue behind
+// other content. Short replies are left out of it, so that they can't get anyone turned away.
 pub data Lane { rate: Rate, wait: Duration }
 
 // The most time that a download of a richer edition should spend queuing behind others.

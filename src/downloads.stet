@@ -9,19 +9,16 @@ import ./choice
 import ./demand { Outcome, Topic, Traffic }
 import ./responders
 import ./state { Published, database }
-import ./transfer
-import ./wire
+import ./transfer { Span }
 
 pub fn add_routes(edit router: http.Router<Text>) { router.stream("GET /notices/:name", download) }
 
 fn download(visitor: IfSignedIn<Text>, edit out: http.Stream, request: Request, name: Name) {
   topic = Topic { audience: responders.audience_of(visitor), name }
-  was_handled = transfer.try_with_stream(topic.audience, () => match resumed_tag(request) {
+  match resumed_tag(request) {
     some(tag) => resume(edit out, request, topic, tag)
     none => begin(edit out, request, topic)
-  })
-
-  if not was_handled { turn_away(edit out, request, topic) }
+  }
 }
 
 // Returns the tag of the edition that the request continues, or none if it begins a download.
@@ -47,11 +44,15 @@ fn begin(edit out: http.Stream, request: Request, topic: Topic) {
   span = match request.check_preconditions(http_version(edition)) {
     :full => none
     :partial(first, upto) => some(Span { first, upto })
-    other => return out.send(other.empty_response(http_version(edition)))
+    other => return send_no_file(edit out, request, topic, edition, other)
   }
 
-  count(request, topic, outcome_of(current.version, ceiling, edition))
-  send(edit out, request, topic, current, edition, span)
+  was_sent = transfer.try_with_stream(request, topic.audience, () => {
+    count(request, topic, outcome_of(current.version, ceiling, edition))
+    send(edit out, request, topic, current, edition, span)
+  })
+
+  if not was_sent { turn_away(edit out, request, topic) }
 }
 
 fn resume(edit out: http.Stream, request: Request, topic: Topic, tag: Str) {
@@ -59,22 +60,33 @@ fn resume(edit out: http.Stream, request: Request, topic: Topic, tag: Str) {
   span = match request.check_preconditions(http_version(edition)) {
     :full => fail error.bad_request("ask for one range of bytes", code: "bad_range")
     :partial(first, upto) => Span { first, upto }
-    other => return out.send(other.empty_response(http_version(edition)))
+    other => return send_no_file(edit out, request, topic, edition, other)
   }
 
   lane = transfer.lane_of(topic.audience)
-  if not choice.may_resume(published.version, span.upto - span.first, lane) {
-    return turn_away(edit out, request, topic)
-  }
+  was_sent = choice.may_resume(published.version, span.upto - span.first, lane)
+    and transfer.try_with_stream(request, topic.audience, () => {
+      count(request, topic, :resumed)
+      send(edit out, request, topic, published, edition, span)
+    })
 
-  count(request, topic, :resumed)
-  send(edit out, request, topic, published, edition, span)
+  if not was_sent { turn_away(edit out, request, topic) }
 }
 
 fn turn_away(edit out: http.Stream, request: Request, topic: Topic) {
-  // Made-up names mustn't fill the memory with counts.
-  if database.state().notices.has(topic.name) { count(request, topic, :told_to_retry) }
-  out.send(transfer.retry_later(topic.audience))
+  count(request, topic, :told_to_retry)
+  transfer.send_retry_time(edit out, request, topic.audience)
+}
+
+// Sends a 304, a 412 or a 416.
+fn send_no_file(
+  edit out: http.Stream,
+  request: Request,
+  topic: Topic,
+  edition: Edition,
+  why: http.ConditionalResult,
+) {
+  transfer.send_short(edit out, request, topic.audience, why.empty_response(http_version(edition)))
 }
 
 fn outcome_of(version: Version, ceiling: Ceiling, sent: Edition) -> Outcome {
@@ -93,9 +105,6 @@ fn count(request: Request, topic: Topic, outcome: Outcome) {
     shared_state.change(Traffic, (demand, _) => demand.count(topic, outcome))
   }
 }
-
-// The bytes from `first` up to but not including `upto`.
-data Span { first: Int, upto: Int }
 
 fn http_version(edition: Edition) -> http.Version {
   http.Version { tag: edition.tag, size: edition.size }
@@ -117,18 +126,18 @@ fn send(
     some(_) => http.user_file_download(edition.media_type, file_name, [])
   }
 
-  (first, upto) = (part?.first else 0, part?.upto else edition.size)
   head = labeled(file, topic, published, edition)
-  range_bytes = wire.header_bytes("content-range", "bytes {first}-{upto}/{edition.size}")
-  head_bytes = wire.head_bytes(request, head, upto - first)
-    + if part is none { 0 } else { range_bytes }
-  out.send_with(head, to => {
-    if part is none { to.set_length(upto) } else { to.set_range(first, upto, edition.size) }
-    transfer.send_body(edit to, topic.audience, head_bytes, upto - first, (offset, size) => {
-      database.read(request, state => state.bytes_of(edition.tag, first + offset, size))
-        else fail gone()
-    })
-  })
+  transfer.send_content(
+    edit out,
+    request,
+    topic.audience,
+    head,
+    edition.size,
+    part,
+    (offset, size) => {
+      database.read(request, state => state.bytes_of(edition.tag, offset, size)) else fail gone()
+    },
+  )
 }
 
 // No cache may keep a download, or it could show it again once it's superseded.

@@ -1,11 +1,11 @@
 // The outgoing link, as one lane for each audience. Before a piece of a response is sent, it books
-// the time that it takes at its lane's rate, and it waits until that time is over. So downloads
-// take turns, and one whose client has stalled holds nobody up.
+// the time that it takes at its lane's rate, and it waits until the lane has given it that time. So
+// replies take turns, and one whose client has stalled holds nobody up.
 must not panic
 
 import ./budget { Audience, Budget, Rate }
 
-// A lane may book this far into its idle past. That makes up for timers that fire late, and lets a
+// A lane may use this much of its idle past. That makes up for timers that fire late, and lets a
 // quiet service answer at once.
 pub const credit = 100ms
 
@@ -14,15 +14,53 @@ pub const max_piece_bytes = 65_536
 // A piece, and the headers that may go with it.
 pub type Booked = Int where 0 <= it <= 2 * max_piece_bytes
 
-// Each field is when that lane's last booking ends.
-pub type Lanes {
-  public: MonotonicTime = MonotonicTime.distant_past(),
-  responders: MonotonicTime = MonotonicTime.distant_past(),
+// Each kind has its own line in a lane. Content is an edition or a list, and a short reply has
+// neither. While both lines are waiting, content gets a third of the lane. That leaves it a quarter
+// in real bytes, although headers are charged at a little over their size.
+pub type Kind = content | short
+
+// All the time that has ever been booked in a line, and how much of that it has been given.
+type Line { booked: Duration = 0s, served: Duration = 0s }
+  claim 0s <= @served <= @booked
+
+fn Line.backlog(self) -> Duration { @booked - @served }
+
+// The lane's time before `used_until` has been given out, or has gone unused for too long.
+type Lines {
+  content: Line = Line {},
+  short: Line = Line {},
+  used_until: MonotonicTime = MonotonicTime.distant_past(),
 }
 
-pub locked port Link = Lanes { book, wait }
+fn Lines.of(self, kind: Kind) -> edit Line {
+  match kind {
+    :content => @content
+    :short => @short
+  }
+}
+
+// Gives out the time that has passed.
+fn Lines.serve(edit self, now: MonotonicTime) {
+  spare = max(now - @used_until, 0s)
+  for_short = min(@short.backlog(), max(spare / 3 * 2, spare - @content.backlog()))
+  for_content = min(@content.backlog(), spare - for_short)
+  @short.served += for_short
+  @content.served += for_content
+  @used_until = max(@used_until + for_short + for_content, now - credit)
+}
+
+pub type Lanes { public: Lines = Lines {}, responders: Lines = Lines {} }
+
+pub locked port Link = Lanes { backlog, book, last_turn, time_left }
 
 pub fn Lanes.new() -> Lanes { Lanes {} }
+
+fn Lanes.of(self, audience: Audience) -> edit Lines {
+  match audience {
+    :public => @public
+    :responders => @responders
+  }
+}
 
 // A piece takes at most 50 ms, so that a short notice isn't stuck for long behind a map.
 pub fn piece_bytes(rate: Rate) -> Int { min(rate / 20, max_piece_bytes) }
@@ -33,71 +71,43 @@ pub fn airtime(bytes: Booked, rate: Rate) -> Duration {
   (bytes * 1_000_000).ceil_div(rate) * 1us
 }
 
-fn Lanes.free_at(self, audience: Audience) -> MonotonicTime {
-  match audience {
-    :public => @public
-    :responders => @responders
-  }
+// A place in a line. It comes when that line has been served `after` in all.
+pub type Turn { audience: Audience, kind: Kind, after: Duration }
+
+pub fn Lanes.last_turn(self, audience: Audience, kind: Kind) -> Turn {
+  Turn { audience, kind, after: @of(audience).of(kind).booked }
 }
 
-// Returns how long a piece that's booked now has to queue behind the others.
-pub fn Lanes.wait(self, audience: Audience, now: MonotonicTime) -> Duration {
-  max(@free_at(audience) - now, 0s)
+// Returns how long the line would take to clear if it had the lane to itself.
+pub fn Lanes.backlog(edit self, audience: Audience, kind: Kind, now: MonotonicTime) -> Duration {
+  edit lines = @of(audience)
+  lines.serve(now)
+  lines.of(kind).backlog()
 }
 
-// Returns when the bytes may be sent.
+// Returns the turn at which the bytes may be sent.
 pub fn Lanes.book(
   edit self,
   audience: Audience,
+  kind: Kind,
   limits: Budget,
   bytes: Booked,
   now: MonotonicTime,
-) -> MonotonicTime {
-  // A turn depends only on its own lane, and leaves the other as it was.
-  claim result
-    == max((old self).free_at(audience), now - credit) + airtime(bytes, limits.rate(audience))
-  claim @free_at(audience) == result
-  claim every other: Audience {
-    other == audience or @free_at(other) == (old self).free_at(other)
-  }
-
-  turn = max(@free_at(audience), now - credit) + airtime(bytes, limits.rate(audience))
-  match audience {
-    :public => @public = turn
-    :responders => @responders = turn
-  }
-
-  turn
+) -> Turn {
+  edit lines = @of(audience)
+  lines.serve(now)
+  lines.of(kind).booked += airtime(bytes, limits.rate(audience))
+  @last_turn(audience, kind)
 }
 
-pub data Booking { audience: Audience, bytes: Booked, at: MonotonicTime }
-
-// Whatever is booked from `from` on, the public's turns up to `until` add up to no more than its
-// share of that time and the credit. This only states the rule, and the server doesn't call it.
-pub fn public_keeps_to_its_share(
-  start: Lanes,
-  limits: Budget,
-  bookings: [Booking],
-  from: MonotonicTime,
-  until: MonotonicTime,
-) -> ProofOnly<Bool> {
-  require from <= until < MonotonicTime.distant_future(), bookings.all(each => each.at >= from)
-  claim result
-
-  spec rate = limits.rate(:public)
-  spec var sent = 0
-  spec var micros_booked = 0
-  var lanes = copy start
-  for booking in bookings {
-    invariant sent * 1_000_000 <= micros_booked * rate
-    invariant micros_booked == 0
-      or micros_booked <= (min(lanes.public, until) - (from - credit)).micros()
-
-    turn = lanes.book(booking.audience, limits, booking.bytes, booking.at)
-    spec counts = booking.audience is :public and turn <= until
-    spec sent += if counts { booking.bytes } else { 0 }
-    spec micros_booked += if counts { airtime(booking.bytes, rate).micros() } else { 0 }
+// Returns 0s if the turn has come. Otherwise it's when to ask again, since what's booked later in
+// the other line can put the turn off.
+pub fn Lanes.time_left(edit self, turn: Turn, now: MonotonicTime) -> Duration {
+  edit lines = @of(turn.audience)
+  lines.serve(now)
+  ahead = max(turn.after - lines.of(turn.kind).served, 0s)
+  match turn.kind {
+    :content => ahead + min(lines.short.backlog(), ahead * 2)
+    :short => ahead + min(lines.content.backlog(), ahead / 2)
   }
-
-  proof_only(sent * 1_000_000 <= (until - from + credit).micros() * rate)
 }

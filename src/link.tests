@@ -1,10 +1,33 @@
 const limits = Budget { bytes_per_second: 10_000, responder_percent: 20 }
 
+// Books the bytes, and returns how long they have to wait.
+fn Lanes.queue(
+  edit self,
+  audience: Audience,
+  kind: Kind,
+  bytes: Booked,
+  now: MonotonicTime,
+) -> Duration {
+  turn = @book(audience, kind, limits, bytes, now)
+  @time_left(turn, now)
+}
+
 test "bookings queue up in their own lane, and idle time isn't saved up" {
   var lanes = Lanes.new()
+  (kind, now) = (each(Kind.all), Clock.monotonic())
+  expect lanes.queue(:public, kind, 800, now) == 0s
+  expect lanes.queue(:public, kind, 8_000, now) == 1s
+  expect lanes.queue(:responders, kind, 2_200, now) == 1s
+  expect lanes.queue(:public, kind, 8_800, now + 1h) == 1s
+}
+
+test "content gets a third of the lane while short replies wait, and then all of it" {
+  var lanes = Lanes.new()
   now = Clock.monotonic()
-  expect lanes.book(:public, limits, 800, now) == now
-  expect lanes.book(:public, limits, 8_000, now) == now + 1s
-  expect lanes.book(:responders, limits, 2_200, now) == now + 1s
-  expect lanes.book(:public, limits, 8_800, now + 1h) == now + 1h + 1s
+  expect lanes.queue(:public, :short, 800, now) == 0s
+  expect lanes.queue(:public, :short, 32_000, now) == 4s
+  expect lanes.queue(:public, :content, 8_000, now) == 3s
+  expect lanes.queue(:public, :content, 16_000, now) == 7s
+  expect lanes.time_left(lanes.last_turn(:public, :short), now + 3s) == 3s
+  expect lanes.time_left(lanes.last_turn(:public, :content), now + 7s) == 0s
 }

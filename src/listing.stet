@@ -7,7 +7,6 @@ import ./catalog { Urgency }
 import ./responders
 import ./state { State, database }
 import ./transfer
-import ./wire
 
 pub fn add_routes(edit router: http.Router<Text>) { router.stream("GET /notices", list) }
 
@@ -28,22 +27,14 @@ fn list(visitor: IfSignedIn<Text>, edit out: http.Stream, request: Request, want
 
   // It's how people find a critical notice, so it queues as one.
   was_sent = transfer.lane_of(audience).admits(:critical, body.size)
-    and transfer.try_with_stream(audience, () => send(edit out, request, audience, body))
-  if not was_sent { out.send(transfer.retry_later(audience)) }
+    and transfer.try_with_stream(request, audience, () => send(edit out, request, audience, body))
+  if not was_sent { transfer.send_retry_time(edit out, request, audience) }
 }
 
 fn send(edit out: http.Stream, request: Request, audience: Audience, body: [u8]) {
   head = http.json(200, "").header("cache-control", "no-store")
-  head_bytes = wire.head_bytes(request, head, body.size)
-  out.send_with(head, to => {
-    to.set_length(body.size)
-    transfer.send_body(
-      edit to,
-      audience,
-      head_bytes,
-      body.size,
-      (offset, size) => copy body[offset..offset + size],
-    )
+  transfer.send_content(edit out, request, audience, head, body.size, none, (offset, size) => {
+    copy body[offset..offset + size]
   })
 }
 

@@ -13,6 +13,7 @@ import ./link { Lanes, Link }
 import ./listing
 import ./operations
 import ./publishing
+import ./refusals
 import ./responders
 import ./state { database, staff_role }
 import ./upkeep
@@ -52,6 +53,7 @@ fn main() {
           http.coded_errors,
           add_routes,
           store: database.upkeep(),
+          order: refusals.Paced {},
         )
       })
     }

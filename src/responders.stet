@@ -10,6 +10,9 @@ import ./budget { Audience }
 import ./catalog { Name }
 import ./state { Responder, database, responder_role, staff_role }
 
+// A staff member's id is the name in a name:token pair, so it has no colon.
+const id_prefix = "responder:"
+
 pub fn sign_in(staff: config.Tokens, request: http.SignInRequest) -> auth.SignIn<Text> {
   if auth.verify_token(request.bearer(), staff) is some(proof) {
     return auth.by_proof(proof, staff_role)
@@ -18,7 +21,7 @@ pub fn sign_in(staff: config.Tokens, request: http.SignInRequest) -> auth.SignIn
   auth.by_hash(request.bearer(), hash => {
     (name, _) =
       database.state().responders.find(it => it.key_hash, codec.hex(hash)) else return :unknown
-    :found("responder:{name}", responder_role)
+    :found("{id_prefix}{name}", responder_role)
   })
 }
 
@@ -27,6 +30,11 @@ pub fn audience_of(visitor: IfSignedIn<Text>) -> Audience {
   claim (result is :responders) == (visitor.caller is some(known) and known.role == responder_role)
 
   if visitor.caller?.role == responder_role { :responders } else { :public }
+}
+
+// The same, for code that's given only the caller's id.
+pub fn audience_of_id(id: Str?) -> Audience {
+  if id is some(known) and known.starts_with(id_prefix) { :responders } else { :public }
 }
 
 pub fn add_routes(edit router: http.Router<Text>) {

@@ -21,21 +21,39 @@ fn allowed_bytes(rate: Int, time: Duration) -> Int { (time + 100ms).micros() * r
 // `at` is the time since the first request.
 data Arrival { at: Duration, reply: Reply }
 
-// For `time`, each client asks again as soon as it's answered. Returns the replies as they came.
-// No client's part of the share is near 100 replies, and stopping there lets a failure show soon.
-fn flood(clients: Int, time: Duration, ask: concurrent fn(Int) -> Reply) -> List<Arrival> {
+// For `time`, each of `count` clients asks again as soon as it's answered, and then hangs up.
+// Returns the replies in order, with as much of each client's last as had arrived.
+fn flood(
+  client: TestClient,
+  count: Int,
+  time: Duration,
+  ask: concurrent fn(TestClient, Int) -> Reply,
+) -> List<Arrival> {
   began = Clock.monotonic()
-  by_client = tasks.map_index(clients, i => {
-    var arrivals = List<Arrival>()
-    while Clock.monotonic() < began + time and arrivals.size < 100 {
-      reply = ask(i)
-      arrivals.push(Arrival { at: Clock.monotonic() - began, reply })
+  by_client = tasks.map_index(count, i => {
+    var arrivals = List<Arrival>(), at = 0s
+
+    // No client's part of the share is near 100 replies, and stopping there lets a failure show
+    // soon.
+    while at < time and arrivals.size < 100 {
+      reply = ask(client.with_timeout(time - at + 1ms), i)
+      at = Clock.monotonic() - began
+      expect reply.end is :status(_) or at >= time
+      if not reply.header_text.is_empty() { arrivals.push(Arrival { at, reply }) }
     }
 
     arrivals
   })
 
   by_client.flat_map(arrivals => arrivals).sorted_by(arrival => arrival.at)
+}
+
+fn whole_replies(arrivals: [Arrival]) -> List<Reply> {
+  arrivals.map(each => each.reply).filter(reply => reply.end is :status(_))
+}
+
+fn statuses(arrivals: [Arrival]) -> Set<Int> {
+  Set.of(whole_replies(arrivals).map(reply => reply.status()))
 }
 
 fn expect_within(share: Int, arrivals: [Arrival]) {
@@ -57,9 +75,9 @@ test "ten clients that fetch a short text with long names are within the share" 
     set_small_budget()
     release(name, [(edition, numbered("go", 160))])
     client = if range.is_empty() { anonymous() } else { anonymous().with_header("range", range) }
-    arrivals = flood(10, 10s, _ => client.get("/notices/{name}"))
+    arrivals = flood(client, 10, 10s, (asker, _) => asker.get("/notices/{name}"))
     expect_within(public_share, arrivals)
-    expect arrivals.all(arrival => arrival.reply.status() is 200 | 206)
+    expect statuses(arrivals) == Set.of([if range.is_empty() { 200 } else { 206 }])
   })
 }
 
@@ -78,13 +96,12 @@ fn timed(ask: fn() -> Reply) -> Arrival {
   Arrival { at: Clock.monotonic() - began, reply }
 }
 
-// Returns the bytes of the replies that carried an edition or a list, and had arrived by `time`.
-fn notice_bytes(arrivals: [Arrival], time: Duration) -> Int {
+// Returns the bytes of the replies that carried an edition or a list.
+fn notice_bytes(arrivals: [Arrival]) -> Int {
   arrivals
-    .filter(
-      each => each.at <= time and each.reply.status() < 300 and not each.reply.body.is_empty()
-    )
-    .sum(each => size_of(each.reply))
+    .map(each => each.reply)
+    .filter(reply => reply.header_text.starts_with("HTTP/1.1 20") and not reply.body.is_empty())
+    .sum(size_of)
 }
 
 test "500 clients that ask again at once are within the share, and don't slow a responder" {
@@ -94,7 +111,7 @@ test "500 clients that ask again at once are within the share, and don't slow a 
     release_flood()
     medic = new_responder("medic")
     (arrivals, for_medic) = tasks.all(
-      () => flood(500, 20s, _ => anonymous().get("/notices/flood")),
+      () => flood(anonymous(), 500, 20s, (client, _) => client.get("/notices/flood")),
       () => {
         wait(10s)
         timed(() => medic.get("/notices/flood"))
@@ -102,9 +119,9 @@ test "500 clients that ask again at once are within the share, and don't slow a 
     )
 
     expect_within(public_share, arrivals)
-    expect notice_bytes(arrivals, 20s) >= 175_000
-    for refused in arrivals.map(each => each.reply).filter(reply => reply.status() != 200) {
-      expect refused.status() == 503 and refused.text_at("error") == "busy"
+    expect notice_bytes(arrivals) >= 175_000 and statuses(arrivals) == Set.of([200, 503])
+    for refused in whole_replies(arrivals).filter(reply => reply.status() == 503) {
+      expect refused.text_at("error") == "busy"
       expect refused.header("retry-after").to_int() is some(seconds) and seconds > 0
     }
 
@@ -122,13 +139,13 @@ test "100 clients that repeat a request for a short reply are within the share" 
     tag = anonymous().get("/notices/flood").header("etag")
     wait(1s)
 
-    arrivals = flood(100, 10s, _ => {
-      from_5 = anonymous().with_header("range", "bytes=5-")
-      past_end = anonymous().with_header("range", "bytes=2000-")
+    arrivals = flood(anonymous(), 100, 10s, (client, _) => {
+      from_5 = client.with_header("range", "bytes=5-")
+      past_end = client.with_header("range", "bytes=2000-")
       match status {
-        200 => anonymous().call("HEAD", "/notices/flood", "")
-        304 => anonymous().with_header("if-none-match", tag).get("/notices/flood")
-        404 => anonymous().get("/notices/fire")
+        200 => client.call("HEAD", "/notices/flood", "")
+        304 => client.with_header("if-none-match", tag).get("/notices/flood")
+        404 => client.get("/notices/fire")
         428 => from_5.get("/notices/flood")
         410 => from_5.with_header("if-range", `"1-unknown"`).get("/notices/flood")
         else => past_end.with_header("if-range", tag).get("/notices/flood")
@@ -136,7 +153,7 @@ test "100 clients that repeat a request for a short reply are within the share" 
     })
 
     expect_within(public_share, arrivals)
-    expect arrivals.all(arrival => arrival.reply.status() == status)
+    expect statuses(arrivals) == Set.of([status])
   })
 }
 
@@ -146,7 +163,7 @@ test "a flood for a withdrawn notice doesn't keep anyone from a current one" {
     release("flood", [("text", numbered("go", 2_000))])
     withdraw("fire")
     (_, got) = tasks.all(
-      () => flood(100, 10s, _ => anonymous().get("/notices/fire")),
+      () => flood(anonymous(), 100, 10s, (client, _) => client.get("/notices/fire")),
       () => {
         wait(5s)
         timed(() => anonymous().get("/notices/flood"))
@@ -292,12 +309,12 @@ test "whatever a crowd asks, it's within its share, and a quarter of that is not
     expect put_budget(10_000, if setting.caller is :responder { 20 } else { 80 }).status() == 200
     wait(1s)
 
-    arrivals = flood(40, 20s, i => {
+    arrivals = flood(client, 40, 20s, (asker, i) => {
       ask = if i % 2 == 0 { Ask.whole } else { asks[i / 2 % asks.size] }
-      ask.send(client, path, began)
+      ask.send(asker, path, began)
     })
 
     expect_within(2_000, arrivals)
-    expect notice_bytes(arrivals, 20s) >= 2_000 * 20 / 4
+    expect notice_bytes(arrivals) >= 2_000 * 20 / 4
   })
 }

@@ -206,12 +206,14 @@ test "with a full disk it still steps down, and saves the history once there's r
   with_server(() => {
     set_up()
     set_disk_fault(:full)
+    began = Clock.monotonic()
     _ = crowd(120, "/notices/flood")
     wait(2s)
     expect on_offer(anonymous()) == "text" and history_field("event").is_empty()
 
+    // The first restoration is due at 45 s.
     set_disk_fault(:ok)
-    wait(15s)
+    wait(began + 44s - Clock.monotonic())
     expect history_field("event") == ["reduced", "crowded"]
   })
 }

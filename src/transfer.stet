@@ -1,48 +1,116 @@
-// Sends a response's body at the pace that its audience's share allows.
+// Sends each reply at the pace that its audience's share allows.
 import error
 import json
 import shared_state
 import tasks
-import server/http { BodyWriter, Response }
+import server/http { BodyWriter, Request, Response }
 import server/slots
 import ./budget { Audience }
 import ./choice { Lane }
 import ./demand { Traffic }
-import ./link { Booked, Link }
+import ./link { Booked, Kind, Link, Turn }
 import ./state { database }
+import ./wire
 
-// A client that stops reading takes no bytes, but keeps one of the server's streams. So the public
-// may hold only half of those. Returns false, without calling `respond`, if it already does.
-pub fn try_with_stream(audience: Audience, respond: fn() fails error.Error) -> Bool {
+// A client keeps one of the server's streams while it waits, or if it stops reading. So the public
+// may hold only half of those for content, and 3/8 for short replies, and the rest are always there
+// for responders. Returns false, without calling `hold`, if it already does.
+fn try_holding(audience: Audience, kind: Kind, hold: fn() fails error.Error) -> Bool {
   if audience is :responders {
-    respond()
+    hold()
     return true
   }
 
-  capacity = http.capacity() else panic("the server isn't running")
-  limit = slots.Limit { name: "public downloads", max_per_key: capacity.max_long_running / 2 }
-  slots.try_run(limit, "", respond) is not none
+  streams = (http.capacity() else panic("the server isn't running")).max_long_running
+  limit = match kind {
+    :content => slots.Limit { name: "public downloads", max_per_key: streams / 2 }
+    :short => slots.Limit { name: "public short replies", max_per_key: streams * 3 / 8 }
+  }
+
+  slots.try_run(limit, "", hold) is not none
+}
+
+// Call `send_content` inside this. Returns false, without calling `respond`, if there's no room.
+pub fn try_with_stream(
+  request: Request,
+  audience: Audience,
+  respond: fn() fails error.Error,
+) -> Bool {
+  if request.method != "HEAD" { return try_holding(audience, :content, respond) }
+  respond()
+  true
 }
 
 pub fn lane_of(audience: Audience) -> Lane {
   Lane {
     rate: database.state().budget.rate(audience),
-    wait: Link.wait(audience, Clock.monotonic()),
+    wait: Link.backlog(audience, :content, Clock.monotonic()),
   }
 }
 
 // The retry times are spread at random, so that a crowd doesn't come back all at once. The larger
 // the crowd, the wider the spread.
-pub fn retry_later(audience: Audience) -> Response {
+pub fn send_retry_time(edit out: http.Stream, request: Request, audience: Audience) {
   spread = shared_state.read(Traffic, demand => demand.time_to_clear(audience)).clamp(10s, 5m)
   seconds = lane_of(audience).wait.seconds() + 1 + Random.below(spread.seconds())
   body = json.object().put("error", "busy").put("message", "try again in {seconds} s").finish()
-  http.json(503, body).header("retry-after", "{seconds}")
+  send_short(edit out, request, audience, http.json(503, body).header("retry-after", "{seconds}"))
 }
 
-// `read` is given an offset into the body and a count, and returns that many bytes. The headers,
-// which take `head_bytes`, go with the first piece.
-pub fn send_body(
+pub fn send_short(
+  edit out: http.Stream,
+  request: Request,
+  audience: Audience,
+  take reply: Response,
+) {
+  pace_short(audience, wire.reply_bytes(request, reply))
+  out.send(reply)
+}
+
+// Returns when a short reply may be sent. If there's no room for it to wait, that's at once.
+pub fn pace_short(audience: Audience, bytes: Booked) {
+  _ = try_holding(audience, :short, () => {
+    // Nothing limits what this line has booked but the callers who are waiting. So each books only
+    // after those ahead have gone, or a stream of callers who hang up could lengthen it for ever.
+    wait_until(Link.last_turn(audience, :short))
+    wait_for_turn(audience, :short, bytes)
+  })
+}
+
+// The bytes from `first` up to but not including `upto`.
+pub data Span { first: Int, upto: Int }
+
+// Sends a file of `size` bytes, or else `part` of it. `read` is given an offset into the file and a
+// count, and returns that many bytes.
+pub fn send_content(
+  edit out: http.Stream,
+  request: Request,
+  audience: Audience,
+  take head: Response,
+  size: Int,
+  part: Span?,
+  read: fn(Int, Int) -> List<u8> fails error.Error,
+) {
+  (first, upto) = (part?.first else 0, part?.upto else size)
+  range_bytes = wire.header_bytes("content-range", "bytes {first}-{upto}/{size}")
+  head_bytes = wire.head_bytes(request, head, upto - first)
+    + if part is none { 0 } else { range_bytes }
+  if request.method == "HEAD" {
+    pace_short(audience, head_bytes)
+    _ = out.start_response(head, size)
+    return
+  }
+
+  out.send_with(head, to => {
+    if part is none { to.set_length(size) } else { to.set_range(first, upto, size) }
+    send_body(edit to, audience, head_bytes, upto - first, (offset, count) => {
+      read(first + offset, count)
+    })
+  })
+}
+
+// The headers go with the first piece.
+fn send_body(
   edit to: BodyWriter,
   audience: Audience,
   head_bytes: Size,
@@ -51,7 +119,7 @@ pub fn send_body(
 ) {
   // Each piece has waited for a turn of its own, in this audience's lane, that covers its size.
   claim before BodyWriter.add_now(_, piece) {
-    last wait_for_turn(lane, booked) returned _ and lane == audience and piece.size <= booked
+    last wait_for_turn(lane, _, booked) returned _ and lane == audience and piece.size <= booked
   }
 
   claim before BodyWriter.add_now(_, _) { BodyWriter.add_now.calls.size < wait_for_turn.calls.size }
@@ -59,7 +127,7 @@ pub fn send_body(
   var sent = 0
   while sent < size {
     count = min(size - sent, link.piece_bytes(database.state().budget.rate(audience)))
-    wait_for_turn(audience, if sent == 0 { head_bytes + count } else { count })
+    wait_for_turn(audience, :content, if sent == 0 { head_bytes + count } else { count })
     piece = read(sent, count)
     if piece.size != count { panic("a piece isn't the size that was booked") }
     to.add_now(piece)
@@ -67,13 +135,20 @@ pub fn send_body(
   }
 }
 
-fn wait_for_turn(audience: Audience, bytes: Booked) {
-  claim before Link.book(lane, _, booked, _) { lane == audience and booked == bytes }
+fn wait_for_turn(audience: Audience, kind: Kind, bytes: Booked) {
+  claim before Link.book(lane, line, _, booked, _) {
+    lane == audience and line == kind and booked == bytes
+  }
+
   claim if succeeds { Link.book called }
 
-  now = Clock.monotonic()
-  turn = Link.book(audience, database.state().budget, bytes, now)
-  if tasks.sleep(max(turn - now, 0s)) is not :woke {
-    fail error.stopped("the download was stopped")
+  wait_until(Link.book(audience, kind, database.state().budget, bytes, Clock.monotonic()))
+}
+
+fn wait_until(turn: Turn) {
+  loop {
+    left = Link.time_left(turn, Clock.monotonic())
+    if tasks.sleep(left) is not :woke { fail error.stopped("the reply was stopped") }
+    if left == 0s { return }
   }
 }

@@ -1,13 +1,14 @@
-// How many bytes a reply takes on the link besides its body. The library adds headers as it sends,
-// and doesn't say which, so this allows for each that it may add. src/share.tests compares the
-// result with the bytes that arrive.
+// How many bytes a reply takes on the link. The library adds headers as it sends, and doesn't say
+// which, so this allows for each that it may add. src/share.tests compares the result with the
+// bytes that arrive.
+import error
 import server/http { Request, Response }
 
 // A Response can't list its headers, so a new one has to be named here.
 const header_names: List<Text> = [
-  "accept-ranges", "cache-control", "content-disposition", "content-security-policy",
-  "content-type", "etag", "notice-edition", "notice-share", "notice-status", "notice-version",
-  "referrer-policy", "x-content-type-options",
+  "accept-ranges", "cache-control", "content-disposition", "content-range",
+  "content-security-policy", "content-type", "etag", "notice-edition", "notice-share",
+  "notice-status", "notice-version", "referrer-policy", "retry-after", "x-content-type-options",
 ]
 
 pub fn header_bytes(name: Str, value: Str) -> Int { name.size + value.size + ": \r\n".size }
@@ -16,6 +17,18 @@ pub fn header_bytes(name: Str, value: Str) -> Int { name.size + value.size + ": 
 pub fn head_bytes(request: Request, response: Response, body_size: Int) -> Int {
   own = header_names.filter_map(name => header_bytes(name, try response.get_header(name)))
   own.sum() + framing_bytes(request, body_size) + added_bytes(response)
+}
+
+// For a response that holds its whole body.
+pub fn reply_bytes(request: Request, response: Response) -> Int {
+  body = response.bytes() else panic("a reply about notices holds a token")
+  head_bytes(request, response, body.size) + if request.method == "HEAD" { 0 } else { body.size }
+}
+
+pub fn failure_bytes(request: Request, failure: error.Error) -> Int {
+  // These may get a retry time, a request's id, or the name of the account that's signed in.
+  has_more = failure.status >= 500 or http.refusal_of(failure) is some(:too_many | :wrong_account)
+  reply_bytes(request, http.coded_errors(request, failure)) + if has_more { 130 } else { 0 }
 }
 
 // What HTTP itself needs, with the longest status line that a notice can get.
@@ -30,6 +43,10 @@ fn framing_bytes(request: Request, body_size: Int) -> Int {
 fn added_bytes(response: Response) -> Int {
   // This goes to a caller with a wrong key, whom a handler can't tell from a guest.
   var bytes = header_bytes("www-authenticate", `Bearer error="invalid_token"`)
+  if response.get_header("cache-control") is none {
+    bytes += header_bytes("cache-control", "no-store")
+  }
+
   if response.get_header("content-type") is not none
       and response.get_header("x-content-type-options") is none {
     bytes += header_bytes("x-content-type-options", "nosniff")
