@@ -276,14 +276,25 @@ fn Setting.client(self) -> TestClient {
   }
 }
 
+// Runs `scene` on an idle server where the caller's share is `share` of 10,000 bytes a second. It's
+// given the caller, the notice's path, and the reply to an earlier download.
+fn Setting.with_notice(self, share: Int, scene: fn(TestClient, Str, Reply)) {
+  with_settings(if @is_behind_tls { ["STET_BEHIND_PROXY=https"] } else { [] }, () => {
+    (path, client) = (@publish(), @client())
+    began = client.get(path)
+    percent = share / 100
+    expect put_budget(10_000, if @caller is :responder { percent } else { 100 - percent }).status()
+      == 200
+    wait(1s)
+    scene(client, path, began)
+  })
+}
+
 // The caller's share is 100 bytes a second, so the time that a reply takes shows what it was
 // charged. The other share is 99 times that, so a charge to the wrong one shows too.
 test "any reply is charged its real size or a little more, to its own share" (setting: Setting) {
   set_time_limit(5m)
-  with_settings(if setting.is_behind_tls { ["STET_BEHIND_PROXY=https"] } else { [] }, () => {
-    (path, client) = (setting.publish(), setting.client())
-    began = client.get(path)
-    expect put_budget(10_000, if setting.caller is :responder { 1 } else { 99 }).status() == 200
+  setting.with_notice(100, (client, path, began) => {
     for ask in Ask.all {
       wait(1s)
       asked_at = Clock.monotonic()
@@ -291,6 +302,24 @@ test "any reply is charged its real size or a little more, to its own share" (se
       charged = allowed_bytes(100, Clock.monotonic() - asked_at)
       expect size <= charged <= size + 150
     }
+  })
+}
+
+// A download's headers keep this share's content busy, so the retry reply has two thirds of it.
+test "a retry reply is small, and is charged its real size" (setting: Setting) {
+  set_time_limit(5m)
+  setting.with_notice(100, (client, path, _) => {
+    (_, refused) = tasks.all(
+      () => client.get(path),
+      () => {
+        wait(100ms)
+        timed(() => client.get(path))
+      },
+    )
+
+    size = size_of(refused.reply)
+    expect refused.reply.status() == 503 and size <= 205
+    expect size <= refused.at.ms() * 100 * 2 / 3 / 1_000 <= size + 5
   })
 }
 
@@ -303,12 +332,7 @@ test "whatever a crowd asks, it's within its share, and a quarter of that is not
   asks: Asks,
 ) {
   set_time_limit(5m)
-  with_settings(if setting.is_behind_tls { ["STET_BEHIND_PROXY=https"] } else { [] }, () => {
-    (path, client) = (setting.publish(), setting.client())
-    began = client.get(path)
-    expect put_budget(10_000, if setting.caller is :responder { 20 } else { 80 }).status() == 200
-    wait(1s)
-
+  setting.with_notice(2_000, (client, path, began) => {
     arrivals = flood(client, 40, 20s, (asker, i) => {
       ask = if i % 2 == 0 { Ask.whole } else { asks[i / 2 % asks.size] }
       ask.send(asker, path, began)

@@ -1,6 +1,5 @@
 // Sends each reply at the pace that its audience's share allows.
 import error
-import json
 import shared_state
 import tasks
 import server/http { BodyWriter, Request, Response }
@@ -53,8 +52,21 @@ pub fn lane_of(audience: Audience) -> Lane {
 pub fn send_retry_time(edit out: http.Stream, request: Request, audience: Audience) {
   spread = shared_state.read(Traffic, demand => demand.time_to_clear(audience)).clamp(10s, 5m)
   seconds = lane_of(audience).wait.seconds() + 1 + Random.below(spread.seconds())
-  body = json.object().put("error", "busy").put("message", "try again in {seconds} s").finish()
-  send_short(edit out, request, audience, http.json(503, body).header("retry-after", "{seconds}"))
+
+  // A surge is mostly these, so they do without the library's usual headers.
+  retry_after = "{seconds}"
+  reply = http.any_response(
+    503,
+    [
+      ("content-type", "application/json"),
+      ("cache-control", "no-store"),
+      ("retry-after", retry_after),
+    ],
+    `{"error":"busy"}`,
+  )
+
+  pace_short(audience, wire.bare_reply_bytes(request, reply))
+  out.send(reply)
 }
 
 pub fn send_short(

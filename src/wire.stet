@@ -15,14 +15,19 @@ pub fn header_bytes(name: Str, value: Str) -> Int { name.size + value.size + ": 
 
 // Returns at least the size of the status line and the headers.
 pub fn head_bytes(request: Request, response: Response, body_size: Int) -> Int {
-  own = header_names.filter_map(name => header_bytes(name, try response.get_header(name)))
-  own.sum() + framing_bytes(request, body_size) + added_bytes(response)
+  bare_head_bytes(request, response, body_size) + added_bytes(response)
 }
 
 // For a response that holds its whole body.
 pub fn reply_bytes(request: Request, response: Response) -> Int {
+  bare_reply_bytes(request, response) + added_bytes(response)
+}
+
+// For one from `http.any_response`, to which the library adds only what HTTP needs.
+pub fn bare_reply_bytes(request: Request, response: Response) -> Int {
   body = response.bytes() else panic("a reply about notices holds a token")
-  head_bytes(request, response, body.size) + if request.method == "HEAD" { 0 } else { body.size }
+  bare_head_bytes(request, response, body.size)
+    + if request.method == "HEAD" { 0 } else { body.size }
 }
 
 pub fn failure_bytes(request: Request, failure: error.Error) -> Int {
@@ -31,9 +36,11 @@ pub fn failure_bytes(request: Request, failure: error.Error) -> Int {
   reply_bytes(request, http.coded_errors(request, failure)) + if has_more { 130 } else { 0 }
 }
 
-// What HTTP itself needs, with the longest status line that a notice can get.
-fn framing_bytes(request: Request, body_size: Int) -> Int {
+// The response's own headers and those that HTTP needs, with the longest status line that it can
+// have.
+fn bare_head_bytes(request: Request, response: Response, body_size: Int) -> Int {
   "HTTP/1.1 416 Range Not Satisfiable\r\n\r\n".size
+    + header_names.filter_map(name => header_bytes(name, try response.get_header(name))).sum()
     + header_bytes("date", "Fri, 08 Jan 2027 09:00:00 GMT")
     + header_bytes("content-length", "{body_size}")
     + header_bytes("connection", "close")

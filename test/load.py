@@ -145,4 +145,5 @@ def main():
         server.kill()
 
 
-main()
+if __name__ == "__main__":
+    main()

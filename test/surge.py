@@ -1,0 +1,149 @@
+#!/usr/bin/env python3
+"""Counts every byte that the built server sends the public in a surge, as it arrives."""
+import asyncio
+import gc
+import os
+import re
+import resource
+import socket
+import struct
+import sys
+import time
+
+sys.dont_write_bytecode = True
+from load import PORT, as_staff, call, release, start
+
+FIRST_SHARE = 875_000
+EDITIONS = {"map": 3_000_000, "leaflet": 150_000, "text": 2_000}
+
+
+class Crowd:
+    """Members of the public, and what they've been sent since the first of them asked."""
+
+    def __init__(self, share):
+        self.share, self.began = share, time.monotonic()
+        self.total = self.notice_bytes = self.excess = self.requests = self.served = 0
+
+    def elapsed(self):
+        return time.monotonic() - self.began
+
+    def count(self, size, is_notice):
+        self.total += size
+        self.notice_bytes += size if is_notice else 0
+        self.excess = max(self.excess, self.total - self.share * (self.elapsed() + 0.1))
+
+    async def connect(self):
+        reader, writer = await asyncio.open_connection("127.0.0.1", PORT)
+        # Closing with a reset frees the port at once, and a surge would run out of them otherwise.
+        no_linger = struct.pack("ii", 1, 0)
+        writer.get_extra_info("socket").setsockopt(socket.SOL_SOCKET, socket.SO_LINGER, no_linger)
+        return reader, writer
+
+    async def ask(self, reader, writer, path):
+        """Returns the seconds until a retry, or None if the reply wasn't a 503."""
+        self.requests += 1
+        writer.write(f"GET {path} HTTP/1.1\r\nhost: localhost\r\n\r\n".encode())
+        head = (await reader.readuntil(b"\r\n\r\n")).decode()
+        status, left = head.split()[1], int(re.search(r"content-length: (\d+)", head)[1])
+        self.count(len(head), status == "200")
+        while left:
+            piece = await reader.read(left)
+            assert piece, "a reply broke off"
+            self.count(len(piece), status == "200")
+            left -= len(piece)
+        self.served += status == "200"
+        return int(re.search(r"retry-after: (\d+)", head)[1]) if status == "503" else None
+
+    async def ask_until_served(self, path):
+        while True:
+            reader, writer = await self.connect()
+            try:
+                retry_after = await self.ask(reader, writer, path)
+            finally:
+                writer.close()
+            if retry_after is None:
+                return
+            await asyncio.sleep(retry_after)
+
+    async def keep_asking(self, path):
+        reader, writer = await self.connect()
+        try:
+            while True:
+                await self.ask(reader, writer, path)
+        finally:
+            writer.close()
+
+    async def run(self, person, count, per_second, seconds, responder):
+        """Starts `count` people at this rate, and sends a responder in halfway through."""
+        def time_responder():
+            time.sleep(seconds / 2)
+            asked = time.monotonic()
+            assert call("GET", "/notices/brief", key=responder)[0].status == 200
+            return time.monotonic() - asked
+
+        timing, people = asyncio.create_task(asyncio.to_thread(time_responder)), []
+        while self.elapsed() < seconds:
+            due = min(count, int(self.elapsed() * per_second) + 1)
+            people += [asyncio.create_task(person()) for _ in range(due - len(people))]
+            await asyncio.sleep(0.002)
+
+        self.seconds = self.elapsed()
+        for each in people:
+            each.cancel()
+        for outcome in await asyncio.gather(*people, return_exceptions=True):
+            assert not isinstance(outcome, Exception), repr(outcome)
+        self.responder_took = await timing
+
+    def __str__(self):
+        whole = self.share * self.seconds
+        return (
+            f"{self.requests / self.seconds:.0f} requests/s, {self.total / whole:.0%} of the share, "
+            f"{self.notice_bytes / whole:.0%} in notices, {self.served} served, "
+            f"{self.excess:.0f} bytes over at worst; responder: {self.responder_took:.2f} s"
+        )
+
+
+def measure(person, count, per_second, seconds, **settings):
+    """Runs a crowd against a new server with the first budget."""
+    most_files = resource.getrlimit(resource.RLIMIT_NOFILE)[1]
+    resource.setrlimit(resource.RLIMIT_NOFILE, (most_files, most_files))
+    gc.disable()  # Its pauses would bunch the crowd's requests together.
+    server = start(DATA=f"data-{time.monotonic_ns()}", **settings)
+    try:
+        release("flood", {name: os.urandom(size) for name, size in EDITIONS.items()})
+        release("brief", {"text": os.urandom(20_000)})
+        responder = as_staff("POST", "/responders", {"name": "medic"})["key"]
+        crowd = Crowd(FIRST_SHARE)
+        asyncio.run(crowd.run(lambda: person(crowd), count, per_second, seconds, responder))
+        return crowd
+    finally:
+        server.kill()
+        server.wait()
+
+
+def new_people(per_second, seconds, **settings):
+    """Each of them obeys Retry-After."""
+    def person(crowd):
+        return crowd.ask_until_served("/notices/flood")
+
+    return measure(person, per_second * seconds, per_second, seconds, **settings)
+
+
+def impatient_clients(count, seconds, **settings):
+    """Each of them asks again as soon as it's answered."""
+    return measure(lambda crowd: crowd.keep_asking("/notices/flood"), count, 2_000, seconds, **settings)
+
+
+def main():
+    crowd = new_people(1_000, 40)
+    print("1,000 new people a second:", crowd)
+    assert crowd.excess == 0 and crowd.served >= 4_000 and crowd.responder_took < 2
+
+    # With this much memory, 288 callers can wait. The rest are answered at once, over the share.
+    crowd = impatient_clients(1_000, 6, STET_MEMORY="256M")
+    print("More callers than can wait:", crowd)
+    assert crowd.notice_bytes >= FIRST_SHARE * 6 / 4 and crowd.responder_took < 2
+
+
+if __name__ == "__main__":
+    main()
