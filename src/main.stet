@@ -50,7 +50,7 @@ fn main() {
           port,
           http_config,
           request => responders.sign_in(staff, request),
-          http.coded_errors,
+          refusals.respond,
           add_routes,
           store: database.upkeep(),
           order: refusals.Paced {},

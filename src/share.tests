@@ -174,6 +174,40 @@ test "a flood for a withdrawn notice doesn't keep anyone from a current one" {
   })
 }
 
+test "replies to other paths and malformed requests are counted, and staff's and /healthz aren't" {
+  (client, path, is_counted) = each(
+    (anonymous(), "/favicon.ico", true),
+    (anonymous().with_header("expect", "the-unexpected"), "/notices/flood", true),
+    (anonymous().with_header("host", "two hosts"), "/notices", true),
+    (anonymous(), "/healthz", false),
+    (anonymous(), "/budget", false),
+    (staff(), "/notices/flood/versions", false),
+  )
+
+  with_server(() => {
+    set_small_budget()
+    began = Clock.monotonic()
+    replies = tasks.map_index(100, _ => client.get(path))
+    expect Clock.monotonic() - began < 50ms
+
+    sent = replies.sum(size_of) + size_of(anonymous().get("/notices/flood"))
+    expect (sent <= allowed_bytes(public_share, Clock.monotonic() - began)) == is_counted
+  })
+}
+
+test "callers who hang up and a flood for other paths leave no long queue behind them" {
+  path = each("/notices/fire", "/favicon.ico")
+  with_server(() => {
+    set_small_budget()
+    for _ in 0..20 {
+      _ = tasks.map_index(100, _ => anonymous().with_timeout(20ms).get(path))
+    }
+
+    // All of their replies would take 15 s.
+    expect timed(() => anonymous().get("/notices/fire")).at < 1100ms
+  })
+}
+
 test "on a quiet service, a short reply comes at once" {
   with_server(() => {
     release_flood()

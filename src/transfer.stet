@@ -81,12 +81,23 @@ pub fn send_short(
 
 // Returns when a short reply may be sent. If there's no room for it to wait, that's at once.
 pub fn pace_short(audience: Audience, bytes: Booked) {
-  _ = try_holding(audience, :short, () => {
+  has_waited = try_holding(audience, :short, () => {
     // Nothing limits what this line has booked but the callers who are waiting. So each books only
     // after those ahead have gone, or a stream of callers who hang up could lengthen it for ever.
     wait_until(Link.last_turn(audience, :short))
     wait_for_turn(audience, :short, bytes)
   })
+
+  if not has_waited { charge_unpaced(audience, bytes) }
+}
+
+// For a reply that's sent without waiting, so that the others make room for it. Making up for a
+// flood long after its bytes have gone would help nobody, so that stops at a second of backlog.
+pub fn charge_unpaced(audience: Audience, bytes: Booked) {
+  now = Clock.monotonic()
+  if Link.backlog(audience, :short, now) < 1s {
+    _ = Link.book(audience, :short, database.state().budget, bytes, now)
+  }
 }
 
 // The bytes from `first` up to but not including `upto`.
