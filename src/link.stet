@@ -51,7 +51,7 @@ fn Lines.serve(edit self, now: MonotonicTime) {
 
 pub type Lanes { public: Lines = Lines {}, responders: Lines = Lines {} }
 
-pub locked port Link = Lanes { backlog, book, last_turn, time_left }
+pub locked port Link = Lanes { backlog, book, time_left }
 
 pub fn Lanes.new() -> Lanes { Lanes {} }
 
@@ -74,10 +74,6 @@ pub fn airtime(bytes: Booked, rate: Rate) -> Duration {
 // A place in a line. It comes when that line has been served `after` in all.
 pub type Turn { audience: Audience, kind: Kind, after: Duration }
 
-pub fn Lanes.last_turn(self, audience: Audience, kind: Kind) -> Turn {
-  Turn { audience, kind, after: @of(audience).of(kind).booked }
-}
-
 // Returns how long the line would take to clear if it had the lane to itself.
 pub fn Lanes.backlog(edit self, audience: Audience, kind: Kind, now: MonotonicTime) -> Duration {
   edit lines = @of(audience)
@@ -97,7 +93,7 @@ pub fn Lanes.book(
   edit lines = @of(audience)
   lines.serve(now)
   lines.of(kind).booked += airtime(bytes, limits.rate(audience))
-  @last_turn(audience, kind)
+  Turn { audience, kind, after: lines.of(kind).booked }
 }
 
 // Returns 0s if the turn has come. Otherwise it's when to ask again, since what's booked later in

@@ -25,9 +25,11 @@ test "content gets a third of the lane while short replies wait, and then all of
   var lanes = Lanes.new()
   now = Clock.monotonic()
   expect lanes.queue(:public, :short, 800, now) == 0s
-  expect lanes.queue(:public, :short, 32_000, now) == 4s
+  short = lanes.book(:public, :short, limits, 32_000, now)
+  expect lanes.time_left(short, now) == 4s
   expect lanes.queue(:public, :content, 8_000, now) == 3s
-  expect lanes.queue(:public, :content, 16_000, now) == 7s
-  expect lanes.time_left(lanes.last_turn(:public, :short), now + 3s) == 3s
-  expect lanes.time_left(lanes.last_turn(:public, :content), now + 7s) == 0s
+  last = lanes.book(:public, :content, limits, 16_000, now)
+  expect lanes.time_left(last, now) == 7s
+  expect lanes.time_left(short, now + 3s) == 3s
+  expect lanes.time_left(last, now + 7s) == 0s
 }

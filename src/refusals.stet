@@ -1,5 +1,6 @@
 // Counts the replies to failed requests against the shares.
 import error
+import tasks
 import server/http { Order, Request, Response }
 import ./responders
 import ./transfer
@@ -17,18 +18,31 @@ pub Paced is Order<Text> {
     // The caller is forgotten once the route has run. If this fails, the route fails the same way.
     audience = responders.audience_of_id(arrived.caller() catch _ { none })
     http.UsualOrder {}.answer(edit arrived, steps) catch failure {
-      transfer.pace_short(audience, wire.failure_bytes(arrived.request(), failure))
+      request = arrived.request()
+      transfer.pace_short(request, audience, wire.failure_bytes(request, failure))
       fail failure
     }
   }
 }
 
-// Words every failure. One for an unknown path, or for a request that's refused before `Paced` sees
-// it, is charged to the public. It can't wait, since it would hold a slot that staff's requests
-// need.
+// Words every failure, and accounts for those that `Paced` didn't see. Their callers aren't known,
+// so they count as the public.
 pub fn respond(request: Request, failure: error.Error) -> Response {
-  is_early = http.refusal_of(failure) is some(:malformed | :wrong_host | :too_slow)
-  if request.route().is_empty() or (is_for_notices(request.route()) and is_early) {
+  is_notice = is_for_notices(request.route())
+
+  // The caller hung up while waiting, and `Paced` saw the turn through.
+  if is_notice and failure.status >= 500 and tasks.is_canceled() { return transfer.parting_reply() }
+
+  // The library gives up on a caller who has hung up before their request begins.
+  if is_notice and failure.status == 504 {
+    transfer.pace_short(request, :public, 0) catch _ {}  // It only fails at a shutdown.
+    return transfer.parting_reply()
+  }
+
+  // These can't wait, since they may hold a slot that staff's requests need.
+  is_unseen =
+    failure.status >= 500 or http.refusal_of(failure) is some(:malformed | :wrong_host | :too_slow)
+  if request.route().is_empty() or (is_notice and is_unseen) {
     transfer.charge_unpaced(:public, wire.failure_bytes(request, failure))
   }
 

@@ -195,16 +195,30 @@ test "replies to other paths and malformed requests are counted, and staff's and
   })
 }
 
-test "callers who hang up and a flood for other paths leave no long queue behind them" {
-  path = each("/notices/fire", "/favicon.ico")
+test "a flood for other paths leaves no long queue behind it" {
   with_server(() => {
     set_small_budget()
     for _ in 0..20 {
-      _ = tasks.map_index(100, _ => anonymous().with_timeout(20ms).get(path))
+      _ = tasks.map_index(100, _ => anonymous().get("/favicon.ico"))
     }
 
-    // All of their replies would take 15 s.
+    // All of its replies would take 15 s.
     expect timed(() => anonymous().get("/notices/fire")).at < 1100ms
+  })
+}
+
+test "short replies that are waiting don't hold up a shutdown" {
+  with_server(() => {
+    expect put_budget(10_000, 99).status() == 200
+    since = scenarios.checkpoint()
+    _ = tasks.all(
+      () => tasks.map_index(20, _ => anonymous().get("/notices/fire")),
+      () => {
+        wait(1s)
+        scenarios.send_sigterm()
+        expect scenarios.becomes_true(10s, () => since.exit_codes() == [0])
+      },
+    )
   })
 }
 

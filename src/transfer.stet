@@ -7,7 +7,7 @@ import server/slots
 import ./budget { Audience }
 import ./choice { Lane }
 import ./demand { Traffic }
-import ./link { Booked, Kind, Link, Turn }
+import ./link { Booked, Kind, Link }
 import ./state { database }
 import ./wire
 
@@ -51,11 +51,15 @@ pub fn lane_of(audience: Audience) -> Lane {
 // the crowd, the wider the spread.
 pub fn send_retry_time(edit out: http.Stream, request: Request, audience: Audience) {
   spread = shared_state.read(Traffic, demand => demand.time_to_clear(audience)).clamp(10s, 5m)
-  seconds = lane_of(audience).wait.seconds() + 1 + Random.below(spread.seconds())
+  reply = retry_reply(lane_of(audience).wait.seconds() + 1 + Random.below(spread.seconds()))
+  pace_short(request, audience, wire.bare_reply_bytes(request, reply))
+  out.send(reply)
+}
 
-  // A surge is mostly these, so they do without the library's usual headers.
+// A surge is mostly these, so they do without the library's usual headers.
+fn retry_reply(seconds: Int) -> Response {
   retry_after = "{seconds}"
-  reply = http.any_response(
+  http.any_response(
     503,
     [
       ("content-type", "application/json"),
@@ -64,10 +68,11 @@ pub fn send_retry_time(edit out: http.Stream, request: Request, audience: Audien
     ],
     `{"error":"busy"}`,
   )
-
-  pace_short(audience, wire.bare_reply_bytes(request, reply))
-  out.send(reply)
 }
+
+// The library answers even a caller who has hung up, in place of the reply that was waiting. That
+// reply's turn pays for this one.
+pub fn parting_reply() -> Response { retry_reply(1) }
 
 pub fn send_short(
   edit out: http.Stream,
@@ -75,19 +80,14 @@ pub fn send_short(
   audience: Audience,
   take reply: Response,
 ) {
-  pace_short(audience, wire.reply_bytes(request, reply))
+  pace_short(request, audience, wire.reply_bytes(request, reply))
   out.send(reply)
 }
 
 // Returns when a short reply may be sent. If there's no room for it to wait, that's at once.
-pub fn pace_short(audience: Audience, bytes: Booked) {
-  has_waited = try_holding(audience, :short, () => {
-    // Nothing limits what this line has booked but the callers who are waiting. So each books only
-    // after those ahead have gone, or a stream of callers who hang up could lengthen it for ever.
-    wait_until(Link.last_turn(audience, :short))
-    wait_for_turn(audience, :short, bytes)
-  })
-
+pub fn pace_short(request: Request, audience: Audience, reply_bytes: Booked) {
+  bytes = max(reply_bytes, wire.bare_reply_bytes(request, parting_reply()))
+  has_waited = try_holding(audience, :short, () => wait_for_turn(audience, :short, bytes))
   if not has_waited { charge_unpaced(audience, bytes) }
 }
 
@@ -119,7 +119,7 @@ pub fn send_content(
   head_bytes = wire.head_bytes(request, head, upto - first)
     + if part is none { 0 } else { range_bytes }
   if request.method == "HEAD" {
-    pace_short(audience, head_bytes)
+    pace_short(request, audience, head_bytes)
     _ = out.start_response(head, size)
     return
   }
@@ -165,13 +165,23 @@ fn wait_for_turn(audience: Audience, kind: Kind, bytes: Booked) {
 
   claim if succeeds { Link.book called }
 
-  wait_until(Link.book(audience, kind, database.state().budget, bytes, Clock.monotonic()))
-}
-
-fn wait_until(turn: Turn) {
+  turn = Link.book(audience, kind, database.state().budget, bytes, Clock.monotonic())
   loop {
     left = Link.time_left(turn, Clock.monotonic())
-    if tasks.sleep(left) is not :woke { fail error.stopped("the reply was stopped") }
+    match kind {
+      :content => if tasks.sleep(left) is not :woke {
+        fail error.stopped("the download was stopped")
+      }
+      :short => if left > 0s { sleep_through_hang_up(left) }
+    }
+
     if left == 0s { return }
   }
+}
+
+// If hanging up ended the wait, it would be a way to get a reply out of turn. This may return
+// early, so that it doesn't hold up a shutdown.
+fn sleep_through_hang_up(time: Duration) {
+  if tasks.is_canceled() and http.is_stopping() { fail error.stopped("the server is stopping") }
+  _ = tasks.uncanceled(forever, () => tasks.sleep(min(time, 500ms)))
 }

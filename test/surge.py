@@ -13,7 +13,6 @@ import time
 sys.dont_write_bytecode = True
 from load import PORT, as_staff, call, release, start
 
-FIRST_SHARE = 875_000
 EDITIONS = {"map": 3_000_000, "leaflet": 150_000, "text": 2_000}
 
 
@@ -73,6 +72,20 @@ class Crowd:
         finally:
             writer.close()
 
+    async def hang_up(self, path, after):
+        """Closes only the sending side, which looks the same, so as to count what's still sent."""
+        reader, writer = await self.connect()
+        self.requests += 1
+        try:
+            writer.write(f"GET {path} HTTP/1.1\r\nhost: localhost\r\n\r\n".encode())
+            if after:
+                await asyncio.sleep(after)
+            writer.write_eof()
+            while piece := await reader.read(65_536):
+                self.count(len(piece), False)
+        finally:
+            writer.close()
+
     async def run(self, person, count, per_second, seconds, responder):
         """Starts `count` people at this rate, and sends a responder in halfway through."""
         def time_responder():
@@ -103,8 +116,8 @@ class Crowd:
         )
 
 
-def measure(person, count, per_second, seconds, **settings):
-    """Runs a crowd against a new server with the first budget."""
+def measure(person, count, per_second, seconds, budget=1_250_000, **settings):
+    """Runs a crowd against a new server, which keeps 30% of the budget for responders."""
     most_files = resource.getrlimit(resource.RLIMIT_NOFILE)[1]
     resource.setrlimit(resource.RLIMIT_NOFILE, (most_files, most_files))
     gc.disable()  # Its pauses would bunch the crowd's requests together.
@@ -113,7 +126,8 @@ def measure(person, count, per_second, seconds, **settings):
         release("flood", {name: os.urandom(size) for name, size in EDITIONS.items()})
         release("brief", {"text": os.urandom(20_000)})
         responder = as_staff("POST", "/responders", {"name": "medic"})["key"]
-        crowd = Crowd(FIRST_SHARE)
+        as_staff("PUT", "/budget", {"bytes_per_second": budget, "responder_percent": 30})
+        crowd = Crowd(budget * 70 // 100)
         asyncio.run(crowd.run(lambda: person(crowd), count, per_second, seconds, responder))
         return crowd
     finally:
@@ -139,10 +153,15 @@ def main():
     print("1,000 new people a second:", crowd)
     assert crowd.excess == 0 and crowd.served >= 4_000 and crowd.responder_took < 2
 
+    for path, after in [("/notices/flood", 0.05), ("/notices/missing", 0)]:
+        crowd = measure(lambda crowd: crowd.hang_up(path, after), 250, 1_000, 2, budget=50_000)
+        print("Callers who hang up:", crowd)
+        assert crowd.excess == 0
+
     # With this much memory, 288 callers can wait. The rest are answered at once, over the share.
     crowd = impatient_clients(1_000, 6, STET_MEMORY="256M")
     print("More callers than can wait:", crowd)
-    assert crowd.notice_bytes >= FIRST_SHARE * 6 / 4 and crowd.responder_took < 2
+    assert crowd.notice_bytes >= crowd.share * 6 / 4 and crowd.responder_took < 2
 
 
 if __name__ == "__main__":
