@@ -41,6 +41,13 @@ fn Lines.of(self, kind: Kind) -> edit Line {
 
 // Gives out the time that has passed.
 fn Lines.serve(edit self, now: MonotonicTime) {
+  // However many short replies are waiting, content gets a third of the time, or all that it needs.
+  claim @content.backlog() == 0s
+    or 3 * (@content.served - old @content.served).micros() >= (now - old @used_until).micros()
+
+  // No time goes unused while either line is waiting.
+  claim @used_until >= now or (@content.backlog() == 0s and @short.backlog() == 0s)
+
   spare = max(now - @used_until, 0s)
   for_short = min(@short.backlog(), max(spare / 3 * 2, spare - @content.backlog()))
   for_content = min(@content.backlog(), spare - for_short)
@@ -76,6 +83,8 @@ pub type Turn { audience: Audience, kind: Kind, after: Duration }
 
 // Returns how long the line would take to clear if it had the lane to itself.
 pub fn Lanes.backlog(edit self, audience: Audience, kind: Kind, now: MonotonicTime) -> Duration {
+  claim audience is :responders or @responders == old @responders
+
   edit lines = @of(audience)
   lines.serve(now)
   lines.of(kind).backlog()
@@ -90,6 +99,11 @@ pub fn Lanes.book(
   bytes: Booked,
   now: MonotonicTime,
 ) -> Turn {
+  claim every other: Audience { other == audience or @of(other) == (old self).of(other) }
+  claim result.audience == audience and result.kind == kind
+  claim result.after
+    == (old self).of(audience).of(kind).booked + airtime(bytes, limits.rate(audience))
+
   edit lines = @of(audience)
   lines.serve(now)
   lines.of(kind).booked += airtime(bytes, limits.rate(audience))
@@ -99,6 +113,9 @@ pub fn Lanes.book(
 // Returns 0s if the turn has come. Otherwise it's when to ask again, since what's booked later in
 // the other line can put the turn off.
 pub fn Lanes.time_left(edit self, turn: Turn, now: MonotonicTime) -> Duration {
+  claim (result == 0s) == (turn.after <= @of(turn.audience).of(turn.kind).served)
+  claim turn.audience is :responders or @responders == old @responders
+
   edit lines = @of(turn.audience)
   lines.serve(now)
   ahead = max(turn.after - lines.of(turn.kind).served, 0s)
@@ -106,4 +123,83 @@ pub fn Lanes.time_left(edit self, turn: Turn, now: MonotonicTime) -> Duration {
     :content => ahead + min(lines.short.backlog(), ahead * 2)
     :short => ahead + min(lines.content.backlog(), ahead / 2)
   }
+}
+
+// The rest only states the rules, and the server doesn't call it.
+
+pub data Booking { audience: Audience, kind: Kind, bytes: Booked, at: MonotonicTime }
+
+// A responder waits just as long, whatever is in the public's lane.
+pub fn responders_never_wait_for_the_public(
+  quiet: Lanes,
+  busy: Lanes,
+  limits: Budget,
+  booking: Booking,
+  now: MonotonicTime,
+) -> ProofOnly<Bool> {
+  require quiet.responders == busy.responders
+  claim result
+
+  var first = copy quiet, second = copy busy
+  first_turn = first.book(:responders, booking.kind, limits, booking.bytes, booking.at)
+  second_turn = second.book(:responders, booking.kind, limits, booking.bytes, booking.at)
+  first_wait = first.time_left(first_turn, now)
+  second_wait = second.time_left(second_turn, now)
+  proof_only(first_wait == second_wait and first.responders == second.responders)
+}
+
+// Whatever is booked from `from` on, the public's turns that have come by `until` add up to no more
+// than its share of that time and the credit. Those are the turns up to `last_content` and
+// `last_short`. Asking about a turn changes a lane just as booking 0 bytes does.
+pub fn public_keeps_to_its_share(
+  start: Lanes,
+  limits: Budget,
+  bookings: [Booking],
+  from: MonotonicTime,
+  until: MonotonicTime,
+  last_content: Duration,
+  last_short: Duration,
+) -> ProofOnly<Bool> {
+  require from <= until, start.public.used_until <= until
+  require bookings.all(each => from <= each.at <= until)
+  require last_content < forever, last_short < forever
+  claim result
+
+  spec rate = limits.rate(:public)
+  spec content_before = start.public.content.booked.micros()
+  spec short_before = start.public.short.booked.micros()
+  spec var sent = 0
+  spec var content_micros = 0
+  spec var short_micros = 0
+  var lanes = copy start
+  for booking in bookings {
+    invariant sent * 1_000_000 <= (content_micros + short_micros) * rate
+    invariant 0
+      <= content_micros
+      <= max(min(lanes.public.content.booked, last_content).micros() - content_before, 0)
+    invariant 0
+      <= short_micros
+      <= max(min(lanes.public.short.booked, last_short).micros() - short_before, 0)
+    invariant lanes.public.content.booked.micros() >= content_before
+      and lanes.public.short.booked.micros() >= short_before
+    invariant lanes.public.used_until <= until
+    invariant lanes.public == start.public
+      or max(lanes.public.content.served.micros() - content_before, 0)
+          + max(lanes.public.short.served.micros() - short_before, 0)
+        <= (lanes.public.used_until - from).micros() + credit.micros()
+
+    turn = lanes.book(booking.audience, booking.kind, limits, booking.bytes, booking.at)
+    spec last = if booking.kind is :content { last_content } else { last_short }
+    spec counts = booking.audience is :public and turn.after <= last
+    spec micros = if counts { airtime(booking.bytes, rate).micros() } else { 0 }
+    spec sent += if counts { booking.bytes } else { 0 }
+    spec content_micros += if booking.kind is :content { micros } else { 0 }
+    spec short_micros += if booking.kind is :short { micros } else { 0 }
+  }
+
+  have_come =
+    last_content <= lanes.public.content.served and last_short <= lanes.public.short.served
+  proof_only(
+    not have_come or sent * 1_000_000 <= ((until - from).micros() + credit.micros()) * rate
+  )
 }

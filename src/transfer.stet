@@ -140,15 +140,20 @@ fn send_body(
   size: Int,
   read: fn(Int, Int) -> List<u8> fails error.Error,
 ) {
-  // Each piece has waited for a turn of its own, in this audience's lane, that covers its size.
+  // Each piece has waited for a turn of its own, in this audience's lane, that covers its size, and
+  // the first's covers the headers too.
   claim before BodyWriter.add_now(_, piece) {
-    last wait_for_turn(lane, _, booked) returned _ and lane == audience and piece.size <= booked
+    last wait_for_turn(lane, _, booked) returned _
+      and lane == audience
+      and piece.size + (if BodyWriter.add_now.calls.size == 0 { head_bytes } else { 0 }) <= booked
   }
 
   claim before BodyWriter.add_now(_, _) { BodyWriter.add_now.calls.size < wait_for_turn.calls.size }
 
   var sent = 0
   while sent < size {
+    invariant (sent == 0) == (BodyWriter.add_now.calls.size == 0)
+
     count = min(size - sent, link.piece_bytes(database.state().budget.rate(audience)))
     wait_for_turn(audience, :content, if sent == 0 { head_bytes + count } else { count })
     piece = read(sent, count)
@@ -163,7 +168,9 @@ fn wait_for_turn(audience: Audience, kind: Kind, bytes: Booked) {
     lane == audience and line == kind and booked == bytes
   }
 
-  claim if succeeds { Link.book called }
+  claim if succeeds {
+    Link.book called and last Link.time_left(_, _) returned left and left == 0s
+  }
 
   turn = Link.book(audience, kind, database.state().budget, bytes, Clock.monotonic())
   loop {
