@@ -4,6 +4,7 @@ import hashlib
 import http.client
 import json
 import os
+import select
 import socket
 import subprocess
 import time
@@ -116,6 +117,25 @@ def check_stalled_crowd(responder):
     statuses = [client.recv(12)[-3:] for client in stalled]
     assert set(statuses) == {b"200", b"503"}
     assert call("GET", "/notices/flood", key=responder)[0].status == 200
+
+    # On this share of 1,000 bytes/s, refusals take the rest of the streams that the public may hold.
+    as_staff("PUT", "/budget", {"bytes_per_second": 100_000, "responder_percent": 99})
+    answered = select.poll()
+    for _ in range(400):
+        stalled.append(socket.create_connection(("127.0.0.1", PORT)))
+        stalled[-1].sendall(b"GET /notices/missing HTTP/1.1\r\nhost: localhost\r\n\r\n")
+        answered.register(stalled[-1], select.POLLIN)
+
+    # 288 of them can wait, and the others are answered at once.
+    deadline = time.monotonic() + 20
+    while len(answered.poll(0)) < 400 - 288:
+        assert time.monotonic() < deadline
+        time.sleep(0.05)
+
+    for _ in range(20):
+        asked = time.monotonic()
+        assert call("GET", "/notices/missing", key=responder)[0].status == 404
+        assert time.monotonic() - asked < 2
     for client in stalled:
         client.close()
 

@@ -38,30 +38,31 @@ class Crowd:
         writer.get_extra_info("socket").setsockopt(socket.SOL_SOCKET, socket.SO_LINGER, no_linger)
         return reader, writer
 
-    async def ask(self, reader, writer, path):
+    async def ask(self, reader, writer, path, method="GET"):
         """Returns the seconds until a retry, or None if the reply wasn't a 503."""
         self.requests += 1
-        writer.write(f"GET {path} HTTP/1.1\r\nhost: localhost\r\n\r\n".encode())
+        writer.write(f"{method} {path} HTTP/1.1\r\nhost: localhost\r\n\r\n".encode())
         head = (await reader.readuntil(b"\r\n\r\n")).decode()
         status, left = head.split()[1], int(re.search(r"content-length: (\d+)", head)[1])
-        self.count(len(head), status == "200")
-        while left:
+        is_notice = status == "200" and method == "GET"
+        self.count(len(head), is_notice)
+        while left and method == "GET":
             piece = await reader.read(left)
             assert piece, "a reply broke off"
-            self.count(len(piece), status == "200")
+            self.count(len(piece), is_notice)
             left -= len(piece)
-        self.served += status == "200"
+        self.served += is_notice
         return int(re.search(r"retry-after: (\d+)", head)[1]) if status == "503" else None
 
+    async def ask_once(self, path, method="GET"):
+        reader, writer = await self.connect()
+        try:
+            return await self.ask(reader, writer, path, method)
+        finally:
+            writer.close()
+
     async def ask_until_served(self, path):
-        while True:
-            reader, writer = await self.connect()
-            try:
-                retry_after = await self.ask(reader, writer, path)
-            finally:
-                writer.close()
-            if retry_after is None:
-                return
+        while retry_after := await self.ask_once(path):
             await asyncio.sleep(retry_after)
 
     async def keep_asking(self, path):

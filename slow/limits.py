@@ -1,0 +1,41 @@
+#!/usr/bin/env python3
+"""Measures the limits that README.md gives, and what happens past them. It takes five minutes.
+
+Run it in an empty folder, with PROGRAM naming the built server and PORT a free port.
+"""
+import itertools
+import os
+import sys
+
+sys.dont_write_bytecode = True
+sys.path.append(os.path.join(os.path.dirname(__file__), "../test"))
+from surge import impatient_clients, measure, new_people
+
+MEMORY = {"STET_MEMORY": "1G"}
+
+
+def steady(per_second, path, method="GET"):
+    """Each person asks once. 150 a second ask for the notice, which keeps its third busy."""
+    numbers = itertools.count()
+
+    def person(crowd):
+        wants_notice = next(numbers) * 150 % per_second < 150
+        return crowd.ask_once("/notices/flood") if wants_notice else crowd.ask_once(path, method)
+
+    return measure(person, per_second * 30, per_second, 30, **MEMORY)
+
+
+def report(name, crowd, is_within):
+    print(f"{name}: {crowd}", flush=True)
+    assert (crowd.excess == 0) == is_within
+    assert crowd.notice_bytes >= crowd.share * crowd.seconds / 4 and crowd.responder_took < 2
+
+
+report("1,150 waiting", impatient_clients(1_150, 20, **MEMORY), True)
+report("4,000 waiting", impatient_clients(4_000, 20, **MEMORY), False)
+report("2,000 new people a second", new_people(2_000, 40, **MEMORY), True)
+report("2,800 a second for the notice", steady(2_800, "/notices/flood"), True)
+report("5,000 a second for the notice", steady(5_000, "/notices/flood"), False)
+report("1,900 a second for a missing notice", steady(1_900, "/notices/missing"), True)
+report("1,000 HEADs a second", steady(1_000, "/notices/flood", "HEAD"), True)
+report("1,900 a second for another path", steady(1_900, "/favicon.ico"), True)
