@@ -1,21 +1,11 @@
 # Notes
 
 ## Open questions
-- **Should refusals count against the public's share?** Today only downloads and lists do. A retry
-  reply is a few hundred bytes, but tens of thousands a second would fill a small link, responders'
-  part included. Charging for them wouldn't stop them, and would leave the public nothing. A flood
-  that ignores `Retry-After` has to be held off upstream.
-- **Should a download resume after its notice is superseded?** SPEC.md says that a resumed download
-  *always* continues the same edition, so it does, and the reply says `notice-status: superseded`.
-  A browser won't show that header. If the old version is dangerous, staff delete it, which stops
-  its downloads at once. A new request never gets it either way.
-- **May responders borrow what the public isn't using?** SPEC.md only forbids the reverse. Today
-  neither side borrows, and an operator moves the split instead.
-- **Are staff and operators different people?** Today they're one role.
+None.
 
 ## What must always hold
-1. However many of the public are downloading, they're never sent more than their own share, and a
-   responder never queues behind them.
+1. Within the limits in README.md, all that the public is sent in answer to its requests for
+   notices, refusals and headers included, fits in the public's share.
 2. When I resume a download, I get the rest of the same file, or a refusal. I never get a piece of
    another file.
 3. When I ask for a notice, I get its current version or a time to retry. I never get an older
@@ -23,8 +13,15 @@
 4. A less urgent notice never gets in where a new download of a more urgent one would be turned away.
 5. After a surge, richer editions come back one step at a time, and only while there's room.
 6. Only staff change notices or the budget, and what they were told is saved stays saved.
+7. A responder never waits behind the public, whatever the public is being told.
+8. However many are being told to retry, some people are still getting the notice. While the public
+   asks for more than fits, at least a quarter of its share carries notices.
 
 ## Other rules
+- Neither audience borrows what the other isn't using. An operator moves the split instead.
+- Staff and operators are one role.
+- A resume of a superseded version continues, and says `notice-status: superseded`. If the old
+  version is dangerous, staff delete it, which stops its downloads at once.
 - Of two editions, the larger counts as the richer.
 - An edition can be added to a published version, but never replaced. It can't be empty.
 - A version can't be published without an edition, or after a later one.
@@ -36,12 +33,17 @@
   or deleted gets 410. A range that starts at byte 0 and names no ETag is a new download.
 - In a long queue, a resume gets a retry time until what's left would get in as a new download.
 - Staff, and anyone with a wrong or revoked key, download from the public's share.
-- A reply is charged its real size, and up to 150 bytes more for headers that the library may add.
+- A reply is charged its real size, and up to about 150 bytes more for headers that the library may add.
   Plans for demand take a download's headers as 512 bytes.
 - A new budget applies from each download's next piece. Turns that are already booked stand.
 - Retry times are spread at random over the time that recent demand would take to clear, which is
   taken as 10 s to 5 minutes.
-- The public may hold half of the server's streams. Past that, it gets retry times.
+- A retry reply's body is just `{"error":"busy"}`.
+- A short reply is decided when its request arrives, and doesn't change while it waits.
+- A caller who hangs up keeps a turn, since the server still answers, with a retry reply.
+- The public may hold half of the server's streams for downloads and lists, and past that those get
+  retry times. It may hold another 3/8 for short replies. An eighth is always left for responders.
+- Replies to unknown paths and malformed requests count against the public's share, whoever asked.
 - The list of notices is in order of name, and queues as a critical notice does.
 - Resumes and refused requests count as demand. A HEAD, a 304 and the list don't.
 - Downloads are sent as `no-store`. HTML and scripts are sent as plain text.

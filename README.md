@@ -14,7 +14,7 @@ times, the least urgent notices first. It steps back up slowly, and records what
 `STAFF_TOKENS` is a comma-separated list of name:token pairs. `HOST` (127.0.0.1), `PORT` (8080) and
 `DATA` (data) say where it listens and saves. In public, put TLS in front of it and set `HOSTS` to
 its names. A proxy there mustn't cache downloads. Allow 1 GB of memory, since the largest upload
-takes about 400 MB while it's saved.
+takes about 400 MB while it's saved, and 12,000 open files (`ulimit -Hn`).
 
     staff() { curl -sS -w '\n' -H "Authorization: Bearer $TOKEN" "127.0.0.1:8080$@"; }
     echo 'Leave the valley by the north road.' > flood.txt
@@ -55,8 +55,12 @@ send `Range`, with the download's `ETag` as `If-Range` or `If-Match`. A list tha
 `next`, to pass as `?from=`.
 
 ## How it decides
-- **Pace** (src/link.stet). Each piece of a response books time in its audience's lane, and waits
-  its turn. Responders and the public have separate lanes.
+- **Pace** (src/link.stet). Every reply to a GET or HEAD of `/notices` or `/notices/:name` books
+  time in its audience's lane, headers included, and waits its turn, a piece at a time. Responders
+  and the public have separate lanes.
+- **Short replies,** which have no edition or list in them, wait in a line of their own. Either line
+  may use the whole lane, and while both are waiting, editions and lists get a third. The queue
+  below leaves short replies out, so in a flood of them a download waits up to three times as long.
 - **Demand** (src/demand.stet, plan.stet, ceiling.stet). Every second, each share is divided among
   the requests of the last 30 s. A notice whose edition no longer fits gets a lower ceiling at once.
   It rises by one edition after each 15 s in which that would fit in 75% of the share.
@@ -65,13 +69,47 @@ send `Range`, with the download's `ETag` as `If-Range` or `If-Match`. A list tha
   a routine notice, 2 s for an important one or 4 s for a critical one. Those limits are halved for
   a file of more than one piece, which is 50 ms of the share or 64 KiB, whichever is less.
 
+## Limits to plan by
+All that the public is sent for its requests for notices fits in its share, as long as the server
+can keep its short replies waiting. slow/limits.py measured these, on four cores with
+`STET_MEMORY=1G`.
+
+**Waiting callers: 1,150,** on any budget, besides those who are downloading. It's 3/8 of the
+server's streams, so it grows with memory, as long as there are about ten open files for each
+caller.
+
+**Requests a second,** on the first budget, with the notices' third in use. A higher rate holds
+until the callers who are waiting reach that limit. These scale with the public's share.
+
+| The public is mostly getting | Requests a second |
+|-|-|
+| Retry times | 2,800. A surge of 2,000 new people a second who obey `Retry-After` made 2,630 for its first 40 s |
+| 404s | 1,900 |
+| Answers to HEAD | 1,000, or about half that if names have 80 characters |
+
+**Past that,** a short reply that can't wait is sent at once, and the public goes over its share.
+Each extra retry reply is about 190 bytes. 5,000 requests a second were sent 137% of the share, and
+4,000 clients that asked again at once were sent over 800%. Notices keep their third, and responders
+never queue behind the public, but a real link would be full. Hold such a flood off upstream.
+
+**Unknown paths and malformed requests** are answered at once too. They're counted against the
+public's share, so that other replies make room, until a second's worth of short replies is waiting.
+The share held with 1,900 a second, in place of the 404s above. The redirect for a doubled slash
+isn't counted.
+
+**Outside the budget:** staff's routes, `/healthz`, and TCP and TLS overhead. Set the budget below
+the link's real speed.
+
 ## What's proved, and what's tested
 **Proved**
-- Under one budget, the turns that the public is given in any period add up to no more than its
-  share of that period plus 0.1 s. No public booking changes a responder's turn, and the
-  responders' share is at least their percentage.
-- Every piece of a download has first booked a turn of its own that covers its size. Only a caller
-  signed in as a responder is given the responders' audience.
+- Under one budget, the turns that the public books and is given in any period, in both lines, add
+  up to no more than its share of that period plus 0.1 s. Nothing in the public's lane changes a
+  responder's turn, and the responders' share is at least their percentage.
+- However many short replies are waiting, editions and lists get a third of the lane's time, or all
+  that they've booked. No time goes unused while either line is waiting.
+- Every piece of a download has first waited for a turn of its own that covers its size, and the
+  first piece's covers what was counted for the headers. Only a caller signed in as a responder
+  downloads from the responders' share.
 - Looking up a notice gives the version that's recorded as its last published, and never a draft.
   No route can move that record back. The chosen edition is one of that version's.
 - An edition that's found for a resume has the tag that was asked for, and isn't a draft's. No route
@@ -84,11 +122,10 @@ send `Range`, with the download's `ETag` as `If-Range` or `If-Match`. A list tha
 **Checked on every change:** only staff change notices, keys or the budget, and an edition's bytes
 are never rewritten.
 
-**Only tested:** that the routes join those parts up rightly, including sleeping until a turn,
-sign-in, ranges and the bytes that are sent; counting demand, giving spare bytes to the more
-urgent notice, and that a ceiling does rise in the end; retry times, the status and the history; and
-crashes, power failures and a full disk.
+**Only tested:** that headers are counted at no less than their real size; that every short reply
+waits its turn, in the right share; that a quarter of the share reaches people as notices; that the
+routes join those parts up rightly, including sign-in, ranges and the bytes that are sent; counting
+demand, giving spare bytes to the more urgent notice, and that a ceiling does rise in the end; retry
+times, the status and the history; and crashes, power failures and a full disk.
 test/load.py tries the built server with a 50 MB edition, a flood and 900 stalled clients.
-
-**Outside the budget:** refusals and other replies with no file, staff's traffic, and TCP and TLS
-overhead. Set the budget below the link's real speed. See the first question in NOTES.md.
+test/surge.py counts the bytes that it sends in a surge, and to callers who hang up.
