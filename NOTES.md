@@ -41,8 +41,8 @@ None.
 - A retry reply's body is just `{"error":"busy"}`.
 - A short reply is decided when its request arrives, and doesn't change while it waits.
 - A caller who hangs up keeps a turn, since the server still answers, with a retry reply.
-- The public may hold half of the server's streams for downloads and lists, and past that those get
-  retry times. It may hold another 3/8 for short replies. An eighth is always left for responders.
+- The public may hold half of the server's streams for downloads and lists, and another 3/8 for
+  short replies. An eighth is always left for responders.
 - Replies to unknown paths and malformed requests count against the public's share, whoever asked.
 - The list of notices is in order of name, and queues as a critical notice does.
 - Resumes and refused requests count as demand. A HEAD, a 304 and the list don't.

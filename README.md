@@ -68,6 +68,10 @@ send `Range`, with the download's `ETag` as `If-Range` or `If-Match`. A list tha
   over 30 s queuing, or else the lightest. It gets a retry time if the lane's queue is over 1 s for
   a routine notice, 2 s for an important one or 4 s for a critical one. Those limits are halved for
   a file of more than one piece, which is 50 ms of the share or 64 KiB, whichever is less.
+- **Streams** (src/streams.stet). A download holds one until its client has read it, and the public
+  has 1,536 with 1 GB of memory. A file of several pieces gets in while under 11/16 of those are
+  held for a routine notice, 13/16 for an important one or 15/16 for a critical one. A file of one
+  piece gets a sixteenth more. Past its limit, a request steps down or gets a retry time.
 
 ## Limits to plan by
 All that the public is sent for its requests for notices fits in its share, as long as the server

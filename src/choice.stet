@@ -3,25 +3,38 @@ import ./budget { Rate }
 import ./catalog { Edition, Urgency, Version }
 import ./ceiling { Ceiling }
 import ./link
+import ./streams { Sixteenths }
 
 // The state of an audience's lane. `wait` is how long a piece that's booked now has to queue behind
 // other content. Short replies are left out of it, so that they can't get anyone turned away.
-pub data Lane { rate: Rate, wait: Duration }
+// `fullness` is how many of its streams the audience holds, and is always 0 for responders.
+pub data Lane { rate: Rate, wait: Duration, fullness: Sixteenths = 0 }
 
 // The most time that a download of a richer edition should spend queuing behind others.
 const patience = 30s
 
-// A download of several pieces rejoins the queue after each one. So it gets in only up to half of
-// the limit, or a few large files could keep the queue full and shut out plain text for minutes.
-// Each limit is twice the last, so that even then the more urgent notice comes first.
-pub fn Lane.admits(self, urgency: Urgency, bytes: Int) -> Bool {
-  limit = match urgency {
-    :routine => 1s
-    :important => 2s
-    :critical => 4s
-  }
+// A download gets in only while the queue and the streams that are held are under its limits.
+pub data Limits { wait: Duration, fullness: Sixteenths }
 
-  @wait <= if bytes <= link.piece_bytes(@rate) { limit } else { limit / 2 }
+// A download of several pieces rejoins the queue after each one, and keeps its stream for as long
+// as its client takes to read it. So its limits are lower, or a few large files could shut out
+// plain text for minutes. Even so, they're never below those of a less urgent notice.
+table limits_of(urgency: Urgency, is_one_piece: Bool) -> Limits {
+  :routine   | false => Limits { wait: 500ms, fullness: 11 }
+  :routine   | true  => Limits { wait: 1s, fullness: 12 }
+  :important | false => Limits { wait: 1s, fullness: 13 }
+  :important | true  => Limits { wait: 2s, fullness: 14 }
+  :critical  | false => Limits { wait: 2s, fullness: 15 }
+  :critical  | true  => Limits { wait: 4s, fullness: 16 }
+}
+
+pub fn Lane.limits(self, urgency: Urgency, bytes: Int) -> Limits {
+  limits_of(urgency, bytes <= link.piece_bytes(@rate))
+}
+
+pub fn Lane.admits(self, urgency: Urgency, bytes: Int) -> Bool {
+  limits = @limits(urgency, bytes)
+  @wait <= limits.wait and @fullness < limits.fullness
 }
 
 fn Lane.has_room_for(self, urgency: Urgency, bytes: Int) -> Bool {
@@ -79,6 +92,16 @@ pub proof fn urgent_notices_come_first(
   require Int(more.urgency) > Int(less.urgency), not more.editions.is_empty()
 
   claim if choose(less, ceilings.0, lane) is not none { choose(more, ceilings.1, lane) is not none }
+}
+
+// However many downloads of a notice stall, they leave a sixteenth of the streams to each more
+// urgent one. Those of several pieces leave as much to plain text of their own urgency.
+pub proof fn streams_are_left(lane: Lane, stalled: (Urgency, Int), wanted: (Urgency, Int)) {
+  spec piece = link.piece_bytes(lane.rate)
+  claim if Int(wanted.0) > Int(stalled.0)
+      or (wanted.0 == stalled.0 and wanted.1 <= piece < stalled.1) {
+    lane.limits(wanted.0, wanted.1).fullness > lane.limits(stalled.0, stalled.1).fullness
+  }
 }
 
 // No edition is too large ever to be sent.

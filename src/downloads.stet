@@ -47,7 +47,8 @@ fn begin(edit out: http.Stream, request: Request, topic: Topic) {
     other => return send_no_file(edit out, request, topic, edition, other)
   }
 
-  was_sent = transfer.try_with_stream(request, topic.audience, () => {
+  limits = lane.limits(current.version.urgency, edition.size)
+  was_sent = transfer.try_with_stream(request, topic.audience, limits, () => {
     count(request, topic, outcome_of(current.version, ceiling, edition))
     send(edit out, request, topic, current, edition, span)
   })
@@ -64,8 +65,10 @@ fn resume(edit out: http.Stream, request: Request, topic: Topic, tag: Str) {
   }
 
   lane = transfer.lane_of(topic.audience)
-  was_sent = choice.may_resume(published.version, span.upto - span.first, lane)
-    and transfer.try_with_stream(request, topic.audience, () => {
+  bytes = span.upto - span.first
+  limits = lane.limits(published.version.urgency, bytes)
+  was_sent = choice.may_resume(published.version, bytes, lane)
+    and transfer.try_with_stream(request, topic.audience, limits, () => {
       count(request, topic, :resumed)
       send(edit out, request, topic, published, edition, span)
     })

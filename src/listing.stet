@@ -26,8 +26,12 @@ fn list(visitor: IfSignedIn<Text>, edit out: http.Stream, request: Request, want
   body = database.read(request, state => json.encode(page_of(state, wanted.from)))
 
   // It's how people find a critical notice, so it queues as one.
-  was_sent = transfer.lane_of(audience).admits(:critical, body.size)
-    and transfer.try_with_stream(request, audience, () => send(edit out, request, audience, body))
+  lane = transfer.lane_of(audience)
+  was_sent = lane.admits(:critical, body.size)
+    and transfer.try_with_stream(request, audience, lane.limits(:critical, body.size), () => {
+      send(edit out, request, audience, body)
+    })
+
   if not was_sent { transfer.send_retry_time(edit out, request, audience) }
 }
 

@@ -16,6 +16,7 @@ import ./publishing
 import ./refusals
 import ./responders
 import ./state { database, staff_role }
+import ./streams { Holders, Streams }
 import ./upkeep
 
 fn add_routes(edit router: http.Router<Text>) {
@@ -43,7 +44,7 @@ fn main() {
   http_config.validate(host)
   with saved_state.Store = saved_state_disk.open(database) {
     // These are outside `cores.each`, so that all of the cores share one budget.
-    with Link = Lanes.new(), Traffic = demand.new(database.state()) {
+    with Link = Lanes.new(), Streams = Holders.new(), Traffic = demand.new(database.state()) {
       cores.each(config.core_count(port), _ => {
         http.serve(
           host,

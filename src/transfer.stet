@@ -5,37 +5,38 @@ import tasks
 import server/http { BodyWriter, Request, Response }
 import server/slots
 import ./budget { Audience }
-import ./choice { Lane }
+import ./choice { Lane, Limits }
 import ./demand { Traffic }
 import ./link { Booked, Kind, Link }
 import ./state { database }
+import ./streams { Streams }
 import ./wire
 
 // A client keeps one of the server's streams while it waits, or if it stops reading. So the public
 // may hold only half of those for content, and 3/8 for short replies, and the rest are always there
-// for responders. Returns false, without calling `hold`, if it already does.
-fn try_holding(audience: Audience, kind: Kind, hold: fn() fails error.Error) -> Bool {
-  if audience is :responders {
-    hold()
-    return true
+// for responders.
+fn public_streams(kind: Kind) -> Size {
+  all = (http.capacity() else panic("the server isn't running")).max_long_running
+  match kind {
+    :content => all / 2
+    :short => all * 3 / 8
   }
-
-  streams = (http.capacity() else panic("the server isn't running")).max_long_running
-  limit = match kind {
-    :content => slots.Limit { name: "public downloads", max_per_key: streams / 2 }
-    :short => slots.Limit { name: "public short replies", max_per_key: streams * 3 / 8 }
-  }
-
-  slots.try_run(limit, "", hold) is not none
 }
 
-// Call `send_content` inside this. Returns false, without calling `respond`, if there's no room.
+// Call `send_content` inside this. Returns false, without calling `respond`, if other requests have
+// taken the streams up to `limits` since the lane was read.
 pub fn try_with_stream(
   request: Request,
   audience: Audience,
+  limits: Limits,
   respond: fn() fails error.Error,
 ) -> Bool {
-  if request.method != "HEAD" { return try_holding(audience, :content, respond) }
+  if audience is :responders or request.method == "HEAD" {
+    respond()
+    return true
+  }
+
+  _hold = streams.try_hold(public_streams(:content), limits.fullness) else return false
   respond()
   true
 }
@@ -44,6 +45,7 @@ pub fn lane_of(audience: Audience) -> Lane {
   Lane {
     rate: database.state().budget.rate(audience),
     wait: Link.backlog(audience, :content, Clock.monotonic()),
+    fullness: if audience is :public { Streams.fullness(public_streams(:content)) } else { 0 },
   }
 }
 
@@ -87,8 +89,11 @@ pub fn send_short(
 // Returns when a short reply may be sent. If there's no room for it to wait, that's at once.
 pub fn pace_short(request: Request, audience: Audience, reply_bytes: Booked) {
   bytes = max(reply_bytes, wire.bare_reply_bytes(request, parting_reply()))
-  has_waited = try_holding(audience, :short, () => wait_for_turn(audience, :short, bytes))
-  if not has_waited { charge_unpaced(audience, bytes) }
+  if audience is :responders { return wait_for_turn(audience, :short, bytes) }
+
+  limit = slots.Limit { name: "public short replies", max_per_key: public_streams(:short) }
+  waited = slots.try_run(limit, "", () => wait_for_turn(audience, :short, bytes))
+  if waited is none { charge_unpaced(audience, bytes) }
 }
 
 // For a reply that's sent without waiting, so that the others make room for it. Making up for a

@@ -1,0 +1,39 @@
+// Counts the server's streams that the public holds for downloads and lists. A client keeps its
+// stream while it waits, or if it reads slowly, so they can run out while the link is idle.
+import tasks { Notify }
+
+// A part of the streams that the public may hold for content.
+pub type Sixteenths = Int where 0 <= it <= 16
+
+pub type Holders { keys: Set<Notify> = Set() }
+
+pub locked port Streams = Holders { fullness, try_add, remove }
+
+pub fn Holders.new() -> Holders { Holders {} }
+
+// Returns how much of `capacity` is held, rounded down.
+pub fn Holders.fullness(self, capacity: Size) -> Sixteenths {
+  claim every limit in 1..=16 { (result < limit) == (@keys.size * 16 < capacity * limit) }
+
+  if @keys.size >= capacity { 16 } else { @keys.size * 16 / capacity }
+}
+
+// Returns false if `limit` is already held.
+pub fn Holders.try_add(edit self, key: Notify, capacity: Size, limit: Sixteenths) -> Bool {
+  claim result == ((old self).fullness(capacity) < limit)
+  claim if result { @keys.has(key) and @keys.size <= capacity } else { @keys == old @keys }
+
+  if @fullness(capacity) >= limit { return false }
+  @keys.add(key)
+  true
+}
+
+pub fn Holders.remove(edit self, key: Notify) { _ = @keys.swap_remove(key) }
+
+// One stream, which is given back when this is dropped, however the request ends.
+pub unique type Hold { key: Notify } cleanup Streams.remove(key)
+
+pub fn try_hold(capacity: Size, limit: Sixteenths) -> Hold? {
+  hold = Hold { key: Notify.new() }
+  if Streams.try_add(hold.key, capacity, limit) { hold } else { none }
+}
