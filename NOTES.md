@@ -43,6 +43,9 @@ None.
 - A caller who hangs up keeps a turn, since the server still answers, with a retry reply.
 - The public may hold half of the server's streams for downloads and lists, and another 3/8 for
   short replies. An eighth is always left for responders.
+- While streams are too short for some download to get in, a public client who has taken nothing
+  for 10 s is cut off, and can resume. One who reads under about 25 KB/s can look like that.
+  Otherwise a client has 60 s.
 - Replies to unknown paths and malformed requests count against the public's share, whoever asked.
 - The list of notices is in order of name, and queues as a critical notice does.
 - Resumes and refused requests count as demand. A HEAD, a 304 and the list don't.

@@ -37,6 +37,16 @@ pub fn Lane.admits(self, urgency: Urgency, bytes: Int) -> Bool {
   @wait <= limits.wait and @fullness < limits.fullness
 }
 
+pub fn Lane.is_short_of_streams(self) -> Bool {
+  // It's true just when some download would be turned away for want of a stream.
+  claim result == any urgency in Urgency.all {
+    @fullness >= limits_of(urgency, false).fullness
+      or @fullness >= limits_of(urgency, true).fullness
+  }
+
+  @fullness >= limits_of(:routine, false).fullness
+}
+
 fn Lane.has_room_for(self, urgency: Urgency, bytes: Int) -> Bool {
   @admits(urgency, bytes) and @wait * bytes.ceil_div(link.piece_bytes(@rate)) <= patience
 }

@@ -23,10 +23,10 @@ fn set_up() {
   }
 }
 
-// Each client asks for the notice, and reads none of the reply.
-fn stall(name: Str, count: Int) {
+// Each client asks for the notice, and reads none of the reply. Their connections are numbered.
+fn stall(name: Str, count: Int, first_number: Int = 0) {
   request = "GET /notices/{name} HTTP/1.1\r\nhost: localhost\r\n\r\n"
-  _ = tasks.map_index(count, i => scenarios.write("{name} {i}", request, 0s))
+  _ = tasks.map_index(count, i => scenarios.write("{name} {first_number + i}", request, 0s))
   wait(1s)
 }
 
@@ -69,5 +69,57 @@ test "clients who hang up give their streams back" {
     for i in 0..more_than_fit { scenarios.close("routine-map {i}") }
     wait(1s)
     expect anonymous().get("/notices/routine-map").body == map()
+  })
+}
+
+// The stalled clients never stop coming, and each is cut off when it has taken nothing for 10 s.
+test "while 100 more clients stall each second, people who read get every notice" {
+  set_time_limit(2m)
+  stalled = each(Urgency.routine, :critical)
+  with_server(() => {
+    set_up()
+    for second in 0..30 {
+      stall("{stalled.name}-map", 100, second * 100)
+      for urgency in Urgency.all {
+        expect anonymous().get("/notices/{urgency.name}-text").body == text()
+      }
+    }
+  })
+}
+
+test "a stalled crowd that holds every stream is cut off after 10 s, and can resume" {
+  stalled = each(Urgency.all)
+  with_server(() => {
+    set_up()
+    began = anonymous().get("/notices/{stalled.name}-map")
+    stall("{stalled.name}-map", more_than_fit)
+    wait(8s)
+    expect status_of("routine-map") == 503
+    wait(2s)
+    expect anonymous().get("/notices/routine-map").body == map()
+    expect resuming(anonymous(), began, "100-").get("/notices/{stalled.name}-map").body
+      == map()[100..]
+  })
+}
+
+// Reads what's left on the connection, and returns whether the map arrived to its end.
+fn gets_whole_map(connection: Str) -> Bool {
+  scenarios.write_bytes(connection, [], 1s).body.ends_with(map())
+}
+
+test "a client who pauses keeps their download while streams are free, and a responder always does" {
+  with_server(() => {
+    set_up()
+    stall("critical-map", 1)
+    wait(45s)
+    expect gets_whole_map("critical-map 0")
+
+    key = staff().post("/responders", `{"name":"medic"}`).text_at("key")
+    request = "GET /notices/routine-map HTTP/1.1\r\nhost: localhost\r\nauthorization: Bearer {key}"
+    _ = scenarios.write("medic", "{request}\r\n\r\n", 0s)
+    wait(5s)
+    stall("routine-map", more_than_fit)
+    wait(20s)
+    expect gets_whole_map("medic")
   })
 }

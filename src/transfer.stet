@@ -12,6 +12,10 @@ import ./state { database }
 import ./streams { Streams }
 import ./wire
 
+// The system reports a client's progress in steps of up to 256 KB, so with much less than this, a
+// phone that's reading steadily would look stalled.
+const stall_time = 10s
+
 // A client keeps one of the server's streams while it waits, or if it stops reading. So the public
 // may hold only half of those for content, and 3/8 for short replies, and the rest are always there
 // for responders.
@@ -163,8 +167,18 @@ fn send_body(
     wait_for_turn(audience, :content, if sent == 0 { head_bytes + count } else { count })
     piece = read(sent, count)
     if piece.size != count { panic("a piece isn't the size that was booked") }
-    to.add_now(piece)
+    tasks.cancel_when(() => to.add_now(piece), () => wait_until_in_the_way(audience))
     sent += count
+  }
+}
+
+// Returns when a client who still hasn't taken a piece has to give up their stream. That's only
+// while streams are short, since on a bad connection they may yet come back.
+fn wait_until_in_the_way(audience: Audience) {
+  var pause = stall_time
+  while tasks.sleep(pause) is :woke {
+    if lane_of(audience).is_short_of_streams() { return }
+    pause = 1s
   }
 }
 
