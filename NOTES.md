@@ -49,6 +49,7 @@ None.
 - Replies to unknown paths and malformed requests count against the public's share, whoever asked.
 - The list of notices is in order of name, and queues as a critical notice does.
 - Resumes and refused requests count as demand. A HEAD, a 304 and the list don't.
+- In the status, `retry_for_streams` is the part of `told_to_retry` that the queue would have let in.
 - Downloads are sent as `no-store`. HTML and scripts are sent as plain text.
 - Ceilings outlast a restart, and counts of demand don't.
 - The history keeps its newest 100,000 entries. Crowding is summed up every 30 s. While the disk is

@@ -47,6 +47,9 @@ pub fn Lane.is_short_of_streams(self) -> Bool {
   @fullness >= limits_of(:routine, false).fullness
 }
 
+// What a request would have got in this lane shows whether a lack of streams held it back.
+pub fn Lane.with_free_streams(self) -> Lane { Lane { ..self, fullness: 0 } }
+
 fn Lane.has_room_for(self, urgency: Urgency, bytes: Int) -> Bool {
   @admits(urgency, bytes) and @wait * bytes.ceil_div(link.piece_bytes(@rate)) <= patience
 }

@@ -17,29 +17,48 @@ const comfortable_percent = 75
 // While the disk is failing, this many entries wait for it. Any more are only logged.
 const max_unsaved = 10_000
 
-// How a request was answered. A lighter edition is due to the ceiling, which follows demand, or to
-// the queue at that moment.
-pub type Outcome = richest | lighter_for_demand | lighter_for_queue | resumed | told_to_retry
+// What kept a request from the edition on offer: the queue at that moment, or a lack of streams.
+pub type Crowding = queue | streams
 
+// How a request was answered. A lighter edition is due to the ceiling, which follows demand, or to
+// crowding.
+pub type Outcome =
+  | richest
+  | lighter_for_demand
+  | lighter(Crowding)
+  | resumed
+  | told_to_retry(Crowding)
+
+// `retry_for_streams` counts some of those in `told_to_retry`.
 pub data Tally is Json {
   richest: Size = 0,
   lighter_for_demand: Size = 0,
   lighter_for_queue: Size = 0,
+  lighter_for_streams: Size = 0,
   resumed: Size = 0,
   told_to_retry: Size = 0,
+  retry_for_streams: Size = 0,
 }
 
 pub fn Tally.requests(self) -> Size {
-  @richest + @lighter_for_demand + @lighter_for_queue + @resumed + @told_to_retry
+  lighter = @lighter_for_demand + @lighter_for_queue + @lighter_for_streams
+  @richest + lighter + @resumed + @told_to_retry
 }
 
 fn Tally.count(edit self, outcome: Outcome) {
+  // Every request counts once as demand, however it was answered.
+  claim @requests() == (old self).requests() + 1
+
   match outcome {
     :richest => @richest += 1
     :lighter_for_demand => @lighter_for_demand += 1
-    :lighter_for_queue => @lighter_for_queue += 1
+    :lighter(:queue) => @lighter_for_queue += 1
+    :lighter(:streams) => @lighter_for_streams += 1
     :resumed => @resumed += 1
-    :told_to_retry => @told_to_retry += 1
+    :told_to_retry(cause) => {
+      @told_to_retry += 1
+      if cause is :streams { @retry_for_streams += 1 }
+    }
   }
 }
 
@@ -48,8 +67,10 @@ fn sum_of(tallies: [Tally]) -> Tally {
     richest: tallies.sum(each => each.richest),
     lighter_for_demand: tallies.sum(each => each.lighter_for_demand),
     lighter_for_queue: tallies.sum(each => each.lighter_for_queue),
+    lighter_for_streams: tallies.sum(each => each.lighter_for_streams),
     resumed: tallies.sum(each => each.resumed),
     told_to_retry: tallies.sum(each => each.told_to_retry),
+    retry_for_streams: tallies.sum(each => each.retry_for_streams),
   }
 }
 
@@ -209,9 +230,15 @@ fn Demand.note_move(
 
 fn Demand.note_crowding(edit self, topic: Topic, notice: Published, now: Moment) {
   tally = @watches.at(topic).tally()
-  if tally.lighter_for_queue + tally.told_to_retry == 0 { return }
-  why = history.explain_crowding(window_seconds, tally.lighter_for_queue, tally.told_to_retry)
-  @note(topic, notice, :crowded, why, now)
+  retry_for_queue = tally.told_to_retry - tally.retry_for_streams
+  sentences = [
+    ("a long queue", tally.lighter_for_queue, retry_for_queue),
+    ("too many open downloads", tally.lighter_for_streams, tally.retry_for_streams),
+  ].filter_map(((cause, lighter, retried)) => {
+    history.explain_crowding(window_seconds, cause, lighter, retried)
+  })
+
+  if not sentences.is_empty() { @note(topic, notice, :crowded, sentences.join(" "), now) }
 }
 
 fn Demand.note(edit self, topic: Topic, notice: Published, event: Event, why: Str, at: Moment) {

@@ -6,7 +6,7 @@ import server/verbs { Verbs }
 import ./catalog { Edition, Name, Version }
 import ./ceiling { Ceiling }
 import ./choice
-import ./demand { Outcome, Topic, Traffic }
+import ./demand { Crowding, Outcome, Topic, Traffic }
 import ./responders
 import ./state { Published, database }
 import ./transfer { Span }
@@ -39,8 +39,14 @@ fn begin(edit out: http.Stream, request: Request, topic: Topic) {
   current = error.found(database.state().current(topic.name))
   ceiling = shared_state.read(Traffic, demand => demand.ceiling(topic))
   lane = transfer.lane_of(topic.audience)
-  edition =
-    choice.choose(current.version, ceiling, lane) else return turn_away(edit out, request, topic)
+  given_streams = choice.choose(current.version, ceiling, lane.with_free_streams())
+  edition = choice.choose(current.version, ceiling, lane) else return turn_away(
+    edit out,
+    request,
+    topic,
+    if given_streams is none { :queue } else { :streams },
+  )
+
   span = match request.check_preconditions(http_version(edition)) {
     :full => none
     :partial(first, upto) => some(Span { first, upto })
@@ -49,11 +55,12 @@ fn begin(edit out: http.Stream, request: Request, topic: Topic) {
 
   limits = lane.limits(current.version.urgency, edition.size)
   was_sent = transfer.try_with_stream(request, topic.audience, limits, () => {
-    count(request, topic, outcome_of(current.version, ceiling, edition))
+    cause: Crowding = if given_streams == edition { :queue } else { :streams }
+    count(request, topic, outcome_of(current.version, ceiling, edition, cause))
     send(edit out, request, topic, current, edition, span)
   })
 
-  if not was_sent { turn_away(edit out, request, topic) }
+  if not was_sent { turn_away(edit out, request, topic, :streams) }
 }
 
 fn resume(edit out: http.Stream, request: Request, topic: Topic, tag: Str) {
@@ -73,11 +80,13 @@ fn resume(edit out: http.Stream, request: Request, topic: Topic, tag: Str) {
       send(edit out, request, topic, published, edition, span)
     })
 
-  if not was_sent { turn_away(edit out, request, topic) }
+  if was_sent { return }
+  is_queue_short = choice.may_resume(published.version, bytes, lane.with_free_streams())
+  turn_away(edit out, request, topic, if is_queue_short { :streams } else { :queue })
 }
 
-fn turn_away(edit out: http.Stream, request: Request, topic: Topic) {
-  count(request, topic, :told_to_retry)
+fn turn_away(edit out: http.Stream, request: Request, topic: Topic, cause: Crowding) {
+  count(request, topic, :told_to_retry(cause))
   transfer.send_retry_time(edit out, request, topic.audience)
 }
 
@@ -92,14 +101,10 @@ fn send_no_file(
   transfer.send_short(edit out, request, topic.audience, why.empty_response(http_version(edition)))
 }
 
-fn outcome_of(version: Version, ceiling: Ceiling, sent: Edition) -> Outcome {
+fn outcome_of(version: Version, ceiling: Ceiling, sent: Edition, cause: Crowding) -> Outcome {
   richer = version.editions.filter(each => each.size > sent.size)
   if richer.is_empty() { return :richest }
-  if richer.any(each => ceiling.allows(each.size)) {
-    :lighter_for_queue
-  } else {
-    :lighter_for_demand
-  }
+  if richer.any(each => ceiling.allows(each.size)) { :lighter(cause) } else { :lighter_for_demand }
 }
 
 // A HEAD isn't demand, or a monitor that checks a large map would have it reduced.

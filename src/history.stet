@@ -33,7 +33,9 @@ pub fn Reading.explain(self, edition: Str, size: Int) -> Text {
     + "and other notices take {others.with_commas()}."
 }
 
-pub fn explain_crowding(seconds: Int, lighter: Int, told_to_retry: Int) -> Text {
-  "In {seconds} s, a long queue gave {lighter.with_commas()} a lighter edition than was on offer, "
+// Returns none if this cause held nobody back.
+pub fn explain_crowding(seconds: Int, cause: Str, lighter: Int, told_to_retry: Int) -> Text? {
+  if lighter + told_to_retry == 0 { return none }
+  "In {seconds} s, {cause} gave {lighter.with_commas()} a lighter edition than was on offer, "
     + "and {told_to_retry.with_commas()} a time to retry."
 }

@@ -62,6 +62,30 @@ test "when stalled clients hold a map's streams, the notice steps down and a res
   })
 }
 
+test "the status and the history blame open downloads, and not a queue" {
+  with_server(() => {
+    set_up()
+    release("flood", [("map", map()), ("text", text())], "routine")
+    began = anonymous().get("/notices/flood")
+    stall("routine-map", 1_408)  // That's 11/16 of 2,048.
+    for _ in 0..3 { expect anonymous().get("/notices/flood").body == text() }
+    expect resuming(anonymous(), began, "1-").get("/notices/flood").status() == 503
+    stall("important-map", 128)
+    expect status_of("flood") == 503
+    wait(1s)
+
+    expect staff().get("/status").json_at("public.notices.0.requests")
+      == `{"richest":1,"lighter_for_demand":0,"lighter_for_queue":0,"lighter_for_streams":3,`
+        + `"resumed":0,"told_to_retry":2,"retry_for_streams":2}`
+    wait(30s)
+    history = staff().get("/history")
+    expect history.int_at("entries.size") == 1
+    expect history.text_at("entries.0.why")
+      == "In 30 s, too many open downloads gave 3 a lighter edition than was on offer, "
+        + "and 2 a time to retry."
+  })
+}
+
 test "clients who hang up give their streams back" {
   with_server(() => {
     set_up()

@@ -197,7 +197,8 @@ test "the history says what was reduced and why, and outlasts a crash" {
     expect why[0]
       == "At 120 requests in 30 s, map takes 122,048 bytes/s. "
         + "The share is 10,000 bytes/s, and other notices take 0."
-    expect why[1].ends_with("and {refused} a time to retry.")
+    expect why[1].starts_with("In 30 s, a long queue gave")
+    expect why[1].ends_with("and {refused} a time to retry.") and not why[1].contains("open")
     expect anonymous().get("/history").status() == 401
   })
 }
