@@ -32,6 +32,8 @@ None.
 - A resume with no ETag gets 428, one with several ranges gets 400, and one whose edition is unknown
   or deleted gets 410. A range that starts at byte 0 and names no ETag is a new download.
 - In a long queue, a resume gets a retry time until what's left would get in as a new download.
+  It queues at its version's urgency or the current version's, whichever is lower, and as routine
+  if the notice is withdrawn.
 - Staff, and anyone with a wrong or revoked key, download from the public's share.
 - A reply is charged its real size, and up to about 150 bytes more for headers that the library may add.
   Plans for demand take a download's headers as 512 bytes.

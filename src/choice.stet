@@ -84,15 +84,20 @@ pub fn choose(version: Version, ceiling: Ceiling, lane: Lane) -> Edition? {
   fitting.max_by(each => each.size) else lightest
 }
 
+// A superseded version queues no higher than its notice now ranks. `current` is none if the notice
+// has been withdrawn.
+pub fn resume_urgency(resumed: Version, current: Version?) -> Urgency {
+  claim Int(result) == min(Int(resumed.urgency), Int(current?.urgency else :routine))
+
+  now = current?.urgency else :routine
+  if Int(now) < Int(resumed.urgency) { now } else { resumed.urgency }
+}
+
 // A resume can't step down, so it waits until its remaining `bytes` would get in as a new download.
 // Otherwise anyone could get a map in a surge by asking for all but its first byte.
-pub fn may_resume(version: Version, bytes: Int, lane: Lane) -> Bool {
+pub fn may_resume(version: Version, urgency: Urgency, bytes: Int, lane: Lane) -> Bool {
   is_light = version.editions.all(each => bytes <= each.size)
-  if is_light {
-    lane.admits(version.urgency, bytes)
-  } else {
-    lane.has_room_for(version.urgency, bytes)
-  }
+  if is_light { lane.admits(urgency, bytes) } else { lane.has_room_for(urgency, bytes) }
 }
 
 // Whatever their sizes, a notice isn't turned away while a less urgent one would get in.
@@ -105,6 +110,22 @@ pub proof fn urgent_notices_come_first(
   require Int(more.urgency) > Int(less.urgency), not more.editions.is_empty()
 
   claim if choose(less, ceilings.0, lane) is not none { choose(more, ceilings.1, lane) is not none }
+}
+
+// Nor is it turned away while any part of any version of a less urgent notice could be resumed.
+pub proof fn urgent_notices_come_before_resumes(
+  more: Version,
+  less: Version,
+  resumed: Version,
+  bytes: Int,
+  ceiling: Ceiling,
+  lane: Lane,
+) {
+  require Int(more.urgency) > Int(less.urgency), not more.editions.is_empty()
+
+  claim if may_resume(resumed, resume_urgency(resumed, less), bytes, lane) {
+    choose(more, ceiling, lane) is not none
+  }
 }
 
 // However many downloads of a notice stall, they leave a sixteenth of the streams to each more
@@ -123,5 +144,7 @@ pub proof fn an_idle_lane_turns_nobody_away(version: Version, edition: Edition, 
 
   claim choose(version, Ceiling {}, Lane { rate, wait: 0s }) is some(chosen)
     and chosen.size >= edition.size
-  claim every bytes in 1..=edition.size { may_resume(version, bytes, Lane { rate, wait: 0s }) }
+  claim every bytes in 1..=edition.size {
+    every urgency: Urgency { may_resume(version, urgency, bytes, Lane { rate, wait: 0s }) }
+  }
 }

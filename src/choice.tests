@@ -37,8 +37,8 @@ test "a notice with only a large edition leaves room in the queue for plain text
 
 test "in a queue, the end of a map can be resumed but not most of it" {
   version = version_of(:critical, [900, 1_000_000])
-  expect may_resume(version, 150_000, Lane { rate: 100_000, wait: 1s })
-  expect not may_resume(version, 999_999, Lane { rate: 100_000, wait: 1s })
-  expect may_resume(version, 900, Lane { rate: 100_000, wait: 4s })
-  expect not may_resume(version, 900, Lane { rate: 100_000, wait: 4001ms })
+  expect may_resume(version, :critical, 150_000, Lane { rate: 100_000, wait: 1s })
+  expect not may_resume(version, :critical, 999_999, Lane { rate: 100_000, wait: 1s })
+  expect may_resume(version, :critical, 900, Lane { rate: 100_000, wait: 4s })
+  expect not may_resume(version, :critical, 900, Lane { rate: 100_000, wait: 4001ms })
 }

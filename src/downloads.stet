@@ -73,15 +73,16 @@ fn resume(edit out: http.Stream, request: Request, topic: Topic, tag: Str) {
 
   lane = transfer.lane_of(topic.audience)
   bytes = span.upto - span.first
-  limits = lane.limits(published.version.urgency, bytes)
-  was_sent = choice.may_resume(published.version, bytes, lane)
+  urgency = choice.resume_urgency(published.version, database.state().current(topic.name)?.version)
+  limits = lane.limits(urgency, bytes)
+  was_sent = choice.may_resume(published.version, urgency, bytes, lane)
     and transfer.try_with_stream(request, topic.audience, limits, () => {
       count(request, topic, :resumed)
       send(edit out, request, topic, published, edition, span)
     })
 
   if was_sent { return }
-  is_queue_short = choice.may_resume(published.version, bytes, lane.with_free_streams())
+  is_queue_short = choice.may_resume(published.version, urgency, bytes, lane.with_free_streams())
   turn_away(edit out, request, topic, if is_queue_short { :streams } else { :queue })
 }
 

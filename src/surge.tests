@@ -92,6 +92,30 @@ test "a resume in a crowd waits for its own edition" {
   })
 }
 
+test "a resume queues no higher than its notice now ranks" {
+  (next_urgency, is_withdrawn, status) =
+    each(("critical", false, 206), ("routine", false, 503), ("critical", true, 503))
+  with_server(() => {
+    set_up()
+    release("roads", [("text", numbered("roads", 488))], "important")
+    client = resuming(anonymous(), anonymous().get("/notices/flood"), "-100")
+    release("flood", [("text", "All clear")], next_urgency)
+    if is_withdrawn {
+      expect staff().delete("/notices/flood/versions/2").status() == 204
+    }
+
+    (roads, rest) = tasks.all(
+      () => crowd(60, "/notices/roads"),
+      () => {
+        wait(10ms)
+        client.get("/notices/flood")
+      },
+    )
+
+    expect roads.any(reply => reply.status() == 503) and rest.status() == status
+  })
+}
+
 // A HEAD shows the edition on offer, and doesn't add to the demand.
 fn on_offer(client: TestClient) -> Text { outcome(client.call("HEAD", "/notices/flood", "")) }
 
