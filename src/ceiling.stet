@@ -26,6 +26,10 @@ pub fn Ceiling.edition_of(self, version: Version) -> Edition {
   version.editions.first_where(each => each.size == size) else panic("no such size")
 }
 
+spec fn has_room_to_rise(ceiling: Ceiling, sizes: Sizes, room: Int) -> Bool {
+  any size in sizes { ceiling.offer(sizes) < size <= room }
+}
+
 // Returns the ceiling after one more second. `affordable` is the edition that fits the share, and
 // `comfortable` is the one that fits with room to spare. The gap between the two stops a steady
 // demand from flipping between editions.
@@ -53,6 +57,15 @@ pub fn Ceiling.next(
     every size in sizes { size <= @offer(sizes) } or min(affordable, comfortable) > @offer(sizes)
   }
 
+  // While there's room for the next edition, each second counts, and the last brings that edition.
+  claim if has_room_to_rise(self, sizes, min(affordable, comfortable)) {
+    if @calm_seconds < calm_needed - 1 {
+      result == Ceiling { ..self, calm_seconds: @calm_seconds + 1 }
+    } else {
+      result.offer(sizes) > @offer(sizes)
+    }
+  }
+
   offered = @offer(sizes)
   if affordable < offered { return Ceiling { max_bytes: affordable } }
   if @max_bytes is none { return Ceiling {} }
@@ -62,4 +75,34 @@ pub fn Ceiling.next(
   if step > min(affordable, comfortable) { return Ceiling { ..self, calm_seconds: 0 } }
   if @calm_seconds + 1 < calm_needed { return Ceiling { ..self, calm_seconds: @calm_seconds + 1 } }
   if step == sizes.last() { Ceiling {} } else { Ceiling { max_bytes: step } }
+}
+
+// The rest only states the rules, and the server doesn't call it.
+
+// What one second's plan has for a notice.
+pub data Review { affordable: EditionSize, comfortable: EditionSize }
+
+// After 15 seconds in a row with room for the edition of size `wanted`, more is on offer than
+// before.
+pub fn rises_when_there_is_room(
+  start: Ceiling,
+  sizes: Sizes,
+  wanted: EditionSize,
+  reviews: [Review],
+) -> Bool {
+  require sizes.has(wanted), wanted > start.offer(sizes), reviews.size >= calm_needed
+  require reviews.all(
+    each => sizes.has(each.affordable) and min(each.affordable, each.comfortable) >= wanted
+  )
+  claim result
+
+  var ceiling = start
+  for at, review in reviews {
+    invariant ceiling.offer(sizes) > start.offer(sizes)
+      or (ceiling.offer(sizes) == start.offer(sizes) and ceiling.calm_seconds >= at)
+
+    ceiling = ceiling.next(sizes, review.affordable, review.comfortable)
+  }
+
+  ceiling.offer(sizes) > start.offer(sizes)
 }

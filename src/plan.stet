@@ -1,6 +1,6 @@
 // Divides an audience's bytes among the notices that it's asking for.
 import ./budget { header_bytes }
-import ./catalog { EditionSize, Urgency, max_editions }
+import ./catalog { EditionSize, Urgency }
 
 // The sizes of a version's editions, lightest first.
 pub type Sizes = List<EditionSize> where not it.is_empty() and it.is_sorted()
@@ -15,6 +15,21 @@ pub fn Grant.bytes(self) -> Int { @requests * (@size + header_bytes) }
 
 spec fn total(grants: [Grant]) -> Int {
   grants.sum(grant => grant.requests * (grant.size + header_bytes))
+}
+
+// What the grants would take if every notice that ranks under `rank` had its lightest edition.
+spec fn total_from(rank: Int, loads: [Load], grants: [Grant]) -> Int {
+  range_list(0, min(loads.size, grants.size)).sum(i => {
+    size = if Int(loads[i].urgency) >= rank { grants[i].size } else { loads[i].sizes[0] }
+    loads[i].requests * (size + header_bytes)
+  })
+}
+
+// Whether each edition that's richer than the grant, among the first `steps`, needs over `spare`.
+spec fn is_stuck(load: Load, grant: Grant, steps: Int, spare: Int) -> Bool {
+  every step in 0..min(steps, load.sizes.size) {
+    load.sizes[step] <= grant.size or load.requests * (load.sizes[step] - grant.size) > spare
+  }
 }
 
 // Returns what it takes to give every request its lightest edition.
@@ -32,15 +47,68 @@ pub fn divide(loads: [Load], capacity: Int) -> List<Grant> {
 
   claim total(result) <= max(capacity, least_bytes(loads))
 
+  // A notice goes without a richer edition only if that wouldn't fit, even with every less urgent
+  // notice on its lightest.
+  claim every i, load in loads {
+    is_stuck(
+      load,
+      result[i],
+      load.sizes.size,
+      capacity - total_from(Int(load.urgency), loads, result),
+    )
+  }
+
   var grants = loads.map(load => Grant { requests: load.requests, size: load.sizes[0] })
   var spare = capacity - least_bytes(loads)
   spec spare_at_first = spare
-  for urgency in reverse Urgency.all {
+  most_editions = loads.map(load => load.sizes.size).max() else 0
+  for at, urgency in reverse Urgency.all {
     invariant total(grants) + spare == capacity and spare >= min(spare_at_first, 0)
+    invariant grants.size == loads.size
+    invariant every j, other in loads {
+      grants[j].requests == other.requests and other.sizes.has(grants[j].size)
+    }
 
-    for step in 1..max_editions {
+    invariant every j, other in loads {
+      Int(other.urgency) >= at or grants[j].size == other.sizes[0]
+    }
+
+    invariant every rank in 0..=at { total_from(rank, loads, grants) + spare == capacity }
+    invariant every j, other in loads {
+      Int(other.urgency) < at
+        or is_stuck(
+          other,
+          grants[j],
+          other.sizes.size,
+          capacity - total_from(Int(other.urgency), loads, grants),
+        )
+    }
+
+    spec at_start = grants
+    for step in 1..most_editions {
+      invariant every j, other in loads {
+        other.urgency != urgency or is_stuck(other, grants[j], step, spare)
+      }
+
       for i, load in loads {
         invariant total(grants) + spare == capacity and spare >= min(spare_at_first, 0)
+        invariant grants.size == loads.size
+        invariant every j, other in loads {
+          grants[j].requests == other.requests and other.sizes.has(grants[j].size)
+        }
+
+        invariant every j, other in loads { other.urgency == urgency or grants[j] == at_start[j] }
+        invariant every rank in 0..=at { total_from(rank, loads, grants) + spare == capacity }
+        invariant every rank in at + 1..3 {
+          total_from(rank, loads, grants) == total_from(rank, loads, at_start)
+        }
+
+        invariant every j, other in loads {
+          other.urgency != urgency
+            or (is_stuck(other, grants[j], if j < i { step + 1 } else { step }, spare)
+              and grants[j].size
+                <= other.sizes[min(if j < i { step } else { step - 1 }, other.sizes.size - 1)])
+        }
 
         if load.urgency != urgency or step >= load.sizes.size { continue }
         extra = load.requests * (load.sizes[step] - grants[i].size)
