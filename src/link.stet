@@ -127,13 +127,19 @@ pub fn Lanes.time_left(edit self, turn: Turn, now: MonotonicTime) -> Duration {
 
 // The rest only states the rules, and the server doesn't call it.
 
-pub data Booking { audience: Audience, kind: Kind, bytes: Booked, at: MonotonicTime }
+// `limits` is the budget at the time.
+pub data Booking {
+  audience: Audience,
+  kind: Kind,
+  limits: Budget,
+  bytes: Booked,
+  at: MonotonicTime,
+}
 
 // A responder waits just as long, whatever is in the public's lane.
 pub fn responders_never_wait_for_the_public(
   quiet: Lanes,
   busy: Lanes,
-  limits: Budget,
   booking: Booking,
   now: MonotonicTime,
 ) -> ProofOnly<Bool> {
@@ -141,19 +147,20 @@ pub fn responders_never_wait_for_the_public(
   claim result
 
   var first = copy quiet, second = copy busy
-  first_turn = first.book(:responders, booking.kind, limits, booking.bytes, booking.at)
-  second_turn = second.book(:responders, booking.kind, limits, booking.bytes, booking.at)
+  first_turn = first.book(:responders, booking.kind, booking.limits, booking.bytes, booking.at)
+  second_turn = second.book(:responders, booking.kind, booking.limits, booking.bytes, booking.at)
   first_wait = first.time_left(first_turn, now)
   second_wait = second.time_left(second_turn, now)
   proof_only(first_wait == second_wait and first.responders == second.responders)
 }
 
-// Whatever is booked from `from` on, the public's turns that have come by `until` add up to no more
-// than its share of that time and the credit. Those are the turns up to `last_content` and
+// Whatever is booked from `from` on, the public's turns that have come by `until` take no more than
+// that time and the credit, each at the share that it was booked under. So they fit in `rate`, if
+// that's the most that the share has been. Those are the turns up to `last_content` and
 // `last_short`. Asking about a turn changes a lane just as booking 0 bytes does.
 pub fn public_keeps_to_its_share(
   start: Lanes,
-  limits: Budget,
+  rate: Rate,
   bookings: [Booking],
   from: MonotonicTime,
   until: MonotonicTime,
@@ -161,11 +168,10 @@ pub fn public_keeps_to_its_share(
   last_short: Duration,
 ) -> ProofOnly<Bool> {
   require from <= until, start.public.used_until <= until
-  require bookings.all(each => from <= each.at <= until)
+  require bookings.all(each => from <= each.at <= until and each.limits.rate(:public) <= rate)
   require last_content < forever, last_short < forever
   claim result
 
-  spec rate = limits.rate(:public)
   spec content_before = start.public.content.booked.micros()
   spec short_before = start.public.short.booked.micros()
   spec var sent = 0
@@ -188,10 +194,15 @@ pub fn public_keeps_to_its_share(
           + max(lanes.public.short.served.micros() - short_before, 0)
         <= (lanes.public.used_until - from).micros() + credit.micros()
 
-    turn = lanes.book(booking.audience, booking.kind, limits, booking.bytes, booking.at)
+    turn = lanes.book(booking.audience, booking.kind, booking.limits, booking.bytes, booking.at)
     spec last = if booking.kind is :content { last_content } else { last_short }
     spec counts = booking.audience is :public and turn.after <= last
-    spec micros = if counts { airtime(booking.bytes, rate).micros() } else { 0 }
+    spec micros = if counts {
+      airtime(booking.bytes, booking.limits.rate(:public)).micros()
+    } else {
+      0
+    }
+
     spec sent += if counts { booking.bytes } else { 0 }
     spec content_micros += if booking.kind is :content { micros } else { 0 }
     spec short_micros += if booking.kind is :short { micros } else { 0 }
@@ -199,7 +210,9 @@ pub fn public_keeps_to_its_share(
 
   have_come =
     last_content <= lanes.public.content.served and last_short <= lanes.public.short.served
+  spec allowed = (until - from).micros() + credit.micros()
   proof_only(
-    not have_come or sent * 1_000_000 <= ((until - from).micros() + credit.micros()) * rate
+    not have_come
+      or (content_micros + short_micros <= allowed and sent * 1_000_000 <= allowed * rate)
   )
 }
