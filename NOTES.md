@@ -19,7 +19,7 @@ None.
 
 ## Other rules
 - Neither audience borrows what the other isn't using. An operator moves the split instead.
-- Staff and operators are one role.
+- Staff and operators are one role. The server doesn't start if a staff name begins with `responder:`.
 - A resume of a superseded version continues, and says `notice-status: superseded`. If the old
   version is dangerous, staff delete it, which stops its downloads at once.
 - Of two editions, the larger counts as the richer.

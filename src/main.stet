@@ -42,6 +42,7 @@ fn main() {
 
   // Check the settings first, since opening the data may upgrade it, and that can't be undone.
   http_config.validate(host)
+  responders.check_staff_names(staff)
   with saved_state.Store = saved_state_disk.open(database) {
     // These are outside `cores.each`, so that all of the cores share one budget.
     with Link = Lanes.new(), Streams = Holders.new(), Traffic = demand.new(database.state()) {

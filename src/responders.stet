@@ -10,11 +10,24 @@ import ./budget { Audience }
 import ./catalog { Name }
 import ./state { Responder, database, responder_role, staff_role }
 
-// A staff member's id is the name in a name:token pair, so it has no colon.
+// A responder's id begins with this, and nobody else's may.
 const id_prefix = "responder:"
 
+// STAFF_TOKENS may be JSON, where a name can hold a colon.
+pub fn check_staff_names(staff: config.Tokens) {
+  if staff.names().any(name => name.starts_with(id_prefix)) {
+    fail error.other("a name in STAFF_TOKENS can't begin with responder:")
+  }
+}
+
 pub fn sign_in(staff: config.Tokens, request: http.SignInRequest) -> auth.SignIn<Text> {
+  // A caller's id and their role give the same audience.
+  claim if result is :known(known) {
+    (audience_of_id(known.caller_id) is :responders) == (known.role == responder_role)
+  }
+
   if auth.verify_token(request.bearer(), staff) is some(proof) {
+    if proof.id.starts_with(id_prefix) { panic("a staff member has a responder's id") }
     return auth.by_proof(proof, staff_role)
   }
 

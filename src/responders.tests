@@ -1,4 +1,6 @@
+import json
 import server/scenarios { anonymous, count_writes_containing, kill, start }
+import ./main
 import ./scene { new_responder, staff, with_key, with_server }
 
 with scenarios
@@ -32,5 +34,17 @@ test "a name that no path could revoke is refused" {
     for body in [`{"name":"."}`, `{"name":".."}`, `{"name":"a/b"}`, `{"name":""}`] {
       expect staff().post("/responders", body).status() == 400
     }
+  })
+}
+
+test "the server doesn't start if a staff member's name would pass for a responder's" {
+  (name, starts) = each(("responder:medic", false), ("responder", true), ("duty:sam", true))
+  tokens = json.object().put("a-long-token-for-sam", name).finish()
+  scenarios.run(main.main, autostart: false, settings: ["STAFF_TOKENS={tokens}"], () => {
+    since = scenarios.checkpoint()
+    _ = scenarios.start_command("")
+    scenarios.wait(5s)
+    expect since.exit_codes() == if starts { [] } else { [1] }
+    expect since.was_logged("can't begin with responder:") == not starts
   })
 }
