@@ -47,7 +47,9 @@ pub fn Tally.requests(self) -> Size {
 
 fn Tally.count(edit self, outcome: Outcome) {
   // Every request counts once as demand, however it was answered.
-  claim @requests() == (old self).requests() + 1
+  claim if @requests() returns count and (old self).requests() returns earlier {
+    count == earlier + 1
+  }
 
   match outcome {
     :richest => @richest += 1

@@ -7,13 +7,46 @@ import ./catalog { Edition, Name, Version }
 import ./ceiling { Ceiling }
 import ./choice
 import ./demand { Crowding, Outcome, Topic, Traffic }
+import ./link { Link }
 import ./responders
-import ./state { Published, database }
+import ./state { Published, State, database }
 import ./transfer { Span }
 
 pub fn add_routes(edit router: http.Router<Text>) { router.stream("GET /notices/:name", download) }
 
 fn download(visitor: IfSignedIn<Text>, edit out: http.Stream, request: Request, name: Name) {
+  // Every turn is booked in the caller's own lane.
+  claim before Link.book(lane, _, _, _, _) { lane == responders.audience_of(visitor) }
+
+  // A resume is sent the edition that was found for its tag. Any other request is sent an edition
+  // of the version that was looked up as current.
+  claim before send(_, _, _, published, edition, _) {
+    last resumed_tag(_) returned wanted and match wanted {
+      some(tag) => edition.tag == tag
+        and last State.find_edition(_, asked, _) returned some(found)
+        and asked == name
+        and found == (published, edition)
+      none => last State.current(_, asked) returned some(current)
+        and asked == name
+        and current == published
+        and current.version.editions.has(edition)
+    }
+  }
+
+  // The part that's sent is the range that the request asks of that edition.
+  claim before send(_, _, _, _, edition, part) {
+    last Request.check_preconditions(_, checked) returned answer
+      and checked is some(version)
+      and version.tag == edition.tag
+      and version.size == edition.size
+      and match part {
+        some(span) => answer == :partial(span.first, span.upto)
+        none => answer is :full and last resumed_tag(_) returned none
+      }
+  }
+
+  claim never uses transfer.send_content except [send]
+
   topic = Topic { audience: responders.audience_of(visitor), name }
   match resumed_tag(request) {
     some(tag) => resume(edit out, request, topic, tag)
@@ -64,7 +97,7 @@ fn begin(edit out: http.Stream, request: Request, topic: Topic) {
 }
 
 fn resume(edit out: http.Stream, request: Request, topic: Topic, tag: Str) {
-  (published, edition) = database.state().find_edition(topic.name, tag) else fail gone()
+  (published, edition) = database.state().find_edition(topic.name, tag) else fail transfer.gone()
   span = match request.check_preconditions(http_version(edition)) {
     :full => fail error.bad_request("ask for one range of bytes", code: "bad_range")
     :partial(first, upto) => Span { first, upto }
@@ -128,6 +161,14 @@ fn send(
   edition: Edition,
   part: Span?,
 ) {
+  claim before transfer.send_content(_, _, _, head, content, span) {
+    content == :edition(edition)
+      and span == part
+      and last labeled(_, _, _, named) returned headers
+      and named == edition
+      and identical(head, headers)
+  }
+
   // The library only sends part of a file such as an SVG as an attachment.
   file_name = "{topic.name}-{edition.name}"
   file = match part {
@@ -136,21 +177,17 @@ fn send(
   }
 
   head = labeled(file, topic, published, edition)
-  transfer.send_content(
-    edit out,
-    request,
-    topic.audience,
-    head,
-    edition.size,
-    part,
-    (offset, size) => {
-      database.read(request, state => state.bytes_of(edition.tag, offset, size)) else fail gone()
-    },
-  )
+  transfer.send_content(edit out, request, topic.audience, head, :edition(edition), part)
 }
 
 // No cache may keep a download, or it could show it again once it's superseded.
 fn labeled(take head: Response, topic: Topic, published: Published, edition: Edition) -> Response {
+  claim before Response.header(_, name, value) {
+    name != http.HeaderToSet.of("etag") or value == "\"{edition.tag}\""
+  }
+
+  claim Response.header(name: http.HeaderToSet.of("etag")) called
+
   head
     .header("cache-control", "no-store")
     .header("accept-ranges", "bytes")
@@ -159,8 +196,4 @@ fn labeled(take head: Response, topic: Topic, published: Published, edition: Edi
     .header("notice-status", published.status.name)
     .header("notice-edition", edition.name)
     .header("notice-share", topic.audience.name)
-}
-
-fn gone() -> error.Error {
-  error.new(410, "that edition is gone, so start the download again", code: "edition_gone")
 }

@@ -4,6 +4,7 @@ import server/http { IfSignedIn, Request }
 import server/verbs { Verbs }
 import ./budget { Audience }
 import ./catalog { Urgency }
+import ./link { Link }
 import ./responders
 import ./state { State, database }
 import ./transfer
@@ -22,6 +23,8 @@ data NoticePage is Json { notices: List<NoticeView>, next: Text? }
 data Wanted is http.Query { from: Text = "" }
 
 fn list(visitor: IfSignedIn<Text>, edit out: http.Stream, request: Request, wanted: Wanted) {
+  claim before Link.book(lane, _, _, _, _) { lane == responders.audience_of(visitor) }
+
   audience = responders.audience_of(visitor)
   body = database.read(request, state => json.encode(page_of(state, wanted.from)))
 
@@ -37,9 +40,7 @@ fn list(visitor: IfSignedIn<Text>, edit out: http.Stream, request: Request, want
 
 fn send(edit out: http.Stream, request: Request, audience: Audience, body: [u8]) {
   head = http.json(200, "").header("cache-control", "no-store")
-  transfer.send_content(edit out, request, audience, head, body.size, none, (offset, size) => {
-    copy body[offset..offset + size]
-  })
+  transfer.send_content(edit out, request, audience, head, :list(body), none)
 }
 
 fn page_of(state: State, cursor: Str) -> NoticePage {

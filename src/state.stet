@@ -78,10 +78,21 @@ pub fn State.find_edition(self, name: Str, tag: Str) -> (Published, Edition)? {
   (published, edition)
 }
 
+spec fn State.byte_of(self, tag: Text, at: Int) -> u8? {
+  (try @chunks.row((tag, at / chunk_bytes))).bytes.get(at % chunk_bytes)
+}
+
 // Returns `count` bytes from inside an edition, or none if its version has been deleted.
 pub fn State.bytes_of(self, tag: Str, first: Int, count: Int) -> List<u8>? {
+  claim if result is some(found) and first >= 0 {
+    found.size == max(count, 0) and every i, byte in found { @byte_of(tag, first + i) == byte }
+  }
+
   var bytes = List<u8>()
   while bytes.size < count {
+    invariant bytes.size <= max(count, 0)
+    invariant first < 0 or every i, byte in bytes { @byte_of(tag, first + i) == byte }
+
     at = first + bytes.size
     chunk = try @chunks.get((tag, at / chunk_bytes))
     bytes.extend(

@@ -5,10 +5,11 @@ import tasks
 import server/http { BodyWriter, Request, Response }
 import server/slots
 import ./budget { Audience }
+import ./catalog { Edition }
 import ./choice { Lane, Limits }
 import ./demand { Traffic }
 import ./link { Booked, Kind, Link }
-import ./state { database }
+import ./state { State, database }
 import ./streams { Streams }
 import ./wire
 
@@ -112,17 +113,56 @@ pub fn charge_unpaced(audience: Audience, bytes: Booked) {
 // The bytes from `first` up to but not including `upto`.
 pub data Span { first: Int, upto: Int }
 
-// Sends a file of `size` bytes, or else `part` of it. `read` is given an offset into the file and a
-// count, and returns that many bytes.
+pub type Content = edition(Edition) | list(List<u8>)
+
+fn Content.size(self) -> Int {
+  match self {
+    :edition(edition) => edition.size
+    :list(bytes) => bytes.size
+  }
+}
+
+fn Content.read(self, request: Request, first: Int, count: Int) -> List<u8> {
+  claim if succeeds and self is :edition(edition) {
+    any State.bytes_of(_, tag, offset, size) returned some(bytes) {
+      tag == edition.tag and offset == first and size == count and bytes == result
+    }
+  }
+
+  match self {
+    :edition(edition) =>
+      database.read(request, state => state.bytes_of(edition.tag, first, count)) else fail gone()
+    :list(bytes) => copy bytes[first..first + count]
+  }
+}
+
+pub fn gone() -> error.Error {
+  error.new(410, "that edition is gone, so start the download again", code: "edition_gone")
+}
+
+// Sends all of `content`, or else `part` of it.
 pub fn send_content(
   edit out: http.Stream,
   request: Request,
   audience: Audience,
   take head: Response,
-  size: Int,
+  content: Content,
   part: Span?,
-  read: fn(Int, Int) -> List<u8> fails error.Error,
 ) {
+  claim before http.Stream.send_with(_, sent, _) { identical(sent, old head) }
+
+  // The reply's headers promise just the bytes that go in its body.
+  claim before send_body(_, _, _, _, sent, span) {
+    sent == content and match part {
+      some(asked) => span == asked
+        and BodyWriter.set_range(first: asked.first, upto: asked.upto, size: content.size()) called
+      none => span.first == 0
+        and span.upto == content.size()
+        and BodyWriter.set_length(n: content.size()) called
+    }
+  }
+
+  size = content.size()
   (first, upto) = (part?.first else 0, part?.upto else size)
   range_bytes = wire.header_bytes("content-range", "bytes {first}-{upto}/{size}")
   head_bytes = wire.head_bytes(request, head, upto - first)
@@ -135,19 +175,18 @@ pub fn send_content(
 
   out.send_with(head, to => {
     if part is none { to.set_length(size) } else { to.set_range(first, upto, size) }
-    send_body(edit to, audience, head_bytes, upto - first, (offset, count) => {
-      read(first + offset, count)
-    })
+    send_body(edit to, request, audience, head_bytes, content, Span { first, upto })
   })
 }
 
 // The headers go with the first piece.
 fn send_body(
   edit to: BodyWriter,
+  request: Request,
   audience: Audience,
   head_bytes: Size,
-  size: Int,
-  read: fn(Int, Int) -> List<u8> fails error.Error,
+  content: Content,
+  span: Span,
 ) {
   // Each piece has waited for a turn of its own, in this audience's lane, that covers its size, and
   // the first's covers the headers too.
@@ -159,17 +198,44 @@ fn send_body(
 
   claim before BodyWriter.add_now(_, _) { BodyWriter.add_now.calls.size < wait_for_turn.calls.size }
 
+  // Each piece is read from `content`, beginning where the last one ended, and is sent once.
+  claim before Content.read(source, _, first, count) {
+    source == content
+      and first + count <= span.upto
+      and is_read_up_to(span, first)
+      and Content.read.calls.size == BodyWriter.add_now.calls.size
+  }
+
+  claim before BodyWriter.add_now(_, piece) {
+    last Content.read(_, _, _, count) returned bytes
+      and piece == bytes
+      and piece.size == count
+      and Content.read.calls.size == BodyWriter.add_now.calls.size + 1
+  }
+
+  claim if succeeds and span.first <= span.upto {
+    is_read_up_to(span, span.upto) and Content.read.calls.size == BodyWriter.add_now.calls.size
+  }
+
+  size = span.upto - span.first
   var sent = 0
   while sent < size {
     invariant (sent == 0) == (BodyWriter.add_now.calls.size == 0)
+    invariant is_read_up_to(span, span.first + sent)
+      and Content.read.calls.size == BodyWriter.add_now.calls.size
 
     count = min(size - sent, link.piece_bytes(database.state().budget.rate(audience)))
     wait_for_turn(audience, :content, if sent == 0 { head_bytes + count } else { count })
-    piece = read(sent, count)
+    piece = content.read(request, span.first + sent, count)
     if piece.size != count { panic("a piece isn't the size that was booked") }
     tasks.cancel_when(() => to.add_now(piece), () => wait_until_in_the_way(audience))
     sent += count
   }
+}
+
+spec fn is_read_up_to(span: Span, end: Int) -> Bool {
+  (Content.read.calls.size == 0 and end == span.first)
+    or (last Content.read(_, _, first, count) returned _ and end == first + count)
 }
 
 // Returns when a client who still hasn't taken a piece has to give up their stream. That's only
