@@ -18,6 +18,14 @@ fn download(visitor: IfSignedIn<Text>, edit out: http.Stream, request: Request, 
   // Every turn is booked in the caller's own lane.
   claim before Link.book(lane, _, _, _, _) { lane == responders.audience_of(visitor) }
 
+  // It replies only by the functions that are proved to wait.
+  claim never uses http.Stream.send except [
+    transfer.send_short,
+    transfer.send_retry_time,
+    transfer.send_content,
+  ]
+  claim never uses network except [transfer.send_content]
+
   // A resume is sent the edition that was found for its tag. Any other request is sent an edition
   // of the version that was looked up as current.
   claim before send(_, _, _, published, edition, _) {

@@ -24,6 +24,8 @@ data Wanted is http.Query { from: Text = "" }
 
 fn list(visitor: IfSignedIn<Text>, edit out: http.Stream, request: Request, wanted: Wanted) {
   claim before Link.book(lane, _, _, _, _) { lane == responders.audience_of(visitor) }
+  claim never uses http.Stream.send except [transfer.send_retry_time, transfer.send_content]
+  claim never uses network except [transfer.send_content]
 
   audience = responders.audience_of(visitor)
   body = database.read(request, state => json.encode(page_of(state, wanted.from)))

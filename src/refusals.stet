@@ -12,17 +12,41 @@ pub data Paced {}
 
 pub Paced is Order<Text> {
   fn answer(self, edit arrived: http.Arrived<Text>, steps: http.OrderSteps<Text>) -> Response {
+    // A request for notices fails only after waiting, in the lane of whoever was signed in.
+    claim if fails {
+      after is_for_notices(_) returned true { pace_failure called }
+    }
+
+    claim before pace_failure(_, id, _) {
+      last http.Arrived<Text>.caller returned known and id == known
+        or http.Arrived.caller failed _ and id is none
+    }
+
     route = arrived.pattern(arrived.require_route()) catch _ { "" }
     if not is_for_notices(route) { return http.UsualOrder {}.answer(edit arrived, steps) }
 
     // The caller is forgotten once the route has run. If this fails, the route fails the same way.
-    audience = responders.audience_of_id(arrived.caller() catch _ { none })
+    caller = arrived.caller() catch _ { none }
     http.UsualOrder {}.answer(edit arrived, steps) catch failure {
-      request = arrived.request()
-      transfer.pace_short(request, audience, wire.failure_bytes(request, failure))
+      pace_failure(arrived.request(), caller, failure)
       fail failure
     }
   }
+}
+
+fn pace_failure(request: Request, caller: Str?, failure: error.Error) {
+  claim if succeeds { transfer.pace_short returned _ }
+  claim before transfer.pace_short(_, lane, booked) {
+    lane == responders.audience_of_id(caller)
+      and last wire.failure_bytes returned size
+      and size <= booked
+  }
+
+  transfer.pace_short(
+    request,
+    responders.audience_of_id(caller),
+    wire.failure_bytes(request, failure),
+  )
 }
 
 // Words every failure, and accounts for those that `Paced` didn't see. Their callers aren't known,

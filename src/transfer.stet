@@ -57,6 +57,12 @@ pub fn lane_of(audience: Audience) -> Lane {
 // The retry times are spread at random, so that a crowd doesn't come back all at once. The larger
 // the crowd, the wider the spread.
 pub fn send_retry_time(edit out: http.Stream, request: Request, audience: Audience) {
+  claim before http.Stream.send(_, sent) {
+    any wire.bare_reply_bytes(_, counted) returned size {
+      identical(counted, sent) and has_paced(audience, size)
+    }
+  }
+
   spread = shared_state.read(Traffic, demand => demand.time_to_clear(audience)).clamp(10s, 5m)
   reply = retry_reply(lane_of(audience).wait.seconds() + 1 + Random.below(spread.seconds()))
   pace_short(request, audience, wire.bare_reply_bytes(request, reply))
@@ -87,12 +93,35 @@ pub fn send_short(
   audience: Audience,
   take reply: Response,
 ) {
+  claim before http.Stream.send(_, sent) {
+    last wire.reply_bytes(_, counted) returned size
+      and identical(counted, sent)
+      and has_paced(audience, size)
+  }
+
   pace_short(request, audience, wire.reply_bytes(request, reply))
   out.send(reply)
 }
 
+spec fn has_paced(audience: Audience, bytes: Int) -> Bool {
+  last pace_short(_, lane, booked) returned _ and lane == audience and booked >= bytes
+}
+
 // Returns when a short reply may be sent. If there's no room for it to wait, that's at once.
 pub fn pace_short(request: Request, audience: Audience, reply_bytes: Booked) {
+  claim before wait_for_turn(lane, line, booked) {
+    lane == audience and line is :short and booked >= reply_bytes
+  }
+
+  // Only a reply to the public goes without its turn, and only if there was no stream to wait in.
+  claim if succeeds {
+    wait_for_turn returned _ or charge_unpaced(audience: :public) called
+  }
+
+  claim before charge_unpaced(_, charged) {
+    audience is :public and charged >= reply_bytes and last slots.try_run<()> returned none
+  }
+
   bytes = max(reply_bytes, wire.bare_reply_bytes(request, parting_reply()))
   if audience is :responders { return wait_for_turn(audience, :short, bytes) }
 
@@ -149,6 +178,18 @@ pub fn send_content(
   content: Content,
   part: Span?,
 ) {
+  claim before http.Stream.start_response(_, _, _) {
+    request.method != "HEAD"
+      or (last wire.head_bytes returned counted and has_paced(audience, counted))
+  }
+
+  claim before send_body(_, _, _, charged, _, _) {
+    last wire.head_bytes(_, counted, _) returned head_size
+      and identical(counted, old head)
+      and head_size <= charged
+  }
+
+  claim never uses BodyWriter.add_now except [send_body]
   claim before http.Stream.send_with(_, sent, _) { identical(sent, old head) }
 
   // The reply's headers promise just the bytes that go in its body.
