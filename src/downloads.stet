@@ -77,6 +77,27 @@ fn resumed_tag(request: Request) -> Text? {
 }
 
 fn begin(edit out: http.Stream, request: Request, topic: Topic) {
+  // It sends what was chosen for this audience's lane, and asks for a stream under that
+  // edition's limits. It turns a request away only if nothing was chosen, or the stream was gone.
+  claim before transfer.try_with_stream(_, audience, held_under, _) {
+    last transfer.lane_of(whose) returned seen
+      and whose == topic.audience
+      and audience == whose
+      and last State.current(_, _) returned some(found)
+      and last choice.choose(version, _, given) returned some(chosen)
+      and version == found.version
+      and given == seen
+      and held_under == seen.limits(version.urgency, chosen.size)
+  }
+
+  claim before send(_, _, _, _, sent, _) {
+    last choice.choose(_, _, _) returned some(chosen) and sent == chosen
+  }
+
+  claim before turn_away(_, _, _, _) {
+    last choice.choose(_, _, _) returned none or transfer.try_with_stream returned false
+  }
+
   current = error.found(database.state().current(topic.name))
   ceiling = shared_state.read(Traffic, demand => demand.ceiling(topic))
   lane = transfer.lane_of(topic.audience)
@@ -105,6 +126,16 @@ fn begin(edit out: http.Stream, request: Request, topic: Topic) {
 }
 
 fn resume(edit out: http.Stream, request: Request, topic: Topic, tag: Str) {
+  // It gets in only if that many bytes would, at the urgency that `resume_urgency` gave.
+  claim before send(_, _, _, found, _, part) {
+    last transfer.lane_of(whose) returned seen
+      and whose == topic.audience
+      and last choice.resume_urgency(version, _) returned ranked
+      and version == found.version
+      and part is some(asked)
+      and seen.admits(ranked, asked.upto - asked.first)
+  }
+
   (published, edition) = database.state().find_edition(topic.name, tag) else fail transfer.gone()
   span = match request.check_preconditions(http_version(edition)) {
     :full => fail error.bad_request("ask for one range of bytes", code: "bad_range")

@@ -3,6 +3,7 @@ import error
 import shared_state
 import tasks
 import server/http { BodyWriter, Request, Response }
+import server/saved_state
 import server/slots
 import ./budget { Audience }
 import ./catalog { Edition }
@@ -36,6 +37,9 @@ pub fn try_with_stream(
   limits: Limits,
   respond: fn() fails error.Error,
 ) -> Bool {
+  claim if succeeds and audience is :responders { result }
+  claim before streams.try_hold(_, limit) { limit == limits.fullness } except [respond]
+
   if audience is :responders or request.method == "HEAD" {
     respond()
     return true
@@ -47,6 +51,10 @@ pub fn try_with_stream(
 }
 
 pub fn lane_of(audience: Audience) -> Lane {
+  // A responder is never turned away for the public's queue or its streams.
+  claim before Link.backlog(whose, _, _) { whose == audience }
+  claim audience is :public or result.fullness == 0
+
   Lane {
     rate: database.state().budget.rate(audience),
     wait: Link.backlog(audience, :content, Clock.monotonic()),
@@ -292,6 +300,10 @@ fn wait_until_in_the_way(audience: Audience) {
 fn wait_for_turn(audience: Audience, kind: Kind, bytes: Booked) {
   claim before Link.book(lane, line, _, booked, _) {
     lane == audience and line == kind and booked == bytes
+  }
+
+  claim before Link.book(_, _, limits, _, _) {
+    last saved_state.Database<State>.state returned saved and limits == saved.budget
   }
 
   claim if succeeds {
