@@ -20,6 +20,9 @@ import ./streams { Holders, Streams }
 import ./upkeep
 
 fn add_routes(edit router: http.Router<Text>) {
+  // Only staff may call a route that writes.
+  claim before http.Router.adds(_, route, _) { route.entry is :staff or not route.writes }
+
   downloads.add_routes(edit router)
   listing.add_routes(edit router)
   operations.add_routes(edit router)

@@ -67,6 +67,39 @@ test "whatever fails, a notice is one whole version, and is the new one if staff
   })
 }
 
+type Change = budget | rank | withdrawal | new_key | revocation
+
+test "whatever fails, a change that staff were told of outlasts a power failure" {
+  set_time_limit(5m)
+  change = each(Change.all)
+  with_server(() => {
+    release("flood", [("text", "Leave now")])
+    medic = new_responder("medic")
+    told = simulate(() => match change {
+      :budget => put_budget(777_000, 40)
+      :rank => staff().patch("/notices/flood/versions/1", `{"urgency":"routine"}`)
+      :withdrawal => staff().delete("/notices/flood/versions/1")
+      :new_key => staff().post("/responders", `{"name":"engine"}`)
+      :revocation => staff().delete("/responders/medic")
+    })
+
+    scenarios.power_loss()
+    start([])
+    if told.end is not :status(200..=299) { return }
+    expect match change {
+      :budget => staff().get("/budget").int_at("bytes_per_second") == 777_000
+      :rank => anonymous().get("/notices").text_at("notices.0.urgency") == "routine"
+      :withdrawal => anonymous().get("/notices/flood").status() == 404
+      :new_key => share_of(scene.with_key("engine", told.text_at("key"))) == "responders"
+      :revocation => share_of(medic) == "public"
+    }
+  })
+}
+
+fn share_of(client: scenarios.TestClient) -> Text {
+  client.get("/notices/flood").header("notice-share")
+}
+
 test "downloads that race with a new version each get one version, whole" {
   set_time_limit(2m)
   with_server(() => {
