@@ -136,6 +136,12 @@ fn resume(edit out: http.Stream, request: Request, topic: Topic, tag: Str) {
       and seen.admits(ranked, asked.upto - asked.first)
   }
 
+  claim before transfer.try_with_stream(_, audience, held_under, _) {
+    audience == topic.audience
+      and last choice.may_resume(_, ranked, size, seen) returned true
+      and held_under == seen.limits(ranked, size)
+  }
+
   (published, edition) = database.state().find_edition(topic.name, tag) else fail transfer.gone()
   span = match request.check_preconditions(http_version(edition)) {
     :full => fail error.bad_request("ask for one range of bytes", code: "bad_range")
