@@ -1,7 +1,11 @@
 # Notes
 
 ## Open questions
-None.
+- Rules 4 and 8 pull apart when clients stall on a large file, since for 10 s they can't be told from
+  slow readers. Until they're cut off, less urgent notices and other large files of that urgency are
+  refused, even if the link is idle. That goes on if over about 100 more stall each second (with
+  1 GB). Rule 4 wins for now, so rule 8's quarter may be missed if only those files are wanted.
+  Should slow readers be cut off sooner instead?
 
 ## What must always hold
 1. Within the limits in README.md, all that the public is sent in answer to its requests for
@@ -11,6 +15,7 @@ None.
 3. When I ask for a notice, I get its current version or a time to retry. I never get an older
    version because it's lighter, and never a draft.
 4. A less urgent notice never gets in where a new download of a more urgent one would be turned away.
+   That goes for resumes too, and when downloaders stop reading.
 5. After a surge, richer editions come back one step at a time, and only while there's room.
 6. Only staff change notices or the budget, and what they were told is saved stays saved.
 7. A responder never waits behind the public, whatever the public is being told.

@@ -1,6 +1,7 @@
 // Helpers for the tests that run the real server on a simulated network, disk and clock.
 import json
-import server/scenarios { Reply, TestClient, as_user }
+import tasks
+import server/scenarios { Reply, TestClient, as_user, wait }
 import ./main
 
 const staff_token = "a-long-token-for-sam"
@@ -63,4 +64,11 @@ pub fn resuming(client: TestClient, began: Reply, range: Str) -> TestClient {
 pub fn put_budget(bytes_per_second: Int, responder_percent: Int) -> Reply {
   body = json.object().put("bytes_per_second", bytes_per_second)
   staff().put("/budget", body.put("responder_percent", responder_percent).finish())
+}
+
+// Each client asks for the notice, and reads none of the reply. Their connections are numbered.
+pub fn stall(name: Str, count: Int, first_number: Int = 0) {
+  request = "GET /notices/{name} HTTP/1.1\r\nhost: localhost\r\n\r\n"
+  _ = tasks.map_index(count, i => scenarios.write("{name} {first_number + i}", request, 0s))
+  wait(1s)
 }

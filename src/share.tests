@@ -2,8 +2,8 @@
 import tasks
 import server/scenarios { Reply, TestClient, anonymous, wait }
 import ./scene {
-  new_draft, new_responder, numbered, publish_draft, put_budget, release, resuming, staff, with_key,
-  with_server, with_settings,
+  new_draft, new_responder, numbered, publish_draft, put_budget, release, resuming, staff, stall,
+  with_key, with_server, with_settings,
 }
 
 with scenarios
@@ -126,6 +126,25 @@ test "500 clients that ask again at once are within the share, and don't slow a 
     }
 
     expect for_medic.reply.body == numbered("map", 20_000) and for_medic.at < 1300ms
+  })
+}
+
+// Rule 4 keeps a less urgent notice out until the stalled clients are cut off, which takes 10 s.
+test "beside a stalled crowd, those who read are within the share, and a quarter of it is notices" {
+  set_time_limit(2m)
+  (stalled, wanted, since) =
+    each(("routine", "critical", 0s), ("routine", "routine", 0s), ("critical", "routine", 10s))
+  with_server(() => {
+    expect put_budget(100_000_000_000, 30).status() == 200
+    release("atlas", [("map", numbered("map", 200_000))], stalled)
+    release("flood", [("text", numbered("go", 1_500))], wanted)
+    stall("atlas", 2_100)
+    set_small_budget()
+
+    arrivals = flood(anonymous(), 300, 30s, (client, _) => client.get("/notices/flood"))
+    expect_within(public_share, arrivals)
+    expect notice_bytes(arrivals.filter(each => each.at >= since))
+      >= public_share * (30s - since).seconds() / 4
   })
 }
 

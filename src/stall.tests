@@ -1,8 +1,7 @@
 // Scenes in which downloaders stop reading, and so hold streams while the link is idle.
-import tasks
 import server/scenarios { anonymous, wait }
 import ./catalog { Urgency }
-import ./scene { new_responder, numbered, put_budget, release, resuming, staff, with_server }
+import ./scene { new_responder, numbered, put_budget, release, resuming, staff, stall, with_server }
 
 with scenarios
 
@@ -21,13 +20,6 @@ fn set_up() {
     release("{urgency.name}-map", [("map", map())], urgency.name)
     release("{urgency.name}-text", [("text", text())], urgency.name)
   }
-}
-
-// Each client asks for the notice, and reads none of the reply. Their connections are numbered.
-fn stall(name: Str, count: Int, first_number: Int = 0) {
-  request = "GET /notices/{name} HTTP/1.1\r\nhost: localhost\r\n\r\n"
-  _ = tasks.map_index(count, i => scenarios.write("{name} {first_number + i}", request, 0s))
-  wait(1s)
 }
 
 fn status_of(name: Str) -> Int { anonymous().get("/notices/{name}").status() }
