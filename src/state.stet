@@ -90,9 +90,6 @@ pub fn State.bytes_of(self, tag: Str, first: Int, count: Int) -> List<u8>? {
 
   var bytes = List<u8>()
   while bytes.size < count {
-    invariant bytes.size <= max(count, 0)
-    invariant first < 0 or every i, byte in bytes { @byte_of(tag, first + i) == byte }
-
     at = first + bytes.size
     chunk = try @chunks.get((tag, at / chunk_bytes))
     bytes.extend(

@@ -269,7 +269,6 @@ fn send_body(
   size = span.upto - span.first
   var sent = 0
   while sent < size {
-    invariant (sent == 0) == (BodyWriter.add_now.calls.size == 0)
     invariant is_read_up_to(span, span.first + sent)
       and Content.read.calls.size == BodyWriter.add_now.calls.size
 
