@@ -102,13 +102,9 @@ fn begin(edit out: http.Stream, request: Request, topic: Topic) {
   ceiling = shared_state.read(Traffic, demand => demand.ceiling(topic))
   lane = transfer.lane_of(topic.audience)
   given_streams = choice.choose(current.version, ceiling, lane.with_free_streams())
-  edition = choice.choose(current.version, ceiling, lane) else return turn_away(
-    edit out,
-    request,
-    topic,
-    if given_streams is none { :queue } else { :streams },
-  )
-
+  choice_now = choice.choose(current.version, ceiling, lane)
+  cause: Crowding = if choice_now == given_streams { :queue } else { :streams }
+  edition = choice_now else return turn_away(edit out, request, topic, cause)
   span = match request.check_preconditions(http_version(edition)) {
     :full => none
     :partial(first, upto) => some(Span { first, upto })
@@ -117,7 +113,6 @@ fn begin(edit out: http.Stream, request: Request, topic: Topic) {
 
   limits = lane.limits(current.version.urgency, edition.size)
   was_sent = transfer.try_with_stream(request, topic.audience, limits, () => {
-    cause: Crowding = if given_streams == edition { :queue } else { :streams }
     count(request, topic, outcome_of(current.version, ceiling, edition, cause))
     send(edit out, request, topic, current, edition, span)
   })
