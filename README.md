@@ -71,7 +71,8 @@ send `Range`, with the download's `ETag` as `If-Range` or `If-Match`. A list tha
 - **Streams** (src/streams.stet). A download holds one until its client has read it, and the public
   has 1,536 with 1 GB of memory. A file of several pieces gets in while under 11/16 of those are
   held for a routine notice, 13/16 for an important one or 15/16 for a critical one. A file of one
-  piece gets a sixteenth more. Past its limit, a request steps down or gets a retry time.
+  piece gets a sixteenth more. Past its limit, a request steps down or gets a retry time. From 11/16 on,
+  a client who has taken nothing for 10 s is cut off, and can resume.
 
 ## Limits to plan by
 All that the public is sent for its requests for notices fits in its share, as long as the server
@@ -105,31 +106,56 @@ isn't counted.
 the link's real speed.
 
 ## What's proved, and what's tested
+The numbers are those of the rules in NOTES.md. The proofs take the server library and the store at
+their word, and don't rule out a panic.
+
 **Proved**
-- Under one budget, the turns that the public books and is given in any period, in both lines, add
-  up to no more than its share of that period plus 0.1 s. Nothing in the public's lane changes a
-  responder's turn, and the responders' share is at least their percentage.
-- However many short replies are waiting, editions and lists get a third of the lane's time, or all
-  that they've booked. No time goes unused while either line is waiting.
-- Every piece of a download has first waited for a turn of its own that covers its size, and the
-  first piece's covers what was counted for the headers. Only a caller signed in as a responder
-  downloads from the responders' share.
-- Looking up a notice gives the version that's recorded as its last published, and never a draft.
-  No route can move that record back. The chosen edition is one of that version's.
-- An edition that's found for a resume has the tag that was asked for, and isn't a draft's. No route
-  can replace a version's edition.
-- The queue doesn't turn away a new download while it would let in a less urgent one. With no queue
-  and no ceiling, the richest edition is chosen.
-- The editions planned for recent demand fit the capacity, unless even the lightest don't. A ceiling
-  never offers more than was planned, and rises by one edition, only after 15 calm reviews.
+- **The share (1, 7).** The turns that the public books and is given in any period, in both lines,
+  take no more than that period plus 0.1 s, each at the budget that was saved when it was booked.
+  Nothing in the public's lane changes a responder's turn, and the responders' share is at least
+  their percentage.
+- **Waiting (1).** Every piece of a download or a list has first waited for a turn of its own that
+  covers its size, and the first piece's covers what was counted for the headers. Every short reply
+  from those two routes, and every failure while they run, first waits for a turn that covers what
+  was counted. The exception is a reply to the public that has no stream to wait in.
+- **Whose lane (1, 7).** Those routes book every turn in the caller's own lane, which is the
+  responders' just when the caller has a responder's role. A failure goes by the caller's id, and
+  sign-in never gives an id and a role that disagree. The public's streams never turn a responder
+  away.
+- **The right bytes (2, 3).** A resume is sent the edition with the tag that it asked for. Any other
+  download is sent an edition of the version that's recorded as last published. Neither is ever a
+  draft's. The reply is given that edition's ETag and the range that was asked for. Its body is
+  that range of the bytes stored under that tag, in order, and is complete unless the download
+  fails. No route can move a notice back to an older version, or replace a version's edition.
+- **Urgency (4).** In one state of the queue and the streams, a new download isn't turned away while
+  a less urgent notice could be begun or resumed. The route sends only what those limits let in,
+  and turns a new download away only if they refuse it or its stream has just been taken. Each
+  urgency's limit on streams is above that of the one below it. With no queue, no streams held and
+  no ceiling, the richest edition is chosen.
+- **The plan (5).** The editions planned for recent demand fit the capacity, unless even the lightest
+  don't. A notice goes without a richer edition only if that wouldn't fit, even with every less
+  urgent notice on its lightest.
+- **Ceilings (5).** A ceiling never offers more than was planned, nor drops further. It rises by one
+  edition, only after 15 calm reviews, and 15 in a row with room for a richer edition always raise it.
+- **Staff (6).** Every route that writes is for staff only.
+- **Notices' third (8).** However many short replies are waiting, editions and lists get a third of
+  the lane's time, or all that they've booked. No time goes unused while either line is waiting.
 
 **Checked on every change:** only staff change notices, keys or the budget, and an edition's bytes
 are never rewritten.
 
-**Only tested:** that headers are counted at no less than their real size; that every short reply
-waits its turn, in the right share; that a quarter of the share reaches people as notices; that the
-routes join those parts up rightly, including sign-in, ranges and the bytes that are sent; counting
-demand, giving spare bytes to the more urgent notice, and that a ceiling does rise in the end; retry
-times, the status and the history; and crashes, power failures and a full disk.
+**Only tested**
+- That headers are counted at no less than their real size, and that replies which the library makes
+  outside those routes, as after a hang-up, are counted.
+- Which key or token belongs to whom, reading a request's tag and range, cutting an upload into
+  stored chunks, and the `notice-*` headers.
+- That a download holds its stream until it ends, that a stalled one is cut off, and that a resume
+  is ranked against its notice's current version.
+- That a quarter of the share reaches people as notices. NOTES.md has a case in which it may not.
+- Counting demand, the numbers that a review gives the plan and the ceilings, that a request is
+  given its own ceiling, and that notices of equal urgency climb together.
+- Retry times, the status and the history; and crashes, power failures and a full disk.
+
 test/load.py tries the built server with a 50 MB edition, a flood and 900 stalled clients.
+test/stall.py has 2,000 clients stall on a routine notice while others read.
 test/surge.py counts the bytes that it sends in a surge, and to callers who hang up.
