@@ -117,7 +117,8 @@ their word, and don't rule out a panic.
 - **Waiting (1).** Every piece of a download or a list has first waited for a turn of its own that
   covers its size, and the first piece's covers what was counted for the headers. Every short reply
   from those two routes, and every failure while they run, first waits for a turn that covers what
-  was counted. The exception is a reply to the public that has no stream to wait in.
+  was counted. The exceptions are a reply to the public that has no stream to wait in, and a
+  failure whose wait is itself ended, as at a shutdown.
 - **Whose lane (1, 7).** Those routes book every turn in the caller's own lane, which is the
   responders' just when the caller has a responder's role. A failure goes by the caller's id, and
   sign-in never gives an id and a role that disagree. The public's streams never turn a responder
