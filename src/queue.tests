@@ -1,7 +1,8 @@
 // Scenes in which other traffic could fill the queue, and keep a notice out of it.
 import tasks
 import server/scenarios { anonymous, wait }
-import ./scene { numbered, put_budget, release, with_server }
+import ./catalog { Urgency }
+import ./scene { numbered, put_budget, release, stall, with_server }
 
 with scenarios
 
@@ -21,5 +22,42 @@ test "routine downloads that began on a larger budget don't keep a critical noti
     )
 
     expect reply.status() == 200 and reply.body == "Leave now"
+  })
+}
+
+type CrowdSize = Int where 0 <= it <= 100
+type Budget = Int where 10_000 <= it <= 1_250_000
+
+// Each crowd gets in while there's no queue, as slow readers do, and then they all read at once.
+test "whatever is under way, plain text and any more urgent notice get in" (
+  sizes: [CrowdSize; 3],
+  budget: Budget,
+) {
+  set_time_limit(5m)
+  with_server(() => {
+    expect put_budget(100_000_000_000, 30).status() == 200
+    var readers = List<Text>(), most_urgent = Urgency.routine
+    for urgency in Urgency.all {
+      release("{urgency.name}-map", [("map", numbered("map", 1_000_000))], urgency.name)
+      release("{urgency.name}-text", [("text", "Leave now")], urgency.name)
+      stall("{urgency.name}-map", sizes[Int(urgency)])
+      for i in 0..sizes[Int(urgency)] {
+        readers.push("{urgency.name}-map {i}")
+        most_urgent = urgency
+      }
+    }
+
+    expect put_budget(budget, 30).status() == 200
+    _ = tasks.all(
+      () => tasks.map(readers, reader => scenarios.write_bytes(reader, [], 12s).body.size),
+      () => {
+        wait(1s)
+        for urgency in Urgency.all.filter(each => Int(each) >= Int(most_urgent)) {
+          expect anonymous().get("/notices/{urgency.name}-text").body == "Leave now"
+          expect urgency == most_urgent
+            or anonymous().call("HEAD", "/notices/{urgency.name}-map", "").status() == 200
+        }
+      },
+    )
   })
 }
