@@ -15,7 +15,8 @@
 3. When I ask for a notice, I get its current version or a time to retry. I never get an older
    version because it's lighter, and never a draft.
 4. A less urgent notice never gets in where a new download of a more urgent one would be turned away.
-   That goes for resumes too, and when downloaders stop reading.
+   That goes for resumes too, and when downloaders stop reading. Nor do its downloads that are
+   already under way fill the queue, whatever happens to the budget.
 5. After a surge, richer editions come back one step at a time, and only while there's room.
 6. Only staff change notices or the budget, and what they were told is saved stays saved.
 7. A responder never waits behind the public, whatever the public is being told.
@@ -34,6 +35,7 @@
   Its ceilings and its count of demand are forgotten.
 - A new version keeps its notice's ceilings, which are in bytes.
 - A download that has been let in finishes with its edition, even if a new version is published.
+  It keeps the urgency that it got in under.
 - A resume with no ETag gets 428, one with several ranges gets 400, and one whose edition is unknown
   or deleted gets 410. A range that starts at byte 0 and names no ETag is a new download.
 - In a long queue, a resume gets a retry time until what's left would get in as a new download.

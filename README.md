@@ -68,6 +68,8 @@ send `Range`, with the download's `ETag` as `If-Range` or `If-Match`. A list tha
   over 30 s queuing, or else the lightest. It gets a retry time if the lane's queue is over 1 s for
   a routine notice, 2 s for an important one or 4 s for a critical one. Those limits are halved for
   a file of more than one piece, which is 50 ms of the share or 64 KiB, whichever is less.
+- **Downloads under way** rejoin the queue after each piece. Routine ones may fill 0.6 s of it,
+  important ones 1.1 s and critical ones 2.1 s, and any more take turns outside it.
 - **Streams** (src/streams.stet). A download holds one until its client has read it, and the public
   has 1,536 with 1 GB of memory. A file of several pieces gets in while under 11/16 of those are
   held for a routine notice, 13/16 for an important one or 15/16 for a critical one. A file of one
@@ -131,8 +133,9 @@ their word, and don't rule out a panic.
 - **Urgency (4).** In one state of the queue and the streams, a new download isn't turned away while
   a less urgent notice could be begun or resumed. The route sends only what those limits let in,
   and turns a new download away only if they refuse it or its stream has just been taken. Each
-  urgency's limit on streams is above that of the one below it. With no queue, no streams held and
-  no ceiling, the richest edition is chosen.
+  urgency's limit on streams is above that of the one below it, and the parts of the queue that
+  downloads under way may fill leave room for each more urgent notice. With no queue, no streams
+  held and no ceiling, the richest edition is chosen.
 - **The plan (5).** The editions planned for recent demand fit the capacity, unless even the lightest
   don't. A notice goes without a richer edition only if that wouldn't fit, even with every less
   urgent notice on its lightest.
@@ -150,8 +153,8 @@ are never rewritten.
   outside those routes, as after a hang-up, are counted.
 - Which key or token belongs to whom, reading a request's tag and range, cutting an upload into
   stored chunks, and the `notice-*` headers.
-- That a download holds its stream until it ends, that a stalled one is cut off, and that a resume
-  is ranked against its notice's current version.
+- That a download holds its stream until it ends, that it keeps to its urgency's part of the queue,
+  that a stalled one is cut off, and that a resume is ranked against its notice's current version.
 - That a quarter of the share reaches people as notices. NOTES.md has a case in which it may not.
 - Counting demand, the numbers that a review gives the plan and the ceilings, that a request is
   given its own ceiling, and that notices of equal urgency climb together.

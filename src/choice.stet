@@ -37,6 +37,17 @@ pub fn Lane.admits(self, urgency: Urgency, bytes: Int) -> Bool {
   @wait <= limits.wait and @fullness < limits.fullness
 }
 
+// How many downloads of one urgency may have a piece after their first in the queue. More than that
+// can be under way after a cut in the budget, or when slow readers catch up. It's just enough to
+// keep the queue over their own limit, so that no more like them get in meanwhile.
+pub fn places_in_queue(urgency: Urgency, rate: Rate) -> Int {
+  claim result >= 1
+
+  (limits_of(urgency, false).wait + 100ms).micros() / piece_time(rate).micros()
+}
+
+fn piece_time(rate: Rate) -> Duration { link.airtime(link.piece_bytes(rate), rate) }
+
 pub fn Lane.is_short_of_streams(self) -> Bool {
   // It's true just when some download would be turned away for want of a stream.
   claim result == any urgency in Urgency.all {
@@ -136,6 +147,23 @@ pub proof fn streams_are_left(lane: Lane, stalled: (Urgency, Int), wanted: (Urge
       or (wanted.0 == stalled.0 and wanted.1 <= piece < stalled.1) {
     lane.limits(wanted.0, wanted.1).fullness > lane.limits(stalled.0, stalled.1).fullness
   }
+}
+
+spec fn time_in_places(urgency: Urgency, rate: Rate) -> Int {
+  places_in_queue(urgency, rate) * piece_time(rate).micros()
+}
+
+// With all of their places taken, downloads under way leave room in the queue for each more urgent
+// notice, and for plain text of their own urgency.
+pub proof fn queue_is_left(rate: Rate) {
+  spec routine = time_in_places(:routine, rate)
+  spec up_to_important = routine + time_in_places(:important, rate)
+  spec up_to_critical = up_to_important + time_in_places(:critical, rate)
+  claim routine < limits_of(:routine, true).wait.micros()
+    and routine < limits_of(:important, false).wait.micros()
+  claim up_to_important < limits_of(:important, true).wait.micros()
+    and up_to_important < limits_of(:critical, false).wait.micros()
+  claim up_to_critical < limits_of(:critical, true).wait.micros()
 }
 
 // No edition is too large ever to be sent.

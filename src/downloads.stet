@@ -3,7 +3,7 @@ import error
 import shared_state
 import server/http { IfSignedIn, Request, Response }
 import server/verbs { Verbs }
-import ./catalog { Edition, Name, Version }
+import ./catalog { Edition, Name, Urgency, Version }
 import ./ceiling { Ceiling }
 import ./choice
 import ./demand { Crowding, Outcome, Topic, Traffic }
@@ -28,7 +28,7 @@ fn download(visitor: IfSignedIn<Text>, edit out: http.Stream, request: Request, 
 
   // A resume is sent the edition that was found for its tag. Any other request is sent an edition
   // of the version that was looked up as current.
-  claim before send(_, _, _, published, edition, _) {
+  claim before send(_, _, _, published, edition, _, _) {
     last resumed_tag(_) returned wanted and match wanted {
       some(tag) => edition.tag == tag
         and last State.find_edition(_, asked, _) returned some(found)
@@ -42,7 +42,7 @@ fn download(visitor: IfSignedIn<Text>, edit out: http.Stream, request: Request, 
   }
 
   // The part that's sent is the range that the request asks of that edition.
-  claim before send(_, _, _, _, edition, part) {
+  claim before send(_, _, _, _, edition, part, _) {
     last Request.check_preconditions(_, checked) returned answer
       and checked is some(version)
       and version.tag == edition.tag
@@ -90,8 +90,10 @@ fn begin(edit out: http.Stream, request: Request, topic: Topic) {
       and held_under == seen.limits(version.urgency, chosen.size)
   }
 
-  claim before send(_, _, _, _, sent, _) {
-    last choice.choose(_, _, _) returned some(chosen) and sent == chosen
+  claim before send(_, _, _, _, sent, _, ranked) {
+    last choice.choose(version, _, _) returned some(chosen)
+      and sent == chosen
+      and ranked == version.urgency
   }
 
   claim before turn_away(_, _, _, _) {
@@ -114,7 +116,7 @@ fn begin(edit out: http.Stream, request: Request, topic: Topic) {
   limits = lane.limits(current.version.urgency, edition.size)
   was_sent = transfer.try_with_stream(request, topic.audience, limits, () => {
     count(request, topic, outcome_of(current.version, ceiling, edition, cause))
-    send(edit out, request, topic, current, edition, span)
+    send(edit out, request, topic, current, edition, span, current.version.urgency)
   })
 
   if not was_sent { turn_away(edit out, request, topic, :streams) }
@@ -122,11 +124,12 @@ fn begin(edit out: http.Stream, request: Request, topic: Topic) {
 
 fn resume(edit out: http.Stream, request: Request, topic: Topic, tag: Str) {
   // It gets in only if that many bytes would, at the urgency that `resume_urgency` gave.
-  claim before send(_, _, _, found, _, part) {
+  claim before send(_, _, _, found, _, part, queued_as) {
     last transfer.lane_of(whose) returned seen
       and whose == topic.audience
       and last choice.resume_urgency(version, _) returned ranked
       and version == found.version
+      and queued_as == ranked
       and part is some(asked)
       and seen.admits(ranked, asked.upto - asked.first)
   }
@@ -151,7 +154,7 @@ fn resume(edit out: http.Stream, request: Request, topic: Topic, tag: Str) {
   was_sent = choice.may_resume(published.version, urgency, bytes, lane)
     and transfer.try_with_stream(request, topic.audience, limits, () => {
       count(request, topic, :resumed)
-      send(edit out, request, topic, published, edition, span)
+      send(edit out, request, topic, published, edition, span, urgency)
     })
 
   if was_sent { return }
@@ -200,9 +203,11 @@ fn send(
   published: Published,
   edition: Edition,
   part: Span?,
+  urgency: Urgency,
 ) {
-  claim before transfer.send_content(_, _, _, head, content, span) {
+  claim before transfer.send_content(_, _, _, head, content, span, queued_as) {
     content == :edition(edition)
+      and queued_as == urgency
       and span == part
       and last labeled(_, _, _, named) returned headers
       and named == edition
@@ -217,7 +222,7 @@ fn send(
   }
 
   head = labeled(file, topic, published, edition)
-  transfer.send_content(edit out, request, topic.audience, head, :edition(edition), part)
+  transfer.send_content(edit out, request, topic.audience, head, :edition(edition), part, urgency)
 }
 
 // No cache may keep a download, or it could show it again once it's superseded.

@@ -42,7 +42,7 @@ fn list(visitor: IfSignedIn<Text>, edit out: http.Stream, request: Request, want
 
 fn send(edit out: http.Stream, request: Request, audience: Audience, body: [u8]) {
   head = http.json(200, "").header("cache-control", "no-store")
-  transfer.send_content(edit out, request, audience, head, :list(body), none)
+  transfer.send_content(edit out, request, audience, head, :list(body), none, :critical)
 }
 
 fn page_of(state: State, cursor: Str) -> NoticePage {

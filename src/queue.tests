@@ -9,10 +9,11 @@ with scenarios
 test "routine downloads that began on a larger budget don't keep a critical notice out" {
   with_server(() => {
     expect put_budget(20_000_000, 30).status() == 200
-    release("bins", [("map", numbered("map", 300_000))], "routine")
+    map = numbered("map", 300_000)
+    release("bins", [("map", map)], "routine")
     release("flood", [("text", "Leave now")])
-    (_, reply) = tasks.all(
-      () => tasks.map_index(100, _ => anonymous().with_timeout(20s).get("/notices/bins")),
+    (maps, reply) = tasks.all(
+      () => tasks.map_index(100, _ => anonymous().with_timeout(40s).get("/notices/bins")),
       () => {
         wait(100ms)
         expect put_budget(1_250_000, 30).status() == 200
@@ -22,6 +23,7 @@ test "routine downloads that began on a larger budget don't keep a critical noti
     )
 
     expect reply.status() == 200 and reply.body == "Leave now"
+    expect maps.all(each => each.body == map)
   })
 }
 

@@ -6,7 +6,7 @@ import server/http { BodyWriter, Request, Response }
 import server/saved_state
 import server/slots
 import ./budget { Audience }
-import ./catalog { Edition }
+import ./catalog { Edition, Urgency }
 import ./choice { Lane, Limits }
 import ./demand { Traffic }
 import ./link { Booked, Kind, Link }
@@ -177,7 +177,7 @@ pub fn gone() -> error.Error {
   error.new(410, "that edition is gone, so start the download again", code: "edition_gone")
 }
 
-// Sends all of `content`, or else `part` of it.
+// Sends all of `content`, or else `part` of it. `urgency` is the one that it got in under.
 pub fn send_content(
   edit out: http.Stream,
   request: Request,
@@ -185,13 +185,14 @@ pub fn send_content(
   take head: Response,
   content: Content,
   part: Span?,
+  urgency: Urgency,
 ) {
   claim before http.Stream.start_response(_, _, _) {
     request.method != "HEAD"
       or (last wire.head_bytes returned counted and has_paced(audience, counted))
   }
 
-  claim before send_body(_, _, _, charged, _, _) {
+  claim before send_body(_, _, _, charged, _, _, _) {
     last wire.head_bytes(_, counted, _) returned head_size
       and identical(counted, old head)
       and head_size <= charged
@@ -201,7 +202,7 @@ pub fn send_content(
   claim before http.Stream.send_with(_, sent, _) { identical(sent, old head) }
 
   // The reply's headers promise just the bytes that go in its body.
-  claim before send_body(_, _, _, _, sent, span) {
+  claim before send_body(_, _, _, _, sent, span, _) {
     sent == content and match part {
       some(asked) => span == asked
         and BodyWriter.set_range(first: asked.first, upto: asked.upto, size: content.size()) called
@@ -224,7 +225,7 @@ pub fn send_content(
 
   out.send_with(head, to => {
     if part is none { to.set_length(size) } else { to.set_range(first, upto, size) }
-    send_body(edit to, request, audience, head_bytes, content, Span { first, upto })
+    send_body(edit to, request, audience, head_bytes, content, Span { first, upto }, urgency)
   })
 }
 
@@ -236,6 +237,7 @@ fn send_body(
   head_bytes: Size,
   content: Content,
   span: Span,
+  urgency: Urgency,
 ) {
   // Each piece has waited for a turn of its own, in this audience's lane, that covers its size, and
   // the first's covers the headers too.
@@ -272,13 +274,38 @@ fn send_body(
     invariant is_read_up_to(span, span.first + sent)
       and Content.read.calls.size == BodyWriter.add_now.calls.size
 
-    count = min(size - sent, link.piece_bytes(database.state().budget.rate(audience)))
-    wait_for_turn(audience, :content, if sent == 0 { head_bytes + count } else { count })
+    count = if sent == 0 {
+      wait_for_piece(audience, head_bytes, size)
+    } else {
+      with_place_in_queue(audience, urgency, () => wait_for_piece(audience, 0, size - sent))
+    }
+
     piece = content.read(request, span.first + sent, count)
     if piece.size != count { panic("a piece isn't the size that was booked") }
     tasks.cancel_when(() => to.add_now(piece), () => wait_until_in_the_way(audience))
     sent += count
   }
+}
+
+// Returns how many of the bytes that are `left` may now be sent.
+fn wait_for_piece(audience: Audience, head_bytes: Size, left: Int) -> Int {
+  count = min(left, link.piece_bytes(database.state().budget.rate(audience)))
+  wait_for_turn(audience, :content, head_bytes + count)
+  count
+}
+
+// Downloads of one urgency take their places in turn, so all of them go on.
+fn with_place_in_queue(
+  audience: Audience,
+  urgency: Urgency,
+  wait: fn() -> Int fails error.Error,
+) -> Int {
+  slots.run_when_free(
+    "{audience.name} {urgency.name} downloads",
+    () => choice.places_in_queue(urgency, database.state().budget.rate(audience)),
+    forever,
+    wait,
+  ) else fail error.stopped("the download was stopped")
 }
 
 spec fn is_read_up_to(span: Span, end: Int) -> Bool {
