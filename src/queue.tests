@@ -63,3 +63,22 @@ test "whatever is under way, plain text and any more urgent notice get in" (
     )
   })
 }
+
+test "a crowd for the list doesn't keep people from a notice that's on it" {
+  with_server(() => {
+    expect put_budget(50_000, 30).status() == 200
+    for i in 0..20 { release("zone-{i}", [("text", "Leave now")], "important") }
+    (_, reply) = tasks.all(
+      () => tasks.map_index(400, i => {
+        wait(i * 25ms)
+        anonymous().get("/notices")
+      }),
+      () => {
+        wait(8s)
+        anonymous().get("/notices/zone-1")
+      },
+    )
+
+    expect reply.status() == 200 and reply.body == "Leave now"
+  })
+}
