@@ -1,6 +1,7 @@
 // Scenes that count every byte of every reply as it arrives, and hold the total to the share.
 import tasks
 import server/scenarios { Reply, TestClient, anonymous, wait }
+import ./catalog { Urgency }
 import ./scene {
   new_draft, new_responder, numbered, publish_draft, put_budget, release, resuming, staff, stall,
   with_key, with_server, with_settings,
@@ -96,11 +97,11 @@ fn timed(ask: fn() -> Reply) -> Arrival {
   Arrival { at: Clock.monotonic() - began, reply }
 }
 
-// Returns the bytes of the replies that carried an edition or a list.
+// Returns the bytes of the replies that carried an edition.
 fn notice_bytes(arrivals: [Arrival]) -> Int {
   arrivals
     .map(each => each.reply)
-    .filter(reply => reply.header_text.starts_with("HTTP/1.1 20") and not reply.body.is_empty())
+    .filter(reply => reply.header_text.contains("notice-edition:") and not reply.body.is_empty())
     .sum(size_of)
 }
 
@@ -267,13 +268,14 @@ table Media | content_type: Str {
   office    | "application/vnd.openxmlformats-officedocument.wordprocessingml.document"
 }
 
-// All that a reply's headers can depend on, besides what was asked.
+// All that a reply's headers and its place in the queue can depend on, besides what was asked.
 data Setting {
   caller: Caller,
   name_size: NameSize,
   edition_name_size: NameSize,
   file_size: FileSize,
   media: Media,
+  urgency: Urgency,
   is_behind_tls: Bool,
 }
 
@@ -327,7 +329,7 @@ fn Ask.send(self, client: TestClient, path: Str, began: Reply) -> Reply {
 // Publishes the notice, and returns its path.
 fn Setting.publish(self) -> Text {
   name = "n".repeat(@name_size)
-  edition = "/notices/{name}/versions/{new_draft(name)}/editions/{"e".repeat(@edition_name_size)}"
+  edition = "/notices/{name}/versions/{new_draft(name, @urgency.name)}/editions/{"e".repeat(@edition_name_size)}"
   uploader = staff().with_header("content-type", @media.content_type)
   expect uploader.call_with_bytes("PUT", edition, numbered("go", @file_size)).status() == 201
   expect publish_draft(name, 1).status() == 200
@@ -407,5 +409,28 @@ test "whatever a crowd asks, it's within its share, and a quarter of that is not
 
     expect_within(2_000, arrivals)
     expect notice_bytes(arrivals) >= 2_000 * 20 / 4
+  })
+}
+
+test "no flood of another kind of request takes the quarter from a notice of any urgency" {
+  set_time_limit(5m)
+  (ask, urgency) = (each(Ask.all), each(Urgency.all))
+  setting = Setting {
+    caller: :guest,
+    name_size: 10,
+    edition_name_size: 10,
+    file_size: 200,
+    media: :plain,
+    urgency,
+    is_behind_tls: false,
+  }
+
+  setting.with_notice(2_000, (client, path, began) => {
+    arrivals = flood(client, 60, 60s, (asker, i) => {
+      (if i % 3 == 0 { Ask.whole } else { ask }).send(asker, path, began)
+    })
+
+    expect_within(2_000, arrivals)
+    expect notice_bytes(arrivals) >= 2_000 * 60 / 4
   })
 }
