@@ -21,7 +21,7 @@
 6. Only staff change notices or the budget, and what they were told is saved stays saved.
 7. A responder never waits behind the public, whatever the public is being told.
 8. However many are being told to retry, some people are still getting the notice. While the public
-   asks for more than fits, at least a quarter of its share carries notices.
+   asks for more than fits, at least a quarter of its share carries notices, not counting lists.
 
 ## Other rules
 - Neither audience borrows what the other isn't using. An operator moves the split instead.
@@ -56,7 +56,7 @@
   for 10 s is cut off, and can resume. One who reads under about 25 KB/s can look like that.
   Otherwise a client has 60 s.
 - Replies to unknown paths and malformed requests count against the public's share, whoever asked.
-- The list of notices is in order of name, and queues as a critical notice does.
+- The list of notices is in order of name. It may have any stream that a critical notice could.
 - Resumes and refused requests count as demand. A HEAD, a 304 and the list don't.
 - In the status, `retry_for_streams` is the part of `told_to_retry` that the queue would have let in.
 - Downloads are sent as `no-store`. HTML and scripts are sent as plain text.

@@ -59,8 +59,10 @@ send `Range`, with the download's `ETag` as `If-Range` or `If-Match`. A list tha
   time in its audience's lane, headers included, and waits its turn, a piece at a time. Responders
   and the public have separate lanes.
 - **Short replies,** which have no edition or list in them, wait in a line of their own. Either line
-  may use the whole lane, and while both are waiting, editions and lists get a third. The queue
-  below leaves short replies out, so in a flood of them a download waits up to three times as long.
+  may use the whole lane, and while both are waiting, editions get a third. The queue below leaves
+  short replies out, so in a flood of them a download waits up to three times as long.
+- **Lists** (src/listing.stet) wait with the short replies. If that line is over 0.1 s long, or half
+  of the streams below are held, lists get a 24th of the share, and the rest get a retry time.
 - **Demand** (src/demand.stet, plan.stet, ceiling.stet). Every second, each share is divided among
   the requests of the last 30 s. A notice whose edition no longer fits gets a lower ceiling at once.
   It rises by one edition after each 15 s in which that would fit in 75% of the share.
@@ -91,6 +93,7 @@ until the callers who are waiting reach that limit. These scale with the public'
 | The public is mostly getting | Requests a second |
 |-|-|
 | Retry times | 2,800. A surge of 2,000 new people a second who obey `Retry-After` made 2,630 for its first 40 s |
+| Lists, and retry times for them | 2,600 |
 | 404s | 1,900 |
 | Answers to HEAD | 1,000, or about half that if names have 80 characters |
 
@@ -142,7 +145,7 @@ their word, and don't rule out a panic.
 - **Ceilings (5).** A ceiling never offers more than was planned, nor drops further. It rises by one
   edition, only after 15 calm reviews, and 15 in a row with room for a richer edition always raise it.
 - **Staff (6).** Every route that writes is for staff only.
-- **Notices' third (8).** However many short replies are waiting, editions and lists get a third of
+- **Notices' third (8).** However many short replies and lists are waiting, editions get a third of
   the lane's time, or all that they've booked. No time goes unused while either line is waiting.
 
 **Checked on every change:** only staff change notices, keys or the budget, and an edition's bytes
@@ -158,7 +161,7 @@ are never rewritten.
 - That a quarter of the share reaches people as notices. NOTES.md has a case in which it may not.
 - Counting demand, the numbers that a review gives the plan and the ceilings, that a request is
   given its own ceiling, and that notices of equal urgency climb together.
-- Retry times, the status and the history; and crashes, power failures and a full disk.
+- Which lists get in, retry times, the status and the history; and crashes, power failures and a full disk.
 
 test/load.py tries the built server with a 50 MB edition, a flood and 900 stalled clients.
 test/stall.py has 2,000 clients stall on a routine notice while others read.

@@ -37,5 +37,6 @@ report("2,000 new people a second", new_people(2_000, 40, **MEMORY), True)
 report("2,800 a second for the notice", steady(2_800, "/notices/flood"), True)
 report("5,000 a second for the notice", steady(5_000, "/notices/flood"), False)
 report("1,900 a second for a missing notice", steady(1_900, "/notices/missing"), True)
+report("2,600 a second for the list", steady(2_600, "/notices"), True)
 report("1,000 HEADs a second", steady(1_000, "/notices/flood", "HEAD"), True)
 report("1,900 a second for another path", steady(1_900, "/favicon.ico"), True)

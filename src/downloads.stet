@@ -205,9 +205,8 @@ fn send(
   part: Span?,
   urgency: Urgency,
 ) {
-  claim before transfer.send_content(_, _, _, head, content, span, queued_as) {
-    content == :edition(edition)
-      and queued_as == urgency
+  claim before transfer.send_content(_, _, _, head, content, span) {
+    content == :edition(edition, urgency)
       and span == part
       and last labeled(_, _, _, named) returned headers
       and named == edition
@@ -222,7 +221,7 @@ fn send(
   }
 
   head = labeled(file, topic, published, edition)
-  transfer.send_content(edit out, request, topic.audience, head, :edition(edition), part, urgency)
+  transfer.send_content(edit out, request, topic.audience, head, :edition(edition, urgency), part)
 }
 
 // No cache may keep a download, or it could show it again once it's superseded.

@@ -14,8 +14,8 @@ pub const max_piece_bytes = 65_536
 // A piece, and the headers that may go with it.
 pub type Booked = Int where 0 <= it <= 2 * max_piece_bytes
 
-// Each kind has its own line in a lane. Content is an edition or a list, and a short reply has
-// neither. While both lines are waiting, content gets a third of the lane. That leaves it a quarter
+// Each kind has its own line in a lane. Content is an edition, and lists wait with the short
+// replies. While both lines are waiting, content gets a third of the lane. That leaves it a quarter
 // in real bytes, although headers are charged at a little over their size.
 pub type Kind = content | short
 

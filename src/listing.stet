@@ -1,9 +1,12 @@
-// The list of current notices. It's public traffic too, so it's paced like a download.
+// The list of current notices. It's public traffic too, so it's paced, but never in the notices'
+// line.
 import json { Json }
 import server/http { IfSignedIn, Request }
 import server/verbs { Verbs }
+import ./allowance { Allowance }
 import ./budget { Audience }
 import ./catalog { Urgency }
+import ./choice { Lane }
 import ./link { Link }
 import ./responders
 import ./state { State, database }
@@ -30,9 +33,9 @@ fn list(visitor: IfSignedIn<Text>, edit out: http.Stream, request: Request, want
   audience = responders.audience_of(visitor)
   body = database.read(request, state => json.encode(page_of(state, wanted.from)))
 
-  // It's how people find a critical notice, so it queues as one.
+  // It's how people find a critical notice, so it may have any stream that one could.
   lane = transfer.lane_of(audience)
-  was_sent = lane.admits(:critical, body.size)
+  was_sent = lets_in(audience, lane, body.size)
     and transfer.try_with_stream(request, audience, lane.limits(:critical, body.size), () => {
       send(edit out, request, audience, body)
     })
@@ -40,9 +43,17 @@ fn list(visitor: IfSignedIn<Text>, edit out: http.Stream, request: Request, want
   if not was_sent { transfer.send_retry_time(edit out, request, audience) }
 }
 
+// A list waits with the short replies. Those go over the share if too many of them have to wait, so
+// once their line is long, or half of the streams are held, lists have only their allowance.
+fn lets_in(audience: Audience, lane: Lane, bytes: Int) -> Bool {
+  now = Clock.monotonic()
+  is_quiet = Link.backlog(audience, :short, now) <= 100ms and lane.fullness < 8
+  is_quiet or Allowance.try_spend(audience, lane.rate, bytes + budget.header_bytes, now)
+}
+
 fn send(edit out: http.Stream, request: Request, audience: Audience, body: [u8]) {
   head = http.json(200, "").header("cache-control", "no-store")
-  transfer.send_content(edit out, request, audience, head, :list(body), none, :critical)
+  transfer.send_content(edit out, request, audience, head, :list(body), none)
 }
 
 fn page_of(state: State, cursor: Str) -> NoticePage {

@@ -1,6 +1,6 @@
 import tasks
-import server/scenarios { anonymous }
-import ./scene { new_draft, new_responder, put_budget, release, staff, with_server }
+import server/scenarios { anonymous, wait }
+import ./scene { new_draft, new_responder, numbered, put_budget, release, staff, with_server }
 
 with scenarios
 
@@ -36,7 +36,24 @@ test "a crowd for the list is held to the public's share" {
       i => (if i == 100 { medic } else { anonymous() }).get("/notices").status(),
     )
 
-    // Each costs 266 bytes, and 4.1 s of the share is 20,500. The last one in may overrun that.
-    expect statuses[..100].count(status => status == 200) == 78 and statuses[100] == 200
+    // Each costs 266 bytes, so 4 begin within 0.1 s and the credit. The allowance lets in one more.
+    expect statuses[..100].count(status => status == 200) == 5 and statuses[100] == 200
+  })
+}
+
+test "some people still get the list in a long line of retry replies" {
+  with_server(() => {
+    expect put_budget(50_000, 30).status() == 200
+    release("flood", [("text", numbered("go", 1_000))])
+    (notices, lists) = tasks.all(
+      () => tasks.map_index(500, _ => anonymous().get("/notices/flood").status()),
+      () => {
+        wait(1s)
+        tasks.map_index(100, _ => anonymous().get("/notices").status())
+      },
+    )
+
+    // Each counts as about 640 bytes, and 2 s of the allowance is 2,916. The last may overrun that.
+    expect notices.has(503) and lists.count(status => status == 200) == 5
   })
 }

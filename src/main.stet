@@ -7,6 +7,7 @@ import server/config
 import server/http
 import server/saved_state
 import server/saved_state_disk
+import ./allowance { Accounts, Allowance }
 import ./demand { Traffic }
 import ./downloads
 import ./link { Lanes, Link }
@@ -48,7 +49,10 @@ fn main() {
   responders.check_staff_names(staff)
   with saved_state.Store = saved_state_disk.open(database) {
     // These are outside `cores.each`, so that all of the cores share one budget.
-    with Link = Lanes.new(), Streams = Holders.new(), Traffic = demand.new(database.state()) {
+    with Link = Lanes.new(),
+        Allowance = Accounts.new(),
+        Streams = Holders.new(),
+        Traffic = demand.new(database.state()) {
       cores.each(config.core_count(port), _ => {
         http.serve(
           host,

@@ -150,24 +150,25 @@ pub fn charge_unpaced(audience: Audience, bytes: Booked) {
 // The bytes from `first` up to but not including `upto`.
 pub data Span { first: Int, upto: Int }
 
-pub type Content = edition(Edition) | list(List<u8>)
+// An edition has the urgency that it got in under.
+pub type Content = edition(Edition, Urgency) | list(List<u8>)
 
 fn Content.size(self) -> Int {
   match self {
-    :edition(edition) => edition.size
+    :edition(edition, _) => edition.size
     :list(bytes) => bytes.size
   }
 }
 
 fn Content.read(self, request: Request, first: Int, count: Int) -> List<u8> {
-  claim if succeeds and self is :edition(edition) {
+  claim if succeeds and self is :edition(edition, _) {
     any State.bytes_of(_, tag, offset, size) returned some(bytes) {
       tag == edition.tag and offset == first and size == count and bytes == result
     }
   }
 
   match self {
-    :edition(edition) =>
+    :edition(edition, _) =>
       database.read(request, state => state.bytes_of(edition.tag, first, count)) else fail gone()
     :list(bytes) => copy bytes[first..first + count]
   }
@@ -177,7 +178,7 @@ pub fn gone() -> error.Error {
   error.new(410, "that edition is gone, so start the download again", code: "edition_gone")
 }
 
-// Sends all of `content`, or else `part` of it. `urgency` is the one that it got in under.
+// Sends all of `content`, or else `part` of it.
 pub fn send_content(
   edit out: http.Stream,
   request: Request,
@@ -185,14 +186,13 @@ pub fn send_content(
   take head: Response,
   content: Content,
   part: Span?,
-  urgency: Urgency,
 ) {
   claim before http.Stream.start_response(_, _, _) {
     request.method != "HEAD"
       or (last wire.head_bytes returned counted and has_paced(audience, counted))
   }
 
-  claim before send_body(_, _, _, charged, _, _, _) {
+  claim before send_body(_, _, _, charged, _, _) {
     last wire.head_bytes(_, counted, _) returned head_size
       and identical(counted, old head)
       and head_size <= charged
@@ -202,7 +202,7 @@ pub fn send_content(
   claim before http.Stream.send_with(_, sent, _) { identical(sent, old head) }
 
   // The reply's headers promise just the bytes that go in its body.
-  claim before send_body(_, _, _, _, sent, span, _) {
+  claim before send_body(_, _, _, _, sent, span) {
     sent == content and match part {
       some(asked) => span == asked
         and BodyWriter.set_range(first: asked.first, upto: asked.upto, size: content.size()) called
@@ -225,7 +225,7 @@ pub fn send_content(
 
   out.send_with(head, to => {
     if part is none { to.set_length(size) } else { to.set_range(first, upto, size) }
-    send_body(edit to, request, audience, head_bytes, content, Span { first, upto }, urgency)
+    send_body(edit to, request, audience, head_bytes, content, Span { first, upto })
   })
 }
 
@@ -237,7 +237,6 @@ fn send_body(
   head_bytes: Size,
   content: Content,
   span: Span,
-  urgency: Urgency,
 ) {
   // Each piece has waited for a turn of its own, in this audience's lane, that covers its size, and
   // the first's covers the headers too.
@@ -248,6 +247,9 @@ fn send_body(
   }
 
   claim before BodyWriter.add_now(_, _) { BodyWriter.add_now.calls.size < wait_for_turn.calls.size }
+
+  // Only editions use the line that's sure of a third of the lane, and they use no other.
+  claim before wait_for_turn(_, line, _) { (line is :content) == (content is :edition(_, _)) }
 
   // Each piece is read from `content`, beginning where the last one ended, and is sent once.
   claim before Content.read(source, _, first, count) {
@@ -274,10 +276,15 @@ fn send_body(
     invariant is_read_up_to(span, span.first + sent)
       and Content.read.calls.size == BodyWriter.add_now.calls.size
 
-    count = if sent == 0 {
-      wait_for_piece(audience, head_bytes, size)
-    } else {
-      with_place_in_queue(audience, urgency, () => wait_for_piece(audience, 0, size - sent))
+    count = match content {
+      :list(_) =>
+        wait_for_piece(audience, :short, if sent == 0 { head_bytes } else { 0 }, size - sent)
+      :edition(_, _) if sent == 0 => wait_for_piece(audience, :content, head_bytes, size)
+      :edition(_, urgency) => with_place_in_queue(
+        audience,
+        urgency,
+        () => wait_for_piece(audience, :content, 0, size - sent),
+      )
     }
 
     piece = content.read(request, span.first + sent, count)
@@ -288,9 +295,9 @@ fn send_body(
 }
 
 // Returns how many of the bytes that are `left` may now be sent.
-fn wait_for_piece(audience: Audience, head_bytes: Size, left: Int) -> Int {
+fn wait_for_piece(audience: Audience, line: Kind, head_bytes: Size, left: Int) -> Int {
   count = min(left, link.piece_bytes(database.state().budget.rate(audience)))
-  wait_for_turn(audience, :content, head_bytes + count)
+  wait_for_turn(audience, line, head_bytes + count)
   count
 }
 

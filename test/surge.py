@@ -44,7 +44,7 @@ class Crowd:
         writer.write(f"{method} {path} HTTP/1.1\r\nhost: localhost\r\n\r\n".encode())
         head = (await reader.readuntil(b"\r\n\r\n")).decode()
         status, left = head.split()[1], int(re.search(r"content-length: (\d+)", head)[1])
-        is_notice = status == "200" and method == "GET"
+        is_notice = "notice-edition:" in head and method == "GET"
         self.count(len(head), is_notice)
         while left and method == "GET":
             piece = await reader.read(left)
