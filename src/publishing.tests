@@ -1,5 +1,6 @@
 import tasks
 import server/scenarios { anonymous, kill, power_loss, start }
+import server/scenarios_disk
 import ./scene { new_draft, publish_draft, release, staff, upload, with_server }
 
 with scenarios
@@ -99,5 +100,29 @@ test "staff can change a version's urgency" {
     release("flood", [("text", "one")], "routine")
     expect staff().patch("/notices/flood/versions/1", `{"urgency":"important"}`).status() == 200
     expect staff().get("/notices/flood/versions").text_at("versions.0.urgency") == "important"
+  })
+}
+
+// An edition of 4,200,000 bytes has more chunks than one change may remove.
+test "deleting a version of any size frees its bytes and no others, even across a power failure" {
+  set_time_limit(2m)
+  versions: List<List<Int>> = [[1], [16_384, 16_385], [4_200_000, 1, 40_000]]
+  sizes = each(versions)
+  with_server(() => {
+    number = new_draft("flood")
+    for size in sizes {
+      path = "/notices/flood/versions/{number}/editions/e{size}"
+      expect staff().call_with_bytes("PUT", path, "m".repeat(size)).status() == 201
+    }
+
+    expect publish_draft("flood", number).status() == 200
+    release("flood", [("text", "Leave now")])
+    expect staff().delete("/notices/flood/versions/{number}").status() == 204
+    power_loss()
+    start([])
+
+    scenarios.wait(5s)
+    expect scenarios_disk.disk_store_rows("chunks").size == 1
+    expect anonymous().get("/notices/flood").body == "Leave now"
   })
 }

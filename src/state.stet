@@ -12,6 +12,9 @@ pub const staff_role = 2
 pub const chunk_bytes = 16_384
 pub data Chunk { bytes: List<u8> }
 
+// A change reads each chunk that it removes, while every other change waits. This many are 4 MB.
+const max_removed_chunks = 256
+
 pub data Responder { key_hash: Text, issued_by: Text }
 pub data ResponderIndexes { key_hash: store.Index<Text> }
 
@@ -149,5 +152,8 @@ pub State is saved_state.Stored {
 
     keeps_bytes = chunks.all_changes(before.chunks, (_, was, now) => was is none or now is none)
     tx.guard_rule("an edition's bytes are never rewritten", keeps_bytes)
+
+    is_quick = before.chunks.size() - chunks.size() <= max_removed_chunks
+    tx.guard_rule("a change removes only a few chunks", is_quick)
   }
 }
