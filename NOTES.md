@@ -27,7 +27,8 @@
 - Neither audience borrows what the other isn't using. An operator moves the split instead.
 - Staff and operators are one role. The server doesn't start if a staff name begins with `responder:`.
 - A resume of a superseded version continues, and says `notice-status: superseded`. If the old
-  version is dangerous, staff delete it, which stops its downloads at once.
+  version is dangerous, staff delete it, which stops its downloads at once. Its space on the disk
+  is freed in the background.
 - Of two editions, the larger counts as the richer.
 - An edition can be added to a published version, but never replaced. It can't be empty.
 - A version can't be published without an edition, or after a later one.

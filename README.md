@@ -148,8 +148,8 @@ their word, and don't rule out a panic.
 - **Notices' third (8).** However many short replies and lists are waiting, editions get a third of
   the lane's time, or all that they've booked. No time goes unused while either line is waiting.
 
-**Checked on every change:** only staff change notices, keys or the budget, and an edition's bytes
-are never rewritten.
+**Checked on every change:** only staff change notices, keys or the budget, an edition's bytes are
+never rewritten, and no change removes over 4 MB of them.
 
 **Only tested**
 - That headers are counted at no less than their real size, and that replies which the library makes
@@ -166,3 +166,4 @@ are never rewritten.
 test/load.py tries the built server with a 50 MB edition, a flood and 900 stalled clients.
 test/stall.py has 2,000 clients stall on a routine notice while others read.
 test/surge.py counts the bytes that it sends in a surge, and to callers who hang up.
+test/withdraw.py deletes the largest version, which takes 800 MB of disk.

@@ -141,14 +141,13 @@ fn rank(caller: Staff<Text>, request: Request, name: Name, number: Int, new: Ran
   })
 }
 
-// Deleting the current version withdraws the notice, until another is published.
+// Deleting the current version withdraws the notice, until another is published. The editions'
+// bytes are too many for one change, so they're removed later.
 fn delete_version(caller: Staff<Text>, request: Request, name: Name, number: Int) -> Response {
   database.write(request, caller, (state, _) => {
     version = error.found(state.versions.get((name, number)))
     for edition in version.editions {
-      for index in 0..edition.size.ceil_div(chunk_bytes) {
-        state.chunks.remove((edition.tag, index))
-      }
+      state.discarded.put(edition.tag, edition.size.ceil_div(chunk_bytes))
     }
 
     state.versions.remove((name, number))

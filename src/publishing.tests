@@ -126,3 +126,17 @@ test "deleting a version of any size frees its bytes and no others, even across 
     expect anonymous().get("/notices/flood").body == "Leave now"
   })
 }
+
+test "a deleted version's bytes are freed once a failing disk works again" {
+  with_server(() => {
+    release("flood", [("text", "Stay home")])
+    expect staff().delete("/notices/flood/versions/1").status() == 204
+    scenarios.set_disk_fault(:full)
+    scenarios.wait(5s)
+    expect anonymous().get("/notices/flood").status() == 404
+
+    scenarios.set_disk_fault(:ok)
+    scenarios.wait(1m)
+    expect scenarios_disk.disk_store_rows("chunks").is_empty()
+  })
+}

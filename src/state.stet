@@ -32,6 +32,8 @@ pub type State {
   // The editions' bytes, by tag and position. They're rows and not uploaded files, so that a
   // download can read them a little at a time, at the pace that the budget allows.
   pub chunks: store.Table<(Text, Int), Chunk, store.OnDisk> = store.Table(),
+  // The tags of deleted editions, and how many chunks each still has for `sweep` to remove.
+  pub discarded: store.Table<Text, Int> = store.Table(),
   pub responders: store.Table<Text, Responder, store.InMemory, ResponderIndexes> = store.Table(),
   pub history: store.Table<history.Key, Entry> = store.Table(),
   // The ceilings as of the last entry in the history, by audience and notice, for the next start.
@@ -91,6 +93,9 @@ pub fn State.bytes_of(self, tag: Str, first: Int, count: Int) -> List<u8>? {
     found.size == max(count, 0) and every i, byte in found { @byte_of(tag, first + i) == byte }
   }
 
+  claim if @discarded.row(tag) is not none { result is none }
+
+  if @discarded.has(tag) { return none }
   var bytes = List<u8>()
   while bytes.size < count {
     at = first + bytes.size
@@ -101,6 +106,14 @@ pub fn State.bytes_of(self, tag: Str, first: Int, count: Int) -> List<u8>? {
   }
 
   bytes
+}
+
+// Removes some of the chunks of one deleted edition, if there is one.
+pub fn State.sweep(edit self) {
+  [(tag, count)] = @discarded.all().limit(1).to_list() else return
+  left = max(count - max_removed_chunks, 0)
+  for index in left..count { @chunks.remove((tag, index)) }
+  if left == 0 { @discarded.remove(tag) } else { @discarded.put(tag, left) }
 }
 
 // Adds the entries to the history, and then drops its oldest until `max_entries` are left.
@@ -119,12 +132,18 @@ pub State is saved_state.Stored {
   }
 
   fn rules(before: State, after: State, edit tx: Tx) {
-    State { budget: _, notices, versions, chunks, responders, history: _, ceilings: _ } = after
+    State { budget: _, notices, versions, chunks, discarded, responders, history: _, ceilings: _ } =
+      after
 
+    // Upkeep may only clear away what staff have deleted.
     is_staff = tx.role >= staff_role
     by_staff = notices.all_changes(before.notices, (_, _, _) => is_staff)
       and versions.all_changes(before.versions, (_, _, _) => is_staff)
-      and chunks.all_changes(before.chunks, (_, _, _) => is_staff)
+      and discarded.all_changes(before.discarded, (_, was, _) => is_staff or was is not none)
+      and chunks.all_changes(before.chunks, ((tag, _), _, now) => {
+        is_staff or (now is none and before.discarded.has(tag))
+      })
+
     tx.guard_rule("only staff change notices", by_staff)
 
     keys_by_staff = responders.all_changes(before.responders, (_, _, _) => is_staff)

@@ -2,12 +2,15 @@
 
 const text = Edition { name: "text", tag: "2-a", media_type: "text/plain", size: 1, sha256: "" }
 
-// Returns whether the rules allow this edit, starting from a notice whose version 2 is current.
+// Returns whether the rules allow this edit, starting from a notice whose version 2 is current, and
+// whose version 1 has just been deleted.
 fn is_allowed(role: Int, make_edit: fn(edit State)) -> Bool {
   var before = State {}
   before.notices.put("flood", Notice { last_drafted: 2, last_published: 2 })
   before.versions.put(("flood", 2), version_with([text]))
   before.chunks.put((text.tag, 0), Chunk { bytes: [1] })
+  before.chunks.put(("1-a", 0), Chunk { bytes: [1] })
+  before.discarded.put("1-a", 1)
 
   var after = copy before, tx = saved_state.fake_tx("sam", Moment.epoch(), role)
   make_edit(edit after)
@@ -24,6 +27,14 @@ test "only staff change notices" {
   expect is_allowed(role, state => state.notices.put("fire", Notice {})) == (role == staff_role)
   expect is_allowed(role, state => state.versions.remove(("flood", 2))) == (role == staff_role)
   expect is_allowed(role, state => state.chunks.remove((text.tag, 0))) == (role == staff_role)
+}
+
+test "anyone may clear away a deleted edition, but only staff may delete one or add to it" {
+  role = each(0..=staff_role)
+  expect is_allowed(role, state => state.sweep())
+  expect is_allowed(role, state => state.discarded.put(text.tag, 1)) == (role == staff_role)
+  expect is_allowed(role, state => state.chunks.put(("1-a", 1), Chunk { bytes: [1] }))
+    == (role == staff_role)
 }
 
 test "a notice never goes back to an older version" {

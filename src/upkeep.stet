@@ -1,5 +1,5 @@
-// The background work that follows demand. Reviewing and saving are separate tasks, so that a
-// review never waits for the disk.
+// The background work, which follows demand and frees deleted editions. Reviewing and saving are
+// separate tasks, so that a review never waits for the disk.
 import shared_state
 import tasks
 import server/http
@@ -12,6 +12,7 @@ const max_history = 100_000
 pub fn add_tasks(edit router: http.Router<Text>) {
   router.background(review_each_second)
   router.background(save_each_second)
+  router.background(sweep_deleted_editions)
 }
 
 fn review_each_second() {
@@ -34,5 +35,16 @@ fn save_each_second() {
     })
 
     shared_state.change(Traffic, (traffic, _) => traffic.mark_saved(entries.size))
+  }
+}
+
+// The short pause lets staff's changes in between.
+fn sweep_deleted_editions() {
+  while tasks.sleep(if database.state().discarded.size() == 0 { 1s } else { 20ms }) is :woke {
+    if database.state().discarded.size() == 0 { continue }
+    database.change(rules.no_caller(), (state, tx) => {
+      tx.allow_when_full()
+      state.sweep()
+    })
   }
 }
