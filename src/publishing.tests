@@ -140,3 +140,13 @@ test "a deleted version's bytes are freed once a failing disk works again" {
     expect scenarios_disk.disk_store_rows("chunks").is_empty()
   })
 }
+
+test "the rest of an interrupted upload isn't kept as if it were the whole file" {
+  with_server(() => {
+    release("flood", [("text", "Stay")])
+    rest = staff().with_header("content-range", "bytes 7-25/26")
+    path = "/notices/flood/versions/1/editions/leaflet"
+    expect rest.call_with_bytes("PUT", path, "take the north road").status() == 400
+    expect anonymous().get("/notices/flood").body == "Stay"
+  })
+}
