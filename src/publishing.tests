@@ -150,3 +150,27 @@ test "the rest of an interrupted upload isn't kept as if it were the whole file"
     expect anonymous().get("/notices/flood").body == "Stay"
   })
 }
+
+type Offset = Int where 0 <= it <= 2
+type Coding = unstated | identity | gzip
+
+test "an upload is kept just if its body is the whole file, as it's to be sent" (
+  cut_from_start: Offset,
+  cut_from_end: Offset,
+  coding: Coding,
+) {
+  with_server(() => {
+    file = "Do not take the north road"
+    (first, upto) = (cut_from_start, file.size - cut_from_end)
+    var client = staff()
+    if coding is not :unstated { client = client.with_header("content-encoding", coding.name) }
+    client = client.with_header("content-range", "bytes {first}-{upto - 1}/{file.size}")
+    path = "/notices/flood/versions/{new_draft("flood")}/editions/text"
+    status = client.call_with_bytes("PUT", path, file[first..upto]).status()
+
+    expect status
+      == if coding is :gzip { 415 } else if file[first..upto] == file { 201 } else { 400 }
+    expect publish_draft("flood", 1).status() == if status == 201 { 200 } else { 409 }
+    expect status != 201 or anonymous().get("/notices/flood").body == file
+  })
+}
