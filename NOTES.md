@@ -31,6 +31,7 @@
   is freed in the background.
 - Of two editions, the larger counts as the richer.
 - An edition can be added to a published version, but never replaced. It can't be empty.
+- An upload of part of a file gets 400, and one with a `Content-Encoding` gets 415.
 - A version can't be published without an edition, or after a later one.
 - Deleting the current version withdraws the notice (404), and the one before doesn't come back.
   Its ceilings and its count of demand are forgotten.

@@ -85,6 +85,7 @@ fn add_edition(
   body: http.Body,
 ) -> Response {
   size = EditionSize.of(body.bytes.size) else fail error.bad_request("the file is empty")
+  check_is_whole_file(request, size)
   media_type = request.header("content-type") else "application/octet-stream"
   error.check(media_type.size <= 200, "the content type is too long")
   digest = request.compute(() => codec.hex(sha256.sha256(body.bytes)))
@@ -108,6 +109,17 @@ fn add_edition(
     state.versions.put((name, number), version)
     http.json_of(201, view(state, name, number, version))
   })
+}
+
+// The body is sent on as it is, so it can't be a part of the file, or a compressed form of it.
+fn check_is_whole_file(request: Request, size: EditionSize) {
+  if request.header("content-encoding") is some(coding) and coding.lower_ascii() != "identity" {
+    fail error.new(415, "send the file without a content encoding", code: "encoded_upload")
+  }
+
+  if request.header("content-range") is some(range) and range != "bytes 0-{size - 1}/{size}" {
+    fail error.bad_request("an upload can't be resumed, so send all of it", code: "partial_upload")
+  }
 }
 
 // All of the version's editions take the place of the last one's in this one change.
