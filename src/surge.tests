@@ -255,3 +255,16 @@ test "a restart keeps the ceilings, and they still rise a step at a time" {
     }
   })
 }
+
+test "a withdrawn notice's ceiling doesn't come back at a restart" {
+  with_server(() => {
+    set_up()
+    _ = crowd(120, "/notices/flood")
+    expect staff().delete("/notices/flood/versions/1").status() == 204
+    wait(3s)
+    release_flood("new")
+    kill()
+    start([])
+    expect on_offer(anonymous()) == "map"
+  })
+}
