@@ -268,3 +268,38 @@ test "a withdrawn notice's ceiling doesn't come back at a restart" {
     expect on_offer(anonymous()) == "map"
   })
 }
+
+type Step = surge | withdraw | publish | pause
+type Steps = List<Step> where it.size <= 5
+
+// The restart comes once the offer has stood for 2 s, which is time for it to be saved.
+test "whatever came before, a restart doesn't change what's on offer" (steps: Steps) {
+  set_time_limit(5m)
+  with_server(() => {
+    set_up()
+    var last = 1
+    for step in [Step.surge] + steps + [Step.publish] {
+      match step {
+        :surge => _ = crowd(120, "/notices/flood")
+        :withdraw => _ = staff().delete("/notices/flood/versions/{last}")
+        :publish => {
+          release_flood("new")
+          last += 1
+        }
+        :pause => wait(20s)
+      }
+
+      wait(2s)
+    }
+
+    var offered = ""
+    while offered != on_offer(anonymous()) {
+      offered = on_offer(anonymous())
+      wait(2s)
+    }
+
+    kill()
+    start([])
+    expect on_offer(anonymous()) == offered
+  })
+}
