@@ -36,7 +36,7 @@ pub type State {
   pub discarded: store.Table<Text, Int> = store.Table(),
   pub responders: store.Table<Text, Responder, store.InMemory, ResponderIndexes> = store.Table(),
   pub history: store.Table<history.Key, Entry> = store.Table(),
-  // The ceilings as of the last entry in the history, by audience and notice, for the next start.
+  // The ceilings as of a second ago, by audience and notice, for the next start.
   pub ceilings: store.Table<(Text, Text), EditionSize> = store.Table(),
 }
 
@@ -114,6 +114,11 @@ pub fn State.sweep(edit self) {
   left = max(count - max_removed_chunks, 0)
   for index in left..count { @chunks.remove((tag, index)) }
   if left == 0 { @discarded.remove(tag) } else { @discarded.put(tag, left) }
+}
+
+// Returns whether just these ceilings are saved.
+pub fn State.has_ceilings(self, rows: [((Text, Text), EditionSize)]) -> Bool {
+  @ceilings.size() == rows.size and rows.all(((key, max_bytes)) => @ceilings.get(key) == max_bytes)
 }
 
 // Adds the entries to the history, and then drops its oldest until `max_entries` are left.

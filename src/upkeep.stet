@@ -27,7 +27,7 @@ fn save_each_second() {
   while tasks.sleep(1s) is :woke {
     (entries, ceilings) =
       shared_state.read(Traffic, traffic => (traffic.unsaved_entries(), traffic.ceilings()))
-    if entries.is_empty() { continue }
+    if entries.is_empty() and database.state().has_ceilings(ceilings) { continue }
     database.change(rules.no_caller(), (state, _) => {
       state.record(entries, max_history)
       state.ceilings.clear()
