@@ -121,3 +121,11 @@ test "a client that has the edition isn't sent it again" {
     expect poller.get("/notices/flood").body == "Leave now"
   })
 }
+
+test "a HEAD with a resume's headers isn't a bad request" {
+  with_server(() => {
+    release("flood", [("text", "Leave now")])
+    client = resuming(anonymous(), anonymous().get("/notices/flood"), "5-")
+    expect client.call("HEAD", "/notices/flood", "").status() == 200
+  })
+}
