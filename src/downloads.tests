@@ -129,3 +129,22 @@ test "a HEAD with a resume's headers isn't a bad request" {
     expect client.call("HEAD", "/notices/flood", "").status() == 200
   })
 }
+
+test "a HEAD describes the edition on offer, whatever range it names" {
+  range = each("0-", "0-3", "5-", "-2", "99-", "1-2,4-5")
+  named = each("nothing", "current", "superseded", "unknown")
+  with_server(() => {
+    var tags = Map<Text, Text>()
+    tags["unknown"] = `"1-x"`
+    for status in ["superseded", "current"] {
+      release("flood", [("text", "Leave now")])
+      tags[status] = anonymous().get("/notices/flood").header("etag")
+    }
+
+    var client = anonymous().with_header("range", "bytes={range}")
+    if tags.get(named) is some(tag) { client = client.with_header("if-range", tag) }
+    reply = client.call("HEAD", "/notices/flood", "")
+    expect reply.status() == 200 and reply.header("content-length") == "9"
+    expect reply.header("etag") == tags.get("current")
+  })
+}
