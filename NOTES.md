@@ -40,6 +40,7 @@
   It keeps the urgency that it got in under.
 - A resume with no ETag gets 428, one with several ranges gets 400, and one whose edition is unknown
   or deleted gets 410. A range that starts at byte 0 and names no ETag is a new download.
+  A HEAD's range is ignored.
 - In a long queue, a resume gets a retry time until what's left would get in as a new download.
   It queues at its version's urgency or the current version's, whichever is lower, and as routine
   if the notice is withdrawn.

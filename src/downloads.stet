@@ -64,6 +64,7 @@ fn download(visitor: IfSignedIn<Text>, edit out: http.Stream, request: Request, 
 
 // Returns the tag of the edition that the request continues, or none if it begins a download.
 fn resumed_tag(request: Request) -> Text? {
+  if request.method == "HEAD" { return none }  // HTTP has its Range ignored.
   range = try request.header("range")
 
   // Most clients send If-Range, and Firefox sends If-Match.
