@@ -197,6 +197,7 @@ test "a flood for a withdrawn notice doesn't keep anyone from a current one" {
 test "replies to other paths and malformed requests are counted, and staff's and /healthz aren't" {
   (client, path, is_counted) = each(
     (anonymous(), "/favicon.ico", true),
+    (anonymous(), "//notices/flood", true),
     (anonymous().with_header("expect", "the-unexpected"), "/notices/flood", true),
     (anonymous().with_header("host", "two hosts"), "/notices", true),
     (anonymous(), "/healthz", false),
