@@ -216,6 +216,20 @@ test "replies to other paths and malformed requests are counted, and staff's and
   })
 }
 
+// The share is 100 bytes a second, so the wait for the next reply shows what was charged.
+test "whatever the path and its query, the reply is charged at least its real size" {
+  path = each("//notices/flood", "/notices//flood", "//", "/notices/flood/", "/notices/..", "/a%zz")
+  query = each("", "?" + "q".repeat(1_000), "?" + "é".repeat(200))
+  with_server(() => {
+    expect put_budget(10_000, 99).status() == 200
+    began = Clock.monotonic()
+    request = "GET {path}{query} HTTP/1.1\r\nhost: localhost\r\n\r\n"
+    sent = scenarios.write_bytes("visitor", request, 1s).bytes().size
+    next = size_of(anonymous().get("/notices/flood"))
+    expect sent > 100 and sent + next <= allowed_bytes(100, Clock.monotonic() - began)
+  })
+}
+
 test "a flood for other paths leaves no long queue behind it" {
   with_server(() => {
     set_small_budget()
