@@ -102,10 +102,10 @@ Each extra retry reply is about 190 bytes. 5,000 requests a second were sent 137
 4,000 clients that asked again at once were sent over 800%. Notices keep their third, and responders
 never queue behind the public, but a real link would be full. Hold such a flood off upstream.
 
-**Unknown paths and malformed requests** are answered at once too. They're counted against the
-public's share, so that other replies make room, until a second's worth of short replies is waiting.
-The share held with 1,900 a second, in place of the 404s above. The redirect for a doubled slash
-isn't counted.
+**Unknown paths and malformed requests** are answered at once too, as is a doubled slash, with a
+redirect. They're counted against the public's share, so that other replies make room, until a
+second's worth of short replies is waiting.
+The share held with 1,900 a second, in place of the 404s above.
 
 **Outside the budget:** staff's routes, `/healthz`, and TCP and TLS overhead. Set the budget below
 the link's real speed.

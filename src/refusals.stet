@@ -23,7 +23,12 @@ pub Paced is Order<Text> {
     }
 
     route = arrived.pattern(arrived.require_route()) catch _ { "" }
-    if not is_for_notices(route) { return http.UsualOrder {}.answer(edit arrived, steps) }
+    if not is_for_notices(route) {
+      return http.UsualOrder {}.answer(edit arrived, steps) catch failure {
+        count_any_redirect(arrived.request(), failure)
+        fail failure
+      }
+    }
 
     // The caller is forgotten once the route has run. If this fails, the route fails the same way.
     caller = arrived.caller() catch _ { none }
@@ -47,6 +52,13 @@ fn pace_failure(request: Request, caller: Str?, failure: error.Error) {
     responders.audience_of_id(caller),
     wire.failure_bytes(request, failure),
   )
+}
+
+// The library turns the failure for a doubled slash into a redirect, which `respond` doesn't see.
+fn count_any_redirect(request: Request, failure: error.Error) {
+  if http.refusal_of(failure) is some(:bad_path) and request.path.contains("//") {
+    transfer.charge_unpaced(:public, wire.redirect_bytes(request))
+  }
 }
 
 // Words every failure, and accounts for those that `Paced` didn't see. Their callers aren't known,

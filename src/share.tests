@@ -223,8 +223,7 @@ test "whatever the path and its query, the reply is charged at least its real si
   with_server(() => {
     expect put_budget(10_000, 99).status() == 200
     began = Clock.monotonic()
-    request = "GET {path}{query} HTTP/1.1\r\nhost: localhost\r\n\r\n"
-    sent = scenarios.write_bytes("visitor", request, 1s).bytes().size
+    sent = size_of(anonymous().get("{path}{query}"))
     next = size_of(anonymous().get("/notices/flood"))
     expect sent > 100 and sent + next <= allowed_bytes(100, Clock.monotonic() - began)
   })

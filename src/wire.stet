@@ -36,6 +36,15 @@ pub fn failure_bytes(request: Request, failure: error.Error) -> Int {
   reply_bytes(request, http.coded_errors(request, failure)) + if has_more { 130 } else { 0 }
 }
 
+// For a redirect to the request's own address, in which a byte that isn't ASCII is written as
+// three.
+pub fn redirect_bytes(request: Request) -> Int {
+  target = request.target()
+  reply_bytes(request, http.empty(308))
+    + header_bytes("location", target)
+    + 2 * target.bytes.count(byte => byte >= 128)
+}
+
 // The response's own headers and those that HTTP needs, with the longest status line that it can
 // have.
 fn bare_head_bytes(request: Request, response: Response, body_size: Int) -> Int {
