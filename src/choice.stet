@@ -41,7 +41,7 @@ pub fn Lane.admits(self, urgency: Urgency, bytes: Int) -> Bool {
 // can be under way after a cut in the budget, or when slow readers catch up. It's just enough to
 // keep the queue over their own limit, so that no more like them get in meanwhile.
 pub fn places_in_queue(urgency: Urgency, rate: Rate) -> Int {
-  claim result >= 1
+  claim result * piece_time(rate).micros() > limits_of(urgency, false).wait.micros()
 
   (limits_of(urgency, false).wait + 100ms).micros() / piece_time(rate).micros()
 }
