@@ -3,9 +3,23 @@
 ## Open questions
 - Rules 4 and 8 pull apart when clients stall on a large file, since for 10 s they can't be told from
   slow readers. Until they're cut off, less urgent notices and other large files of that urgency are
-  refused, even if the link is idle. That goes on if over about 100 more stall each second (with
-  1 GB). Rule 4 wins for now, so rule 8's quarter may be missed if only those files are wanted.
-  Should slow readers be cut off sooner instead?
+  refused, even if the link is idle. That goes on while more keep stalling: with 1 GB, 200 a second
+  on a critical map kept a routine text out altogether. Rule 4 wins for now, so rule 8's quarter may
+  be missed if only those files are wanted. Should slow readers be cut off sooner instead?
+- A surge for one notice's plain text shuts out any notice of the same urgency whose lightest
+  edition is several pieces (over 43,750 bytes on the first budget). Beside 800 requests a second
+  for a critical text, a critical 60 KB PDF was never sent. Should each notice be sure of a part of
+  the share, or should publishing require a small edition?
+- A resume counts as much demand as a whole download. Four one-byte resumes of a 3 MB map took it
+  from all responders on an idle link, for the usual 45 s, and the history gave the cost of four
+  maps as the reason. A flaky phone or a download manager could do that. Should a resume count only
+  for what it asks? A stranger could still do the same by beginning downloads and hanging up.
+- Rules 1 and 7 give way past the limits in README.md. Short replies then go over the share, and
+  clients who send many requests on a connection and read nothing can hold the responders' streams
+  too: 4,000 of them made a responder wait up to 2 s. Should the server close connections without
+  a reply at that point, or is such a flood held off upstream?
+- Staff's routes and `/healthz` are outside the budget even for a stranger. One connection drew
+  12 MB/s of 401s from `/status`. Should those count as the public's, or will a proxy hide them?
 
 ## What must always hold
 1. Within the limits in README.md, all that the public is sent in answer to its requests for
@@ -54,7 +68,7 @@
 - A short reply is decided when its request arrives, and doesn't change while it waits.
 - A caller who hangs up keeps a turn, since the server still answers, with a retry reply.
 - The public may hold half of the server's streams for downloads and lists, and another 3/8 for
-  short replies. An eighth is always left for responders.
+  short replies. An eighth is left for responders, except as in the open questions.
 - While streams are too short for some download to get in, a public client who has taken nothing
   for 10 s is cut off, and can resume. One who reads under about 25 KB/s can look like that.
   Otherwise a client has 60 s.

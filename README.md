@@ -100,7 +100,8 @@ until the callers who are waiting reach that limit. These scale with the public'
 **Past that,** a short reply that can't wait is sent at once, and the public goes over its share.
 Each extra retry reply is about 190 bytes. 5,000 requests a second were sent 137% of the share, and
 4,000 clients that asked again at once were sent over 800%. Notices keep their third, and responders
-never queue behind the public, but a real link would be full. Hold such a flood off upstream.
+keep their lane, but a real link would be full. If thousands of clients also leave their replies
+unread, a responder can wait a few seconds for a stream. Hold such a flood off upstream.
 
 **Unknown paths and malformed requests** are answered at once too, as is a doubled slash, with a
 redirect. They're counted against the public's share, so that other replies make room, until a
@@ -126,8 +127,8 @@ their word, and don't rule out a panic.
   failure whose wait is itself ended, as at a shutdown.
 - **Whose lane (1, 7).** Those routes book every turn in the caller's own lane, which is the
   responders' just when the caller has a responder's role. A failure goes by the caller's id, and
-  sign-in never gives an id and a role that disagree. The public's streams never turn a responder
-  away.
+  sign-in never gives an id and a role that disagree. The count of the public's streams never
+  turns a responder away, though the library has its own limit on all streams.
 - **The right bytes (2, 3).** A resume is sent the edition with the tag that it asked for. Any other
   download is sent an edition of the version that's recorded as last published. Neither is ever a
   draft's. The reply is given that edition's ETag and the range that was asked for. Its body is
@@ -152,6 +153,7 @@ their word, and don't rule out a panic.
 never rewritten, and no change removes over 4 MB of them.
 
 **Only tested**
+- That streams are left for responders.
 - That headers are counted at no less than their real size, and that replies which the library makes
   outside those routes, as after a hang-up, are counted.
 - Which key or token belongs to whom, reading a request's tag and range, cutting an upload into
