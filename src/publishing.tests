@@ -1,6 +1,5 @@
 import tasks
 import server/scenarios { anonymous, kill, power_loss, start }
-import server/scenarios_disk
 import ./scene { new_draft, publish_draft, release, staff, upload, with_server }
 
 with scenarios
@@ -103,16 +102,23 @@ test "staff can change a version's urgency" {
   })
 }
 
+// The store erases removed rows from its files within a day.
+fn stays_on_disk(text: Str) -> Bool {
+  scenarios.wait(48h)
+  scenarios.count_files_containing(text) > 0
+}
+
 // An edition of 4,200,000 bytes has more chunks than one change may remove.
 test "deleting a version of any size frees its bytes and no others, even across a power failure" {
   set_time_limit(2m)
-  versions: List<List<Int>> = [[1], [16_384, 16_385], [4_200_000, 1, 40_000]]
+  versions: List<List<Int>> = [[8], [16_384, 16_385], [4_200_000, 1, 40_000]]
   sizes = each(versions)
   with_server(() => {
     number = new_draft("flood")
     for size in sizes {
       path = "/notices/flood/versions/{number}/editions/e{size}"
-      expect staff().call_with_bytes("PUT", path, "m".repeat(size)).status() == 201
+      expect staff().call_with_bytes("PUT", path, "Outdated".repeat(size / 8 + 1)[..size]).status()
+        == 201
     }
 
     expect publish_draft("flood", number).status() == 200
@@ -121,8 +127,7 @@ test "deleting a version of any size frees its bytes and no others, even across 
     power_loss()
     start([])
 
-    scenarios.wait(5s)
-    expect scenarios_disk.disk_store_rows("chunks").size == 1
+    expect not stays_on_disk("Outdated") and stays_on_disk("Leave now")
     expect anonymous().get("/notices/flood").body == "Leave now"
   })
 }
@@ -136,8 +141,7 @@ test "a deleted version's bytes are freed once a failing disk works again" {
     expect anonymous().get("/notices/flood").status() == 404
 
     scenarios.set_disk_fault(:ok)
-    scenarios.wait(1m)
-    expect scenarios_disk.disk_store_rows("chunks").is_empty()
+    expect not stays_on_disk("Stay home")
   })
 }
 

@@ -37,6 +37,16 @@ test "anyone may clear away a deleted edition, but only staff may delete one or 
     == (role == staff_role)
 }
 
+test "sweeping removes every chunk of a deleted edition, and no other" {
+  count = each(1, 255, 256, 257, 600)
+  var state = State {}
+  for index in 0..count { state.chunks.put(("1-a", index), Chunk { bytes: [1] }) }
+  state.chunks.put((text.tag, 0), Chunk { bytes: [2] })
+  state.discarded.put("1-a", count)
+  for _ in 0..count.ceil_div(max_removed_chunks) { state.sweep() }
+  expect state.chunks.all().keys() == [(text.tag, 0)] and state.discarded.size() == 0
+}
+
 test "a notice never goes back to an older version" {
   older = Notice { last_drafted: 2, last_published: 1 }
   expect not is_allowed(staff_role, state => state.notices.put("flood", older))
