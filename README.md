@@ -105,8 +105,8 @@ unread, a responder can wait a few seconds for a stream. Hold such a flood off u
 
 **Unknown paths and malformed requests** are answered at once too, as is a doubled slash, with a
 redirect. They're counted against the public's share, so that other replies make room, until a
-second's worth of short replies is waiting.
-The share held with 1,900 a second, in place of the 404s above.
+second's worth of short replies is waiting. The share held with 1,900 a second, in place of the 404s
+above.
 
 **Outside the budget:** staff's routes, `/healthz`, and TCP and TLS overhead. Set the budget below
 the link's real speed.
@@ -163,7 +163,8 @@ never rewritten, and no change removes over 4 MB of them.
 - That a quarter of the share reaches people as notices. NOTES.md has a case in which it may not.
 - Counting demand, the numbers that a review gives the plan and the ceilings, that a request is
   given its own ceiling, and that notices of equal urgency climb together.
-- Which lists get in, retry times, the status and the history; and crashes, power failures and a full disk.
+- Which lists get in, retry times, the status and the history; and crashes, power failures and a
+  full disk.
 
 test/load.py tries the built server with a 50 MB edition, a flood and 900 stalled clients.
 test/stall.py has 2,000 clients stall on a routine notice while others read.
