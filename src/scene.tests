@@ -72,3 +72,20 @@ pub fn stall(name: Str, count: Int, first_number: Int = 0) {
   _ = tasks.map_index(count, i => scenarios.write("{name} {first_number + i}", request, 0s))
   wait(1s)
 }
+
+// Calls `ask` this many times a second, without waiting for the replies, and returns them all.
+pub fn steadily(per_second: Int, time: Duration, ask: concurrent fn() -> Reply) -> List<Reply> {
+  began = Clock.monotonic()
+  tasks.map_index(per_second * time.seconds(), i => {
+    wait(began + i * 1s / per_second - Clock.monotonic())
+    ask()
+  })
+}
+
+// `header_text` has the status line, but not the two line breaks that end the headers.
+pub fn size_of(reply: Reply) -> Int { reply.header_text.size + 4 + reply.bytes().size }
+
+// The most that `rate` allows in this time, with the credit of 0.1 s.
+pub fn allowed_bytes(rate: Int, time: Duration) -> Int {
+  (time + 100ms).micros() * rate / 1_000_000
+}

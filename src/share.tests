@@ -3,8 +3,8 @@ import tasks
 import server/scenarios { Reply, TestClient, anonymous, wait }
 import ./catalog { Urgency }
 import ./scene {
-  new_draft, new_responder, numbered, publish_draft, put_budget, release, resuming, staff, stall,
-  with_key, with_server, with_settings,
+  allowed_bytes, new_draft, new_responder, numbered, publish_draft, put_budget, release, resuming,
+  size_of, staff, stall, with_key, with_server, with_settings,
 }
 
 with scenarios
@@ -12,12 +12,6 @@ with scenarios
 const public_share = 35_000
 
 fn set_small_budget() { expect put_budget(50_000, 30).status() == 200 }
-
-// `header_text` has the status line, but not the two line breaks that end the headers.
-fn size_of(reply: Reply) -> Int { reply.header_text.size + 4 + reply.bytes().size }
-
-// The most that `rate` allows in this time, with the credit of 0.1 s.
-fn allowed_bytes(rate: Int, time: Duration) -> Int { (time + 100ms).micros() * rate / 1_000_000 }
 
 // `at` is the time since the first request.
 data Arrival { at: Duration, reply: Reply }
