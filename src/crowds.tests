@@ -1,7 +1,12 @@
 // Scenes in which a crowd wants one notice, and a few people want another that's just as urgent.
 import tasks
-import server/scenarios { Reply, anonymous, wait }
-import ./scene { allowed_bytes, numbered, put_budget, release, size_of, steadily, with_server }
+import server/scenarios { Reply, TestClient, anonymous, wait }
+import ./budget { Audience }
+import ./catalog { Urgency }
+import ./scene {
+  allowed_bytes, new_responder, numbered, put_budget, release, resuming, size_of, steadily, upload,
+  with_server,
+}
 
 with scenarios
 
@@ -55,5 +60,48 @@ test "a crowd for the shelter list turns nobody away from plain text" {
     set_up(2_000, "critical")
     (_, evac) = crowd_and_others(80, "shelters", "evac")
     expect evac.size == 100 and evac.all(reply => reply.body == numbered("go", 2_000))
+  })
+}
+
+// On a share of 25,000 bytes a second, that's one to four pieces.
+type FileSize = Int where 1 <= it <= 5_000
+
+// How some people ask for a notice whose lightest edition has this size.
+data Wish { size: FileSize, has_map: Bool, is_resume: Bool }
+
+// Publishes the notice, and returns a client who wants all of its lightest edition.
+fn Wish.prepare(self, client: TestClient, name: Str, urgency: Urgency) -> TestClient {
+  release(name, [("light", numbered(name, @size))], urgency.name)
+  began = client.get("/notices/{name}")
+  if @has_map {
+    expect upload(name, 1, "map", numbered("map", 200_000)).status() == 201
+  }
+
+  if @is_resume { resuming(client, began, "0-") } else { client }
+}
+
+// The crowd asks for more than fits, even of the smallest file. One of the others may still arrive
+// just as a piece of an earlier one has filled the queue.
+test "whatever a crowd wants, most of a few who want an equally urgent notice get it" (
+  crowd: Wish,
+  others: Wish,
+  urgency: Urgency,
+  audience: Audience,
+) {
+  set_time_limit(5m)
+  with_server(() => {
+    expect put_budget(50_000, 50).status() == 200
+    client = if audience is :public { anonymous() } else { new_responder("medic") }
+    in_crowd = crowd.prepare(client, "evac", urgency)
+    other = others.prepare(client, "shelters", urgency)
+    (_, replies) = tasks.all(
+      () => steadily(70, 16s, () => in_crowd.get("/notices/evac")),
+      () => {
+        wait(8s)
+        steadily(1, 8s, () => other.get("/notices/shelters"))
+      },
+    )
+
+    expect replies.count(reply => reply.body == numbered("shelters", others.size)) >= 6
   })
 }
