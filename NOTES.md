@@ -6,10 +6,6 @@
   refused, even if the link is idle. That goes on while more keep stalling: with 1 GB, 200 a second
   on a critical map kept a routine text out altogether. Rule 4 wins for now, so rule 8's quarter may
   be missed if only those files are wanted. Should slow readers be cut off sooner instead?
-- A surge for one notice's plain text shuts out any notice of the same urgency whose lightest
-  edition is several pieces (over 43,750 bytes on the first budget). Beside 800 requests a second
-  for a critical text, a critical 60 KB PDF was never sent. Should each notice be sure of a part of
-  the share, or should publishing require a small edition?
 - A resume counts as much demand as a whole download. Four one-byte resumes of a 3 MB map took it
   from all responders on an idle link, for the usual 45 s, and the history gave the cost of four
   maps as the reason. A flaky phone or a download manager could do that. Should a resume count only
@@ -36,6 +32,8 @@
 7. A responder never waits behind the public, whatever the public is being told.
 8. However many are being told to retry, some people are still getting the notice. While the public
    asks for more than fits, at least a quarter of its share carries notices, not counting lists.
+9. A crowd for one notice never shuts out another of the same urgency, whatever their sizes. Nor do
+   large files shut out plain text of their own urgency.
 
 ## Other rules
 - Neither audience borrows what the other isn't using. An operator moves the split instead.
@@ -57,7 +55,9 @@
   A HEAD's range is ignored.
 - In a long queue, a resume gets a retry time until what's left would get in as a new download.
   It queues at its version's urgency or the current version's, whichever is lower, and as routine
-  if the notice is withdrawn.
+  if the notice is withdrawn. The lightest edition that it's measured against is its own version's.
+- A download counts as one of a notice's few until it ends, even if it has stalled or its version is
+  superseded. A HEAD doesn't.
 - Staff, and anyone with a wrong or revoked key, download from the public's share.
 - A reply is charged its real size, and up to about 150 bytes more for headers that the library may add.
   Plans for demand take a download's headers as 512 bytes.

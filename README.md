@@ -70,13 +70,19 @@ send `Range`, with the download's `ETag` as `If-Range` or `If-Match`. A list tha
   over 30 s queuing, or else the lightest. It gets a retry time if the lane's queue is over 1 s for
   a routine notice, 2 s for an important one or 4 s for a critical one. Those limits are halved for
   a file of more than one piece, which is 50 ms of the share or 64 KiB, whichever is less.
+- **A few** is fewer than 8 downloads of a notice under way for that audience, counting resumes and
+  every edition. While a notice has only a few, its lightest edition gets in under the full limit
+  on the queue, whatever its size, and so does a resume of no more bytes than that. With 8 or more
+  it has a crowd, and even its plain text stops 0.1 s short of the limit, to leave room for others.
 - **Downloads under way** rejoin the queue after each piece. Routine ones may fill 0.6 s of it,
-  important ones 1.1 s and critical ones 2.1 s, and any more take turns outside it.
+  important ones 1.1 s and critical ones 2.1 s, and any more take turns outside it. A large file
+  that's let in as one of a few keeps to that from its first piece.
 - **Streams** (src/streams.stet). A download holds one until its client has read it, and the public
   has 1,536 with 1 GB of memory. A file of several pieces gets in while under 11/16 of those are
   held for a routine notice, 13/16 for an important one or 15/16 for a critical one. A file of one
-  piece gets a sixteenth more. Past its limit, a request steps down or gets a retry time. From 11/16 on,
-  a client who has taken nothing for 10 s is cut off, and can resume.
+  piece gets 4/64 more, or 2/64 if its notice has a crowd, and a large file that's let in as one of
+  a few gets 3/64. Past its limit, a request steps down or gets a retry time. From 11/16 on, a
+  client who has taken nothing for 10 s is cut off, and can resume.
 
 ## Limits to plan by
 All that the public is sent for its requests for notices fits in its share, as long as the server
@@ -140,6 +146,11 @@ their word, and don't rule out a panic.
   urgency's limit on streams is above that of the one below it, and the parts of the queue that
   downloads under way may fill leave room for each more urgent notice. With no queue, no streams
   held and no ceiling, the richest edition is chosen.
+- **Equal urgency (9).** Wherever a notice with a crowd could be begun or resumed, an equally urgent
+  one with only a few can be begun, whatever their sizes, even with 0.1 s more queue and a 64th more
+  of the streams held. So can a resume of no more than its lightest edition. A richer edition of
+  several pieces gains nothing from that. No large file may take the last 64th of the streams that
+  plain text of its urgency may have, and the parts of the queue above leave room for that text.
 - **The plan (5).** The editions planned for recent demand fit the capacity, unless even the lightest
   don't. A notice goes without a richer edition only if that wouldn't fit, even with every less
   urgent notice on its lightest.
@@ -160,6 +171,7 @@ never rewritten, and no change removes over 4 MB of them.
   stored chunks, and the `notice-*` headers.
 - That a download holds its stream until it ends, that it keeps to its urgency's part of the queue,
   that a stalled one is cut off, and that a resume is ranked against its notice's current version.
+- Counting a notice's downloads under way, and that a crowd really leaves that room for a few.
 - That a quarter of the share reaches people as notices. NOTES.md has a case in which it may not.
 - Counting demand, the numbers that a review gives the plan and the ceilings, that a request is
   given its own ceiling, and that notices of equal urgency climb together.
@@ -170,3 +182,4 @@ test/load.py tries the built server with a 50 MB edition, a flood and 900 stalle
 test/stall.py has 2,000 clients stall on a routine notice while others read.
 test/surge.py counts the bytes that it sends in a surge, and to callers who hang up.
 test/withdraw.py deletes the largest version, which takes 800 MB of disk.
+slow/crowds.py, which the gate doesn't run, sends two crowds at once on the first budget.

@@ -3,47 +3,78 @@ import ./budget { Rate }
 import ./catalog { Edition, Urgency, Version }
 import ./ceiling { Ceiling }
 import ./link
-import ./streams { Sixteenths }
+import ./streams { Fullness }
 
 // The state of an audience's lane. `wait` is how long a piece that's booked now has to queue behind
 // other content. Short replies are left out of it, so that they can't get anyone turned away.
 // `fullness` is how many of its streams the audience holds, and is always 0 for responders.
-pub data Lane { rate: Rate, wait: Duration, fullness: Sixteenths = 0 }
+// `under_way` is how many of its downloads are of the notice that's being asked for.
+pub data Lane { rate: Rate, wait: Duration, fullness: Fullness = 0, under_way: Size = 0 }
 
 // The most time that a download of a richer edition should spend queuing behind others.
 const patience = 30s
 
+// A notice has a crowd once it has this many downloads under way. Until then it has only a few.
+const crowd_size = 8
+
+// How readily a download gets in, among those of its urgency. Text is any file of one piece.
+pub type Standing = large | text_for_crowd | large_for_few | text
+
+// A light download is of no more than the lightest edition's size.
+table standing_of(is_one_piece: Bool, has_crowd: Bool, is_light: Bool) -> Standing {
+  true  | false | _    => :text
+  true  | true  | _    => :text_for_crowd
+  false | false | true => :large_for_few
+  false | _     | _    => :large
+}
+
 // A download gets in only while the queue and the streams that are held are under its limits.
-pub data Limits { wait: Duration, fullness: Sixteenths }
+pub data Limits { wait: Duration, fullness: Fullness }
 
 // A download of several pieces rejoins the queue after each one, and keeps its stream for as long
 // as its client takes to read it. So its limits are lower, or a few large files could shut out
 // plain text for minutes. Even so, they're never below those of a less urgent notice.
-table limits_of(urgency: Urgency, is_one_piece: Bool) -> Limits {
-  :routine   | false => Limits { wait: 500ms, fullness: 11 }
-  :routine   | true  => Limits { wait: 1s, fullness: 12 }
-  :important | false => Limits { wait: 1s, fullness: 13 }
-  :important | true  => Limits { wait: 2s, fullness: 14 }
-  :critical  | false => Limits { wait: 2s, fullness: 15 }
-  :critical  | true  => Limits { wait: 4s, fullness: 16 }
+//
+// A crowd fills the lane to its own limits, and takes each gap as soon as it opens. So those stop
+// short of the limits for a notice that only a few are downloading.
+pub table limits_of(urgency: Urgency, standing: Standing) -> Limits {
+  :routine   | :large          => Limits { wait: 500ms, fullness: 44 }
+  :routine   | :text_for_crowd => Limits { wait: 900ms, fullness: 46 }
+  :routine   | :large_for_few  => Limits { wait: 1s, fullness: 47 }
+  :routine   | :text           => Limits { wait: 1s, fullness: 48 }
+  :important | :large          => Limits { wait: 1s, fullness: 52 }
+  :important | :text_for_crowd => Limits { wait: 1900ms, fullness: 54 }
+  :important | :large_for_few  => Limits { wait: 2s, fullness: 55 }
+  :important | :text           => Limits { wait: 2s, fullness: 56 }
+  :critical  | :large          => Limits { wait: 2s, fullness: 60 }
+  :critical  | :text_for_crowd => Limits { wait: 3900ms, fullness: 62 }
+  :critical  | :large_for_few  => Limits { wait: 4s, fullness: 63 }
+  :critical  | :text           => Limits { wait: 4s, fullness: 64 }
 }
 
-pub fn Lane.limits(self, urgency: Urgency, bytes: Int) -> Limits {
-  limits_of(urgency, bytes <= link.piece_bytes(@rate))
+pub fn Lane.is_one_piece(self, bytes: Int) -> Bool { bytes <= link.piece_bytes(@rate) }
+
+fn is_light(version: Version, bytes: Int) -> Bool {
+  version.editions.all(each => bytes <= each.size)
 }
 
-pub fn Lane.admits(self, urgency: Urgency, bytes: Int) -> Bool {
-  limits = @limits(urgency, bytes)
+// For a download of this many bytes of one of the version's editions.
+pub fn Lane.standing(self, version: Version, bytes: Int) -> Standing {
+  standing_of(@is_one_piece(bytes), @under_way >= crowd_size, is_light(version, bytes))
+}
+
+pub fn Lane.admits(self, version: Version, urgency: Urgency, bytes: Int) -> Bool {
+  limits = limits_of(urgency, @standing(version, bytes))
   @wait <= limits.wait and @fullness < limits.fullness
 }
 
 // How many downloads of one urgency may have a piece after their first in the queue. More than that
 // can be under way after a cut in the budget, or when slow readers catch up. It's just enough to
-// keep the queue over their own limit, so that no more like them get in meanwhile.
+// keep the queue over the limit for large files, so that no more of those get in meanwhile.
 pub fn places_in_queue(urgency: Urgency, rate: Rate) -> Int {
-  claim result * piece_time(rate).micros() > limits_of(urgency, false).wait.micros()
+  claim result * piece_time(rate).micros() > limits_of(urgency, :large).wait.micros()
 
-  (limits_of(urgency, false).wait + 100ms).micros() / piece_time(rate).micros()
+  (limits_of(urgency, :large).wait + 100ms).micros() / piece_time(rate).micros()
 }
 
 fn piece_time(rate: Rate) -> Duration { link.airtime(link.piece_bytes(rate), rate) }
@@ -51,18 +82,17 @@ fn piece_time(rate: Rate) -> Duration { link.airtime(link.piece_bytes(rate), rat
 pub fn Lane.is_short_of_streams(self) -> Bool {
   // It's true just when some download would be turned away for want of a stream.
   claim result == any urgency in Urgency.all {
-    @fullness >= limits_of(urgency, false).fullness
-      or @fullness >= limits_of(urgency, true).fullness
+    any standing in Standing.all { @fullness >= limits_of(urgency, standing).fullness }
   }
 
-  @fullness >= limits_of(:routine, false).fullness
+  @fullness >= limits_of(:routine, :large).fullness
 }
 
 // What a request would have got in this lane shows whether a lack of streams held it back.
 pub fn Lane.with_free_streams(self) -> Lane { Lane { ..self, fullness: 0 } }
 
-fn Lane.has_room_for(self, urgency: Urgency, bytes: Int) -> Bool {
-  @admits(urgency, bytes) and @wait * bytes.ceil_div(link.piece_bytes(@rate)) <= patience
+fn Lane.has_room_for(self, version: Version, urgency: Urgency, bytes: Int) -> Bool {
+  @admits(version, urgency, bytes) and @wait * bytes.ceil_div(link.piece_bytes(@rate)) <= patience
 }
 
 // Returns the richest edition that's under the ceiling and that there's room for, or else the
@@ -70,27 +100,27 @@ fn Lane.has_room_for(self, urgency: Urgency, bytes: Int) -> Bool {
 pub fn choose(version: Version, ceiling: Ceiling, lane: Lane) -> Edition? {
   claim if result is some(chosen) { version.editions.has(chosen) }
   claim (result is none)
-    == not version.editions.any(each => lane.admits(version.urgency, each.size))
+    == not version.editions.any(each => lane.admits(version, version.urgency, each.size))
   claim if result is some(chosen) {
     every other in version.editions {
       if other.size < chosen.size {
-        ceiling.allows(chosen.size) and lane.has_room_for(version.urgency, chosen.size)
+        ceiling.allows(chosen.size) and lane.has_room_for(version, version.urgency, chosen.size)
       }
     }
   }
 
   claim if result is some(chosen) {
     every other in version.editions {
-      if ceiling.allows(other.size) and lane.has_room_for(version.urgency, other.size) {
+      if ceiling.allows(other.size) and lane.has_room_for(version, version.urgency, other.size) {
         other.size <= chosen.size
       }
     }
   }
 
   lightest = try version.editions.min_by(each => each.size)
-  if not lane.admits(version.urgency, lightest.size) { return none }
+  if not lane.admits(version, version.urgency, lightest.size) { return none }
   fitting = version.editions.filter(
-    each => ceiling.allows(each.size) and lane.has_room_for(version.urgency, each.size)
+    each => ceiling.allows(each.size) and lane.has_room_for(version, version.urgency, each.size)
   )
   fitting.max_by(each => each.size) else lightest
 }
@@ -107,20 +137,27 @@ pub fn resume_urgency(resumed: Version, current: Version?) -> Urgency {
 // A resume can't step down, so it waits until its remaining `bytes` would get in as a new download.
 // Otherwise anyone could get a map in a surge by asking for all but its first byte.
 pub fn may_resume(version: Version, urgency: Urgency, bytes: Int, lane: Lane) -> Bool {
-  is_light = version.editions.all(each => bytes <= each.size)
-  if is_light { lane.admits(urgency, bytes) } else { lane.has_room_for(urgency, bytes) }
+  if is_light(version, bytes) {
+    lane.admits(version, urgency, bytes)
+  } else {
+    lane.has_room_for(version, urgency, bytes)
+  }
 }
 
-// Whatever their sizes, a notice isn't turned away while a less urgent one would get in.
+// Whatever their sizes and their crowds, a notice isn't turned away while a less urgent one would
+// get in.
 pub proof fn urgent_notices_come_first(
   more: Version,
   less: Version,
   ceilings: (Ceiling, Ceiling),
   lane: Lane,
+  under_way: Size,
 ) {
   require Int(more.urgency) > Int(less.urgency), not more.editions.is_empty()
 
-  claim if choose(less, ceilings.0, lane) is not none { choose(more, ceilings.1, lane) is not none }
+  claim if choose(less, ceilings.0, lane) is not none {
+    choose(more, ceilings.1, Lane { ..lane, under_way }) is not none
+  }
 }
 
 // Nor is it turned away while any part of any version of a less urgent notice could be resumed.
@@ -131,22 +168,55 @@ pub proof fn urgent_notices_come_before_resumes(
   bytes: Int,
   ceiling: Ceiling,
   lane: Lane,
+  under_way: Size,
 ) {
   require Int(more.urgency) > Int(less.urgency), not more.editions.is_empty()
 
   claim if may_resume(resumed, resume_urgency(resumed, less), bytes, lane) {
-    choose(more, ceiling, lane) is not none
+    choose(more, ceiling, Lane { ..lane, under_way }) is not none
   }
 }
 
-// However many downloads of a notice stall, they leave a sixteenth of the streams to each more
-// urgent one. Those of several pieces leave as much to plain text of their own urgency.
-pub proof fn streams_are_left(lane: Lane, stalled: (Urgency, Int), wanted: (Urgency, Int)) {
-  spec piece = link.piece_bytes(lane.rate)
-  claim if Int(wanted.0) > Int(stalled.0)
-      or (wanted.0 == stalled.0 and wanted.1 <= piece < stalled.1) {
-    lane.limits(wanted.0, wanted.1).fullness > lane.limits(stalled.0, stalled.1).fullness
+// Whatever their sizes, a crowd for one notice is turned away well before an equally urgent notice
+// that fewer than 8 are downloading. `after` is the lane once the last of the crowd has got in.
+pub proof fn a_crowd_leaves_room(
+  crowded: Version,
+  other: Version,
+  bytes: (Int, Int),
+  ceiling: Ceiling,
+  before: Lane,
+  after: Lane,
+) {
+  require crowded.urgency == other.urgency, not other.editions.is_empty()
+  require before.under_way >= 8, after.under_way < 8
+  require after.wait <= before.wait + 100ms, after.fullness <= before.fullness + 1
+
+  claim if choose(crowded, ceiling, before) is not none
+      or may_resume(crowded, crowded.urgency, bytes.0, before) {
+    choose(other, ceiling, after) is not none
+      and (other.editions.any(each => each.size < bytes.1)
+        or may_resume(other, other.urgency, bytes.1, after))
   }
+}
+
+// How few are downloading a notice makes no difference to a richer edition of several pieces.
+pub proof fn richer_editions_keep_their_limits(version: Version, bytes: Int, lane: Lane) {
+  require bytes > link.piece_bytes(lane.rate), version.editions.any(each => each.size < bytes)
+
+  claim lane.standing(version, bytes) is :large
+}
+
+// However many downloads stall, they leave a sixteenth of the streams to each more urgent notice.
+// Those of several pieces leave as much to plain text of their own urgency, or a 64th if they're
+// spread over many notices.
+pub proof fn streams_are_left(stalled: (Urgency, Standing), wanted: (Urgency, Standing)) {
+  spec left = limits_of(wanted.0, wanted.1).fullness - limits_of(stalled.0, stalled.1).fullness
+  claim if Int(wanted.0) > Int(stalled.0) { left >= 4 }
+  claim if wanted.0 == stalled.0 and stalled.1 is :large {
+    (wanted.1 is not :text or left >= 4) and (wanted.1 is not :text_for_crowd or left >= 2)
+  }
+
+  claim if wanted == (stalled.0, :text) and stalled.1 is :large_for_few { left >= 1 }
 }
 
 spec fn time_in_places(urgency: Urgency, rate: Rate) -> Int {
@@ -159,11 +229,11 @@ pub proof fn queue_is_left(rate: Rate) {
   spec routine = time_in_places(:routine, rate)
   spec up_to_important = routine + time_in_places(:important, rate)
   spec up_to_critical = up_to_important + time_in_places(:critical, rate)
-  claim routine < limits_of(:routine, true).wait.micros()
-    and routine < limits_of(:important, false).wait.micros()
-  claim up_to_important < limits_of(:important, true).wait.micros()
-    and up_to_important < limits_of(:critical, false).wait.micros()
-  claim up_to_critical < limits_of(:critical, true).wait.micros()
+  claim routine < limits_of(:routine, :text_for_crowd).wait.micros()
+    and routine < limits_of(:important, :large).wait.micros()
+  claim up_to_important < limits_of(:important, :text_for_crowd).wait.micros()
+    and up_to_important < limits_of(:critical, :large).wait.micros()
+  claim up_to_critical < limits_of(:critical, :text_for_crowd).wait.micros()
 }
 
 // No edition is too large ever to be sent.

@@ -29,10 +29,29 @@ test chosen_size {
   :critical, 4001ms  => none
 }
 
-test "a notice with only a large edition leaves room in the queue for plain text" {
-  only_map = version_of(:critical, [1_000_000])
-  expect choose(only_map, Ceiling {}, Lane { rate: 100_000, wait: 2s }) is not none
-  expect choose(only_map, Ceiling {}, Lane { rate: 100_000, wait: 2001ms }) is none
+fn gets_in(size: EditionSize, under_way: Size, wait: Duration) -> Bool {
+  lane = Lane { rate: 100_000, wait, under_way }
+  choose(version_of(:critical, [size]), Ceiling {}, lane) is not none
+}
+
+// A crowd for a large file leaves room for plain text, and any crowd leaves room for a few.
+test gets_in {
+  1_000_000, 8, 2s     => true
+  1_000_000, 8, 2001ms => false
+  1_000_000, 7, 4s     => true
+  1_000_000, 0, 4001ms => false
+  5_000, 8, 3900ms     => true
+  5_000, 8, 3901ms     => false
+  5_000, 7, 4s         => true
+}
+
+test "in a crowd's queue, a few may have the lightest edition, or resume as much of a richer one" {
+  version = version_of(:critical, [60_000, 1_000_000])
+  lane = Lane { rate: 100_000, wait: 4s, under_way: 7 }
+  expect choose(version, Ceiling {}, lane)?.size == 60_000
+  expect may_resume(version, :critical, 60_000, lane)
+  expect not may_resume(version, :critical, 60_001, lane)
+  expect not may_resume(version, :critical, 60_000, Lane { ..lane, under_way: 8 })
 }
 
 test "in a queue, the end of a map can be resumed but not most of it" {

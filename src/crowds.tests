@@ -105,3 +105,41 @@ test "whatever a crowd wants, most of a few who want an equally urgent notice ge
     expect replies.count(reply => reply.body == numbered("shelters", others.size)) >= 6
   })
 }
+
+test "HEADs that are waiting don't make a crowd of a notice" {
+  with_server(() => {
+    set_up(2_000, "critical")
+    _ = tasks.all(
+      () => steadily(80, 8s, () => anonymous().get("/notices/evac")),
+      () => {
+        wait(6s)
+        tasks.map_index(100, _ => anonymous().call("HEAD", "/notices/shelters", ""))
+      },
+      () => {
+        wait(6100ms)
+        expect anonymous().get("/notices/shelters").body == numbered("at", 6_000)
+      },
+    )
+  })
+}
+
+// One piece for each of those who are let in would be 12 s of queue.
+test "crowds for many large notices leave the queue to plain text of their urgency" {
+  set_time_limit(2m)
+  urgency = each(Urgency.all)
+  with_server(() => {
+    set_up(2_000, urgency.name)
+    for i in 0..30 {
+      release("zone-{i}", [("map", numbered("map", 20_000))], urgency.name)
+    }
+
+    (_, evac) = tasks.all(
+      () => tasks.map_index(30, i => {
+        steadily(4, 10s, () => anonymous().with_timeout(10s).get("/notices/zone-{i}"))
+      }),
+      () => steadily(5, 10s, () => anonymous().get("/notices/evac")),
+    )
+
+    expect evac.all(reply => reply.body == numbered("go", 2_000))
+  })
+}

@@ -3,14 +3,15 @@ import error
 import shared_state
 import server/http { IfSignedIn, Request, Response }
 import server/verbs { Verbs }
-import ./catalog { Edition, Name, Urgency, Version }
+import ./catalog { Edition, Name, Version }
 import ./ceiling { Ceiling }
 import ./choice
 import ./demand { Crowding, Outcome, Topic, Traffic }
 import ./link { Link }
 import ./responders
 import ./state { Published, State, database }
-import ./transfer { Span }
+import ./transfer { Admission, Span }
+import ./under_way
 
 pub fn add_routes(edit router: http.Router<Text>) { router.stream("GET /notices/:name", download) }
 
@@ -81,20 +82,21 @@ fn begin(edit out: http.Stream, request: Request, topic: Topic) {
   // It sends what was chosen for this audience's lane, and asks for a stream under that
   // edition's limits. It turns a request away only if nothing was chosen, or the stream was gone.
   claim before transfer.try_with_stream(_, audience, held_under, _) {
-    last transfer.lane_of(whose) returned seen
-      and whose == topic.audience
-      and audience == whose
+    last transfer.lane_for(wanted) returned seen
+      and wanted == topic
+      and audience == topic.audience
       and last State.current(_, _) returned some(found)
       and last choice.choose(version, _, given) returned some(chosen)
       and version == found.version
       and given == seen
-      and held_under == seen.limits(version.urgency, chosen.size)
+      and held_under == choice.limits_of(version.urgency, seen.standing(version, chosen.size))
   }
 
-  claim before send(_, _, _, _, sent, _, ranked) {
-    last choice.choose(version, _, _) returned some(chosen)
+  claim before send(_, _, _, _, sent, _, admitted) {
+    last choice.choose(version, _, seen) returned some(chosen)
       and sent == chosen
-      and ranked == version.urgency
+      and admitted.urgency == version.urgency
+      and admitted.standing == seen.standing(version, chosen.size)
   }
 
   claim before turn_away(_, _, _, _) {
@@ -103,7 +105,7 @@ fn begin(edit out: http.Stream, request: Request, topic: Topic) {
 
   current = error.found(database.state().current(topic.name))
   ceiling = shared_state.read(Traffic, demand => demand.ceiling(topic))
-  lane = transfer.lane_of(topic.audience)
+  lane = transfer.lane_for(topic)
   given_streams = choice.choose(current.version, ceiling, lane.with_free_streams())
   choice_now = choice.choose(current.version, ceiling, lane)
   cause: Crowding = if choice_now == given_streams { :queue } else { :streams }
@@ -114,10 +116,14 @@ fn begin(edit out: http.Stream, request: Request, topic: Topic) {
     other => return send_no_file(edit out, request, topic, edition, other)
   }
 
-  limits = lane.limits(current.version.urgency, edition.size)
-  was_sent = transfer.try_with_stream(request, topic.audience, limits, () => {
+  admission = Admission {
+    urgency: current.version.urgency,
+    standing: lane.standing(current.version, edition.size),
+  }
+
+  was_sent = transfer.try_with_stream(request, topic.audience, admission.limits(), () => {
     count(request, topic, outcome_of(current.version, ceiling, edition, cause))
-    send(edit out, request, topic, current, edition, span, current.version.urgency)
+    send(edit out, request, topic, current, edition, span, admission)
   })
 
   if not was_sent { turn_away(edit out, request, topic, :streams) }
@@ -125,20 +131,21 @@ fn begin(edit out: http.Stream, request: Request, topic: Topic) {
 
 fn resume(edit out: http.Stream, request: Request, topic: Topic, tag: Str) {
   // It gets in only if that many bytes would, at the urgency that `resume_urgency` gave.
-  claim before send(_, _, _, found, _, part, queued_as) {
-    last transfer.lane_of(whose) returned seen
-      and whose == topic.audience
+  claim before send(_, _, _, found, _, part, admitted) {
+    last transfer.lane_for(wanted) returned seen
+      and wanted == topic
       and last choice.resume_urgency(version, _) returned ranked
       and version == found.version
-      and queued_as == ranked
+      and admitted.urgency == ranked
       and part is some(asked)
-      and seen.admits(ranked, asked.upto - asked.first)
+      and seen.admits(version, ranked, asked.upto - asked.first)
+      and admitted.standing == seen.standing(version, asked.upto - asked.first)
   }
 
   claim before transfer.try_with_stream(_, audience, held_under, _) {
     audience == topic.audience
-      and last choice.may_resume(_, ranked, size, seen) returned true
-      and held_under == seen.limits(ranked, size)
+      and last choice.may_resume(version, ranked, size, seen) returned true
+      and held_under == choice.limits_of(ranked, seen.standing(version, size))
   }
 
   (published, edition) = database.state().find_edition(topic.name, tag) else fail transfer.gone()
@@ -148,14 +155,14 @@ fn resume(edit out: http.Stream, request: Request, topic: Topic, tag: Str) {
     other => return send_no_file(edit out, request, topic, edition, other)
   }
 
-  lane = transfer.lane_of(topic.audience)
+  lane = transfer.lane_for(topic)
   bytes = span.upto - span.first
   urgency = choice.resume_urgency(published.version, database.state().current(topic.name)?.version)
-  limits = lane.limits(urgency, bytes)
+  admission = Admission { urgency, standing: lane.standing(published.version, bytes) }
   was_sent = choice.may_resume(published.version, urgency, bytes, lane)
-    and transfer.try_with_stream(request, topic.audience, limits, () => {
+    and transfer.try_with_stream(request, topic.audience, admission.limits(), () => {
       count(request, topic, :resumed)
-      send(edit out, request, topic, published, edition, span, urgency)
+      send(edit out, request, topic, published, edition, span, admission)
     })
 
   if was_sent { return }
@@ -204,10 +211,10 @@ fn send(
   published: Published,
   edition: Edition,
   part: Span?,
-  urgency: Urgency,
+  admission: Admission,
 ) {
   claim before transfer.send_content(_, _, _, head, content, span) {
-    content == :edition(edition, urgency)
+    content == :edition(edition, admission)
       and span == part
       and last labeled(_, _, _, named) returned headers
       and named == edition
@@ -222,7 +229,8 @@ fn send(
   }
 
   head = labeled(file, topic, published, edition)
-  transfer.send_content(edit out, request, topic.audience, head, :edition(edition, urgency), part)
+  _download = if request.method == "HEAD" { none } else { some(under_way.begin(topic)) }
+  transfer.send_content(edit out, request, topic.audience, head, :edition(edition, admission), part)
 }
 
 // No cache may keep a download, or it could show it again once it's superseded.

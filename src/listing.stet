@@ -35,8 +35,9 @@ fn list(visitor: IfSignedIn<Text>, edit out: http.Stream, request: Request, want
 
   // It's how people find a critical notice, so it may have any stream that one could.
   lane = transfer.lane_of(audience)
+  limits = choice.limits_of(:critical, if lane.is_one_piece(body.size) { :text } else { :large })
   was_sent = lets_in(audience, lane, body.size)
-    and transfer.try_with_stream(request, audience, lane.limits(:critical, body.size), () => {
+    and transfer.try_with_stream(request, audience, limits, () => {
       send(edit out, request, audience, body)
     })
 
@@ -47,7 +48,7 @@ fn list(visitor: IfSignedIn<Text>, edit out: http.Stream, request: Request, want
 // once their line is long, or half of the streams are held, lists have only their allowance.
 fn lets_in(audience: Audience, lane: Lane, bytes: Int) -> Bool {
   now = Clock.monotonic()
-  is_quiet = Link.backlog(audience, :short, now) <= 100ms and lane.fullness < 8
+  is_quiet = Link.backlog(audience, :short, now) <= 100ms and lane.fullness < 32
   is_quiet or Allowance.try_spend(audience, lane.rate, bytes + budget.header_bytes, now)
 }
 

@@ -18,6 +18,7 @@ import ./refusals
 import ./responders
 import ./state { database, staff_role }
 import ./streams { Holders, Streams }
+import ./under_way { Downloads, UnderWay }
 import ./upkeep
 
 fn add_routes(edit router: http.Router<Text>) {
@@ -52,6 +53,7 @@ fn main() {
     with Link = Lanes.new(),
         Allowance = Accounts.new(),
         Streams = Holders.new(),
+        UnderWay = Downloads.new(),
         Traffic = demand.new(database.state()) {
       cores.each(config.core_count(port), _ => {
         http.serve(

@@ -1,4 +1,5 @@
 // Scenes in which downloaders stop reading, and so hold streams while the link is idle.
+import tasks
 import server/scenarios { anonymous, wait }
 import ./catalog { Urgency }
 import ./scene { new_responder, numbered, put_budget, release, resuming, staff, stall, with_server }
@@ -24,6 +25,13 @@ fn set_up() {
 
 fn status_of(name: Str) -> Int { anonymous().get("/notices/{name}").status() }
 
+// The connection is named "medic".
+fn stall_responder(name: Str) {
+  key = staff().post("/responders", `{"name":"medic"}`).text_at("key")
+  request = "GET /notices/{name} HTTP/1.1\r\nhost: localhost\r\nauthorization: Bearer {key}"
+  _ = scenarios.write("medic", "{request}\r\n\r\n", 0s)
+}
+
 test "a stalled crowd leaves streams for each more urgent notice, plain text and responders" {
   stalled = each(Urgency.all)
   with_server(() => {
@@ -38,6 +46,38 @@ test "a stalled crowd leaves streams for each more urgent notice, plain text and
     }
 
     expect anonymous().get("/notices").status() == 200
+  })
+}
+
+test "beside a stalled crowd, another map gets in while under 8 of the public are downloading it" {
+  with_server(() => {
+    set_up()
+    release("shelters", [("map", map())])
+    stall("critical-map", more_than_fit)
+    stall("shelters", 7)
+    stall_responder("shelters")
+    expect anonymous().get("/notices/shelters").body == map()
+
+    stall("shelters", 1, 7)
+    expect status_of("shelters") == 503
+    scenarios.close("shelters 0")
+    wait(1s)
+    expect status_of("shelters") == 200
+  })
+}
+
+test "a few who stall on each of many maps leave streams for plain text and more urgent notices" {
+  stalled = each(Urgency.all)
+  with_server(() => {
+    set_up()
+    for i in 0..40 { release("zone-{i}", [("map", map())], stalled.name) }
+    stall("{stalled.name}-map", more_than_fit)
+    _ = tasks.map_index(40, i => stall("zone-{i}", 8))
+    for urgency in Urgency.all {
+      rank = Int(urgency) - Int(stalled)
+      expect status_of("{urgency.name}-text") == if rank >= 0 { 200 } else { 503 }
+      expect status_of("{urgency.name}-map") == if rank > 0 { 200 } else { 503 }
+    }
   })
 }
 
@@ -130,9 +170,7 @@ test "a client who pauses keeps their download while streams are free, and a res
     wait(45s)
     expect gets_whole_map("critical-map 0")
 
-    key = staff().post("/responders", `{"name":"medic"}`).text_at("key")
-    request = "GET /notices/routine-map HTTP/1.1\r\nhost: localhost\r\nauthorization: Bearer {key}"
-    _ = scenarios.write("medic", "{request}\r\n\r\n", 0s)
+    stall_responder("routine-map")
     wait(5s)
     stall("routine-map", more_than_fit)
     wait(20s)

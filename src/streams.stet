@@ -2,8 +2,8 @@
 // stream while it waits, or if it reads slowly, so they can run out while the link is idle.
 import tasks { Notify }
 
-// A part of the streams that the public may hold for content.
-pub type Sixteenths = Int where 0 <= it <= 16
+// A part of the streams that the public may hold for content, in 64ths.
+pub type Fullness = Int where 0 <= it <= 64
 
 pub type Holders { keys: Set<Notify> = Set() }
 
@@ -12,14 +12,14 @@ pub locked port Streams = Holders { fullness, try_add, remove }
 pub fn Holders.new() -> Holders { Holders {} }
 
 // Returns how much of `capacity` is held, rounded down.
-pub fn Holders.fullness(self, capacity: Size) -> Sixteenths {
-  claim every limit in 1..=16 { (result < limit) == (@keys.size * 16 < capacity * limit) }
+pub fn Holders.fullness(self, capacity: Size) -> Fullness {
+  claim every limit in 1..=64 { (result < limit) == (@keys.size * 64 < capacity * limit) }
 
-  if @keys.size >= capacity { 16 } else { @keys.size * 16 / capacity }
+  if @keys.size >= capacity { 64 } else { @keys.size * 64 / capacity }
 }
 
 // Returns false if `limit` is already held.
-pub fn Holders.try_add(edit self, key: Notify, capacity: Size, limit: Sixteenths) -> Bool {
+pub fn Holders.try_add(edit self, key: Notify, capacity: Size, limit: Fullness) -> Bool {
   claim result == ((old self).fullness(capacity) < limit)
   claim if result { @keys.has(key) and @keys.size <= capacity } else { @keys == old @keys }
 
@@ -33,7 +33,7 @@ pub fn Holders.remove(edit self, key: Notify) { _ = @keys.swap_remove(key) }
 // One stream, which is given back when this is dropped, however the request ends.
 pub unique type Hold { key: Notify } cleanup Streams.remove(key)
 
-pub fn try_hold(capacity: Size, limit: Sixteenths) -> Hold? {
+pub fn try_hold(capacity: Size, limit: Fullness) -> Hold? {
   hold = Hold { key: Notify.new() }
   if Streams.try_add(hold.key, capacity, limit) { hold } else { none }
 }

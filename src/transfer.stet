@@ -7,11 +7,12 @@ import server/saved_state
 import server/slots
 import ./budget { Audience }
 import ./catalog { Edition, Urgency }
-import ./choice { Lane, Limits }
-import ./demand { Traffic }
+import ./choice { Lane, Limits, Standing }
+import ./demand { Topic, Traffic }
 import ./link { Booked, Kind, Link }
 import ./state { State, database }
 import ./streams { Streams }
+import ./under_way { UnderWay }
 import ./wire
 
 // The system reports a client's progress in steps of up to 256 KB, so with much less than this, a
@@ -60,6 +61,18 @@ pub fn lane_of(audience: Audience) -> Lane {
     wait: Link.backlog(audience, :content, Clock.monotonic()),
     fullness: if audience is :public { Streams.fullness(public_streams(:content)) } else { 0 },
   }
+}
+
+// The lane as it is for a download of one notice.
+pub fn lane_for(topic: Topic) -> Lane {
+  claim last lane_of(whose) returned lane
+    and whose == topic.audience
+    and result == Lane { ..lane, under_way: result.under_way }
+  claim last UnderWay.count(counted) returned count
+    and counted == topic
+    and result.under_way == count
+
+  Lane { ..lane_of(topic.audience), under_way: UnderWay.count(topic) }
 }
 
 // The retry times are spread at random, so that a crowd doesn't come back all at once. The larger
@@ -150,8 +163,12 @@ pub fn charge_unpaced(audience: Audience, bytes: Booked) {
 // The bytes from `first` up to but not including `upto`.
 pub data Span { first: Int, upto: Int }
 
-// An edition has the urgency that it got in under.
-pub type Content = edition(Edition, Urgency) | list(List<u8>)
+// What a download got in under.
+pub data Admission { urgency: Urgency, standing: Standing }
+
+pub fn Admission.limits(self) -> Limits { choice.limits_of(@urgency, @standing) }
+
+pub type Content = edition(Edition, Admission) | list(List<u8>)
 
 fn Content.size(self) -> Int {
   match self {
@@ -276,14 +293,17 @@ fn send_body(
     invariant is_read_up_to(span, span.first + sent)
       and Content.read.calls.size == BodyWriter.add_now.calls.size
 
+    // A large file that got in under plain text's limit takes a place even for its first piece.
+    // Otherwise a few downloads each of many notices could fill the queue, and keep plain text out.
+    with_piece = if sent == 0 { head_bytes } else { 0 }
     count = match content {
-      :list(_) =>
-        wait_for_piece(audience, :short, if sent == 0 { head_bytes } else { 0 }, size - sent)
-      :edition(_, _) if sent == 0 => wait_for_piece(audience, :content, head_bytes, size)
-      :edition(_, urgency) => with_place_in_queue(
+      :list(_) => wait_for_piece(audience, :short, with_piece, size - sent)
+      :edition(_, admission) if sent == 0 and admission.standing is not :large_for_few =>
+        wait_for_piece(audience, :content, with_piece, size)
+      :edition(_, admission) => with_place_in_queue(
         audience,
-        urgency,
-        () => wait_for_piece(audience, :content, 0, size - sent),
+        admission.urgency,
+        () => wait_for_piece(audience, :content, with_piece, size - sent),
       )
     }
 

@@ -117,11 +117,15 @@ class Crowd:
         )
 
 
-def measure(person, count, per_second, seconds, budget=1_250_000, **settings):
-    """Runs a crowd against a new server, which keeps 30% of the budget for responders."""
+def prepare_for_crowd():
     most_files = resource.getrlimit(resource.RLIMIT_NOFILE)[1]
     resource.setrlimit(resource.RLIMIT_NOFILE, (most_files, most_files))
     gc.disable()  # Its pauses would bunch the crowd's requests together.
+
+
+def measure(person, count, per_second, seconds, budget=1_250_000, **settings):
+    """Runs a crowd against a new server, which keeps 30% of the budget for responders."""
+    prepare_for_crowd()
     server = start(DATA=f"data-{time.monotonic_ns()}", **settings)
     try:
         release("flood", {name: os.urandom(size) for name, size in EDITIONS.items()})
