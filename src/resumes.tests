@@ -1,7 +1,11 @@
 // Scenes of what resumes do to the ceilings.
 import tasks
-import server/scenarios { Reply, TestClient, wait }
-import ./scene { new_responder, numbered, release, resuming, staff, with_server }
+import server/scenarios { Reply, TestClient, anonymous, wait }
+import ./budget { Audience }
+import ./catalog { Urgency }
+import ./scene {
+  new_responder, numbered, put_budget, release, resuming, size_of, staff, with_server,
+}
 
 with scenarios
 
@@ -98,5 +102,60 @@ test "resumes of a routine notice that fill the share don't lower a critical one
       expect engine.get("/notices/flood").body == map()
       expect on_offer(engine, "flood") == "map" and reductions() == []
     })
+  })
+}
+
+type Clients = Int where 1 <= it <= 30
+type Asked = Int where 1 <= it <= 30_000
+type Patience = Int where 1 <= it <= 4
+
+// These clients all resume at once, and hang up after `seconds`. Some may be told to retry.
+data Burst { clients: Clients, bytes: Asked, seconds: Patience }
+type Bursts = List<Burst> where it.size <= 4
+
+// What has become of the resumed version.
+type Fate = current | superseded | withdrawn
+
+// Returns the replies that carried any of the edition.
+fn Burst.send(self, client: TestClient, began: Reply) -> List<Reply> {
+  hasty = resuming(client, began, "-{@bytes}").with_timeout(@seconds * 1s)
+  tasks
+    .map_index(@clients, _ => hasty.get("/notices/crew"))
+    .filter(reply => reply.header_text.contains("content-range:"))
+}
+
+// Each share is 300,000 bytes in 30 s. Once the resumes have ended, one download begins of a map
+// that only just fits beside the bytes that arrived, or only just doesn't.
+test "whatever is resumed, refused or broken off, just the bytes that were sent count" (
+  bursts: Bursts,
+  urgencies: (Urgency, Urgency),
+  fate: Fate,
+  audience: Audience,
+  is_over: Bool,
+  is_long_ago: Bool,
+) {
+  set_time_limit(5m)
+  with_server(() => {
+    expect put_budget(20_000, 50).status() == 200
+    client = if audience is :public { anonymous() } else { new_responder("medic") }
+    release("crew", [("map", numbered("map", 30_000))], urgencies.0.name)
+    began = look_at(client, "crew")
+    if fate is not :current { release("crew", [("text", "Go")], urgencies.0.name) }
+    if fate is :withdrawn { _ = staff().delete("/notices/crew/versions/2") }
+    sent = bursts.flat_map(burst => burst.send(client, began))
+    if is_long_ago { wait(31s) }
+
+    ranked = if fate is :withdrawn { Urgency.routine } else { urgencies.0 }
+    counted = if is_long_ago or Int(ranked) < Int(urgencies.1) { [] } else { sent }
+    room = 300_000 - 512 - counted.sum(size_of)
+
+    // Each reply may be charged 150 bytes over its size.
+    size = if is_over { room + 1 } else { room - 150 * counted.size }
+    release("flood", [("map", numbered("map", size)), ("text", "Go")], urgencies.1.name)
+    _ = client.with_timeout(1s).get("/notices/flood")
+    wait(2s)
+
+    expect (reductions().size == 1) == is_over
+    expect reductions().all(why => why.contains("Resumes") == not counted.is_empty())
   })
 }
