@@ -6,10 +6,6 @@
   refused, even if the link is idle. That goes on while more keep stalling: with 1 GB, 200 a second
   on a critical map kept a routine text out altogether. Rule 4 wins for now, so rule 8's quarter may
   be missed if only those files are wanted. Should slow readers be cut off sooner instead?
-- A resume counts as much demand as a whole download. Four one-byte resumes of a 3 MB map took it
-  from all responders on an idle link, for the usual 45 s, and the history gave the cost of four
-  maps as the reason. A flaky phone or a download manager could do that. Should a resume count only
-  for what it asks? A stranger could still do the same by beginning downloads and hanging up.
 - Rules 1 and 7 give way past the limits in README.md. Short replies then go over the share, and
   clients who send many requests on a connection and read nothing can hold the responders' streams
   too: 4,000 of them made a responder wait up to 2 s. Should the server close connections without
@@ -34,6 +30,8 @@
    asks for more than fits, at least a quarter of its share carries notices, not counting lists.
 9. A crowd for one notice never shuts out another of the same urgency, whatever their sizes. Nor do
    large files shut out plain text of their own urgency.
+10. Resumes that leave room on the link cost nobody an edition, and richer editions don't come back
+    while resumes leave no room for them. They never lower a more urgent notice's ceiling.
 
 ## Other rules
 - Neither audience borrows what the other isn't using. An operator moves the split instead.
@@ -46,7 +44,7 @@
 - An upload of part of a file gets 400, and one with a `Content-Encoding` gets 415.
 - A version can't be published without an edition, or after a later one.
 - Deleting the current version withdraws the notice (404), and the one before doesn't come back.
-  Its ceilings and its count of demand are forgotten.
+  Its ceilings and its count of requests are forgotten.
 - A new version keeps its notice's ceilings, which are in bytes.
 - A download that has been let in finishes with its edition, even if a new version is published.
   It keeps the urgency that it got in under.
@@ -74,7 +72,11 @@
   Otherwise a client has 60 s.
 - Replies to unknown paths and malformed requests count against the public's share, whoever asked.
 - The list of notices is in order of name. It may have any stream that a critical notice could.
-- Resumes and refused requests count as demand. A HEAD, a 304 and the list don't.
+- A new download counts as demand even if it's refused, or its caller hangs up. A refused resume
+  counts only in the status and in retry times. A HEAD, a 304 and the list don't count at all.
+- A resume's bytes count at its notice's present urgency, whichever version they're from, and as
+  routine if the notice is withdrawn. Its headers count at the size that they're charged.
+- A notice that has no ceiling doesn't get one until someone asks for a new download of it.
 - In the status, `retry_for_streams` is the part of `told_to_retry` that the queue would have let in.
 - Downloads are sent as `no-store`. HTML and scripts are sent as plain text.
 - Ceilings outlast a restart, and counts of demand don't.

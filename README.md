@@ -64,8 +64,12 @@ send `Range`, with the download's `ETag` as `If-Range` or `If-Match`. A list tha
 - **Lists** (src/listing.stet) wait with the short replies. If that line is over 0.1 s long, or half
   of the streams below are held, lists get a 24th of the share, and the rest get a retry time.
 - **Demand** (src/demand.stet, plan.stet, ceiling.stet). Every second, each share is divided among
-  the requests of the last 30 s. A notice whose edition no longer fits gets a lower ceiling at once.
-  It rises by one edition after each 15 s in which that would fit in 75% of the share.
+  the new downloads that were asked for in the last 30 s, each in full. A notice whose edition no
+  longer fits gets a lower ceiling at once. It rises by one edition after each 15 s in which that
+  would fit in 75% of the share.
+- **Resumes** count only for the bytes that they were sent in those 30 s, headers included. Those
+  are taken from the share for their own notice and for any that's no more urgent, and the history
+  gives them. The status and retry times count each resume as one request.
 - **Each request** (src/choice.stet) gets the richest edition under the ceiling that wouldn't spend
   over 30 s queuing, or else the lightest. It gets a retry time if the lane's queue is over 1 s for
   a routine notice, 2 s for an important one or 4 s for a critical one. Those limits are halved for
@@ -151,11 +155,13 @@ their word, and don't rule out a panic.
   of the streams held. So can a resume of no more than its lightest edition. A richer edition of
   several pieces gains nothing from that. No large file may take the last 64th of the streams that
   plain text of its urgency may have, and the parts of the queue above leave room for that text.
-- **The plan (5).** The editions planned for recent demand fit the capacity, unless even the lightest
-  don't. A notice goes without a richer edition only if that wouldn't fit, even with every less
-  urgent notice on its lightest.
-- **Ceilings (5).** A ceiling never offers more than was planned, nor drops further. It rises by one
-  edition, only after 15 calm reviews, and 15 in a row with room for a richer edition always raise it.
+- **The plan (5, 10).** The editions planned for recent demand fit the capacity, unless even the
+  lightest don't. A notice is planned a richer edition only if that fits beside the resumed bytes of
+  its urgency and above. It goes without only if that wouldn't fit, even with every less urgent
+  notice on its lightest and never resumed.
+- **Ceilings (5).** A ceiling that's reviewed never offers more than was planned, nor drops further.
+  It rises by one edition, only after 15 calm reviews, and 15 in a row with room for a richer
+  edition always raise it.
 - **Staff (6).** Every route that writes is for staff only.
 - **Notices' third (8).** However many short replies and lists are waiting, editions get a third of
   the lane's time, or all that they've booked. No time goes unused while either line is waiting.
@@ -173,8 +179,8 @@ never rewritten, and no change removes over 4 MB of them.
   that a stalled one is cut off, and that a resume is ranked against its notice's current version.
 - Counting a notice's downloads under way, and that a crowd really leaves that room for a few.
 - That a quarter of the share reaches people as notices. NOTES.md has a case in which it may not.
-- Counting demand, the numbers that a review gives the plan and the ceilings, that a request is
-  given its own ceiling, and that notices of equal urgency climb together.
+- Counting demand and resumed bytes, the numbers that a review gives the plan and the ceilings, that
+  a request is given its own ceiling, and that notices of equal urgency climb together.
 - Which lists get in, retry times, the status and the history; and crashes, power failures and a
   full disk.
 

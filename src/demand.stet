@@ -6,7 +6,7 @@ import ./budget { Audience }
 import ./catalog { EditionSize }
 import ./ceiling { Ceiling }
 import ./history { Entry, Event, Reading }
-import ./plan { Load }
+import ./plan { Load, Resumed }
 import ./state { Published, State }
 
 pub const window_seconds = 30
@@ -28,9 +28,10 @@ pub type Outcome =
   | lighter(Crowding)
   | resumed
   | told_to_retry(Crowding)
+  | resume_refused(Crowding)
 
-// `retry_for_streams` counts some of those in `told_to_retry`.
-pub data Tally is Json {
+// `retry_for_streams` and `resumes_refused` each count some of those in `told_to_retry`.
+pub data Tally {
   richest: Size = 0,
   lighter_for_demand: Size = 0,
   lighter_for_queue: Size = 0,
@@ -38,17 +39,27 @@ pub data Tally is Json {
   resumed: Size = 0,
   told_to_retry: Size = 0,
   retry_for_streams: Size = 0,
+  resumes_refused: Size = 0,
 }
+
+pub Tally is Json { skip resumes_refused }
 
 pub fn Tally.requests(self) -> Size {
   lighter = @lighter_for_demand + @lighter_for_queue + @lighter_for_streams
   @richest + lighter + @resumed + @told_to_retry
 }
 
+fn Tally.new_downloads(self) -> Size { @requests() - @resumed - @resumes_refused }
+
 fn Tally.count(edit self, outcome: Outcome) {
-  // Every request counts once as demand, however it was answered.
+  // Every request counts once, however it was answered.
   claim if @requests() returns count and (old self).requests() returns earlier {
     count == earlier + 1
+  }
+
+  // A resume never counts as a new download, and any other request does.
+  claim if @new_downloads() returns count and (old self).new_downloads() returns earlier {
+    count == earlier + if outcome is :resumed | :resume_refused(_) { 0 } else { 1 }
   }
 
   match outcome {
@@ -57,9 +68,10 @@ fn Tally.count(edit self, outcome: Outcome) {
     :lighter(:queue) => @lighter_for_queue += 1
     :lighter(:streams) => @lighter_for_streams += 1
     :resumed => @resumed += 1
-    :told_to_retry(cause) => {
+    :told_to_retry(cause) | :resume_refused(cause) => {
       @told_to_retry += 1
       if cause is :streams { @retry_for_streams += 1 }
+      if outcome is :resume_refused(_) { @resumes_refused += 1 }
     }
   }
 }
@@ -73,28 +85,33 @@ fn sum_of(tallies: [Tally]) -> Tally {
     resumed: tallies.sum(each => each.resumed),
     told_to_retry: tallies.sum(each => each.told_to_retry),
     retry_for_streams: tallies.sum(each => each.retry_for_streams),
+    resumes_refused: tallies.sum(each => each.resumes_refused),
   }
 }
 
 // An audience and the name of a notice.
 pub data Topic { audience: Audience, name: Text }
 
+// What was counted in each second of the window.
+type Window<T> { this_second: T, past_seconds: List<T> = [] }
+
+fn Window.end_second(edit self, take nothing: T) {
+  @past_seconds.push(replace(edit @this_second, nothing))
+  if @past_seconds.size > window_seconds { _ = @past_seconds.remove(0) }
+}
+
 type Watch {
-  this_second: Tally = Tally {},
-  past_seconds: List<Tally> = [],
+  requests: Window<Tally> = Window { this_second: Tally {} },
   ceiling: Ceiling = Ceiling {},
 }
 
-fn Watch.tally(self) -> Tally { sum_of(@past_seconds) }
-
-fn Watch.end_second(edit self) {
-  @past_seconds.push(replace(edit @this_second, Tally {}))
-  if @past_seconds.size > window_seconds { @past_seconds.remove(0) }
-}
+fn Watch.tally(self) -> Tally { sum_of(@requests.past_seconds) }
 
 // A topic is watched while it has recent requests or a ceiling.
 pub type Demand {
   watches: Table<Topic, Watch> = Table(),
+  // These are kept apart, since a resume can go on after its notice has stopped being watched.
+  resumed_bytes: Table<Topic, Window<Size>> = Table(),
   // How long each audience's share would take to give every recent request its lightest edition.
   seconds_to_clear: [Int; 2] = [0, 0],
   reviews: Size = 0,
@@ -116,11 +133,17 @@ pub fn new(state: State) -> SharedState<Demand> {
 
 fn Demand.visit_tables(edit self, edit visitor: Visitor) {
   @watches.visit(edit visitor)
+  @resumed_bytes.visit(edit visitor)
   @unsaved.visit(edit visitor)
 }
 
 pub fn Demand.count(edit self, topic: Topic, outcome: Outcome) {
-  @watches.get_or_insert(topic, Watch {}).this_second.count(outcome)
+  @watches.get_or_insert(topic, Watch {}).requests.this_second.count(outcome)
+}
+
+// Call this when the bytes have been sent.
+pub fn Demand.count_resumed(edit self, topic: Topic, bytes: Size) {
+  @resumed_bytes.get_or_insert(topic, Window { this_second: 0 }).this_second += bytes
 }
 
 pub fn Demand.ceiling(self, topic: Topic) -> Ceiling {
@@ -167,36 +190,63 @@ pub fn Demand.mark_saved(edit self, count: Size) {
 pub fn Demand.review(edit self, state: State, now: Moment) {
   @reviews += 1
   @watches.retain((topic, _) => state.current(topic.name) is not none)
+  for topic in @resumed_bytes.keys() { @resumed_bytes.at_to_edit(topic).end_second(0) }
   for audience in Audience.all { @review_audience(state, audience, now) }
+  @resumed_bytes.retain((_, window) => window.past_seconds.sum() > 0)
   @watches.retain((_, watch) => watch.ceiling != Ceiling {} or watch.tally() != Tally {})
+}
+
+// A withdrawn notice's earlier versions can still be resumed, and rank as routine.
+fn Demand.resumed(self, state: State, audience: Audience) -> Resumed {
+  var resumed = Resumed {}
+  for topic in @resumed_bytes.keys_where((each, _) => each.audience == audience) {
+    bytes = @resumed_bytes.at(topic).past_seconds.sum()
+    match state.current(topic.name)?.version.urgency else :routine {
+      :routine => resumed.routine += bytes
+      :important => resumed.important += bytes
+      :critical => resumed.critical += bytes
+    }
+  }
+
+  resumed
 }
 
 fn Demand.review_audience(edit self, state: State, audience: Audience, now: Moment) {
   topics = @topics_of(audience)
   notices = topics.map(topic => state.current(topic.name) else panic("it was withdrawn"))
-  var loads = List<Load>()
+  var loads = List<Load>(), with_resumes = List<Load>()
   for i, topic in topics {
     edit watch = @watches.at_to_edit(topic)
-    watch.end_second()
-    version = notices[i].version
+    watch.requests.end_second(Tally {})
+    (version, tally) = (notices[i].version, watch.tally())
 
     // allow(slow-guard): a version has at most 16 editions.
-    loads.push(Load {
+    load = Load {
       urgency: version.urgency,
-      requests: watch.tally().requests(),
+      requests: tally.new_downloads(),
       sizes: version.sizes(),
-    })
+    }
+
+    with_resumes.push(Load { ..load, requests: tally.requests() })
+    loads.push(load)
   }
 
   share = state.budget.rate(audience)
-  affordable = plan.divide(loads, share * window_seconds)
-  comfortable = plan.divide(loads, share * window_seconds * comfortable_percent / 100)
+  resumed = @resumed(state, audience)
+  affordable = plan.divide(loads, share * window_seconds, resumed)
+  comfortable = plan.divide(loads, share * window_seconds * comfortable_percent / 100, resumed)
   granted = affordable.sum(grant => grant.bytes())
-  @seconds_to_clear[Int(audience)] = plan.least_bytes(loads) / share
+  @seconds_to_clear[Int(audience)] = plan.least_bytes(with_resumes) / share
 
   for i, topic in topics {
+    // A notice that's watched only for its resumes is left as one that nobody has asked for.
     was = @ceiling(topic)
-    next = was.next(loads[i].sizes, affordable[i].size, comfortable[i].size)
+    next = if loads[i].requests == 0 and was.max_bytes is none {
+      was
+    } else {
+      was.next(loads[i].sizes, affordable[i].size, comfortable[i].size)
+    }
+
     @watches.at_to_edit(topic).ceiling = next
     if next.max_bytes != was.max_bytes {
       bytes_for_others = granted - affordable[i].bytes()
@@ -205,6 +255,7 @@ fn Demand.review_audience(edit self, state: State, audience: Audience, now: Mome
         requests: loads[i].requests,
         share,
         bytes_for_others,
+        resumed_bytes: resumed.against(loads[i].urgency),
       }
 
       @note_move(topic, notices[i], was, reading, now)

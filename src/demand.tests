@@ -66,3 +66,47 @@ test "the map comes back only if demand for it would leave a quarter of the shar
 
   expect demand.offers_map(topic) == comes_back
 }
+
+test "the map comes back only if resumes leave room for it, with a quarter of the share free" {
+  (bytes_a_second, comes_back) = each((22_166, true), (22_167, false))
+  (state, topic) = (state_with([("flood", :critical)]), Topic { audience: :public, name: "flood" })
+  var demand = Demand {}
+  for second in 0..45 {
+    if second == 30 {
+      demand.watches.put(topic, Watch { ceiling: Ceiling { max_bytes: text_size } })
+      demand.ask(topic, 1)
+    }
+
+    demand.count_resumed(topic, bytes_a_second)
+    demand.review(state, Moment.epoch())
+  }
+
+  expect demand.offers_map(topic) == comes_back
+}
+
+test "resumed bytes count for 30 reviews, in their own audience" {
+  (state, topic) = (state_with([("flood", :critical)]), Topic { audience: :public, name: "flood" })
+  var demand = Demand {}
+  demand.count_resumed(topic, 700)
+  for _ in 0..30 {
+    demand.review(state, Moment.epoch())
+    expect demand.resumed(state, :public) == Resumed { critical: 700 }
+    expect demand.resumed(state, :responders) == Resumed {}
+  }
+
+  demand.review(state, Moment.epoch())
+  expect demand.resumed_bytes.is_empty()
+}
+
+test "in another notice's surge, asking to resume lowers no ceiling, but lengthens retry times" {
+  outcome = each(Outcome.resumed, :resume_refused(:queue))
+  state = state_with([("flood", :critical), ("crew", :critical)])
+  (flood, crew) =
+    (Topic { audience: :public, name: "flood" }, Topic { audience: :public, name: "crew" })
+  var demand = Demand {}
+  demand.ask(flood, 1_200)
+  for _ in 0..300 { demand.count(crew, outcome) }
+  demand.review(state, Moment.epoch())
+  expect demand.offers_map(crew) and not demand.offers_map(flood)
+  expect demand.time_to_clear(:public) == 50s
+}

@@ -109,7 +109,7 @@ fn begin(edit out: http.Stream, request: Request, topic: Topic) {
   given_streams = choice.choose(current.version, ceiling, lane.with_free_streams())
   choice_now = choice.choose(current.version, ceiling, lane)
   cause: Crowding = if choice_now == given_streams { :queue } else { :streams }
-  edition = choice_now else return turn_away(edit out, request, topic, cause)
+  edition = choice_now else return turn_away(edit out, request, topic, :told_to_retry(cause))
   span = match request.check_preconditions(http_version(edition)) {
     :full => none
     :partial(first, upto) => some(Span { first, upto })
@@ -126,7 +126,9 @@ fn begin(edit out: http.Stream, request: Request, topic: Topic) {
     send(edit out, request, topic, current, edition, span, admission)
   })
 
-  if not was_sent { turn_away(edit out, request, topic, :streams) }
+  if not was_sent {
+    turn_away(edit out, request, topic, :told_to_retry(:streams))
+  }
 }
 
 fn resume(edit out: http.Stream, request: Request, topic: Topic, tag: Str) {
@@ -158,7 +160,12 @@ fn resume(edit out: http.Stream, request: Request, topic: Topic, tag: Str) {
   lane = transfer.lane_for(topic)
   bytes = span.upto - span.first
   urgency = choice.resume_urgency(published.version, database.state().current(topic.name)?.version)
-  admission = Admission { urgency, standing: lane.standing(published.version, bytes) }
+  admission = Admission {
+    urgency,
+    standing: lane.standing(published.version, bytes),
+    resume_of: topic,
+  }
+
   was_sent = choice.may_resume(published.version, urgency, bytes, lane)
     and transfer.try_with_stream(request, topic.audience, admission.limits(), () => {
       count(request, topic, :resumed)
@@ -167,11 +174,12 @@ fn resume(edit out: http.Stream, request: Request, topic: Topic, tag: Str) {
 
   if was_sent { return }
   is_queue_short = choice.may_resume(published.version, urgency, bytes, lane.with_free_streams())
-  turn_away(edit out, request, topic, if is_queue_short { :streams } else { :queue })
+  cause: Crowding = if is_queue_short { :streams } else { :queue }
+  turn_away(edit out, request, topic, :resume_refused(cause))
 }
 
-fn turn_away(edit out: http.Stream, request: Request, topic: Topic, cause: Crowding) {
-  count(request, topic, :told_to_retry(cause))
+fn turn_away(edit out: http.Stream, request: Request, topic: Topic, outcome: Outcome) {
+  count(request, topic, outcome)
   transfer.send_retry_time(edit out, request, topic.audience)
 }
 

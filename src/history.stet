@@ -22,7 +22,14 @@ pub type Key = (Moment, Text, Text, Text)
 pub fn Entry.key(self) -> Key { (@at, @audience.name, @notice, @event.name) }
 
 // The demand for one notice in the last `seconds`, and what the others were granted for theirs.
-pub data Reading { seconds: Int, requests: Int, share: Rate, bytes_for_others: Int }
+// `resumed_bytes` are those that count against it.
+pub data Reading {
+  seconds: Int,
+  requests: Int,
+  share: Rate,
+  bytes_for_others: Int,
+  resumed_bytes: Int,
+}
 
 // `edition` is the one that no longer fits, or that fits again, and `size` is its size.
 pub fn Reading.explain(self, edition: Str, size: Int) -> Text {
@@ -31,6 +38,13 @@ pub fn Reading.explain(self, edition: Str, size: Int) -> Text {
   "At {@requests.with_noun("request", "requests")} in {@seconds} s, {edition} takes "
     + "{needed.with_commas()} bytes/s. The share is {@share.with_commas()} bytes/s, "
     + "and other notices take {others.with_commas()}."
+    + @explain_resumes()
+}
+
+fn Reading.explain_resumes(self) -> Text {
+  if @resumed_bytes == 0 { return "" }
+  " Resumes of notices at least this urgent took {@resumed_bytes.with_commas()} bytes, "
+    + "or {(@resumed_bytes / @seconds).with_commas()} bytes/s."
 }
 
 // Returns none if this cause held nobody back.

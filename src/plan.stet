@@ -5,8 +5,20 @@ import ./catalog { EditionSize, Urgency }
 // The sizes of a version's editions, lightest first.
 pub type Sizes = List<EditionSize> where not it.is_empty() and it.is_sorted()
 
-// The recent demand for one notice.
+// The recent demand for one notice. Resumes aren't among its `requests`.
 pub data Load { urgency: Urgency, requests: Size, sizes: Sizes }
+
+// The bytes that resumes were recently sent, by the urgency of their notices.
+pub data Resumed { routine: Size = 0, important: Size = 0, critical: Size = 0 }
+
+// Returns the bytes that count against a notice, which are never those of a less urgent one.
+pub fn Resumed.against(self, urgency: Urgency) -> Int {
+  match urgency {
+    :routine => @routine + @important + @critical
+    :important => @important + @critical
+    :critical => @critical
+  }
+}
 
 // The edition that all of a notice's requests can have.
 pub data Grant { requests: Size, size: EditionSize }
@@ -25,6 +37,22 @@ spec fn total_from(rank: Int, loads: [Load], grants: [Grant]) -> Int {
   })
 }
 
+// What's left for notices of this urgency, beside the grants and the resumes that rank as high.
+spec fn left_for(
+  urgency: Urgency,
+  loads: [Load],
+  grants: [Grant],
+  capacity: Int,
+  resumed: Resumed,
+) -> Int {
+  rank = Int(urgency)
+  capacity
+    - total_from(rank, loads, grants)
+    - resumed.critical
+    - (if rank <= 1 { resumed.important } else { 0 })
+    - (if rank == 0 { resumed.routine } else { 0 })
+}
+
 // Whether each edition that's richer than the grant, among the first `steps`, needs over `spare`.
 spec fn is_stuck(load: Load, grant: Grant, steps: Int, spare: Int) -> Bool {
   every step in 0..min(steps, load.sizes.size) {
@@ -39,7 +67,7 @@ pub fn least_bytes(loads: [Load]) -> Int {
 
 // Returns a grant for each load. Everyone gets the lightest edition before anyone gets more. What's
 // left goes to the most urgent notices first, and those of equal urgency climb a step each in turn.
-pub fn divide(loads: [Load], capacity: Int) -> List<Grant> {
+pub fn divide(loads: [Load], capacity: Int, resumed: Resumed) -> List<Grant> {
   claim result.size == loads.size
   claim every i, load in loads {
     result[i].requests == load.requests and load.sizes.has(result[i].size)
@@ -47,14 +75,19 @@ pub fn divide(loads: [Load], capacity: Int) -> List<Grant> {
 
   claim total(result) <= max(capacity, least_bytes(loads))
 
-  // A notice goes without a richer edition only if that wouldn't fit, even with every less urgent
-  // notice on its lightest.
+  // A notice has a richer edition only if resumes leave room for it.
+  claim every i, load in loads {
+    result[i].size == load.sizes[0] or left_for(load.urgency, loads, result, capacity, resumed) >= 0
+  }
+
+  // It goes without one only if that wouldn't fit, even with every less urgent notice on its
+  // lightest and never resumed.
   claim every i, load in loads {
     is_stuck(
       load,
       result[i],
       load.sizes.size,
-      capacity - total_from(Int(load.urgency), loads, result),
+      left_for(load.urgency, loads, result, capacity, resumed),
     )
   }
 
@@ -80,14 +113,20 @@ pub fn divide(loads: [Load], capacity: Int) -> List<Grant> {
           other,
           grants[j],
           other.sizes.size,
-          capacity - total_from(Int(other.urgency), loads, grants),
+          left_for(other.urgency, loads, grants, capacity, resumed),
         )
     }
 
+    invariant every j, other in loads {
+      grants[j].size == other.sizes[0]
+        or left_for(other.urgency, loads, grants, capacity, resumed) >= 0
+    }
+
+    taken = resumed.against(urgency)
     spec at_start = grants
     for step in 1..most_editions {
       invariant every j, other in loads {
-        other.urgency != urgency or is_stuck(other, grants[j], step, spare)
+        other.urgency != urgency or is_stuck(other, grants[j], step, spare - taken)
       }
 
       for i, load in loads {
@@ -105,14 +144,18 @@ pub fn divide(loads: [Load], capacity: Int) -> List<Grant> {
 
         invariant every j, other in loads {
           other.urgency != urgency
-            or (is_stuck(other, grants[j], if j < i { step + 1 } else { step }, spare)
+            or (is_stuck(other, grants[j], if j < i { step + 1 } else { step }, spare - taken)
               and grants[j].size
                 <= other.sizes[min(if j < i { step } else { step - 1 }, other.sizes.size - 1)])
         }
 
+        invariant every j, other in loads {
+          other.urgency != urgency or grants[j].size == other.sizes[0] or spare >= taken
+        }
+
         if load.urgency != urgency or step >= load.sizes.size { continue }
         extra = load.requests * (load.sizes[step] - grants[i].size)
-        if extra <= spare {
+        if extra <= spare - taken {
           grants[i].size = load.sizes[step]
           spare -= extra
         }

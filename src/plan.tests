@@ -1,9 +1,9 @@
 // With its headers, each edition costs 1,000, 10,000 or 100,000 bytes.
 const sizes: Sizes = [488, 9_488, 99_488]
 
-fn costs(demand: [(Urgency, Size)], capacity: Int) -> List<Int> {
+fn costs(demand: [(Urgency, Size)], capacity: Int, resumed: Resumed = Resumed {}) -> List<Int> {
   loads = demand.map(((urgency, requests)) => Load { urgency, requests, sizes })
-  divide(loads, capacity).map(grant => grant.size + header_bytes)
+  divide(loads, capacity, resumed).map(grant => grant.size + header_bytes)
 }
 
 test "one notice gets the richest edition that fits, and the lightest if none does" {
@@ -25,6 +25,15 @@ test "notices of equal urgency climb together" {
 
 test "a notice that few want can use what a popular one can't" {
   expect costs([(:critical, 1_000), (:routine, 1)], 2_000_000) == [1_000, 100_000]
+}
+
+test "resumed bytes count against notices of their own urgency and below" {
+  demand: List<(Urgency, Size)> = [(:routine, 1), (:important, 1), (:critical, 1)]
+  expect costs(demand, 400_000, Resumed { critical: 100_000 }) == [100_000, 100_000, 100_000]
+  expect costs(demand, 400_000, Resumed { critical: 100_001 }) == [10_000, 100_000, 100_000]
+  expect costs(demand, 400_000, Resumed { routine: 400_000 }) == [1_000, 100_000, 100_000]
+  expect costs(demand, 400_000, Resumed { important: 400_000 }) == [1_000, 1_000, 100_000]
+  expect costs(demand, 400_000, Resumed { critical: 400_000 }) == [1_000, 1_000, 1_000]
 }
 
 test "no notice is left lighter than it needs to be" (demand: List<(Urgency, u8)>, capacity: u32) {

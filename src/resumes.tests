@@ -62,13 +62,16 @@ test "a crew that has to resume after every 300,000 bytes costs nobody the map" 
   })
 }
 
-// Two responders fill their share with resumes of `crew`. `scene` begins after 40 s, and is given a
-// third.
-fn beside_resumes(scene: concurrent fn(TestClient)) {
+// For `time`, two responders fill their share with resumes of `crew`. `scene` begins after 40 s,
+// and is given a third.
+fn beside_resumes(time: Duration, scene: concurrent fn(TestClient)) {
   medic = new_responder("medic")
   client = resuming(medic, look_at(medic, "crew"), "1-")
-  _ = tasks.race(
-    () => _ = tasks.map_index(2, _ => loop { expect client.get("/notices/crew").status() == 206 }),
+  until = Clock.monotonic() + time
+  _ = tasks.all(
+    () => tasks.map_index(2, _ => {
+      while Clock.monotonic() < until { expect client.get("/notices/crew").status() == 206 }
+    }),
     () => {
       wait(40s)
       scene(new_responder("engine"))
@@ -80,11 +83,14 @@ test "resumes that fill the share take the map from new downloads, and the histo
   set_time_limit(2m)
   with_server(() => {
     release_map("crew")
-    beside_resumes(engine => {
+    beside_resumes(125s, engine => {
       _ = engine.with_timeout(3s).get("/notices/crew")
       [why] = reductions() else panic("there isn't one reduction")
       expect why.starts_with("At 1 request in 30 s, map takes 100,017 bytes/s.")
-      expect why.contains("Resumes of this notice and of those at least as urgent took 11,2")
+
+      // The share is 11,250,000 bytes in 30 s, and the new download had a third of the last second.
+      taken = why.cut_text("Resumes of notices at least this urgent took ").1?.cut(' ').0
+      expect taken?.replace(",", "").to_int() is some(bytes) and 11_100_000 <= bytes <= 11_300_000
       for _ in 0..80 {
         expect on_offer(engine, "crew") == "text"
         wait(1s)
@@ -98,7 +104,7 @@ test "resumes of a routine notice that fill the share don't lower a critical one
   with_server(() => {
     release_map("crew", "routine")
     release_map("flood")
-    beside_resumes(engine => {
+    beside_resumes(70s, engine => {
       expect engine.get("/notices/flood").body == map()
       expect on_offer(engine, "flood") == "map" and reductions() == []
     })

@@ -163,8 +163,8 @@ pub fn charge_unpaced(audience: Audience, bytes: Booked) {
 // The bytes from `first` up to but not including `upto`.
 pub data Span { first: Int, upto: Int }
 
-// What a download got in under.
-pub data Admission { urgency: Urgency, standing: Standing }
+// What a download got in under. `resume_of` is none for a new download.
+pub data Admission { urgency: Urgency, standing: Standing, resume_of: Topic? = none }
 
 pub fn Admission.limits(self) -> Limits { choice.limits_of(@urgency, @standing) }
 
@@ -310,7 +310,15 @@ fn send_body(
     piece = content.read(request, span.first + sent, count)
     if piece.size != count { panic("a piece isn't the size that was booked") }
     tasks.cancel_when(() => to.add_now(piece), () => wait_until_in_the_way(audience))
+    count_if_resumed(content, with_piece + count)
     sent += count
+  }
+}
+
+// A new download has already counted in full, and a resume counts only for what it has been sent.
+fn count_if_resumed(content: Content, bytes: Size) {
+  if content is :edition(_, admission) and admission.resume_of is some(topic) {
+    shared_state.change(Traffic, (demand, _) => demand.count_resumed(topic, bytes))
   }
 }
 
