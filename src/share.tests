@@ -4,7 +4,7 @@ import server/scenarios { Reply, TestClient, anonymous, wait }
 import ./catalog { Urgency }
 import ./scene {
   allowed_bytes, new_draft, new_responder, numbered, publish_draft, put_budget, release, resuming,
-  size_of, staff, stall, with_key, with_server, with_settings,
+  size_of, staff, stall, steadily, with_key, with_server, with_settings,
 }
 
 with scenarios
@@ -195,7 +195,7 @@ test "replies to other paths and malformed requests are counted, and staff's and
     (anonymous().with_header("expect", "the-unexpected"), "/notices/flood", true),
     (anonymous().with_header("host", "two hosts"), "/notices", true),
     (anonymous(), "/healthz", false),
-    (anonymous(), "/budget", false),
+    (anonymous(), "/budget", true),
     (staff(), "/notices/flood/versions", false),
   )
 
@@ -207,6 +207,28 @@ test "replies to other paths and malformed requests are counted, and staff's and
 
     sent = replies.sum(size_of) + size_of(anonymous().get("/notices/flood"))
     expect (sent <= allowed_bytes(public_share, Clock.monotonic() - began)) == is_counted
+  })
+}
+
+// This is a tenth of the first budget, and of the crowds in slow/crowds.py.
+test "strangers who try a staff route in a surge are within the share, and don't hold up staff" {
+  set_time_limit(2m)
+  path = each("/status", "/notices/evac/versions")
+  with_server(() => {
+    expect put_budget(125_000, 30).status() == 200
+    release("evac", [("text", numbered("go", 2_000))])
+    began = Clock.monotonic()
+    (notices, strangers, for_staff) = tasks.all(
+      () => steadily(80, 20s, () => anonymous().get("/notices/evac")),
+      () => steadily(100, 20s, () => anonymous().with_timeout(10ms).get(path)),
+      () => steadily(2, 20s, () => staff().with_timeout(10ms).get("/status")),
+    )
+
+    allowed = allowed_bytes(87_500, Clock.monotonic() - began)
+    expect strangers.all(reply => reply.status() == 401)
+    expect for_staff.all(reply => reply.status() == 200)
+    expect notices.sum(size_of) + strangers.sum(size_of) <= allowed
+    expect notices.filter(reply => reply.status() == 200).sum(size_of) >= allowed / 4
   })
 }
 
