@@ -4,7 +4,7 @@ import server/access_test { Customer }
 import server/request_search
 import server/scenarios { anonymous, kill, start, wait }
 import ./scene {
-  new_draft, new_responder, numbered, publish_draft, put_budget, release, resuming, staff, upload,
+  new_draft, new_responder, numbered, publish_draft, put_budget, release, resuming, staff, staff_routes, upload,
   with_server,
 }
 
@@ -20,22 +20,6 @@ fn set_up_team(name: Str) -> Customer {
     staff_only: ["/notices/:name/versions/*", "/responders/*", "/budget", "/status", "/history"],
   }
 }
-
-const staff_routes: List<(Text, Text)> = [
-  ("GET", "/notices/flood/versions"),
-  ("POST", "/notices/flood/versions"),
-  ("PUT", "/notices/flood/versions/2/editions/map"),
-  ("POST", "/notices/flood/versions/2/publish"),
-  ("PATCH", "/notices/flood/versions/1"),
-  ("DELETE", "/notices/flood/versions/1"),
-  ("GET", "/responders"),
-  ("POST", "/responders"),
-  ("DELETE", "/responders/flood"),
-  ("GET", "/budget"),
-  ("PUT", "/budget"),
-  ("GET", "/status"),
-  ("GET", "/history"),
-]
 
 test "only staff get past the staff's routes" {
   with_server(() => {

@@ -6,6 +6,22 @@ import ./main
 
 const staff_token = "a-long-token-for-sam"
 
+pub const staff_routes: List<(Text, Text)> = [
+  ("GET", "/notices/flood/versions"),
+  ("POST", "/notices/flood/versions"),
+  ("PUT", "/notices/flood/versions/2/editions/map"),
+  ("POST", "/notices/flood/versions/2/publish"),
+  ("PATCH", "/notices/flood/versions/1"),
+  ("DELETE", "/notices/flood/versions/1"),
+  ("GET", "/responders"),
+  ("POST", "/responders"),
+  ("DELETE", "/responders/flood"),
+  ("GET", "/budget"),
+  ("PUT", "/budget"),
+  ("GET", "/status"),
+  ("GET", "/history"),
+]
+
 pub fn with_server(scene: fn()) { with_settings([], scene) }
 
 pub fn with_settings(settings: [Str], scene: fn()) {

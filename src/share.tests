@@ -4,7 +4,7 @@ import server/scenarios { Reply, TestClient, anonymous, wait }
 import ./catalog { Urgency }
 import ./scene {
   allowed_bytes, new_draft, new_responder, numbered, publish_draft, put_budget, release, resuming,
-  size_of, staff, stall, steadily, with_key, with_server, with_settings,
+  size_of, staff, staff_routes, stall, steadily, with_key, with_server, with_settings,
 }
 
 with scenarios
@@ -366,12 +366,12 @@ fn Setting.publish(self) -> Text {
   "/notices/{name}"
 }
 
-fn Setting.client(self) -> TestClient {
-  match @caller {
+fn Caller.client(self, responder_name: Str) -> TestClient {
+  match self {
     :guest => anonymous()
     :wrong_key => with_key("eve", "a-key-that-was-never-issued")
     :staff_member => staff()
-    :responder => new_responder("r".repeat(@name_size))
+    :responder => new_responder(responder_name)
   }
 }
 
@@ -379,7 +379,7 @@ fn Setting.client(self) -> TestClient {
 // given the caller, the notice's path, and the reply to an earlier download.
 fn Setting.with_notice(self, share: Int, scene: fn(TestClient, Str, Reply)) {
   with_settings(if @is_behind_tls { ["STET_BEHIND_PROXY=https"] } else { [] }, () => {
-    (path, client) = (@publish(), @client())
+    (path, client) = (@publish(), @caller.client("r".repeat(@name_size)))
     began = client.get(path)
     percent = share / 100
     expect put_budget(10_000, if @caller is :responder { percent } else { 100 - percent }).status()
@@ -400,6 +400,48 @@ test "any reply is charged its real size or a little more, to its own share" (se
       size = size_of(ask.send(client, path, began))
       charged = allowed_bytes(100, Clock.monotonic() - asked_at)
       expect size <= charged <= size + 150
+    }
+  })
+}
+
+// How a request to a staff route is made.
+type Manner = plain | head | bad_name | bad_path | other_owner | other_site | large_body | malformed
+
+fn Manner.send(self, client: TestClient, method: Str, path: Str) -> Reply {
+  match self {
+    :plain => client.call(method, path, "")
+    :head => client.call(if method == "GET" { "HEAD" } else { method }, path, "")
+    :bad_name => client.call(method, path.replace("flood", "NOT-A-NAME"), "")
+    :bad_path => client.call(method, path.replace("flood", "a%2Fb"), "")
+    :other_owner => client.with_header("stet-owner", "someone-else").call(method, path, "")
+    :other_site => client.with_header("origin", "https://other.example").call(method, path, "")
+    :large_body => client.call(method, path, "x".repeat(70_000))
+    :malformed => client.with_header("expect", "the-unexpected").call(method, path, "")
+  }
+}
+
+// The public's share is 100 bytes a second, so the wait for its next reply shows what was charged.
+// A malformed request is refused before its token is read.
+test "a staff route's reply comes at once, and is charged to the public unless it's to staff" {
+  set_time_limit(2m)
+  (caller, is_behind_tls) = (each(Caller.all), each(false, true))
+  with_settings(if is_behind_tls { ["STET_BEHIND_PROXY=https"] } else { [] }, () => {
+    client = caller.client("medic")
+    expect put_budget(10_000, 99).status() == 200
+    alone = timed(() => anonymous().get("/notices/fire")).at
+    for (method, path) in staff_routes {
+      for manner in Manner.all {
+        wait(1s)
+        got = timed(() => manner.send(client, method, path))
+        delay = got.at + timed(() => anonymous().get("/notices/fire")).at - alone
+        (size, charged) = (size_of(got.reply), delay.ms() / 10)
+        expect got.at < 10ms
+        if caller is :staff_member and manner is not :malformed {
+          expect charged == 0
+        } else {
+          expect got.reply.status() >= 400 and size <= charged <= size + 150
+        }
+      }
     }
   })
 }
