@@ -10,12 +10,11 @@
   clients who send many requests on a connection and read nothing can hold the responders' streams
   too: 4,000 of them made a responder wait up to 2 s. Should the server close connections without
   a reply at that point, or is such a flood held off upstream?
-- Staff's routes and `/healthz` are outside the budget even for a stranger. One connection drew
-  12 MB/s of 401s from `/status`. Should those count as the public's, or will a proxy hide them?
 
 ## What must always hold
 1. Within the limits in README.md, all that the public is sent in answer to its requests for
-   notices, refusals and headers included, fits in the public's share.
+   notices, refusals and headers included, fits in the public's share. So do the refusals on staff's
+   routes to anyone who isn't staff. Staff's own requests to those routes never wait for the budget.
 2. When I resume a download, I get the rest of the same file, or a refusal. I never get a piece of
    another file.
 3. When I ask for a notice, I get its current version or a time to retry. I never get an older
@@ -70,7 +69,9 @@
 - While streams are too short for some download to get in, a public client who has taken nothing
   for 10 s is cut off, and can resume. One who reads under about 25 KB/s can look like that.
   Otherwise a client has 60 s.
-- Replies to unknown paths and malformed requests count against the public's share, whoever asked.
+- Replies to unknown paths, wrong methods and malformed requests count against the public's share,
+  whoever asked. So does a 408, 503 or 504 on a staff route, since the server can send those without
+  knowing the caller. A responder's 403 there counts as the public's too.
 - The list of notices is in order of name. It may have any stream that a critical notice could.
 - A new download counts as demand even if it's refused, or its caller hangs up. A refused resume
   counts only in the status and in retry times. A HEAD, a 304 and the list don't count at all.

@@ -114,12 +114,14 @@ keep their lane, but a real link would be full. If thousands of clients also lea
 unread, a responder can wait a few seconds for a stream. Hold such a flood off upstream.
 
 **Unknown paths and malformed requests** are answered at once too, as is a doubled slash, with a
-redirect. They're counted against the public's share, so that other replies make room, until a
-second's worth of short replies is waiting. The share held with 1,900 a second, in place of the 404s
-above.
+redirect, and any refusal on a staff route to a caller who isn't staff. They're counted against the
+public's share, so that other replies make room, until a second's worth of short replies is waiting.
+The share held with 1,900 a second for an unknown path, or for `/status` with no token, in place of
+the 404s above.
 
-**Outside the budget:** staff's routes, `/healthz`, and TCP and TLS overhead. Set the budget below
-the link's real speed.
+**Outside the budget:** staff's own requests to their routes, `/healthz`, and TCP and TLS overhead.
+Anyone can call `/healthz`, so keep it from the public at the proxy. Set the budget below the link's
+real speed.
 
 ## What's proved, and what's tested
 The numbers are those of the rules in NOTES.md. The proofs take the server library and the store at
@@ -162,7 +164,8 @@ their word, and don't rule out a panic.
 - **Ceilings (5).** A ceiling that's reviewed never offers more than was planned, nor drops further.
   It rises by one edition, only after 15 calm reviews, and 15 in a row with room for a richer
   edition always raise it.
-- **Staff (6).** Every route that writes is for staff only.
+- **Staff (6).** Every route that writes is for staff only. A refusal on a staff route isn't made to
+  wait for a turn as those on the two public routes are.
 - **Notices' third (8).** However many short replies and lists are waiting, editions get a third of
   the lane's time, or all that they've booked. No time goes unused while either line is waiting.
 
@@ -172,7 +175,8 @@ never rewritten, and no change removes over 4 MB of them.
 **Only tested**
 - That streams are left for responders.
 - That headers are counted at no less than their real size, and that replies which the library makes
-  outside those routes, as after a hang-up, are counted.
+  outside those routes, as after a hang-up, are counted. So is a refusal on a staff route, unless
+  it's to staff.
 - Which key or token belongs to whom, reading a request's tag and range, cutting an upload into
   stored chunks, and the `notice-*` headers.
 - That a download holds its stream until it ends, that it keeps to its urgency's part of the queue,

@@ -1,5 +1,5 @@
 #!/usr/bin/env python3
-"""Sends two crowds at once to the built server, on the first budget. It takes six minutes.
+"""Sends two crowds at once to the built server, on the first budget. It takes seven minutes.
 
 Run it in an empty folder, with PROGRAM naming the built server and PORT a free port.
 """
@@ -55,7 +55,35 @@ async def crowd_and_others(per_second, wanted, other):
     return others.served, part
 
 
+async def crowd_and_strangers(path):
+    crowd, strangers = Crowd(SHARE), Crowd(SHARE)
+
+    def slowest_for_staff():
+        times = []
+        while crowd.elapsed() < 20:
+            asked = time.monotonic()
+            as_staff("GET", "/status")
+            times.append(time.monotonic() - asked)
+            time.sleep(0.2)
+        return max(times)
+
+    _, refused, slowest = await asyncio.gather(
+        steadily(crowd, "/notices/evac", 800, 0, 20),
+        steadily(strangers, path, 1_000, 0, 20),
+        asyncio.to_thread(slowest_for_staff),
+    )
+    await asyncio.gather(*refused)
+    whole = SHARE * (crowd.elapsed() + 0.1)
+    used, in_notices = (crowd.total + strangers.total) / whole, crowd.notice_bytes / whole
+    print(f"With {path}: {used:.0%} of the share, {in_notices:.0%} in notices; staff: {slowest:.2f} s")
+    assert strangers.statuses == {"401"} and used <= 1 and in_notices >= 0.25 and slowest < 1
+
+
 prepare_for_crowd()
+for path in ["/status", "/notices/evac/versions"]:
+    with server_with({"evac": 2_000}):
+        asyncio.run(crowd_and_strangers(path))
+
 for urgency, size, per_second in [
     ("critical", 2_000, 800),
     ("routine", 2_000, 800),

@@ -40,3 +40,4 @@ report("1,900 a second for a missing notice", steady(1_900, "/notices/missing"),
 report("2,600 a second for the list", steady(2_600, "/notices"), True)
 report("1,000 HEADs a second", steady(1_000, "/notices/flood", "HEAD"), True)
 report("1,900 a second for another path", steady(1_900, "/favicon.ico"), True)
+report("1,900 a second for a staff route", steady(1_900, "/status"), True)

@@ -4,8 +4,8 @@ import server/access_test { Customer }
 import server/request_search
 import server/scenarios { anonymous, kill, start, wait }
 import ./scene {
-  new_draft, new_responder, numbered, publish_draft, put_budget, release, resuming, staff, staff_routes, upload,
-  with_server,
+  new_draft, new_responder, numbered, publish_draft, put_budget, release, resuming, staff,
+  staff_routes, upload, with_server,
 }
 
 with scenarios

@@ -6,8 +6,9 @@ import ./responders
 import ./transfer
 import ./wire
 
-// Makes a request for notices that fails wait its turn, as any other short reply does. That's done
-// around the route and not in its handler, since the library refuses some before the handler runs.
+// Makes a request for notices that fails wait its turn, as any other short reply does, and counts
+// the refusals on staff's routes. That's done around the route and not in its handler, since the
+// library refuses some before the handler runs.
 pub data Paced {}
 
 pub Paced is Order<Text> {
@@ -17,23 +18,25 @@ pub Paced is Order<Text> {
       after is_for_notices(_) returned true { pace_failure called }
     }
 
+    // No other request waits, so staff's never do.
+    claim before pace_failure(_, _, _) { last is_for_notices(_) returned true }
+
     claim before pace_failure(_, id, _) {
       last http.Arrived<Text>.caller returned known and id == known
         or http.Arrived.caller failed _ and id is none
     }
 
-    route = arrived.pattern(arrived.require_route()) catch _ { "" }
-    if not is_for_notices(route) {
-      return http.UsualOrder {}.answer(edit arrived, steps) catch failure {
-        count_any_redirect(arrived.request(), failure)
-        fail failure
-      }
-    }
+    route: Text = arrived.pattern(arrived.require_route()) catch _ { "" }
 
     // The caller is forgotten once the route has run. If this fails, the route fails the same way.
     caller = arrived.caller() catch _ { none }
     http.UsualOrder {}.answer(edit arrived, steps) catch failure {
-      pace_failure(arrived.request(), caller, failure)
+      if is_for_notices(route) {
+        pace_failure(arrived.request(), caller, failure)
+      } else {
+        count_failure(arrived.request(), route, caller, failure)
+      }
+
       fail failure
     }
   }
@@ -54,10 +57,13 @@ fn pace_failure(request: Request, caller: Str?, failure: error.Error) {
   )
 }
 
-// The library turns the failure for a doubled slash into a redirect, which `respond` doesn't see.
-fn count_any_redirect(request: Request, failure: error.Error) {
+// Counts what `respond` can't. It doesn't know who is staff, and it doesn't see the failure for a
+// doubled slash, which the library turns into a redirect.
+fn count_failure(request: Request, route: Str, caller: Str?, failure: error.Error) {
   if http.refusal_of(failure) is some(:bad_path) and request.path.contains("//") {
     transfer.charge_unpaced(:public, wire.redirect_bytes(request))
+  } else if not responders.is_staff(caller) and not counts_whoever_asked(route, failure) {
+    transfer.charge_unpaced(:public, wire.failure_bytes(request, failure))
   }
 }
 
@@ -76,13 +82,19 @@ pub fn respond(request: Request, failure: error.Error) -> Response {
   }
 
   // These can't wait, since they may hold a slot that staff's requests need.
-  is_unseen =
-    failure.status >= 500 or http.refusal_of(failure) is some(:malformed | :wrong_host | :too_slow)
-  if request.route().is_empty() or (is_notice and is_unseen) {
+  if counts_whoever_asked(request.route(), failure) {
     transfer.charge_unpaced(:public, wire.failure_bytes(request, failure))
   }
 
   http.coded_errors(request, failure)
+}
+
+// Whether the failure has no route, or is one that the library can make without calling `Paced`.
+// On a staff route that leaves out a handler's crash, since only staff get that far.
+fn counts_whoever_asked(route: Str, failure: error.Error) -> Bool {
+  route.is_empty()
+    or http.refusal_of(failure) is some(:malformed | :wrong_host | :too_slow)
+    or if is_for_notices(route) { failure.status >= 500 } else { failure.status is 503 | 504 }
 }
 
 fn is_for_notices(route: Str) -> Bool { route is "/notices" | "/notices/:name" }

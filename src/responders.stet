@@ -21,9 +21,10 @@ pub fn check_staff_names(staff: config.Tokens) {
 }
 
 pub fn sign_in(staff: config.Tokens, request: http.SignInRequest) -> auth.SignIn<Text> {
-  // A caller's id and their role give the same audience.
+  // A caller's id and their role give the same audience, and agree on who is staff.
   claim if result is :known(known) {
     (audience_of_id(known.caller_id) is :responders) == (known.role == responder_role)
+      and is_staff(known.caller_id) == (known.role == staff_role)
   }
 
   if auth.verify_token(request.bearer(), staff) is some(proof) {
@@ -49,6 +50,8 @@ pub fn audience_of(visitor: IfSignedIn<Text>) -> Audience {
 pub fn audience_of_id(id: Str?) -> Audience {
   if id is some(known) and known.starts_with(id_prefix) { :responders } else { :public }
 }
+
+pub fn is_staff(id: Str?) -> Bool { id is some(known) and not known.starts_with(id_prefix) }
 
 pub fn add_routes(edit router: http.Router<Text>) {
   router.read("GET /responders", list)

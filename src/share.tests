@@ -405,7 +405,16 @@ test "any reply is charged its real size or a little more, to its own share" (se
 }
 
 // How a request to a staff route is made.
-type Manner = plain | head | bad_name | bad_path | other_owner | other_site | large_body | malformed
+type Manner =
+  | plain
+  | head
+  | bad_name
+  | bad_path
+  | other_owner
+  | other_site
+  | large_body
+  | malformed
+  | wrong_method
 
 fn Manner.send(self, client: TestClient, method: Str, path: Str) -> Reply {
   match self {
@@ -416,12 +425,13 @@ fn Manner.send(self, client: TestClient, method: Str, path: Str) -> Reply {
     :other_owner => client.with_header("stet-owner", "someone-else").call(method, path, "")
     :other_site => client.with_header("origin", "https://other.example").call(method, path, "")
     :large_body => client.call(method, path, "x".repeat(70_000))
+    :wrong_method => client.call("OPTIONS", path, "")
     :malformed => client.with_header("expect", "the-unexpected").call(method, path, "")
   }
 }
 
 // The public's share is 100 bytes a second, so the wait for its next reply shows what was charged.
-// A malformed request is refused before its token is read.
+// A malformed request, or one that matches no route, counts whoever made it.
 test "a staff route's reply comes at once, and is charged to the public unless it's to staff" {
   set_time_limit(2m)
   (caller, is_behind_tls) = (each(Caller.all), each(false, true))
@@ -436,7 +446,7 @@ test "a staff route's reply comes at once, and is charged to the public unless i
         delay = got.at + timed(() => anonymous().get("/notices/fire")).at - alone
         (size, charged) = (size_of(got.reply), delay.ms() / 10)
         expect got.at < 10ms
-        if caller is :staff_member and manner is not :malformed {
+        if caller is :staff_member and manner is not (:malformed | :wrong_method) {
           expect charged == 0
         } else {
           expect got.reply.status() >= 400 and size <= charged <= size + 150

@@ -33,7 +33,9 @@ pub fn bare_reply_bytes(request: Request, response: Response) -> Int {
 pub fn failure_bytes(request: Request, failure: error.Error) -> Int {
   // These may get a retry time, a request's id, or the name of the account that's signed in.
   has_more = failure.status >= 500 or http.refusal_of(failure) is some(:too_many | :wrong_account)
-  reply_bytes(request, http.coded_errors(request, failure)) + if has_more { 130 } else { 0 }
+  reply_bytes(request, http.coded_errors(request, failure))
+    + (if has_more { 130 } else { 0 })
+    + (if failure.status == 401 { `realm="api", `.size } else { 0 })
 }
 
 // For a redirect to the request's own address, in which a byte that isn't ASCII is written as

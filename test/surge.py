@@ -22,6 +22,7 @@ class Crowd:
     def __init__(self, share):
         self.share, self.began = share, time.monotonic()
         self.total = self.notice_bytes = self.excess = self.requests = self.served = 0
+        self.statuses = set()
 
     def elapsed(self):
         return time.monotonic() - self.began
@@ -44,6 +45,7 @@ class Crowd:
         writer.write(f"{method} {path} HTTP/1.1\r\nhost: localhost\r\n\r\n".encode())
         head = (await reader.readuntil(b"\r\n\r\n")).decode()
         status, left = head.split()[1], int(re.search(r"content-length: (\d+)", head)[1])
+        self.statuses.add(status)
         is_notice = "notice-edition:" in head and method == "GET"
         self.count(len(head), is_notice)
         while left and method == "GET":
