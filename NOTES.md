@@ -1,15 +1,7 @@
 # Notes
 
 ## Open questions
-- Rules 4 and 8 pull apart when clients stall on a large file, since for 10 s they can't be told from
-  slow readers. Until they're cut off, less urgent notices and other large files of that urgency are
-  refused, even if the link is idle. That goes on while more keep stalling: with 1 GB, 200 a second
-  on a critical map kept a routine text out altogether. Rule 4 wins for now, so rule 8's quarter may
-  be missed if only those files are wanted. Should slow readers be cut off sooner instead?
-- Rules 1 and 7 give way past the limits in README.md. Short replies then go over the share, and
-  clients who send many requests on a connection and read nothing can hold the responders' streams
-  too: 4,000 of them made a responder wait up to 2 s. Should the server close connections without
-  a reply at that point, or is such a flood held off upstream?
+None.
 
 ## What must always hold
 1. Within the limits in README.md, all that the public is sent in answer to its requests for
@@ -24,9 +16,13 @@
    already under way fill the queue, whatever happens to the budget.
 5. After a surge, richer editions come back one step at a time, and only while there's room.
 6. Only staff change notices or the budget, and what they were told is saved stays saved.
-7. A responder never waits behind the public, whatever the public is being told.
+7. Within the limits in README.md, a responder never waits behind the public, whatever the public is
+   being told. A flood past those limits is held off upstream.
 8. However many are being told to retry, some people are still getting the notice. While the public
    asks for more than fits, at least a quarter of its share carries notices, not counting lists.
+   Rule 4 wins over this while clients stall. For 10 s they can't be told from slow readers, and
+   until they're cut off, less urgent notices may be refused even if the link is idle. So may large
+   files of their own urgency, except as rule 9 lets a few in.
 9. A crowd for one notice never shuts out another of the same urgency, whatever their sizes. Nor do
    large files shut out plain text of their own urgency.
 10. Resumes that leave room on the link cost nobody an edition, and richer editions don't come back
@@ -65,7 +61,7 @@
 - A short reply is decided when its request arrives, and doesn't change while it waits.
 - A caller who hangs up keeps a turn, since the server still answers, with a retry reply.
 - The public may hold half of the server's streams for downloads and lists, and another 3/8 for
-  short replies. An eighth is left for responders, except as in the open questions.
+  short replies. An eighth is left for responders, within the limits in README.md.
 - While streams are too short for some download to get in, a public client who has taken nothing
   for 10 s is cut off, and can resume. One who reads under about 25 KB/s can look like that.
   Otherwise a client has 60 s.

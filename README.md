@@ -182,7 +182,7 @@ never rewritten, and no change removes over 4 MB of them.
 - That a download holds its stream until it ends, that it keeps to its urgency's part of the queue,
   that a stalled one is cut off, and that a resume is ranked against its notice's current version.
 - Counting a notice's downloads under way, and that a crowd really leaves that room for a few.
-- That a quarter of the share reaches people as notices. NOTES.md has a case in which it may not.
+- That a quarter of the share reaches people as notices. It may not while clients stall (rule 8).
 - Counting demand and resumed bytes, the numbers that a review gives the plan and the ceilings, that
   a request is given its own ceiling, and that notices of equal urgency climb together.
 - Which lists get in, retry times, the status and the history; and crashes, power failures and a
