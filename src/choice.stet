@@ -60,6 +60,13 @@ fn is_light(version: Version, bytes: Int) -> Bool {
 
 // For a download of this many bytes of one of the version's editions.
 pub fn Lane.standing(self, version: Version, bytes: Int) -> Standing {
+  claim (result is :text | :text_for_crowd) == (bytes <= link.piece_bytes(@rate))
+  claim if @under_way >= 8 {
+    result is :large | :text_for_crowd
+  } else {
+    result is not :text_for_crowd
+  }
+
   standing_of(@is_one_piece(bytes), @under_way >= crowd_size, is_light(version, bytes))
 }
 
