@@ -5,7 +5,7 @@ None.
 
 ## What must always hold
 1. Within the limits in README.md, all that the public is sent in answer to its requests for
-   notices, refusals and headers included, fits in the public's share. So do the refusals on staff's
+   notices, refusals and headers included, fits in the public's share. So do refusals on staff's
    routes to anyone who isn't staff. Staff's own requests to those routes never wait for the budget.
 2. When I resume a download, I get the rest of the same file, or a refusal. I never get a piece of
    another file.
@@ -16,8 +16,8 @@ None.
    already under way fill the queue, whatever happens to the budget.
 5. After a surge, richer editions come back one step at a time, and only while there's room.
 6. Only staff change notices or the budget, and what they were told is saved stays saved.
-7. Within the limits in README.md, a responder never waits behind the public, whatever the public is
-   being told. A flood past those limits is held off upstream.
+7. Within the limits in README.md, a responder never waits behind the public, whatever the public
+   is being told. A flood past those limits is held off upstream.
 8. However many are being told to retry, some people are still getting the notice. While the public
    asks for more than fits, at least a quarter of its share carries notices, not counting lists.
    Rule 4 wins over this while clients stall. For 10 s they can't be told from slow readers, and
@@ -49,8 +49,8 @@ None.
 - In a long queue, a resume gets a retry time until what's left would get in as a new download.
   It queues at its version's urgency or the current version's, whichever is lower, and as routine
   if the notice is withdrawn. The lightest edition that it's measured against is its own version's.
-- A download counts as one of a notice's few until it ends, even if it has stalled or its version is
-  superseded. A HEAD doesn't.
+- A download counts as one of a notice's few until it ends, even if it has stalled or its version
+  is superseded. A HEAD doesn't.
 - Staff, and anyone with a wrong or revoked key, download from the public's share.
 - A reply is charged its real size, and up to about 150 bytes more for headers that the library may add.
   Plans for demand take a download's headers as 512 bytes.

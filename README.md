@@ -164,8 +164,7 @@ their word, and don't rule out a panic.
 - **Ceilings (5).** A ceiling that's reviewed never offers more than was planned, nor drops further.
   It rises by one edition, only after 15 calm reviews, and 15 in a row with room for a richer
   edition always raise it.
-- **Staff (6).** Every route that writes is for staff only. A refusal on a staff route isn't made to
-  wait for a turn as those on the two public routes are.
+- **Staff (6).** Every route that writes is for staff only.
 - **Notices' third (8).** However many short replies and lists are waiting, editions get a third of
   the lane's time, or all that they've booked. No time goes unused while either line is waiting.
 
@@ -175,8 +174,8 @@ never rewritten, and no change removes over 4 MB of them.
 **Only tested**
 - That streams are left for responders.
 - That headers are counted at no less than their real size, and that replies which the library makes
-  outside those routes, as after a hang-up, are counted. So is a refusal on a staff route, unless
-  it's to staff.
+  outside those routes, as after a hang-up, are counted.
+- That a refusal on a staff route comes at once, and is counted unless it's to staff.
 - Which key or token belongs to whom, reading a request's tag and range, cutting an upload into
   stored chunks, and the `notice-*` headers.
 - That a download holds its stream until it ends, that it keeps to its urgency's part of the queue,

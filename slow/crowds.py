@@ -41,7 +41,7 @@ async def steadily(crowd, path, per_second, since, until):
 
 
 async def crowd_and_others(per_second, wanted, other):
-    """Returns how many of the 100 got all of the other notice, and the crowd's part of the share."""
+    """Returns how many of the 100 got all of their notice, and the crowd's part of the share."""
     crowd, others = Crowd(SHARE), Crowd(SHARE)
     people, few = await asyncio.gather(
         steadily(crowd, f"/notices/{wanted}", per_second, 0, 60),
@@ -51,7 +51,7 @@ async def crowd_and_others(per_second, wanted, other):
     part = crowd.notice_bytes / (SHARE * crowd.elapsed())
     await asyncio.gather(*few)
     assert not [each for each in people if each.done() and each.exception()]
-    print(f"{per_second}/s for {wanted} took {part:.0%}, and {others.served} got {other}", flush=True)
+    print(f"{per_second}/s for {wanted} took {part:.0%}, and {others.served} got {other}")
     return others.served, part
 
 
@@ -75,7 +75,7 @@ async def crowd_and_strangers(path):
     await asyncio.gather(*refused)
     whole = SHARE * (crowd.elapsed() + 0.1)
     used, in_notices = (crowd.total + strangers.total) / whole, crowd.notice_bytes / whole
-    print(f"With {path}: {used:.0%} of the share, {in_notices:.0%} in notices; staff: {slowest:.2f} s")
+    print(f"{path}: {used:.0%} of the share, {in_notices:.0%} in notices; staff: {slowest:.2f} s")
     assert strangers.statuses == {"401"} and used <= 1 and in_notices >= 0.25 and slowest < 1
 
 
