@@ -8,9 +8,9 @@ None.
    notices, refusals and headers included, fits in the public's share. So do refusals on staff's
    routes to anyone who isn't staff. Staff's own requests to those routes never wait for the budget.
 2. When I resume a download, I get the rest of the same file, or a refusal. I never get a piece of
-   another file.
+   another file, so the language never changes either.
 3. When I ask for a notice, I get its current version or a time to retry. I never get an older
-   version because it's lighter, and never a draft.
+   version because it's lighter or has my language, and never a draft.
 4. A less urgent notice never gets in where a new download of a more urgent one would be turned away.
    That goes for resumes too, and when downloaders stop reading. Nor do its downloads that are
    already under way fill the queue, whatever happens to the budget.
@@ -23,10 +23,13 @@ None.
    Rule 4 wins over this while clients stall. For 10 s they can't be told from slow readers, and
    until they're cut off, less urgent notices may be refused even if the link is idle. So may large
    files of their own urgency, except as rule 9 lets a few in.
-9. A crowd for one notice never shuts out another of the same urgency, whatever their sizes. Nor do
-   large files shut out plain text of their own urgency.
+9. A crowd for one notice never shuts out another of the same urgency, whatever their sizes, and a
+   crowd in one language never shuts out another language of the same notice. Nor do large files
+   shut out plain text of their own urgency.
 10. Resumes that leave room on the link cost nobody an edition, and richer editions don't come back
     while resumes leave no room for them. They never lower a more urgent notice's ceiling.
+11. If the current version has my language, I get it in that language or a time to retry, however
+    busy the service is. A bad wish never costs me the notice.
 
 ## Other rules
 - Neither audience borrows what the other isn't using. An operator moves the split instead.
@@ -34,13 +37,24 @@ None.
 - A resume of a superseded version continues, and says `notice-status: superseded`. If the old
   version is dangerous, staff delete it, which stops its downloads at once. Its space on the disk
   is freed in the background.
-- Of two editions, the larger counts as the richer.
+- Of two editions in one language, the larger counts as the richer.
 - An edition can be added to a published version, but never replaced. It can't be empty.
 - An upload of part of a file gets 400, and one with a `Content-Encoding` gets 415.
-- A version can't be published without an edition, or after a later one.
+- A version can't be published without an edition in its main language, or after a later one.
+- A version has a language once it has an edition in it. So a new draft's `missing_languages` can
+  include its main one, and a version with no main language lacks them all.
+- An upload that names a language gets 409 if its version has no main language.
+- A `q` is well formed only as HTTP writes it, from 0 to 1 with up to three decimals. A wish with any
+  other parameter is skipped. If `?lang=` is repeated, each is a wish, in order.
 - Deleting the current version withdraws the notice (404), and the one before doesn't come back.
   Its ceilings and its count of requests are forgotten.
-- A new version keeps its notice's ceilings, which are in bytes.
+- A new version keeps its notice's ceilings, language by language. They're in bytes.
+- A language that a notice gains starts under the lowest ceiling that the notice had just before,
+  for that audience, with a full 15 s to wait. So does a version with no main language that follows
+  one that had it. That start isn't in the history, though its rises are.
+- A language that a new version lacks loses its ceilings and its count of requests, and is new if it
+  comes back. Its resumes go on, and their bytes count, but like a withdrawn notice's they aren't in
+  the status or in retry times.
 - A download that has been let in finishes with its edition, even if a new version is published.
   It keeps the urgency that it got in under.
 - A resume with no ETag gets 428, one with several ranges gets 400, and one whose edition is unknown
@@ -48,9 +62,10 @@ None.
   A HEAD's range is ignored.
 - In a long queue, a resume gets a retry time until what's left would get in as a new download.
   It queues at its version's urgency or the current version's, whichever is lower, and as routine
-  if the notice is withdrawn. The lightest edition that it's measured against is its own version's.
-- A download counts as one of a notice's few until it ends, even if it has stalled or its version
-  is superseded. A HEAD doesn't.
+  if the notice is withdrawn. The lightest edition that it's measured against is that of its own
+  version and language.
+- A download counts as one of its language's few until it ends, even if it has stalled or its
+  version is superseded. A HEAD doesn't.
 - Staff, and anyone with a wrong or revoked key, download from the public's share.
 - A reply is charged its real size, and up to about 150 bytes more for headers that the library may add.
   Plans for demand take a download's headers as 512 bytes.
@@ -73,7 +88,8 @@ None.
   counts only in the status and in retry times. A HEAD, a 304 and the list don't count at all.
 - A resume's bytes count at its notice's present urgency, whichever version they're from, and as
   routine if the notice is withdrawn. Its headers count at the size that they're charged.
-- A notice that has no ceiling doesn't get one until someone asks for a new download of it.
+- A language that has no ceiling doesn't get one until someone asks for a new download in it.
+- The status has a row for a language while it has a ceiling or recent requests.
 - In the status, `retry_for_streams` is the part of `told_to_retry` that the queue would have let in.
 - Downloads are sent as `no-store`. HTML and scripts are sent as plain text.
 - Ceilings outlast a restart, and counts of demand don't.
