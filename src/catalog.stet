@@ -1,5 +1,6 @@
 // What staff publish. A notice has numbered versions, and each version has its own editions.
 import json { Json }
+import ./language { Language }
 
 const name_letters = ascii_set("abcdefghijklmnopqrstuvwxyz0123456789-_.")
 
@@ -19,26 +20,51 @@ pub type Title = Text where 1 <= it.char_count() <= 200
 pub type Urgency = routine | important | critical
 pub Urgency is Json
 
-pub const max_editions = 16
+// What one version may hold.
+const max_editions_in_language = 16
+const max_editions = 64
+const max_version_bytes = 800_000_000
 
 // An edition is saved in one change, and the store limits that to 64 MiB.
 pub const max_edition_bytes = 50_000_000
 pub type EditionSize = Int where 1 <= it <= max_edition_bytes
 
 // One file of a version, such as a map or plain text. `tag` is its ETag, which no other has.
-pub data Edition { name: Name, tag: Text, media_type: Text, size: EditionSize, sha256: Text }
+// It has a language just if its version has a main one.
+pub data Edition {
+  name: Name,
+  tag: Text,
+  media_type: Text,
+  size: EditionSize,
+  sha256: Text,
+  language: Language? = none,
+}
 
 pub fn new_tag(version_number: Int, unique_id: Str) -> Text { "{version_number}-{unique_id}" }
 
 pub fn version_number_in(tag: Str) -> Int? { tag.cut('-').0.to_int() }
 
-// A version is a draft until it has `published_at`.
+// A version is a draft until it has `published_at`. `language` is its main one.
 pub data Version {
   title: Title,
   urgency: Urgency,
   editions: List<Edition> = [],
   published_at: Moment? = none,
-} where published_at is none or not editions.is_empty()
+  language: Language? = none,
+} where published_at is none or editions.any(each => each.language == language)
+
+pub fn Version.has_language(self, wanted: Language?) -> Bool {
+  @editions.any(each => each.language == wanted)
+}
+
+pub fn Version.has_room_for_edition(self, language: Language?) -> Bool {
+  @editions.size < max_editions
+    and @editions.count(each => each.language == language) < max_editions_in_language
+}
+
+pub fn Version.has_room_for_bytes(self, size: EditionSize) -> Bool {
+  @editions.sum(each => each.size) + size <= max_version_bytes
+}
 
 // Lightest first.
 pub fn Version.sizes(self) -> List<EditionSize> { @editions.map(each => each.size).sorted() }

@@ -6,6 +6,7 @@ import sha256
 import server/http { Request, Response, Staff }
 import server/verbs { Verbs }
 import ./catalog { Edition, EditionSize, Name, Notice, Status, Title, Urgency, Version }
+import ./language { Language, Tag }
 import ./state { Chunk, State, chunk_bytes, database }
 
 const upload_limits = http.Options {
@@ -26,27 +27,39 @@ pub fn add_routes(edit router: http.Router<Text>) {
   })
 }
 
-data EditionView is Json { name: Text, media_type: Text, size: Int, sha256: Text }
+data EditionView { name: Text, language: Text?, media_type: Text, size: Int, sha256: Text }
+EditionView is Json { writes_null = true }
 
-data VersionView is Json {
+data VersionView {
   number: Int,
   status: Status,
   title: Text,
   urgency: Urgency,
+  language: Text?,
   editions: List<EditionView>,
 }
+
+VersionView is Json { writes_null = true }
 
 fn view(state: State, name: Str, number: Int, version: Version) -> VersionView {
   notice = state.notices.get(name) else panic("a version has no notice")
   status = notice.status_of(number, version)
   editions = version.editions.sorted_by(each => -each.size).map(each => EditionView {
     name: each.name,
+    language: each.language,
     media_type: each.media_type,
     size: each.size,
     sha256: each.sha256,
   })
 
-  VersionView { number, status, title: version.title, urgency: version.urgency, editions }
+  VersionView {
+    number,
+    status,
+    title: version.title,
+    urgency: version.urgency,
+    language: version.language,
+    editions,
+  }
 }
 
 data Wanted is http.Query { from: Text = "" }
@@ -63,14 +76,19 @@ fn list_versions(_: Staff<Text>, request: Request, name: Name, wanted: Wanted) -
   })
 }
 
-data NewDraft is Json { title: Title, urgency: Urgency }
+data NewDraft is Json { title: Title, urgency: Urgency, language: Tag? }
 
 fn add_draft(caller: Staff<Text>, request: Request, name: Name, new: NewDraft) -> Response {
   database.write(request, caller, (state, _) => {
     notice = state.notices.get(name) else Notice {}
     number = notice.last_drafted + 1
     state.notices.put(name, Notice { ..notice, last_drafted: number })
-    version = Version { title: new.title, urgency: new.urgency }
+    version = Version {
+      title: new.title,
+      urgency: new.urgency,
+      language: new.language?.lower_ascii(),
+    }
+
     state.versions.insert((name, number), version)
     http.json_of(201, view(state, name, number, version))
   })
@@ -88,6 +106,7 @@ fn add_edition(
   check_is_whole_file(request, size)
   media_type = request.header("content-type") else "application/octet-stream"
   error.check(media_type.size <= 200, "the content type is too long")
+  named = language_of_upload(request)
   digest = request.compute(() => codec.hex(sha256.sha256(body.bytes)))
 
   database.write(request, caller, (state, tx) => {
@@ -96,8 +115,17 @@ fn add_edition(
       fail error.conflict("an edition can't be replaced, so add a version", code: "edition_exists")
     }
 
-    if version.editions.size >= catalog.max_editions {
+    if named is not none and version.language is none {
+      fail error.conflict("this version has no main language", code: "no_main_language")
+    }
+
+    written_in = named else version.language
+    if not version.has_room_for_edition(written_in) {
       fail error.conflict("this version has too many editions", code: "too_many_editions")
+    }
+
+    if not version.has_room_for_bytes(size) {
+      fail error.conflict("this version would be too large", code: "too_many_bytes")
     }
 
     tag = catalog.new_tag(number, tx.new_id())
@@ -105,10 +133,23 @@ fn add_edition(
       state.chunks.insert((tag, index), Chunk { bytes })
     }
 
-    version.editions.push(Edition { name: edition, tag, media_type, size, sha256: digest })
+    version.editions.push(Edition {
+      name: edition,
+      tag,
+      media_type,
+      size,
+      sha256: digest,
+      language: written_in,
+    })
+
     state.versions.put((name, number), version)
     http.json_of(201, view(state, name, number, version))
   })
+}
+
+fn language_of_upload(request: Request) -> Language? {
+  named = try request.header("content-language")
+  language.parse(named) else fail error.bad_request("give one language tag", code: "bad_language")
 }
 
 // The body is sent on as it is, so it can't be a part of the file, or a compressed form of it.
@@ -133,6 +174,10 @@ fn publish(caller: Staff<Text>, request: Request, name: Name, number: Int) -> Re
 
     if version.editions.is_empty() {
       fail error.conflict("upload an edition first", code: "no_editions")
+    }
+
+    if not version.has_language(version.language) {
+      fail error.conflict("upload an edition in the main language", code: "no_main_edition")
     }
 
     version.published_at = version.published_at else tx.now

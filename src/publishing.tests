@@ -1,6 +1,8 @@
 import tasks
 import server/scenarios { anonymous, kill, power_loss, start }
-import ./scene { new_draft, publish_draft, release, staff, upload, with_server }
+import ./scene {
+  new_draft, new_draft_in, publish_draft, release, staff, upload, upload_in, with_server,
+}
 
 with scenarios
 
@@ -176,5 +178,72 @@ test "an upload is kept just if its body is the whole file, as it's to be sent" 
       == if coding is :gzip { 415 } else if file[first..upto] == file { 201 } else { 400 }
     expect publish_draft("flood", 1).status() == if status == 201 { 200 } else { 409 }
     expect status != 201 or anonymous().get("/notices/flood").body == file
+  })
+}
+
+test "an edition is in the language that it names, or else the main one, in lower case" {
+  with_server(() => {
+    number = new_draft_in("EN-gb", "evac")
+    expect upload("evac", number, "text", "Leave now").status() == 201
+    expect publish_draft("evac", number).status() == 200
+    expect upload_in("zh-Hans", "evac", number, "text-zh", "Go").status() == 201
+    power_loss()
+    start([])
+
+    listed = staff().get("/notices/evac/versions")
+    expect listed.text_at("versions.0.language") == "en-gb"
+    expect listed.text_at("versions.0.editions.0.language") == "en-gb"
+    expect listed.text_at("versions.0.editions.1.language") == "zh-hans"
+  })
+}
+
+test "a draft or an upload whose language isn't one tag is a bad request" {
+  bad = each("e_s", "en, es", "", "*", "es-", "portuguese")
+  with_server(() => {
+    expect staff()
+        .post("/notices/evac/versions", draft.replace("}", `,"language":"` + bad + `"}`))
+        .status()
+      == 400
+
+    // The space keeps the test's client from leaving out an empty header.
+    expect upload_in(" {bad}", "evac", new_draft_in("en", "evac"), "text", "Go").status() == 400
+  })
+}
+
+test "a version with no main language shows null, and takes no translation" {
+  with_server(() => {
+    release("flood", [("text", "Leave now")])
+    expect upload_in("es", "flood", 1, "text-es", "Salga").status() == 409
+
+    listed = staff().get("/notices/flood/versions")
+    expect listed.json_at("versions.0.language") == "null"
+    expect listed.json_at("versions.0.editions.0.language") == "null"
+    expect listed.int_at("versions.0.editions.size") == 1 and not listed.body.contains("next")
+  })
+}
+
+test "publishing needs an edition in the main language, and no two languages share a name" {
+  with_server(() => {
+    number = new_draft_in("en", "evac")
+    expect upload_in("es", "evac", number, "text-es", "Salga").status() == 201
+    expect publish_draft("evac", number).status() == 409
+    expect upload_in("EN", "evac", number, "text", "Leave").status() == 201
+    expect upload_in("es", "evac", number, "text", "Salga").status() == 409
+    expect publish_draft("evac", number).status() == 200
+  })
+}
+
+test "a version takes 16 editions in a language, and 64 in all" {
+  with_server(() => {
+    number = new_draft_in("en", "evac")
+    for tag in ["en", "es", "vi", "ko"] {
+      for i in 0..16 {
+        expect upload_in(tag, "evac", number, "{tag}-{i}", "a").status() == 201
+      }
+
+      expect upload_in(tag, "evac", number, "more", "a").status() == 409
+    }
+
+    expect upload_in("fr", "evac", number, "more", "a").status() == 409
   })
 }

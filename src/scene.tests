@@ -64,6 +64,20 @@ pub fn release(name: Str, editions: [(Str, Str)], urgency: Str = "critical") {
   expect publish_draft(name, number).status() == 200
 }
 
+// Returns the new draft's number.
+pub fn new_draft_in(main_language: Str, name: Str, urgency: Str = "critical") -> Int {
+  body = json.object().put("title", "About {name}").put("urgency", urgency)
+  staff()
+    .post("/notices/{name}/versions", body.put("language", main_language).finish())
+    .int_at("number")
+}
+
+pub fn upload_in(language: Str, name: Str, number: Int, edition: Str, contents: Str) -> Reply {
+  staff()
+    .with_header("content-language", language)
+    .call_with_bytes("PUT", "/notices/{name}/versions/{number}/editions/{edition}", contents)
+}
+
 // Returns a file of `size` bytes that doesn't repeat itself, so a piece out of place shows.
 pub fn numbered(word: Str, size: Int) -> Text {
   var text = ""

@@ -43,8 +43,9 @@ def as_staff(method, path, body=None):
     return json.loads(contents) if contents else None
 
 
-def release(name, editions):
-    draft = as_staff("POST", f"/notices/{name}/versions", {"title": name, "urgency": "critical"})
+def release(name, editions, language=None):
+    new = {"title": name, "urgency": "critical", "language": language}
+    draft = as_staff("POST", f"/notices/{name}/versions", new)
     version = f"/notices/{name}/versions/{draft['number']}"
     for edition, contents in editions.items():
         as_staff("PUT", f"{version}/editions/{edition}", contents)

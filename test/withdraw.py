@@ -4,14 +4,17 @@ import os
 import sys
 
 sys.dont_write_bytecode = True
-from load import LARGEST, as_staff, call, release, start
+from load import LARGEST, STAFF, as_staff, call, release, start
 
 
 def main():
     server = start(STET_MEMORY="1G")
     try:
         atlas = os.urandom(LARGEST)
-        release("atlas", {f"map-{number}": atlas for number in range(16)})
+        release("atlas", {f"map-{number}": atlas for number in range(16)}, language="en")
+        one_more = call("PUT", "/notices/atlas/versions/1/editions/es", b"!", STAFF, {"content-language": "es"})
+        assert one_more[0].status == 409 and b"too_many_bytes" in one_more[1]
+
         resume = {"range": "bytes=-10", "if-range": call("HEAD", "/notices/atlas")[0].headers["etag"]}
         assert call("GET", "/notices/atlas", headers=resume)[1] == atlas[-10:]
 
