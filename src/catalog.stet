@@ -57,6 +57,13 @@ pub fn Version.has_language(self, wanted: Language?) -> Bool {
   @editions.any(each => each.language == wanted)
 }
 
+// The languages that it has an edition in, in alphabetical order.
+pub fn Version.languages(self) -> List<Language> {
+  var found = @editions.filter_map(each => each.language).sorted()
+  found.dedup()
+  found
+}
+
 pub fn Version.has_room_for_edition(self, language: Language?) -> Bool {
   @editions.size < max_editions
     and @editions.count(each => each.language == language) < max_editions_in_language

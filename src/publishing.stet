@@ -36,6 +36,7 @@ data VersionView {
   title: Text,
   urgency: Urgency,
   language: Text?,
+  missing_languages: List<Language>,
   editions: List<EditionView>,
 }
 
@@ -58,6 +59,8 @@ fn view(state: State, name: Str, number: Int, version: Version) -> VersionView {
     title: version.title,
     urgency: version.urgency,
     language: version.language,
+    missing_languages: state.languages_before(name, number)
+      .filter(each => not version.has_language(each)),
     editions,
   }
 }

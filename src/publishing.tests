@@ -247,3 +247,48 @@ test "a version takes 16 editions in a language, and 64 in all" {
     expect upload_in("fr", "evac", number, "more", "a").status() == 409
   })
 }
+
+// Newest first.
+fn missing_from(name: Str) -> List<Text> {
+  listed = staff().get("/notices/{name}/versions")
+  List.filled_by(
+    listed.int_at("versions.size"),
+    i => listed.json_at("versions.{i}.missing_languages"),
+  )
+}
+
+fn draft_with(languages: [Str]) -> Int {
+  number = new_draft_in("en", "evac")
+  for tag in languages {
+    expect upload_in(tag, "evac", number, tag, "Go").status() == 201
+  }
+
+  number
+}
+
+test "a version lacks languages only against the latest earlier published one that's stored" {
+  with_server(() => {
+    expect publish_draft("evac", draft_with(["vi", "en", "es"])).status() == 200
+    _ = draft_with(["fr"])
+    expect publish_draft("evac", draft_with(["ko", "en"])).json_at("missing_languages")
+      == `["es","vi"]`
+    _ = new_draft("evac")
+    expect missing_from("evac") == [`["en","ko"]`, `["es","vi"]`, `["en","es","vi"]`, "[]"]
+    expect upload_in("es", "evac", 3, "es", "Salga").json_at("missing_languages") == `["vi"]`
+
+    expect staff().delete("/notices/evac/versions/3").status() == 204
+    expect missing_from("evac")[0] == `["en","es","vi"]`
+    expect staff().delete("/notices/evac/versions/1").status() == 204
+    expect missing_from("evac") == ["[]", "[]"]
+  })
+}
+
+test "a notice doesn't miss another notice's languages" {
+  with_server(() => {
+    expect publish_draft("evac", draft_with(["en", "es"])).status() == 200
+    for name in ["eva", "evac-2", "flood"] {
+      for _ in 0..2 { _ = new_draft(name) }
+      expect missing_from(name) == ["[]", "[]"]
+    }
+  })
+}

@@ -5,6 +5,7 @@ import server/store
 import ./budget { Budget }
 import ./catalog { Edition, EditionSize, Notice, Status, Version }
 import ./history { Entry }
+import ./language { Language }
 
 pub const responder_role = 1
 pub const staff_role = 2
@@ -81,6 +82,18 @@ pub fn State.find_edition(self, name: Str, tag: Str) -> (Published, Edition)? {
   published = try @published(name, try catalog.version_number_in(tag))
   edition = try published.version.editions.first_where(each => each.tag == tag)
   (published, edition)
+}
+
+// Returns the languages of the latest published version before this one that's still stored.
+pub fn State.languages_before(self, name: Str, number: Int) -> List<Language> {
+  var found = List<Language>()
+  @versions.scan_reverse(name, (name, number), (_, earlier) => {
+    if earlier.published_at is none { return true }
+    found = earlier.languages()
+    false
+  })
+
+  found
 }
 
 spec fn State.byte_of(self, tag: Text, at: Int) -> u8? {
