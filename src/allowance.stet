@@ -1,7 +1,6 @@
 // The small part of each share that lists may take however busy their line is. It lets some people
 // find a notice in a surge, and adds little to the wait for a retry reply.
 import ./budget { Audience, Rate }
-import ./link { Booked }
 
 const one_part_in = 24
 
@@ -22,13 +21,14 @@ pub fn Accounts.try_spend(
   edit self,
   audience: Audience,
   rate: Rate,
-  bytes: Booked,
+  bytes: Size,
   now: MonotonicTime,
 ) -> Bool {
   edit account = @by_audience[Int(audience)]
   from = if account.rate == rate { max(account.paid_at, now) } else { now }
   if from > now + burst { return false }
-  account = Account { rate, paid_at: from + link.airtime(bytes, rate) * one_part_in }
+  airtime = (bytes * 1_000_000).ceil_div(rate) * 1us
+  account = Account { rate, paid_at: from + airtime * one_part_in }
   true
 }
 

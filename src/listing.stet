@@ -5,8 +5,9 @@ import server/http { IfSignedIn, Request }
 import server/verbs { Verbs }
 import ./allowance { Allowance }
 import ./budget { Audience }
-import ./catalog { Urgency }
+import ./catalog { Urgency, Version }
 import ./choice { Lane }
+import ./language { Language }
 import ./link { Link }
 import ./responders
 import ./state { State, database }
@@ -20,6 +21,7 @@ data NoticeView is Json {
   urgency: Urgency,
   version: Int,
   published_at: Moment?,
+  languages: List<Language>,
 }
 
 data NoticePage is Json { notices: List<NoticeView>, next: Text? }
@@ -66,8 +68,13 @@ fn page_of(state: State, cursor: Str) -> NoticePage {
       urgency: current.version.urgency,
       version: current.number,
       published_at: current.version.published_at,
+      languages: main_language_first(current.version),
     }
   })
 
   NoticePage { notices: page.items, next: page.next }
+}
+
+fn main_language_first(version: Version) -> List<Language> {
+  version.languages().sorted_by(each => each != version.language)
 }

@@ -1,6 +1,10 @@
+import json
 import tasks
 import server/scenarios { anonymous, wait }
-import ./scene { new_draft, new_responder, numbered, put_budget, release, staff, with_server }
+import ./scene {
+  new_draft, new_draft_in, new_responder, numbered, publish_draft, put_budget, release, staff,
+  upload_in, with_server,
+}
 
 with scenarios
 
@@ -55,5 +59,51 @@ test "some people still get the list in a long line of retry replies" {
 
     // Each counts as about 640 bytes, and 2 s of the allowance is 2,916. The last may overrun that.
     expect notices.has(503) and lists.count(status => status == 200) == 5
+  })
+}
+
+test "the list gives each notice's languages once, with the main one first" {
+  with_server(() => {
+    release("bins", [("text", "Tuesday")])
+    number = new_draft_in("ES", "evac")
+    for i, tag in ["zh-Hant", "es", "en", "zh-Hans", "en"] {
+      expect upload_in(tag, "evac", number, "text-{i}", "Go").status() == 201
+    }
+
+    expect publish_draft("evac", number).status() == 200
+    listed = anonymous().get("/notices")
+    expect listed.json_at("notices.0.languages") == "[]"
+    expect listed.json_at("notices.1.languages") == `["es","en","zh-hans","zh-hant"]`
+  })
+}
+
+// Each character of the titles takes six bytes in JSON.
+test "the largest page of the list is sent, or gets a retry time, when the line is long" {
+  set_time_limit(2m)
+  with_server(() => {
+    tags = List.filled_by(64, i => "abcdefgh-abcdefgh-abcdefgh-{i.zero_pad(8)}")
+    draft = json.object()
+      .put("title", "\u{1}".repeat(200))
+      .put("urgency", "routine")
+      .put("language", tags[0])
+      .finish()
+    for i in 0..50 {
+      name = "{i}".pad_end(80, '_')
+      expect staff().post("/notices/{name}/versions", draft).status() == 201
+      for tag in tags { expect upload_in(tag, name, 1, tag, "Go").status() == 201 }
+      expect publish_draft(name, 1).status() == 200
+    }
+
+    expect put_budget(100_000, 30).status() == 200
+    (_, lists) = tasks.all(
+      () => tasks.map_index(100, _ => anonymous().get("/notices/missing")),
+      () => {
+        wait(10ms)
+        tasks.map_index(2, _ => anonymous().get("/notices"))
+      },
+    )
+
+    expect lists.map(reply => reply.status()).sorted() == [200, 503]
+    expect lists.any(reply => reply.body.size > 180_000 and reply.int_at("notices.size") == 50)
   })
 }
