@@ -1,6 +1,7 @@
 // What staff publish. A notice has numbered versions, and each version has its own editions.
 import json { Json }
 import ./language { Language }
+import ./wishes
 
 const name_letters = ascii_set("abcdefghijklmnopqrstuvwxyz0123456789-_.")
 
@@ -62,6 +63,27 @@ pub fn Version.languages(self) -> List<Language> {
   var found = @editions.filter_map(each => each.language).sorted()
   found.dedup()
   found
+}
+
+// Returns the language for a reader with these wishes. It takes no account of load.
+pub fn Version.language_for(self, wished: [Language]) -> Language? {
+  // A reader whose first wish it has gets just that language, and every reader gets one that it
+  // has.
+  claim if wished.first() is some(first) and @has_language(first) { result == first }
+  claim @published_at is none or @has_language(result)
+
+  wishes.best_match(wished, @languages()) else @language
+}
+
+// Returns the version as its readers in one language see it, with only that language's editions.
+pub fn Version.in_language(self, language: Language?) -> Version {
+  require @has_language(language)
+
+  claim result.urgency == @urgency
+  claim every each in result.editions { each.language == language and @editions.has(each) }
+  claim every each in @editions { each.language != language or result.editions.has(each) }
+
+  Version { ..self, language, editions: @editions.filter(each => each.language == language) }
 }
 
 pub fn Version.has_room_for_edition(self, language: Language?) -> Bool {

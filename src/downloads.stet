@@ -7,11 +7,13 @@ import ./catalog { Edition, Name, Version }
 import ./ceiling { Ceiling }
 import ./choice
 import ./demand { Crowding, Outcome, Topic, Traffic }
+import ./language { Language }
 import ./link { Link }
 import ./responders
 import ./state { Published, State, database }
 import ./transfer { Admission, Span }
 import ./under_way
+import ./wishes
 
 pub fn add_routes(edit router: http.Router<Text>) { router.stream("GET /notices/:name", download) }
 
@@ -78,6 +80,12 @@ fn resumed_tag(request: Request) -> Text? {
   fail error.new(428, "to resume, send the download's ETag as If-Range", code: "etag_required")
 }
 
+fn language_for(request: Request, version: Version) -> Language? {
+  if version.language is none { return none }
+  query = request.target().cut('?').1 else ""
+  version.language_for(wishes.read(query, request.header_bytes("accept-language") else []))
+}
+
 fn begin(edit out: http.Stream, request: Request, topic: Topic) {
   // It sends what was chosen for this audience's lane, and asks for a stream under that
   // edition's limits. It turns a request away only if nothing was chosen, or the stream was gone.
@@ -86,17 +94,18 @@ fn begin(edit out: http.Stream, request: Request, topic: Topic) {
       and wanted == topic
       and audience == topic.audience
       and last State.current(_, _) returned some(found)
-      and last choice.choose(version, _, given) returned some(chosen)
-      and version == found.version
+      and last choice.choose(offered, _, given) returned some(chosen)
+      and last language_for(_, _) returned settled
+      and offered == found.version.in_language(settled)
       and given == seen
-      and held_under == choice.limits_of(version.urgency, seen.standing(version, chosen.size))
+      and held_under == choice.limits_of(offered.urgency, seen.standing(offered, chosen.size))
   }
 
   claim before send(_, _, _, _, sent, _, admitted) {
-    last choice.choose(version, _, seen) returned some(chosen)
+    last choice.choose(offered, _, seen) returned some(chosen)
       and sent == chosen
-      and admitted.urgency == version.urgency
-      and admitted.standing == seen.standing(version, chosen.size)
+      and admitted.urgency == offered.urgency
+      and admitted.standing == seen.standing(offered, chosen.size)
   }
 
   claim before turn_away(_, _, _, _) {
@@ -104,10 +113,11 @@ fn begin(edit out: http.Stream, request: Request, topic: Topic) {
   }
 
   current = error.found(database.state().current(topic.name))
+  version = current.version.in_language(language_for(request, current.version))
   ceiling = shared_state.read(Traffic, demand => demand.ceiling(topic))
   lane = transfer.lane_for(topic)
-  given_streams = choice.choose(current.version, ceiling, lane.with_free_streams())
-  choice_now = choice.choose(current.version, ceiling, lane)
+  given_streams = choice.choose(version, ceiling, lane.with_free_streams())
+  choice_now = choice.choose(version, ceiling, lane)
   cause: Crowding = if choice_now == given_streams { :queue } else { :streams }
   edition = choice_now else return turn_away(edit out, request, topic, :told_to_retry(cause))
   span = match request.check_preconditions(http_version(edition)) {
@@ -116,13 +126,10 @@ fn begin(edit out: http.Stream, request: Request, topic: Topic) {
     other => return send_no_file(edit out, request, topic, edition, other)
   }
 
-  admission = Admission {
-    urgency: current.version.urgency,
-    standing: lane.standing(current.version, edition.size),
-  }
+  admission = Admission { urgency: version.urgency, standing: lane.standing(version, edition.size) }
 
   was_sent = transfer.try_with_stream(request, topic.audience, admission.limits(), () => {
-    count(request, topic, outcome_of(current.version, ceiling, edition, cause))
+    count(request, topic, outcome_of(version, ceiling, edition, cause))
     send(edit out, request, topic, current, edition, span, admission)
   })
 
@@ -133,21 +140,21 @@ fn begin(edit out: http.Stream, request: Request, topic: Topic) {
 
 fn resume(edit out: http.Stream, request: Request, topic: Topic, tag: Str) {
   // It gets in only if that many bytes would, at the urgency that `resume_urgency` gave.
-  claim before send(_, _, _, found, _, part, admitted) {
+  claim before send(_, _, _, found, sent, part, admitted) {
     last transfer.lane_for(wanted) returned seen
       and wanted == topic
-      and last choice.resume_urgency(version, _) returned ranked
-      and version == found.version
+      and last choice.resume_urgency(own, _) returned ranked
+      and own == found.version.in_language(sent.language)
       and admitted.urgency == ranked
       and part is some(asked)
-      and seen.admits(version, ranked, asked.upto - asked.first)
-      and admitted.standing == seen.standing(version, asked.upto - asked.first)
+      and seen.admits(own, ranked, asked.upto - asked.first)
+      and admitted.standing == seen.standing(own, asked.upto - asked.first)
   }
 
   claim before transfer.try_with_stream(_, audience, held_under, _) {
     audience == topic.audience
-      and last choice.may_resume(version, ranked, size, seen) returned true
-      and held_under == choice.limits_of(ranked, seen.standing(version, size))
+      and last choice.may_resume(own, ranked, size, seen) returned true
+      and held_under == choice.limits_of(ranked, seen.standing(own, size))
   }
 
   (published, edition) = database.state().find_edition(topic.name, tag) else fail transfer.gone()
@@ -159,21 +166,17 @@ fn resume(edit out: http.Stream, request: Request, topic: Topic, tag: Str) {
 
   lane = transfer.lane_for(topic)
   bytes = span.upto - span.first
-  urgency = choice.resume_urgency(published.version, database.state().current(topic.name)?.version)
-  admission = Admission {
-    urgency,
-    standing: lane.standing(published.version, bytes),
-    resume_of: topic,
-  }
-
-  was_sent = choice.may_resume(published.version, urgency, bytes, lane)
+  version = published.version.in_language(edition.language)
+  urgency = choice.resume_urgency(version, database.state().current(topic.name)?.version)
+  admission = Admission { urgency, standing: lane.standing(version, bytes), resume_of: topic }
+  was_sent = choice.may_resume(version, urgency, bytes, lane)
     and transfer.try_with_stream(request, topic.audience, admission.limits(), () => {
       count(request, topic, :resumed)
       send(edit out, request, topic, published, edition, span, admission)
     })
 
   if was_sent { return }
-  is_queue_short = choice.may_resume(published.version, urgency, bytes, lane.with_free_streams())
+  is_queue_short = choice.may_resume(version, urgency, bytes, lane.with_free_streams())
   cause: Crowding = if is_queue_short { :streams } else { :queue }
   turn_away(edit out, request, topic, :resume_refused(cause))
 }
@@ -249,6 +252,7 @@ fn labeled(take head: Response, topic: Topic, published: Published, edition: Edi
 
   claim Response.header(name: http.HeaderToSet.of("etag")) called
 
+  if edition.language is some(tag) { head = head.header("content-language", tag) }
   head
     .header("cache-control", "no-store")
     .header("accept-ranges", "bytes")

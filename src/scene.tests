@@ -1,7 +1,7 @@
 // Helpers for the tests that run the real server on a simulated network, disk and clock.
 import json
 import tasks
-import server/scenarios { Reply, TestClient, as_user, wait }
+import server/scenarios { Reply, TestClient, anonymous, as_user, wait }
 import ./main
 
 const staff_token = "a-long-token-for-sam"
@@ -76,6 +76,37 @@ pub fn upload_in(language: Str, name: Str, number: Int, edition: Str, contents: 
   staff()
     .with_header("content-language", language)
     .call_with_bytes("PUT", "/notices/{name}/versions/{number}/editions/{edition}", contents)
+}
+
+// Adds an edition such as "text-es", which has this size and whose words are its own name.
+pub fn add_edition(name: Str, number: Int, edition: Str, size: Int) {
+  language = edition.cut('-').1 else panic("the edition's name has no language")
+  expect upload_in(language, name, number, edition, numbered(edition, size)).status() == 201
+}
+
+// Publishes a new version, whose editions are as `add_edition` makes them.
+pub fn release_in(
+  main_language: Str,
+  name: Str,
+  editions: [(Str, Int)],
+  urgency: Str = "critical",
+) {
+  number = new_draft_in(main_language, name, urgency)
+  for (edition, size) in editions { add_edition(name, number, edition, size) }
+  expect publish_draft(name, number).status() == 200
+}
+
+pub fn release_evac() {
+  release_in("en", "evac", [
+    ("map-en", 3_000_000),
+    ("text-en", 2_000),
+    ("map-es", 3_100_000),
+    ("text-es", 2_300),
+  ])
+}
+
+pub fn wishing(accept_language: Str) -> TestClient {
+  anonymous().with_header("accept-language", accept_language)
 }
 
 // Returns a file of `size` bytes that doesn't repeat itself, so a piece out of place shows.

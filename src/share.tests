@@ -3,8 +3,9 @@ import tasks
 import server/scenarios { Reply, TestClient, anonymous, wait }
 import ./catalog { Urgency }
 import ./scene {
-  allowed_bytes, new_draft, new_responder, numbered, publish_draft, put_budget, release, resuming,
-  size_of, staff, staff_routes, stall, steadily, with_key, with_server, with_settings,
+  allowed_bytes, new_draft, new_draft_in, new_responder, numbered, publish_draft, put_budget,
+  release, resuming, size_of, staff, staff_routes, stall, steadily, with_key, with_server,
+  with_settings,
 }
 
 with scenarios
@@ -298,6 +299,12 @@ table Media | content_type: Str {
   office    | "application/vnd.openxmlformats-officedocument.wordprocessingml.document"
 }
 
+table Wording | language: Str? {
+  unstated    | none
+  short_tag   | "en"
+  longest_tag | "abcdefgh-abcdefgh-abcdefgh-abcdefgh"
+}
+
 // All that a reply's headers and its place in the queue can depend on, besides what was asked.
 data Setting {
   caller: Caller,
@@ -305,6 +312,7 @@ data Setting {
   edition_name_size: NameSize,
   file_size: FileSize,
   media: Media,
+  wording: Wording,
   urgency: Urgency,
   is_behind_tls: Bool,
 }
@@ -359,7 +367,12 @@ fn Ask.send(self, client: TestClient, path: Str, began: Reply) -> Reply {
 // Publishes the notice, and returns its path.
 fn Setting.publish(self) -> Text {
   name = "n".repeat(@name_size)
-  edition = "/notices/{name}/versions/{new_draft(name, @urgency.name)}/editions/{"e".repeat(@edition_name_size)}"
+  number = match @wording.language {
+    some(tag) => new_draft_in(tag, name, @urgency.name)
+    none => new_draft(name, @urgency.name)
+  }
+
+  edition = "/notices/{name}/versions/{number}/editions/{"e".repeat(@edition_name_size)}"
   uploader = staff().with_header("content-type", @media.content_type)
   expect uploader.call_with_bytes("PUT", edition, numbered("go", @file_size)).status() == 201
   expect publish_draft(name, 1).status() == 200
@@ -503,6 +516,7 @@ test "no flood of another kind of request takes the quarter from a notice of any
     edition_name_size: 10,
     file_size: 200,
     media: :plain,
+    wording: :unstated,
     urgency,
     is_behind_tls: false,
   }

@@ -6,7 +6,7 @@ import server/http { Request, Response }
 
 // A Response can't list its headers, so a new one has to be named here.
 const header_names: List<Text> = [
-  "accept-ranges", "cache-control", "content-disposition", "content-range",
+  "accept-ranges", "cache-control", "content-disposition", "content-language", "content-range",
   "content-security-policy", "content-type", "etag", "notice-edition", "notice-share",
   "notice-status", "notice-version", "referrer-policy", "retry-after", "x-content-type-options",
 ]

@@ -1,0 +1,134 @@
+// Scenes of which language a reader is sent.
+import tasks
+import server/scenarios { Reply, anonymous, wait }
+import ./scene {
+  add_edition, new_draft_in, numbered, publish_draft, put_budget, release, release_evac, release_in,
+  resuming, staff, wishing, with_server,
+}
+
+with scenarios
+
+test "a reader gets the first wish that can be met, and otherwise the main language" {
+  with_server(() => {
+    release_evac()
+    for edition in ["text-zh-hans", "text-zh-hant"] { add_edition("evac", 1, edition, 1_500) }
+    expect anonymous().get("/notices").json_at("notices.0.languages")
+      == `["en","es","zh-hans","zh-hant"]`
+    expect anonymous().call("HEAD", "/notices/evac", "").header("notice-edition") == "map-en"
+
+    for (query, accepted, language) in [
+      ("", "es-MX,en;q=0.8", "es"),
+      ("", "fr, en;q=0.5, ES;q=0.9", "es"),
+      ("", "es;q=0, *", "en"),
+      ("", "zh-Hant-TW", "zh-hant"),
+      ("", "zh", "zh-hans"),
+      ("", ";;, e_s, es;q=high", "en"),
+      ("?lang=en", "es", "en"),
+      ("?lang=fr", "es", "es"),
+      ("?lang=!", "es", "es"),
+      ("?lang=%zz&lang=%ff&lang=", "es", "es"),
+      ("?lang=fr&lang=zh", "es", "zh-hans"),
+    ] {
+      path = "/notices/evac{query}"
+      begun = wishing(accepted).with_header("range", "bytes=0-2").get(path)
+      for reply in [wishing(accepted).call("HEAD", path, ""), begun] {
+        expect reply.header("content-language") == language
+        expect reply.header("notice-edition").ends_with("-{language}")
+      }
+    }
+  })
+}
+
+test "wishes may come on several lines, and beside bytes that aren't text" {
+  with_server(() => {
+    release_in("en", "evac", [("text-en", 20), ("text-es", 20)])
+    request = concat([
+      "GET /notices/evac HTTP/1.1\r\nhost: localhost\r\naccept-language: fr, espa",
+      [0xf1],
+      "ol\r\naccept-language: es\r\n\r\n",
+    ])
+
+    reply = scenarios.write_bytes("reader", request, 1s)
+    expect reply.contains("content-language: es\r\n")
+  })
+}
+
+test "a version with no main language is sent as it is, whatever is wished" {
+  with_server(() => {
+    release("flood", [("english", "Leave now"), ("spanish", "Salga ahora")])
+    reply = wishing("en").get("/notices/flood?lang=en")
+    expect reply.body == "Salga ahora" and not reply.contains("content-language")
+  })
+}
+
+test "a new version that lacks a language is sent in the main one, and a resume keeps its own" {
+  with_server(() => {
+    release_evac()
+    began = wishing("es").with_header("range", "bytes=0-999").get("/notices/evac")
+    number = new_draft_in("en", "evac")
+    add_edition("evac", number, "text-en", 500)
+    expect staff().get("/notices/evac/versions").json_at("versions.0.missing_languages") == `["es"]`
+    expect publish_draft("evac", number).status() == 200
+    expect wishing("es").get("/notices/evac").body == numbered("text-en", 500)
+
+    rest = resuming(anonymous(), began, "1000-").get("/notices/evac?lang=en")
+    expect began.body + rest.body == numbered("map-es", 3_100_000)
+    expect rest.header("content-language") == "es" and rest.header("notice-status") == "superseded"
+
+    add_edition("evac", number, "text-es", 600)
+    expect staff().get("/notices/evac/versions").json_at("versions.0.missing_languages") == "[]"
+    expect wishing("es").get("/notices/evac").body == numbered("text-es", 600)
+  })
+}
+
+test "a client that has one language is still sent another" {
+  with_server(() => {
+    release_in("en", "evac", [("text-en", 20), ("text-es", 20)])
+    poller =
+      anonymous().with_header("if-none-match", anonymous().get("/notices/evac").header("etag"))
+    expect poller.get("/notices/evac").status() == 304
+    expect poller.get("/notices/evac?lang=es").body == numbered("text-es", 20)
+  })
+}
+
+// The share is 10,000 bytes a second, so a piece is 500.
+fn set_small_budget() { expect put_budget(20_000, 50).status() == 200 }
+
+test "in a crowd, a reader steps down within their language, and then gets a retry time" {
+  with_server(() => {
+    set_small_budget()
+    release_in("en", "evac", [("text-en", 100), ("map-vi", 30_000), ("leaflet-vi", 4_000)])
+    replies = tasks.map_index(120, _ => wishing("vi, en").get("/notices/evac"))
+    outcomes = replies.map(reply => if reply.status() == 503 {
+      "retry"
+    } else {
+      reply.header("notice-edition")
+    })
+
+    expect Set.of(outcomes) == Set.of(["map-vi", "leaflet-vi", "retry"])
+  })
+}
+
+// Returns the reply to `ask`, which comes while a crowd for another notice has filled the queue.
+fn in_long_queue(ask: concurrent fn() -> Reply) -> Reply {
+  release("roads", [("text", numbered("roads", 100))])
+  tasks.all(
+    () => tasks.map_index(120, _ => anonymous().get("/notices/roads")),
+    () => {
+      wait(200ms)
+      ask()
+    },
+  ).1
+}
+
+test "a resume is measured against the lightest edition of its own version and language" {
+  (bytes, status) = each((4_000, 206), (4_001, 503))
+  with_server(() => {
+    set_small_budget()
+    release_in("en", "evac", [("text-en", 100), ("map-vi", 30_000), ("leaflet-vi", 4_000)])
+    began = wishing("vi").call("HEAD", "/notices/evac", "")
+    release_in("en", "evac", [("text-en", 100), ("text-vi", 100)])
+    client = resuming(wishing("en"), began, "-{bytes}")
+    expect in_long_queue(() => client.get("/notices/evac")).status() == status
+  })
+}
