@@ -65,6 +65,11 @@ pub fn Version.languages(self) -> List<Language> {
   found
 }
 
+// What its readers are divided by, which is `none` alone if it has no main language.
+pub fn Version.served_in(self) -> List<Language?> {
+  if @language is none { [none] } else { @languages().map(each => some(each)) }
+}
+
 // Returns the language for a reader with these wishes. It takes no account of load.
 pub fn Version.language_for(self, wished: [Language]) -> Language? {
   // A reader whose first wish it has gets just that language, and every reader gets one that it

@@ -1,5 +1,6 @@
 // The largest edition of a notice that an audience is offered. It drops at once, and rises slowly.
 import ./catalog { Edition, EditionSize, Version }
+import ./language { Language }
 import ./plan { Sizes }
 
 // How many seconds in a row there must be room before each step up.
@@ -75,6 +76,23 @@ pub fn Ceiling.next(
   if step > min(affordable, comfortable) { return Ceiling { ..self, calm_seconds: 0 } }
   if @calm_seconds + 1 < calm_needed { return Ceiling { ..self, calm_seconds: @calm_seconds + 1 } }
   if step == sizes.last() { Ceiling {} } else { Ceiling { max_bytes: step } }
+}
+
+// One audience's ceilings for a notice. Each of its languages is here, even if it has no ceiling.
+pub data Ceilings { by_language: Map<Language?, Ceiling> = Map() }
+
+pub fn Ceilings.of(self, language: Language?) -> Ceiling {
+  @by_language.get(language) else Ceiling {}
+}
+
+// Returns none if no language has a ceiling.
+pub fn Ceilings.lowest(self) -> EditionSize? {
+  @by_language.filter_map((_, ceiling) => ceiling.max_bytes).min()
+}
+
+// Returns the ceilings once the notice has just these languages.
+pub fn Ceilings.carried_to(self, languages: [Language?]) -> Ceilings {
+  Ceilings { by_language: Map.of(languages, language => (language, @of(language))) }
 }
 
 // The rest only states the rules, and the server doesn't call it.

@@ -1,4 +1,5 @@
-// Decides what one request gets: which edition, or when to try again.
+// Decides what one request gets: which edition, or when to try again. Its language is settled by
+// then. So each language is a notice of its own here, and a version has only that one's editions.
 import ./budget { Rate }
 import ./catalog { Edition, Urgency, Version }
 import ./ceiling { Ceiling }

@@ -1,13 +1,13 @@
-// Counts the recent requests for each notice, and once a second moves the ceilings to suit them.
-// It works in memory, so that a slow or full disk can't stop the service from stepping down.
+// Counts the recent requests for each language of each notice, and once a second moves the ceilings
+// to suit them. It works in memory, so that a slow or full disk can't stop it from stepping down.
 import json { Json }
 import shared_state { Queue, SharedState, Table, Visitor }
 import ./budget { Audience }
-import ./catalog { EditionSize }
-import ./ceiling { Ceiling }
+import ./ceiling { Ceiling, Ceilings }
 import ./history { Entry, Event, Reading }
+import ./language { Language }
 import ./plan { Load, Resumed }
-import ./state { Published, State }
+import ./state { Published, SavedCeiling, SavedCeilings, State }
 
 pub const window_seconds = 30
 
@@ -89,8 +89,8 @@ fn sum_of(tallies: [Tally]) -> Tally {
   }
 }
 
-// An audience and the name of a notice.
-pub data Topic { audience: Audience, name: Text }
+// An audience, the name of a notice and one of its languages.
+pub data Topic { audience: Audience, name: Text, language: Language? = none }
 
 // What was counted in each second of the window.
 type Window<T> { this_second: T, past_seconds: List<T> = [] }
@@ -100,16 +100,11 @@ fn Window.end_second(edit self, take nothing: T) {
   if @past_seconds.size > window_seconds { _ = @past_seconds.remove(0) }
 }
 
-type Watch {
-  requests: Window<Tally> = Window { this_second: Tally {} },
-  ceiling: Ceiling = Ceiling {},
-}
-
-fn Watch.tally(self) -> Tally { sum_of(@requests.past_seconds) }
-
 // A topic is watched while it has recent requests or a ceiling.
 pub type Demand {
-  watches: Table<Topic, Watch> = Table(),
+  requests: Table<Topic, Window<Tally>> = Table(),
+  // By audience and notice, for as long as any of the notice's languages has a ceiling.
+  ceilings: Table<(Audience, Text), Ceilings> = Table(),
   // These are kept apart, since a resume can go on after its notice has stopped being watched.
   resumed_bytes: Table<Topic, Window<Size>> = Table(),
   // How long each audience's share would take to give every recent request its lightest edition.
@@ -123,22 +118,25 @@ pub locked port Traffic = SharedState<Demand>
 // It begins with the saved ceilings, so that a restart in a surge doesn't bring the maps back.
 pub fn new(state: State) -> SharedState<Demand> {
   var demand = Demand {}
-  for ((audience_name, name), max_bytes) in state.ceilings.all().to_list() {
+  for ((audience_name, name), saved) in state.ceilings.all().to_list() {
     audience = Audience.from_name(audience_name) else panic("a ceiling has an unknown audience")
-    demand.watches.put(Topic { audience, name }, Watch { ceiling: Ceiling { max_bytes } })
+    by_language =
+      Map.of(saved.by_language, each => (each.language, Ceiling { max_bytes: each.max_bytes }))
+    demand.ceilings.put((audience, name), Ceilings { by_language })
   }
 
   shared_state.new(demand, Demand.visit_tables)
 }
 
 fn Demand.visit_tables(edit self, edit visitor: Visitor) {
-  @watches.visit(edit visitor)
+  @requests.visit(edit visitor)
+  @ceilings.visit(edit visitor)
   @resumed_bytes.visit(edit visitor)
   @unsaved.visit(edit visitor)
 }
 
 pub fn Demand.count(edit self, topic: Topic, outcome: Outcome) {
-  @watches.get_or_insert(topic, Watch {}).requests.this_second.count(outcome)
+  @requests.get_or_insert(topic, Window { this_second: Tally {} }).this_second.count(outcome)
 }
 
 // Call this when the bytes have been sent.
@@ -147,20 +145,41 @@ pub fn Demand.count_resumed(edit self, topic: Topic, bytes: Size) {
 }
 
 pub fn Demand.ceiling(self, topic: Topic) -> Ceiling {
-  @watches.get(topic)?.ceiling else Ceiling {}
+  @ceilings.get((topic.audience, topic.name))?.of(topic.language) else Ceiling {}
+}
+
+// `languages` are all those that the topic's notice has.
+fn Demand.set_ceiling(edit self, topic: Topic, languages: [Language?], ceiling: Ceiling) {
+  edit ceilings =
+    @ceilings.get_or_insert((topic.audience, topic.name), Ceilings {}.carried_to(languages))
+  ceilings.by_language[topic.language] = ceiling
+}
+
+fn Demand.tally(self, topic: Topic) -> Tally {
+  sum_of((@requests.get(topic) else return Tally {}).past_seconds)
 }
 
 pub fn Demand.time_to_clear(self, audience: Audience) -> Duration {
   @seconds_to_clear[Int(audience)] * 1s
 }
 
-// Returns each of the audience's watched notices, with its requests in the last window.
-pub fn Demand.recent(self, audience: Audience) -> List<(Topic, Tally)> {
-  @topics_of(audience).map(topic => (topic, @watches.at(topic).tally()))
+// Returns each of the audience's watched topics, with its ceiling and its requests in the last
+// window.
+pub fn Demand.recent(self, audience: Audience) -> List<(Topic, Ceiling, Tally)> {
+  @topics_of(audience).map(topic => (topic, @ceiling(topic), @tally(topic)))
 }
 
 fn Demand.topics_of(self, audience: Audience) -> List<Topic> {
-  @watches.keys_where((topic, _) => topic.audience == audience).sorted_by(topic => topic.name[..])
+  var topics = Set.of(@requests.keys())
+  @ceilings.each(((whose, name), ceilings) => {
+    for language, ceiling in ceilings.by_language {
+      if ceiling.max_bytes is not none { topics.add(Topic { audience: whose, name, language }) }
+    }
+  })
+
+  topics.keys()
+    .filter(topic => topic.audience == audience)
+    .sorted_by(topic => (topic.name, topic.language else ""))
 }
 
 // Oldest first.
@@ -171,37 +190,52 @@ pub fn Demand.unsaved_entries(self) -> List<Entry> {
 }
 
 // Returns the rows for `State.ceilings`.
-pub fn Demand.ceilings(self) -> List<((Text, Text), EditionSize)> {
-  var rows = List<((Text, Text), EditionSize)>()
-  @watches.each((topic, watch) => {
-    if watch.ceiling.max_bytes is some(most) {
-      rows.push(((topic.audience.name, topic.name), most))
-    }
-  })
+pub fn Demand.ceilings_to_save(self) -> List<((Text, Text), SavedCeilings)> {
+  @ceilings.keys().map(((audience, name)) => {
+    by_language = @ceilings.at((audience, name)).by_language
+      .map((language, ceiling) => { SavedCeiling { language, max_bytes: ceiling.max_bytes } })
 
-  rows
+    ((audience.name, name), SavedCeilings { by_language })
+  })
 }
 
 pub fn Demand.mark_saved(edit self, count: Size) {
   for _ in 0..count { @unsaved.pop_front() }
 }
 
+// Keeps to the languages that each notice now has, and forgets any others.
+fn Demand.follow(edit self, state: State) {
+  names = Set.of(@requests.keys().map(topic => topic.name) + @ceilings.keys().map(key => key.1))
+  current = state.current_versions(names)
+  @requests.retain(
+    (topic, _) => current.get(topic.name)?.version.has_language(topic.language) else false
+  )
+  for key in @ceilings.keys() {
+    languages = current.get(key.1)?.version.served_in() else []
+    @ceilings.put(key, @ceilings.at(key).carried_to(languages))
+  }
+}
+
 // Call this once a second.
 pub fn Demand.review(edit self, state: State, now: Moment) {
   @reviews += 1
-  @watches.retain((topic, _) => state.current(topic.name) is not none)
+  @follow(state)
+  for topic in @requests.keys() { @requests.at_to_edit(topic).end_second(Tally {}) }
   for topic in @resumed_bytes.keys() { @resumed_bytes.at_to_edit(topic).end_second(0) }
   for audience in Audience.all { @review_audience(state, audience, now) }
   @resumed_bytes.retain((_, window) => window.past_seconds.sum() > 0)
-  @watches.retain((_, watch) => watch.ceiling != Ceiling {} or watch.tally() != Tally {})
+  @requests.retain((_, window) => sum_of(window.past_seconds) != Tally {})
+  @ceilings.retain((_, ceilings) => ceilings.lowest() is not none)
 }
 
 // A withdrawn notice's earlier versions can still be resumed, and rank as routine.
 fn Demand.resumed(self, state: State, audience: Audience) -> Resumed {
+  topics = @resumed_bytes.keys_where((each, _) => each.audience == audience)
+  current = state.current_versions(Set.of(topics.map(topic => topic.name)))
   var resumed = Resumed {}
-  for topic in @resumed_bytes.keys_where((each, _) => each.audience == audience) {
+  for topic in topics {
     bytes = @resumed_bytes.at(topic).past_seconds.sum()
-    match state.current(topic.name)?.version.urgency else :routine {
+    match current.get(topic.name)?.version.urgency else :routine {
       :routine => resumed.routine += bytes
       :important => resumed.important += bytes
       :critical => resumed.critical += bytes
@@ -213,14 +247,17 @@ fn Demand.resumed(self, state: State, audience: Audience) -> Resumed {
 
 fn Demand.review_audience(edit self, state: State, audience: Audience, now: Moment) {
   topics = @topics_of(audience)
-  notices = topics.map(topic => state.current(topic.name) else panic("it was withdrawn"))
+  current = state.current_versions(Set.of(topics.map(topic => topic.name)))
+  notices = topics.map(topic => {
+    whole = current.get(topic.name) else panic("it was withdrawn")
+    Published { ..whole, version: whole.version.in_language(topic.language) }
+  })
+
   var loads = List<Load>(), with_resumes = List<Load>()
   for i, topic in topics {
-    edit watch = @watches.at_to_edit(topic)
-    watch.requests.end_second(Tally {})
-    (version, tally) = (notices[i].version, watch.tally())
+    (version, tally) = (notices[i].version, @tally(topic))
 
-    // allow(slow-guard): a version has at most 16 editions.
+    // allow(slow-guard): a language has at most 16 editions.
     load = Load {
       urgency: version.urgency,
       requests: tally.new_downloads(),
@@ -239,7 +276,7 @@ fn Demand.review_audience(edit self, state: State, audience: Audience, now: Mome
   @seconds_to_clear[Int(audience)] = plan.least_bytes(with_resumes) / share
 
   for i, topic in topics {
-    // A notice that's watched only for its resumes is left as one that nobody has asked for.
+    // A topic that's watched only for its resumes is left as one that nobody has asked for.
     was = @ceiling(topic)
     next = if loads[i].requests == 0 and was.max_bytes is none {
       was
@@ -247,7 +284,10 @@ fn Demand.review_audience(edit self, state: State, audience: Audience, now: Mome
       was.next(loads[i].sizes, affordable[i].size, comfortable[i].size)
     }
 
-    @watches.at_to_edit(topic).ceiling = next
+    if next != was {
+      @set_ceiling(topic, current[topic.name].version.served_in(), next)
+    }
+
     if next.max_bytes != was.max_bytes {
       bytes_for_others = granted - affordable[i].bytes()
       reading = Reading {
@@ -282,7 +322,7 @@ fn Demand.note_move(
 }
 
 fn Demand.note_crowding(edit self, topic: Topic, notice: Published, now: Moment) {
-  tally = @watches.at(topic).tally()
+  tally = @tally(topic)
   retry_for_queue = tally.told_to_retry - tally.retry_for_streams
   sentences = [
     ("a long queue", tally.lighter_for_queue, retry_for_queue),
@@ -297,13 +337,15 @@ fn Demand.note_crowding(edit self, topic: Topic, notice: Published, now: Moment)
 fn Demand.note(edit self, topic: Topic, notice: Published, event: Event, why: Str, at: Moment) {
   offered = @ceiling(topic).edition_of(notice.version).name
   if @unsaved.size() >= max_unsaved {
-    return Log.line("not saved in the history: {topic.name} {event.name} for {topic.audience.name}")
+    what = topic.language.map(tag => "{topic.name} in {tag}") else topic.name
+    return Log.line("not saved in the history: {what} {event.name} for {topic.audience.name}")
   }
 
   @unsaved.push_back(Entry {
     at,
     audience: topic.audience,
     notice: topic.name,
+    language: topic.language,
     version: notice.number,
     event,
     offered,

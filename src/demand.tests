@@ -57,7 +57,7 @@ test "the map comes back only if demand for it would leave a quarter of the shar
   (requests, comes_back) = each((67, true), (68, false))
   (state, topic) = (state_with([("flood", :critical)]), Topic { audience: :public, name: "flood" })
   var demand = Demand {}
-  demand.watches.put(topic, Watch { ceiling: Ceiling { max_bytes: text_size } })
+  demand.set_ceiling(topic, [none], Ceiling { max_bytes: text_size })
   demand.ask(topic, requests)
   for _ in 0..15 {
     expect not demand.offers_map(topic)
@@ -73,7 +73,7 @@ test "the map comes back only if resumes leave room for it, with a quarter of th
   var demand = Demand {}
   for second in 0..45 {
     if second == 30 {
-      demand.watches.put(topic, Watch { ceiling: Ceiling { max_bytes: text_size } })
+      demand.set_ceiling(topic, [none], Ceiling { max_bytes: text_size })
       demand.ask(topic, 1)
     }
 

@@ -3,6 +3,7 @@ import error
 import shared_state
 import server/http { IfSignedIn, Request, Response }
 import server/verbs { Verbs }
+import ./budget { Audience }
 import ./catalog { Edition, Name, Version }
 import ./ceiling { Ceiling }
 import ./choice
@@ -58,10 +59,10 @@ fn download(visitor: IfSignedIn<Text>, edit out: http.Stream, request: Request, 
 
   claim never uses transfer.send_content except [send]
 
-  topic = Topic { audience: responders.audience_of(visitor), name }
+  audience = responders.audience_of(visitor)
   match resumed_tag(request) {
-    some(tag) => resume(edit out, request, topic, tag)
-    none => begin(edit out, request, topic)
+    some(tag) => resume(edit out, request, audience, name, tag)
+    none => begin(edit out, request, audience, name)
   }
 }
 
@@ -86,16 +87,16 @@ fn language_for(request: Request, version: Version) -> Language? {
   version.language_for(wishes.read(query, request.header_bytes("accept-language") else []))
 }
 
-fn begin(edit out: http.Stream, request: Request, topic: Topic) {
+fn begin(edit out: http.Stream, request: Request, audience: Audience, name: Name) {
   // It sends what was chosen for this audience's lane, and asks for a stream under that
   // edition's limits. It turns a request away only if nothing was chosen, or the stream was gone.
-  claim before transfer.try_with_stream(_, audience, held_under, _) {
+  claim before transfer.try_with_stream(_, whose, held_under, _) {
     last transfer.lane_for(wanted) returned seen
-      and wanted == topic
-      and audience == topic.audience
+      and last language_for(_, _) returned settled
+      and wanted == Topic { audience, name, language: settled }
+      and whose == audience
       and last State.current(_, _) returned some(found)
       and last choice.choose(offered, _, given) returned some(chosen)
-      and last language_for(_, _) returned settled
       and offered == found.version.in_language(settled)
       and given == seen
       and held_under == choice.limits_of(offered.urgency, seen.standing(offered, chosen.size))
@@ -112,8 +113,9 @@ fn begin(edit out: http.Stream, request: Request, topic: Topic) {
     last choice.choose(_, _, _) returned none or transfer.try_with_stream returned false
   }
 
-  current = error.found(database.state().current(topic.name))
-  version = current.version.in_language(language_for(request, current.version))
+  current = error.found(database.state().current(name))
+  topic = Topic { audience, name, language: language_for(request, current.version) }
+  version = current.version.in_language(topic.language)
   ceiling = shared_state.read(Traffic, demand => demand.ceiling(topic))
   lane = transfer.lane_for(topic)
   given_streams = choice.choose(version, ceiling, lane.with_free_streams())
@@ -138,11 +140,11 @@ fn begin(edit out: http.Stream, request: Request, topic: Topic) {
   }
 }
 
-fn resume(edit out: http.Stream, request: Request, topic: Topic, tag: Str) {
+fn resume(edit out: http.Stream, request: Request, audience: Audience, name: Name, tag: Str) {
   // It gets in only if that many bytes would, at the urgency that `resume_urgency` gave.
   claim before send(_, _, _, found, sent, part, admitted) {
     last transfer.lane_for(wanted) returned seen
-      and wanted == topic
+      and wanted == Topic { audience, name, language: sent.language }
       and last choice.resume_urgency(own, _) returned ranked
       and own == found.version.in_language(sent.language)
       and admitted.urgency == ranked
@@ -151,13 +153,14 @@ fn resume(edit out: http.Stream, request: Request, topic: Topic, tag: Str) {
       and admitted.standing == seen.standing(own, asked.upto - asked.first)
   }
 
-  claim before transfer.try_with_stream(_, audience, held_under, _) {
-    audience == topic.audience
+  claim before transfer.try_with_stream(_, whose, held_under, _) {
+    whose == audience
       and last choice.may_resume(own, ranked, size, seen) returned true
       and held_under == choice.limits_of(ranked, seen.standing(own, size))
   }
 
-  (published, edition) = database.state().find_edition(topic.name, tag) else fail transfer.gone()
+  (published, edition) = database.state().find_edition(name, tag) else fail transfer.gone()
+  topic = Topic { audience, name, language: edition.language }
   span = match request.check_preconditions(http_version(edition)) {
     :full => fail error.bad_request("ask for one range of bytes", code: "bad_range")
     :partial(first, upto) => Span { first, upto }

@@ -1,6 +1,7 @@
 // The record of what was reduced or restored, and why, in words for an operator.
 import json { Json }
 import ./budget { Audience, Rate }
+import ./language { Language }
 
 pub type Event = reduced | restored | crowded
 pub Event is Json
@@ -14,12 +15,19 @@ pub data Entry {
   event: Event,
   offered: Text,
   why: Text,
+  language: Language? = none,
 }
 
-// Saving an entry twice, after a save whose outcome wasn't known, leaves one row.
-pub type Key = (Moment, Text, Text, Text)
+// Saving an entry twice, after a save whose outcome wasn't known, leaves one row. The last part is
+// the language, or "".
+pub type Key = (Moment, Text, Text, Text, Text)
 
-pub fn Entry.key(self) -> Key { (@at, @audience.name, @notice, @event.name) }
+pub fn Entry.key(self) -> Key {
+  (@at, @audience.name, @notice, @event.name, @language else "")
+}
+
+// For a key that was saved before notices had languages.
+pub fn upgrade_key(old: (Moment, Text, Text, Text)) -> Key? { (old.0, old.1, old.2, old.3, "") }
 
 // The demand for one notice in the last `seconds`, and what the others were granted for theirs.
 // `resumed_bytes` are those that count against it.

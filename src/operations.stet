@@ -29,14 +29,17 @@ fn set_budget(caller: Staff<Text>, request: Request, new: Budget) -> Response {
   })
 }
 
-data NoticeStatus is Json {
+data NoticeStatus {
   name: Text,
+  language: Text?,
   urgency: Urgency,
   richest: Text,
   offered: Text,
   calm_seconds: Int,
   requests: Tally,
 }
+
+NoticeStatus is Json { writes_null = true }
 
 data ShareStatus is Json { bytes_per_second: Int, queue_ms: Int, notices: List<NoticeStatus> }
 data Status is Json { window_seconds: Int, public: ShareStatus, responders: ShareStatus }
@@ -50,36 +53,39 @@ fn show_status(_: Staff<Text>) -> Status {
 }
 
 fn share_status(audience: Audience) -> ShareStatus {
-  state = database.state()
-  notices = shared_state.read(
-    Traffic,
-    traffic => traffic.recent(audience).filter_map(((topic, requests)) => {
-      version = (try state.current(topic.name)).version
-      limit = traffic.ceiling(topic)
-      NoticeStatus {
-        name: topic.name,
-        urgency: version.urgency,
-        richest: Ceiling {}.edition_of(version).name,
-        offered: limit.edition_of(version).name,
-        calm_seconds: limit.calm_seconds,
-        requests,
-      }
-    }),
-  )
+  recent = shared_state.read(Traffic, traffic => traffic.recent(audience))
+  current = database.state().current_versions(Set.of(recent.map(((topic, _, _)) => topic.name)))
+  notices = recent.filter_map(((topic, limit, requests)) => {
+    whole = (try current.get(topic.name)).version
+    if not whole.has_language(topic.language) { return none }
+    version = whole.in_language(topic.language)
+    NoticeStatus {
+      name: topic.name,
+      language: topic.language,
+      urgency: version.urgency,
+      richest: Ceiling {}.edition_of(version).name,
+      offered: limit.edition_of(version).name,
+      calm_seconds: limit.calm_seconds,
+      requests,
+    }
+  })
 
   lane = transfer.lane_of(audience)
   ShareStatus { bytes_per_second: lane.rate, queue_ms: lane.wait.ms(), notices }
 }
 
-data EntryView is Json {
+data EntryView {
   at: Moment,
   audience: Audience,
   notice: Text,
+  language: Text?,
   version: Int,
   event: Event,
   offered: Text,
   why: Text,
 }
+
+EntryView is Json { writes_null = true }
 
 data Wanted is http.Query { from: Text = "" }
 data HistoryPage is Json { entries: List<EntryView>, next: Text? }
@@ -90,6 +96,7 @@ fn list_history(_: Staff<Text>, request: Request, wanted: Wanted) -> HistoryPage
       at: entry.at,
       audience: entry.audience,
       notice: entry.notice,
+      language: entry.language,
       version: entry.version,
       event: entry.event,
       offered: entry.offered,

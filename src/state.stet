@@ -25,6 +25,19 @@ pub ResponderIndexes is store.Indexes<Text, Responder> {
   }
 }
 
+// A notice's ceilings for one audience, as in `ceiling.Ceilings`.
+pub data SavedCeilings { by_language: List<SavedCeiling> }
+pub data SavedCeiling { language: Language?, max_bytes: EditionSize? }
+
+pub SavedCeilings is store.Row {
+  version = 2
+
+  // Before notices had languages, a row was one size.
+  fn upgrade(take old: EditionSize) -> SavedCeilings {
+    SavedCeilings { by_language: [SavedCeiling { language: none, max_bytes: old }] }
+  }
+}
+
 pub type State {
   pub budget: Budget = budget.initial,
   pub notices: store.Table<Text, Notice> = store.Table(),
@@ -38,10 +51,10 @@ pub type State {
   pub responders: store.Table<Text, Responder, store.InMemory, ResponderIndexes> = store.Table(),
   pub history: store.Table<history.Key, Entry> = store.Table(),
   // The ceilings as of a second ago, by audience and notice, for the next start.
-  pub ceilings: store.Table<(Text, Text), EditionSize> = store.Table(),
+  pub ceilings: store.Table<(Text, Text), SavedCeilings> = store.Table(),
 }
 
-pub State is store.Tables
+pub State is store.Tables { history as store.key_version(2, by: history.upgrade_key) }
 
 pub const database = saved_state.Database<State>.new()
 
@@ -68,6 +81,11 @@ pub fn State.current(self, name: Str) -> Published? {
   }
 
   @published(name, (try @notices.get(name)).last_published)
+}
+
+// Returns the current version of each of these notices that has one.
+pub fn State.current_versions(self, names: Set<Text>) -> Map<Text, Published> {
+  Map.of_pairs(names.keys().filter_map(name => (name, try @current(name))))
 }
 
 // Finds the edition that a download began with, even if its version is now superseded.
@@ -130,8 +148,8 @@ pub fn State.sweep(edit self) {
 }
 
 // Returns whether just these ceilings are saved.
-pub fn State.has_ceilings(self, rows: [((Text, Text), EditionSize)]) -> Bool {
-  @ceilings.size() == rows.size and rows.all(((key, max_bytes)) => @ceilings.get(key) == max_bytes)
+pub fn State.has_ceilings(self, rows: [((Text, Text), SavedCeilings)]) -> Bool {
+  @ceilings.size() == rows.size and rows.all(((key, row)) => @ceilings.get(key) == row)
 }
 
 // Adds the entries to the history, and then drops its oldest until `max_entries` are left.

@@ -1,4 +1,4 @@
-// Counts each notice's downloads that are under way, for each audience. Resumes count too.
+// Counts each notice's downloads that are under way, by audience and language. Resumes count too.
 import tasks { Notify }
 import ./demand { Topic }
 

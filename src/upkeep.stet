@@ -26,12 +26,12 @@ fn review_each_second() {
 fn save_each_second() {
   while tasks.sleep(1s) is :woke {
     (entries, ceilings) =
-      shared_state.read(Traffic, traffic => (traffic.unsaved_entries(), traffic.ceilings()))
+      shared_state.read(Traffic, traffic => (traffic.unsaved_entries(), traffic.ceilings_to_save()))
     if entries.is_empty() and database.state().has_ceilings(ceilings) { continue }
     database.change(rules.no_caller(), (state, _) => {
       state.record(entries, max_history)
       state.ceilings.clear()
-      for (key, max_bytes) in ceilings { state.ceilings.put(key, max_bytes) }
+      for (key, row) in ceilings { state.ceilings.put(key, row) }
     })
 
     shared_state.change(Traffic, (traffic, _) => traffic.mark_saved(entries.size))
