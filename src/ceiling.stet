@@ -78,11 +78,13 @@ pub fn Ceiling.next(
   if step == sizes.last() { Ceiling {} } else { Ceiling { max_bytes: step } }
 }
 
-// One audience's ceilings for a notice. Each of its languages is here, even if it has no ceiling.
+// One audience's ceilings for a notice. Each of its languages is here, even if it has no ceiling,
+// so one that isn't here is new.
 pub data Ceilings { by_language: Map<Language?, Ceiling> = Map() }
 
+// A new language starts under the lowest, so a translation that arrives in a surge sends no maps.
 pub fn Ceilings.of(self, language: Language?) -> Ceiling {
-  @by_language.get(language) else Ceiling {}
+  @by_language.get(language) else Ceiling { max_bytes: @lowest() }
 }
 
 // Returns none if no language has a ceiling.
@@ -92,6 +94,20 @@ pub fn Ceilings.lowest(self) -> EditionSize? {
 
 // Returns the ceilings once the notice has just these languages.
 pub fn Ceilings.carried_to(self, languages: [Language?]) -> Ceilings {
+  // A language that stays keeps its own ceiling.
+  claim every language in languages {
+    if @by_language.get(language) is some(own) { result.of(language) == own }
+  }
+
+  // A new one is allowed just the sizes that all of the earlier ones were, and has its full wait.
+  claim every language in languages {
+    @by_language.has(language)
+      or (result.of(language).calm_seconds == 0 and every size: EditionSize {
+        result.of(language).allows(size)
+          == every _, earlier in @by_language { earlier.allows(size) }
+      })
+  }
+
   Ceilings { by_language: Map.of(languages, language => (language, @of(language))) }
 }
 

@@ -125,6 +125,7 @@ pub fn new(state: State) -> SharedState<Demand> {
     demand.ceilings.put((audience, name), Ceilings { by_language })
   }
 
+  demand.follow(state)
   shared_state.new(demand, Demand.visit_tables)
 }
 
@@ -203,8 +204,9 @@ pub fn Demand.mark_saved(edit self, count: Size) {
   for _ in 0..count { @unsaved.pop_front() }
 }
 
-// Keeps to the languages that each notice now has, and forgets any others.
-fn Demand.follow(edit self, state: State) {
+// Keeps to the languages that each notice now has, and forgets any others. Call this as soon as a
+// notice may have lost one, since that one is new if it comes back. A gain can wait for the review.
+pub fn Demand.follow(edit self, state: State) {
   names = Set.of(@requests.keys().map(topic => topic.name) + @ceilings.keys().map(key => key.1))
   current = state.current_versions(names)
   @requests.retain(

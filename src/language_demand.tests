@@ -1,8 +1,9 @@
 // Scenes in which the languages of one notice share the link.
 import tasks
-import server/scenarios { TestClient, anonymous, kill, start, wait }
+import server/scenarios { TestClient, anonymous, consistently, kill, start, wait }
 import ./scene {
-  new_responder, release, release_evac, release_in, resuming, staff, wishing, with_server,
+  add_edition, new_draft_in, new_responder, publish_draft, put_budget, release, release_evac,
+  release_in, resuming, staff, wishing, with_server,
 }
 
 with scenarios
@@ -10,6 +11,12 @@ with scenarios
 // Each counts as demand for a whole edition, and thirty maps are more than the share.
 fn thirty_ask(client: TestClient, name: Str = "evac") {
   _ = tasks.map_index(30, _ => client.with_header("range", "bytes=0-0").get("/notices/{name}"))
+}
+
+fn after_spanish_surge() {
+  release_evac()
+  thirty_ask(wishing("es"))
+  wait(3s)
 }
 
 fn on_offer(language: Str, client: TestClient = anonymous()) -> Text {
@@ -34,9 +41,7 @@ fn status() -> List<Text> {
 
 test "a surge in one language lowers only that one's ceiling, and a restart keeps it so" {
   with_server(() => {
-    release_evac()
-    thirty_ask(wishing("es"))
-    wait(3s)
+    after_spanish_surge()
     for _ in 0..2 {
       expect history() == ["evac es reduced text-es"]
       expect status() == ["evac es map-es text-es"]
@@ -77,9 +82,7 @@ test "a request counts at its own language's sizes" {
 
 test "ceilings carry over to a new version by language" {
   with_server(() => {
-    release_evac()
-    thirty_ask(wishing("es"))
-    wait(3s)
+    after_spanish_surge()
     release_in("es", "evac", [
       ("map-en", 9_000),
       ("text-en", 10),
@@ -109,5 +112,109 @@ test "resumes of a language that's gone still count, at the notice's urgency" {
     _ = medic.with_header("range", "bytes=0-0").get("/notices/evac")
     wait(2s)
     expect on_offer("en", medic) == "text-en"
+  })
+}
+
+test "a translation that arrives in a surge starts at its text, for that audience, and rises" {
+  restarts_after = each(forever, 0s, 3s)
+  with_server(() => {
+    after_spanish_surge()
+    add_edition("evac", 1, "text-vi", 2_500)
+    add_edition("evac", 1, "map-vi", 3_000_000)
+    expect on_offer("vi") == "text-vi" and on_offer("vi", new_responder("medic")) == "map-vi"
+    if restarts_after < forever {
+      wait(restarts_after)
+      kill()
+      start([])
+    }
+
+    expect consistently(13s, () => on_offer("vi") == "text-vi" and on_offer("en") == "map-en")
+    expect status() == ["evac es map-es text-es", "evac vi map-vi text-vi"]
+    wait(7s)
+    expect on_offer("vi") == "map-vi"
+
+    // A restart forgets the Spanish requests, so then that map comes back too.
+    spanish: List<Text> = if restarts_after < forever { ["evac es restored map-es"] } else { [] }
+    expect history() == ["evac es reduced text-es"] + spanish + ["evac vi restored map-vi"]
+  })
+}
+
+type Wording = en | es | vi
+
+type Step =
+  | surge(Wording)
+  | translate(Wording)
+  | publish(Set<Wording>)
+  | withdraw
+  | review
+  | restart
+
+type Steps = List<Step> where it.size <= 6
+
+fn release_with(languages: [Text]) {
+  if languages == [""] {
+    return release("evac", [("map-", "m".repeat(20_000)), ("text-", "t".repeat(100))])
+  }
+
+  number = new_draft_in(languages[0], "evac")
+  for language in languages { add_small(number, language) }
+  expect publish_draft("evac", number).status() == 200
+}
+
+fn add_small(number: Int, language: Str) {
+  add_edition("evac", number, "text-{language}", 100)
+  add_edition("evac", number, "map-{language}", 20_000)
+}
+
+// The model is the set of languages that are held to their text, in which "" is no language.
+// The share is 525,000 bytes in 30 s. No step takes over 2.1 s, so no ceiling has time to rise.
+test "through any changes, a language keeps its ceiling or starts under the lowest" (
+  first: Set<Wording>,
+  surged: Wording,
+  steps: Steps,
+) {
+  set_time_limit(5m)
+  with_server(() => {
+    expect put_budget(35_000, 50).status() == 200
+    var languages = List<Text>(), held = Set<Text>(), last = 0
+    for step in [Step.publish(first), :surge(surged)] + steps {
+      var next = copy languages
+      match step {
+        :surge(wish) => if not languages.is_empty() {
+          thirty_ask(wishing(wish.name))
+          held.add(if languages.has(wish.name) { wish.name } else { languages[0] })
+          wait(1100ms)
+        }
+        :translate(added) => if languages.any(each => each != "")
+            and not languages.has(added.name) {
+          add_small(last, added.name)
+          next.push(added.name)
+        }
+        :publish(chosen) => {
+          next = if chosen.is_empty() { [""] } else { chosen.map(each => each.name) }
+          release_with(next)
+          last += 1
+        }
+        :withdraw => {
+          _ = staff().delete("/notices/evac/versions/{last}")
+          next = []
+        }
+        :review => wait(1s)
+        :restart => {
+          wait(2s)
+          kill()
+          start([])
+        }
+      }
+
+      held = Set.of(
+        next.filter(each => held.has(each) or (not languages.has(each) and not held.is_empty()))
+      )
+      languages = next
+      for language in languages {
+        expect on_offer(language)
+          == if held.has(language) { "text-{language}" } else { "map-{language}" }
+      }
+    }
   })
 }

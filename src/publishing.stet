@@ -3,9 +3,11 @@ import codec
 import error
 import json { Json }
 import sha256
+import shared_state
 import server/http { Request, Response, Staff }
 import server/verbs { Verbs }
 import ./catalog { Edition, EditionSize, Name, Notice, Status, Title, Urgency, Version }
+import ./demand { Traffic }
 import ./language { Language, Tag }
 import ./state { Chunk, State, chunk_bytes, database }
 
@@ -168,7 +170,7 @@ fn check_is_whole_file(request: Request, size: EditionSize) {
 
 // All of the version's editions take the place of the last one's in this one change.
 fn publish(caller: Staff<Text>, request: Request, name: Name, number: Int) -> Response {
-  database.write(request, caller, (state, tx) => {
+  reply = database.write(request, caller, (state, tx) => {
     notice = error.found(state.notices.get(name))
     var version = error.found(state.versions.get((name, number)))
     if number < notice.last_published {
@@ -188,6 +190,14 @@ fn publish(caller: Staff<Text>, request: Request, name: Name, number: Int) -> Re
     state.notices.put(name, Notice { ..notice, last_published: number })
     http.json_of(200, view(state, name, number, version))
   })
+
+  carry_ceilings_over()
+  reply
+}
+
+fn carry_ceilings_over() {
+  saved = database.state()
+  shared_state.change(Traffic, (traffic, _) => traffic.follow(saved))
 }
 
 data Ranking is Json { urgency: Urgency }
@@ -204,7 +214,7 @@ fn rank(caller: Staff<Text>, request: Request, name: Name, number: Int, new: Ran
 // Deleting the current version withdraws the notice, until another is published. The editions'
 // bytes are too many for one change, so they're removed later.
 fn delete_version(caller: Staff<Text>, request: Request, name: Name, number: Int) -> Response {
-  database.write(request, caller, (state, _) => {
+  reply = database.write(request, caller, (state, _) => {
     version = error.found(state.versions.get((name, number)))
     for edition in version.editions {
       state.discarded.put(edition.tag, edition.size.ceil_div(chunk_bytes))
@@ -213,4 +223,7 @@ fn delete_version(caller: Staff<Text>, request: Request, name: Name, number: Int
     state.versions.remove((name, number))
     http.empty(204)
   })
+
+  carry_ceilings_over()
+  reply
 }
