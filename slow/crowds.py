@@ -1,5 +1,5 @@
 #!/usr/bin/env python3
-"""Sends two crowds at once to the built server, on the first budget. It takes seven minutes.
+"""Sends two crowds at once to the built server, on the first budget. It takes nine minutes.
 
 Run it in an empty folder, with PROGRAM naming the built server and PORT a free port.
 """
@@ -11,7 +11,7 @@ import time
 
 sys.dont_write_bytecode = True
 sys.path.append(os.path.join(os.path.dirname(__file__), "../test"))
-from load import as_staff, release, start
+from load import as_staff, release, start, translate
 from surge import Crowd, prepare_for_crowd
 
 SHARE = 875_000
@@ -30,6 +30,12 @@ def server_with(sizes, urgency="critical"):
         server.wait()
 
 
+def release_in_languages(en, es, vi):
+    release("evac", {"map": os.urandom(3_000_000), "text": os.urandom(2_000)}, en)
+    translate("evac", es, {"map-es": os.urandom(3_100_000), "text-es": os.urandom(2_300)})
+    translate("evac", vi, {"list-vi": os.urandom(60_000)})
+
+
 async def steadily(crowd, path, per_second, since, until):
     """Each person asks once. Returns their tasks, which may not have ended."""
     people = []
@@ -40,7 +46,7 @@ async def steadily(crowd, path, per_second, since, until):
     return people
 
 
-async def crowd_and_others(per_second, wanted, other):
+async def crowd_and_others(per_second, wanted, other, language=None):
     """Returns how many of the 100 got all of their notice, and the crowd's part of the share."""
     crowd, others = Crowd(SHARE), Crowd(SHARE)
     people, few = await asyncio.gather(
@@ -50,6 +56,7 @@ async def crowd_and_others(per_second, wanted, other):
     assert crowd.total + others.total <= SHARE * (crowd.elapsed() + 0.1)
     part = crowd.notice_bytes / (SHARE * crowd.elapsed())
     await asyncio.gather(*few)
+    assert others.languages <= {language} and others.statuses <= {"200", "503"}
     assert not [each for each in people if each.done() and each.exception()]
     print(f"{per_second}/s for {wanted} took {part:.0%}, and {others.served} got {other}")
     return others.served, part
@@ -96,3 +103,8 @@ for urgency, size, per_second in [
 
 with server_with({"evac": 2_000, "shelters": 60_000}):
     assert asyncio.run(crowd_and_others(800, "shelters", "evac"))[0] == 100
+
+for suffix in ["", "-abcdefgh-abcdefgh-abcdefgh-abcde"]:
+    with server_with({}):
+        release_in_languages(f"en{suffix}", f"es{suffix}", f"vi{suffix}")
+        assert asyncio.run(crowd_and_others(800, "evac", "evac?lang=vi", f"vi{suffix}"))[0] >= 10

@@ -4,8 +4,8 @@ import server/scenarios { Reply, TestClient, anonymous, wait }
 import ./budget { Audience }
 import ./catalog { Urgency }
 import ./scene {
-  allowed_bytes, new_responder, numbered, put_budget, release, resuming, size_of, steadily, upload,
-  with_server,
+  add_edition, allowed_bytes, new_responder, numbered, put_budget, release, release_in, resuming,
+  size_of, steadily, upload, with_server,
 }
 
 with scenarios
@@ -60,6 +60,30 @@ test "a crowd for the shelter list turns nobody away from plain text" {
     set_up(2_000, "critical")
     (_, evac) = crowd_and_others(80, "shelters", "evac")
     expect evac.size == 100 and evac.all(reply => reply.body == numbered("go", 2_000))
+  })
+}
+
+test "a crowd in one language doesn't shut out another, nor is that one's reader sent the crowd's" {
+  set_time_limit(2m)
+  suffix = each("", "-abcdefgh-abcdefgh-abcdefgh-abcde")
+  (en, es, vi) = ("en{suffix}", "es{suffix}", "vi{suffix}")
+  with_server(() => {
+    expect put_budget(125_000, 30).status() == 200
+    release_in(en, "evac", [
+      ("map-{en}", 300_000),
+      ("text-{en}", 2_000),
+      ("map-{es}", 310_000),
+      ("text-{es}", 2_300),
+    ])
+    add_edition("evac", 1, "list-{vi}", 6_000)
+    began = Clock.monotonic()
+    (crowd, few) = crowd_and_others(80, "evac", "evac?lang=vi")
+    expect crowd.sum(size_of) + few.sum(size_of)
+      <= allowed_bytes(public_share, Clock.monotonic() - began)
+
+    list = numbered("list-{vi}", 6_000)
+    expect few.count(reply => reply.body == list) >= 10
+    expect few.all(reply => reply.body == list or reply.status() == 503)
   })
 }
 

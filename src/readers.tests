@@ -1,6 +1,6 @@
 // Scenes of which language a reader is sent.
 import tasks
-import server/scenarios { Reply, anonymous, wait }
+import server/scenarios { Reply, anonymous, kill, start, wait }
 import ./scene {
   add_edition, new_draft_in, numbered, publish_draft, put_budget, release, release_evac, release_in,
   resuming, staff, wishing, with_server,
@@ -130,5 +130,86 @@ test "a resume is measured against the lightest edition of its own version and l
     release_in("en", "evac", [("text-en", 100), ("text-vi", 100)])
     client = resuming(wishing("en"), began, "-{bytes}")
     expect in_long_queue(() => client.get("/notices/evac")).status() == status
+  })
+}
+
+test "downloads that race with a new version and its translation each get a current text, whole" {
+  set_time_limit(2m)
+  with_server(() => {
+    release_in("en", "evac", [("old-en", 900), ("old-es", 900)])
+    began = wishing("es").get("/notices/evac")
+    add_edition("evac", new_draft_in("en", "evac"), "new-en", 900)
+    (during, rest, _) = simulate(
+      only: [],
+      () => tasks.all(
+        () => List.filled_by(3, _ => wishing("es").get("/notices/evac").body),
+        () => resuming(wishing("en"), began, "7-").get("/notices/evac"),
+        () => {
+          expect publish_draft("evac", 2).status() == 200
+          add_edition("evac", 2, "new-es", 900)
+        },
+      ),
+    )
+
+    in_turn = ["old-es", "new-en", "new-es"].map(edition => numbered(edition, 900))
+    expect during.map(body => in_turn.find(body) else panic("that's no edition")).is_sorted()
+    expect rest.body == in_turn[0][7..] and wishing("es").get("/notices/evac").body == in_turn[2]
+  })
+}
+
+type Wording = en | es | vi
+type EditionSize = Int where 60 <= it <= 5_000
+
+type Step =
+  | publish(Wording)
+  | add(Wording, EditionSize)
+  | download(Wording)
+  | surge
+  | resume
+  | crash
+
+type Steps = List<Step> where it.size <= 12
+
+// The model is the current version's main language, and its files by language.
+test "through any history, a reader gets the current version in their language if it has that" (
+  steps: Steps,
+) {
+  set_time_limit(5m)
+  with_server(() => {
+    set_small_budget()
+    var main = Wording.en, last = 0, files = List<(Wording, Text)>(), begun = List<Reply>()
+    for i, step in [Step.publish(:en), :add(:es, 900), :download(:es)] + steps {
+      var wished = List<Wording>()
+      match step {
+        :publish(language) => {
+          release_in(language.name, "evac", [("e{i}-{language.name}", 1_000)])
+          (main, last) = (language, last + 1)
+          files = [(language, numbered("e{i}-{language.name}", 1_000))]
+        }
+        :add(language, size) => {
+          add_edition("evac", last, "e{i}-{language.name}", size)
+          files.push((language, numbered("e{i}-{language.name}", size)))
+        }
+        :download(language) => wished = [language]
+        :surge => wished = List.filled_by(60, n => Wording.all[n % 3])
+        :resume => for began in begun {
+          rest = resuming(wishing(main.name), began, "50-").get("/notices/evac")
+          expect rest.body == began.body[50..]
+          expect rest.header("content-language") == began.header("content-language")
+        }
+        :crash => {
+          kill()
+          start([])
+        }
+      }
+
+      replies = tasks.map(wished, wish => wishing(wish.name).get("/notices/evac"))
+      for n, reply in replies {
+        if step is :surge and reply.status() == 503 { continue }
+        due = if files.any(file => file.0 == wished[n]) { wished[n] } else { main }
+        expect reply.header("content-language") == due.name and files.has((due, reply.body))
+        if n == 0 { begun.push(reply) }
+      }
+    }
   })
 }

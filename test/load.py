@@ -52,6 +52,12 @@ def release(name, editions, language=None):
     return as_staff("POST", f"{version}/publish")
 
 
+def translate(name, language, editions):
+    for edition, contents in editions.items():
+        path = f"/notices/{name}/versions/1/editions/{edition}"
+        assert call("PUT", path, contents, STAFF, {"content-language": language})[0].status == 201
+
+
 def set_budget(bytes_per_second):
     as_staff("PUT", "/budget", {"bytes_per_second": bytes_per_second, "responder_percent": 50})
 

@@ -22,7 +22,7 @@ class Crowd:
     def __init__(self, share):
         self.share, self.began = share, time.monotonic()
         self.total = self.notice_bytes = self.excess = self.requests = self.served = 0
-        self.statuses = set()
+        self.statuses, self.languages = set(), set()
 
     def elapsed(self):
         return time.monotonic() - self.began
@@ -47,6 +47,8 @@ class Crowd:
         status, left = head.split()[1], int(re.search(r"content-length: (\d+)", head)[1])
         self.statuses.add(status)
         is_notice = "notice-edition:" in head and method == "GET"
+        if is_notice:
+            self.languages.update(re.findall(r"content-language: (\S+)", head) or [None])
         self.count(len(head), is_notice)
         while left and method == "GET":
             piece = await reader.read(left)
