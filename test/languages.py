@@ -1,0 +1,54 @@
+#!/usr/bin/env python3
+"""Tries the built server with a full page of notices in 64 languages, and the longest wishes."""
+import sys
+import time
+
+sys.dont_write_bytecode = True
+from load import as_staff, call, release, set_budget, start, translate
+
+NAMES = [f"zone-{number:02}" for number in range(50)]
+TAGS = [f"l{number:07}-abcdefgh-abcdefgh-abcdefgh" for number in range(64)]
+
+
+def timed(what, ask):
+    began = time.monotonic()
+    answer = ask()
+    print(f"{what}: {(time.monotonic() - began) * 1000:.1f} ms")
+    return answer
+
+
+def main():
+    server = start(STET_MEMORY="1G")
+    try:
+        set_budget(100_000_000_000)
+        for name in NAMES:
+            release(name, {TAGS[0]: TAGS[0]}, TAGS[0])
+            for tag in TAGS[1:]:
+                translate(name, tag, {tag: tag})
+
+        listed = timed("the list", lambda: as_staff("GET", "/notices"))["notices"]
+        assert [each["languages"] for each in listed] == [TAGS] * 50
+
+        # The request's line and headers may take 32 KB.
+        for what, query, accepted in [
+            ("one wish", "", "l0000063"),
+            ("16,000 wishes", "", "a," * 16_000 + "l0000063"),
+            ("3,500 weights", "", "a;q=0.5,b;q=0.7," * 1_750 + "l0000063;q=0.1"),
+            ("16,000 parameters", "?" + "a&" * 16_000 + "lang=l0000063", "a"),
+        ]:
+            path, wishes = f"/notices/zone-00{query}", {"accept-language": accepted}
+            assert timed(what, lambda: call("GET", path, headers=wishes))[1] == TAGS[63].encode()
+
+        for name in NAMES:
+            for tag in TAGS:
+                assert call("GET", f"/notices/{name}?lang={tag}")[1] == tag.encode()
+
+        time.sleep(2)
+        rows = timed("the status", lambda: as_staff("GET", "/status"))["public"]["notices"]
+        assert [row["language"] for row in rows if row["name"] == NAMES[-1]] == TAGS
+    finally:
+        server.kill()
+
+
+if __name__ == "__main__":
+    main()
