@@ -45,6 +45,11 @@ fn download(visitor: IfSignedIn<Text>, edit out: http.Stream, request: Request, 
     }
   }
 
+  // A download counts among the few of the language that it's really in.
+  claim before send(_, _, topic, _, edition, _, _) {
+    topic.name == name and topic.language == edition.language
+  }
+
   // The part that's sent is the range that the request asks of that edition.
   claim before send(_, _, _, _, edition, part, _) {
     last Request.check_preconditions(_, checked) returned answer
@@ -82,6 +87,10 @@ fn resumed_tag(request: Request) -> Text? {
 }
 
 fn language_for(request: Request, version: Version) -> Language? {
+  claim if succeeds and version.language is not none {
+    last wishes.read returned wished and result == version.language_for(wished)
+  }
+
   if version.language is none { return none }
   query = request.target().cut('?').1 else ""
   version.language_for(wishes.read(query, request.header_bytes("accept-language") else []))
@@ -107,6 +116,18 @@ fn begin(edit out: http.Stream, request: Request, audience: Audience, name: Name
       and sent == chosen
       and admitted.urgency == offered.urgency
       and admitted.standing == seen.standing(offered, chosen.size)
+  }
+
+  // Whatever the load, it chooses among just the editions in the reader's language.
+  claim before choice.choose(offered, _, _) {
+    last State.current(_, _) returned some(found)
+      and last language_for(_, whole) returned settled
+      and whole == found.version
+      and offered == whole.in_language(settled)
+  }
+
+  claim before send(_, _, _, _, sent, _, _) {
+    last language_for(_, _) returned settled and sent.language == settled
   }
 
   claim before turn_away(_, _, _, _) {
@@ -254,6 +275,13 @@ fn labeled(take head: Response, topic: Topic, published: Published, edition: Edi
   }
 
   claim Response.header(name: http.HeaderToSet.of("etag")) called
+
+  claim before Response.header(_, name, value) {
+    name != http.HeaderToSet.of("content-language") or edition.language == value
+  }
+
+  claim edition.language is none
+    or Response.header(name: http.HeaderToSet.of("content-language")) called
 
   if edition.language is some(tag) { head = head.header("content-language", tag) }
   head
