@@ -1,5 +1,5 @@
 #!/usr/bin/env python3
-"""Measures the limits that README.md gives, and what happens past them. It takes five minutes.
+"""Measures the limits that README.md gives, and what happens past them. It takes six minutes.
 
 Run it in an empty folder, with PROGRAM naming the built server and PORT a free port.
 """
@@ -9,12 +9,14 @@ import sys
 
 sys.dont_write_bytecode = True
 sys.path.append(os.path.join(os.path.dirname(__file__), "../test"))
-from surge import impatient_clients, measure, new_people
+from languages import TAGS, release_full_page
+from load import release
+from surge import EDITIONS, impatient_clients, measure, new_people
 
 MEMORY = {"STET_MEMORY": "1G"}
 
 
-def steady(per_second, path, method="GET"):
+def steady(per_second, path, method="GET", prepare=None):
     """Each person asks once. 150 a second ask for the notice, which keeps its third busy."""
     numbers = itertools.count()
 
@@ -22,7 +24,11 @@ def steady(per_second, path, method="GET"):
         wants_notice = next(numbers) * 150 % per_second < 150
         return crowd.ask_once("/notices/flood") if wants_notice else crowd.ask_once(path, method)
 
-    return measure(person, per_second * 30, per_second, 30, **MEMORY)
+    return measure(person, per_second * 30, per_second, 30, prepare=prepare, **MEMORY)
+
+
+def use_longest_tag():
+    release("flood", {name: os.urandom(size) for name, size in EDITIONS.items()}, TAGS[0])
 
 
 def report(name, crowd, is_within):
@@ -38,6 +44,8 @@ report("2,800 a second for the notice", steady(2_800, "/notices/flood"), True)
 report("5,000 a second for the notice", steady(5_000, "/notices/flood"), False)
 report("1,900 a second for a missing notice", steady(1_900, "/notices/missing"), True)
 report("2,600 a second for the list", steady(2_600, "/notices"), True)
+report("2,000 a second for a list in 64 languages", steady(2_000, "/notices", prepare=release_full_page), True)
 report("1,000 HEADs a second", steady(1_000, "/notices/flood", "HEAD"), True)
+report("1,000 with the longest tag", steady(1_000, "/notices/flood", "HEAD", use_longest_tag), True)
 report("1,900 a second for another path", steady(1_900, "/favicon.ico"), True)
 report("1,900 a second for a staff route", steady(1_900, "/status"), True)

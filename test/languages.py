@@ -6,8 +6,15 @@ import time
 sys.dont_write_bytecode = True
 from load import as_staff, call, release, set_budget, start, translate
 
-NAMES = [f"zone-{number:02}" for number in range(50)]
+NAMES = [f"area-{number:02}" for number in range(50)]
 TAGS = [f"l{number:07}-abcdefgh-abcdefgh-abcdefgh" for number in range(64)]
+
+
+def release_full_page():
+    for name in NAMES:
+        release(name, {TAGS[0]: TAGS[0]}, TAGS[0])
+        for tag in TAGS[1:]:
+            translate(name, tag, {tag: tag})
 
 
 def timed(what, ask):
@@ -21,11 +28,7 @@ def main():
     server = start(STET_MEMORY="1G")
     try:
         set_budget(100_000_000_000)
-        for name in NAMES:
-            release(name, {TAGS[0]: TAGS[0]}, TAGS[0])
-            for tag in TAGS[1:]:
-                translate(name, tag, {tag: tag})
-
+        release_full_page()
         listed = timed("the list", lambda: as_staff("GET", "/notices"))["notices"]
         assert [each["languages"] for each in listed] == [TAGS] * 50
 
@@ -36,7 +39,7 @@ def main():
             ("3,500 weights", "", "a;q=0.5,b;q=0.7," * 1_750 + "l0000063;q=0.1"),
             ("16,000 parameters", "?" + "a&" * 16_000 + "lang=l0000063", "a"),
         ]:
-            path, wishes = f"/notices/zone-00{query}", {"accept-language": accepted}
+            path, wishes = f"/notices/area-00{query}", {"accept-language": accepted}
             assert timed(what, lambda: call("GET", path, headers=wishes))[1] == TAGS[63].encode()
 
         for name in NAMES:

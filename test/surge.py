@@ -127,13 +127,15 @@ def prepare_for_crowd():
     gc.disable()  # Its pauses would bunch the crowd's requests together.
 
 
-def measure(person, count, per_second, seconds, budget=1_250_000, **settings):
+def measure(person, count, per_second, seconds, budget=1_250_000, prepare=None, **settings):
     """Runs a crowd against a new server, which keeps 30% of the budget for responders."""
     prepare_for_crowd()
     server = start(DATA=f"data-{time.monotonic_ns()}", **settings)
     try:
         release("flood", {name: os.urandom(size) for name, size in EDITIONS.items()})
         release("brief", {"text": os.urandom(20_000)})
+        if prepare:
+            prepare()
         responder = as_staff("POST", "/responders", {"name": "medic"})["key"]
         as_staff("PUT", "/budget", {"bytes_per_second": budget, "responder_percent": 30})
         crowd = Crowd(budget * 70 // 100)
