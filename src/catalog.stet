@@ -72,8 +72,7 @@ pub fn Version.served_in(self) -> List<Language?> {
 
 // Returns the language for a reader with these wishes. It takes no account of load.
 pub fn Version.language_for(self, wished: [Language]) -> Language? {
-  // A reader whose first wish it has gets just that language, and every reader gets one that it
-  // has.
+  // A reader gets their first wish if it has that, and always gets a language that it has.
   claim if wished.first() is some(first) and @has_language(first) { result == first }
   claim @published_at is none or @has_language(result)
 

@@ -194,8 +194,7 @@ pub fn Demand.unsaved_entries(self) -> List<Entry> {
 pub fn Demand.ceilings_to_save(self) -> List<((Text, Text), SavedCeilings)> {
   @ceilings.keys().map(((audience, name)) => {
     by_language = @ceilings.at((audience, name)).by_language
-      .map((language, ceiling) => { SavedCeiling { language, max_bytes: ceiling.max_bytes } })
-
+      .map((language, ceiling) => SavedCeiling { language, max_bytes: ceiling.max_bytes })
     ((audience.name, name), SavedCeilings { by_language })
   })
 }
