@@ -44,8 +44,8 @@ None.
 - A version has a language once it has an edition in it. So a new draft's `missing_languages` can
   include its main one, and a version with no main language lacks them all.
 - An upload that names a language gets 409 if its version has no main language.
-- A `q` is well formed only as HTTP writes it, from 0 to 1 with up to three decimals. A wish with any
-  other parameter is skipped. If `?lang=` is repeated, each is a wish, in order.
+- A `q` is well formed only as HTTP writes it, from 0 to 1 with up to three decimals. A wish with
+  any other parameter is skipped. If `?lang=` is repeated, each is a wish, in order.
 - Deleting the current version withdraws the notice (404), and the one before doesn't come back.
   Its ceilings and its count of requests are forgotten.
 - A new version keeps its notice's ceilings, language by language. They're in bytes.

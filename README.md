@@ -1,9 +1,10 @@
 # Downloads During a Disaster
 
-An HTTP file service for emergency notices. Staff upload each notice in several editions. The
-service splits a byte budget between responders and the public, and sends each download at the pace
-of its share. When demand outgrows a share, it steps down to lighter editions and then to retry
-times, the least urgent notices first. It steps back up slowly, and records what it did and why.
+An HTTP file service for emergency notices. Staff upload each notice in several editions and
+languages. The service splits a byte budget between responders and the public, and sends each
+download in its reader's language, at the pace of its share. When demand outgrows a share, it steps
+down to lighter editions and then to retry times, the least urgent notices first. It steps back up
+slowly, and records what it did and why.
 
 ## Running it
 `stet build` writes the program to tmp/main.
@@ -14,18 +15,24 @@ times, the least urgent notices first. It steps back up slowly, and records what
 `STAFF_TOKENS` is a comma-separated list of name:token pairs. `HOST` (127.0.0.1), `PORT` (8080) and
 `DATA` (data) say where it listens and saves. In public, put TLS in front of it and set `HOSTS` to
 its names. A proxy there mustn't cache downloads. Allow 1 GB of memory, since the largest upload
-takes about 400 MB while it's saved, and 12,000 open files (`ulimit -Hn`).
+takes about 400 MB while it's saved, and 12,000 open files (`ulimit -Hn`). A data folder from
+before languages is upgraded as it's opened, so going back to an earlier build takes a backup.
 
     staff() { curl -sS -w '\n' -H "Authorization: Bearer $TOKEN" "127.0.0.1:8080$@"; }
     echo 'Leave the valley by the north road.' > flood.txt
+    echo 'Salga del valle por el norte.' > es.txt
     head -c 300000 /dev/urandom > map.pdf
 
     staff /budget -X PUT --json '{"bytes_per_second": 1000000, "responder_percent": 30}'
-    staff /notices/flood/versions --json '{"title": "Leave the valley", "urgency": "critical"}'
+    staff /notices/flood/versions --json '{"title": "Go now", "urgency": "critical", "language": "en"}'
     staff /notices/flood/versions/1/editions/map.pdf -T map.pdf -H 'Content-Type: application/pdf'
     staff /notices/flood/versions/1/editions/text.txt -T flood.txt -H 'Content-Type: text/plain'
     staff /notices/flood/versions/1/publish -X POST
+    staff /notices/flood/versions/1/editions/es.txt -T es.txt -H 'Content-Type: text/plain' \
+      -H 'Content-Language: es'
     staff /responders --json '{"name": "engine-7"}'    # Its key is shown only this once.
+
+    curl -sS 127.0.0.1:8080/notices/flood -H 'Accept-Language: es-MX, en;q=0.8'
 
     # Download part of the notice, and then resume it.
     ETAG=$(curl -sS 127.0.0.1:8080/notices/flood -r 0-999 -o got -w '%header{etag}')
@@ -37,10 +44,10 @@ takes about 400 MB while it's saved, and 12,000 open files (`ulimit -Hn`).
 ## Routes
 | Who | Route | What it does |
 |-|-|-|
-| Anyone | `GET /notices` | Lists the current notices |
+| Anyone | `GET /notices` | Lists the current notices, each with its `languages`, the main one first |
 | Anyone | `GET /notices/:name` | Sends an edition, or 503 with `Retry-After` |
-| Staff | `GET`, `POST /notices/:name/versions` | Lists versions, or drafts one with a `title` and an `urgency`: `routine`, `important` or `critical` |
-| Staff | `PUT …/versions/:number/editions/:edition` | Adds a file of up to 50 MB. A version may have 16 |
+| Staff | `GET`, `POST /notices/:name/versions` | Lists versions, or drafts one with a `title`, an `urgency` (`routine`, `important` or `critical`) and, if you like, a main `language` |
+| Staff | `PUT …/versions/:number/editions/:edition` | Adds a file of up to 50 MB, in its `Content-Language` or else the main one. A version may have 16 in a language, and 64 files and 800 MB in all |
 | Staff | `POST …/versions/:number/publish` | Makes it current, and supersedes the last |
 | Staff | `PATCH`, `DELETE …/versions/:number` | Changes its `urgency`, or deletes it |
 | Staff | `GET`, `POST /responders`, `DELETE /responders/:name` | Lists, issues and revokes keys |
@@ -53,6 +60,26 @@ A responder sends their key as a bearer token. A download's `notice-version`, `n
 `notice-edition` and `notice-share` headers say what was sent, and from whose share. To resume,
 send `Range`, with the download's `ETag` as `If-Range` or `If-Match`. A list that has more gives
 `next`, to pass as `?from=`.
+
+## Languages
+A tag has up to 35 characters, in parts of 1 to 8 ASCII letters or digits joined by hyphens. Case is
+ignored, and tags are shown in lower case. Titles aren't translated.
+
+**Staff** may add translations after publishing. An edition's name is unique in its version, across
+languages. A version's `missing_languages` are those that it lacks and that the latest earlier
+published version still stored has. They never stop publishing. A version with no main language is
+sent to everyone alike, with no `Content-Language`, and its `language` is shown as null.
+
+**A reader's wishes** are `?lang=`, and then the tags in `Accept-Language`, highest `q` first, with
+ties as written. `*`, `q=0` and anything malformed are skipped. The first wish whose first part
+matches one of the current version's languages gets the language that shares the most leading parts
+with it, and of those the first alphabetically. If none matches, the reader gets the main language.
+That's settled before load is looked at. A resume ignores wishes. `Content-Language` says what was
+sent.
+
+**Each language counts as a notice of its own** in all that follows, with its notice's urgency and
+its own sizes. The status's rows and the history's entries give its `language`. One that a notice
+gains starts under the lowest ceiling that the notice then had, and rises as usual.
 
 ## How it decides
 - **Pace** (src/link.stet). Every reply to a GET or HEAD of `/notices` or `/notices/:name` books
@@ -103,9 +130,9 @@ until the callers who are waiting reach that limit. These scale with the public'
 | The public is mostly getting | Requests a second |
 |-|-|
 | Retry times | 2,800. A surge of 2,000 new people a second who obey `Retry-After` made 2,630 for its first 40 s |
-| Lists, and retry times for them | 2,600 |
+| Lists, and retry times for them | 2,600, or 2,000 if a page has 50 notices with 64 of the longest tags each |
 | 404s | 1,900 |
-| Answers to HEAD | 1,000, or about half that if names have 80 characters |
+| Answers to HEAD | 1,000, even with the longest tag, or about half that if names have 80 characters |
 
 **Past that,** a short reply that can't wait is sent at once, and the public goes over its share.
 Each extra retry reply is about 190 bytes. 5,000 requests a second were sent 137% of the share, and
@@ -146,6 +173,10 @@ their word, and don't rule out a panic.
   draft's. The reply is given that edition's ETag and the range that was asked for. Its body is
   that range of the bytes stored under that tag, in order, and is complete unless the download
   fails. No route can move a notice back to an older version, or replace a version's edition.
+- **The reader's language (2, 11).** A new download is chosen among just the current version's
+  editions in one language, which the wishes settle without regard to load. If the version has the
+  first wish, it's that language. A download or a resume is given its edition's language as
+  `Content-Language`, and is measured against the downloads under way in that language.
 - **Urgency (4).** In one state of the queue and the streams, a new download isn't turned away while
   a less urgent notice could be begun or resumed. The route sends only what those limits let in,
   and turns a new download away only if they refuse it or its stream has just been taken. Each
@@ -163,7 +194,8 @@ their word, and don't rule out a panic.
   notice on its lightest and never resumed.
 - **Ceilings (5).** A ceiling that's reviewed never offers more than was planned, nor drops further.
   It rises by one edition, only after 15 calm reviews, and 15 in a row with room for a richer
-  edition always raise it.
+  edition always raise it. When ceilings are carried over, a language that stays keeps its own, and
+  a new one is allowed just the sizes that every earlier one was.
 - **Staff (6).** Every route that writes is for staff only.
 - **Notices' third (8).** However many short replies and lists are waiting, editions get a third of
   the lane's time, or all that they've booked. No time goes unused while either line is waiting.
@@ -178,12 +210,15 @@ never rewritten, and no change removes over 4 MB of them.
 - That a refusal on a staff route comes at once, and is counted unless it's to staff.
 - Which key or token belongs to whom, reading a request's tag and range, cutting an upload into
   stored chunks, and the `notice-*` headers.
+- Reading a request's wishes, and which language it gets if the version doesn't have exactly its
+  first. The limits on a version, `missing_languages`, and opening a folder from before languages.
 - That a download holds its stream until it ends, that it keeps to its urgency's part of the queue,
   that a stalled one is cut off, and that a resume is ranked against its notice's current version.
 - Counting a notice's downloads under way, and that a crowd really leaves that room for a few.
 - That a quarter of the share reaches people as notices. It may not while clients stall (rule 8).
 - Counting demand and resumed bytes, the numbers that a review gives the plan and the ceilings, that
-  a request is given its own ceiling, and that notices of equal urgency climb together.
+  a request is given its own ceiling, that ceilings are carried over whenever a notice's languages
+  change, and that notices of equal urgency climb together.
 - Which lists get in, retry times, the status and the history; and crashes, power failures and a
   full disk.
 
@@ -191,4 +226,6 @@ test/load.py tries the built server with a 50 MB edition, a flood and 900 stalle
 test/stall.py has 2,000 clients stall on a routine notice while others read.
 test/surge.py counts the bytes that it sends in a surge, and to callers who hang up.
 test/withdraw.py deletes the largest version, which takes 800 MB of disk.
+test/languages.py tries a page of notices in 64 languages each, and 32 KB of wishes.
+test/upgrade.py opens a data folder from before languages.
 slow/crowds.py, which the gate doesn't run, sends two crowds at once on the first budget.
