@@ -1,7 +1,11 @@
 # Notes
 
 ## Open questions
-None.
+- **Should a browser get the retry page even when that takes the public over its share?** A page is
+  about 2.5 times the size of the JSON reply, or more with a long title. A surge of browsers that's
+  within the limits in README.md would break rule 1 if they all got it. Rule 1 wins for now. While
+  the line is too long, a browser gets only `Wait 30s`, in plain text, and still retries by itself.
+  The other choice is a page for everyone, and a much lower limit on requests a second.
 
 ## What must always hold
 1. Within the limits in README.md, all that the public is sent in answer to its requests for
@@ -30,6 +34,8 @@ None.
     while resumes leave no room for them. They never lower a more urgent notice's ceiling.
 11. If the current version has my language, I get it in that language or a time to retry, however
     busy the service is. A bad wish never costs me the notice.
+12. If I leave the retry page open, my browser tries again by itself, at the time that the page gave.
+13. Asking from a browser never changes which edition or language I'm sent.
 
 ## Other rules
 - Neither audience borrows what the other isn't using. An operator moves the split instead.
@@ -72,7 +78,11 @@ None.
 - A new budget applies from each download's next piece. Turns that are already booked stand.
 - Retry times are spread at random over the time that recent demand would take to clear, which is
   taken as 10 s to 5 minutes.
-- A retry reply's body is just `{"error":"busy"}`.
+- A retry reply's body is just `{"error":"busy"}`, unless it's to a browser's GET with no `Range`.
+- In `Accept`, `text/html` may have other parameters, such as `charset`. The item is malformed if one
+  isn't `name=value`, or if its `q` is repeated or isn't well formed. One good item is enough, even
+  beside a `text/html;q=0`.
+- A responder's browser always gets the whole page, since its replies can always wait.
 - A short reply is decided when its request arrives, and doesn't change while it waits.
 - A caller who hangs up keeps a turn, since the server still answers, with a retry reply.
 - The public may hold half of the server's streams for downloads and lists, and another 3/8 for
