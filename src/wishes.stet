@@ -25,7 +25,8 @@ fn weighted(item: Str) -> Weighted? {
   Weighted { tag, weight: try thousandths(try written.trim().lower_ascii().strip_prefix("q=")) }
 }
 
-fn thousandths(q: Str) -> Int? {
+// Reads the value of a `q`, or returns none if it isn't written as HTTP has it.
+pub fn thousandths(q: Str) -> Int? {
   (whole, fraction) = q.cut('.')
   decimals = fraction else ""
   if whole.size != 1 or decimals.size > 3 { return none }
