@@ -12,6 +12,6 @@ limits src/main.stet
   only src/transfer may use http.Stream.start_sized, http.Stream.start_download
   only src/transfer may use http.Stream.start_download_range
   only src/transfer may use http.BodyWriter.add, http.BodyWriter.add_now
-  // Only the retry reply, which holds nothing from the request, goes without the usual headers.
+  // Only retry replies, which hold nothing from the request, go without the usual headers.
   only src/transfer may use http.any_response
   nobody may use saved_state.Tx.skip_proof

@@ -3,6 +3,7 @@ import error
 import shared_state
 import server/http { IfSignedIn, Request, Response }
 import server/verbs { Verbs }
+import ./accept
 import ./budget { Audience }
 import ./catalog { Edition, Name, Version }
 import ./ceiling { Ceiling }
@@ -130,7 +131,7 @@ fn begin(edit out: http.Stream, request: Request, audience: Audience, name: Name
     last language_for(_, _) returned settled and sent.language == settled
   }
 
-  claim before turn_away(_, _, _, _) {
+  claim before turn_away(_, _, _, _, _) {
     last choice.choose(_, _, _) returned none or transfer.try_with_stream returned false
   }
 
@@ -142,7 +143,8 @@ fn begin(edit out: http.Stream, request: Request, audience: Audience, name: Name
   given_streams = choice.choose(version, ceiling, lane.with_free_streams())
   choice_now = choice.choose(version, ceiling, lane)
   cause: Crowding = if choice_now == given_streams { :queue } else { :streams }
-  edition = choice_now else return turn_away(edit out, request, topic, :told_to_retry(cause))
+  edition =
+    choice_now else return turn_away(edit out, request, topic, :told_to_retry(cause), version.title)
   span = match request.check_preconditions(http_version(edition)) {
     :full => none
     :partial(first, upto) => some(Span { first, upto })
@@ -157,7 +159,7 @@ fn begin(edit out: http.Stream, request: Request, audience: Audience, name: Name
   })
 
   if not was_sent {
-    turn_away(edit out, request, topic, :told_to_retry(:streams))
+    turn_away(edit out, request, topic, :told_to_retry(:streams), version.title)
   }
 }
 
@@ -202,12 +204,20 @@ fn resume(edit out: http.Stream, request: Request, audience: Audience, name: Nam
   if was_sent { return }
   is_queue_short = choice.may_resume(version, urgency, bytes, lane.with_free_streams())
   cause: Crowding = if is_queue_short { :streams } else { :queue }
-  turn_away(edit out, request, topic, :resume_refused(cause))
+  turn_away(edit out, request, topic, :resume_refused(cause), none)
 }
 
-fn turn_away(edit out: http.Stream, request: Request, topic: Topic, outcome: Outcome) {
+// `title` is none for a resume, which never gets a page.
+fn turn_away(edit out: http.Stream, request: Request, topic: Topic, outcome: Outcome, title: Str?) {
   count(request, topic, outcome)
-  transfer.send_retry_time(edit out, request, topic.audience)
+  page_title = if wants_page(request) { title } else { none }
+  transfer.send_retry_time(edit out, request, topic.audience, page_title)
+}
+
+fn wants_page(request: Request) -> Bool {
+  request.method == "GET"
+    and request.header_bytes("range") is none
+    and accept.names_html(request.header_bytes("accept") else [])
 }
 
 // Sends a 304, a 412 or a 416.

@@ -65,8 +65,13 @@ pub fn release(name: Str, editions: [(Str, Str)], urgency: Str = "critical") {
 }
 
 // Returns the new draft's number.
-pub fn new_draft_in(main_language: Str, name: Str, urgency: Str = "critical") -> Int {
-  body = json.object().put("title", "About {name}").put("urgency", urgency)
+pub fn new_draft_in(
+  main_language: Str,
+  name: Str,
+  urgency: Str = "critical",
+  title: Str? = none,
+) -> Int {
+  body = json.object().put("title", title else "About {name}").put("urgency", urgency)
   staff()
     .post("/notices/{name}/versions", body.put("language", main_language).finish())
     .int_at("number")
@@ -107,6 +112,10 @@ pub fn release_evac() {
 
 pub fn wishing(accept_language: Str) -> TestClient {
   anonymous().with_header("accept-language", accept_language)
+}
+
+pub fn in_browser(client: TestClient) -> TestClient {
+  client.with_header("accept", "text/html,application/xhtml+xml,application/xml;q=0.9,*/*;q=0.8")
 }
 
 // Returns a file of `size` bytes that doesn't repeat itself, so a piece out of place shows.

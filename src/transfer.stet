@@ -10,6 +10,7 @@ import ./catalog { Edition, Urgency }
 import ./choice { Lane, Limits, Standing }
 import ./demand { Topic, Traffic }
 import ./link { Booked, Kind, Link }
+import ./retry_page
 import ./state { State, database }
 import ./streams { Streams }
 import ./under_way { UnderWay }
@@ -76,8 +77,13 @@ pub fn lane_for(topic: Topic) -> Lane {
 }
 
 // The retry times are spread at random, so that a crowd doesn't come back all at once. The larger
-// the crowd, the wider the spread.
-pub fn send_retry_time(edit out: http.Stream, request: Request, audience: Audience) {
+// the crowd, the wider the spread. `page_title` is for a browser, which gets a page and not JSON.
+pub fn send_retry_time(
+  edit out: http.Stream,
+  request: Request,
+  audience: Audience,
+  page_title: Str? = none,
+) {
   claim before http.Stream.send(_, sent) {
     any wire.bare_reply_bytes(_, counted) returned size {
       identical(counted, sent) and has_paced(audience, size)
@@ -85,7 +91,12 @@ pub fn send_retry_time(edit out: http.Stream, request: Request, audience: Audien
   }
 
   spread = shared_state.read(Traffic, demand => demand.time_to_clear(audience)).clamp(10s, 5m)
-  reply = retry_reply(lane_of(audience).wait.seconds() + 1 + Random.below(spread.seconds()))
+  seconds = lane_of(audience).wait.seconds() + 1 + Random.below(spread.seconds())
+  reply = match page_title {
+    none => retry_reply(seconds)
+    some(title) => page_reply(title, seconds)
+  }
+
   pace_short(request, audience, wire.bare_reply_bytes(request, reply))
   out.send(reply)
 }
@@ -101,6 +112,21 @@ fn retry_reply(seconds: Int) -> Response {
       ("retry-after", retry_after),
     ],
     `{"error":"busy"}`,
+  )
+}
+
+// Its Refresh has no address, so the browser asks for the same one again, with any `?lang=`.
+fn page_reply(title: Str, seconds: Int) -> Response {
+  retry_after = "{seconds}"
+  http.any_response(
+    503,
+    [
+      ("content-type", "text/html; charset=utf-8"),
+      ("cache-control", "no-store"),
+      ("retry-after", retry_after),
+      ("refresh", retry_after),
+    ],
+    retry_page.html(title, seconds).text(),
   )
 }
 

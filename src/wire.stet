@@ -8,7 +8,8 @@ import server/http { Request, Response }
 const header_names: List<Text> = [
   "accept-ranges", "cache-control", "content-disposition", "content-language", "content-range",
   "content-security-policy", "content-type", "etag", "notice-edition", "notice-share",
-  "notice-status", "notice-version", "referrer-policy", "retry-after", "x-content-type-options",
+  "notice-status", "notice-version", "referrer-policy", "refresh", "retry-after",
+  "x-content-type-options",
 ]
 
 pub fn header_bytes(name: Str, value: Str) -> Int { name.size + value.size + ": \r\n".size }
