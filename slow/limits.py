@@ -1,5 +1,5 @@
 #!/usr/bin/env python3
-"""Measures the limits that README.md gives, and what happens past them. It takes six minutes.
+"""Measures the limits that README.md gives, and what happens past them. It takes nine minutes.
 
 Run it in an empty folder, with PROGRAM naming the built server and PORT a free port.
 """
@@ -10,13 +10,13 @@ import sys
 sys.dont_write_bytecode = True
 sys.path.append(os.path.join(os.path.dirname(__file__), "../test"))
 from languages import TAGS, release_full_page
-from load import release
-from surge import EDITIONS, impatient_clients, measure, new_people
+from load import as_staff, release
+from surge import BROWSER, EDITIONS, impatient_clients, measure, new_people
 
 MEMORY = {"STET_MEMORY": "1G"}
 
 
-def steady(per_second, path, method="GET", prepare=None):
+def steady(per_second, path, method="GET", prepare=None, accept=None):
     """Each person asks once. 150 a second ask for the notice, which keeps its third busy."""
     numbers = itertools.count()
 
@@ -24,11 +24,19 @@ def steady(per_second, path, method="GET", prepare=None):
         wants_notice = next(numbers) * 150 % per_second < 150
         return crowd.ask_once("/notices/flood") if wants_notice else crowd.ask_once(path, method)
 
-    return measure(person, per_second * 30, per_second, 30, prepare=prepare, **MEMORY)
+    return measure(person, per_second * 30, per_second, 30, prepare=prepare, accept=accept, **MEMORY)
 
 
 def use_longest_tag():
     release("flood", {name: os.urandom(size) for name, size in EDITIONS.items()}, TAGS[0])
+
+
+def use_longest_title():
+    """Each of its characters takes six bytes in a page."""
+    as_staff("POST", "/notices/flood/versions", {"title": '"' * 200, "urgency": "critical"})
+    for name, size in EDITIONS.items():
+        as_staff("PUT", f"/notices/flood/versions/2/editions/{name}", os.urandom(size))
+    as_staff("POST", "/notices/flood/versions/2/publish")
 
 
 def report(name, crowd, is_within):
@@ -49,3 +57,11 @@ report("1,000 HEADs a second", steady(1_000, "/notices/flood", "HEAD"), True)
 report("1,000 with the longest tag", steady(1_000, "/notices/flood", "HEAD", use_longest_tag), True)
 report("1,900 a second for another path", steady(1_900, "/favicon.ico"), True)
 report("1,900 a second for a staff route", steady(1_900, "/status"), True)
+
+report("1,150 browsers waiting", impatient_clients(1_150, 20, accept=BROWSER, **MEMORY), True)
+report("2,000 new browsers a second", new_people(2_000, 40, accept=BROWSER, **MEMORY), True)
+for title, prepare, pages_fit in [("a short title", None, 1_100), ("the longest", use_longest_title, 350)]:
+    for per_second in [pages_fit, 2_800]:
+        crowd = steady(per_second, "/notices/flood", prepare=prepare, accept=BROWSER)
+        report(f"{per_second:,} browsers a second, with {title}", crowd, True)
+        assert crowd.refreshes == crowd.refused and (crowd.pages == crowd.refused) == (per_second == pages_fit)

@@ -3,9 +3,9 @@ import tasks
 import server/scenarios { Reply, TestClient, anonymous, wait }
 import ./catalog { Urgency }
 import ./scene {
-  allowed_bytes, new_draft, new_draft_in, new_responder, numbered, publish_draft, put_budget,
-  release, resuming, size_of, staff, staff_routes, stall, steadily, with_key, with_server,
-  with_settings,
+  add_edition, allowed_bytes, in_browser, new_draft, new_draft_in, new_responder, numbered,
+  publish_draft, put_budget, release, resuming, size_of, staff, staff_routes, stall, steadily,
+  with_key, with_server, with_settings,
 }
 
 with scenarios
@@ -230,6 +230,71 @@ test "strangers who try a staff route in a surge are within the share, and don't
     expect for_staff.all(reply => reply.status() == 200)
     expect notices.sum(size_of) + strangers.sum(size_of) <= allowed
     expect notices.filter(reply => reply.status() == 200).sum(size_of) >= allowed / 4
+  })
+}
+
+// Each of its characters takes six bytes in a page.
+const longest_title: Text = "\"".repeat(200)
+
+fn release_titled(title: Str) {
+  add_edition("evac", new_draft_in("en", "evac", title: title), "text-en", 2_000)
+  expect publish_draft("evac", 1).status() == 200
+}
+
+fn is_page(reply: Reply) -> Bool { reply.body.contains("Keep this page open") }
+
+// This is the limit in README.md, on the first budget.
+test "2,800 browsers a second are within the share, and each retries by itself" {
+  set_time_limit(2m)
+  title = each("Go now", longest_title[..])
+  with_server(() => {
+    release_titled(title)
+    began = Clock.monotonic()
+    arrivals = tasks.map_index(2_800 * 2, i => {
+      wait(i * 1s / 2_800)
+      reply = in_browser(anonymous()).get("/notices/evac")
+      Arrival { at: Clock.monotonic() - began, reply }
+    })
+
+    expect_within(875_000, arrivals.sorted_by(arrival => arrival.at))
+    expect notice_bytes(arrivals) >= 875_000 * 2 / 4
+
+    refused = arrivals.map(each => each.reply).filter(reply => reply.status() != 200)
+    for reply in refused {
+      seconds = reply.header("retry-after")
+      expect reply.status() == 503 and reply.header("refresh") == seconds
+      expect reply.header("cache-control") == "no-store"
+      expect is_page(reply) or (reply.body == "Wait {seconds}s" and size_of(reply) <= 205)
+    }
+
+    expect refused.any(is_page) and not refused.all(is_page)
+  })
+}
+
+test "while their pages fit in the share, all of the browsers in a surge get one" {
+  set_time_limit(2m)
+  with_server(() => {
+    release_titled("Go now")
+    replies = steadily(1_100, 4s, () => in_browser(anonymous()).get("/notices/evac"))
+    refused = replies.filter(reply => reply.status() != 200)
+    expect refused.size > 1_500 and refused.all(is_page)
+  })
+}
+
+// This is a tenth of the first budget.
+test "pages leave room for the replies that can't wait" {
+  set_time_limit(2m)
+  with_server(() => {
+    expect put_budget(125_000, 30).status() == 200
+    release("evac", [("text", numbered("go", 2_000))])
+    began = Clock.monotonic()
+    (browsers, strangers) = tasks.all(
+      () => steadily(110, 20s, () => in_browser(anonymous()).get("/notices/evac")),
+      () => steadily(100, 20s, () => anonymous().get("/status")),
+    )
+
+    expect browsers.sum(size_of) + strangers.sum(size_of)
+      <= allowed_bytes(87_500, Clock.monotonic() - began)
   })
 }
 

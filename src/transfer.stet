@@ -20,6 +20,12 @@ import ./wire
 // phone that's reading steadily would look stalled.
 const stall_time = 10s
 
+// About what a retry reply in JSON is charged.
+const retry_reply_bytes = 200
+
+// Making up for a flood long after its bytes have gone would help nobody.
+const longest_unpaced_backlog = 1s
+
 // A client keeps one of the server's streams while it waits, or if it stops reading. So the public
 // may hold only half of those for content, and 3/8 for short replies, and the rest are always there
 // for responders.
@@ -94,11 +100,24 @@ pub fn send_retry_time(
   seconds = lane_of(audience).wait.seconds() + 1 + Random.below(spread.seconds())
   reply = match page_title {
     none => retry_reply(seconds)
-    some(title) => page_reply(title, seconds)
+    some(title) if has_room_for_page(audience) =>
+      refreshing_reply(seconds, "text/html; charset=utf-8", retry_page.html(title, seconds).text())
+    // This is no larger than the JSON, so browsers don't lower the limits in README.md.
+    some(_) => refreshing_reply(seconds, "text/plain", "Wait {seconds}s")
   }
 
   pace_short(request, audience, wire.bare_reply_bytes(request, reply))
   out.send(reply)
+}
+
+// A page holds up the line for longer than other retry replies do, and the public goes over its
+// share if too many have to wait. So pages stop once half that many could arrive behind them, or
+// the line is halfway to where `charge_unpaced` stops counting. Responders can always wait.
+fn has_room_for_page(audience: Audience) -> Bool {
+  if audience is :responders { return true }
+  one_reply = link.airtime(retry_reply_bytes, database.state().budget.rate(audience))
+  longest_line = min(one_reply * public_streams(:short), longest_unpaced_backlog)
+  Link.backlog(audience, :short, Clock.monotonic()) <= longest_line / 2
 }
 
 // A surge is mostly these, so they do without the library's usual headers.
@@ -116,17 +135,17 @@ fn retry_reply(seconds: Int) -> Response {
 }
 
 // Its Refresh has no address, so the browser asks for the same one again, with any `?lang=`.
-fn page_reply(title: Str, seconds: Int) -> Response {
+fn refreshing_reply(seconds: Int, content_type: Str, body: Str) -> Response {
   retry_after = "{seconds}"
   http.any_response(
     503,
     [
-      ("content-type", "text/html; charset=utf-8"),
+      ("content-type", content_type),
       ("cache-control", "no-store"),
       ("retry-after", retry_after),
       ("refresh", retry_after),
     ],
-    retry_page.html(title, seconds).text(),
+    body,
   )
 }
 
@@ -177,11 +196,10 @@ pub fn pace_short(request: Request, audience: Audience, reply_bytes: Booked) {
   if waited is none { charge_unpaced(audience, bytes) }
 }
 
-// For a reply that's sent without waiting, so that the others make room for it. Making up for a
-// flood long after its bytes have gone would help nobody, so that stops at a second of backlog.
+// For a reply that's sent without waiting, so that the others make room for it.
 pub fn charge_unpaced(audience: Audience, bytes: Booked) {
   now = Clock.monotonic()
-  if Link.backlog(audience, :short, now) < 1s {
+  if Link.backlog(audience, :short, now) < longest_unpaced_backlog {
     _ = Link.book(audience, :short, database.state().budget, bytes, now)
   }
 }

@@ -14,13 +14,16 @@ sys.dont_write_bytecode = True
 from load import PORT, as_staff, call, release, start
 
 EDITIONS = {"map": 3_000_000, "leaflet": 150_000, "text": 2_000}
+BROWSER = "text/html,application/xhtml+xml,application/xml;q=0.9,*/*;q=0.8"
 
 
 class Crowd:
     """Members of the public, and what they've been sent since the first of them asked."""
 
-    def __init__(self, share):
+    def __init__(self, share, accept=None):
         self.share, self.began = share, time.monotonic()
+        self.headers = "host: localhost\r\n" + (f"accept: {accept}\r\n" if accept else "")
+        self.refused = self.pages = self.refreshes = 0
         self.total = self.notice_bytes = self.excess = self.requests = self.served = 0
         self.statuses, self.languages = set(), set()
 
@@ -42,7 +45,7 @@ class Crowd:
     async def ask(self, reader, writer, path, method="GET"):
         """Returns the seconds until a retry, or None if the reply wasn't a 503."""
         self.requests += 1
-        writer.write(f"{method} {path} HTTP/1.1\r\nhost: localhost\r\n\r\n".encode())
+        writer.write(f"{method} {path} HTTP/1.1\r\n{self.headers}\r\n".encode())
         head = (await reader.readuntil(b"\r\n\r\n")).decode()
         status, left = head.split()[1], int(re.search(r"content-length: (\d+)", head)[1])
         self.statuses.add(status)
@@ -56,7 +59,13 @@ class Crowd:
             self.count(len(piece), is_notice)
             left -= len(piece)
         self.served += is_notice
-        return int(re.search(r"retry-after: (\d+)", head)[1]) if status == "503" else None
+        if status != "503":
+            return None
+        seconds = int(re.search(r"retry-after: (\d+)", head)[1])
+        self.refused += 1
+        self.pages += "content-type: text/html" in head
+        self.refreshes += f"refresh: {seconds}\r\n" in head
+        return seconds
 
     async def ask_once(self, path, method="GET"):
         reader, writer = await self.connect()
@@ -117,6 +126,7 @@ class Crowd:
         return (
             f"{self.requests / self.seconds:.0f} requests/s, {self.total / whole:.0%} of the share, "
             f"{self.notice_bytes / whole:.0%} in notices, {self.served} served, "
+            f"{self.pages} pages in {self.refused} retry times, "
             f"{self.excess:.0f} bytes over at worst; responder: {self.responder_took:.2f} s"
         )
 
@@ -127,7 +137,7 @@ def prepare_for_crowd():
     gc.disable()  # Its pauses would bunch the crowd's requests together.
 
 
-def measure(person, count, per_second, seconds, budget=1_250_000, prepare=None, **settings):
+def measure(person, count, per_second, seconds, budget=1_250_000, prepare=None, accept=None, **settings):
     """Runs a crowd against a new server, which keeps 30% of the budget for responders."""
     prepare_for_crowd()
     server = start(DATA=f"data-{time.monotonic_ns()}", **settings)
@@ -138,7 +148,7 @@ def measure(person, count, per_second, seconds, budget=1_250_000, prepare=None, 
             prepare()
         responder = as_staff("POST", "/responders", {"name": "medic"})["key"]
         as_staff("PUT", "/budget", {"bytes_per_second": budget, "responder_percent": 30})
-        crowd = Crowd(budget * 70 // 100)
+        crowd = Crowd(budget * 70 // 100, accept)
         asyncio.run(crowd.run(lambda: person(crowd), count, per_second, seconds, responder))
         return crowd
     finally:
