@@ -82,6 +82,7 @@
 - In `Accept`, `text/html` may have other parameters, such as `charset`. The item is malformed if one
   isn't `name=value`, or if its `q` is repeated or isn't well formed. One good item is enough, even
   beside a `text/html;q=0`.
+- The retry page keeps a title's spaces and line breaks. It can't show a NUL, since HTML has none.
 - A responder's browser always gets the whole page, since its replies can always wait.
 - A short reply is decided when its request arrives, and doesn't change while it waits.
 - A caller who hangs up keeps a turn, since the server still answers, with a retry reply.

@@ -3,8 +3,8 @@ import html
 import tasks
 import server/scenarios { Reply, TestClient, anonymous, wait }
 import ./scene {
-  add_edition, in_browser, new_draft_in, new_responder, numbered, publish_draft, release, resuming,
-  staff, with_server,
+  add_edition, in_browser, new_draft_in, new_responder, numbered, publish_draft, put_budget,
+  release, release_in, resuming, staff, wishing, with_server,
 }
 
 with scenarios
@@ -156,5 +156,67 @@ test "a responder's browser gets the page only when responders are busy" {
     reply = in_browser(medic).get("/notices/roads")
     expect reply.status() == 200 and reply.body == numbered("text-en", 900)
     in_crowd(medic, 5s, () => expect_page(in_browser(medic).get("/notices/roads"), "Roads closed"))
+  })
+}
+
+test "a crowd of browsers whose pages are left open all get the notice in their own language" {
+  with_server(() => {
+    expect put_budget(20_000, 50).status() == 200
+    expect publish_draft("roads", draft_roads("Roads closed")).status() == 200
+    tries = tasks.map_index(100, i => {
+      language = if i % 2 == 0 { "en" } else { "es" }
+      var reply = browser().get("/notices/roads?lang={language}"), count = 1
+      while reply.status() == 503 {
+        wait((reply.header("refresh").to_int() else panic("Refresh isn't a number")) * 1s)
+        reply = browser().get("/notices/roads?lang={language}")
+        count += 1
+      }
+
+      expect reply.header("notice-edition") == "text-{language}"
+      count
+    })
+
+    expect tries.count(count => count > 1) > 50
+  })
+}
+
+// A more urgent crowd lengthens the queue, and one of the reader's editions is itself HTML.
+test "at any load, a browser gets the edition and the language that another client would" {
+  (crowd, edition) = each((0, "map-es"), (8, "page-es"), (15, "text-es"), (60, "none"))
+  reader = each(wishing("es"), in_browser(wishing("es")))
+  with_server(() => {
+    expect put_budget(20_000, 50).status() == 200
+    release("atlas", [("text", numbered("at", 500))])
+    release_in(
+      "en",
+      "evac",
+      [("map-en", 9_000), ("map-es", 30_000), ("text-es", 1_000)],
+      "important",
+    )
+    uploader =
+      staff().with_header("content-type", "text/html").with_header("content-language", "es")
+    path = "/notices/evac/versions/1/editions/page-es"
+    expect uploader.call_with_bytes("PUT", path, numbered("page", 4_000)).status() == 201
+
+    (_, reply) = tasks.all(
+      () => tasks.map_index(crowd, _ => anonymous().get("/notices/atlas")),
+      () => {
+        wait(10ms)
+        reader.get("/notices/evac")
+      },
+    )
+
+    expect edition == if reply.status() == 503 { "none" } else { reply.header("notice-edition") }
+  })
+}
+
+test "a page counts in the history as any retry time does" {
+  client = each(anonymous(), browser())
+  while_busy(() => {
+    expect client.get("/notices/roads").status() == 503
+    wait(40s)
+    history = staff().get("/history")
+    expect history.text_at("entries.0.notice") == "roads"
+    expect history.text_at("entries.0.why").ends_with("and 1 a time to retry.")
   })
 }

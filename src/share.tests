@@ -535,20 +535,30 @@ test "a staff route's reply comes at once, and is charged to the public unless i
 }
 
 // A download's headers keep this share's content busy, so the retry reply has two thirds of it.
+fn expect_charged_retry(client: TestClient, path: Str, most_bytes: Int) -> Reply {
+  (_, refused) = tasks.all(
+    () => client.get(path),
+    () => {
+      wait(100ms)
+      timed(() => client.get(path))
+    },
+  )
+
+  size = size_of(refused.reply)
+  expect refused.reply.status() == 503 and size <= most_bytes
+  expect size <= refused.at.ms() * 100 * 2 / 3 / 1_000 <= size + 5
+  refused.reply
+}
+
 test "a retry reply is small, and is charged its real size" (setting: Setting) {
   set_time_limit(5m)
-  setting.with_notice(100, (client, path, _) => {
-    (_, refused) = tasks.all(
-      () => client.get(path),
-      () => {
-        wait(100ms)
-        timed(() => client.get(path))
-      },
-    )
+  setting.with_notice(100, (client, path, _) => { _ = expect_charged_retry(client, path, 205) })
+}
 
-    size = size_of(refused.reply)
-    expect refused.reply.status() == 503 and size <= 205
-    expect size <= refused.at.ms() * 100 * 2 / 3 / 1_000 <= size + 5
+test "a page is small besides its title, and is charged its real size" (setting: Setting) {
+  set_time_limit(5m)
+  setting.with_notice(100, (client, path, _) => {
+    expect is_page(expect_charged_retry(in_browser(client), path, 500 + setting.name_size))
   })
 }
 
