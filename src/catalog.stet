@@ -83,7 +83,7 @@ pub fn Version.language_for(self, wished: [Language]) -> Language? {
 pub fn Version.in_language(self, language: Language?) -> Version {
   require @has_language(language)
 
-  claim result.urgency == @urgency
+  claim result.urgency == @urgency and result.title == @title
   claim every each in result.editions { each.language == language and @editions.has(each) }
   claim every each in @editions { each.language != language or result.editions.has(each) }
 

@@ -135,6 +135,13 @@ fn begin(edit out: http.Stream, request: Request, audience: Audience, name: Name
     last choice.choose(_, _, _) returned none or transfer.try_with_stream returned false
   }
 
+  // A page never has the title of a draft or of an older version.
+  claim before turn_away(_, _, _, _, title) {
+    last State.current(_, asked) returned some(found)
+      and asked == name
+      and title == found.version.title
+  }
+
   current = error.found(database.state().current(name))
   topic = Topic { audience, name, language: language_for(request, current.version) }
   version = current.version.in_language(topic.language)

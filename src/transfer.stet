@@ -96,6 +96,18 @@ pub fn send_retry_time(
     }
   }
 
+  // However busy it is, a browser is sent a reply that refreshes itself, and nobody else is. If
+  // that's the page, it's given the title and the same number of seconds.
+  claim before http.Stream.send(_, sent) {
+    match page_title {
+      none => any retry_reply(_) returned built { identical(built, sent) }
+      some(title) => last refreshing_reply(after, _, _) returned built
+        and identical(built, sent)
+        and (last has_room_for_page(_) returned false
+          or (last retry_page.html(shown, said) returned _ and shown == title and said == after))
+    }
+  }
+
   spread = shared_state.read(Traffic, demand => demand.time_to_clear(audience)).clamp(10s, 5m)
   seconds = lane_of(audience).wait.seconds() + 1 + Random.below(spread.seconds())
   reply = match page_title {
@@ -136,6 +148,10 @@ fn retry_reply(seconds: Int) -> Response {
 
 // Its Refresh has no address, so the browser asks for the same one again, with any `?lang=`.
 fn refreshing_reply(seconds: Int, content_type: Str, body: Str) -> Response {
+  claim before http.any_response(_, headers, _) {
+    headers.has(("refresh", "{seconds}")) and headers.has(("retry-after", "{seconds}"))
+  }
+
   retry_after = "{seconds}"
   http.any_response(
     503,
