@@ -1,9 +1,44 @@
 #!/usr/bin/env python3
-"""Tries the built server with more browsers than pages fit."""
+"""Tries the built server with the largest page, the longest Accept, and a surge of browsers."""
+import html
+import socket
 import sys
+import time
 
 sys.dont_write_bytecode = True
+from languages import timed
+from load import PORT, as_staff, call, release, start
 from surge import BROWSER, new_people
+
+TITLE = '"' * 200  # Each of its characters takes six bytes in a page.
+
+
+def check_largest():
+    server = start()
+    try:
+        as_staff("POST", "/notices/roads/versions", {"title": TITLE, "urgency": "routine"})
+        as_staff("PUT", "/notices/roads/versions/1/editions/text", b"Closed")
+        as_staff("POST", "/notices/roads/versions/1/publish")
+        release("evac", {"map": bytes(3_000_000)})
+        crowd = [socket.create_connection(("127.0.0.1", PORT)) for _ in range(60)]
+        for client in crowd:
+            client.sendall(b"GET /notices/evac HTTP/1.1\r\nhost: localhost\r\n\r\n")
+        time.sleep(1)
+
+        # The request's line and headers may take 32 KB.
+        for what, others in [
+            ("16,000 items", "a," * 16_000),
+            ("8,000 parameters", "text/html" + ";a=b" * 8_000 + ";q=0,"),
+            ("10,000 quoted values", '=""' * 10_000 + ","),
+            ("a quote that's never closed", '="' + '=\\"' * 10_000 + ","),
+        ]:
+            accept = {"accept": f"{others}text/html"}
+            reply, page = timed(what, lambda: call("GET", "/notices/roads", headers=accept))
+            assert reply.status == 503 and reply.headers["refresh"] == reply.headers["retry-after"]
+            assert TITLE in html.unescape(page.decode()) and len(page) < 1_500
+    finally:
+        server.kill()
+        server.wait()
 
 
 def check_surge():
@@ -13,4 +48,5 @@ def check_surge():
     assert crowd.excess == 0 and 0 < crowd.pages < crowd.refused == crowd.refreshes
 
 
+check_largest()
 check_surge()
