@@ -45,7 +45,7 @@ before languages is upgraded as it's opened, so going back to an earlier build t
 | Who | Route | What it does |
 |-|-|-|
 | Anyone | `GET /notices` | Lists the current notices, each with its `languages`, the main one first |
-| Anyone | `GET /notices/:name` | Sends an edition, or 503 with `Retry-After` |
+| Anyone | `GET /notices/:name` | Sends an edition, or 503 with `Retry-After`, which for a browser is a page |
 | Staff | `GET`, `POST /notices/:name/versions` | Lists versions, or drafts one with a `title`, an `urgency` (`routine`, `important` or `critical`) and, if you like, a main `language` |
 | Staff | `PUT …/versions/:number/editions/:edition` | Adds a file of up to 50 MB, in its `Content-Language` or else the main one. A version may have 16 in a language, and 64 files and 800 MB in all |
 | Staff | `POST …/versions/:number/publish` | Makes it current, and supersedes the last |
@@ -80,6 +80,24 @@ sent.
 **Each language counts as a notice of its own** in all that follows, with its notice's urgency and
 its own sizes. The status's rows and the history's entries give its `language`. One that a notice
 gains starts under the lowest ceiling that the notice then had, and rises as usual.
+
+## The retry page
+A browser that's told to retry gets a small page in place of `{"error":"busy"}`. That's for a GET of
+a notice with no `Range`, from the public or a responder, whose `Accept` names `text/html`, in any
+case, with a `q` above 0 or none. Wildcards don't count, and a malformed item is skipped.
+
+The page shows the current version's title as text, and under it, in English for everyone:
+
+> We're very busy. Keep this page open, and it will try again in N seconds.
+
+It's still a 503 with `no-store` and `Retry-After`. Its `Refresh` header has the same N, so the
+browser asks for the same address again. It fits a phone's screen, has no script and loads nothing
+else. It counts in the status and the history as any retry time does.
+
+**When pages don't fit in the public's share,** those that do are sent, and the other browsers get
+just `Wait 30s`, with their own N, in plain text. That has `Refresh` too, and is no larger than the
+JSON. It's sent while the line of short replies is over 0.5 s long, or has as many bytes as half of
+the waiting callers below would in JSON, which is 0.13 s on the first budget with 1 GB of memory.
 
 ## How it decides
 - **Pace** (src/link.stet). Every reply to a GET or HEAD of `/notices` or `/notices/:name` books
@@ -130,15 +148,19 @@ until the callers who are waiting reach that limit. These scale with the public'
 | The public is mostly getting | Requests a second |
 |-|-|
 | Retry times | 2,800. A surge of 2,000 new people a second who obey `Retry-After` made 2,630 for its first 40 s |
+| Retry times, in browsers | 2,800 too. All of them get the page up to 1,100, or 350 with the largest title. At 2,800, 1 in 40 does, or fewer with a long title |
 | Lists, and retry times for them | 2,600, or 2,000 if a page has 50 notices with 64 of the longest tags each |
 | 404s | 1,900 |
 | Answers to HEAD | 1,000, even with the longest tag, or about half that if names have 80 characters |
 
-**Past that,** a short reply that can't wait is sent at once, and the public goes over its share.
-Each extra retry reply is about 190 bytes. 5,000 requests a second were sent 137% of the share, and
-4,000 clients that asked again at once were sent over 800%. Notices keep their third, and responders
-keep their lane, but a real link would be full. If thousands of clients also leave their replies
-unread, a responder can wait a few seconds for a stream. Hold such a flood off upstream.
+A page takes about 490 bytes and its title, or 1,700 at most. So browsers fill the line of short
+replies sooner than other clients do, which leaves editions their third and lists their 24th.
+
+**Past the limits,** a short reply that can't wait is sent at once, and the public goes over its
+share. Each extra retry reply is about 190 bytes. 5,000 requests a second were sent 137% of the
+share, and 4,000 clients that asked again at once were sent over 800%. Notices keep their third, and
+responders keep their lane, but a real link would be full. If thousands of clients also leave their
+replies unread, a responder can wait a few seconds for a stream. Hold such a flood off upstream.
 
 **Unknown paths and malformed requests** are answered at once too, as is a doubled slash, with a
 redirect, and any refusal on a staff route to a caller who isn't staff. They're counted against the
@@ -199,6 +221,9 @@ their word, and don't rule out a panic.
 - **Staff (6).** Every route that writes is for staff only.
 - **Notices' third (8).** However many short replies and lists are waiting, editions get a third of
   the lane's time, or all that they've booked. No time goes unused while either line is waiting.
+- **The retry page (12).** A retry time for a request that was found to want a page is given
+  `Refresh` and `Retry-After` with one number, however busy the service is. Unless there's no room
+  for a page, one is made with that number and the current version's title.
 
 **Checked on every change:** only staff change notices, keys or the budget, an edition's bytes are
 never rewritten, and no change removes over 4 MB of them.
@@ -219,6 +244,9 @@ never rewritten, and no change removes over 4 MB of them.
 - Counting demand and resumed bytes, the numbers that a review gives the plan and the ceilings, that
   a request is given its own ceiling, that ceilings are carried over whenever a notice's languages
   change, and that notices of equal urgency climb together.
+- Which requests want a page, when there's room for one, what its HTML says, and that `Accept` never
+  changes the edition or the language (rule 13). No real browser has been tried, so how the page
+  looks and that it refreshes rest on the HTML standard.
 - Which lists get in, retry times, the status and the history; and crashes, power failures and a
   full disk.
 
@@ -227,5 +255,6 @@ test/stall.py has 2,000 clients stall on a routine notice while others read.
 test/surge.py counts the bytes that it sends in a surge, and to callers who hang up.
 test/withdraw.py deletes the largest version, which takes 800 MB of disk.
 test/languages.py tries a page of notices in 64 languages each, and 32 KB of wishes.
+test/browsers.py tries the largest retry page, 32 KB of `Accept`, and more browsers than pages fit.
 test/upgrade.py opens a data folder from before languages.
 slow/crowds.py, which the gate doesn't run, sends two crowds at once on the first budget.
