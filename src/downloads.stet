@@ -216,6 +216,10 @@ fn resume(edit out: http.Stream, request: Request, audience: Audience, name: Nam
 
 // `title` is none for a resume, which never gets a page.
 fn turn_away(edit out: http.Stream, request: Request, topic: Topic, outcome: Outcome, title: Str?) {
+  claim before transfer.send_retry_time(_, _, _, passed) {
+    last wants_page(_) returned is_wanted and passed == (if is_wanted { title } else { none })
+  }
+
   count(request, topic, outcome)
   page_title = if wants_page(request) { title } else { none }
   transfer.send_retry_time(edit out, request, topic.audience, page_title)
