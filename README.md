@@ -173,62 +173,62 @@ Anyone can call `/healthz`, so keep it from the public at the proxy. Set the bud
 real speed.
 
 ## What's proved, and what's tested
-The numbers are those of the rules in NOTES.md. The proofs take the server library and the store at
-their word, and don't rule out a panic.
+The numbers are those of the rules in NOTES.md. Each item says which part of its rule is proved.
+The proofs trust the server library and the store, and don't rule out a panic. They cover each
+decision as it's made, so "current" means current when the request arrived. They don't promise that
+a request which was let in will be served. REVIEWS.md has cases in which rules 3 and 9 fail today.
 
 **Proved**
-- **The share (1, 7).** The turns that the public books and is given in any period, in both lines,
-  take no more than that period plus 0.1 s, each at the budget that was saved when it was booked.
-  Nothing in the public's lane changes a responder's turn, and the responders' share is at least
-  their percentage.
-- **Waiting (1).** Every piece of a download or a list has first waited for a turn of its own that
-  covers its size, and the first piece's covers what was counted for the headers. Every short reply
-  from those two routes, and every failure while they run, first waits for a turn that covers what
-  was counted. The exceptions are a reply to the public that has no stream to wait in, and a
-  failure whose wait is itself ended, as at a shutdown.
-- **Whose lane (1, 7).** Those routes book every turn in the caller's own lane, which is the
-  responders' just when the caller has a responder's role. A failure goes by the caller's id, and
-  sign-in never gives an id and a role that disagree. The count of the public's streams never
-  turns a responder away, though the library has its own limit on all streams.
-- **The right bytes (2, 3).** A resume is sent the edition with the tag that it asked for. Any other
-  download is sent an edition of the version that's recorded as last published. Neither is ever a
-  draft's. The reply is given that edition's ETag and the range that was asked for. Its body is
-  that range of the bytes stored under that tag, in order, and is complete unless the download
-  fails. No route can move a notice back to an older version, or replace a version's edition.
-- **The reader's language (2, 11).** A new download is chosen among just the current version's
-  editions in one language, which the wishes settle without regard to load. If the version has the
-  first wish, it's that language. A download or a resume is given its edition's language as
-  `Content-Language`, and is measured against the downloads under way in that language.
-- **Urgency (4).** In one state of the queue and the streams, a new download isn't turned away while
-  a less urgent notice could be begun or resumed. The route sends only what those limits let in,
-  and turns a new download away only if they refuse it or its stream has just been taken. Each
-  urgency's limit on streams is above that of the one below it, and the parts of the queue that
-  downloads under way may fill leave room for each more urgent notice. With no queue, no streams
-  held and no ceiling, the richest edition is chosen.
-- **Equal urgency (9).** Wherever a notice with a crowd could be begun or resumed, an equally urgent
-  one with only a few can be begun, whatever their sizes, even with 0.1 s more queue and a 64th more
-  of the streams held. So can a resume of no more than its lightest edition. A richer edition of
-  several pieces gains nothing from that. No large file may take the last 64th of the streams that
-  plain text of its urgency may have, and the parts of the queue above leave room for that text.
-- **The plan (5, 10).** The editions planned for recent demand fit the capacity, unless even the
-  lightest don't. A notice is planned a richer edition only if that fits beside the resumed bytes of
-  its urgency and above. It goes without only if that wouldn't fit, even with every less urgent
-  notice on its lightest and never resumed.
-- **Ceilings (5).** A ceiling that's reviewed never offers more than was planned, nor drops further.
-  It rises by one edition, only after 15 calm reviews, and 15 in a row with room for a richer
-  edition always raise it. When ceilings are carried over, a language that stays keeps its own, and
-  a new one is allowed just the sizes that every earlier one was.
+- **The share (1, 7).** The turns that the public asks for and gets in any period fit in its share
+  of that period plus 0.1 s. Each turn goes by the budget that was saved when it was asked for. The
+  public's turns never change a responder's, and responders get at least their percentage.
+- **Waiting (1).** Each piece of a download or a list is sent only after a turn that covers its
+  size, and the first piece's turn covers what was counted for the headers. Short replies and
+  failures on those two routes wait for a turn too. The exceptions are a reply to the public when
+  too many are already waiting, and a failure whose wait is cut short, as at a shutdown.
+- **Whose share (1, 7).** Those two routes use the responders' share for a caller who is signed in
+  as a responder, and the public's for anyone else, even when the request fails. The limits on the
+  public's streams never turn a responder away, though the library has its own limit on all streams.
+- **The right bytes (2, 3).** A resume is sent the edition whose ETag it gave. A new download is
+  sent an edition of the current version. Neither is ever a draft's. The reply has that edition's
+  ETag, and just the stored bytes that were asked for, in order, unless the download fails. No route
+  can move a notice back to an older version, or replace an edition.
+- **The reader's language (2, 11).** Load never changes which language a new download is in. If the
+  current version has the reader's first wish, it's that one. A download or a resume gives its
+  edition's language in `Content-Language`, and is judged by the downloads under way in that language.
+- **Urgency (4).** A new download is never turned away by a load at which a less urgent notice could
+  be begun or resumed. Nothing is sent that the limits refuse, and a new download is turned away
+  only if they refuse it or its stream has just been taken. The limits leave streams and room in the
+  queue for each more urgent notice, going by the urgency that each download got in under. With no
+  load and no ceiling, the richest edition is chosen.
+- **Equal urgency (9), for a notice with fewer than 8 downloads under way.** It gets in wherever an
+  equally urgent notice with a crowd would, whatever their sizes, with 0.1 s of queue and a 64th of
+  the streams to spare. So does its resume of no more bytes than its lightest edition. A richer
+  edition of several pieces gets no such help. The limits also leave plain text some streams and
+  some of the queue, which large files of its urgency can't take. But a notice or a language with 8
+  downloads under way, and no edition of one piece, can be shut out by another's crowd.
+- **The plan (5, 10).** The editions planned for recent demand fit the share, unless even the
+  lightest don't. A notice is planned a richer edition only if that fits beside the resumes of
+  notices that are at least as urgent. It goes without only if that wouldn't fit, even with every
+  less urgent notice on its lightest edition and never resumed.
+- **Ceilings (5).** A review lowers a ceiling to what was planned, and no further. A ceiling rises
+  by one edition at a time, and only after 15 calm reviews in a row. It always rises after 15 in a
+  row with room for a richer edition. When ceilings are carried over, a language that stays keeps
+  its own, and a new one starts under the lowest.
 - **Staff (6).** Every route that writes is for staff only.
 - **Notices' third (8).** However many short replies and lists are waiting, editions get a third of
-  the lane's time, or all that they've booked. No time goes unused while either line is waiting.
-- **The retry page (12).** A retry time for a request that was found to want a page is given
-  `Refresh` and `Retry-After` with one number, however busy the service is. Unless there's no room
-  for a page, one is made with that number and the current version's title.
+  the share, or all that they need if that's less. None of it is left idle while a reply is waiting
+  for its turn.
+- **The retry page (12).** When the service turns away a request that it found to want a page, the
+  reply has `Refresh` and `Retry-After` with the same number, however busy the service is. If there's
+  room for a page, one is made with that number and the current title. That doesn't cover a request
+  that fails while it waits, as at a shutdown or if its version is deleted, which gets no `Refresh`.
 
 **Checked on every change:** only staff change notices, keys or the budget, an edition's bytes are
 never rewritten, and no change removes over 4 MB of them.
 
 **Only tested**
+- That publishing makes a version the current one, and that deleting it withdraws it.
 - That streams are left for responders.
 - That headers are counted at no less than their real size, and that replies which the library makes
   outside those routes, as after a hang-up, are counted.
@@ -244,9 +244,9 @@ never rewritten, and no change removes over 4 MB of them.
 - Counting demand and resumed bytes, the numbers that a review gives the plan and the ceilings, that
   a request is given its own ceiling, that ceilings are carried over whenever a notice's languages
   change, and that notices of equal urgency climb together.
-- Which requests want a page, when there's room for one, what its HTML says, and that `Accept` never
-  changes the edition or the language (rule 13). No real browser has been tried, so how the page
-  looks and that it refreshes rest on the HTML standard.
+- Which requests want a page, when there's room for one, what its HTML says, that it's sent as the
+  reply's body, and that `Accept` never changes the edition or the language (rule 13). No real
+  browser has been tried, so how the page looks and that it refreshes rest on the HTML standard.
 - Which lists get in, retry times, the status and the history; and crashes, power failures and a
   full disk.
 
