@@ -65,3 +65,79 @@ README.md or NOTES.md names the first four of these, so they may be meant, but e
    budget, with 2,000 browsers a second, none did.
 6. **Should XML keep its type?** An edition uploaded as `application/cap+xml` or as KML is sent as
    `text/plain`, though its resume has the real type. NOTES.md says that only of HTML and scripts.
+
+## 2027-01-09, second review, of 98c3bce
+The code is the same as above, and so is the setup. The numbering carries on from there.
+
+I tried clients that give up or hang up; restarts and corrections during a surge; responders in a
+surge of 2,750 requests a second; 20,000 notice-languages in use at once; long downloads with wrong,
+revoked and staff keys; readers down to 1 KB/s; a 50 MB upload over 400 s; the largest budget;
+charsets, cross-site and conditional headers; and 3,000 drafts ahead of the list. For the data, I
+tried a second server on one folder, a linked folder, a file-size limit, deleting just before a
+kill, and each file cut short, changed or removed. No bytes were wrong and nothing panicked. I found
+three bugs.
+
+### Bug 3. In a surge, nobody gets the notice if clients give up after 10 s
+**Input.** `evac` is critical, with a map of 3,000,000 bytes and a text of 2,000. 2,000 new people a
+second ask for it and obey `Retry-After`, which is the surge that README.md gives as within its
+limits. Each hangs up if it has been sent nothing for 10 s, as an app with a read timeout does.
+
+**Right answer.** Some get the text. Rule 8 says "However many are being told to retry, some people
+are still getting the notice", with at least a quarter of the share. Its exception is for clients
+who stall, and these read all that they were sent.
+
+**What it did.** From the 20th second until I stopped at the 60th, not one byte of the notice was
+sent. All 4,482 who weren't told to retry gave up before their first byte, and nearly half of the
+share went unused. In a like run, `/status` counted 3,382 as given the lighter edition in 30 s in
+which nobody got it.
+
+It also happened with these:
+- Only half of those people give up. Notices had 18% of the share.
+- 1,200 new people a second give up after 5 s. Nobody got the notice from the 10th second on.
+- 1,300 browsers a second ask once, and give up after 10 s. Nobody got it from the 20th second on.
+  If they wait instead, about 100 a second get it, after up to 11 s.
+- 800 requests a second for `en` hang up at once, and each language has only a text of 2,000 bytes.
+  From the 10th second on, 5 of 100 patient readers of `es` got it. Any stranger could do that.
+
+NOTES.md's "A caller who hangs up keeps a turn" predicts this, but rule 8 makes no such exception.
+
+### Bug 4. A restart brings back an edition that there's no room for
+**Input.** `evac` is critical, with a map of 3,000,000 bytes, a leaflet of 60,000 and a text of
+2,000. `roads` is routine, with a text of 900. Throughout, 21 people a second ask for `evac`, which
+steps down to the text, and one a second asks for `roads`. After 60 s, restart the server.
+
+**Right answer.** `evac` stays on the text, as it does with no restart. The leaflet would take
+1,270,000 bytes/s of a share of 875,000, and rule 5 says that richer editions come back "only while
+there's room".
+
+**What it did.** 15 s after the restart, the history said `restored` and "At 315 requests in 30 s,
+leaflet takes 635,376 bytes/s", which is half of the real demand. 125 people were sent the leaflet,
+5 requests for `roads` were refused, and after 6 s it was reduced again. It comes back after a kill
+too. NOTES.md says that counts of demand don't outlast a restart, but rule 5 makes no such exception.
+
+### Bug 5. A correction in plain text is recorded as `restored`, and loses its ceiling
+**Input.** `evac` is as in bug 4, with 100 people a second, and is down to the text. Staff publish
+version 2 with only a text of 2,000 bytes, and add its map 20 s later. Demand never changes.
+
+**Right answer.** Nothing is restored, and everyone still gets the text. NOTES.md says that a new
+version keeps its notice's ceilings, and there was never room for more (rule 5). That's what happens
+if the map is added after 10 s.
+
+**What it did.** 15 s after publishing, the history said `restored`, though the same text was on
+offer before and after. When the map was added, 10 people were sent it before it was reduced. With
+800 a second, it said `restored` while two in three were being told to retry, and gave as its reason
+that "text takes 2,010,939 bytes/s. The share is 875,000 bytes/s".
+
+### For the owner to decide
+README.md or NOTES.md allows the first two.
+
+7. **Should one request for a routine file take the map from a critical notice?** `atlas` is routine,
+   with one edition of 30,000,000 bytes. A stranger asked for it every 25 s, and hung up at once.
+   One person every 2 s asked for a critical notice with a map of 300,000 bytes, which would take 17%
+   of the share. For the 100 s that I ran it, 49 of 50 got the text, on an almost idle link.
+8. **Should refused requests for a routine file lengthen the wait for a critical notice?** With 400
+   people a second asking for a critical text, the median retry time was 20 s, and the longest 37 s.
+   With one request for `atlas` every 3 s as well, nearly all refused, they were 150 s and 303 s.
+9. **Should the server start on a journal that has been cut short?** I cut `state.1` in half, as an
+   unfinished copy of the data folder might. The server logged a line about it, started, and sent
+   the superseded version 1. With a changed byte, it refused to start. This is the store's behavior.
