@@ -159,3 +159,14 @@ pub fn size_of(reply: Reply) -> Int { reply.header_text.size + 4 + reply.bytes()
 pub fn allowed_bytes(rate: Int, time: Duration) -> Int {
   (time + 100ms).micros() * rate / 1_000_000
 }
+
+// `at` is the time since the first request.
+pub data Arrival { at: Duration, reply: Reply }
+
+pub fn expect_within(share: Int, arrivals: [Arrival]) {
+  var total = 0
+  for arrival in arrivals {
+    total += size_of(arrival.reply)
+    expect total <= allowed_bytes(share, arrival.at)
+  }
+}

@@ -3,7 +3,7 @@ import tasks
 import server/scenarios { Reply, TestClient, anonymous, wait }
 import ./catalog { Urgency }
 import ./scene {
-  add_edition, allowed_bytes, in_browser, new_draft, new_draft_in, new_responder, numbered,
+  Arrival, add_edition, allowed_bytes, expect_within, in_browser, new_draft, new_draft_in, new_responder, numbered,
   publish_draft, put_budget, release, resuming, size_of, staff, staff_routes, stall, steadily,
   with_key, with_server, with_settings,
 }
@@ -13,9 +13,6 @@ with scenarios
 const public_share = 35_000
 
 fn set_small_budget() { expect put_budget(50_000, 30).status() == 200 }
-
-// `at` is the time since the first request.
-data Arrival { at: Duration, reply: Reply }
 
 // For `time`, each of `count` clients asks again as soon as it's answered, and then hangs up.
 // Returns the replies in order, with as much of each client's last as had arrived.
@@ -50,14 +47,6 @@ fn whole_replies(arrivals: [Arrival]) -> List<Reply> {
 
 fn statuses(arrivals: [Arrival]) -> Set<Int> {
   Set.of(whole_replies(arrivals).map(reply => reply.status()))
-}
-
-fn expect_within(share: Int, arrivals: [Arrival]) {
-  var total = 0
-  for arrival in arrivals {
-    total += size_of(arrival.reply)
-    expect total <= allowed_bytes(share, arrival.at)
-  }
 }
 
 test "ten clients that fetch a short text with long names are within the share" {

@@ -1,0 +1,136 @@
+#!/usr/bin/env python3
+"""Tries the ways that people have missed a notice, on the built server and at their full size.
+
+Run it in an empty folder, with PROGRAM naming the built server and PORT a free port. It takes
+ten minutes. To run only some of the checks, name them.
+"""
+import asyncio
+import contextlib
+import dataclasses
+import os
+import sys
+import time
+
+sys.dont_write_bytecode = True
+sys.path.append(os.path.join(os.path.dirname(__file__), "../test"))
+from load import release, start, translate
+from surge import BROWSER, Crowd, prepare_for_crowd
+
+SHARE = 875_000
+MAP, LEAFLET, TEXT = bytes(3_000_000), bytes(60_000), bytes(2_000)
+
+
+@dataclasses.dataclass
+class Reply:
+    """Its times are in seconds since the crowd began."""
+
+    asked: float
+    began: float
+    ended: float
+    status: int
+    headers: dict
+    size: int
+
+    def has(self, edition):
+        return self.headers.get("notice-edition") == edition
+
+
+class People(Crowd):
+    def __init__(self):
+        super().__init__(SHARE)
+        self.tasks = []
+
+    async def get(self, path, patience=None, accept="*/*"):
+        """Returns the whole reply, or None if no byte came for `patience` seconds."""
+        asked = self.elapsed()
+        reader, writer = await self.connect()
+        try:
+            writer.write(f"GET {path} HTTP/1.1\r\nhost: localhost\r\naccept: {accept}\r\n\r\n".encode())
+            head = await asyncio.wait_for(reader.readuntil(b"\r\n\r\n"), patience)
+            began, lines = self.elapsed(), head.decode().strip().split("\r\n")
+            self.count(len(head), False)
+            headers = dict(line.split(": ", 1) for line in lines[1:])
+            left = length = int(headers["content-length"])
+            while left:
+                piece = await asyncio.wait_for(reader.read(left), patience)
+                assert piece, "a reply broke off"
+                self.count(len(piece), False)
+                left -= len(piece)
+            return Reply(asked, began, self.elapsed(), int(lines[0].split()[1]), headers, len(head) + length)
+        except asyncio.TimeoutError:
+            return None
+        finally:
+            writer.close()
+
+    async def steadily(self, per_second, since, until, person):
+        """Starts people at this rate, and returns their tasks, which may not have ended."""
+        tasks = []
+        for number in range(round(per_second * (until - since))):
+            if (early := since + number / per_second - self.elapsed()) > 0:
+                await asyncio.sleep(early)
+            tasks.append(asyncio.create_task(person()))
+        self.tasks += tasks
+        return tasks
+
+
+def ended(tasks):
+    return [each.result() for each in tasks if each.done() and each.result()]
+
+
+@contextlib.contextmanager
+def new_server():
+    server = start(DATA=f"data-{time.monotonic_ns()}", STET_MEMORY="1G")
+    try:
+        yield
+    finally:
+        server.kill()
+        server.wait()
+
+
+async def surge(per_second, patience, accept, obeys_retry_after):
+    release("evac", {"map": MAP, "text": TEXT})
+    people = People()
+
+    async def person():
+        while (reply := await people.get("/notices/evac", patience, accept)) and reply.status == 503:
+            if not obeys_retry_after:
+                break
+            await asyncio.sleep(int(reply.headers["retry-after"]))
+        return reply
+
+    replies = ended(await people.steadily(per_second, 0, 60, person))
+    texts = [each for each in replies if each.has("text") and 20 <= each.ended <= 60]
+    part = sum(each.size for each in texts) / (SHARE * 40)
+    longest = max((each.began - each.asked for each in texts), default=0)
+    print(f"{per_second}/s who wait {patience} s: {part:.1%} in texts, after up to {longest:.1f} s")
+    assert part >= 0.25 and people.excess == 0
+
+
+async def hang_ups():
+    """They stay for 5 ms, or the library would drop most of their requests unread."""
+    release("evac", {"text": TEXT}, "en")
+    translate("evac", "es", {"text-es": TEXT})
+    people = People()
+    _, en, es = await asyncio.gather(
+        people.steadily(800, 0, 60, lambda: people.hang_up("/notices/evac", 0.005)),
+        people.steadily(2, 10, 60, lambda: people.get("/notices/evac")),
+        people.steadily(2, 10, 60, lambda: people.get("/notices/evac?lang=es")),
+    )
+    en, es = [[each.status for each in await asyncio.gather(*tasks)].count(200) for tasks in (en, es)]
+    print(f"Beside callers who hang up, {en} got the English and {es} the Spanish")
+    assert en >= 15 and es >= 50 and people.excess == 0
+
+
+CHECKS = [
+    (surge, 2_000, 10, "*/*", True),
+    (surge, 1_200, 5, "*/*", True),
+    (surge, 1_300, 10, BROWSER, False),
+    (surge, 2_800, 5, BROWSER, False),
+    (hang_ups,),
+]
+
+prepare_for_crowd()
+for check, *arguments in CHECKS:
+    if check.__name__ in sys.argv[1:] or len(sys.argv) == 1:
+        with new_server():
+            asyncio.run(check(*arguments))

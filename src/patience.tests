@@ -1,0 +1,87 @@
+// Scenes in which people give up on a reply, or hang up at once.
+import tasks
+import server/scenarios { Reply, TestClient, anonymous, wait }
+import ./scene {
+  Arrival, expect_within, in_browser, numbered, put_budget, release, release_in, size_of, steadily,
+  with_server,
+}
+
+with scenarios
+
+// This is a tenth of the first budget's, and the crowds and the maps are cut to match.
+// slow/missed.py has the same cases at their full size.
+const public_share = 87_500
+
+fn set_budget() { expect put_budget(125_000, 30).status() == 200 }
+
+// New people ask for `evac` until `time` is up, and each gives up for good after `patience`. A
+// scene's time limit is on the whole reply, so the first few, who are sent the map, have none.
+fn surge(
+  client: TestClient,
+  per_second: Int,
+  time: Duration,
+  patience: Duration,
+  obeys_retry_after: Bool,
+) -> List<Arrival> {
+  began = Clock.monotonic()
+  by_person = tasks.map_index(per_second * time.seconds(), i => {
+    var arrivals = List<Arrival>(), due = i * 1s / per_second
+    while due < time {
+      wait(began + due - Clock.monotonic())
+      limit = if i < 20 { time - due } else { patience }
+      reply = client.with_timeout(limit).get("/notices/evac")
+      at = Clock.monotonic() - began
+      if not reply.header_text.is_empty() { arrivals.push(Arrival { at, reply }) }
+      if not obeys_retry_after or reply.end is not :status(503) { break }
+      due = at + (reply.header("retry-after").to_int() else panic("it isn't a number")) * 1s
+    }
+
+    arrivals
+  })
+
+  by_person.flat_map(arrivals => arrivals).sorted_by(arrival => arrival.at)
+}
+
+fn expect_quarter(text: Str, arrivals: [Arrival], from: Duration, until: Duration) {
+  whole = arrivals.filter(each => from <= each.at <= until and each.reply.body == text)
+  expect whole.sum(each => size_of(each.reply)) >= public_share * (until - from).seconds() / 4
+}
+
+test "in a surge of people who give up, a quarter of the share still reaches them as text" {
+  set_time_limit(3m)
+  (client, per_second, patience, obeys_retry_after) = each(
+    (anonymous(), 200, 10s, true),
+    (anonymous(), 120, 5s, true),
+    (in_browser(anonymous()), 130, 10s, false),
+  )
+
+  with_server(() => {
+    set_budget()
+    text = numbered("go", 2_000)
+    release("evac", [("map", numbered("map", 300_000)), ("text", text)])
+    arrivals = surge(client, per_second, 1m, patience, obeys_retry_after)
+    expect_quarter(text, arrivals, 20s, 1m)
+    expect_within(public_share, arrivals)
+  })
+}
+
+fn ask_and_stay(language: Str) -> List<Reply> {
+  wait(10s)
+  steadily(2, 50s, () => anonymous().get("/notices/evac?lang={language}"))
+}
+
+test "callers who hang up at once don't shut out those who stay, in either language" {
+  set_time_limit(2m)
+  with_server(() => {
+    set_budget()
+    release_in("en", "evac", [("text-en", 2_000), ("text-es", 2_000)])
+    (_, en, es) = tasks.all(
+      () => steadily(80, 1m, () => anonymous().with_timeout(5ms).get("/notices/evac")),
+      () => ask_and_stay("en"),
+      () => ask_and_stay("es"),
+    )
+
+    expect es.count(reply => reply.body == numbered("text-es", 2_000)) >= 50
+    expect en.count(reply => reply.body == numbered("text-en", 2_000)) >= 15
+  })
+}
