@@ -5,6 +5,7 @@ import ./scene {
   Arrival, expect_within, in_browser, numbered, put_budget, release, release_in, size_of, steadily,
   with_server,
 }
+import ./catalog { Urgency }
 
 with scenarios
 
@@ -83,5 +84,59 @@ test "callers who hang up at once don't shut out those who stay, in either langu
 
     expect es.count(reply => reply.body == numbered("text-es", 2_000)) >= 50
     expect en.count(reply => reply.body == numbered("text-en", 2_000)) >= 15
+  })
+}
+
+// On this share, that's any file of one piece, so all of it comes with its first byte.
+const small_share = 25_000
+type TextSize = Int where 1 <= it <= 1_250
+type Milliseconds = Int where 1 <= it <= 5_000
+
+// What half of a crowd does, while the other half waits 5 s for the notice.
+type Others = wait_too | ask_for_missing | hang_up_at_once | give_up(Milliseconds)
+
+fn Others.ask(self, client: TestClient) -> Reply {
+  match self {
+    :wait_too => client.with_timeout(5s).get("/notices/evac")
+    :ask_for_missing => client.get("/notices/missing")
+    :hang_up_at_once => client.with_timeout(1ms).get("/notices/evac")
+    :give_up(after) => client.with_timeout(after * 1ms).get("/notices/evac")
+  }
+}
+
+// Someone who gives up just before their first byte costs as much as a reader, so beside those,
+// the ones who wait are only sure of their own half of the quarter.
+test "whatever others do, those who wait 5 s are answered, and get a quarter of the share" (
+  others: Others,
+  size: TextSize,
+  urgency: Urgency,
+  is_browser: Bool,
+) {
+  set_time_limit(5m)
+  with_server(() => {
+    expect put_budget(50_000, 50).status() == 200
+    text = numbered("go", size)
+    release("evac", [("text", text)], urgency.name)
+    client = if is_browser { in_browser(anonymous()) } else { anonymous() }
+    began = Clock.monotonic()
+    results = tasks.map_index(60 * 30, i => {
+      wait(i * 1s / 60)
+
+      // The two halves are mixed unevenly, so that neither always arrives just as a gap opens.
+      does: Others = if i * i / 7 % 2 == 0 { :wait_too } else { others }
+      reply = does.ask(client)
+      (does, Arrival { at: Clock.monotonic() - began, reply })
+    })
+
+    arrivals = results.map(result => result.1).filter(each => not each.reply.header_text.is_empty())
+    expect_within(small_share, arrivals.sorted_by(arrival => arrival.at))
+
+    waited = results[60 * 15..].filter_map(((does, arrival)) => {
+      if does is :wait_too { arrival.reply } else { none }
+    })
+
+    expect waited.all(reply => reply.end is :status(200 | 503))
+    expect waited.filter(reply => reply.body == text).sum(size_of)
+      >= small_share * 15 / if others is :give_up(_) { 8 } else { 4 }
   })
 }
