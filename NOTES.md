@@ -1,11 +1,10 @@
 # Notes
 
 ## Open questions
-- **Should a browser get the retry page even when that takes the public over its share?** A page is
-  about 2.5 times the size of the JSON reply, or more with a long title. A surge of browsers that's
-  within the limits in README.md would break rule 1 if they all got it. Rule 1 wins for now. While
-  the line is too long, a browser gets only `Wait 30s`, in plain text, and still retries by itself.
-  The other choice is a page for everyone, and a much lower limit on requests a second.
+- **Is it enough that callers who hang up stay within the share up to the limits in README.md?** The
+  server library answers even a caller who has gone, with about 190 bytes, and can't be told not to.
+  So past 2,800 a second on the first budget, they take the public over its share, as any other
+  flood does. Those who wait still get the notice.
 
 ## What must always hold
 1. Within the limits in README.md, all that the public is sent in answer to its requests for
@@ -22,8 +21,9 @@
 6. Only staff change notices or the budget, and what they were told is saved stays saved.
 7. Within the limits in README.md, a responder never waits behind the public, whatever the public
    is being told. A flood past those limits is held off upstream.
-8. However many are being told to retry, some people are still getting the notice. While the public
-   asks for more than fits, at least a quarter of its share carries notices, not counting lists.
+8. However many are being told to retry, give up or hang up, some who wait are still getting the
+   notice, in each language. Within the limits in README.md, while people who wait 5 s for a first
+   byte ask for more than fits, at least a quarter of the public's share reaches them as notices.
    Rule 4 wins over this while clients stall. For 10 s they can't be told from slow readers, and
    until they're cut off, less urgent notices may be refused even if the link is idle. So may large
    files of their own urgency, except as rule 9 lets a few in.
@@ -75,7 +75,8 @@
 - Staff, and anyone with a wrong or revoked key, download from the public's share.
 - A reply is charged its real size, and up to about 150 bytes more for headers that the library may add.
   Plans for demand take a download's headers as 512 bytes.
-- A new budget applies from each download's next piece. Turns that are already booked stand.
+- A new budget applies from each download's next piece. Pieces that are already waiting keep the old.
+- A browser gets `Wait 30s` in place of the page whenever pages would take the public over its share.
 - Retry times are spread at random over the time that recent demand would take to clear, which is
   taken as 10 s to 5 minutes.
 - A retry reply's body is just `{"error":"busy"}`, unless it's to a browser's GET with no `Range`.
@@ -85,7 +86,9 @@
 - The retry page keeps a title's spaces and line breaks. It can't show a NUL, since HTML has none.
 - A responder's browser always gets the whole page, since its replies can always wait.
 - A short reply is decided when its request arrives, and doesn't change while it waits.
-- A caller who hangs up keeps a turn, since the server still answers, with a retry reply.
+- A caller who hangs up leaves the queue, unless they're in its first 0.1 s. The server still
+  answers, with a retry reply, and that waits for a turn with the short replies.
+- The status counts a download as it's let in, even if it's never sent.
 - The public may hold half of the server's streams for downloads and lists, and another 3/8 for
   short replies. An eighth is left for responders, within the limits in README.md.
 - While streams are too short for some download to get in, a public client who has taken nothing

@@ -3,14 +3,20 @@
 import ./budget { Rate }
 import ./catalog { Edition, Urgency, Version }
 import ./ceiling { Ceiling }
-import ./link
+import ./link { Stretch }
 import ./streams { Fullness }
 
-// The state of an audience's lane. `wait` is how long a piece that's booked now has to queue behind
-// other content. Short replies are left out of it, so that they can't get anyone turned away.
+// The state of an audience's lane. `wait` is how long a piece that comes now has to queue behind
+// other content. Short replies only stretch it, so on their own they can't get anyone turned away.
 // `fullness` is how many of its streams the audience holds, and is always 0 for responders.
 // `under_way` is how many of its downloads are of the notice that's being asked for.
-pub data Lane { rate: Rate, wait: Duration, fullness: Fullness = 0, under_way: Size = 0 }
+pub data Lane {
+  rate: Rate,
+  wait: Duration,
+  stretch: Stretch = 100,
+  fullness: Fullness = 0,
+  under_way: Size = 0,
+}
 
 // The most time that a download of a richer edition should spend queuing behind others.
 const patience = 30s
@@ -71,9 +77,27 @@ pub fn Lane.standing(self, version: Version, bytes: Int) -> Standing {
   standing_of(@is_one_piece(bytes), @under_way >= crowd_size, is_light(version, bytes))
 }
 
-pub fn Lane.admits(self, version: Version, urgency: Urgency, bytes: Int) -> Bool {
-  limits = limits_of(urgency, @standing(version, bytes))
-  @wait <= limits.wait and @fullness < limits.fullness
+pub fn Lane.admits(self, version: Version, urgency: Urgency, bytes: Size) -> Bool {
+  standing = @standing(version, bytes)
+  limits = limits_of(urgency, standing)
+  overrun = if standing is :text_for_crowd { @overrun(bytes) } else { 0s }
+  @wait + overrun <= limits.wait and @fullness < limits.fullness
+}
+
+// A file of one piece is sent whole, however long the stretch makes that. So a crowd's has to stop
+// this much sooner, or it would take the room that's left for a few.
+fn Lane.overrun(self, bytes: Size) -> Duration {
+  require bytes <= link.piece_bytes(@rate)
+  claim 0s <= result <= 100ms
+
+  time = link.airtime(bytes, @rate)
+  link.stretched(time, @stretch) - time
+}
+
+// Returns how many bytes to send at a time, of a download of this size. A larger file's pieces
+// shrink with the stretch, so that they take no more of the queue than on a quiet lane.
+pub fn Lane.piece_of(self, size: Int) -> Int {
+  if @is_one_piece(size) { size } else { (link.piece_bytes(@rate) * 100).ceil_div(@stretch) }
 }
 
 // How many downloads of one urgency may have a piece after their first in the queue. More than that
@@ -99,7 +123,7 @@ pub fn Lane.is_short_of_streams(self) -> Bool {
 // What a request would have got in this lane shows whether a lack of streams held it back.
 pub fn Lane.with_free_streams(self) -> Lane { Lane { ..self, fullness: 0 } }
 
-fn Lane.has_room_for(self, version: Version, urgency: Urgency, bytes: Int) -> Bool {
+fn Lane.has_room_for(self, version: Version, urgency: Urgency, bytes: Size) -> Bool {
   @admits(version, urgency, bytes) and @wait * bytes.ceil_div(link.piece_bytes(@rate)) <= patience
 }
 
@@ -144,7 +168,7 @@ pub fn resume_urgency(resumed: Version, current: Version?) -> Urgency {
 
 // A resume can't step down, so it waits until its remaining `bytes` would get in as a new download.
 // Otherwise anyone could get a map in a surge by asking for all but its first byte.
-pub fn may_resume(version: Version, urgency: Urgency, bytes: Int, lane: Lane) -> Bool {
+pub fn may_resume(version: Version, urgency: Urgency, bytes: Size, lane: Lane) -> Bool {
   if is_light(version, bytes) {
     lane.admits(version, urgency, bytes)
   } else {
@@ -173,7 +197,7 @@ pub proof fn urgent_notices_come_before_resumes(
   more: Version,
   less: Version,
   resumed: Version,
-  bytes: Int,
+  bytes: Size,
   ceiling: Ceiling,
   lane: Lane,
   under_way: Size,
@@ -190,7 +214,7 @@ pub proof fn urgent_notices_come_before_resumes(
 pub proof fn a_crowd_leaves_room(
   crowded: Version,
   other: Version,
-  bytes: (Int, Int),
+  bytes: (Size, Size),
   ceiling: Ceiling,
   before: Lane,
   after: Lane,
@@ -232,16 +256,17 @@ spec fn time_in_places(urgency: Urgency, rate: Rate) -> Int {
 }
 
 // With all of their places taken, downloads under way leave room in the queue for each more urgent
-// notice, and for plain text of their own urgency.
+// notice, and for plain text of their own urgency, even with the longest overrun.
 pub proof fn queue_is_left(rate: Rate) {
   spec routine = time_in_places(:routine, rate)
   spec up_to_important = routine + time_in_places(:important, rate)
   spec up_to_critical = up_to_important + time_in_places(:critical, rate)
-  claim routine < limits_of(:routine, :text_for_crowd).wait.micros()
+  spec overrun = 100ms.micros()
+  claim routine + overrun <= limits_of(:routine, :text_for_crowd).wait.micros()
     and routine < limits_of(:important, :large).wait.micros()
-  claim up_to_important < limits_of(:important, :text_for_crowd).wait.micros()
+  claim up_to_important + overrun <= limits_of(:important, :text_for_crowd).wait.micros()
     and up_to_important < limits_of(:critical, :large).wait.micros()
-  claim up_to_critical < limits_of(:critical, :text_for_crowd).wait.micros()
+  claim up_to_critical + overrun <= limits_of(:critical, :text_for_crowd).wait.micros()
 }
 
 // No edition is too large ever to be sent.

@@ -25,11 +25,22 @@ type Line { booked: Duration = 0s, served: Duration = 0s }
 
 fn Line.backlog(self) -> Duration { @booked - @served }
 
+// How long content takes, as a percentage of its airtime, since short replies take the rest.
+pub type Stretch = Int where 100 <= it <= 300
+
+// The stretch that was measured at `at`, when the short line had been given `short_served` in all.
+type Gauge {
+  stretch: Stretch = 100,
+  at: MonotonicTime = MonotonicTime.distant_past(),
+  short_served: Duration = 0s,
+}
+
 // The lane's time before `used_until` has been given out, or has gone unused for too long.
 type Lines {
   content: Line = Line {},
   short: Line = Line {},
   used_until: MonotonicTime = MonotonicTime.distant_past(),
+  gauge: Gauge = Gauge {},
 }
 
 fn Lines.of(self, kind: Kind) -> edit Line {
@@ -58,7 +69,7 @@ fn Lines.serve(edit self, now: MonotonicTime) {
 
 pub type Lanes { public: Lines = Lines {}, responders: Lines = Lines {} }
 
-pub locked port Link = Lanes { backlog, book, time_left }
+pub locked port Link = Lanes { backlog, stretch, book, time_left }
 
 pub fn Lanes.new() -> Lanes { Lanes {} }
 
@@ -78,6 +89,8 @@ pub fn airtime(bytes: Booked, rate: Rate) -> Duration {
   (bytes * 1_000_000).ceil_div(rate) * 1us
 }
 
+pub fn stretched(time: Duration, stretch: Stretch) -> Duration { time * stretch / 100 }
+
 // A place in a line. It comes when that line has been served `after` in all.
 pub type Turn { audience: Audience, kind: Kind, after: Duration }
 
@@ -88,6 +101,27 @@ pub fn Lanes.backlog(edit self, audience: Audience, kind: Kind, now: MonotonicTi
   edit lines = @of(audience)
   lines.serve(now)
   lines.of(kind).backlog()
+}
+
+// It's measured over a second or more, so that one short reply makes little difference. It rises at
+// once, and falls by only 10 a second. A queue that grew back any faster would have no room for a
+// while afterward, which would bring a new flood of retry replies, and so on without end.
+pub fn Lanes.stretch(edit self, audience: Audience, now: MonotonicTime) -> Stretch {
+  claim audience is :responders or @responders == old @responders
+
+  edit lines = @of(audience)
+  lines.serve(now)
+  elapsed = (now - lines.gauge.at).ms()
+  if elapsed >= 1_000 {
+    for_short = (lines.short.served - lines.gauge.short_served).ms()
+
+    // Content is sure of a third, even if short replies have had more while it didn't need that.
+    measured = (elapsed * 100 / max(elapsed - for_short, 1)).clamp(100, 300)
+    stretch = max(measured, lines.gauge.stretch - elapsed / 100)
+    lines.gauge = Gauge { stretch, at: now, short_served: lines.short.served }
+  }
+
+  lines.gauge.stretch
 }
 
 // Returns the turn at which the bytes may be sent.

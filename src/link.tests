@@ -33,3 +33,15 @@ test "content gets a third of the lane while short replies wait, and then all of
   expect lanes.time_left(short, now + 3s) == 3s
   expect lanes.time_left(last, now + 7s) == 0s
 }
+
+test "the stretch rises at once with the short replies' part of the lane, and falls slowly" {
+  var lanes = Lanes.new()
+  now = Clock.monotonic()
+  expect lanes.stretch(:public, now) == 100
+  _ = lanes.book(:public, :short, limits, 4_000, now)
+  expect lanes.stretch(:public, now + 1s) == 200
+  _ = lanes.book(:public, :short, limits, 8_000, now + 1s)
+  expect lanes.stretch(:public, now + 2s) == 300 and lanes.stretch(:responders, now + 2s) == 100
+  expect lanes.stretch(:public, now + 7s) == 250
+  expect lanes.stretch(:public, now + 1m) == 100
+}

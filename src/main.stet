@@ -14,6 +14,7 @@ import ./link { Lanes, Link }
 import ./listing
 import ./operations
 import ./publishing
+import ./queue { Queue, Queues }
 import ./refusals
 import ./responders
 import ./state { database, staff_role }
@@ -51,6 +52,7 @@ fn main() {
   with saved_state.Store = saved_state_disk.open(database) {
     // These are outside `cores.each`, so that all of the cores share one budget.
     with Link = Lanes.new(),
+        Queue = Queues.new(),
         Allowance = Accounts.new(),
         Streams = Holders.new(),
         UnderWay = Downloads.new(),

@@ -1,11 +1,11 @@
 // Scenes in which people give up on a reply, or hang up at once.
 import tasks
 import server/scenarios { Reply, TestClient, anonymous, wait }
+import ./catalog { Urgency }
 import ./scene {
   Arrival, expect_within, in_browser, numbered, put_budget, release, release_in, size_of, steadily,
   with_server,
 }
-import ./catalog { Urgency }
 
 with scenarios
 
@@ -43,9 +43,10 @@ fn surge(
   by_person.flat_map(arrivals => arrivals).sorted_by(arrival => arrival.at)
 }
 
-fn expect_quarter(text: Str, arrivals: [Arrival], from: Duration, until: Duration) {
-  whole = arrivals.filter(each => from <= each.at <= until and each.reply.body == text)
-  expect whole.sum(each => size_of(each.reply)) >= public_share * (until - from).seconds() / 4
+fn whole_bytes(text: Str, arrivals: [Arrival], from: Duration, until: Duration) -> Int {
+  arrivals
+    .filter(each => from <= each.at <= until and each.reply.body == text)
+    .sum(each => size_of(each.reply))
 }
 
 test "in a surge of people who give up, a quarter of the share still reaches them as text" {
@@ -61,8 +62,19 @@ test "in a surge of people who give up, a quarter of the share still reaches the
     text = numbered("go", 2_000)
     release("evac", [("map", numbered("map", 300_000)), ("text", text)])
     arrivals = surge(client, per_second, 1m, patience, obeys_retry_after)
-    expect_quarter(text, arrivals, 20s, 1m)
+    expect whole_bytes(text, arrivals, 20s, 1m) >= public_share * 40 / 4
     expect_within(public_share, arrivals)
+  })
+}
+
+test "once a surge has settled, everyone in it is answered within 5 s" {
+  set_time_limit(2m)
+  (client, size) = (each(anonymous(), in_browser(anonymous())), each(1, 4_375))
+  with_server(() => {
+    set_budget()
+    release("evac", [("text", numbered("go", size))])
+    replies = steadily(250, 22s, () => client.with_timeout(5s).get("/notices/evac"))
+    expect replies[250 * 12..].all(reply => reply.end is :status(200 | 503))
   })
 }
 
@@ -106,7 +118,7 @@ fn Others.ask(self, client: TestClient) -> Reply {
 
 // Someone who gives up just before their first byte costs as much as a reader, so beside those,
 // the ones who wait are only sure of their own half of the quarter.
-test "whatever others do, those who wait 5 s are answered, and get a quarter of the share" (
+test "whatever others do, those who wait 5 s get a quarter of the share" (
   others: Others,
   size: TextSize,
   urgency: Urgency,
@@ -131,12 +143,10 @@ test "whatever others do, those who wait 5 s are answered, and get a quarter of 
     arrivals = results.map(result => result.1).filter(each => not each.reply.header_text.is_empty())
     expect_within(small_share, arrivals.sorted_by(arrival => arrival.at))
 
-    waited = results[60 * 15..].filter_map(((does, arrival)) => {
-      if does is :wait_too { arrival.reply } else { none }
-    })
-
-    expect waited.all(reply => reply.end is :status(200 | 503))
-    expect waited.filter(reply => reply.body == text).sum(size_of)
-      >= small_share * 15 / if others is :give_up(_) { 8 } else { 4 }
+    waited = results.filter_map(((does, arrival)) => if does is :wait_too { arrival } else { none })
+    for from in [5s, 10s, 15s, 20s] {
+      expect whole_bytes(text, waited, from, from + 10s)
+        >= small_share * 10 / if others is :give_up(_) { 8 } else { 4 }
+    }
   })
 }

@@ -6,6 +6,33 @@ import ./scene { numbered, put_budget, release, stall, with_server }
 
 with scenarios
 
+type Millisecond = Int where 1 <= it <= 200
+data Waiter { piece_ms: Millisecond, leaves_after_ms: Millisecond? }
+type Waiters = List<Waiter> where it.size <= 12
+
+test "pieces reach the front in order, and nobody waits for one that has left" (waiters: Waiters) {
+  with Queue = Queues.new() {
+    began = Clock.monotonic()
+    reached_at = tasks.map(waiters, waiter => {
+      (time, patience) = (waiter.piece_ms * 1ms, waiter.leaves_after_ms.map(ms => ms * 1ms))
+      _ticket = try tasks.limit_waits(patience else forever, () => wait_for_front(:public, time))
+      at = Clock.monotonic() - began
+      _ = tasks.sleep(time)
+      some(at)
+    })
+
+    var ahead = 0s
+    for i, waiter in waiters {
+      expect reached_at[i] is not none or waiter.leaves_after_ms is not none
+      at = reached_at[i] else continue
+      expect at <= ahead
+      ahead += waiter.piece_ms * 1ms
+    }
+
+    expect reached_at.filter_map(at => at).is_sorted() and Queue.time_behind_front(:public) == 0s
+  }
+}
+
 test "routine downloads that began on a larger budget don't keep a critical notice out" {
   with_server(() => {
     expect put_budget(20_000_000, 30).status() == 200

@@ -46,16 +46,17 @@ fn pace_failure(request: Request, caller: Str?, failure: error.Error) {
   claim if succeeds { transfer.pace_short returned _ }
   claim before transfer.pace_short(_, lane, booked) {
     lane == responders.audience_of_id(caller)
-      and last wire.failure_bytes returned size
-      and size <= booked
+      and (last has_hung_up(_) returned true
+        or (last wire.failure_bytes returned size and size <= booked))
   }
 
-  transfer.pace_short(
-    request,
-    responders.audience_of_id(caller),
-    wire.failure_bytes(request, failure),
-  )
+  // Any turn covers the parting reply.
+  bytes = if has_hung_up(failure) { 0 } else { wire.failure_bytes(request, failure) }
+  transfer.pace_short(request, responders.audience_of_id(caller), bytes)
 }
+
+// Such a caller is sent the parting reply in place of the failure.
+fn has_hung_up(failure: error.Error) -> Bool { failure.status >= 500 and tasks.is_canceled() }
 
 // Counts what `respond` can't. It doesn't know who is staff, and it doesn't see the failure for a
 // doubled slash, which the library turns into a redirect.
@@ -73,7 +74,7 @@ pub fn respond(request: Request, failure: error.Error) -> Response {
   is_notice = is_for_notices(request.route())
 
   // The caller hung up while waiting, and `Paced` saw the turn through.
-  if is_notice and failure.status >= 500 and tasks.is_canceled() { return transfer.parting_reply() }
+  if is_notice and has_hung_up(failure) { return transfer.parting_reply() }
 
   // The library gives up on a caller who has hung up before their request begins.
   if is_notice and failure.status == 504 {

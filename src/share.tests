@@ -3,9 +3,9 @@ import tasks
 import server/scenarios { Reply, TestClient, anonymous, wait }
 import ./catalog { Urgency }
 import ./scene {
-  Arrival, add_edition, allowed_bytes, expect_within, in_browser, new_draft, new_draft_in, new_responder, numbered,
-  publish_draft, put_budget, release, resuming, size_of, staff, staff_routes, stall, steadily,
-  with_key, with_server, with_settings,
+  Arrival, add_edition, allowed_bytes, expect_within, in_browser, new_draft, new_draft_in,
+  new_responder, numbered, publish_draft, put_budget, release, resuming, size_of, staff,
+  staff_routes, stall, steadily, with_key, with_server, with_settings,
 }
 
 with scenarios

@@ -10,6 +10,7 @@ import ./catalog { Edition, Urgency }
 import ./choice { Lane, Limits, Standing }
 import ./demand { Topic, Traffic }
 import ./link { Booked, Kind, Link }
+import ./queue { Queue, Ticket }
 import ./retry_page
 import ./state { State, database }
 import ./streams { Streams }
@@ -61,11 +62,16 @@ pub fn try_with_stream(
 pub fn lane_of(audience: Audience) -> Lane {
   // A responder is never turned away for the public's queue or its streams.
   claim before Link.backlog(whose, _, _) { whose == audience }
+  claim before Queue.time_behind_front(whose) { whose == audience }
   claim audience is :public or result.fullness == 0
 
+  now = Clock.monotonic()
+  stretch = Link.stretch(audience, now)
+  at_front = link.stretched(Link.backlog(audience, :content, now), stretch)
   Lane {
     rate: database.state().budget.rate(audience),
-    wait: Link.backlog(audience, :content, Clock.monotonic()),
+    wait: at_front + Queue.time_behind_front(audience),
+    stretch,
     fullness: if audience is :public { Streams.fullness(public_streams(:content)) } else { 0 },
   }
 }
@@ -357,13 +363,13 @@ fn send_body(
     // Otherwise a few downloads each of many notices could fill the queue, and keep plain text out.
     with_piece = if sent == 0 { head_bytes } else { 0 }
     count = match content {
-      :list(_) => wait_for_piece(audience, :short, with_piece, size - sent)
+      :list(_) => wait_for_piece(audience, :short, with_piece, size, sent)
       :edition(_, admission) if sent == 0 and admission.standing is not :large_for_few =>
-        wait_for_piece(audience, :content, with_piece, size)
+        wait_for_piece(audience, :content, with_piece, size, sent)
       :edition(_, admission) => with_place_in_queue(
         audience,
         admission.urgency,
-        () => wait_for_piece(audience, :content, with_piece, size - sent),
+        () => wait_for_piece(audience, :content, with_piece, size, sent),
       )
     }
 
@@ -382,9 +388,11 @@ fn count_if_resumed(content: Content, bytes: Size) {
   }
 }
 
-// Returns how many of the bytes that are `left` may now be sent.
-fn wait_for_piece(audience: Audience, line: Kind, head_bytes: Size, left: Int) -> Int {
-  count = min(left, link.piece_bytes(database.state().budget.rate(audience)))
+// Returns how many more of the `size` bytes may now be sent.
+fn wait_for_piece(audience: Audience, line: Kind, head_bytes: Size, size: Int, sent: Int) -> Int {
+  lane = lane_of(audience)
+  most = if line is :content { lane.piece_of(size) } else { link.piece_bytes(lane.rate) }
+  count = min(size - sent, most)
   wait_for_turn(audience, line, head_bytes + count)
   count
 }
@@ -431,22 +439,29 @@ fn wait_for_turn(audience: Audience, kind: Kind, bytes: Booked) {
     Link.book called and last Link.time_left(_, _) returned left and left == 0s
   }
 
-  turn = Link.book(audience, kind, database.state().budget, bytes, Clock.monotonic())
+  limits = database.state().budget
+  _ticket = match kind {
+    :content => some(wait_in_queue(audience, link.airtime(bytes, limits.rate(audience))))
+    :short => none
+  }
+
+  turn = Link.book(audience, kind, limits, bytes, Clock.monotonic())
   loop {
     left = Link.time_left(turn, Clock.monotonic())
-    match kind {
-      :content => if tasks.sleep(left) is not :woke {
-        fail error.stopped("the download was stopped")
-      }
-      :short => if left > 0s { sleep_through_hang_up(left) }
-    }
-
     if left == 0s { return }
+    sleep_through_hang_up(left)
   }
 }
 
-// If hanging up ended the wait, it would be a way to get a reply out of turn. This may return
-// early, so that it doesn't hold up a shutdown.
+fn wait_in_queue(audience: Audience, airtime: Duration) -> Ticket {
+  claim before queue.wait_for_front(whose, _) { whose == audience }
+
+  time = link.stretched(airtime, Link.stretch(audience, Clock.monotonic()))
+  queue.wait_for_front(audience, time) else fail error.stopped("the download was stopped")
+}
+
+// If hanging up ended the wait for a turn, it would be a way to get a reply out of turn, or to book
+// any number of turns. This may return early, so that it doesn't hold up a shutdown.
 fn sleep_through_hang_up(time: Duration) {
   if tasks.is_canceled() and http.is_stopping() { fail error.stopped("the server is stopping") }
   _ = tasks.uncanceled(forever, () => tasks.sleep(min(time, 500ms)))
