@@ -13,7 +13,7 @@ import time
 
 sys.dont_write_bytecode = True
 sys.path.append(os.path.join(os.path.dirname(__file__), "../test"))
-from load import release, start, translate
+from load import as_staff, release, start, translate
 from surge import BROWSER, Crowd, prepare_for_crowd
 
 SHARE = 875_000
@@ -121,12 +121,37 @@ async def hang_ups():
     assert en >= 15 and es >= 50 and people.excess == 0
 
 
+async def correction(is_deleted):
+    release("evac", {"first": TEXT})
+    people = People()
+
+    def correct():
+        time.sleep(15)
+        release("evac", {"second": TEXT})
+        published = people.elapsed()
+        if is_deleted:
+            as_staff("DELETE", "/notices/evac/versions/1")
+        return published
+
+    tasks, published = await asyncio.gather(
+        people.steadily(800, 0, 25, lambda: people.get("/notices/evac", accept=BROWSER)),
+        asyncio.to_thread(correct),
+    )
+    replies = await asyncio.gather(*tasks)
+    latest = max(each.began for each in replies if each.has("first")) - published
+    print(f"The last reply with version 1 began {latest:+.2f} s from the correction")
+    assert all(each.status == 200 or (each.status == 503 and "refresh" in each.headers) for each in replies)
+    assert latest <= 0.5 and any(each.has("second") for each in replies) and people.excess == 0
+
+
 CHECKS = [
     (surge, 2_000, 10, "*/*", True),
     (surge, 1_200, 5, "*/*", True),
     (surge, 1_300, 10, BROWSER, False),
     (surge, 2_800, 5, BROWSER, False),
     (hang_ups,),
+    (correction, True),
+    (correction, False),
 ]
 
 prepare_for_crowd()

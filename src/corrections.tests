@@ -1,0 +1,106 @@
+// Scenes in which staff replace a notice while people are waiting for it.
+import tasks
+import server/scenarios { Reply, TestClient, anonymous, wait }
+import ./scene {
+  Arrival, expect_within, in_browser, new_draft, numbered, publish_draft, put_budget, release,
+  resuming, staff, upload, with_server,
+}
+
+with scenarios
+
+fn first_text() -> Text { numbered("old", 2_000) }
+
+fn second_text() -> Text { numbered("new", 2_000) }
+
+fn set_up() {
+  release("evac", [("text", first_text())])
+  expect upload("evac", new_draft("evac"), "text", second_text()).status() == 201
+}
+
+fn publish_second() { expect publish_draft("evac", 2).status() == 200 }
+
+fn delete_first() {
+  expect staff().delete("/notices/evac/versions/1").status() == 204
+}
+
+fn refreshes(reply: Reply) -> Bool {
+  reply.status() == 503 and reply.header("refresh") == reply.header("retry-after")
+}
+
+// This is a tenth of the first budget, and of the crowd in slow/missed.py.
+test "browsers that are waiting when a notice is corrected get the new text or retry" {
+  set_time_limit(2m)
+  is_deleted = each(true, false)
+  with_server(() => {
+    expect put_budget(125_000, 30).status() == 200
+    set_up()
+    began = Clock.monotonic()
+    (arrivals, published_at) = tasks.all(
+      () => tasks.map_index(80 * 25, i => {
+        wait(i * 1s / 80)
+        reply = in_browser(anonymous()).get("/notices/evac")
+        Arrival { at: Clock.monotonic() - began, reply }
+      }),
+      () => {
+        wait(15s)
+        publish_second()
+        at = Clock.monotonic() - began
+        if is_deleted { delete_first() }
+        at
+      },
+    )
+
+    for each in arrivals {
+      expect each.reply.body == second_text()
+        or (each.reply.body == first_text() and each.at <= published_at + 10ms)
+        or refreshes(each.reply)
+    }
+
+    expect arrivals.any(each => each.reply.body == second_text())
+    expect_within(87_500, arrivals.sorted_by(each => each.at))
+  })
+}
+
+// Sixty people begin a map, so the client is still waiting when `change` comes.
+fn changed_while_waiting(client: TestClient, change: concurrent fn()) -> Reply {
+  release("big", [("map", numbered("map", 3_000_000))])
+  tasks.all(
+    () => {
+      wait(3s)
+      client.get("/notices/evac")
+    },
+    () => tasks.map_index(60, _ => anonymous().with_timeout(8s).get("/notices/big")),
+    () => {
+      wait(3500ms)
+      change()
+    },
+  ).0
+}
+
+test "a browser that's waiting when a new version comes gets the retry page" {
+  with_server(() => {
+    set_up()
+    reply = changed_while_waiting(in_browser(anonymous()), publish_second)
+    expect refreshes(reply) and reply.body.contains("Keep this page open")
+  })
+}
+
+test "a browser that's waiting when the notice is withdrawn gets 404" {
+  with_server(() => {
+    set_up()
+    expect changed_while_waiting(in_browser(anonymous()), delete_first).status() == 404
+  })
+}
+
+test "a resume that's waiting outlasts a new version, and gets 410 if its own is deleted" {
+  is_deleted = each(true, false)
+  with_server(() => {
+    set_up()
+    client = resuming(anonymous(), anonymous().get("/notices/evac"), "100-")
+    reply = changed_while_waiting(client, () => {
+      if is_deleted { delete_first() } else { publish_second() }
+    })
+
+    expect if is_deleted { reply.status() == 410 } else { reply.body == first_text()[100..] }
+  })
+}
