@@ -1,6 +1,7 @@
 // Scenes in which staff replace a notice while people are waiting for it.
 import tasks
 import server/scenarios { Reply, TestClient, anonymous, wait }
+import ./catalog { Urgency }
 import ./scene {
   Arrival, expect_within, in_browser, new_draft, numbered, publish_draft, put_budget, release,
   resuming, staff, upload, with_server,
@@ -102,5 +103,57 @@ test "a resume that's waiting outlasts a new version, and gets 410 if its own is
     })
 
     expect if is_deleted { reply.status() == 410 } else { reply.body == first_text()[100..] }
+  })
+}
+
+type Change = publish | publish_and_delete | delete_and_publish | delete
+
+fn Change.make(self) {
+  if self is :delete | :delete_and_publish { delete_first() }
+  if self is not :delete { publish_second() }
+  if self is :publish_and_delete { delete_first() }
+}
+
+type FileSize = Int where 1 <= it <= 3_000
+type Millisecond = Int where 0 <= it <= 3_000
+
+// Returns what has arrived on the connection and hasn't been read yet.
+fn unread(connection: Int) -> Text { scenarios.write_bytes("{connection}", [], 1ms).body }
+
+// A piece is 500 bytes here, so downloads wait at every stage: for a place, in the queue and for a
+// turn.
+test "whenever a notice is replaced, no new download begins with the old version afterward" (
+  change: Change,
+  after: Millisecond,
+  size: FileSize,
+  urgency: Urgency,
+  is_responder: Bool,
+  has_range: Bool,
+) {
+  set_time_limit(5m)
+  with_server(() => {
+    expect put_budget(20_000, 50).status() == 200
+    release("evac", [("text", numbered("old", size))], urgency.name)
+    expect upload("evac", new_draft("evac"), "text", numbered("new", size)).status() == 201
+    key = staff().post("/responders", `{"name":"medic"}`).text_at("key")
+    request = "GET /notices/evac HTTP/1.1\r\nhost: localhost\r\naccept: text/html\r\n"
+      + (if is_responder { "authorization: Bearer {key}\r\n" } else { "" })
+      + (if has_range { "range: bytes=0-\r\n\r\n" } else { "\r\n" })
+    at_once = tasks.map_index(60, i => scenarios.write_bytes("{i}", request, 0s).body)
+
+    wait(after * 1ms)
+    change.make()
+    has_begun = tasks.map_index(60, i => not (at_once[i] + unread(i)).is_empty())
+    wait(15s)
+    for i in 0..60 {
+      if has_begun[i] { continue }
+      reply = unread(i)
+      if reply.starts_with("HTTP/1.1 404") {
+        expect change is :delete | :delete_and_publish
+      } else {
+        expect reply.contains("notice-version: 2")
+          or (reply.starts_with("HTTP/1.1 503") and reply.contains("refresh:") != has_range)
+      }
+    }
   })
 }
