@@ -13,7 +13,8 @@
 2. When I resume a download, I get the rest of the same file, or a refusal. I never get a piece of
    another file, so the language never changes either.
 3. When I ask for a notice, I get its current version or a time to retry. I never get an older
-   version because it's lighter or has my language, and never a draft.
+   version because it's lighter or has my language, and never a draft. If it's replaced before my
+   download's first byte, I get the new version or a time to retry, or 404 if it's withdrawn.
 4. A less urgent notice never gets in where a new download of a more urgent one would be turned away.
    That goes for resumes too, and when downloaders stop reading. Nor do its downloads that are
    already under way fill the queue, whatever happens to the budget.
@@ -61,8 +62,9 @@
 - A language that a new version lacks loses its ceilings and its count of requests, and is new if it
   comes back. Its resumes go on, and their bytes count, but like a withdrawn notice's they aren't in
   the status or in retry times.
-- A download that has been let in finishes with its edition, even if a new version is published.
-  It keeps the urgency that it got in under.
+- A download that has had a byte finishes with its edition, even if a new version is published. So
+  does a resume that has been let in. Each keeps the urgency that it got in under.
+- A new download whose version is replaced while it waits gets its retry time when its turn comes.
 - A resume with no ETag gets 428, one with several ranges gets 400, and one whose edition is unknown
   or deleted gets 410. A range that starts at byte 0 and names no ETag is a new download.
   A HEAD's range is ignored.

@@ -46,6 +46,14 @@ fn download(visitor: IfSignedIn<Text>, edit out: http.Stream, request: Request, 
     }
   }
 
+  // It's checked against its own notice and version, unless it's a resume.
+  claim before send(_, _, topic, published, _, _, admitted) {
+    admitted.topic == topic
+      and admitted.number == published.number
+      and last resumed_tag(_) returned wanted
+      and admitted.is_resume == (wanted is not none)
+  }
+
   // A download counts among the few of the language that it's really in.
   claim before send(_, _, topic, _, edition, _, _) {
     topic.name == name and topic.language == edition.language
@@ -158,16 +166,31 @@ fn begin(edit out: http.Stream, request: Request, audience: Audience, name: Name
     other => return send_no_file(edit out, request, topic, edition, other)
   }
 
-  admission = Admission { urgency: version.urgency, standing: lane.standing(version, edition.size) }
+  standing = lane.standing(version, edition.size)
+  admission = Admission { topic, number: current.number, urgency: version.urgency, standing }
 
   was_sent = transfer.try_with_stream(request, topic.audience, admission.limits(), () => {
     count(request, topic, outcome_of(version, ceiling, edition, cause))
     send(edit out, request, topic, current, edition, span, admission)
-  })
+  }) catch error.Error { status: 409, .. } {
+    return retry_for_new_version(edit out, request, topic)
+  }
 
   if not was_sent {
     turn_away(edit out, request, topic, :told_to_retry(:streams), version.title)
   }
+}
+
+// For a download whose version was replaced while it waited. It has been counted already.
+fn retry_for_new_version(edit out: http.Stream, request: Request, topic: Topic) {
+  claim before tell_to_retry(_, _, _, title) {
+    last State.current(_, asked) returned some(found)
+      and asked == topic.name
+      and title == found.version.title
+  }
+
+  current = error.found(database.state().current(topic.name))
+  tell_to_retry(edit out, request, topic.audience, current.version.title)
 }
 
 fn resume(edit out: http.Stream, request: Request, audience: Audience, name: Name, tag: Str) {
@@ -201,7 +224,8 @@ fn resume(edit out: http.Stream, request: Request, audience: Audience, name: Nam
   bytes = span.upto - span.first
   version = published.version.in_language(edition.language)
   urgency = choice.resume_urgency(version, database.state().current(topic.name)?.version)
-  admission = Admission { urgency, standing: lane.standing(version, bytes), resume_of: topic }
+  standing = lane.standing(version, bytes)
+  admission = Admission { topic, number: published.number, urgency, standing, is_resume: true }
   was_sent = choice.may_resume(version, urgency, bytes, lane)
     and transfer.try_with_stream(request, topic.audience, admission.limits(), () => {
       count(request, topic, :resumed)
@@ -214,15 +238,21 @@ fn resume(edit out: http.Stream, request: Request, audience: Audience, name: Nam
   turn_away(edit out, request, topic, :resume_refused(cause), none)
 }
 
-// `title` is none for a resume, which never gets a page.
 fn turn_away(edit out: http.Stream, request: Request, topic: Topic, outcome: Outcome, title: Str?) {
+  claim before tell_to_retry(_, _, _, passed) { passed == title }
+
+  count(request, topic, outcome)
+  tell_to_retry(edit out, request, topic.audience, title)
+}
+
+// `title` is none for a resume, which never gets a page.
+fn tell_to_retry(edit out: http.Stream, request: Request, audience: Audience, title: Str?) {
   claim before transfer.send_retry_time(_, _, _, passed) {
     last wants_page(_) returned is_wanted and passed == (if is_wanted { title } else { none })
   }
 
-  count(request, topic, outcome)
   page_title = if wants_page(request) { title } else { none }
-  transfer.send_retry_time(edit out, request, topic.audience, page_title)
+  transfer.send_retry_time(edit out, request, audience, page_title)
 }
 
 fn wants_page(request: Request) -> Bool {

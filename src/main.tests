@@ -4,8 +4,8 @@ import server/access_test { Customer }
 import server/request_search
 import server/scenarios { anonymous, kill, start, wait }
 import ./scene {
-  new_draft, new_responder, numbered, publish_draft, put_budget, release, resuming, staff,
-  staff_routes, upload, with_server,
+  get_past_correction, new_draft, new_responder, numbered, publish_draft, put_budget, release,
+  resuming, staff, staff_routes, upload, with_server,
 }
 
 with scenarios
@@ -95,7 +95,7 @@ test "downloads that race with a new version each get one version, whole" {
     (during, rest, after) = simulate(
       only: [],
       () => tasks.all(
-        () => anonymous().get("/notices/flood"),
+        () => get_past_correction(anonymous(), "/notices/flood"),
         () => resuming(anonymous(), began, "7-").get("/notices/flood"),
         () => {
           expect publish_draft("flood", 2).status() == 200

@@ -2,8 +2,8 @@
 import tasks
 import server/scenarios { Reply, anonymous, kill, start, wait }
 import ./scene {
-  add_edition, new_draft_in, numbered, publish_draft, put_budget, release, release_evac, release_in,
-  resuming, staff, wishing, with_server,
+  add_edition, get_past_correction, new_draft_in, numbered, publish_draft, put_budget, release,
+  release_evac, release_in, resuming, staff, wishing, with_server,
 }
 
 with scenarios
@@ -142,7 +142,7 @@ test "downloads that race with a new version and its translation each get a curr
     (during, rest, _) = simulate(
       only: [],
       () => tasks.all(
-        () => List.filled_by(3, _ => wishing("es").get("/notices/evac").body),
+        () => List.filled_by(3, _ => get_past_correction(wishing("es"), "/notices/evac").body),
         () => resuming(wishing("en"), began, "7-").get("/notices/evac"),
         () => {
           expect publish_draft("evac", 2).status() == 200

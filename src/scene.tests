@@ -118,6 +118,12 @@ pub fn in_browser(client: TestClient) -> TestClient {
   client.with_header("accept", "text/html,application/xhtml+xml,application/xml;q=0.9,*/*;q=0.8")
 }
 
+// For a download that races with one new version, which may cost it one retry.
+pub fn get_past_correction(client: TestClient, path: Str) -> Reply {
+  reply = client.get(path)
+  if reply.status() == 503 { client.get(path) } else { reply }
+}
+
 // Returns a file of `size` bytes that doesn't repeat itself, so a piece out of place shows.
 pub fn numbered(word: Str, size: Int) -> Text {
   var text = ""

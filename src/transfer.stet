@@ -229,8 +229,14 @@ pub fn charge_unpaced(audience: Audience, bytes: Booked) {
 // The bytes from `first` up to but not including `upto`.
 pub data Span { first: Int, upto: Int }
 
-// What a download got in under. `resume_of` is none for a new download.
-pub data Admission { urgency: Urgency, standing: Standing, resume_of: Topic? = none }
+// What a download got in under. `number` is its version's.
+pub data Admission {
+  topic: Topic,
+  number: Int,
+  urgency: Urgency,
+  standing: Standing,
+  is_resume: Bool = false,
+}
 
 pub fn Admission.limits(self) -> Limits { choice.limits_of(@urgency, @standing) }
 
@@ -243,16 +249,17 @@ fn Content.size(self) -> Int {
   }
 }
 
-fn Content.read(self, request: Request, first: Int, count: Int) -> List<u8> {
-  claim if succeeds and self is :edition(edition, _) {
+// Returns none if the edition has been deleted.
+fn Content.read(self, request: Request, first: Int, count: Int) -> List<u8>? {
+  claim if succeeds and result is some(piece) and self is :edition(edition, _) {
     any State.bytes_of(_, tag, offset, size) returned some(bytes) {
-      tag == edition.tag and offset == first and size == count and bytes == result
+      tag == edition.tag and offset == first and size == count and bytes == piece
     }
   }
 
   match self {
     :edition(edition, _) =>
-      database.read(request, state => state.bytes_of(edition.tag, first, count)) else fail gone()
+      database.read(request, state => state.bytes_of(edition.tag, first, count))
     :list(bytes) => copy bytes[first..first + count]
   }
 }
@@ -261,7 +268,8 @@ pub fn gone() -> error.Error {
   error.new(410, "that edition is gone, so start the download again", code: "edition_gone")
 }
 
-// Sends all of `content`, or else `part` of it.
+// Sends all of `content`, or else `part` of it. If a new download's version stops being current
+// before its first byte, this fails with 409 and has sent nothing.
 pub fn send_content(
   edit out: http.Stream,
   request: Request,
@@ -343,11 +351,23 @@ fn send_body(
   }
 
   claim before BodyWriter.add_now(_, piece) {
-    last Content.read(_, _, _, count) returned bytes
+    last Content.read(_, _, _, count) returned some(bytes)
       and piece == bytes
       and piece.size == count
       and Content.read.calls.size == BodyWriter.add_now.calls.size + 1
   }
+
+  // A new download begins only if its version was still current once its first piece was ready.
+  claim before BodyWriter.add_now(_, _) {
+    if BodyWriter.add_now.calls.size == 0 and content is :edition(_, admission) {
+      admission.is_resume
+        or (last State.current(_, name) returned some(current)
+          and name == admission.topic.name
+          and current.number == admission.number)
+    }
+  }
+
+  claim before State.current(_, _) { Content.read.calls.size > BodyWriter.add_now.calls.size }
 
   claim if succeeds and span.first <= span.upto {
     is_read_up_to(span, span.upto) and Content.read.calls.size == BodyWriter.add_now.calls.size
@@ -356,6 +376,7 @@ fn send_body(
   size = span.upto - span.first
   var sent = 0
   while sent < size {
+    invariant sent <= max(size, 0)
     invariant is_read_up_to(span, span.first + sent)
       and Content.read.calls.size == BodyWriter.add_now.calls.size
 
@@ -373,7 +394,9 @@ fn send_body(
       )
     }
 
-    piece = content.read(request, span.first + sent, count)
+    found = content.read(request, span.first + sent, count)
+    if sent == 0 { check_still_current(content) }
+    piece = found else fail gone()
     if piece.size != count { panic("a piece isn't the size that was booked") }
     tasks.cancel_when(() => to.add_now(piece), () => wait_until_in_the_way(audience))
     count_if_resumed(content, with_piece + count)
@@ -381,10 +404,18 @@ fn send_body(
   }
 }
 
+fn check_still_current(content: Content) {
+  :edition(_, admission) = content else return
+  if admission.is_resume { return }
+  if database.state().current(admission.topic.name)?.number != admission.number {
+    fail error.conflict(code: "replaced")
+  }
+}
+
 // A new download has already counted in full, and a resume counts only for what it has been sent.
 fn count_if_resumed(content: Content, bytes: Size) {
-  if content is :edition(_, admission) and admission.resume_of is some(topic) {
-    shared_state.change(Traffic, (demand, _) => demand.count_resumed(topic, bytes))
+  if content is :edition(_, admission) and admission.is_resume {
+    shared_state.change(Traffic, (demand, _) => demand.count_resumed(admission.topic, bytes))
   }
 }
 
