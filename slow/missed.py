@@ -144,6 +144,35 @@ async def correction(is_deleted):
     assert latest <= 0.5 and any(each.has("second") for each in replies) and people.excess == 0
 
 
+async def spanish_maps():
+    release("evac", {"map": MAP, "text": TEXT}, "en")
+    translate("evac", "es", {"map-es": bytes(3_100_000), "leaflet-es": LEAFLET})
+    people = People()
+    _, _, spanish = await asyncio.gather(
+        people.steadily(800, 0, 0.01, lambda: people.get("/notices/evac?lang=es")),
+        people.steadily(800, 0.3, 120, lambda: people.get("/notices/evac")),
+        people.steadily(2, 0.3, 120.3, lambda: people.get("/notices/evac?lang=es")),
+    )
+    served = sum(each.has("leaflet-es") for each in await asyncio.gather(*spanish[60:]))
+    print(f"Beside eight Spanish maps and a crowd in English, {served} got the leaflet")
+    assert served >= 30 and people.excess == 0
+
+
+async def superseded_maps():
+    as_staff("PUT", "/budget", {"bytes_per_second": 2_500_000, "responder_percent": 30})
+    release("evac", {"map": MAP})
+    people = People()
+    maps = await people.steadily(50, 0, 1.2, lambda: people.get("/notices/evac"))
+    await asyncio.sleep(3 - people.elapsed())
+    as_staff("PUT", "/budget", {"bytes_per_second": 1_250_000, "responder_percent": 30})
+    release("evac", {"leaflet": LEAFLET})
+    tasks = await people.steadily(1, 8, 68, lambda: people.get("/notices/evac"))
+    served = sum(each.has("leaflet") for each in await asyncio.gather(*tasks))
+    going = sum(not each.done() for each in maps)
+    print(f"Beside {going} downloads of the old map, {served} got the correction")
+    assert served >= 30 and all(each.status == 503 for each in ended(maps)) and going > 50
+
+
 CHECKS = [
     (surge, 2_000, 10, "*/*", True),
     (surge, 1_200, 5, "*/*", True),
@@ -152,6 +181,8 @@ CHECKS = [
     (hang_ups,),
     (correction, True),
     (correction, False),
+    (spanish_maps,),
+    (superseded_maps,),
 ]
 
 prepare_for_crowd()
