@@ -1,7 +1,8 @@
 // Scenes in which long downloads of a notice are under way, and others want its lightest edition.
 import tasks
 import server/scenarios { anonymous, wait }
-import ./scene { numbered, put_budget, release, release_in, steadily, with_server }
+import ./catalog { Urgency }
+import ./scene { numbered, put_budget, release, release_in, stall, steadily, upload, with_server }
 
 with scenarios
 
@@ -56,5 +57,56 @@ test "sixty who are downloading an old version don't keep out its correction, an
 
     expect corrections.count(reply => reply.body == leaflet) >= 30
     expect has_map.count(is_whole => is_whole) == 60
+  })
+}
+
+type Count = Int where 8 <= it <= 200
+
+// A piece is 1,250 bytes here.
+type LightSize = Int where 1 <= it <= 5_000
+
+// How the map that's being downloaded comes to have a lighter edition beside it.
+type Lighter = in_same_version | in_new_version(Urgency)
+
+// The maps get in while there's no queue, as slow readers do, and then they're all read at once.
+test "however many are downloading the map, a few who want the lightest edition get it" (
+  count: Count,
+  urgency: Urgency,
+  lighter: Lighter,
+  size: LightSize,
+  has_other_crowd: Bool,
+) {
+  set_time_limit(5m)
+  with_server(() => {
+    expect put_budget(100_000_000_000, 30).status() == 200
+    release("evac", [("map", numbered("map", 300_000))], urgency.name)
+    stall("evac", count)
+    light = numbered("light", size)
+    now_ranked = if lighter is :in_new_version(ranked) { ranked } else { urgency }
+    if lighter is :in_same_version {
+      expect upload("evac", 1, "light", light).status() == 201
+    } else {
+      release("evac", [("light", light)], now_ranked.name)
+    }
+
+    release("roads", [("text", numbered("roads", 1_000))], now_ranked.name)
+    expect put_budget(50_000, 50).status() == 200
+    (rests, _, replies) = tasks.all(
+      () => tasks.map_index(count, i => {
+        scenarios.write_bytes_until("evac {i}", [], 45s, _ => false)
+      }),
+      () => steadily(
+        if has_other_crowd { 25 } else { 0 },
+        40s,
+        () => anonymous().get("/notices/roads"),
+      ),
+      () => {
+        wait(15s)
+        steadily(1, 5s, () => anonymous().with_timeout(25s).get("/notices/evac"))
+      },
+    )
+
+    expect replies.count(reply => reply.body == light) >= 3
+    expect not rests.any(rest => rest.is_closed())
   })
 }
