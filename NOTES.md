@@ -5,6 +5,10 @@
   server library answers even a caller who has gone, with about 190 bytes, and can't be told not to.
   So past 2,800 a second on the first budget, they take the public over its share, as any other
   flood does. Those who wait still get the notice.
+- **Should an old version's downloads be cut off to free streams for a less urgent correction?** Over
+  1,100 downloads of a critical version, with 1 GB of memory, hold all of the streams that a routine
+  one may use. The ticket wants the correction to get in, and those downloads to finish. For now they
+  finish, and rule 4 keeps the correction out until enough have. One that's as urgent gets in.
 
 ## What must always hold
 1. Within the limits in README.md, all that the public is sent in answer to its requests for
@@ -30,7 +34,9 @@
    files of their own urgency, except as rule 9 lets a few in.
 9. A crowd for one notice never shuts out another of the same urgency, whatever their sizes, and a
    crowd in one language never shuts out another language of the same notice. Nor do large files
-   shut out plain text of their own urgency.
+   shut out plain text of their own urgency. However many downloads of a richer edition or a
+   superseded version are under way, some people keep getting the current version's lightest
+   edition, and those downloads still finish.
 10. Resumes that leave room on the link cost nobody an edition, and richer editions don't come back
     while resumes leave no room for them. They never lower a more urgent notice's ceiling.
 11. If the current version has my language, I get it in that language or a time to retry, however
@@ -63,7 +69,8 @@
   comes back. Its resumes go on, and their bytes count, but like a withdrawn notice's they aren't in
   the status or in retry times.
 - A download that has had a byte finishes with its edition, even if a new version is published. So
-  does a resume that has been let in. Each keeps the urgency that it got in under.
+  does a resume that has been let in. Each keeps the urgency that it got in under, except that once
+  its version is superseded, its later pieces queue no higher than the current version.
 - A new download whose version is replaced while it waits gets its retry time when its turn comes.
 - A resume with no ETag gets 428, one with several ranges gets 400, and one whose edition is unknown
   or deleted gets 410. A range that starts at byte 0 and names no ETag is a new download.
@@ -72,8 +79,7 @@
   It queues at its version's urgency or the current version's, whichever is lower, and as routine
   if the notice is withdrawn. The lightest edition that it's measured against is that of its own
   version and language.
-- A download counts as one of its language's few until it ends, even if it has stalled or its
-  version is superseded. A HEAD doesn't.
+- A download counts as under way until it ends, even if it has stalled. A HEAD doesn't.
 - Staff, and anyone with a wrong or revoked key, download from the public's share.
 - A reply is charged its real size, and up to about 150 bytes more for headers that the library may add.
   Plans for demand take a download's headers as 512 bytes.

@@ -21,6 +21,10 @@ pub type Title = Text where 1 <= it.char_count() <= 200
 pub type Urgency = routine | important | critical
 pub Urgency is Json
 
+pub fn Urgency.at_most(self, other: Urgency) -> Urgency {
+  if Int(other) < Int(self) { other } else { self }
+}
+
 // What one version may hold.
 const max_editions_in_language = 16
 const max_editions = 64

@@ -9,13 +9,16 @@ import ./streams { Fullness }
 // The state of an audience's lane. `wait` is how long a piece that comes now has to queue behind
 // other content. Short replies only stretch it, so on their own they can't get anyone turned away.
 // `fullness` is how many of its streams the audience holds, and is always 0 for responders.
-// `under_way` is how many of its downloads are of the notice that's being asked for.
+// Its downloads of the notice that's being asked for are in two parts. A light download is one of
+// `under_way`, which for the current version's lightest edition are just those of that edition. The
+// rest are `others_under_way`, and can't make a crowd of it.
 pub data Lane {
   rate: Rate,
   wait: Duration,
   stretch: Stretch = 100,
   fullness: Fullness = 0,
   under_way: Size = 0,
+  others_under_way: Size = 0,
 }
 
 // The most time that a download of a richer edition should spend queuing behind others.
@@ -68,13 +71,15 @@ fn is_light(version: Version, bytes: Int) -> Bool {
 // For a download of this many bytes of one of the version's editions.
 pub fn Lane.standing(self, version: Version, bytes: Int) -> Standing {
   claim (result is :text | :text_for_crowd) == (bytes <= link.piece_bytes(@rate))
-  claim if @under_way >= 8 {
+  claim if @under_way + (if is_light(version, bytes) { 0 } else { @others_under_way }) >= 8 {
     result is :large | :text_for_crowd
   } else {
     result is not :text_for_crowd
   }
 
-  standing_of(@is_one_piece(bytes), @under_way >= crowd_size, is_light(version, bytes))
+  light = is_light(version, bytes)
+  has_crowd = @under_way >= crowd_size - if light { 0 } else { @others_under_way }
+  standing_of(@is_one_piece(bytes), has_crowd, light)
 }
 
 pub fn Lane.admits(self, version: Version, urgency: Urgency, bytes: Size) -> Bool {
@@ -162,8 +167,7 @@ pub fn choose(version: Version, ceiling: Ceiling, lane: Lane) -> Edition? {
 pub fn resume_urgency(resumed: Version, current: Version?) -> Urgency {
   claim Int(result) == min(Int(resumed.urgency), Int(current?.urgency else :routine))
 
-  now = current?.urgency else :routine
-  if Int(now) < Int(resumed.urgency) { now } else { resumed.urgency }
+  resumed.urgency.at_most(current?.urgency else :routine)
 }
 
 // A resume can't step down, so it waits until its remaining `bytes` would get in as a new download.
@@ -184,11 +188,12 @@ pub proof fn urgent_notices_come_first(
   ceilings: (Ceiling, Ceiling),
   lane: Lane,
   under_way: Size,
+  others_under_way: Size,
 ) {
   require Int(more.urgency) > Int(less.urgency), not more.editions.is_empty()
 
   claim if choose(less, ceilings.0, lane) is not none {
-    choose(more, ceilings.1, Lane { ..lane, under_way }) is not none
+    choose(more, ceilings.1, Lane { ..lane, under_way, others_under_way }) is not none
   }
 }
 
@@ -201,16 +206,18 @@ pub proof fn urgent_notices_come_before_resumes(
   ceiling: Ceiling,
   lane: Lane,
   under_way: Size,
+  others_under_way: Size,
 ) {
   require Int(more.urgency) > Int(less.urgency), not more.editions.is_empty()
 
   claim if may_resume(resumed, resume_urgency(resumed, less), bytes, lane) {
-    choose(more, ceiling, Lane { ..lane, under_way }) is not none
+    choose(more, ceiling, Lane { ..lane, under_way, others_under_way }) is not none
   }
 }
 
 // Whatever their sizes, a crowd for one notice is turned away well before an equally urgent notice
-// that fewer than 8 are downloading. `after` is the lane once the last of the crowd has got in.
+// whose lightest edition fewer than 8 are downloading. `after` is the lane once the last of the
+// crowd has got in.
 pub proof fn a_crowd_leaves_room(
   crowded: Version,
   other: Version,
@@ -228,6 +235,19 @@ pub proof fn a_crowd_leaves_room(
     choose(other, ceiling, after) is not none
       and (other.editions.any(each => each.size < bytes.1)
         or may_resume(other, other.urgency, bytes.1, after))
+  }
+}
+
+// However many downloads of its other editions and versions are under way, a notice is turned away
+// only where it would be without them.
+pub proof fn other_downloads_shut_nobody_out(
+  version: Version,
+  ceiling: Ceiling,
+  lane: Lane,
+  others_under_way: Size,
+) {
+  claim if choose(version, ceiling, lane) is not none {
+    choose(version, ceiling, Lane { ..lane, others_under_way }) is not none
   }
 }
 

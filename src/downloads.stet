@@ -14,7 +14,7 @@ import ./link { Link }
 import ./responders
 import ./state { Published, State, database }
 import ./transfer { Admission, Span }
-import ./under_way
+import ./under_way { File }
 import ./wishes
 
 pub fn add_routes(edit router: http.Router<Text>) { router.stream("GET /notices/:name", download) }
@@ -105,11 +105,16 @@ fn language_for(request: Request, version: Version) -> Language? {
   version.language_for(wishes.read(query, request.header_bytes("accept-language") else []))
 }
 
+fn lightest_file(number: Int, version: Version) -> File {
+  lightest = version.editions.min_by(each => each.size) else panic("the version has no edition")
+  File { number, size: lightest.size }
+}
+
 fn begin(edit out: http.Stream, request: Request, audience: Audience, name: Name) {
   // It sends what was chosen for this audience's lane, and asks for a stream under that
   // edition's limits. It turns a request away only if nothing was chosen, or the stream was gone.
   claim before transfer.try_with_stream(_, whose, held_under, _) {
-    last transfer.lane_for(wanted) returned seen
+    last transfer.lane_for(wanted, _) returned seen
       and last language_for(_, _) returned settled
       and wanted == Topic { audience, name, language: settled }
       and whose == audience
@@ -118,6 +123,16 @@ fn begin(edit out: http.Stream, request: Request, audience: Audience, name: Name
       and offered == found.version.in_language(settled)
       and given == seen
       and held_under == choice.limits_of(offered.urgency, seen.standing(offered, chosen.size))
+  }
+
+  // Only the downloads of its own lightest edition can make a crowd of that.
+  claim before choice.choose(offered, _, _) {
+    last State.current(_, _) returned some(found)
+      and last transfer.lane_for(_, counted) returned _
+      and counted is some(file)
+      and file.number == found.number
+      and offered.editions.any(each => each.size == file.size)
+      and offered.editions.all(each => each.size >= file.size)
   }
 
   claim before send(_, _, _, _, sent, _, admitted) {
@@ -154,7 +169,7 @@ fn begin(edit out: http.Stream, request: Request, audience: Audience, name: Name
   topic = Topic { audience, name, language: language_for(request, current.version) }
   version = current.version.in_language(topic.language)
   ceiling = shared_state.read(Traffic, demand => demand.ceiling(topic))
-  lane = transfer.lane_for(topic)
+  lane = transfer.lane_for(topic, lightest_file(current.number, version))
   given_streams = choice.choose(version, ceiling, lane.with_free_streams())
   choice_now = choice.choose(version, ceiling, lane)
   cause: Crowding = if choice_now == given_streams { :queue } else { :streams }
@@ -196,7 +211,7 @@ fn retry_for_new_version(edit out: http.Stream, request: Request, topic: Topic) 
 fn resume(edit out: http.Stream, request: Request, audience: Audience, name: Name, tag: Str) {
   // It gets in only if that many bytes would, at the urgency that `resume_urgency` gave.
   claim before send(_, _, _, found, sent, part, admitted) {
-    last transfer.lane_for(wanted) returned seen
+    last transfer.lane_for(wanted, _) returned seen
       and wanted == Topic { audience, name, language: sent.language }
       and last choice.resume_urgency(own, _) returned ranked
       and own == found.version.in_language(sent.language)
@@ -220,9 +235,11 @@ fn resume(edit out: http.Stream, request: Request, audience: Audience, name: Nam
     other => return send_no_file(edit out, request, topic, edition, other)
   }
 
-  lane = transfer.lane_for(topic)
   bytes = span.upto - span.first
   version = published.version.in_language(edition.language)
+  lightest = lightest_file(published.number, version)
+  is_lightest = published.status is :current and edition.size == lightest.size
+  lane = transfer.lane_for(topic, if is_lightest { lightest } else { none })
   urgency = choice.resume_urgency(version, database.state().current(topic.name)?.version)
   standing = lane.standing(version, bytes)
   admission = Admission { topic, number: published.number, urgency, standing, is_resume: true }
@@ -315,7 +332,8 @@ fn send(
   }
 
   head = labeled(file, topic, published, edition)
-  _download = if request.method == "HEAD" { none } else { some(under_way.begin(topic)) }
+  counted_as = File { number: published.number, size: edition.size }
+  _download = if request.method == "HEAD" { none } else { some(under_way.begin(topic, counted_as)) }
   transfer.send_content(edit out, request, topic.audience, head, :edition(edition, admission), part)
 }
 

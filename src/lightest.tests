@@ -41,10 +41,10 @@ test "sixty who are downloading an old version don't keep out its correction, an
     expect put_budget(2_500_000, 30).status() == 200
     (map, leaflet) = (numbered("map", 3_000_000), numbered("leaflet", 60_000))
     release("evac", [("map", map)])
-    (has_map, corrections) = tasks.all(
+    (maps, corrections) = tasks.all(
       () => tasks.map_index(60, i => {
         wait(i * 20ms)
-        anonymous().with_timeout(10m).get("/notices/evac").body == map
+        anonymous().with_timeout(10m).get("/notices/evac")
       }),
       () => {
         wait(3s)
@@ -56,7 +56,10 @@ test "sixty who are downloading an old version don't keep out its correction, an
     )
 
     expect corrections.count(reply => reply.body == leaflet) >= 30
-    expect has_map.count(is_whole => is_whole) == 60
+
+    // The last few find the queue full, and never begin.
+    expect maps[..50].all(reply => reply.body == map)
+    expect maps.all(reply => reply.body == map or reply.status() == 503)
   })
 }
 

@@ -3,7 +3,7 @@ import error
 import server/saved_state { Tx }
 import server/store
 import ./budget { Budget }
-import ./catalog { Edition, EditionSize, Notice, Status, Version }
+import ./catalog { Edition, EditionSize, Notice, Status, Urgency, Version }
 import ./history { Entry }
 import ./language { Language }
 
@@ -81,6 +81,12 @@ pub fn State.current(self, name: Str) -> Published? {
   }
 
   @published(name, (try @notices.get(name)).last_published)
+}
+
+// Returns the urgency of the notice's current version, if it has one and that isn't this one.
+pub fn State.superseded_by(self, name: Str, number: Int) -> Urgency? {
+  latest = (try @notices.get(name)).last_published
+  if latest == number { none } else { @versions.get((name, latest))?.urgency }
 }
 
 // Returns the current version of each of these notices that has one.

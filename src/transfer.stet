@@ -14,7 +14,7 @@ import ./queue { Queue, Ticket }
 import ./retry_page
 import ./state { State, database }
 import ./streams { Streams }
-import ./under_way { UnderWay }
+import ./under_way { File, UnderWay }
 import ./wire
 
 // The system reports a client's progress in steps of up to 256 KB, so with much less than this, a
@@ -76,16 +76,20 @@ pub fn lane_of(audience: Audience) -> Lane {
   }
 }
 
-// The lane as it is for a download of one notice.
-pub fn lane_for(topic: Topic) -> Lane {
+// The lane as it is for a download of one notice. `lightest` is the current version's lightest
+// edition, or none for a resume of any other.
+pub fn lane_for(topic: Topic, lightest: File?) -> Lane {
   claim last lane_of(whose) returned lane
     and whose == topic.audience
-    and result == Lane { ..lane, under_way: result.under_way }
-  claim last UnderWay.count(counted) returned count
+    and result
+      == Lane { ..lane, under_way: result.under_way, others_under_way: result.others_under_way }
+  claim last UnderWay.count(counted, file) returned counts
     and counted == topic
-    and result.under_way == count
+    and file == lightest
+    and (result.under_way, result.others_under_way) == counts
 
-  Lane { ..lane_of(topic.audience), under_way: UnderWay.count(topic) }
+  (under_way, others_under_way) = UnderWay.count(topic, lightest)
+  Lane { ..lane_of(topic.audience), under_way, others_under_way }
 }
 
 // The retry times are spread at random, so that a crowd doesn't come back all at once. The larger
@@ -389,7 +393,7 @@ fn send_body(
         wait_for_piece(audience, :content, with_piece, size, sent)
       :edition(_, admission) => with_place_in_queue(
         audience,
-        admission.urgency,
+        admission,
         () => wait_for_piece(audience, :content, with_piece, size, sent),
       )
     }
@@ -428,14 +432,36 @@ fn wait_for_piece(audience: Audience, line: Kind, head_bytes: Size, size: Int, s
   count
 }
 
-// Downloads of one urgency take their places in turn, so all of them go on.
+// Downloads of one urgency take their places in turn, so all of them go on. A superseded version's
+// rank no higher than the current one, or they could fill the queue past its limit.
 fn with_place_in_queue(
+  audience: Audience,
+  admission: Admission,
+  wait: fn() -> Int fails error.Error,
+) -> Int {
+  newer = database.state().superseded_by(admission.topic.name, admission.number)
+  urgency = admission.urgency.at_most(newer else admission.urgency)
+  if admission.standing is :large_for_few and newer is none {
+    return with_slot("places", audience, urgency, wait)
+  }
+
+  // The rest wait further back, so that however many they are, a few get the next free places.
+  with_slot(
+    "claims to places",
+    audience,
+    urgency,
+    () => with_slot("places", audience, urgency, wait),
+  )
+}
+
+fn with_slot(
+  kind: Str,
   audience: Audience,
   urgency: Urgency,
   wait: fn() -> Int fails error.Error,
 ) -> Int {
   slots.run_when_free(
-    "{audience.name} {urgency.name} downloads",
+    "{audience.name} {urgency.name} {kind}",
     () => choice.places_in_queue(urgency, database.state().budget.rate(audience)),
     forever,
     wait,
