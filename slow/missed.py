@@ -2,12 +2,13 @@
 """Tries the ways that people have missed a notice, on the built server and at their full size.
 
 Run it in an empty folder, with PROGRAM naming the built server and PORT a free port. It takes
-ten minutes. To run only some of the checks, name them.
+thirteen minutes. To run only some of the checks, name them.
 """
 import asyncio
 import contextlib
 import dataclasses
 import os
+import statistics
 import sys
 import time
 
@@ -173,6 +174,49 @@ async def superseded_maps():
     assert served >= 30 and all(each.status == 503 for each in ended(maps)) and going > 50
 
 
+def release_routine(name, contents):
+    release(name, {"only": contents})
+    as_staff("PATCH", f"/notices/{name}/versions/1", {"urgency": "routine"})
+
+
+async def atlas_and_map():
+    release_routine("atlas", bytes(30_000_000))
+    release("evac", {"map": bytes(300_000), "text": TEXT})
+    people = People()
+    _, tasks = await asyncio.gather(
+        people.steadily(1 / 25, 0, 100, lambda: people.hang_up("/notices/atlas", 0.005)),
+        people.steadily(1 / 2, 0, 100, lambda: people.get("/notices/evac")),
+    )
+    served = sum(each.has("map") for each in await asyncio.gather(*tasks))
+    print(f"Beside requests for the atlas, {served} got the map")
+    assert served == 50 and not [each for each in as_staff("GET", "/history")["entries"] if each["event"] == "reduced"]
+
+
+async def atlas_and_retry_times():
+    release_routine("atlas", bytes(30_000_000))
+    release("evac", {"text": TEXT})
+    people = People()
+    _, tasks = await asyncio.gather(
+        people.steadily(1 / 3, 10, 60, lambda: people.get("/notices/atlas")),
+        people.steadily(400, 0, 60, lambda: people.get("/notices/evac")),
+    )
+    replies = await asyncio.gather(*tasks[400 * 35:])
+    times = [int(each.headers["retry-after"]) for each in replies if each.status == 503]
+    print(f"Beside requests for the atlas, retry times were {statistics.median(times)} s, up to {max(times)}")
+    assert statistics.median(times) <= 25 and max(times) <= 40
+
+
+async def routine_text_and_map():
+    release_routine("roads", TEXT)
+    release("evac", {"map": bytes(300_000), "text": TEXT})
+    people = People()
+    _, tasks = await asyncio.gather(
+        people.steadily(300, 0, 40, lambda: people.get("/notices/roads")),
+        people.steadily(1, 0, 40, lambda: people.get("/notices/evac")),
+    )
+    assert all(each.has("text") for each in await asyncio.gather(*tasks[35:]))
+
+
 CHECKS = [
     (surge, 2_000, 10, "*/*", True),
     (surge, 1_200, 5, "*/*", True),
@@ -183,6 +227,9 @@ CHECKS = [
     (correction, False),
     (spanish_maps,),
     (superseded_maps,),
+    (atlas_and_map,),
+    (atlas_and_retry_times,),
+    (routine_text_and_map,),
 ]
 
 prepare_for_crowd()
