@@ -110,3 +110,52 @@ test "in another notice's surge, asking to resume lowers no ceiling, but lengthe
   expect demand.offers_map(crew) and not demand.offers_map(flood)
   expect demand.time_to_clear(:public) == 50s
 }
+
+// The public's piece is 1,500 bytes, and the responders' is 500.
+type LargeSize = Int where 1_501 <= it <= 50_000_000
+type Requests = Int where 0 <= it <= 100
+
+// What's asked for in one second, and how many quiet seconds follow.
+data Burst { for_notice: Requests, for_large: Requests, pause: Requests }
+type Bursts = List<Burst> where it.size <= 3
+
+// The large notice has plain text too, but in another language.
+test "a notice's ceiling is the same with or without a less urgent one's large files" (
+  bursts: Bursts,
+  size: LargeSize,
+  audience: Audience,
+) {
+  (more, less) = each(
+    (Urgency.critical, Urgency.routine),
+    (Urgency.critical, Urgency.important),
+    (Urgency.important, Urgency.routine),
+  )
+
+  var state = state_with([("flood", more)])
+  editions = [
+    Edition { name: "text", tag: "1-c", media_type: "", size: 1, sha256: "", language: "en" },
+    Edition { name: "map", tag: "1-d", media_type: "", size, sha256: "", language: "es" },
+  ]
+
+  state.notices.put("atlas", Notice { last_drafted: 1, last_published: 1 })
+  state.versions.put(("atlas", 1), Version {
+    title: "At",
+    urgency: less,
+    editions,
+    published_at: Moment.epoch(),
+    language: "en",
+  })
+
+  flood = Topic { audience, name: "flood" }
+  var alone = Demand {}, beside = Demand {}
+  for burst in bursts {
+    alone.ask(flood, burst.for_notice)
+    beside.ask(flood, burst.for_notice)
+    beside.ask(Topic { audience, name: "atlas", language: "es" }, burst.for_large)
+    for _ in 0..=burst.pause {
+      alone.review(state, Moment.epoch())
+      beside.review(state, Moment.epoch())
+      expect beside.ceiling(flood) == alone.ceiling(flood)
+    }
+  }
+}

@@ -1,7 +1,8 @@
 // Scenes in which a less urgent notice is asked for beside a more urgent one.
 import tasks
 import server/scenarios { Reply, anonymous, wait }
-import ./scene { numbered, put_budget, release, staff, steadily, upload, with_server }
+import ./catalog { Urgency }
+import ./scene { numbered, put_budget, release, resuming, staff, steadily, upload, with_server }
 
 with scenarios
 
@@ -74,5 +75,32 @@ test "a routine notice's plain text still comes before a critical notice's map" 
     )
 
     expect replies[35..].all(reply => reply.header("notice-edition") == "text")
+  })
+}
+
+// The other notice's requests would take over 3 minutes to clear, and the crowd's under 10 s. The
+// queue adds up to 5 s.
+test "a retry time is spread by just the notices that are at least as urgent" {
+  set_time_limit(2m)
+  (asked, other, is_resume) = (each(Urgency.all), each(Urgency.all), each(false, true))
+  with_server(() => {
+    expect put_budget(20_000, 50).status() == 200
+    release("evac", [("text", numbered("go", 488))], asked.name)
+    release("atlas", [("map", numbered("atlas", 200_000))], other.name)
+    began = anonymous().get("/notices/evac")
+    for _ in 0..10 {
+      _ = anonymous().with_header("range", "bytes=0-0").get("/notices/atlas")
+    }
+
+    wait(2s)
+
+    client = if is_resume { resuming(anonymous(), began, "1-") } else { anonymous() }
+    (replies, lists) = tasks.all(
+      () => tasks.map_index(80, _ => client.get("/notices/evac")),
+      () => tasks.map_index(40, _ => anonymous().get("/notices")),
+    )
+
+    expect retry_times(replies).any(seconds => seconds > 15) == (Int(other) >= Int(asked))
+    expect retry_times(lists).any(seconds => seconds > 15)
   })
 }
