@@ -43,6 +43,9 @@
     busy the service is. A bad wish never costs me the notice.
 12. If I leave the retry page open, my browser tries again by itself, at the time that the page gave.
 13. Asking from a browser never changes which edition or language I'm sent.
+14. Requests for a less urgent notice never spread out my retry times. If it has no edition of one
+    piece in their language, they never lower my notice's ceiling or hold it down. Plain text of any
+    urgency still comes before anyone's richer edition.
 
 ## Other rules
 - Neither audience borrows what the other isn't using. An operator moves the split instead.
@@ -86,7 +89,9 @@
 - A new budget applies from each download's next piece. Pieces that are already waiting keep the old.
 - A browser gets `Wait 30s` in place of the page whenever pages would take the public over its share.
 - Retry times are spread at random over the time that recent demand would take to clear, which is
-  taken as 10 s to 5 minutes.
+  taken as 10 s to 5 minutes. That's the demand for notices at least as urgent as this one is now,
+  even for a resume of an older version. For the list, or a withdrawn notice's resume, it's all of it.
+- In the history, what "other notices take" leaves out less urgent ones with no edition of one piece.
 - A retry reply's body is just `{"error":"busy"}`, unless it's to a browser's GET with no `Range`.
 - In `Accept`, `text/html` may have other parameters, such as `charset`. The item is malformed if one
   isn't `name=value`, or if its `q` is repeated or isn't well formed. One good item is enough, even

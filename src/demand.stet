@@ -3,9 +3,11 @@
 import json { Json }
 import shared_state { Queue, SharedState, Table, Visitor }
 import ./budget { Audience }
+import ./catalog { Urgency }
 import ./ceiling { Ceiling, Ceilings }
 import ./history { Entry, Event, Reading }
 import ./language { Language }
+import ./link
 import ./plan { Load, Resumed }
 import ./state { Published, SavedCeiling, SavedCeilings, State }
 
@@ -107,8 +109,9 @@ pub type Demand {
   ceilings: Table<(Audience, Text), Ceilings> = Table(),
   // These are kept apart, since a resume can go on after its notice has stopped being watched.
   resumed_bytes: Table<Topic, Window<Size>> = Table(),
-  // How long each audience's share would take to give every recent request its lightest edition.
-  seconds_to_clear: [Int; 2] = [0, 0],
+  // By audience and urgency, how long the share would take to give the lightest edition to every
+  // recent request that's at least that urgent.
+  seconds_to_clear: [[Int; 3]; 2] = [[0; 3]; 2],
   reviews: Size = 0,
   unsaved: Queue<Entry> = Queue(),
 }
@@ -160,8 +163,8 @@ fn Demand.tally(self, topic: Topic) -> Tally {
   sum_of((@requests.get(topic) else return Tally {}).past_seconds)
 }
 
-pub fn Demand.time_to_clear(self, audience: Audience) -> Duration {
-  @seconds_to_clear[Int(audience)] * 1s
+pub fn Demand.time_to_clear(self, audience: Audience, urgency: Urgency) -> Duration {
+  @seconds_to_clear[Int(audience)][Int(urgency)] * 1s
 }
 
 // Returns each of the audience's watched topics, with its ceiling and its requests in the last
@@ -254,6 +257,7 @@ fn Demand.review_audience(edit self, state: State, audience: Audience, now: Mome
     Published { ..whole, version: whole.version.in_language(topic.language) }
   })
 
+  share = state.budget.rate(audience)
   var loads = List<Load>(), with_resumes = List<Load>()
   for i, topic in topics {
     (version, tally) = (notices[i].version, @tally(topic))
@@ -263,18 +267,22 @@ fn Demand.review_audience(edit self, state: State, audience: Audience, now: Mome
       urgency: version.urgency,
       requests: tally.new_downloads(),
       sizes: version.sizes(),
+      is_large: version.editions.all(each => each.size > link.piece_bytes(share)),
     }
 
     with_resumes.push(Load { ..load, requests: tally.requests() })
     loads.push(load)
   }
 
-  share = state.budget.rate(audience)
   resumed = @resumed(state, audience)
   affordable = plan.divide(loads, share * window_seconds, resumed)
   comfortable = plan.divide(loads, share * window_seconds * comfortable_percent / 100, resumed)
   granted = affordable.sum(grant => grant.bytes())
-  @seconds_to_clear[Int(audience)] = plan.least_bytes(with_resumes) / share
+  yielded = Urgency.all.map(urgency => plan.bytes_that_yield_to(urgency, loads))
+  for urgency in Urgency.all {
+    as_urgent = with_resumes.filter(load => Int(load.urgency) >= Int(urgency))
+    @seconds_to_clear[Int(audience)][Int(urgency)] = plan.least_bytes(as_urgent) / share
+  }
 
   for i, topic in topics {
     // A topic that's watched only for its resumes is left as one that nobody has asked for.
@@ -290,7 +298,7 @@ fn Demand.review_audience(edit self, state: State, audience: Audience, now: Mome
     }
 
     if next.max_bytes != was.max_bytes {
-      bytes_for_others = granted - affordable[i].bytes()
+      bytes_for_others = granted - affordable[i].bytes() - yielded[Int(loads[i].urgency)]
       reading = Reading {
         seconds: window_seconds,
         requests: loads[i].requests,

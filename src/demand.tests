@@ -108,7 +108,7 @@ test "in another notice's surge, asking to resume lowers no ceiling, but lengthe
   for _ in 0..300 { demand.count(crew, outcome) }
   demand.review(state, Moment.epoch())
   expect demand.offers_map(crew) and not demand.offers_map(flood)
-  expect demand.time_to_clear(:public) == 50s
+  expect demand.time_to_clear(:public, :critical) == 50s
 }
 
 // The public's piece is 1,500 bytes, and the responders' is 500.

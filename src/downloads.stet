@@ -205,7 +205,7 @@ fn retry_for_new_version(edit out: http.Stream, request: Request, topic: Topic) 
   }
 
   current = error.found(database.state().current(topic.name))
-  tell_to_retry(edit out, request, topic.audience, current.version.title)
+  tell_to_retry(edit out, request, topic, current.version.title)
 }
 
 fn resume(edit out: http.Stream, request: Request, audience: Audience, name: Name, tag: Str) {
@@ -259,17 +259,18 @@ fn turn_away(edit out: http.Stream, request: Request, topic: Topic, outcome: Out
   claim before tell_to_retry(_, _, _, passed) { passed == title }
 
   count(request, topic, outcome)
-  tell_to_retry(edit out, request, topic.audience, title)
+  tell_to_retry(edit out, request, topic, title)
 }
 
 // `title` is none for a resume, which never gets a page.
-fn tell_to_retry(edit out: http.Stream, request: Request, audience: Audience, title: Str?) {
-  claim before transfer.send_retry_time(_, _, _, passed) {
+fn tell_to_retry(edit out: http.Stream, request: Request, topic: Topic, title: Str?) {
+  claim before transfer.send_retry_time(_, _, _, _, passed) {
     last wants_page(_) returned is_wanted and passed == (if is_wanted { title } else { none })
   }
 
   page_title = if wants_page(request) { title } else { none }
-  transfer.send_retry_time(edit out, request, audience, page_title)
+  urgency = database.state().urgency_of(topic.name) else :routine
+  transfer.send_retry_time(edit out, request, topic.audience, urgency, page_title)
 }
 
 fn wants_page(request: Request) -> Bool {

@@ -43,7 +43,10 @@ fn list(visitor: IfSignedIn<Text>, edit out: http.Stream, request: Request, want
       send(edit out, request, audience, body)
     })
 
-  if not was_sent { transfer.send_retry_time(edit out, request, audience) }
+  // Its retry times go by the demand for every notice.
+  if not was_sent {
+    transfer.send_retry_time(edit out, request, audience, :routine)
+  }
 }
 
 // A list waits with the short replies. Those go over the share if too many of them have to wait, so

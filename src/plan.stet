@@ -5,8 +5,9 @@ import ./catalog { EditionSize, Urgency }
 // The sizes of a version's editions, lightest first.
 pub type Sizes = List<EditionSize> where not it.is_empty() and it.is_sorted()
 
-// The recent demand for one notice. Resumes aren't among its `requests`.
-pub data Load { urgency: Urgency, requests: Size, sizes: Sizes }
+// The recent demand for one notice. Resumes aren't among its `requests`. It's large if it has no
+// edition of one piece, and then it doesn't count against a more urgent notice.
+pub data Load { urgency: Urgency, requests: Size, sizes: Sizes, is_large: Bool = false }
 
 // The bytes that resumes were recently sent, by the urgency of their notices.
 pub data Resumed { routine: Size = 0, important: Size = 0, critical: Size = 0 }
@@ -37,7 +38,17 @@ spec fn total_from(rank: Int, loads: [Load], grants: [Grant]) -> Int {
   })
 }
 
-// What's left for notices of this urgency, beside the grants and the resumes that rank as high.
+// The part of that which is for large notices that rank under `rank`.
+spec fn large_under(rank: Int, loads: [Load]) -> Int {
+  loads.sum(load => if load.is_large and Int(load.urgency) < rank {
+    load.requests * (load.sizes[0] + header_bytes)
+  } else {
+    0
+  })
+}
+
+// What's left for notices of this urgency, beside the grants and the resumes that rank as high, and
+// the plain text of those that don't.
 spec fn left_for(
   urgency: Urgency,
   loads: [Load],
@@ -47,7 +58,7 @@ spec fn left_for(
 ) -> Int {
   rank = Int(urgency)
   capacity
-    - total_from(rank, loads, grants)
+    - (total_from(rank, loads, grants) - large_under(rank, loads))
     - resumed.critical
     - (if rank <= 1 { resumed.important } else { 0 })
     - (if rank == 0 { resumed.routine } else { 0 })
@@ -65,23 +76,35 @@ pub fn least_bytes(loads: [Load]) -> Int {
   loads.sum(load => load.requests * (load.sizes[0] + header_bytes))
 }
 
-// Returns a grant for each load. Everyone gets the lightest edition before anyone gets more. What's
-// left goes to the most urgent notices first, and those of equal urgency climb a step each in turn.
+// Returns the part of `least_bytes` that doesn't count against a notice of this urgency.
+pub fn bytes_that_yield_to(urgency: Urgency, loads: [Load]) -> Int {
+  claim result == large_under(Int(urgency), loads)
+
+  loads.sum(load => if load.is_large and Int(load.urgency) < Int(urgency) {
+    least_bytes([load])
+  } else {
+    0
+  })
+}
+
+// Returns a grant for each load. Everyone gets the lightest edition before anyone gets more, except
+// that a large notice yields to more urgent ones. What's left goes to the most urgent notices
+// first, and those of equal urgency climb a step each in turn.
 pub fn divide(loads: [Load], capacity: Int, resumed: Resumed) -> List<Grant> {
   claim result.size == loads.size
   claim every i, load in loads {
     result[i].requests == load.requests and load.sizes.has(result[i].size)
   }
 
-  claim total(result) <= max(capacity, least_bytes(loads))
+  claim total(result) <= max(capacity + large_under(2, loads), least_bytes(loads))
 
-  // A notice has a richer edition only if resumes leave room for it.
+  // A notice has a richer edition only if resumes and everyone's plain text leave room for it.
   claim every i, load in loads {
     result[i].size == load.sizes[0] or left_for(load.urgency, loads, result, capacity, resumed) >= 0
   }
 
   // It goes without one only if that wouldn't fit, even with every less urgent notice on its
-  // lightest and never resumed.
+  // plain text, or on nothing if it has none, and never resumed.
   claim every i, load in loads {
     is_stuck(
       load,
@@ -93,10 +116,10 @@ pub fn divide(loads: [Load], capacity: Int, resumed: Resumed) -> List<Grant> {
 
   var grants = loads.map(load => Grant { requests: load.requests, size: load.sizes[0] })
   var spare = capacity - least_bytes(loads)
-  spec spare_at_first = spare
+  spec least_spare = min(spare, -large_under(2, loads))
   most_editions = loads.map(load => load.sizes.size).max() else 0
   for at, urgency in reverse Urgency.all {
-    invariant total(grants) + spare == capacity and spare >= min(spare_at_first, 0)
+    invariant total(grants) + spare == capacity and spare >= least_spare
     invariant grants.size == loads.size
     invariant every j, other in loads {
       grants[j].requests == other.requests and other.sizes.has(grants[j].size)
@@ -122,7 +145,7 @@ pub fn divide(loads: [Load], capacity: Int, resumed: Resumed) -> List<Grant> {
         or left_for(other.urgency, loads, grants, capacity, resumed) >= 0
     }
 
-    taken = resumed.against(urgency)
+    taken = resumed.against(urgency) - bytes_that_yield_to(urgency, loads)
     spec at_start = grants
     for step in 1..most_editions {
       invariant every j, other in loads {
@@ -130,7 +153,7 @@ pub fn divide(loads: [Load], capacity: Int, resumed: Resumed) -> List<Grant> {
       }
 
       for i, load in loads {
-        invariant total(grants) + spare == capacity and spare >= min(spare_at_first, 0)
+        invariant total(grants) + spare == capacity and spare >= least_spare
         invariant grants.size == loads.size
         invariant every j, other in loads {
           grants[j].requests == other.requests and other.sizes.has(grants[j].size)

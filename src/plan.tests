@@ -36,6 +36,17 @@ test "resumed bytes count against notices of their own urgency and below" {
   expect costs(demand, 400_000, Resumed { critical: 400_000 }) == [1_000, 1_000, 1_000]
 }
 
+test "a large notice counts against notices of its own urgency and below" {
+  for urgency in Urgency.all {
+    atlas = Load { urgency, requests: 1, sizes: [30_000_000], is_large: true }
+    others = Urgency.all.map(each => Load { urgency: each, requests: 1, sizes })
+    grants = divide(others + [atlas], 400_000, Resumed {})
+    for each in Urgency.all {
+      expect grants[Int(each)].size == if Int(each) > Int(urgency) { 99_488 } else { 488 }
+    }
+  }
+}
+
 test "no notice is left lighter than it needs to be" (demand: List<(Urgency, u8)>, capacity: u32) {
   given = costs(demand.map(((urgency, requests)) => (urgency, Int(requests))), capacity)
   var used = 0

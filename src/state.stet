@@ -83,10 +83,14 @@ pub fn State.current(self, name: Str) -> Published? {
   @published(name, (try @notices.get(name)).last_published)
 }
 
-// Returns the urgency of the notice's current version, if it has one and that isn't this one.
+// Returns the current version's urgency, without copying its editions as `current` does.
+pub fn State.urgency_of(self, name: Str) -> Urgency? {
+  @versions.get((name, (try @notices.get(name)).last_published))?.urgency
+}
+
+// Returns that urgency, unless this is the current version.
 pub fn State.superseded_by(self, name: Str, number: Int) -> Urgency? {
-  latest = (try @notices.get(name)).last_published
-  if latest == number { none } else { @versions.get((name, latest))?.urgency }
+  if @notices.get(name)?.last_published == number { none } else { @urgency_of(name) }
 }
 
 // Returns the current version of each of these notices that has one.

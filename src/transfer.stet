@@ -93,11 +93,13 @@ pub fn lane_for(topic: Topic, lightest: File?) -> Lane {
 }
 
 // The retry times are spread at random, so that a crowd doesn't come back all at once. The larger
-// the crowd, the wider the spread. `page_title` is for a browser, which gets a page and not JSON.
+// the crowd that's at least this urgent, the wider the spread. `page_title` is for a browser, which
+// gets a page and not JSON.
 pub fn send_retry_time(
   edit out: http.Stream,
   request: Request,
   audience: Audience,
+  urgency: Urgency,
   page_title: Str? = none,
 ) {
   claim before http.Stream.send(_, sent) {
@@ -118,7 +120,8 @@ pub fn send_retry_time(
     }
   }
 
-  spread = shared_state.read(Traffic, demand => demand.time_to_clear(audience)).clamp(10s, 5m)
+  to_clear = shared_state.read(Traffic, demand => demand.time_to_clear(audience, urgency))
+  spread = to_clear.clamp(10s, 5m)
   seconds = lane_of(audience).wait.seconds() + 1 + Random.below(spread.seconds())
   reply = match page_title {
     none => retry_reply(seconds)
