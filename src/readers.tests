@@ -213,3 +213,27 @@ test "through any history, a reader gets the current version in their language i
     }
   })
 }
+
+test "readers of Traditional Chinese get it, however either side names it" {
+  (simplified, traditional, query, accept_language, sent) = each(
+    ("zh-Hans", "zh-Hant", "", "zh-TW,zh;q=0.9", "zh-hant"),
+    ("zh-Hans", "zh-Hant", "", "zh-HK", "zh-hant"),
+    ("zh-Hans", "zh-Hant", "?lang=zh-mo", "en", "zh-hant"),
+    ("zh-Hans", "zh-Hant", "", "zh-CN", "zh-hans"),
+    ("zh-Hans", "zh-Hant", "", "zh", "zh-hans"),
+    ("zh-CN", "zh-TW", "", "zh-HK", "zh-tw"),
+    ("zh-CN", "zh-TW", "", "zh-Hant", "zh-tw"),
+    ("zh-CN", "zh-TW", "", "zh-Hans", "zh-cn"),
+    ("zh-Hans", "", "", "zh-TW", "zh-hans"),
+  )
+
+  with_server(() => {
+    release_in("en", "evac", [("text-en", 2_000)])
+    for tag in [simplified, traditional].filter(tag => not tag.is_empty()) {
+      add_edition("evac", 1, "text-{tag.lower_ascii()}", 2_000)
+    }
+
+    reply = wishing(accept_language).get("/notices/evac{query}")
+    expect reply.header("content-language") == sent and reply.body == numbered("text-{sent}", 2_000)
+  })
+}
