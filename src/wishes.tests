@@ -44,3 +44,37 @@ test "the match is the one that a plain search finds" (wishes: Tags, languages: 
   expect best_match(wishes.map(parts => tag_of(parts)), languages.map(parts => tag_of(parts)))
     == plain_match(wishes, languages)
 }
+
+// The last two only begin like the ones that are Traditional.
+type Variant = hans | hant | cn | hk | mo | sg | tw | hantx | twx
+data Chinese { is_zh: Bool, variants: List<Variant> } where variants.size <= 2
+type ChineseTags = List<Chinese> where it.size <= 6
+
+fn Chinese.parts(self) -> List<Text> {
+  [if @is_zh { "zh" } else { "yue" }] + @variants.map(variant => "{variant.name}")
+}
+
+fn Chinese.tag(self) -> Language { @parts().join("-") }
+
+fn Chinese.is_traditional(self) -> Bool {
+  @is_zh and @variants.first() is some(:hant | :tw | :hk | :mo)
+}
+
+fn plain_chinese_match(wish: Chinese, languages: [Chinese]) -> Language? {
+  for size in reverse 1..=wish.parts().size {
+    tied = languages.filter(each => each.parts().first_items(size) == wish.parts()[..size])
+    same_script = tied.filter(each => wish.is_traditional() and each.is_traditional())
+    first = same_script.map(each => each.tag()).min() else tied.map(each => each.tag()).min()
+    if first is not none { return first }
+  }
+
+  none
+}
+
+test "a Traditional wish gets a Traditional language if one ties, and no other wish is steered" (
+  wish: Chinese,
+  languages: ChineseTags,
+) {
+  expect best_match([wish.tag()], languages.map(each => each.tag()))
+    == plain_chinese_match(wish, languages)
+}
