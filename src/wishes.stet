@@ -43,7 +43,15 @@ pub fn best_match(wishes: [Language], languages: [Language]) -> Language? {
   first_parts = Set.of(languages.map(each => first_part(each)))
   wish = try wishes.first_where(each => first_parts.has(first_part(each)))
   if languages.has(wish) { return wish }
-  languages.min_by(each => (-shared_parts(each, wish), each[..]))
+  wants_traditional = is_traditional(wish)
+  languages.min_by(each => {
+    (-shared_parts(each, wish), not (wants_traditional and is_traditional(each)), each[..])
+  })
+}
+
+// Browsers name Traditional Chinese by its region, and staff often name it by its script.
+fn is_traditional(tag: Str) -> Bool {
+  tag.split('-').list() is ["zh", "hant" | "tw" | "hk" | "mo", ..]
 }
 
 fn first_part(tag: Str) -> Str { tag.cut('-').0 }
