@@ -26,7 +26,7 @@ fn Pieces.remove(edit self, key: Notify) -> Duration? {
   time
 }
 
-// `order` has those that are behind the front, and may still have some that have left.
+// Pieces are only behind the front while it's full. `order` has those, and some that have left.
 type Line { front: Pieces = Pieces {}, behind: Pieces = Pieces {}, order: Deque<Notify> = Deque() }
 
 fn Line.move_up(edit self) {
@@ -52,9 +52,9 @@ pub fn Queues.is_at_front(self, audience: Audience, key: Notify) -> Bool {
 
 pub fn Queues.join(edit self, audience: Audience, key: Notify, time: Duration) {
   edit line = @by_audience[Int(audience)]
+  if line.front.total < front_time { return line.front.add(key, time) }
   line.behind.add(key, time)
   line.order.push_back(key)
-  line.move_up()
 }
 
 pub fn Queues.leave(edit self, audience: Audience, key: Notify) {

@@ -275,6 +275,8 @@ pub fn gone() -> error.Error {
   error.new(410, "that edition is gone, so start the download again", code: "edition_gone")
 }
 
+fn stopped() -> error.Error { error.stopped("the download was stopped") }
+
 // Sends all of `content`, or else `part` of it. If a new download's version stops being current
 // before its first byte, this fails with 409 and has sent nothing.
 pub fn send_content(
@@ -395,7 +397,6 @@ fn send_body(
       :edition(_, admission) if sent == 0 and admission.standing is not :large_for_few =>
         wait_for_piece(audience, :content, with_piece, size, sent)
       :edition(_, admission) => with_place_in_queue(
-        audience,
         admission,
         () => wait_for_piece(audience, :content, with_piece, size, sent),
       )
@@ -432,29 +433,22 @@ fn wait_for_piece(audience: Audience, line: Kind, head_bytes: Size, size: Int, s
   most = if line is :content { lane.piece_of(size) } else { link.piece_bytes(lane.rate) }
   count = min(size - sent, most)
   wait_for_turn(audience, line, head_bytes + count)
+  if tasks.is_canceled() { fail stopped() }
   count
 }
 
 // Downloads of one urgency take their places in turn, so all of them go on. A superseded version's
 // rank no higher than the current one, or they could fill the queue past its limit.
-fn with_place_in_queue(
-  audience: Audience,
-  admission: Admission,
-  wait: fn() -> Int fails error.Error,
-) -> Int {
-  newer = database.state().superseded_by(admission.topic.name, admission.number)
+fn with_place_in_queue(admission: Admission, wait: fn() -> Int fails error.Error) -> Int {
+  Topic { audience, name, .. } = admission.topic
+  newer = database.state().superseded_by(name, admission.number)
   urgency = admission.urgency.at_most(newer else admission.urgency)
   if admission.standing is :large_for_few and newer is none {
     return with_slot("places", audience, urgency, wait)
   }
 
   // The rest wait further back, so that however many they are, a few get the next free places.
-  with_slot(
-    "claims to places",
-    audience,
-    urgency,
-    () => with_slot("places", audience, urgency, wait),
-  )
+  with_slot("next in line", audience, urgency, () => with_slot("places", audience, urgency, wait))
 }
 
 fn with_slot(
@@ -468,7 +462,7 @@ fn with_slot(
     () => choice.places_in_queue(urgency, database.state().budget.rate(audience)),
     forever,
     wait,
-  ) else fail error.stopped("the download was stopped")
+  ) else fail stopped()
 }
 
 spec fn is_read_up_to(span: Span, end: Int) -> Bool {
@@ -517,7 +511,7 @@ fn wait_in_queue(audience: Audience, airtime: Duration) -> Ticket {
   claim before queue.wait_for_front(whose, _) { whose == audience }
 
   time = link.stretched(airtime, Link.stretch(audience, Clock.monotonic()))
-  queue.wait_for_front(audience, time) else fail error.stopped("the download was stopped")
+  queue.wait_for_front(audience, time) else fail stopped()
 }
 
 // If hanging up ended the wait for a turn, it would be a way to get a reply out of turn, or to book
