@@ -163,7 +163,7 @@ async def superseded_maps():
     as_staff("PUT", "/budget", {"bytes_per_second": 2_500_000, "responder_percent": 30})
     release("evac", {"map": MAP})
     people = People()
-    maps = await people.steadily(50, 0, 1.2, lambda: people.get("/notices/evac"))
+    maps = await people.steadily(600, 0, 0.1, lambda: people.get("/notices/evac"))
     await asyncio.sleep(3 - people.elapsed())
     as_staff("PUT", "/budget", {"bytes_per_second": 1_250_000, "responder_percent": 30})
     release("evac", {"leaflet": LEAFLET})

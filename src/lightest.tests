@@ -42,10 +42,7 @@ test "sixty who are downloading an old version don't keep out its correction, an
     (map, leaflet) = (numbered("map", 3_000_000), numbered("leaflet", 60_000))
     release("evac", [("map", map)])
     (maps, corrections) = tasks.all(
-      () => tasks.map_index(60, i => {
-        wait(i * 20ms)
-        anonymous().with_timeout(10m).get("/notices/evac")
-      }),
+      () => tasks.map_index(60, _ => anonymous().with_timeout(10m).get("/notices/evac")),
       () => {
         wait(3s)
         expect put_budget(1_250_000, 30).status() == 200
@@ -58,7 +55,7 @@ test "sixty who are downloading an old version don't keep out its correction, an
     expect corrections.count(reply => reply.body == leaflet) >= 30
 
     // The last few find the queue full, and never begin.
-    expect maps[..50].all(reply => reply.body == map)
+    expect maps.count(reply => reply.body == map) >= 54
     expect maps.all(reply => reply.body == map or reply.status() == 503)
   })
 }
