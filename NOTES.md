@@ -23,12 +23,14 @@
    That goes for resumes too, and when downloaders stop reading. Nor do its downloads that are
    already under way fill the queue, whatever happens to the budget.
 5. After a surge, richer editions come back one step at a time, and only while there's room.
+   README.md gives two exceptions: a restart, and a correction with no richer edition.
 6. Only staff change notices or the budget, and what they were told is saved stays saved.
 7. Within the limits in README.md, a responder never waits behind the public, whatever the public
    is being told. A flood past those limits is held off upstream.
 8. However many are being told to retry, give up or hang up, some who wait are still getting the
-   notice, in each language. Within the limits in README.md, while people who wait 5 s for a first
-   byte ask for more than fits, at least a quarter of the public's share reaches them as notices.
+   notice, in each language. While the public asks for more than fits, at least a quarter of its
+   share carries notices, not counting lists. Within the limits in README.md, that quarter really
+   reaches people, so long as they wait 5 s for a first byte.
    Rule 4 wins over this while clients stall. For 10 s they can't be told from slow readers, and
    until they're cut off, less urgent notices may be refused even if the link is idle. So may large
    files of their own urgency, except as rule 9 lets a few in.

@@ -77,6 +77,10 @@ with it, and of those the first alphabetically. If none matches, the reader gets
 That's settled before load is looked at. A resume ignores wishes. `Content-Language` says what was
 sent.
 
+**Traditional Chinese** is any tag whose first two parts are `zh-Hant`, `zh-TW`, `zh-HK` or `zh-MO`.
+When languages tie for such a wish, the Traditional ones come first. No other script is guessed, so
+with `sr-Cyrl` and `sr-Latn`, a wish for `sr-ME` gets the first alphabetically.
+
 **Each language counts as a notice of its own** in all that follows, with its notice's urgency and
 its own sizes. The status's rows and the history's entries give its `language`. One that a notice
 gains starts under the lowest ceiling that the notice then had, and rises as usual.
@@ -104,14 +108,21 @@ the waiting callers below would in JSON, which is 0.13 s on the first budget wit
   time in its audience's lane, headers included, and waits its turn, a piece at a time. Responders
   and the public have separate lanes.
 - **Short replies,** which have no edition or list in them, wait in a line of their own. Either line
-  may use the whole lane, and while both are waiting, editions get a third. The queue below leaves
-  short replies out, so in a flood of them a download waits up to three times as long.
+  may use the whole lane, and while both are waiting, editions get a third.
+- **The queue** (src/queue.stet) is of pieces of editions, and is measured in real time. In a flood
+  of short replies each byte takes up to three times as long, so the queue holds fewer bytes, and a
+  large file's pieces are smaller. Only its first 0.1 s have booked their turns, so a caller who
+  hangs up further back costs only a retry reply. A piece that has waited 4.4 s, as it may when a
+  flood begins, goes to the back once, so that turns go to people who haven't given up.
 - **Lists** (src/listing.stet) wait with the short replies. If that line is over 0.1 s long, or half
   of the streams below are held, lists get a 24th of the share, and the rest get a retry time.
 - **Demand** (src/demand.stet, plan.stet, ceiling.stet). Every second, each share is divided among
   the new downloads that were asked for in the last 30 s, each in full. A notice whose edition no
   longer fits gets a lower ceiling at once. It rises by one edition after each 15 s in which that
-  would fit in 75% of the share.
+  would fit in 75% of the share. Plain text of any urgency comes before anyone's richer edition, but
+  a notice with no edition of one piece doesn't count against a more urgent one.
+- **Retry times** are spread by the demand for notices at least as urgent as the one asked for. The
+  list's go by all of it.
 - **Resumes** count only for the bytes that they were sent in those 30 s, headers included. Those
   are taken from the share for their own notice and for any that's no more urgent, and the history
   gives them. The status and retry times count each resume as one request.
@@ -119,13 +130,18 @@ the waiting callers below would in JSON, which is 0.13 s on the first budget wit
   over 30 s queuing, or else the lightest. It gets a retry time if the lane's queue is over 1 s for
   a routine notice, 2 s for an important one or 4 s for a critical one. Those limits are halved for
   a file of more than one piece, which is 50 ms of the share or 64 KiB, whichever is less.
-- **A few** is fewer than 8 downloads of a notice under way for that audience, counting resumes and
-  every edition. While a notice has only a few, its lightest edition gets in under the full limit
-  on the queue, whatever its size, and so does a resume of no more bytes than that. With 8 or more
-  it has a crowd, and even its plain text stops 0.1 s short of the limit, to leave room for others.
+- **A few** is fewer than 8 downloads under way for that audience, counting resumes. For the current
+  version's lightest edition, only its own count. For any other, all of the notice's do. While there
+  are only a few, the lightest edition gets in under the full limit on the queue, whatever its size,
+  and so does a resume of no more bytes than that. With 8 or more there's a crowd, and even plain
+  text stops 0.1 s short of the limit, to leave room for others.
 - **Downloads under way** rejoin the queue after each piece. Routine ones may fill 0.6 s of it,
   important ones 1.1 s and critical ones 2.1 s, and any more take turns outside it. A large file
-  that's let in as one of a few keeps to that from its first piece.
+  that's let in as one of a few keeps to that from its first piece, but goes ahead of the others
+  while its version is current. A superseded version ranks no higher than the current one.
+- **A correction.** A new download whose version is superseded or deleted before its first byte gets
+  a retry time, or 404 if the notice is withdrawn. Resumes, and downloads that have had a byte, go
+  on unless their version is deleted.
 - **Streams** (src/streams.stet). A download holds one until its client has read it, and the public
   has 1,536 with 1 GB of memory. A file of several pieces gets in while under 11/16 of those are
   held for a routine notice, 13/16 for an important one or 15/16 for a critical one. A file of one
@@ -141,6 +157,12 @@ can keep its short replies waiting. slow/limits.py measured these, on four cores
 **Waiting callers: 1,150,** on any budget, besides those who are downloading. It's 3/8 of the
 server's streams, so it grows with memory, as long as there are about ten open files for each
 caller.
+
+**Apps must wait 5 s for a first byte.** While those who do ask for more than fits, at least a
+quarter of the share reaches them as notices. In slow/missed.py's surges it's about 30% or more. When a
+flood begins, some who are already queued wait longer, up to about 15 s. An app that gives up in
+under 5 s may never get the notice in a surge. Callers who hang up count among the requests below,
+and one who does so in the last moment before their first byte costs as much as a reader.
 
 **Requests a second,** on the first budget, with the notices' third in use. A higher rate holds
 until the callers who are waiting reach that limit. These scale with the public's share.
@@ -172,15 +194,35 @@ the 404s above.
 Anyone can call `/healthz`, so keep it from the public at the proxy. Set the budget below the link's
 real speed.
 
+## Other limits
+- **A restart can lift a ceiling early.** Counts of demand begin again, so 15 s after a restart in a
+  surge, an edition may come back on half of the real count. It's reduced again within 15 s.
+- **So can a correction that has only text.** After 15 s its ceiling is lifted, and the history says
+  `restored`, even in a surge. A map that's added later is sent until a review reduces it, so upload
+  the map before you publish.
+- **Lowering the current version's urgency doesn't apply to its downloads under way.** They can keep
+  out a notice that now ranks higher, for as long as they take. To stop them, delete the version.
+- **An old version's downloads keep their streams.** Over 1,100 critical ones, with 1 GB of memory,
+  keep out a routine correction until enough have ended, and over 1,300 an important one.
+- **A small burst of browsers can get `Wait 30s`,** with no title, on a small budget. About half of
+  200 at once did on a budget of 125,000, and of 20 at once on 10,000.
+- **A browser that's still waiting when the server stops** may get `{"error":"busy"}` with no
+  `Refresh`, and then doesn't retry by itself.
+- **XML is sent as `text/plain`,** as HTML and scripts are. That includes CAP and KML, though their
+  resumes have the real type.
+- **The server starts on a journal that has been cut short,** as by an unfinished copy of the data
+  folder. It logs a line, and may then send a superseded version as current.
+- **The status counts a download as it's let in,** even if its caller then gives up, or is told to
+  retry because of a correction.
+
 ## What's proved, and what's tested
 The numbers are those of the rules in NOTES.md. Each item says which part of its rule is proved.
 The proofs trust the server library and the store, and don't rule out a panic. They cover each
-decision as it's made, so "current" means current when the request arrived. They don't promise that
-a request which was let in will be served. REVIEWS.md has cases in which rules 3 and 9 fail today.
+decision as it's made, and don't promise that a request which was let in will be served.
 
 **Proved**
-- **The share (1, 7).** The turns that the public asks for and gets in any period fit in its share
-  of that period plus 0.1 s. Each turn goes by the budget that was saved when it was asked for. The
+- **The share (1, 7).** The turns that the public books and gets in any period fit in its share
+  of that period plus 0.1 s. Each goes by the budget that was saved when it joined the queue. The
   public's turns never change a responder's, and responders get at least their percentage.
 - **Waiting (1).** Each piece of a download or a list is sent only after a turn that covers its
   size, and the first piece's turn covers what was counted for the headers. Short replies and
@@ -190,39 +232,40 @@ a request which was let in will be served. REVIEWS.md has cases in which rules 3
   as a responder, and the public's for anyone else, even when the request fails. The limits on the
   public's streams never turn a responder away, though the library has its own limit on all streams.
 - **The right bytes (2, 3).** A resume is sent the edition whose ETag it gave. A new download is
-  sent an edition of the current version. Neither is ever a draft's. The reply has that edition's
-  ETag, and just the stored bytes that were asked for, in order, unless the download fails. No route
-  can move a notice back to an older version, or replace an edition.
+  sent an edition of the current version, and only if that's still current once its first piece is
+  ready to go. Neither is ever a draft's. The reply has that edition's ETag, and just the stored
+  bytes that were asked for, in order, unless the download fails. No route can move a notice back to
+  an older version, or replace an edition.
 - **The reader's language (2, 11).** Load never changes which language a new download is in. If the
   current version has the reader's first wish, it's that one. A download or a resume gives its
   edition's language in `Content-Language`, and is judged by the downloads under way in that language.
 - **Urgency (4).** A new download is never turned away by a load at which a less urgent notice could
   be begun or resumed. Nothing is sent that the limits refuse, and a new download is turned away
-  only if they refuse it or its stream has just been taken. The limits leave streams and room in the
-  queue for each more urgent notice, going by the urgency that each download got in under. With no
-  load and no ceiling, the richest edition is chosen.
-- **Equal urgency (9), for a notice with fewer than 8 downloads under way.** It gets in wherever an
-  equally urgent notice with a crowd would, whatever their sizes, with 0.1 s of queue and a 64th of
-  the streams to spare. So does its resume of no more bytes than its lightest edition. A richer
-  edition of several pieces gets no such help. The limits also leave plain text some streams and
-  some of the queue, which large files of its urgency can't take. But a notice or a language with 8
-  downloads under way, and no edition of one piece, can be shut out by another's crowd.
-- **The plan (5, 10).** The editions planned for recent demand fit the share, unless even the
-  lightest don't. A notice is planned a richer edition only if that fits beside the resumes of
-  notices that are at least as urgent. It goes without only if that wouldn't fit, even with every
-  less urgent notice on its lightest edition and never resumed.
+  on arrival only if they refuse it or its stream has just been taken. The limits leave streams and
+  room in the queue for each more urgent notice, going by the urgency that each download got in
+  under. With no load and no ceiling, the richest edition is chosen.
+- **Equal urgency (9), while fewer than 8 are downloading a notice's lightest edition.** It gets in
+  wherever an equally urgent notice with a crowd would, whatever their sizes, with 0.1 s of queue
+  and a 64th of the streams to spare. The number of downloads of its other editions and versions
+  never gets it turned away, though the queue and the streams that they fill can. A resume of no
+  more bytes gets in too while it's one of a few. A richer edition of several pieces gets no such
+  help. The limits also leave plain text some streams and some of the queue, which large files of
+  its urgency can't take.
+- **The plan (5, 10, 14).** A notice is planned a richer edition only if that fits the share beside
+  the editions and resumes of notices that are at least as urgent, and the lightest editions of less
+  urgent ones that aren't marked as large. It goes without only if it wouldn't fit beside those.
 - **Ceilings (5).** A review lowers a ceiling to what was planned, and no further. A ceiling rises
   by one edition at a time, and only after 15 calm reviews in a row. It always rises after 15 in a
   row with room for a richer edition. When ceilings are carried over, a language that stays keeps
   its own, and a new one starts under the lowest.
 - **Staff (6).** Every route that writes is for staff only.
 - **Notices' third (8).** However many short replies and lists are waiting, editions get a third of
-  the share, or all that they need if that's less. None of it is left idle while a reply is waiting
-  for its turn.
+  the share, or all that they have booked if that's less. None of it is left idle while a reply is
+  waiting for a turn that it has booked.
 - **The retry page (12).** When the service turns away a request that it found to want a page, the
   reply has `Refresh` and `Retry-After` with the same number, however busy the service is. If there's
   room for a page, one is made with that number and the current title. That doesn't cover a request
-  that fails while it waits, as at a shutdown or if its version is deleted, which gets no `Refresh`.
+  that fails while it waits, as at a shutdown, which gets no `Refresh`.
 
 **Checked on every change:** only staff change notices, keys or the budget, an edition's bytes are
 never rewritten, and no change removes over 4 MB of them.
@@ -240,7 +283,11 @@ never rewritten, and no change removes over 4 MB of them.
 - That a download holds its stream until it ends, that it keeps to its urgency's part of the queue,
   that a stalled one is cut off, and that a resume is ranked against its notice's current version.
 - Counting a notice's downloads under way, and that a crowd really leaves that room for a few.
-- That a quarter of the share reaches people as notices. It may not while clients stall (rule 8).
+- That some get the current lightest edition beside any number of other downloads, and those finish.
+- That a quarter of the share reaches people who wait 5 s. It may not while clients stall (rule 8).
+  That the queue keeps its order and its length in real time, and that those who hang up leave it.
+- That a download whose version is replaced while it waits gets a retry time or 404.
+- Marking a notice as large for the plan, and which demand a retry time goes by (rule 14).
 - Counting demand and resumed bytes, the numbers that a review gives the plan and the ceilings, that
   a request is given its own ceiling, that ceilings are carried over whenever a notice's languages
   change, and that notices of equal urgency climb together.
@@ -258,3 +305,5 @@ test/languages.py tries a page of notices in 64 languages each, and 32 KB of wis
 test/browsers.py tries the largest retry page, 32 KB of `Accept`, and more browsers than pages fit.
 test/upgrade.py opens a data folder from before languages.
 slow/crowds.py, which the gate doesn't run, sends two crowds at once on the first budget.
+slow/missed.py, which it doesn't run either, has people give up, hang up and wait through a
+correction, beside other people's maps and a routine atlas.

@@ -1,4 +1,6 @@
 # Reviews
+Bugs 1 to 3 and questions 1, 4, 7 and 8 have since been fixed. The owner has settled that the rest
+stay as they are, and README.md gives each under "Other limits".
 
 ## 2027-01-09, of 31f365d
 I ran the built server with `STET_MEMORY=1G`, on the first budget unless another is given. There
