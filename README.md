@@ -170,7 +170,7 @@ until the callers who are waiting reach that limit. These scale with the public'
 | The public is mostly getting | Requests a second |
 |-|-|
 | Retry times | 2,800. A surge of 2,000 new people a second who obey `Retry-After` made 2,630 for its first 40 s |
-| Retry times, in browsers | 2,800 too. All of them get the page up to 1,100, or 350 with the largest title. At 2,800, 1 in 40 does, or fewer with a long title |
+| Retry times, in browsers | 2,800 too. All of them get the page up to 1,100, or 350 with the largest title. At 2,800, 1 in 50 does, or fewer with a long title |
 | Lists, and retry times for them | 2,600, or 2,000 if a page has 50 notices with 64 of the longest tags each |
 | 404s | 1,900 |
 | Answers to HEAD | 1,000, even with the longest tag, or about half that if names have 80 characters |
@@ -180,7 +180,7 @@ replies sooner than other clients do, which leaves editions their third and list
 
 **Past the limits,** a short reply that can't wait is sent at once, and the public goes over its
 share. Each extra retry reply is about 190 bytes. 5,000 requests a second were sent 137% of the
-share, and 4,000 clients that asked again at once were sent over 800%. Notices keep their third, and
+share, and 4,000 clients that asked again at once were sent about 700%. Notices keep their third, and
 responders keep their lane, but a real link would be full. If thousands of clients also leave their
 replies unread, a responder can wait a few seconds for a stream. Hold such a flood off upstream.
 
