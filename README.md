@@ -134,7 +134,9 @@ the waiting callers below would in JSON, which is 0.13 s on the first budget wit
   version's lightest edition, only its own count. For any other, all of the notice's do. While there
   are only a few, the lightest edition gets in under the full limit on the queue, whatever its size,
   and so does a resume of no more bytes than that. With 8 or more there's a crowd, and even plain
-  text stops 0.1 s short of the limit, to leave room for others.
+  text stops 0.1 s short of the limit, to leave room for others. It takes fewer than 8 if that many
+  of its one-piece edition would fill what large files leave of the queue, which is 0.3 s for a
+  routine notice, 0.8 s for an important one and 1.8 s for a critical one.
 - **Downloads under way** rejoin the queue after each piece. Routine ones may fill 0.6 s of it,
   important ones 1.1 s and critical ones 2.1 s, and any more take turns outside it. A large file
   that's let in as one of a few keeps to that from its first piece, but goes ahead of the others
@@ -162,7 +164,8 @@ caller.
 quarter of the share reaches them as notices. In slow/missed.py's surges it's about 30% or more. When a
 flood begins, some who are already queued wait longer, up to about 15 s. An app that gives up in
 under 5 s may never get the notice in a surge. Callers who hang up count among the requests below,
-and one who does so in the last moment before their first byte costs as much as a reader.
+and one costs as much as a reader if that's in the last moment before their first byte, or if the
+server library doesn't notice it, which happened to 1 in 250 who hung up at once.
 
 **Requests a second,** on the first budget, with the notices' third in use. A higher rate holds
 until the callers who are waiting reach that limit. These scale with the public's share.
@@ -244,7 +247,7 @@ decision as it's made, and don't promise that a request which was let in will be
   on arrival only if they refuse it or its stream has just been taken. The limits leave streams and
   room in the queue for each more urgent notice, going by the urgency that each download got in
   under. With no load and no ceiling, the richest edition is chosen.
-- **Equal urgency (9), while fewer than 8 are downloading a notice's lightest edition.** It gets in
+- **Equal urgency (9), while only a few are downloading a notice's lightest edition.** It gets in
   wherever an equally urgent notice with a crowd would, whatever their sizes, with 0.1 s of queue
   and a 64th of the streams to spare. The number of downloads of its other editions and versions
   never gets it turned away, though the queue and the streams that they fill can. A resume of no

@@ -24,9 +24,6 @@ pub data Lane {
 // The most time that a download of a richer edition should spend queuing behind others.
 const patience = 30s
 
-// A notice has a crowd once it has this many downloads under way. Until then it has only a few.
-const crowd_size = 8
-
 // How readily a download gets in, among those of its urgency. Text is any file of one piece.
 pub type Standing = large | text_for_crowd | large_for_few | text
 
@@ -68,17 +65,37 @@ fn is_light(version: Version, bytes: Int) -> Bool {
   version.editions.all(each => bytes <= each.size)
 }
 
+// A notice has a crowd once it has this many downloads under way. Until then it has only a few.
+// That's 8, unless fewer of its plain text would fill the part of the queue that large files leave.
+// Its crowd would then never reach 8, and would take the room that's left for a few.
+fn Lane.crowd_size(self, version: Version) -> Int {
+  claim 1 <= result <= 8
+  claim result == 8 or version.editions.any(each => each.size <= link.piece_bytes(@rate))
+
+  size = version.editions.min_by(each => each.size)?.size else return 8
+  if not @is_one_piece(size) { return 8 }
+  room = limits_of(version.urgency, :text_for_crowd).wait - time_for_places(version.urgency)
+  room.micros().ceil_div(link.stretched(@text_airtime(size), @stretch).micros()).clamp(1, 8)
+}
+
+fn Lane.text_airtime(self, bytes: Size) -> Duration {
+  require bytes <= link.piece_bytes(@rate)
+
+  link.airtime(bytes + budget.header_bytes, @rate)
+}
+
 // For a download of this many bytes of one of the version's editions.
 pub fn Lane.standing(self, version: Version, bytes: Int) -> Standing {
   claim (result is :text | :text_for_crowd) == (bytes <= link.piece_bytes(@rate))
-  claim if @under_way + (if is_light(version, bytes) { 0 } else { @others_under_way }) >= 8 {
+  claim if @under_way + (if is_light(version, bytes) { 0 } else { @others_under_way })
+      >= @crowd_size(version) {
     result is :large | :text_for_crowd
   } else {
     result is not :text_for_crowd
   }
 
   light = is_light(version, bytes)
-  has_crowd = @under_way >= crowd_size - if light { 0 } else { @others_under_way }
+  has_crowd = @under_way >= @crowd_size(version) - if light { 0 } else { @others_under_way }
   standing_of(@is_one_piece(bytes), has_crowd, light)
 }
 
@@ -90,13 +107,14 @@ pub fn Lane.admits(self, version: Version, urgency: Urgency, bytes: Size) -> Boo
 }
 
 // A file of one piece is sent whole, however long the stretch makes that. So a crowd's has to stop
-// this much sooner, or it would take the room that's left for a few.
+// this much sooner, or it would take the room that's left for a few. It's never more than the room
+// that downloads under way leave it.
 fn Lane.overrun(self, bytes: Size) -> Duration {
   require bytes <= link.piece_bytes(@rate)
   claim 0s <= result <= 100ms
 
-  time = link.airtime(bytes, @rate)
-  link.stretched(time, @stretch) - time
+  time = @text_airtime(bytes)
+  min(link.stretched(time, @stretch) - time, 100ms)
 }
 
 // Returns how many bytes to send at a time, of a download of this size. A larger file's pieces
@@ -111,8 +129,10 @@ pub fn Lane.piece_of(self, size: Int) -> Int {
 pub fn places_in_queue(urgency: Urgency, rate: Rate) -> Int {
   claim result * piece_time(rate).micros() > limits_of(urgency, :large).wait.micros()
 
-  (limits_of(urgency, :large).wait + 100ms).micros() / piece_time(rate).micros()
+  time_for_places(urgency).micros() / piece_time(rate).micros()
 }
+
+fn time_for_places(urgency: Urgency) -> Duration { limits_of(urgency, :large).wait + 100ms }
 
 fn piece_time(rate: Rate) -> Duration { link.airtime(link.piece_bytes(rate), rate) }
 
@@ -216,7 +236,7 @@ pub proof fn urgent_notices_come_before_resumes(
 }
 
 // Whatever their sizes, a crowd for one notice is turned away well before an equally urgent notice
-// whose lightest edition fewer than 8 are downloading. `after` is the lane once the last of the
+// whose lightest edition only a few are downloading. `after` is the lane once the last of the
 // crowd has got in.
 pub proof fn a_crowd_leaves_room(
   crowded: Version,
@@ -227,7 +247,7 @@ pub proof fn a_crowd_leaves_room(
   after: Lane,
 ) {
   require crowded.urgency == other.urgency, not other.editions.is_empty()
-  require before.under_way >= 8, after.under_way < 8
+  require before.under_way >= before.crowd_size(crowded), after.under_way < after.crowd_size(other)
   require after.wait <= before.wait + 100ms, after.fullness <= before.fullness + 1
 
   claim if choose(crowded, ceiling, before) is not none

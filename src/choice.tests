@@ -45,6 +45,21 @@ test gets_in {
   5_000, 7, 4s         => true
 }
 
+// This is the first budget's share, on which a piece is 43,750 bytes.
+fn crowd_size_of(urgency: Urgency, size: EditionSize, stretch: Stretch) -> Int {
+  Lane { rate: 875_000, wait: 0s, stretch }.crowd_size(version_of(urgency, [size, 3_000_000]))
+}
+
+test crowd_size_of {
+  :critical, 43_750, 300  => 8
+  :important, 43_750, 100 => 8
+  :important, 43_750, 300 => 6
+  :routine, 10_000, 300   => 8
+  :routine, 43_750, 100   => 6
+  :routine, 43_750, 300   => 2
+  :routine, 43_751, 300   => 8
+}
+
 test "in a crowd's queue, a few may have the lightest edition, or resume as much of a richer one" {
   version = version_of(:critical, [60_000, 1_000_000])
   lane = Lane { rate: 100_000, wait: 4s, under_way: 7 }
