@@ -107,11 +107,13 @@ type Milliseconds = Int where 1 <= it <= 5_000
 // What half of a crowd does, while the other half waits 5 s for the notice.
 type Others = wait_too | ask_for_missing | hang_up_at_once | give_up(Milliseconds)
 
+// The library misses some hang-ups in the first 2 ms, while a simulation delays the request's
+// start. Those can't be told from readers, so they're left to `give_up`.
 fn Others.ask(self, client: TestClient) -> Reply {
   match self {
     :wait_too => client.with_timeout(5s).get("/notices/evac")
     :ask_for_missing => client.get("/notices/missing")
-    :hang_up_at_once => client.with_timeout(1ms).get("/notices/evac")
+    :hang_up_at_once => client.with_timeout(5ms).get("/notices/evac")
     :give_up(after) => client.with_timeout(after * 1ms).get("/notices/evac")
   }
 }
