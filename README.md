@@ -239,7 +239,7 @@ decision as it's made, and don't promise that a request which was let in will be
   ready to go. Neither is ever a draft's. The reply has that edition's ETag, and just the stored
   bytes that were asked for, in order, unless the download fails. No route can move a notice back to
   an older version, or replace an edition.
-- **The reader's language (2, 11).** Load never changes which language a new download is in. If the
+- **The reader's language (2, 8).** Load never changes which language a new download is in. If the
   current version has the reader's first wish, it's that one. A download or a resume gives its
   edition's language in `Content-Language`, and is judged by the downloads under way in that language.
 - **Urgency (4).** A new download is never turned away by a load at which a less urgent notice could
@@ -247,14 +247,14 @@ decision as it's made, and don't promise that a request which was let in will be
   on arrival only if they refuse it or its stream has just been taken. The limits leave streams and
   room in the queue for each more urgent notice, going by the urgency that each download got in
   under. With no load and no ceiling, the richest edition is chosen.
-- **Equal urgency (9), while only a few are downloading a notice's lightest edition.** It gets in
+- **Equal urgency (4), while only a few are downloading a notice's lightest edition.** It gets in
   wherever an equally urgent notice with a crowd would, whatever their sizes, with 0.1 s of queue
   and a 64th of the streams to spare. The number of downloads of its other editions and versions
   never gets it turned away, though the queue and the streams that they fill can. A resume of no
   more bytes gets in too while it's one of a few. A richer edition of several pieces gets no such
   help. The limits also leave plain text some streams and some of the queue, which large files of
   its urgency can't take.
-- **The plan (5, 10, 14).** A notice is planned a richer edition only if that fits the share beside
+- **The plan (5).** A notice is planned a richer edition only if that fits the share beside
   the editions and resumes of notices that are at least as urgent, and the lightest editions of less
   urgent ones that aren't marked as large. It goes without only if it wouldn't fit beside those.
 - **Ceilings (5).** A review lowers a ceiling to what was planned, and no further. A ceiling rises
@@ -262,10 +262,10 @@ decision as it's made, and don't promise that a request which was let in will be
   row with room for a richer edition. When ceilings are carried over, a language that stays keeps
   its own, and a new one starts under the lowest.
 - **Staff (6).** Every route that writes is for staff only.
-- **Notices' third (8).** However many short replies and lists are waiting, editions get a third of
+- **Notices' third (4).** However many short replies and lists are waiting, editions get a third of
   the share, or all that they have booked if that's less. None of it is left idle while a reply is
   waiting for a turn that it has booked.
-- **The retry page (12).** When the service turns away a request that it found to want a page, the
+- **The retry page (9).** When the service turns away a request that it found to want a page, the
   reply has `Refresh` and `Retry-After` with the same number, however busy the service is. If there's
   room for a page, one is made with that number and the current title. That doesn't cover a request
   that fails while it waits, as at a shutdown, which gets no `Refresh`.
@@ -287,15 +287,15 @@ never rewritten, and no change removes over 4 MB of them.
   that a stalled one is cut off, and that a resume is ranked against its notice's current version.
 - Counting a notice's downloads under way, and that a crowd really leaves that room for a few.
 - That some get the current lightest edition beside any number of other downloads, and those finish.
-- That a quarter of the share reaches people who wait 5 s. It may not while clients stall (rule 8).
+- That a quarter of the share reaches people who wait 5 s. It may not while clients stall (rule 4).
   That the queue keeps its order and its length in real time, and that those who hang up leave it.
 - That a download whose version is replaced while it waits gets a retry time or 404.
-- Marking a notice as large for the plan, and which demand a retry time goes by (rule 14).
+- Marking a notice as large for the plan, and which demand a retry time goes by (rules 5 and 9).
 - Counting demand and resumed bytes, the numbers that a review gives the plan and the ceilings, that
   a request is given its own ceiling, that ceilings are carried over whenever a notice's languages
   change, and that notices of equal urgency climb together.
 - Which requests want a page, when there's room for one, what its HTML says, that it's sent as the
-  reply's body, and that `Accept` never changes the edition or the language (rule 13). No real
+  reply's body, and that `Accept` never changes the edition or the language (rule 8). No real
   browser has been tried, so how the page looks and that it refreshes rest on the HTML standard.
 - Which lists get in, retry times, the status and the history; and crashes, power failures and a
   full disk.
