@@ -86,6 +86,34 @@ test "a browser that's waiting when a new version comes gets the retry page" {
   })
 }
 
+fn expect_one_request_as_richest() {
+  status = staff().get("/status")
+  expect status.text_at("public.notices.1.name") == "evac"
+  expect status.json_at("public.notices.1.requests")
+    == `{"richest":1,"lighter_for_demand":0,"lighter_for_queue":0,"lighter_for_streams":0,`
+      + `"resumed":0,"told_to_retry":0,"retry_for_streams":0}`
+}
+
+test "that page has the new title, and the status counts the request once, as it was let in" {
+  with_server(() => {
+    for title in ["Stay home", "Leave now"] {
+      expect upload("evac", new_draft("evac", title: title), "text", first_text()).status() == 201
+    }
+
+    expect publish_draft("evac", 1).status() == 200
+    reply = changed_while_waiting(in_browser(anonymous()), () => {
+      publish_second()
+      wait(2s)
+      expect_one_request_as_richest()
+    })
+
+    expect refreshes(reply) and reply.body.contains("Keep this page open")
+    expect reply.body.contains("Leave now") and not reply.body.contains("Stay home")
+    wait(2s)
+    expect_one_request_as_richest()
+  })
+}
+
 test "a browser that's waiting when the notice is withdrawn gets 404" {
   with_server(() => {
     set_up()

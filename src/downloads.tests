@@ -1,5 +1,5 @@
-import server/scenarios { anonymous, kill, start }
-import ./scene { new_draft, numbered, release, resuming, staff, upload, with_server }
+import server/scenarios { Reply, anonymous, kill, start, wait }
+import ./scene { new_draft, numbered, publish_draft, release, resuming, staff, upload, with_server }
 
 with scenarios
 
@@ -42,6 +42,65 @@ test "an uploaded page can't run as part of the site" {
 
     reply = anonymous().get("/notices/flood")
     expect reply.body == "<b>Go</b>" and reply.header("content-type").starts_with("text/plain")
+  })
+}
+
+fn upload_as(media_type: Str?) -> Reply {
+  uploader = match media_type {
+    some(stated) => staff().with_header("content-type", stated)
+    none => staff()
+  }
+
+  uploader.call_with_bytes("PUT", "/notices/n0/versions/{new_draft("n0")}/editions/e", "Leave now")
+}
+
+// Returns the content types of a download and of its resume.
+fn types_sent(uploaded_as: Str?) -> (Text, Text) {
+  expect upload_as(uploaded_as).status() == 201
+  number = staff().get("/notices/n0/versions").int_at("versions.0.number")
+  expect publish_draft("n0", number).status() == 200
+  began = anonymous().get("/notices/n0")
+  rest = resuming(anonymous(), began, "5-").get("/notices/n0")
+  (began.header("content-type"), rest.header("content-type"))
+}
+
+test "an edition keeps just the type that it was uploaded with, unless it's XML that's sent whole" {
+  with_server(() => {
+    for stated in ["text/plain; charset=utf-8", "text/plain"] {
+      expect types_sent(stated) == (stated, stated)
+    }
+
+    expect types_sent(none) == ("application/octet-stream", "application/octet-stream")
+    expect types_sent("application/cap+xml") == ("text/plain", "application/cap+xml")
+  })
+}
+
+test "an upload's type may have 200 characters, and no more" {
+  with_server(() => {
+    expect upload_as("text/".pad_end(200, 'x')).status() == 201
+    expect upload_as("text/".pad_end(201, 'x')).status() == 400
+  })
+}
+
+test "a download is shown inline and a resume is an attachment, under one file name" {
+  with_server(() => {
+    release("n0", [("e", "Leave now")])
+    began = anonymous().get("/notices/n0")
+    rest = resuming(anonymous(), began, "5-").get("/notices/n0")
+    expect began.header("content-disposition").starts_with(`inline; filename="n0-e"`)
+    expect rest.header("content-disposition").starts_with(`attachment; filename="n0-e"`)
+  })
+}
+
+test "of editions of one size, the first that was uploaded is sent, and is the one in the status" {
+  with_server(() => {
+    release("evac", [("m", "mmmmm"), ("z", "zzzzz"), ("a", "aaaaa")])
+    expect anonymous().get("/notices/evac").header("notice-edition") == "m"
+    wait(2s)
+
+    status = staff().get("/status")
+    expect status.text_at("public.notices.0.richest") == "m"
+    expect status.text_at("public.notices.0.offered") == "m"
   })
 }
 

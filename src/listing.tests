@@ -2,8 +2,8 @@ import json
 import tasks
 import server/scenarios { anonymous, wait }
 import ./scene {
-  new_draft, new_draft_in, new_responder, numbered, publish_draft, put_budget, release, staff,
-  upload_in, with_server,
+  in_browser, new_draft, new_draft_in, new_responder, numbered, publish_draft, put_budget, release,
+  staff, upload_in, with_server,
 }
 
 with scenarios
@@ -42,6 +42,20 @@ test "a crowd for the list is held to the public's share" {
 
     // Each costs 266 bytes, so 4 begin within 0.1 s and the credit. The allowance lets in one more.
     expect statuses[..100].count(status => status == 200) == 5 and statuses[100] == 200
+  })
+}
+
+test "browsers that are turned away from the list get JSON, and never a page" {
+  with_server(() => {
+    expect put_budget(10_000, 50).status() == 200
+    replies = tasks.map_index(100, _ => in_browser(anonymous()).get("/notices"))
+    refused = replies.filter(reply => reply.status() != 200)
+    expect 0 < refused.size < 100
+    for reply in refused {
+      expect reply.status() == 503 and reply.body == `{"error":"busy"}`
+      expect reply.header("retry-after").to_int() is some(seconds) and seconds > 0
+      expect not reply.header_text.contains("refresh:")
+    }
   })
 }
 

@@ -18,6 +18,19 @@ test "drafts are numbered for each notice, and outlast a crash" {
   })
 }
 
+test "a notice's versions come in pages of 50, newest first" {
+  with_server(() => {
+    for _ in 0..51 { _ = new_draft("evac") }
+    first = staff().get("/notices/evac/versions")
+    expect first.int_at("versions.size") == 50
+    for i in 0..50 { expect first.int_at("versions.{i}.number") == 51 - i }
+
+    rest = staff().get("/notices/evac/versions?from={first.text_at("next")}")
+    expect rest.int_at("versions.size") == 1 and rest.int_at("versions.0.number") == 1
+    expect not rest.body.contains("next")
+  })
+}
+
 test "a draft needs staff, a plain name, a title and an urgency" {
   with_server(() => {
     expect anonymous().post("/notices/flood/versions", draft).status() == 401

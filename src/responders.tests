@@ -22,6 +22,21 @@ test "a key works until it's revoked, and only its hash is saved" {
   })
 }
 
+test "responders come in pages of 200, in order of name" {
+  with_server(() => {
+    for i in 0..=200 { _ = new_responder("r{i.zero_pad(3)}") }
+    first = staff().get("/responders")
+    expect first.int_at("responders.size") == 200
+    for i in 0..200 {
+      expect first.text_at("responders.{i}.name") == "r{i.zero_pad(3)}"
+    }
+
+    rest = staff().get("/responders?from={first.text_at("next")}")
+    expect rest.int_at("responders.size") == 1 and rest.text_at("responders.0.name") == "r200"
+    expect not rest.body.contains("next")
+  })
+}
+
 test "only staff issue keys, even to a responder with a staff member's name" {
   with_server(() => {
     expect anonymous().post("/responders", `{"name":"me"}`).status() == 401

@@ -41,8 +41,8 @@ pub fn new_responder(name: Str) -> TestClient {
 }
 
 // Returns the new draft's number.
-pub fn new_draft(name: Str, urgency: Str = "critical") -> Int {
-  body = json.object().put("title", "About {name}").put("urgency", urgency).finish()
+pub fn new_draft(name: Str, urgency: Str = "critical", title: Str? = none) -> Int {
+  body = json.object().put("title", title else "About {name}").put("urgency", urgency).finish()
   staff().post("/notices/{name}/versions", body).int_at("number")
 }
 

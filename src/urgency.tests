@@ -64,6 +64,26 @@ test "requests for a routine atlas don't spread out a critical notice's retry ti
   })
 }
 
+test "the history leaves a less urgent atlas out of what other notices take" {
+  (urgency, taken) = each(("routine", "0"), ("critical", "200,017"))
+  with_server(() => {
+    release("atlas", [("map", "a".repeat(6_000_000))], urgency)
+    release("evac", [("map", "m".repeat(30_000_000)), ("text", numbered("go", 2_000))])
+    for name in ["atlas", "evac"] {
+      expect anonymous().with_header("range", "bytes=0-0").get("/notices/{name}").status() == 206
+    }
+
+    wait(3s)
+    history = staff().get("/history")
+    expect history.int_at("entries.size") == 1
+    expect ["notice", "event", "offered"].map(field => history.text_at("entries.0.{field}"))
+      == ["evac", "reduced", "text"]
+    expect history.text_at("entries.0.why")
+      == "At 1 request in 30 s, map takes 1,000,017 bytes/s. "
+        + "The share is 875,000 bytes/s, and other notices take {taken}."
+  })
+}
+
 test "a routine notice's plain text still comes before a critical notice's map" {
   set_time_limit(2m)
   with_server(() => {
