@@ -13,5 +13,6 @@ limits src/main.stet
   only src/transfer may use http.Stream.start_download_range
   only src/transfer may use http.BodyWriter.add, http.BodyWriter.add_now
   // Only retry replies, which hold nothing from the request, go without the usual headers.
-  only src/transfer may use http.any_response
+  only src/retry may use http.any_response
+  only src/transfer may use src/retry.reply
   nobody may use saved_state.Tx.skip_proof

@@ -3,6 +3,7 @@ import error
 import tasks
 import server/http { Order, Request, Response }
 import ./responders
+import ./retry
 import ./transfer
 import ./wire
 
@@ -74,12 +75,12 @@ pub fn respond(request: Request, failure: error.Error) -> Response {
   is_notice = is_for_notices(request.route())
 
   // The caller hung up while waiting, and `Paced` saw the turn through.
-  if is_notice and has_hung_up(failure) { return transfer.parting_reply() }
+  if is_notice and has_hung_up(failure) { return retry.parting_reply() }
 
   // The library gives up on a caller who has hung up before their request begins.
   if is_notice and failure.status == 504 {
     transfer.pace_short(request, :public, 0) catch _ {}  // It only fails at a shutdown.
-    return transfer.parting_reply()
+    return retry.parting_reply()
   }
 
   // These can't wait, since they may hold a slot that staff's requests need.

@@ -11,7 +11,7 @@ import ./choice { Lane, Limits, Standing }
 import ./demand { Topic, Traffic }
 import ./link { Booked, Kind, Link }
 import ./queue { Queue, Ticket }
-import ./retry_page
+import ./retry
 import ./state { State, database }
 import ./streams { Streams }
 import ./under_way { File, UnderWay }
@@ -21,16 +21,13 @@ import ./wire
 // phone that's reading steadily would look stalled.
 const stall_time = 10s
 
-// About what a retry reply in JSON is charged.
-const retry_reply_bytes = 200
-
 // Making up for a flood long after its bytes have gone would help nobody.
-const longest_unpaced_backlog = 1s
+pub const longest_unpaced_backlog = 1s
 
 // A client keeps one of the server's streams while it waits, or if it stops reading. So the public
 // may hold only half of those for content, and 3/8 for short replies, and the rest are always there
 // for responders.
-fn public_streams(kind: Kind) -> Size {
+pub fn public_streams(kind: Kind) -> Size {
   all = (http.capacity() else panic("the server isn't running")).max_long_running
   match kind {
     :content => all / 2
@@ -92,9 +89,7 @@ pub fn lane_for(topic: Topic, lightest: File?) -> Lane {
   Lane { ..lane_of(topic.audience), under_way, others_under_way }
 }
 
-// The retry times are spread at random, so that a crowd doesn't come back all at once. The larger
-// the crowd that's at least this urgent, the wider the spread. `page_title` is for a browser, which
-// gets a page and not JSON.
+// `page_title` is for a browser, which gets a page and not JSON.
 pub fn send_retry_time(
   edit out: http.Stream,
   request: Request,
@@ -108,79 +103,14 @@ pub fn send_retry_time(
     }
   }
 
-  // However busy it is, a browser is sent a reply that refreshes itself, and nobody else is. If
-  // that's the page, it's given the title and the same number of seconds.
   claim before http.Stream.send(_, sent) {
-    match page_title {
-      none => any retry_reply(_) returned built { identical(built, sent) }
-      some(title) => last refreshing_reply(after, _, _) returned built
-        and identical(built, sent)
-        and (last has_room_for_page(_) returned false
-          or (last retry_page.html(shown, said) returned _ and shown == title and said == after))
-    }
+    last retry.reply(_, _, title) returned built and title == page_title and identical(built, sent)
   }
 
-  to_clear = shared_state.read(Traffic, demand => demand.time_to_clear(audience, urgency))
-  spread = to_clear.clamp(10s, 5m)
-  seconds = lane_of(audience).wait.seconds() + 1 + Random.below(spread.seconds())
-  reply = match page_title {
-    none => retry_reply(seconds)
-    some(title) if has_room_for_page(audience) =>
-      refreshing_reply(seconds, "text/html; charset=utf-8", retry_page.html(title, seconds).text())
-    // This is no larger than the JSON, so browsers don't lower the limits in README.md.
-    some(_) => refreshing_reply(seconds, "text/plain", "Wait {seconds}s")
-  }
-
+  reply = retry.reply(audience, urgency, page_title)
   pace_short(request, audience, wire.bare_reply_bytes(request, reply))
   out.send(reply)
 }
-
-// A page holds up the line for longer than other retry replies do, and the public goes over its
-// share if too many have to wait. So pages stop once half that many could arrive behind them, or
-// the line is halfway to where `charge_unpaced` stops counting. Responders can always wait.
-fn has_room_for_page(audience: Audience) -> Bool {
-  if audience is :responders { return true }
-  one_reply = link.airtime(retry_reply_bytes, database.state().budget.rate(audience))
-  longest_line = min(one_reply * public_streams(:short), longest_unpaced_backlog)
-  Link.backlog(audience, :short, Clock.monotonic()) <= longest_line / 2
-}
-
-// A surge is mostly these, so they do without the library's usual headers.
-fn retry_reply(seconds: Int) -> Response {
-  retry_after = "{seconds}"
-  http.any_response(
-    503,
-    [
-      ("content-type", "application/json"),
-      ("cache-control", "no-store"),
-      ("retry-after", retry_after),
-    ],
-    `{"error":"busy"}`,
-  )
-}
-
-// Its Refresh has no address, so the browser asks for the same one again, with any `?lang=`.
-fn refreshing_reply(seconds: Int, content_type: Str, body: Str) -> Response {
-  claim before http.any_response(_, headers, _) {
-    headers.has(("refresh", "{seconds}")) and headers.has(("retry-after", "{seconds}"))
-  }
-
-  retry_after = "{seconds}"
-  http.any_response(
-    503,
-    [
-      ("content-type", content_type),
-      ("cache-control", "no-store"),
-      ("retry-after", retry_after),
-      ("refresh", retry_after),
-    ],
-    body,
-  )
-}
-
-// The library answers even a caller who has hung up, in place of the reply that was waiting. That
-// reply's turn pays for this one.
-pub fn parting_reply() -> Response { retry_reply(1) }
 
 pub fn send_short(
   edit out: http.Stream,
@@ -217,7 +147,7 @@ pub fn pace_short(request: Request, audience: Audience, reply_bytes: Booked) {
     audience is :public and charged >= reply_bytes and last slots.try_run<()> returned none
   }
 
-  bytes = max(reply_bytes, wire.bare_reply_bytes(request, parting_reply()))
+  bytes = max(reply_bytes, wire.bare_reply_bytes(request, retry.parting_reply()))
   if audience is :responders { return wait_for_turn(audience, :short, bytes) }
 
   limit = slots.Limit { name: "public short replies", max_per_key: public_streams(:short) }
