@@ -9,10 +9,12 @@ import ./catalog { Edition, Name, Version }
 import ./ceiling { Ceiling }
 import ./choice
 import ./demand { Crowding, Outcome, Topic, Traffic }
+import ./lanes
 import ./language { Language }
 import ./link { Link }
 import ./responders
 import ./state { Published, State, database }
+import ./streams
 import ./transfer { Admission, Span }
 import ./under_way { File }
 import ./wishes
@@ -113,8 +115,8 @@ fn lightest_file(number: Int, version: Version) -> File {
 fn begin(edit out: http.Stream, request: Request, audience: Audience, name: Name) {
   // It sends what was chosen for this audience's lane, and asks for a stream under that
   // edition's limits. It turns a request away only if nothing was chosen, or the stream was gone.
-  claim before transfer.try_with_stream(_, whose, held_under, _) {
-    last transfer.lane_for(wanted, _) returned seen
+  claim before streams.try_with_stream(_, whose, held_under, _) {
+    last lanes.lane_for(wanted, _) returned seen
       and last language_for(_, _) returned settled
       and wanted == Topic { audience, name, language: settled }
       and whose == audience
@@ -122,13 +124,14 @@ fn begin(edit out: http.Stream, request: Request, audience: Audience, name: Name
       and last choice.choose(offered, _, given) returned some(chosen)
       and offered == found.version.in_language(settled)
       and given == seen
-      and held_under == choice.limits_of(offered.urgency, seen.standing(offered, chosen.size))
+      and held_under
+        == choice.limits_of(offered.urgency, seen.standing(offered, chosen.size)).fullness
   }
 
   // Only the downloads of its own lightest edition can make a crowd of that.
   claim before choice.choose(offered, _, _) {
     last State.current(_, _) returned some(found)
-      and last transfer.lane_for(_, counted) returned _
+      and last lanes.lane_for(_, counted) returned _
       and counted is some(file)
       and file.number == found.number
       and offered.editions.any(each => each.size == file.size)
@@ -155,7 +158,7 @@ fn begin(edit out: http.Stream, request: Request, audience: Audience, name: Name
   }
 
   claim before turn_away(_, _, _, _, _) {
-    last choice.choose(_, _, _) returned none or transfer.try_with_stream returned false
+    last choice.choose(_, _, _) returned none or streams.try_with_stream returned false
   }
 
   // A page never has the title of a draft or of an older version.
@@ -169,7 +172,7 @@ fn begin(edit out: http.Stream, request: Request, audience: Audience, name: Name
   topic = Topic { audience, name, language: language_for(request, current.version) }
   version = current.version.in_language(topic.language)
   ceiling = shared_state.read(Traffic, demand => demand.ceiling(topic))
-  lane = transfer.lane_for(topic, lightest_file(current.number, version))
+  lane = lanes.lane_for(topic, lightest_file(current.number, version))
   given_streams = choice.choose(version, ceiling, lane.with_free_streams())
   choice_now = choice.choose(version, ceiling, lane)
   cause: Crowding = if choice_now == given_streams { :queue } else { :streams }
@@ -184,7 +187,7 @@ fn begin(edit out: http.Stream, request: Request, audience: Audience, name: Name
   standing = lane.standing(version, edition.size)
   admission = Admission { topic, number: current.number, urgency: version.urgency, standing }
 
-  was_sent = transfer.try_with_stream(request, topic.audience, admission.limits(), () => {
+  was_sent = streams.try_with_stream(request, topic.audience, admission.limits().fullness, () => {
     count(request, topic, outcome_of(version, ceiling, edition, cause))
     send(edit out, request, topic, current, edition, span, admission)
   }) catch error.Error { status: 409, .. } {
@@ -211,7 +214,7 @@ fn retry_for_new_version(edit out: http.Stream, request: Request, topic: Topic) 
 fn resume(edit out: http.Stream, request: Request, audience: Audience, name: Name, tag: Str) {
   // It gets in only if that many bytes would, at the urgency that `resume_urgency` gave.
   claim before send(_, _, _, found, sent, part, admitted) {
-    last transfer.lane_for(wanted, _) returned seen
+    last lanes.lane_for(wanted, _) returned seen
       and wanted == Topic { audience, name, language: sent.language }
       and last choice.resume_urgency(own, _) returned ranked
       and own == found.version.in_language(sent.language)
@@ -221,10 +224,10 @@ fn resume(edit out: http.Stream, request: Request, audience: Audience, name: Nam
       and admitted.standing == seen.standing(own, asked.upto - asked.first)
   }
 
-  claim before transfer.try_with_stream(_, whose, held_under, _) {
+  claim before streams.try_with_stream(_, whose, held_under, _) {
     whose == audience
       and last choice.may_resume(own, ranked, size, seen) returned true
-      and held_under == choice.limits_of(ranked, seen.standing(own, size))
+      and held_under == choice.limits_of(ranked, seen.standing(own, size)).fullness
   }
 
   (published, edition) = database.state().find_edition(name, tag) else fail transfer.gone()
@@ -239,12 +242,12 @@ fn resume(edit out: http.Stream, request: Request, audience: Audience, name: Nam
   version = published.version.in_language(edition.language)
   lightest = lightest_file(published.number, version)
   is_lightest = published.status is :current and edition.size == lightest.size
-  lane = transfer.lane_for(topic, if is_lightest { lightest } else { none })
+  lane = lanes.lane_for(topic, if is_lightest { lightest } else { none })
   urgency = choice.resume_urgency(version, database.state().current(topic.name)?.version)
   standing = lane.standing(version, bytes)
   admission = Admission { topic, number: published.number, urgency, standing, is_resume: true }
   was_sent = choice.may_resume(version, urgency, bytes, lane)
-    and transfer.try_with_stream(request, topic.audience, admission.limits(), () => {
+    and streams.try_with_stream(request, topic.audience, admission.limits().fullness, () => {
       count(request, topic, :resumed)
       send(edit out, request, topic, published, edition, span, admission)
     })

@@ -7,10 +7,12 @@ import ./allowance { Allowance }
 import ./budget { Audience }
 import ./catalog { Urgency, Version }
 import ./choice { Lane }
+import ./lanes
 import ./language { Language }
 import ./link { Link }
 import ./responders
 import ./state { State, database }
+import ./streams
 import ./transfer
 
 pub fn add_routes(edit router: http.Router<Text>) { router.stream("GET /notices", list) }
@@ -36,10 +38,10 @@ fn list(visitor: IfSignedIn<Text>, edit out: http.Stream, request: Request, want
   body = database.read(request, state => json.encode(page_of(state, wanted.from)))
 
   // It's how people find a critical notice, so it may have any stream that one could.
-  lane = transfer.lane_of(audience)
+  lane = lanes.lane_of(audience)
   limits = choice.limits_of(:critical, if lane.is_one_piece(body.size) { :text } else { :large })
   was_sent = lets_in(audience, lane, body.size)
-    and transfer.try_with_stream(request, audience, limits, () => {
+    and streams.try_with_stream(request, audience, limits.fullness, () => {
       send(edit out, request, audience, body)
     })
 

@@ -8,8 +8,8 @@ import ./catalog { Urgency }
 import ./ceiling { Ceiling }
 import ./demand { Tally, Traffic }
 import ./history { Event }
+import ./lanes
 import ./state { database }
-import ./transfer
 
 pub fn add_routes(edit router: http.Router<Text>) {
   router.read("GET /status", show_status)
@@ -70,7 +70,7 @@ fn share_status(audience: Audience) -> ShareStatus {
     }
   })
 
-  lane = transfer.lane_of(audience)
+  lane = lanes.lane_of(audience)
   ShareStatus { bytes_per_second: lane.rate, queue_ms: lane.wait.ms(), notices }
 }
 

@@ -4,9 +4,11 @@ import server/http { Response }
 import ./budget { Audience }
 import ./catalog { Urgency }
 import ./demand { Traffic }
+import ./lanes
 import ./link { Link }
 import ./retry_page
 import ./state { database }
+import ./streams
 import ./transfer
 
 // About what a retry reply in JSON is charged.
@@ -27,7 +29,7 @@ pub fn reply(audience: Audience, urgency: Urgency, page_title: Str?) -> Response
 
   to_clear = shared_state.read(Traffic, demand => demand.time_to_clear(audience, urgency))
   spread = to_clear.clamp(10s, 5m)
-  seconds = transfer.lane_of(audience).wait.seconds() + 1 + Random.below(spread.seconds())
+  seconds = lanes.lane_of(audience).wait.seconds() + 1 + Random.below(spread.seconds())
   title = page_title else return busy_in_json(seconds)
   if has_room_for_page(audience) {
     page = retry_page.html(title, seconds).text()
@@ -48,7 +50,7 @@ pub fn parting_reply() -> Response { busy_in_json(1) }
 fn has_room_for_page(audience: Audience) -> Bool {
   if audience is :responders { return true }
   one_reply = link.airtime(json_reply_bytes, database.state().budget.rate(audience))
-  longest_line = min(one_reply * transfer.public_streams(:short), transfer.longest_unpaced_backlog)
+  longest_line = min(one_reply * streams.for_public(:short), transfer.longest_unpaced_backlog)
   Link.backlog(audience, :short, Clock.monotonic()) <= longest_line / 2
 }
 

@@ -7,87 +7,19 @@ import server/saved_state
 import server/slots
 import ./budget { Audience }
 import ./catalog { Edition, Urgency }
-import ./choice { Lane, Limits, Standing }
+import ./choice { Limits, Standing }
 import ./demand { Topic, Traffic }
+import ./lanes
 import ./link { Booked, Kind, Link }
-import ./queue { Queue, Ticket }
+import ./queue { Ticket }
 import ./retry
+import ./stall
 import ./state { State, database }
-import ./streams { Streams }
-import ./under_way { File, UnderWay }
+import ./streams
 import ./wire
-
-// The system reports a client's progress in steps of up to 256 KB, so with much less than this, a
-// phone that's reading steadily would look stalled.
-const stall_time = 10s
 
 // Making up for a flood long after its bytes have gone would help nobody.
 pub const longest_unpaced_backlog = 1s
-
-// A client keeps one of the server's streams while it waits, or if it stops reading. So the public
-// may hold only half of those for content, and 3/8 for short replies, and the rest are always there
-// for responders.
-pub fn public_streams(kind: Kind) -> Size {
-  all = (http.capacity() else panic("the server isn't running")).max_long_running
-  match kind {
-    :content => all / 2
-    :short => all * 3 / 8
-  }
-}
-
-// Call `send_content` inside this. Returns false, without calling `respond`, if other requests have
-// taken the streams up to `limits` since the lane was read.
-pub fn try_with_stream(
-  request: Request,
-  audience: Audience,
-  limits: Limits,
-  respond: fn() fails error.Error,
-) -> Bool {
-  claim if succeeds and audience is :responders { result }
-  claim before streams.try_hold(_, limit) { limit == limits.fullness } except [respond]
-
-  if audience is :responders or request.method == "HEAD" {
-    respond()
-    return true
-  }
-
-  _hold = streams.try_hold(public_streams(:content), limits.fullness) else return false
-  respond()
-  true
-}
-
-pub fn lane_of(audience: Audience) -> Lane {
-  // A responder is never turned away for the public's queue or its streams.
-  claim before Link.backlog(whose, _, _) { whose == audience }
-  claim before Queue.time_behind_front(whose) { whose == audience }
-  claim audience is :public or result.fullness == 0
-
-  now = Clock.monotonic()
-  stretch = Link.stretch(audience, now)
-  at_front = link.stretched(Link.backlog(audience, :content, now), stretch)
-  Lane {
-    rate: database.state().budget.rate(audience),
-    wait: at_front + Queue.time_behind_front(audience),
-    stretch,
-    fullness: if audience is :public { Streams.fullness(public_streams(:content)) } else { 0 },
-  }
-}
-
-// The lane as it is for a download of one notice. `lightest` is the current version's lightest
-// edition, or none for a resume of any other.
-pub fn lane_for(topic: Topic, lightest: File?) -> Lane {
-  claim last lane_of(whose) returned lane
-    and whose == topic.audience
-    and result
-      == Lane { ..lane, under_way: result.under_way, others_under_way: result.others_under_way }
-  claim last UnderWay.count(counted, file) returned counts
-    and counted == topic
-    and file == lightest
-    and (result.under_way, result.others_under_way) == counts
-
-  (under_way, others_under_way) = UnderWay.count(topic, lightest)
-  Lane { ..lane_of(topic.audience), under_way, others_under_way }
-}
 
 // `page_title` is for a browser, which gets a page and not JSON.
 pub fn send_retry_time(
@@ -150,7 +82,7 @@ pub fn pace_short(request: Request, audience: Audience, reply_bytes: Booked) {
   bytes = max(reply_bytes, wire.bare_reply_bytes(request, retry.parting_reply()))
   if audience is :responders { return wait_for_turn(audience, :short, bytes) }
 
-  limit = slots.Limit { name: "public short replies", max_per_key: public_streams(:short) }
+  limit = slots.Limit { name: "public short replies", max_per_key: streams.for_public(:short) }
   waited = slots.try_run(limit, "", () => wait_for_turn(audience, :short, bytes))
   if waited is none { charge_unpaced(audience, bytes) }
 }
@@ -336,7 +268,7 @@ fn send_body(
     if sent == 0 { check_still_current(content) }
     piece = found else fail gone()
     if piece.size != count { panic("a piece isn't the size that was booked") }
-    tasks.cancel_when(() => to.add_now(piece), () => wait_until_in_the_way(audience))
+    tasks.cancel_when(() => to.add_now(piece), () => stall.wait_until_in_the_way(audience))
     count_if_resumed(content, with_piece + count)
     sent += count
   }
@@ -359,7 +291,7 @@ fn count_if_resumed(content: Content, bytes: Size) {
 
 // Returns how many more of the `size` bytes may now be sent.
 fn wait_for_piece(audience: Audience, line: Kind, head_bytes: Size, size: Int, sent: Int) -> Int {
-  lane = lane_of(audience)
+  lane = lanes.lane_of(audience)
   most = if line is :content { lane.piece_of(size) } else { link.piece_bytes(lane.rate) }
   count = min(size - sent, most)
   wait_for_turn(audience, line, head_bytes + count)
@@ -398,16 +330,6 @@ fn with_slot(
 spec fn is_read_up_to(span: Span, end: Int) -> Bool {
   (Content.read.calls.size == 0 and end == span.first)
     or (last Content.read(_, _, first, count) returned _ and end == first + count)
-}
-
-// Returns when a client who still hasn't taken a piece has to give up their stream. That's only
-// while streams are short, since on a bad connection they may yet come back.
-fn wait_until_in_the_way(audience: Audience) {
-  var pause = stall_time
-  while tasks.sleep(pause) is :woke {
-    if lane_of(audience).is_short_of_streams() { return }
-    pause = 1s
-  }
 }
 
 fn wait_for_turn(audience: Audience, kind: Kind, bytes: Booked) {
