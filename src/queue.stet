@@ -27,16 +27,20 @@ fn Pieces.remove(edit self, key: Notify) -> Duration? {
 }
 
 // Pieces are only behind the front while it's full. `order` has those, and some that have left.
-type Line { front: Pieces = Pieces {}, behind: Pieces = Pieces {}, order: Deque<Notify> = Deque() }
+type Waiting {
+  front: Pieces = Pieces {},
+  behind: Pieces = Pieces {},
+  order: Deque<Notify> = Deque(),
+}
 
-fn Line.move_up(edit self) {
+fn Waiting.move_up(edit self) {
   while @front.total < front_time and @order.pop_front() is some(key) {
     @front.add(key, @behind.remove(key) else continue)
     key.wake_all()
   }
 }
 
-pub type Queues { by_audience: [Line; 2] = [Line {}, Line {}] }
+pub type Queues { by_audience: [Waiting; 2] = [Waiting {}, Waiting {}] }
 
 pub locked port Queue = Queues { time_behind_front, is_at_front, join, leave }
 
@@ -51,16 +55,16 @@ pub fn Queues.is_at_front(self, audience: Audience, key: Notify) -> Bool {
 }
 
 pub fn Queues.join(edit self, audience: Audience, key: Notify, time: Duration) {
-  edit line = @by_audience[Int(audience)]
-  if line.front.total < front_time { return line.front.add(key, time) }
-  line.behind.add(key, time)
-  line.order.push_back(key)
+  edit waiting = @by_audience[Int(audience)]
+  if waiting.front.total < front_time { return waiting.front.add(key, time) }
+  waiting.behind.add(key, time)
+  waiting.order.push_back(key)
 }
 
 pub fn Queues.leave(edit self, audience: Audience, key: Notify) {
-  edit line = @by_audience[Int(audience)]
-  _ = line.front.remove(key) else line.behind.remove(key)
-  line.move_up()
+  edit waiting = @by_audience[Int(audience)]
+  _ = waiting.front.remove(key) else waiting.behind.remove(key)
+  waiting.move_up()
 }
 
 // One piece, which is in the queue until this is dropped, however the request ends.

@@ -2,9 +2,9 @@
 import error
 import tasks
 import server/http { Order, Request, Response }
+import ./pacing
 import ./responders
 import ./retry
-import ./transfer
 import ./wire
 
 // Makes a request for notices that fails wait its turn, as any other short reply does, and counts
@@ -44,8 +44,8 @@ pub Paced is Order<Text> {
 }
 
 fn pace_failure(request: Request, caller: Str?, failure: error.Error) {
-  claim if succeeds { transfer.pace_short returned _ }
-  claim before transfer.pace_short(_, lane, booked) {
+  claim if succeeds { pacing.pace_short returned _ }
+  claim before pacing.pace_short(_, lane, booked) {
     lane == responders.audience_of_id(caller)
       and (last has_hung_up(_) returned true
         or (last wire.failure_bytes returned size and size <= booked))
@@ -53,7 +53,7 @@ fn pace_failure(request: Request, caller: Str?, failure: error.Error) {
 
   // Any turn covers the parting reply.
   bytes = if has_hung_up(failure) { 0 } else { wire.failure_bytes(request, failure) }
-  transfer.pace_short(request, responders.audience_of_id(caller), bytes)
+  pacing.pace_short(request, responders.audience_of_id(caller), bytes)
 }
 
 // Such a caller is sent the parting reply in place of the failure.
@@ -63,9 +63,9 @@ fn has_hung_up(failure: error.Error) -> Bool { failure.status >= 500 and tasks.i
 // doubled slash, which the library turns into a redirect.
 fn count_failure(request: Request, route: Str, caller: Str?, failure: error.Error) {
   if http.refusal_of(failure) is some(:bad_path) and request.path.contains("//") {
-    transfer.charge_unpaced(:public, wire.redirect_bytes(request))
+    pacing.charge_unpaced(:public, wire.redirect_bytes(request))
   } else if not responders.is_staff(caller) and not counts_whoever_asked(route, failure) {
-    transfer.charge_unpaced(:public, wire.failure_bytes(request, failure))
+    pacing.charge_unpaced(:public, wire.failure_bytes(request, failure))
   }
 }
 
@@ -79,13 +79,13 @@ pub fn respond(request: Request, failure: error.Error) -> Response {
 
   // The library gives up on a caller who has hung up before their request begins.
   if is_notice and failure.status == 504 {
-    transfer.pace_short(request, :public, 0) catch _ {}  // It only fails at a shutdown.
+    pacing.pace_short(request, :public, 0) catch _ {}  // It only fails at a shutdown.
     return retry.parting_reply()
   }
 
   // These can't wait, since they may hold a slot that staff's requests need.
   if counts_whoever_asked(request.route(), failure) {
-    transfer.charge_unpaced(:public, wire.failure_bytes(request, failure))
+    pacing.charge_unpaced(:public, wire.failure_bytes(request, failure))
   }
 
   http.coded_errors(request, failure)

@@ -6,10 +6,10 @@ import ./catalog { Urgency }
 import ./demand { Traffic }
 import ./lanes
 import ./link { Link }
+import ./pacing
 import ./retry_page
 import ./state { database }
 import ./streams
-import ./transfer
 
 // About what a retry reply in JSON is charged.
 const json_reply_bytes = 200
@@ -50,7 +50,7 @@ pub fn parting_reply() -> Response { busy_in_json(1) }
 fn has_room_for_page(audience: Audience) -> Bool {
   if audience is :responders { return true }
   one_reply = link.airtime(json_reply_bytes, database.state().budget.rate(audience))
-  longest_line = min(one_reply * streams.for_public(:short), transfer.longest_unpaced_backlog)
+  longest_line = min(one_reply * streams.for_public(:short), pacing.longest_unpaced_backlog)
   Link.backlog(audience, :short, Clock.monotonic()) <= longest_line / 2
 }
 
