@@ -8,14 +8,15 @@ import ./budget { Audience }
 import ./catalog { Edition, Name, Version }
 import ./ceiling { Ceiling }
 import ./choice
+import ./content { Admission }
 import ./demand { Crowding, Outcome, Topic, Traffic }
 import ./lanes
 import ./language { Language }
 import ./link { Link }
 import ./responders
-import ./state { Published, State, database }
+import ./state { State, database }
 import ./streams
-import ./transfer { Admission, Span }
+import ./transfer { Delivery, Span }
 import ./under_way { File }
 import ./wishes
 
@@ -35,38 +36,36 @@ fn download(visitor: IfSignedIn<Text>, edit out: http.Stream, request: Request, 
 
   // A resume is sent the edition that was found for its tag. Any other request is sent an edition
   // of the version that was looked up as current.
-  claim before send(_, _, _, published, edition, _, _) {
+  claim before send(_, _, admitted, _) {
     last resumed_tag(_) returned wanted and match wanted {
-      some(tag) => edition.tag == tag
+      some(tag) => admitted.edition.tag == tag
         and last State.find_edition(_, asked, _) returned some(found)
         and asked == name
-        and found == (published, edition)
+        and (found.0.number, found.0.status) == (admitted.number, admitted.status)
+        and found.1 == admitted.edition
       none => last State.current(_, asked) returned some(current)
         and asked == name
-        and current == published
-        and current.version.editions.has(edition)
+        and (current.number, current.status) == (admitted.number, admitted.status)
+        and current.version.editions.has(admitted.edition)
     }
   }
 
-  // It's checked against its own notice and version, unless it's a resume.
-  claim before send(_, _, topic, published, _, _, admitted) {
-    admitted.topic == topic
-      and admitted.number == published.number
-      and last resumed_tag(_) returned wanted
-      and admitted.is_resume == (wanted is not none)
+  // Only a resume is spared the check that its version is still current.
+  claim before send(_, _, admitted, _) {
+    last resumed_tag(_) returned wanted and admitted.is_resume == (wanted is not none)
   }
 
-  // A download counts among the few of the language that it's really in.
-  claim before send(_, _, topic, _, edition, _, _) {
-    topic.name == name and topic.language == edition.language
+  // A download counts among the few of the notice and the language that it's really in.
+  claim before send(_, _, admitted, _) {
+    admitted.topic.name == name and admitted.topic.language == admitted.edition.language
   }
 
   // The part that's sent is the range that the request asks of that edition.
-  claim before send(_, _, _, _, edition, part, _) {
+  claim before send(_, _, admitted, part) {
     last Request.check_preconditions(_, checked) returned answer
       and checked is some(version)
-      and version.tag == edition.tag
-      and version.size == edition.size
+      and version.tag == admitted.edition.tag
+      and version.size == admitted.edition.size
       and match part {
         some(span) => answer == :partial(span.first, span.upto)
         none => answer is :full and last resumed_tag(_) returned none
@@ -114,8 +113,8 @@ fn lightest_file(number: Int, version: Version) -> File {
 
 fn begin(edit out: http.Stream, request: Request, audience: Audience, name: Name) {
   // It sends what was chosen for this audience's lane, and asks for a stream under that
-  // edition's limits. It turns a request away only if nothing was chosen, or the stream was gone.
-  claim before streams.try_with_stream(_, whose, held_under, _) {
+  // edition's limits.
+  claim before streams.try_with_stream<Delivery>(_, whose, held_under, _) {
     last lanes.lane_for(wanted, _) returned seen
       and last language_for(_, _) returned settled
       and wanted == Topic { audience, name, language: settled }
@@ -138,9 +137,9 @@ fn begin(edit out: http.Stream, request: Request, audience: Audience, name: Name
       and offered.editions.all(each => each.size >= file.size)
   }
 
-  claim before send(_, _, _, _, sent, _, admitted) {
+  claim before send(_, _, admitted, _) {
     last choice.choose(offered, _, seen) returned some(chosen)
-      and sent == chosen
+      and admitted.edition == chosen
       and admitted.urgency == offered.urgency
       and admitted.standing == seen.standing(offered, chosen.size)
   }
@@ -153,16 +152,22 @@ fn begin(edit out: http.Stream, request: Request, audience: Audience, name: Name
       and offered == whole.in_language(settled)
   }
 
-  claim before send(_, _, _, _, sent, _, _) {
-    last language_for(_, _) returned settled and sent.language == settled
+  claim before send(_, _, admitted, _) {
+    last language_for(_, _) returned settled and admitted.edition.language == settled
   }
 
-  claim before turn_away(_, _, _, _, _) {
-    last choice.choose(_, _, _) returned none or streams.try_with_stream returned false
+  // It turns a request away only if nothing was chosen, or the stream was gone. One whose version
+  // was replaced while it waited isn't counted again.
+  claim before tell_to_retry(_, _, _, outcome, _) {
+    match outcome {
+      some(_) =>
+        last choice.choose(_, _, _) returned none or streams.try_with_stream<Delivery> returned none
+      none => send returned :replaced
+    }
   }
 
   // A page never has the title of a draft or of an older version.
-  claim before turn_away(_, _, _, _, title) {
+  claim before tell_to_retry(_, _, _, _, title) {
     last State.current(_, asked) returned some(found)
       and asked == name
       and title == found.version.title
@@ -176,61 +181,55 @@ fn begin(edit out: http.Stream, request: Request, audience: Audience, name: Name
   given_streams = choice.choose(version, ceiling, lane.with_free_streams())
   choice_now = choice.choose(version, ceiling, lane)
   cause: Crowding = if choice_now == given_streams { :queue } else { :streams }
-  edition =
-    choice_now else return turn_away(edit out, request, topic, :told_to_retry(cause), version.title)
+  edition = choice_now
+    else return tell_to_retry(edit out, request, topic, :told_to_retry(cause), version.title)
+
   span = match request.check_preconditions(http_version(edition)) {
     :full => none
     :partial(first, upto) => some(Span { first, upto })
     other => return send_no_file(edit out, request, topic, edition, other)
   }
 
-  standing = lane.standing(version, edition.size)
-  admission = Admission { topic, number: current.number, urgency: version.urgency, standing }
-
-  was_sent = streams.try_with_stream(request, topic.audience, admission.limits().fullness, () => {
-    count(request, topic, outcome_of(version, ceiling, edition, cause))
-    send(edit out, request, topic, current, edition, span, admission)
-  }) catch error.Error { status: 409, .. } {
-    return retry_for_new_version(edit out, request, topic)
+  admission = Admission {
+    topic,
+    number: current.number,
+    status: current.status,
+    edition,
+    urgency: version.urgency,
+    standing: lane.standing(version, edition.size),
   }
 
-  if not was_sent {
-    turn_away(edit out, request, topic, :told_to_retry(:streams), version.title)
+  match try_send(edit out, request, admission, span, outcome_of(version, ceiling, edition, cause)) {
+    some(:sent) => {}
+    some(:replaced) => {
+      correction = error.found(database.state().current(name))
+      tell_to_retry(edit out, request, topic, none, correction.version.title)
+    }
+    none => tell_to_retry(edit out, request, topic, :told_to_retry(:streams), version.title)
   }
-}
-
-// For a download whose version was replaced while it waited. It has been counted already.
-fn retry_for_new_version(edit out: http.Stream, request: Request, topic: Topic) {
-  claim before tell_to_retry(_, _, _, title) {
-    last State.current(_, asked) returned some(found)
-      and asked == topic.name
-      and title == found.version.title
-  }
-
-  current = error.found(database.state().current(topic.name))
-  tell_to_retry(edit out, request, topic, current.version.title)
 }
 
 fn resume(edit out: http.Stream, request: Request, audience: Audience, name: Name, tag: Str) {
   // It gets in only if that many bytes would, at the urgency that `resume_urgency` gave.
-  claim before send(_, _, _, found, sent, part, admitted) {
+  claim before send(_, _, admitted, part) {
     last lanes.lane_for(wanted, _) returned seen
-      and wanted == Topic { audience, name, language: sent.language }
+      and wanted == Topic { audience, name, language: admitted.edition.language }
+      and last State.find_edition(_, _, _) returned some(found)
       and last choice.resume_urgency(own, _) returned ranked
-      and own == found.version.in_language(sent.language)
+      and own == found.0.version.in_language(admitted.edition.language)
       and admitted.urgency == ranked
       and part is some(asked)
       and seen.admits(own, ranked, asked.upto - asked.first)
       and admitted.standing == seen.standing(own, asked.upto - asked.first)
   }
 
-  claim before streams.try_with_stream(_, whose, held_under, _) {
+  claim before streams.try_with_stream<Delivery>(_, whose, held_under, _) {
     whose == audience
       and last choice.may_resume(own, ranked, size, seen) returned true
       and held_under == choice.limits_of(ranked, seen.standing(own, size)).fullness
   }
 
-  (published, edition) = database.state().find_edition(name, tag) else fail transfer.gone()
+  (published, edition) = database.state().find_edition(name, tag) else fail content.gone()
   topic = Topic { audience, name, language: edition.language }
   span = match request.check_preconditions(http_version(edition)) {
     :full => fail error.bad_request("ask for one range of bytes", code: "bad_range")
@@ -244,33 +243,52 @@ fn resume(edit out: http.Stream, request: Request, audience: Audience, name: Nam
   is_lightest = published.status is :current and edition.size == lightest.size
   lane = lanes.lane_for(topic, if is_lightest { lightest } else { none })
   urgency = choice.resume_urgency(version, database.state().current(topic.name)?.version)
-  standing = lane.standing(version, bytes)
-  admission = Admission { topic, number: published.number, urgency, standing, is_resume: true }
-  was_sent = choice.may_resume(version, urgency, bytes, lane)
-    and streams.try_with_stream(request, topic.audience, admission.limits().fullness, () => {
-      count(request, topic, :resumed)
-      send(edit out, request, topic, published, edition, span, admission)
-    })
+  admission = Admission {
+    topic,
+    number: published.number,
+    status: published.status,
+    edition,
+    urgency,
+    standing: lane.standing(version, bytes),
+    is_resume: true,
+  }
 
-  if was_sent { return }
+  may_resume = choice.may_resume(version, urgency, bytes, lane)
+  if may_resume and try_send(edit out, request, admission, span, :resumed) is not none { return }
   is_queue_short = choice.may_resume(version, urgency, bytes, lane.with_free_streams())
   cause: Crowding = if is_queue_short { :streams } else { :queue }
-  turn_away(edit out, request, topic, :resume_refused(cause), none)
+  tell_to_retry(edit out, request, topic, :resume_refused(cause), none)
 }
 
-fn turn_away(edit out: http.Stream, request: Request, topic: Topic, outcome: Outcome, title: Str?) {
-  claim before tell_to_retry(_, _, _, passed) { passed == title }
-
-  count(request, topic, outcome)
-  tell_to_retry(edit out, request, topic, title)
+// Counts a download that has been let in, and sends it. Returns none, and does neither, if its
+// stream has just been taken.
+fn try_send(
+  edit out: http.Stream,
+  request: Request,
+  admission: Admission,
+  part: Span?,
+  outcome: Outcome,
+) -> Delivery? {
+  streams.try_with_stream(request, admission.topic.audience, admission.limits().fullness, () => {
+    count(request, admission.topic, outcome)
+    send(edit out, request, admission, part)
+  })
 }
 
-// `title` is none for a resume, which never gets a page.
-fn tell_to_retry(edit out: http.Stream, request: Request, topic: Topic, title: Str?) {
+// `outcome` is none if the request has been counted already. `title` is none for a resume, which
+// never gets a page.
+fn tell_to_retry(
+  edit out: http.Stream,
+  request: Request,
+  topic: Topic,
+  outcome: Outcome?,
+  title: Str?,
+) {
   claim before transfer.send_retry_time(_, _, _, _, passed) {
     last wants_page(_) returned is_wanted and passed == (if is_wanted { title } else { none })
   }
 
+  if outcome is some(refusal) { count(request, topic, refusal) }
   page_title = if wants_page(request) { title } else { none }
   urgency = database.state().urgency_of(topic.name) else :routine
   transfer.send_retry_time(edit out, request, topic.audience, urgency, page_title)
@@ -311,22 +329,16 @@ fn http_version(edition: Edition) -> http.Version {
 }
 
 // Sends the whole edition if `part` is none.
-fn send(
-  edit out: http.Stream,
-  request: Request,
-  topic: Topic,
-  published: Published,
-  edition: Edition,
-  part: Span?,
-  admission: Admission,
-) {
-  claim before transfer.send_content(_, _, _, head, content, span) {
-    content == :edition(edition, admission)
+fn send(edit out: http.Stream, request: Request, admission: Admission, part: Span?) -> Delivery {
+  claim before transfer.send_content(_, _, _, head, body, span) {
+    body == :edition(admission)
       and span == part
-      and last labeled(_, _, _, named) returned headers
-      and named == edition
+      and last labeled(_, named) returned headers
+      and named == admission
       and identical(head, headers)
   }
+
+  Admission { topic, edition, .. } = admission
 
   // The library only sends part of a file such as an SVG as an attachment.
   file_name = "{topic.name}-{edition.name}"
@@ -335,34 +347,34 @@ fn send(
     some(_) => http.user_file_download(edition.media_type, file_name, [])
   }
 
-  head = labeled(file, topic, published, edition)
-  counted_as = File { number: published.number, size: edition.size }
+  head = labeled(file, admission)
+  counted_as = File { number: admission.number, size: edition.size }
   _download = if request.method == "HEAD" { none } else { some(under_way.begin(topic, counted_as)) }
-  transfer.send_content(edit out, request, topic.audience, head, :edition(edition, admission), part)
+  transfer.send_content(edit out, request, topic.audience, head, :edition(admission), part)
 }
 
 // No cache may keep a download, or it could show it again once it's superseded.
-fn labeled(take head: Response, topic: Topic, published: Published, edition: Edition) -> Response {
+fn labeled(take head: Response, admission: Admission) -> Response {
   claim before Response.header(_, name, value) {
-    name != http.HeaderToSet.of("etag") or value == "\"{edition.tag}\""
+    name != http.HeaderToSet.of("etag") or value == "\"{admission.edition.tag}\""
   }
 
   claim Response.header(name: http.HeaderToSet.of("etag")) called
 
   claim before Response.header(_, name, value) {
-    name != http.HeaderToSet.of("content-language") or edition.language == value
+    name != http.HeaderToSet.of("content-language") or admission.edition.language == value
   }
 
-  claim edition.language is none
+  claim admission.edition.language is none
     or Response.header(name: http.HeaderToSet.of("content-language")) called
 
-  if edition.language is some(tag) { head = head.header("content-language", tag) }
+  if admission.edition.language is some(tag) { head = head.header("content-language", tag) }
   head
     .header("cache-control", "no-store")
     .header("accept-ranges", "bytes")
-    .header("etag", "\"{edition.tag}\"")
-    .header("notice-version", "{published.number}")
-    .header("notice-status", published.status.name)
-    .header("notice-edition", edition.name)
-    .header("notice-share", topic.audience.name)
+    .header("etag", "\"{admission.edition.tag}\"")
+    .header("notice-version", "{admission.number}")
+    .header("notice-status", admission.status.name)
+    .header("notice-edition", admission.edition.name)
+    .header("notice-share", admission.topic.audience.name)
 }

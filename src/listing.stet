@@ -13,7 +13,7 @@ import ./link { Link }
 import ./responders
 import ./state { State, database }
 import ./streams
-import ./transfer
+import ./transfer { Delivery }
 
 pub fn add_routes(edit router: http.Router<Text>) { router.stream("GET /notices", list) }
 
@@ -43,7 +43,7 @@ fn list(visitor: IfSignedIn<Text>, edit out: http.Stream, request: Request, want
   was_sent = lets_in(audience, lane, body.size)
     and streams.try_with_stream(request, audience, limits.fullness, () => {
       send(edit out, request, audience, body)
-    })
+    }) is some(:sent)
 
   // Its retry times go by the demand for every notice.
   if not was_sent {
@@ -59,7 +59,7 @@ fn lets_in(audience: Audience, lane: Lane, bytes: Int) -> Bool {
   is_quiet or Allowance.try_spend(audience, lane.rate, bytes + budget.header_bytes, now)
 }
 
-fn send(edit out: http.Stream, request: Request, audience: Audience, body: [u8]) {
+fn send(edit out: http.Stream, request: Request, audience: Audience, body: [u8]) -> Delivery {
   head = http.json(200, "").header("cache-control", "no-store")
   transfer.send_content(edit out, request, audience, head, :list(body), none)
 }

@@ -53,23 +53,18 @@ fn try_hold(capacity: Size, limit: Fullness) -> Hold? {
   if Streams.try_add(hold.key, capacity, limit) { hold } else { none }
 }
 
-// Send a download or a list inside this. Returns false, without calling `respond`, if other
-// requests have taken the streams up to `limit` since the lane was read.
-pub fn try_with_stream(
+// Send a download or a list inside this. Returns none, without calling `respond`, if other requests
+// have taken the streams up to `limit` since the lane was read.
+pub fn try_with_stream<T>(
   request: Request,
   audience: Audience,
   limit: Fullness,
-  respond: fn() fails error.Error,
-) -> Bool {
-  claim if succeeds and audience is :responders { result }
+  respond: fn() -> T fails error.Error,
+) -> T? {
+  claim if succeeds and audience is :responders { result is not none }
   claim before try_hold(_, held_under) { held_under == limit } except [respond]
 
-  if audience is :responders or request.method == "HEAD" {
-    respond()
-    return true
-  }
-
-  _hold = try_hold(for_public(:content), limit) else return false
-  respond()
-  true
+  if audience is :responders or request.method == "HEAD" { return some(respond()) }
+  _hold = try_hold(for_public(:content), limit) else return none
+  some(respond())
 }

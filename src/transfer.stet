@@ -1,16 +1,13 @@
 // Sends each reply at the pace that its audience's share allows.
-import error
-import shared_state
 import tasks
 import server/http { BodyWriter, Request, Response }
 import ./budget { Audience }
-import ./catalog { Edition, Urgency }
-import ./choice { Limits, Standing }
-import ./demand { Topic, Traffic }
-import ./pacing { Stage }
+import ./catalog { Urgency }
+import ./content { Content, gone }
+import ./pacing
 import ./retry
 import ./stall
-import ./state { State, database }
+import ./state { State }
 import ./wire
 
 // `page_title` is for a browser, which gets a page and not JSON.
@@ -59,47 +56,14 @@ spec fn has_paced(audience: Audience, bytes: Int) -> Bool {
 // The bytes from `first` up to but not including `upto`.
 pub data Span { first: Int, upto: Int }
 
-// What a download got in under. `number` is its version's.
-pub data Admission {
-  topic: Topic,
-  number: Int,
-  urgency: Urgency,
-  standing: Standing,
-  is_resume: Bool = false,
-}
+// A new download whose version stops being current before its first byte is `replaced`, and has
+// been sent nothing.
+pub type Delivery = sent | replaced
 
-pub fn Admission.limits(self) -> Limits { choice.limits_of(@urgency, @standing) }
+// A body has to fail, or the library would send its headers.
+type Replaced {}
 
-pub type Content = edition(Edition, Admission) | list(List<u8>)
-
-fn Content.size(self) -> Int {
-  match self {
-    :edition(edition, _) => edition.size
-    :list(bytes) => bytes.size
-  }
-}
-
-// Returns none if the edition has been deleted.
-fn Content.read(self, request: Request, first: Int, count: Int) -> List<u8>? {
-  claim if succeeds and result is some(piece) and self is :edition(edition, _) {
-    any State.bytes_of(_, tag, offset, size) returned some(bytes) {
-      tag == edition.tag and offset == first and size == count and bytes == piece
-    }
-  }
-
-  match self {
-    :edition(edition, _) =>
-      database.read(request, state => state.bytes_of(edition.tag, first, count))
-    :list(bytes) => copy bytes[first..first + count]
-  }
-}
-
-pub fn gone() -> error.Error {
-  error.new(410, "that edition is gone, so start the download again", code: "edition_gone")
-}
-
-// Sends all of `content`, or else `part` of it. If a new download's version stops being current
-// before its first byte, this fails with 409 and has sent nothing.
+// Sends all of `content`, or else `part` of it.
 pub fn send_content(
   edit out: http.Stream,
   request: Request,
@@ -107,7 +71,7 @@ pub fn send_content(
   take head: Response,
   content: Content,
   part: Span?,
-) {
+) -> Delivery {
   claim before http.Stream.start_response(_, _, _) {
     request.method != "HEAD"
       or (last wire.head_bytes returned counted and has_paced(audience, counted))
@@ -141,13 +105,17 @@ pub fn send_content(
   if request.method == "HEAD" {
     pacing.pace_short(request, audience, head_bytes)
     _ = out.start_response(head, size)
-    return
+    return :sent
   }
 
   out.send_with(head, to => {
     if part is none { to.set_length(size) } else { to.set_range(first, upto, size) }
     send_body(edit to, request, audience, head_bytes, content, Span { first, upto })
-  })
+  }) catch Replaced {} {
+    return :replaced
+  }
+
+  :sent
 }
 
 // The headers go with the first piece.
@@ -172,9 +140,7 @@ fn send_body(
   }
 
   // Only editions use the line that's sure of a third of the lane, and they use no other.
-  claim before pacing.wait_for_turn(_, line, _) {
-    (line is :content) == (content is :edition(_, _))
-  }
+  claim before pacing.wait_for_turn(_, line, _) { (line is :content) == (content is :edition(_)) }
 
   // Each piece is read from `content`, beginning where the last one ended, and is sent once.
   claim before Content.read(source, _, first, count) {
@@ -193,7 +159,7 @@ fn send_body(
 
   // A new download begins only if its version was still current once its first piece was ready.
   claim before BodyWriter.add_now(_, _) {
-    if BodyWriter.add_now.calls.size == 0 and content is :edition(_, admission) {
+    if BodyWriter.add_now.calls.size == 0 and content is :edition(admission) {
       admission.is_resume
         or (last State.current(_, name) returned some(current)
           and name == admission.topic.name
@@ -217,43 +183,13 @@ fn send_body(
     with_piece = if sent == 0 { head_bytes } else { 0 }
     count = pacing.wait_for_piece(audience, content.first_stage(sent == 0), with_piece, size, sent)
     found = content.read(request, span.first + sent, count)
-    if sent == 0 { check_still_current(content) }
+    if sent == 0 and content.is_replaced() { fail Replaced {} }
     piece = found else fail gone()
     if piece.size != count { panic("a piece isn't the size that was booked") }
     tasks.cancel_when(() => to.add_now(piece), () => stall.wait_until_in_the_way(audience))
-    count_if_resumed(content, with_piece + count)
+    content.count_sent(with_piece + count)
     sent += count
   }
-}
-
-fn check_still_current(content: Content) {
-  :edition(_, admission) = content else return
-  if admission.is_resume { return }
-  if database.state().current(admission.topic.name)?.number != admission.number {
-    fail error.conflict(code: "replaced")
-  }
-}
-
-// A new download has already counted in full, and a resume counts only for what it has been sent.
-fn count_if_resumed(content: Content, bytes: Size) {
-  if content is :edition(_, admission) and admission.is_resume {
-    shared_state.change(Traffic, (demand, _) => demand.count_resumed(admission.topic, bytes))
-  }
-}
-
-// A download's first piece has just been let in, so it needs no place. The exception is a large
-// file that got in under plain text's limit. Otherwise a few downloads each of many notices could
-// fill the queue, and keep plain text out.
-fn Content.first_stage(self, is_first_piece: Bool) -> Stage {
-  :edition(_, admission) = self else return :short_line
-  is_for_few = admission.standing is :large_for_few
-  if is_first_piece and not is_for_few { return :queue }
-
-  // A superseded version ranks no higher than the current one, or it could fill the queue past that
-  // one's limit.
-  newer = database.state().superseded_by(admission.topic.name, admission.number)
-  urgency = admission.urgency.at_most(newer else admission.urgency)
-  if is_for_few and newer is none { :place(urgency) } else { :next_in_line(urgency) }
 }
 
 spec fn is_read_up_to(span: Span, end: Int) -> Bool {
