@@ -103,6 +103,8 @@ pub fn Version.has_room_for_bytes(self, size: EditionSize) -> Bool {
   @editions.sum(each => each.size) + size <= max_version_bytes
 }
 
+pub fn Version.lightest(self) -> read Edition? { @editions.min_by(each => each.size) }
+
 // Lightest first.
 pub fn Version.sizes(self) -> List<EditionSize> { @editions.map(each => each.size).sorted() }
 

@@ -9,20 +9,40 @@ import ./streams { Fullness }
 // The state of an audience's lane. `wait` is how long a piece that comes now has to queue behind
 // other content. Short replies only stretch it, so on their own they can't get anyone turned away.
 // `fullness` is how many of its streams the audience holds, and is always 0 for responders.
-// Its downloads of the notice that's being asked for are in two parts. A light download is one of
-// `under_way`, which for the current version's lightest edition are just those of that edition. The
-// rest are `others_under_way`, and can't make a crowd of it.
-pub data Lane {
-  rate: Rate,
-  wait: Duration,
-  stretch: Stretch = 100,
-  fullness: Fullness = 0,
-  under_way: Size = 0,
-  others_under_way: Size = 0,
+pub data Lane { rate: Rate, wait: Duration, stretch: Stretch = 100, fullness: Fullness = 0 }
+
+// An audience's downloads of one notice that are under way. The first are of one version's lightest
+// edition, and the rest are of any other edition or version.
+pub data Counts { of_lightest: Size = 0, of_others: Size = 0 }
+
+// Returns how many count toward a crowd. Only its own can make one of the current version's
+// lightest edition, and for any other they all do.
+pub fn Counts.rivals(self, is_current_lightest: Bool) -> Int {
+  if is_current_lightest { @of_lightest } else { @of_lightest + @of_others }
+}
+
+// A download that's asking to get in, for this many bytes of one of a version's editions.
+pub data Candidate { urgency: Urgency, bytes: Size, rivals: Int }
+
+// `version` is the current one.
+pub fn new_download(version: Version, edition: Edition, counts: Counts) -> Candidate {
+  claim result.urgency == version.urgency and result.bytes == edition.size
+  claim result.rivals
+    == counts.of_lightest + if is_light(version, edition.size) { 0 } else { counts.of_others }
+
+  rivals = counts.rivals(is_light(version, edition.size))
+  Candidate { urgency: version.urgency, bytes: edition.size, rivals }
 }
 
 // The most time that a download of a richer edition should spend queuing behind others.
 const patience = 30s
+
+// How far past the limit for large files their later pieces may fill the queue.
+const places_margin = 100ms
+
+// The most by which a crowd's plain text stops short of its limit. Downloads under way leave it no
+// more room than this.
+const longest_overrun = 100ms
 
 // How readily a download gets in, among those of its urgency. Text is any file of one piece.
 pub type Standing = large | text_for_crowd | large_for_few | text
@@ -59,7 +79,7 @@ pub table limits_of(urgency: Urgency, standing: Standing) -> Limits {
   :critical  | :text           => Limits { wait: 4s, fullness: 64 }
 }
 
-pub fn Lane.is_one_piece(self, bytes: Int) -> Bool { bytes <= link.piece_bytes(@rate) }
+pub fn Lane.is_one_piece(self, bytes: Int) -> Bool { link.is_one_piece(bytes, @rate) }
 
 fn is_light(version: Version, bytes: Int) -> Bool {
   version.editions.all(each => bytes <= each.size)
@@ -72,7 +92,7 @@ fn Lane.crowd_size(self, version: Version) -> Int {
   claim 1 <= result <= 8
   claim result == 8 or version.editions.any(each => each.size <= link.piece_bytes(@rate))
 
-  size = version.editions.min_by(each => each.size)?.size else return 8
+  size = version.lightest()?.size else return 8
   if not @is_one_piece(size) { return 8 }
   room = limits_of(version.urgency, :text_for_crowd).wait - time_for_places(version.urgency)
   room.micros().ceil_div(link.stretched(@text_airtime(size), @stretch).micros()).clamp(1, 8)
@@ -84,37 +104,33 @@ fn Lane.text_airtime(self, bytes: Size) -> Duration {
   link.airtime(bytes + budget.header_bytes, @rate)
 }
 
-// For a download of this many bytes of one of the version's editions.
-pub fn Lane.standing(self, version: Version, bytes: Int) -> Standing {
-  claim (result is :text | :text_for_crowd) == (bytes <= link.piece_bytes(@rate))
-  claim if @under_way + (if is_light(version, bytes) { 0 } else { @others_under_way })
-      >= @crowd_size(version) {
+pub fn Lane.standing(self, version: Version, candidate: Candidate) -> Standing {
+  claim (result is :text | :text_for_crowd) == (candidate.bytes <= link.piece_bytes(@rate))
+  claim if candidate.rivals >= @crowd_size(version) {
     result is :large | :text_for_crowd
   } else {
     result is not :text_for_crowd
   }
 
-  light = is_light(version, bytes)
-  has_crowd = @under_way >= @crowd_size(version) - if light { 0 } else { @others_under_way }
-  standing_of(@is_one_piece(bytes), has_crowd, light)
+  has_crowd = candidate.rivals >= @crowd_size(version)
+  standing_of(@is_one_piece(candidate.bytes), has_crowd, is_light(version, candidate.bytes))
 }
 
-pub fn Lane.admits(self, version: Version, urgency: Urgency, bytes: Size) -> Bool {
-  standing = @standing(version, bytes)
-  limits = limits_of(urgency, standing)
-  overrun = if standing is :text_for_crowd { @overrun(bytes) } else { 0s }
+pub fn Lane.admits(self, version: Version, candidate: Candidate) -> Bool {
+  standing = @standing(version, candidate)
+  limits = limits_of(candidate.urgency, standing)
+  overrun = if standing is :text_for_crowd { @overrun(candidate.bytes) } else { 0s }
   @wait + overrun <= limits.wait and @fullness < limits.fullness
 }
 
 // A file of one piece is sent whole, however long the stretch makes that. So a crowd's has to stop
-// this much sooner, or it would take the room that's left for a few. It's never more than the room
-// that downloads under way leave it.
+// this much sooner, or it would take the room that's left for a few.
 fn Lane.overrun(self, bytes: Size) -> Duration {
   require bytes <= link.piece_bytes(@rate)
   claim 0s <= result <= 100ms
 
   time = @text_airtime(bytes)
-  min(link.stretched(time, @stretch) - time, 100ms)
+  min(link.stretched(time, @stretch) - time, longest_overrun)
 }
 
 // Returns how many bytes to send at a time, of a download of this size. A larger file's pieces
@@ -132,7 +148,7 @@ pub fn places_in_queue(urgency: Urgency, rate: Rate) -> Int {
   time_for_places(urgency).micros() / piece_time(rate).micros()
 }
 
-fn time_for_places(urgency: Urgency) -> Duration { limits_of(urgency, :large).wait + 100ms }
+fn time_for_places(urgency: Urgency) -> Duration { limits_of(urgency, :large).wait + places_margin }
 
 fn piece_time(rate: Rate) -> Duration { link.airtime(link.piece_bytes(rate), rate) }
 
@@ -148,37 +164,41 @@ pub fn Lane.is_short_of_streams(self) -> Bool {
 // What a request would have got in this lane shows whether a lack of streams held it back.
 pub fn Lane.with_free_streams(self) -> Lane { Lane { ..self, fullness: 0 } }
 
-fn Lane.has_room_for(self, version: Version, urgency: Urgency, bytes: Size) -> Bool {
-  @admits(version, urgency, bytes) and @wait * bytes.ceil_div(link.piece_bytes(@rate)) <= patience
+fn Lane.has_room_for(self, version: Version, candidate: Candidate) -> Bool {
+  @admits(version, candidate)
+    and @wait * candidate.bytes.ceil_div(link.piece_bytes(@rate)) <= patience
 }
 
 // Returns the richest edition that's under the ceiling and that there's room for, or else the
 // lightest. Returns none if the client has to retry.
-pub fn choose(version: Version, ceiling: Ceiling, lane: Lane) -> Edition? {
+pub fn choose(version: Version, ceiling: Ceiling, lane: Lane, counts: Counts) -> Edition? {
   claim if result is some(chosen) { version.editions.has(chosen) }
   claim (result is none)
-    == not version.editions.any(each => lane.admits(version, version.urgency, each.size))
+    == not version.editions.any(each => lane.admits(version, new_download(version, each, counts)))
   claim if result is some(chosen) {
     every other in version.editions {
       if other.size < chosen.size {
-        ceiling.allows(chosen.size) and lane.has_room_for(version, version.urgency, chosen.size)
+        ceiling.allows(chosen.size)
+          and lane.has_room_for(version, new_download(version, chosen, counts))
       }
     }
   }
 
   claim if result is some(chosen) {
     every other in version.editions {
-      if ceiling.allows(other.size) and lane.has_room_for(version, version.urgency, other.size) {
+      if ceiling.allows(other.size)
+          and lane.has_room_for(version, new_download(version, other, counts)) {
         other.size <= chosen.size
       }
     }
   }
 
-  lightest = try version.editions.min_by(each => each.size)
-  if not lane.admits(version, version.urgency, lightest.size) { return none }
-  fitting = version.editions.filter(
-    each => ceiling.allows(each.size) and lane.has_room_for(version, version.urgency, each.size)
-  )
+  lightest = try version.lightest()
+  if not lane.admits(version, new_download(version, lightest, counts)) { return none }
+  fitting = version.editions.filter(each => {
+    ceiling.allows(each.size) and lane.has_room_for(version, new_download(version, each, counts))
+  })
+
   fitting.max_by(each => each.size) else lightest
 }
 
@@ -190,13 +210,13 @@ pub fn resume_urgency(resumed: Version, current: Version?) -> Urgency {
   resumed.urgency.at_most(current?.urgency else :routine)
 }
 
-// A resume can't step down, so it waits until its remaining `bytes` would get in as a new download.
+// A resume can't step down, so it waits until its remaining bytes would get in as a new download.
 // Otherwise anyone could get a map in a surge by asking for all but its first byte.
-pub fn may_resume(version: Version, urgency: Urgency, bytes: Size, lane: Lane) -> Bool {
-  if is_light(version, bytes) {
-    lane.admits(version, urgency, bytes)
+pub fn may_resume(version: Version, rest: Candidate, lane: Lane) -> Bool {
+  if is_light(version, rest.bytes) {
+    lane.admits(version, rest)
   } else {
-    lane.has_room_for(version, urgency, bytes)
+    lane.has_room_for(version, rest)
   }
 }
 
@@ -207,13 +227,12 @@ pub proof fn urgent_notices_come_first(
   less: Version,
   ceilings: (Ceiling, Ceiling),
   lane: Lane,
-  under_way: Size,
-  others_under_way: Size,
+  counts: (Counts, Counts),
 ) {
   require Int(more.urgency) > Int(less.urgency), not more.editions.is_empty()
 
-  claim if choose(less, ceilings.0, lane) is not none {
-    choose(more, ceilings.1, Lane { ..lane, under_way, others_under_way }) is not none
+  claim if choose(less, ceilings.0, lane, counts.0) is not none {
+    choose(more, ceilings.1, lane, counts.1) is not none
   }
 }
 
@@ -222,39 +241,40 @@ pub proof fn urgent_notices_come_before_resumes(
   more: Version,
   less: Version,
   resumed: Version,
-  bytes: Size,
+  rest: Candidate,
   ceiling: Ceiling,
   lane: Lane,
-  under_way: Size,
-  others_under_way: Size,
+  counts: Counts,
 ) {
   require Int(more.urgency) > Int(less.urgency), not more.editions.is_empty()
+  require rest.urgency == resume_urgency(resumed, less)
 
-  claim if may_resume(resumed, resume_urgency(resumed, less), bytes, lane) {
-    choose(more, ceiling, Lane { ..lane, under_way, others_under_way }) is not none
-  }
+  claim if may_resume(resumed, rest, lane) { choose(more, ceiling, lane, counts) is not none }
 }
 
 // Whatever their sizes, a crowd for one notice is turned away well before an equally urgent notice
 // whose lightest edition only a few are downloading. `after` is the lane once the last of the
-// crowd has got in.
+// crowd has got in. Each pair has the crowd's, and then the other notice's.
 pub proof fn a_crowd_leaves_room(
   crowded: Version,
   other: Version,
-  bytes: (Size, Size),
+  counts: (Counts, Counts),
+  resumes: (Candidate, Candidate),
   ceiling: Ceiling,
   before: Lane,
   after: Lane,
 ) {
   require crowded.urgency == other.urgency, not other.editions.is_empty()
-  require before.under_way >= before.crowd_size(crowded), after.under_way < after.crowd_size(other)
+  require resumes.0.urgency == crowded.urgency, resumes.1.urgency == other.urgency
+  require min(counts.0.of_lightest, resumes.0.rivals) >= before.crowd_size(crowded)
+  require max(counts.1.of_lightest, resumes.1.rivals) < after.crowd_size(other)
   require after.wait <= before.wait + 100ms, after.fullness <= before.fullness + 1
 
-  claim if choose(crowded, ceiling, before) is not none
-      or may_resume(crowded, crowded.urgency, bytes.0, before) {
-    choose(other, ceiling, after) is not none
-      and (other.editions.any(each => each.size < bytes.1)
-        or may_resume(other, other.urgency, bytes.1, after))
+  claim if choose(crowded, ceiling, before, counts.0) is not none
+      or may_resume(crowded, resumes.0, before) {
+    choose(other, ceiling, after, counts.1) is not none
+      and (other.editions.any(each => each.size < resumes.1.bytes)
+        or may_resume(other, resumes.1, after))
   }
 }
 
@@ -264,18 +284,20 @@ pub proof fn other_downloads_shut_nobody_out(
   version: Version,
   ceiling: Ceiling,
   lane: Lane,
-  others_under_way: Size,
+  counts: Counts,
+  of_others: Size,
 ) {
-  claim if choose(version, ceiling, lane) is not none {
-    choose(version, ceiling, Lane { ..lane, others_under_way }) is not none
+  claim if choose(version, ceiling, lane, counts) is not none {
+    choose(version, ceiling, lane, Counts { ..counts, of_others }) is not none
   }
 }
 
 // How few are downloading a notice makes no difference to a richer edition of several pieces.
-pub proof fn richer_editions_keep_their_limits(version: Version, bytes: Int, lane: Lane) {
-  require bytes > link.piece_bytes(lane.rate), version.editions.any(each => each.size < bytes)
+pub proof fn richer_editions_keep_their_limits(version: Version, richer: Candidate, lane: Lane) {
+  require richer.bytes > link.piece_bytes(lane.rate)
+  require version.editions.any(each => each.size < richer.bytes)
 
-  claim lane.standing(version, bytes) is :large
+  claim lane.standing(version, richer) is :large
 }
 
 // However many downloads stall, they leave a sixteenth of the streams to each more urgent notice.
@@ -313,9 +335,11 @@ pub proof fn queue_is_left(rate: Rate) {
 pub proof fn an_idle_lane_turns_nobody_away(version: Version, edition: Edition, rate: Rate) {
   require version.editions.has(edition)
 
-  claim choose(version, Ceiling {}, Lane { rate, wait: 0s }) is some(chosen)
-    and chosen.size >= edition.size
+  spec idle = Lane { rate, wait: 0s }
+  claim choose(version, Ceiling {}, idle, Counts {}) is some(chosen) and chosen.size >= edition.size
   claim every bytes in 1..=edition.size {
-    every urgency: Urgency { may_resume(version, urgency, bytes, Lane { rate, wait: 0s }) }
+    every urgency: Urgency {
+      may_resume(version, Candidate { urgency, bytes, rivals: 0 }, idle)
+    }
   }
 }

@@ -12,6 +12,7 @@ fn chosen_size(urgency: Urgency, wait: Duration) -> Int? {
     version_of(urgency, [100_000, 900, 1_000_000]),
     Ceiling {},
     Lane { rate: 100_000, wait },
+    Counts {},
   )?.size
 }
 
@@ -30,8 +31,9 @@ test chosen_size {
 }
 
 fn gets_in(size: EditionSize, under_way: Size, wait: Duration) -> Bool {
-  lane = Lane { rate: 100_000, wait, under_way }
-  choose(version_of(:critical, [size]), Ceiling {}, lane) is not none
+  lane = Lane { rate: 100_000, wait }
+  choose(version_of(:critical, [size]), Ceiling {}, lane, Counts { of_lightest: under_way })
+    is not none
 }
 
 // A crowd for a large file leaves room for plain text, and any crowd leaves room for a few.
@@ -60,19 +62,23 @@ test crowd_size_of {
   :routine, 43_751, 300   => 8
 }
 
+fn gets_to_resume(version: Version, bytes: Size, rivals: Int, wait: Duration) -> Bool {
+  may_resume(version, Candidate { urgency: :critical, bytes, rivals }, Lane { rate: 100_000, wait })
+}
+
 test "in a crowd's queue, a few may have the lightest edition, or resume as much of a richer one" {
   version = version_of(:critical, [60_000, 1_000_000])
-  lane = Lane { rate: 100_000, wait: 4s, under_way: 7 }
-  expect choose(version, Ceiling {}, lane)?.size == 60_000
-  expect may_resume(version, :critical, 60_000, lane)
-  expect not may_resume(version, :critical, 60_001, lane)
-  expect not may_resume(version, :critical, 60_000, Lane { ..lane, under_way: 8 })
+  lane = Lane { rate: 100_000, wait: 4s }
+  expect choose(version, Ceiling {}, lane, Counts { of_lightest: 7 })?.size == 60_000
+  expect gets_to_resume(version, 60_000, rivals: 7, 4s)
+  expect not gets_to_resume(version, 60_001, rivals: 7, 4s)
+  expect not gets_to_resume(version, 60_000, rivals: 8, 4s)
 }
 
 test "in a queue, the end of a map can be resumed but not most of it" {
   version = version_of(:critical, [900, 1_000_000])
-  expect may_resume(version, :critical, 150_000, Lane { rate: 100_000, wait: 1s })
-  expect not may_resume(version, :critical, 999_999, Lane { rate: 100_000, wait: 1s })
-  expect may_resume(version, :critical, 900, Lane { rate: 100_000, wait: 4s })
-  expect not may_resume(version, :critical, 900, Lane { rate: 100_000, wait: 4001ms })
+  expect gets_to_resume(version, 150_000, rivals: 0, 1s)
+  expect not gets_to_resume(version, 999_999, rivals: 0, 1s)
+  expect gets_to_resume(version, 900, rivals: 0, 4s)
+  expect not gets_to_resume(version, 900, rivals: 0, 4001ms)
 }

@@ -7,7 +7,7 @@ import ./accept
 import ./budget { Audience }
 import ./catalog { Edition, Name, Version }
 import ./ceiling { Ceiling }
-import ./choice
+import ./choice { Candidate }
 import ./content { Admission }
 import ./demand { Crowding, Outcome, Topic, Traffic }
 import ./lanes
@@ -17,7 +17,7 @@ import ./responders
 import ./state { State, database }
 import ./streams
 import ./transfer { Delivery, Span }
-import ./under_way { File }
+import ./under_way { File, UnderWay }
 import ./wishes
 
 pub fn add_routes(edit router: http.Router<Text>) { router.stream("GET /notices/:name", download) }
@@ -107,45 +107,47 @@ fn language_for(request: Request, version: Version) -> Language? {
 }
 
 fn lightest_file(number: Int, version: Version) -> File {
-  lightest = version.editions.min_by(each => each.size) else panic("the version has no edition")
-  File { number, size: lightest.size }
+  File { number, size: version.lightest()?.size else panic("the version has no edition") }
 }
 
 fn begin(edit out: http.Stream, request: Request, audience: Audience, name: Name) {
-  // It sends what was chosen for this audience's lane, and asks for a stream under that
-  // edition's limits.
-  claim before streams.try_with_stream<Delivery>(_, whose, held_under, _) {
-    last lanes.lane_for(wanted, _) returned seen
-      and last language_for(_, _) returned settled
-      and wanted == Topic { audience, name, language: settled }
+  // It goes by this audience's lane, and by its downloads of this notice in the reader's language.
+  // Only the downloads of its own lightest edition can make a crowd of that.
+  claim before choice.choose(offered, _, _, given) {
+    last lanes.lane_of(whose) returned _
       and whose == audience
       and last State.current(_, _) returned some(found)
-      and last choice.choose(offered, _, given) returned some(chosen)
-      and offered == found.version.in_language(settled)
-      and given == seen
-      and held_under
-        == choice.limits_of(offered.urgency, seen.standing(offered, chosen.size)).fullness
-  }
-
-  // Only the downloads of its own lightest edition can make a crowd of that.
-  claim before choice.choose(offered, _, _) {
-    last State.current(_, _) returned some(found)
-      and last lanes.lane_for(_, counted) returned _
-      and counted is some(file)
+      and last language_for(_, _) returned settled
+      and last UnderWay.count(wanted, file) returned counts
+      and wanted == Topic { audience, name, language: settled }
+      and given == counts
       and file.number == found.number
       and offered.editions.any(each => each.size == file.size)
       and offered.editions.all(each => each.size >= file.size)
   }
 
+  // It sends what was chosen for that lane, and asks for a stream under that edition's limits.
+  claim before streams.try_with_stream<Delivery>(_, whose, held_under, _) {
+    whose == audience
+      and last lanes.lane_of(_) returned seen
+      and last choice.choose(offered, _, given, counts) returned some(chosen)
+      and given == seen
+      and held_under
+        == choice.limits_of(
+          offered.urgency,
+          seen.standing(offered, choice.new_download(offered, chosen, counts)),
+        ).fullness
+  }
+
   claim before send(_, _, admitted, _) {
-    last choice.choose(offered, _, seen) returned some(chosen)
+    last choice.choose(offered, _, seen, counts) returned some(chosen)
       and admitted.edition == chosen
       and admitted.urgency == offered.urgency
-      and admitted.standing == seen.standing(offered, chosen.size)
+      and admitted.standing == seen.standing(offered, choice.new_download(offered, chosen, counts))
   }
 
   // Whatever the load, it chooses among just the editions in the reader's language.
-  claim before choice.choose(offered, _, _) {
+  claim before choice.choose(offered) {
     last State.current(_, _) returned some(found)
       and last language_for(_, whole) returned settled
       and whole == found.version
@@ -160,8 +162,7 @@ fn begin(edit out: http.Stream, request: Request, audience: Audience, name: Name
   // was replaced while it waited isn't counted again.
   claim before tell_to_retry(_, _, _, outcome, _) {
     match outcome {
-      some(_) =>
-        last choice.choose(_, _, _) returned none or streams.try_with_stream<Delivery> returned none
+      some(_) => last choice.choose returned none or streams.try_with_stream<Delivery> returned none
       none => send returned :replaced
     }
   }
@@ -177,9 +178,10 @@ fn begin(edit out: http.Stream, request: Request, audience: Audience, name: Name
   topic = Topic { audience, name, language: language_for(request, current.version) }
   version = current.version.in_language(topic.language)
   ceiling = shared_state.read(Traffic, demand => demand.ceiling(topic))
-  lane = lanes.lane_for(topic, lightest_file(current.number, version))
-  given_streams = choice.choose(version, ceiling, lane.with_free_streams())
-  choice_now = choice.choose(version, ceiling, lane)
+  counts = UnderWay.count(topic, lightest_file(current.number, version))
+  lane = lanes.lane_of(audience)
+  given_streams = choice.choose(version, ceiling, lane.with_free_streams(), counts)
+  choice_now = choice.choose(version, ceiling, lane, counts)
   cause: Crowding = if choice_now == given_streams { :queue } else { :streams }
   edition = choice_now
     else return tell_to_retry(edit out, request, topic, :told_to_retry(cause), version.title)
@@ -196,7 +198,7 @@ fn begin(edit out: http.Stream, request: Request, audience: Audience, name: Name
     status: current.status,
     edition,
     urgency: version.urgency,
-    standing: lane.standing(version, edition.size),
+    standing: lane.standing(version, choice.new_download(version, edition, counts)),
   }
 
   match try_send(edit out, request, admission, span, outcome_of(version, ceiling, edition, cause)) {
@@ -210,23 +212,43 @@ fn begin(edit out: http.Stream, request: Request, audience: Audience, name: Name
 }
 
 fn resume(edit out: http.Stream, request: Request, audience: Audience, name: Name, tag: Str) {
-  // It gets in only if that many bytes would, at the urgency that `resume_urgency` gave.
+  // It's judged by the bytes that it asks for, at the urgency that `resume_urgency` gave, and by
+  // this audience's downloads in its own language.
   claim before send(_, _, admitted, part) {
-    last lanes.lane_for(wanted, _) returned seen
-      and wanted == Topic { audience, name, language: admitted.edition.language }
-      and last State.find_edition(_, _, _) returned some(found)
-      and last choice.resume_urgency(own, _) returned ranked
+    last choice.may_resume(own, rest, _) returned true
+      and last State.find_edition returned some(found)
       and own == found.0.version.in_language(admitted.edition.language)
-      and admitted.urgency == ranked
       and part is some(asked)
-      and seen.admits(own, ranked, asked.upto - asked.first)
-      and admitted.standing == seen.standing(own, asked.upto - asked.first)
+      and rest.bytes == asked.upto - asked.first
+      and last choice.resume_urgency(resumed, _) returned ranked
+      and resumed == own
+      and rest.urgency == ranked
+      and last UnderWay.count(wanted, _) returned counts
+      and wanted == Topic { audience, name, language: admitted.edition.language }
+      and rest.rivals
+        == counts.of_lightest
+          + if found.0.status is :current
+              and own.editions.all(each => each.size >= admitted.edition.size) {
+                0
+              } else {
+                counts.of_others
+              }
+  }
+
+  // It gets in only if this audience's lane admits that, and under those limits.
+  claim before send(_, _, admitted, _) {
+    last lanes.lane_of(whose) returned seen
+      and whose == audience
+      and last choice.may_resume(own, rest, _) returned true
+      and seen.admits(own, rest)
+      and admitted.urgency == rest.urgency
+      and admitted.standing == seen.standing(own, rest)
   }
 
   claim before streams.try_with_stream<Delivery>(_, whose, held_under, _) {
     whose == audience
-      and last choice.may_resume(own, ranked, size, seen) returned true
-      and held_under == choice.limits_of(ranked, seen.standing(own, size)).fullness
+      and last choice.may_resume(own, rest, seen) returned true
+      and held_under == choice.limits_of(rest.urgency, seen.standing(own, rest)).fullness
   }
 
   (published, edition) = database.state().find_edition(name, tag) else fail content.gone()
@@ -237,25 +259,26 @@ fn resume(edit out: http.Stream, request: Request, audience: Audience, name: Nam
     other => return send_no_file(edit out, request, topic, edition, other)
   }
 
-  bytes = span.upto - span.first
   version = published.version.in_language(edition.language)
   lightest = lightest_file(published.number, version)
-  is_lightest = published.status is :current and edition.size == lightest.size
-  lane = lanes.lane_for(topic, if is_lightest { lightest } else { none })
+  is_current_lightest = published.status is :current and edition.size == lightest.size
+  rivals = UnderWay.count(topic, lightest).rivals(is_current_lightest)
+  lane = lanes.lane_of(audience)
   urgency = choice.resume_urgency(version, database.state().current(topic.name)?.version)
+  rest = Candidate { urgency, bytes: span.upto - span.first, rivals }
   admission = Admission {
     topic,
     number: published.number,
     status: published.status,
     edition,
     urgency,
-    standing: lane.standing(version, bytes),
+    standing: lane.standing(version, rest),
     is_resume: true,
   }
 
-  may_resume = choice.may_resume(version, urgency, bytes, lane)
+  may_resume = choice.may_resume(version, rest, lane)
   if may_resume and try_send(edit out, request, admission, span, :resumed) is not none { return }
-  is_queue_short = choice.may_resume(version, urgency, bytes, lane.with_free_streams())
+  is_queue_short = choice.may_resume(version, rest, lane.with_free_streams())
   cause: Crowding = if is_queue_short { :streams } else { :queue }
   tell_to_retry(edit out, request, topic, :resume_refused(cause), none)
 }

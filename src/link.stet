@@ -83,6 +83,8 @@ fn Lanes.of(self, audience: Audience) -> edit Lines {
 // A piece takes at most 50 ms, so that a short notice isn't stuck for long behind a map.
 pub fn piece_bytes(rate: Rate) -> Int { min(rate / 20, max_piece_bytes) }
 
+pub fn is_one_piece(bytes: Int, rate: Rate) -> Bool { bytes <= piece_bytes(rate) }
+
 pub fn airtime(bytes: Booked, rate: Rate) -> Duration {
   claim result.micros() * rate >= bytes * 1_000_000 > (result.micros() - 1) * rate
 

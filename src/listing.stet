@@ -12,8 +12,12 @@ import ./language { Language }
 import ./link { Link }
 import ./responders
 import ./state { State, database }
-import ./streams
+import ./streams { Fullness }
 import ./transfer { Delivery }
+
+// Lists get in freely only while the line of short replies and the streams are within these.
+const quiet_line = 100ms
+const half_full: Fullness = 32
 
 pub fn add_routes(edit router: http.Router<Text>) { router.stream("GET /notices", list) }
 
@@ -55,7 +59,7 @@ fn list(visitor: IfSignedIn<Text>, edit out: http.Stream, request: Request, want
 // once their line is long, or half of the streams are held, lists have only their allowance.
 fn lets_in(audience: Audience, lane: Lane, bytes: Int) -> Bool {
   now = Clock.monotonic()
-  is_quiet = Link.backlog(audience, :short, now) <= 100ms and lane.fullness < 32
+  is_quiet = Link.backlog(audience, :short, now) <= quiet_line and lane.fullness < half_full
   is_quiet or Allowance.try_spend(audience, lane.rate, bytes + budget.header_bytes, now)
 }
 
