@@ -2,13 +2,13 @@
 // to suit them. It works in memory, so that a slow or full disk can't stop it from stepping down.
 import json { Json }
 import shared_state { Queue, SharedState, Table, Visitor }
-import ./budget { Audience }
-import ./catalog { Urgency }
+import ./budget { Audience, Rate }
+import ./catalog { EditionSize, Urgency, Version }
 import ./ceiling { Ceiling, Ceilings }
 import ./history { Entry, Event, Reading }
 import ./language { Language }
 import ./link
-import ./plan { Load, Resumed }
+import ./plan { Load, ByUrgency }
 import ./state { Published, SavedCeiling, SavedCeilings, State }
 
 pub const window_seconds = 30
@@ -111,7 +111,7 @@ pub type Demand {
   resumed_bytes: Table<Topic, Window<Size>> = Table(),
   // By audience and urgency, how long the share would take to give the lightest edition to every
   // recent request that's at least that urgent.
-  seconds_to_clear: [[Int; 3]; 2] = [[0; 3]; 2],
+  seconds_to_clear: [ByUrgency; 2] = [ByUrgency {}; 2],
   reviews: Size = 0,
   unsaved: Queue<Entry> = Queue(),
 }
@@ -164,7 +164,7 @@ fn Demand.tally(self, topic: Topic) -> Tally {
 }
 
 pub fn Demand.time_to_clear(self, audience: Audience, urgency: Urgency) -> Duration {
-  @seconds_to_clear[Int(audience)][Int(urgency)] * 1s
+  @seconds_to_clear[Int(audience)].of(urgency) * 1s
 }
 
 // Returns each of the audience's watched topics, with its ceiling and its requests in the last
@@ -232,106 +232,109 @@ pub fn Demand.review(edit self, state: State, now: Moment) {
   @ceilings.retain((_, ceilings) => ceilings.lowest() is not none)
 }
 
-// A withdrawn notice's earlier versions can still be resumed, and rank as routine.
-fn Demand.resumed(self, state: State, audience: Audience) -> Resumed {
+// Returns the bytes that resumes were sent in the window. A withdrawn notice's earlier versions can
+// still be resumed, and rank as routine.
+fn Demand.resumed(self, state: State, audience: Audience) -> ByUrgency {
   topics = @resumed_bytes.keys_where((each, _) => each.audience == audience)
   current = state.current_versions(Set.of(topics.map(topic => topic.name)))
-  var resumed = Resumed {}
+  var resumed = ByUrgency {}
   for topic in topics {
-    bytes = @resumed_bytes.at(topic).past_seconds.sum()
-    match current.get(topic.name)?.version.urgency else :routine {
-      :routine => resumed.routine += bytes
-      :important => resumed.important += bytes
-      :critical => resumed.critical += bytes
-    }
+    urgency = current.get(topic.name)?.version.urgency else :routine
+    resumed.of(urgency) += @resumed_bytes.at(topic).past_seconds.sum()
   }
 
   resumed
 }
 
+// A topic as a review sees it. `notice` has only the editions in its language.
+data Watched { topic: Topic, notice: Published, tally: Tally, load: Load }
+
+// The sizes of the editions that fit a topic's demand, and that fit it with room to spare.
+// `reading` is the reason that the history gives for a move.
+data Planned { affordable: EditionSize, comfortable: EditionSize, reading: Reading }
+
 fn Demand.review_audience(edit self, state: State, audience: Audience, now: Moment) {
+  share = state.budget.rate(audience)
   topics = @topics_of(audience)
   current = state.current_versions(Set.of(topics.map(topic => topic.name)))
-  notices = topics.map(topic => {
-    whole = current.get(topic.name) else panic("it was withdrawn")
-    Published { ..whole, version: whole.version.in_language(topic.language) }
-  })
+  watched = topics.map(topic => @watch(topic, current[topic.name], share))
+  plans = plan_for(watched, share, @resumed(state, audience))
+  @seconds_to_clear[Int(audience)] = seconds_to_clear(watched, share)
+  for i, each in watched {
+    @move_ceiling(each, plans[i], current[each.topic.name].version, now)
+    if @reviews % window_seconds == 0 { @note_crowding(each, now) }
+  }
+}
 
-  share = state.budget.rate(audience)
-  var loads = List<Load>(), with_resumes = List<Load>()
-  for i, topic in topics {
-    (version, tally) = (notices[i].version, @tally(topic))
+fn Demand.watch(self, topic: Topic, current: Published, share: Rate) -> Watched {
+  (version, tally) = (current.version.in_language(topic.language), @tally(topic))
 
-    // allow(slow-guard): a language has at most 16 editions.
-    load = Load {
-      urgency: version.urgency,
-      requests: tally.new_downloads(),
-      sizes: version.sizes(),
-      is_large: version.editions.all(each => each.size > link.piece_bytes(share)),
-    }
-
-    with_resumes.push(Load { ..load, requests: tally.requests() })
-    loads.push(load)
+  // allow(slow-guard): a language has at most 16 editions.
+  load = Load {
+    urgency: version.urgency,
+    requests: tally.new_downloads(),
+    sizes: version.sizes(),
+    lacks_text: not version.editions.any(each => link.is_one_piece(each.size, share)),
   }
 
-  resumed = @resumed(state, audience)
+  Watched { topic, notice: Published { ..current, version }, tally, load }
+}
+
+// Returns a plan for each topic.
+fn plan_for(watched: [Watched], share: Rate, resumed: ByUrgency) -> List<Planned> {
+  loads = watched.map(each => each.load)
   affordable = plan.divide(loads, share * window_seconds, resumed)
   comfortable = plan.divide(loads, share * window_seconds * comfortable_percent / 100, resumed)
   granted = affordable.sum(grant => grant.bytes())
-  yielded = Urgency.all.map(urgency => plan.bytes_that_yield_to(urgency, loads))
-  for urgency in Urgency.all {
-    as_urgent = with_resumes.filter(load => Int(load.urgency) >= Int(urgency))
-    @seconds_to_clear[Int(audience)][Int(urgency)] = plan.least_bytes(as_urgent) / share
-  }
-
-  for i, topic in topics {
-    // A topic that's watched only for its resumes is left as one that nobody has asked for.
-    was = @ceiling(topic)
-    next = if loads[i].requests == 0 and was.max_bytes is none {
-      was
-    } else {
-      was.next(loads[i].sizes, affordable[i].size, comfortable[i].size)
-    }
-
-    if next != was {
-      @set_ceiling(topic, current[topic.name].version.served_in(), next)
-    }
-
-    if next.max_bytes != was.max_bytes {
-      bytes_for_others = granted - affordable[i].bytes() - yielded[Int(loads[i].urgency)]
-      reading = Reading {
-        seconds: window_seconds,
-        requests: loads[i].requests,
-        share,
-        bytes_for_others,
-        resumed_bytes: resumed.against(loads[i].urgency),
-      }
-
-      @note_move(topic, notices[i], was, reading, now)
-    }
-
-    if @reviews % window_seconds == 0 { @note_crowding(topic, notices[i], now) }
-  }
+  yielded = plan.by_urgency(urgency => plan.bytes_that_yield_to(urgency, loads))
+  List.filled_by(loads.size, i => Planned {
+    affordable: affordable[i].size,
+    comfortable: comfortable[i].size,
+    reading: Reading {
+      seconds: window_seconds,
+      requests: loads[i].requests,
+      share,
+      bytes_for_others: granted - affordable[i].bytes() - yielded.of(loads[i].urgency),
+      resumed_bytes: resumed.at_least(loads[i].urgency),
+    },
+  })
 }
 
-fn Demand.note_move(
-  edit self,
-  topic: Topic,
-  notice: Published,
-  was: Ceiling,
-  reading: Reading,
-  now: Moment,
-) {
-  (before, after) = (was.edition_of(notice.version), @ceiling(topic).edition_of(notice.version))
+// Unlike the plan, this counts each resume as a request.
+fn seconds_to_clear(watched: [Watched], share: Rate) -> ByUrgency {
+  var bytes = ByUrgency {}
+  for each in watched {
+    bytes.of(each.load.urgency) += plan.least_bytes([
+      Load { ..each.load, requests: each.tally.requests() },
+    ])
+  }
+
+  plan.by_urgency(urgency => bytes.at_least(urgency) / share)
+}
+
+// `whole` is the current version, in all of its languages.
+fn Demand.move_ceiling(edit self, watched: Watched, planned: Planned, whole: Version, now: Moment) {
+  // A topic that's watched only for its resumes is left as one that nobody has asked for.
+  was = @ceiling(watched.topic)
+  if watched.load.requests == 0 and was.max_bytes is none { return }
+
+  next = was.next(watched.load.sizes, planned.affordable, planned.comfortable)
+  if next != was { @set_ceiling(watched.topic, whole.served_in(), next) }
+  if next.max_bytes != was.max_bytes { @note_move(watched, was, planned.reading, now) }
+}
+
+fn Demand.note_move(edit self, watched: Watched, was: Ceiling, reading: Reading, now: Moment) {
+  version = watched.notice.version
+  (before, after) = (was.edition_of(version), @ceiling(watched.topic).edition_of(version))
   if after.size < before.size {
-    @note(topic, notice, :reduced, reading.explain(before.name, before.size), now)
+    @note(watched, :reduced, reading.explain(before.name, before.size), now)
   } else {
-    @note(topic, notice, :restored, reading.explain(after.name, after.size), now)
+    @note(watched, :restored, reading.explain(after.name, after.size), now)
   }
 }
 
-fn Demand.note_crowding(edit self, topic: Topic, notice: Published, now: Moment) {
-  tally = @tally(topic)
+fn Demand.note_crowding(edit self, watched: Watched, now: Moment) {
+  tally = watched.tally
   retry_for_queue = tally.told_to_retry - tally.retry_for_streams
   sentences = [
     ("a long queue", tally.lighter_for_queue, retry_for_queue),
@@ -340,10 +343,11 @@ fn Demand.note_crowding(edit self, topic: Topic, notice: Published, now: Moment)
     history.explain_crowding(window_seconds, cause, lighter, retried)
   })
 
-  if not sentences.is_empty() { @note(topic, notice, :crowded, sentences.join(" "), now) }
+  if not sentences.is_empty() { @note(watched, :crowded, sentences.join(" "), now) }
 }
 
-fn Demand.note(edit self, topic: Topic, notice: Published, event: Event, why: Str, at: Moment) {
+fn Demand.note(edit self, watched: Watched, event: Event, why: Str, at: Moment) {
+  Watched { topic, notice, .. } = watched
   offered = @ceiling(topic).edition_of(notice.version).name
   if @unsaved.size() >= max_unsaved {
     what = topic.language.map(tag => "{topic.name} in {tag}") else topic.name

@@ -90,8 +90,8 @@ test "resumed bytes count for 30 reviews, in their own audience" {
   demand.count_resumed(topic, 700)
   for _ in 0..30 {
     demand.review(state, Moment.epoch())
-    expect demand.resumed(state, :public) == Resumed { critical: 700 }
-    expect demand.resumed(state, :responders) == Resumed {}
+    expect demand.resumed(state, :public) == ByUrgency { critical: 700 }
+    expect demand.resumed(state, :responders) == ByUrgency {}
   }
 
   demand.review(state, Moment.epoch())

@@ -5,15 +5,31 @@ import ./catalog { EditionSize, Urgency }
 // The sizes of a version's editions, lightest first.
 pub type Sizes = List<EditionSize> where not it.is_empty() and it.is_sorted()
 
-// The recent demand for one notice. Resumes aren't among its `requests`. It's large if it has no
+// The recent demand for one notice. Resumes aren't among its `requests`. It lacks text if it has no
 // edition of one piece, and then it doesn't count against a more urgent notice.
-pub data Load { urgency: Urgency, requests: Size, sizes: Sizes, is_large: Bool = false }
+pub data Load { urgency: Urgency, requests: Size, sizes: Sizes, lacks_text: Bool = false }
 
-// The bytes that resumes were recently sent, by the urgency of their notices.
-pub data Resumed { routine: Size = 0, important: Size = 0, critical: Size = 0 }
+// A number for each urgency.
+pub data ByUrgency { routine: Size = 0, important: Size = 0, critical: Size = 0 }
 
-// Returns the bytes that count against a notice, which are never those of a less urgent one.
-pub fn Resumed.against(self, urgency: Urgency) -> Int {
+pub fn by_urgency(number_for: fn(Urgency) -> Size) -> ByUrgency {
+  ByUrgency {
+    routine: number_for(:routine),
+    important: number_for(:important),
+    critical: number_for(:critical),
+  }
+}
+
+pub fn ByUrgency.of(self, urgency: Urgency) -> edit Size {
+  match urgency {
+    :routine => @routine
+    :important => @important
+    :critical => @critical
+  }
+}
+
+// Returns the total for this urgency and any above it.
+pub fn ByUrgency.at_least(self, urgency: Urgency) -> Int {
   match urgency {
     :routine => @routine + @important + @critical
     :important => @important + @critical
@@ -38,9 +54,9 @@ spec fn total_from(rank: Int, loads: [Load], grants: [Grant]) -> Int {
   })
 }
 
-// The part of that which is for large notices that rank under `rank`.
-spec fn large_under(rank: Int, loads: [Load]) -> Int {
-  loads.sum(load => if load.is_large and Int(load.urgency) < rank {
+// The part of that which is for notices that lack text and rank under `rank`.
+spec fn textless_under(rank: Int, loads: [Load]) -> Int {
+  loads.sum(load => if load.lacks_text and Int(load.urgency) < rank {
     load.requests * (load.sizes[0] + header_bytes)
   } else {
     0
@@ -54,11 +70,11 @@ spec fn left_for(
   loads: [Load],
   grants: [Grant],
   capacity: Int,
-  resumed: Resumed,
+  resumed: ByUrgency,
 ) -> Int {
   rank = Int(urgency)
   capacity
-    - (total_from(rank, loads, grants) - large_under(rank, loads))
+    - (total_from(rank, loads, grants) - textless_under(rank, loads))
     - resumed.critical
     - (if rank <= 1 { resumed.important } else { 0 })
     - (if rank == 0 { resumed.routine } else { 0 })
@@ -78,9 +94,9 @@ pub fn least_bytes(loads: [Load]) -> Int {
 
 // Returns the part of `least_bytes` that doesn't count against a notice of this urgency.
 pub fn bytes_that_yield_to(urgency: Urgency, loads: [Load]) -> Int {
-  claim result == large_under(Int(urgency), loads)
+  claim result == textless_under(Int(urgency), loads)
 
-  loads.sum(load => if load.is_large and Int(load.urgency) < Int(urgency) {
+  loads.sum(load => if load.lacks_text and Int(load.urgency) < Int(urgency) {
     least_bytes([load])
   } else {
     0
@@ -88,15 +104,16 @@ pub fn bytes_that_yield_to(urgency: Urgency, loads: [Load]) -> Int {
 }
 
 // Returns a grant for each load. Everyone gets the lightest edition before anyone gets more, except
-// that a large notice yields to more urgent ones. What's left goes to the most urgent notices
-// first, and those of equal urgency climb a step each in turn.
-pub fn divide(loads: [Load], capacity: Int, resumed: Resumed) -> List<Grant> {
+// that a notice that lacks text yields to more urgent ones. What's left goes to the most urgent
+// notices first, and those of equal urgency climb a step each in turn. `resumed` is the bytes that
+// resumes were recently sent, which never count against a more urgent notice.
+pub fn divide(loads: [Load], capacity: Int, resumed: ByUrgency) -> List<Grant> {
   claim result.size == loads.size
   claim every i, load in loads {
     result[i].requests == load.requests and load.sizes.has(result[i].size)
   }
 
-  claim total(result) <= max(capacity + large_under(2, loads), least_bytes(loads))
+  claim total(result) <= max(capacity + textless_under(2, loads), least_bytes(loads))
 
   // A notice has a richer edition only if resumes and everyone's plain text leave room for it.
   claim every i, load in loads {
@@ -116,7 +133,7 @@ pub fn divide(loads: [Load], capacity: Int, resumed: Resumed) -> List<Grant> {
 
   var grants = loads.map(load => Grant { requests: load.requests, size: load.sizes[0] })
   var spare = capacity - least_bytes(loads)
-  spec least_spare = min(spare, -large_under(2, loads))
+  spec least_spare = min(spare, -textless_under(2, loads))
   most_editions = loads.map(load => load.sizes.size).max() else 0
   for at, urgency in reverse Urgency.all {
     invariant total(grants) + spare == capacity and spare >= least_spare
@@ -145,7 +162,7 @@ pub fn divide(loads: [Load], capacity: Int, resumed: Resumed) -> List<Grant> {
         or left_for(other.urgency, loads, grants, capacity, resumed) >= 0
     }
 
-    taken = resumed.against(urgency) - bytes_that_yield_to(urgency, loads)
+    taken = resumed.at_least(urgency) - bytes_that_yield_to(urgency, loads)
     spec at_start = grants
     for step in 1..most_editions {
       invariant every j, other in loads {

@@ -1,7 +1,7 @@
 // With its headers, each edition costs 1,000, 10,000 or 100,000 bytes.
 const sizes: Sizes = [488, 9_488, 99_488]
 
-fn costs(demand: [(Urgency, Size)], capacity: Int, resumed: Resumed = Resumed {}) -> List<Int> {
+fn costs(demand: [(Urgency, Size)], capacity: Int, resumed: ByUrgency = ByUrgency {}) -> List<Int> {
   loads = demand.map(((urgency, requests)) => Load { urgency, requests, sizes })
   divide(loads, capacity, resumed).map(grant => grant.size + header_bytes)
 }
@@ -29,18 +29,18 @@ test "a notice that few want can use what a popular one can't" {
 
 test "resumed bytes count against notices of their own urgency and below" {
   demand: List<(Urgency, Size)> = [(:routine, 1), (:important, 1), (:critical, 1)]
-  expect costs(demand, 400_000, Resumed { critical: 100_000 }) == [100_000, 100_000, 100_000]
-  expect costs(demand, 400_000, Resumed { critical: 100_001 }) == [10_000, 100_000, 100_000]
-  expect costs(demand, 400_000, Resumed { routine: 400_000 }) == [1_000, 100_000, 100_000]
-  expect costs(demand, 400_000, Resumed { important: 400_000 }) == [1_000, 1_000, 100_000]
-  expect costs(demand, 400_000, Resumed { critical: 400_000 }) == [1_000, 1_000, 1_000]
+  expect costs(demand, 400_000, ByUrgency { critical: 100_000 }) == [100_000, 100_000, 100_000]
+  expect costs(demand, 400_000, ByUrgency { critical: 100_001 }) == [10_000, 100_000, 100_000]
+  expect costs(demand, 400_000, ByUrgency { routine: 400_000 }) == [1_000, 100_000, 100_000]
+  expect costs(demand, 400_000, ByUrgency { important: 400_000 }) == [1_000, 1_000, 100_000]
+  expect costs(demand, 400_000, ByUrgency { critical: 400_000 }) == [1_000, 1_000, 1_000]
 }
 
-test "a large notice counts against notices of its own urgency and below" {
+test "a notice that lacks text counts against notices of its own urgency and below" {
   for urgency in Urgency.all {
-    atlas = Load { urgency, requests: 1, sizes: [30_000_000], is_large: true }
+    atlas = Load { urgency, requests: 1, sizes: [30_000_000], lacks_text: true }
     others = Urgency.all.map(each => Load { urgency: each, requests: 1, sizes })
-    grants = divide(others + [atlas], 400_000, Resumed {})
+    grants = divide(others + [atlas], 400_000, ByUrgency {})
     for each in Urgency.all {
       expect grants[Int(each)].size == if Int(each) > Int(urgency) { 99_488 } else { 488 }
     }
