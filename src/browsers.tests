@@ -3,8 +3,8 @@ import html
 import tasks
 import server/scenarios { Reply, TestClient, anonymous, wait }
 import ./scene {
-  add_edition, in_browser, new_draft_in, new_responder, numbered, publish_draft, put_budget,
-  release, release_in, resuming, staff, wishing, with_server,
+  add_edition, in_browser, new_draft_in, new_responder, numbered, publish_draft, release,
+  release_in, resuming, set_budget, staff, wishing, with_server,
 }
 
 with scenarios
@@ -161,7 +161,7 @@ test "a responder's browser gets the page only when responders are busy" {
 
 test "a crowd of browsers whose pages are left open all get the notice in their own language" {
   with_server(() => {
-    expect put_budget(20_000, 50).status() == 200
+    set_budget(20_000, 50)
     expect publish_draft("roads", draft_roads("Roads closed")).status() == 200
     tries = tasks.map_index(100, i => {
       language = if i % 2 == 0 { "en" } else { "es" }
@@ -185,7 +185,7 @@ test "at any load, a browser gets the edition and the language that another clie
   (crowd, edition) = each((0, "map-es"), (8, "page-es"), (15, "text-es"), (60, "none"))
   reader = each(wishing("es"), in_browser(wishing("es")))
   with_server(() => {
-    expect put_budget(20_000, 50).status() == 200
+    set_budget(20_000, 50)
     release("atlas", [("text", numbered("at", 500))])
     release_in(
       "en",

@@ -3,8 +3,8 @@ import tasks
 import server/scenarios { Reply, TestClient, anonymous, wait }
 import ./catalog { Urgency }
 import ./scene {
-  Arrival, expect_within, in_browser, new_draft, numbered, publish_draft, put_budget, release,
-  resuming, staff, upload, with_server,
+  Arrival, expect_within, in_browser, new_draft, numbered, publish_draft, release, resuming,
+  set_budget, set_tenth_budget, staff, tenth_share, upload, with_server,
 }
 
 with scenarios
@@ -28,12 +28,11 @@ fn refreshes(reply: Reply) -> Bool {
   reply.status() == 503 and reply.header("refresh") == reply.header("retry-after")
 }
 
-// This is a tenth of the first budget, and of the crowd in slow/missed.py.
 test "browsers that are waiting when a notice is corrected get the new text or retry" {
   set_time_limit(2m)
   is_deleted = each(true, false)
   with_server(() => {
-    expect put_budget(125_000, 30).status() == 200
+    set_tenth_budget()
     set_up()
     began = Clock.monotonic()
     (arrivals, published_at) = tasks.all(
@@ -58,7 +57,7 @@ test "browsers that are waiting when a notice is corrected get the new text or r
     }
 
     expect arrivals.any(each => each.reply.body == second_text())
-    expect_within(87_500, arrivals.sorted_by(each => each.at))
+    expect_within(tenth_share, arrivals.sorted_by(each => each.at))
   })
 }
 
@@ -160,7 +159,7 @@ test "whenever a notice is replaced, no new download begins with the old version
 ) {
   set_time_limit(5m)
   with_server(() => {
-    expect put_budget(20_000, 50).status() == 200
+    set_budget(20_000, 50)
     release("evac", [("text", numbered("old", size))], urgency.name)
     expect upload("evac", new_draft("evac"), "text", numbered("new", size)).status() == 201
     key = staff().post("/responders", `{"name":"medic"}`).text_at("key")

@@ -4,18 +4,14 @@ import server/scenarios { Reply, TestClient, anonymous, wait }
 import ./budget { Audience }
 import ./catalog { Urgency }
 import ./scene {
-  add_edition, allowed_bytes, new_responder, numbered, put_budget, release, release_in, resuming,
-  size_of, steadily, upload, with_server,
+  add_edition, allowed_bytes, new_responder, numbered, release, release_in, resuming, set_budget,
+  set_tenth_budget, size_of, steadily, tenth_share, upload, with_server,
 }
 
 with scenarios
 
-// This is a tenth of the first budget's, and the crowds and the larger files are cut to match. A
-// piece is 4,375 bytes. slow/crowds.py has the same cases at their full size.
-const public_share = 87_500
-
 fn set_up(evac_size: Int, urgency: Str) {
-  expect put_budget(125_000, 30).status() == 200
+  set_tenth_budget()
   release("evac", [("text", numbered("go", evac_size))], urgency)
   release("shelters", [("list", numbered("at", 6_000))], urgency)
 }
@@ -44,12 +40,12 @@ test "a crowd for one notice doesn't shut out a shelter list of two pieces" {
     set_up(evac_size, urgency)
     began = Clock.monotonic()
     (evac, shelters) = crowd_and_others(per_second, "evac", "shelters")
-    allowed = allowed_bytes(public_share, Clock.monotonic() - began)
+    allowed = allowed_bytes(tenth_share, Clock.monotonic() - began)
 
     list = numbered("at", 6_000)
     expect shelters.count(reply => reply.body == list) >= 10
     expect evac.filter(reply => reply.header_text.contains("notice-edition:")).sum(size_of)
-      > public_share * 60 / 2
+      > tenth_share * 60 / 2
     expect evac.sum(size_of) + shelters.sum(size_of) <= allowed
   })
 }
@@ -68,7 +64,7 @@ test "a crowd in one language doesn't shut out another, nor is that one's reader
   suffix = each("", "-abcdefgh-abcdefgh-abcdefgh-abcde")
   (en, es, vi) = ("en{suffix}", "es{suffix}", "vi{suffix}")
   with_server(() => {
-    expect put_budget(125_000, 30).status() == 200
+    set_tenth_budget()
     release_in(en, "evac", [
       ("map-{en}", 300_000),
       ("text-{en}", 2_000),
@@ -79,7 +75,7 @@ test "a crowd in one language doesn't shut out another, nor is that one's reader
     began = Clock.monotonic()
     (crowd, few) = crowd_and_others(80, "evac", "evac?lang=vi")
     expect crowd.sum(size_of) + few.sum(size_of)
-      <= allowed_bytes(public_share, Clock.monotonic() - began)
+      <= allowed_bytes(tenth_share, Clock.monotonic() - began)
 
     list = numbered("list-{vi}", 6_000)
     expect few.count(reply => reply.body == list) >= 10
@@ -114,7 +110,7 @@ test "whatever a crowd wants, most of a few who want an equally urgent notice ge
 ) {
   set_time_limit(5m)
   with_server(() => {
-    expect put_budget(50_000, 50).status() == 200
+    set_budget(50_000, 50)
     client = if audience is :public { anonymous() } else { new_responder("medic") }
     in_crowd = crowd.prepare(client, "evac", urgency)
     other = others.prepare(client, "shelters", urgency)

@@ -2,8 +2,8 @@
 import tasks
 import server/scenarios { TestClient, anonymous, consistently, kill, start, wait }
 import ./scene {
-  add_edition, new_draft_in, new_responder, publish_draft, put_budget, release, release_evac,
-  release_in, resuming, staff, wishing, with_server,
+  add_edition, new_draft_in, new_responder, publish_draft, release, release_evac, release_in,
+  resuming, set_budget, staff, wishing, with_server,
 }
 
 with scenarios
@@ -175,7 +175,7 @@ test "through any changes, a language keeps its ceiling or starts under the lowe
 ) {
   set_time_limit(5m)
   with_server(() => {
-    expect put_budget(35_000, 50).status() == 200
+    set_budget(35_000, 50)
     var languages = List<Text>(), held = Set<Text>(), last = 0
     for step in [Step.publish(first), :surge(surged)] + steps {
       var next = copy languages

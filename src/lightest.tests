@@ -2,15 +2,16 @@
 import tasks
 import server/scenarios { anonymous, wait }
 import ./catalog { Urgency }
-import ./scene { numbered, put_budget, release, release_in, stall, steadily, upload, with_server }
+import ./scene {
+  numbered, release, release_in, set_budget, set_tenth_budget, stall, steadily, upload, with_server,
+}
 
 with scenarios
 
-// This is a tenth of the first budget, and of the crowd and the larger files in slow/missed.py.
 test "eight who are downloading the Spanish map don't let a crowd in English shut out its leaflet" {
   set_time_limit(3m)
   with_server(() => {
-    expect put_budget(125_000, 30).status() == 200
+    set_tenth_budget()
     release_in("en", "evac", [
       ("map-en", 300_000),
       ("text-en", 2_000),
@@ -38,14 +39,14 @@ test "eight who are downloading the Spanish map don't let a crowd in English shu
 test "sixty who are downloading an old version don't keep out its correction, and still finish" {
   set_time_limit(3m)
   with_server(() => {
-    expect put_budget(2_500_000, 30).status() == 200
+    set_budget(2_500_000, 30)
     (map, leaflet) = (numbered("map", 3_000_000), numbered("leaflet", 60_000))
     release("evac", [("map", map)])
     (maps, corrections) = tasks.all(
       () => tasks.map_index(60, _ => anonymous().with_timeout(10m).get("/notices/evac")),
       () => {
         wait(3s)
-        expect put_budget(1_250_000, 30).status() == 200
+        set_budget(1_250_000, 30)
         release("evac", [("leaflet", leaflet)])
         wait(5s)
         steadily(1, 1m, () => anonymous().get("/notices/evac"))
@@ -78,7 +79,7 @@ test "however many are downloading the map, a few who want the lightest edition 
 ) {
   set_time_limit(5m)
   with_server(() => {
-    expect put_budget(100_000_000_000, 30).status() == 200
+    set_budget(100_000_000_000, 30)
     release("evac", [("map", numbered("map", 300_000))], urgency.name)
     stall("evac", count)
     light = numbered("light", size)
@@ -90,7 +91,7 @@ test "however many are downloading the map, a few who want the lightest edition 
     }
 
     release("roads", [("text", numbered("roads", 1_000))], now_ranked.name)
-    expect put_budget(50_000, 50).status() == 200
+    set_budget(50_000, 50)
     (rests, _, replies) = tasks.all(
       () => tasks.map_index(count, i => {
         scenarios.write_bytes_until("evac {i}", [], 45s, _ => false)

@@ -2,7 +2,7 @@ import json
 import tasks
 import server/scenarios { anonymous, wait }
 import ./scene {
-  in_browser, new_draft, new_draft_in, new_responder, numbered, publish_draft, put_budget, release,
+  in_browser, new_draft, new_draft_in, new_responder, numbered, publish_draft, release, set_budget,
   staff, upload_in, with_server,
 }
 
@@ -33,7 +33,7 @@ test "a long list comes in pages" {
 
 test "a crowd for the list is held to the public's share" {
   with_server(() => {
-    expect put_budget(10_000, 50).status() == 200
+    set_budget(10_000, 50)
     medic = new_responder("medic")
     statuses = tasks.map_index(
       101,
@@ -47,7 +47,7 @@ test "a crowd for the list is held to the public's share" {
 
 test "browsers that are turned away from the list get JSON, and never a page" {
   with_server(() => {
-    expect put_budget(10_000, 50).status() == 200
+    set_budget(10_000, 50)
     replies = tasks.map_index(100, _ => in_browser(anonymous()).get("/notices"))
     refused = replies.filter(reply => reply.status() != 200)
     expect 0 < refused.size < 100
@@ -61,7 +61,7 @@ test "browsers that are turned away from the list get JSON, and never a page" {
 
 test "some people still get the list in a long line of retry replies" {
   with_server(() => {
-    expect put_budget(50_000, 30).status() == 200
+    set_budget(50_000, 30)
     release("flood", [("text", numbered("go", 1_000))])
     (notices, lists) = tasks.all(
       () => tasks.map_index(500, _ => anonymous().get("/notices/flood").status()),
@@ -108,7 +108,7 @@ test "the largest page of the list is sent, or gets a retry time, when the line 
       expect publish_draft(name, 1).status() == 200
     }
 
-    expect put_budget(100_000, 30).status() == 200
+    set_budget(100_000, 30)
     (_, lists) = tasks.all(
       () => tasks.map_index(100, _ => anonymous().get("/notices/missing")),
       () => {

@@ -5,7 +5,7 @@ import server/request_search
 import server/scenarios { anonymous, kill, start, wait }
 import ./scene {
   get_past_correction, new_draft, new_responder, numbered, publish_draft, put_budget, release,
-  resuming, staff, staff_routes, upload, with_server,
+  resuming, set_budget, staff, staff_routes, upload, with_server,
 }
 
 with scenarios
@@ -13,7 +13,7 @@ with scenarios
 fn set_up_team(name: Str) -> Customer {
   release(name, [("map", "The map for {name}"), ("text", "Go, {name}")])
   expect upload(name, new_draft(name), "text", "A draft for {name}").status() == 201
-  expect put_budget(1_000_000, 30).status() == 200
+  set_budget(1_000_000, 30)
   Customer {
     people: [new_responder(name)],
     staff: [staff()],
@@ -116,7 +116,7 @@ type Steps = List<Step> where it.size <= 12
 test "through any history, a download is current and a resume is the same file" (steps: Steps) {
   set_time_limit(5m)
   with_server(() => {
-    expect put_budget(20_000, 50).status() == 200
+    set_budget(20_000, 50)
     var files = Map<(Int, Text), Text>(), last = 0, is_withdrawn = true
     var begun = List<scenarios.Reply>(), deleted = Set<Text>()
     for i, step in [Step.publish, :download] + steps {

@@ -3,17 +3,11 @@ import tasks
 import server/scenarios { Reply, TestClient, anonymous, wait }
 import ./catalog { Urgency }
 import ./scene {
-  Arrival, expect_within, in_browser, numbered, put_budget, release, release_in, size_of, steadily,
-  with_server,
+  Arrival, expect_within, in_browser, numbered, release, release_in, set_budget, set_tenth_budget,
+  size_of, steadily, tenth_share, with_server,
 }
 
 with scenarios
-
-// This is a tenth of the first budget's, and the crowds and the maps are cut to match.
-// slow/missed.py has the same cases at their full size.
-const public_share = 87_500
-
-fn set_budget() { expect put_budget(125_000, 30).status() == 200 }
 
 // New people ask for `evac` until `time` is up, and each gives up for good after `patience`. A
 // scene's time limit is on the whole reply, so the first few, who are sent the map, have none.
@@ -58,12 +52,12 @@ test "in a surge of people who give up, a quarter of the share still reaches the
   )
 
   with_server(() => {
-    set_budget()
+    set_tenth_budget()
     text = numbered("go", 2_000)
     release("evac", [("map", numbered("map", 300_000)), ("text", text)])
     arrivals = surge(client, per_second, 1m, patience, obeys_retry_after)
-    expect whole_bytes(text, arrivals, 20s, 1m) >= public_share * 40 / 4
-    expect_within(public_share, arrivals)
+    expect whole_bytes(text, arrivals, 20s, 1m) >= tenth_share * 40 / 4
+    expect_within(tenth_share, arrivals)
   })
 }
 
@@ -71,7 +65,7 @@ test "once a surge has settled, everyone in it is answered within 5 s" {
   set_time_limit(2m)
   (client, size) = (each(anonymous(), in_browser(anonymous())), each(1, 4_375))
   with_server(() => {
-    set_budget()
+    set_tenth_budget()
     release("evac", [("text", numbered("go", size))])
     replies = steadily(250, 22s, () => client.with_timeout(5s).get("/notices/evac"))
     expect replies[250 * 12..].all(reply => reply.end is :status(200 | 503))
@@ -86,7 +80,7 @@ fn ask_and_stay(language: Str) -> List<Reply> {
 test "callers who hang up at once don't shut out those who stay, in either language" {
   set_time_limit(2m)
   with_server(() => {
-    set_budget()
+    set_tenth_budget()
     release_in("en", "evac", [("text-en", 2_000), ("text-es", 2_000)])
     (_, en, es) = tasks.all(
       () => steadily(80, 1m, () => anonymous().with_timeout(5ms).get("/notices/evac")),
@@ -128,7 +122,7 @@ test "whatever others do, those who wait 5 s get a quarter of the share" (
 ) {
   set_time_limit(5m)
   with_server(() => {
-    expect put_budget(50_000, 50).status() == 200
+    set_budget(50_000, 50)
     text = numbered("go", size)
     release("evac", [("text", text)], urgency.name)
     client = if is_browser { in_browser(anonymous()) } else { anonymous() }

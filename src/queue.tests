@@ -2,7 +2,7 @@
 import tasks
 import server/scenarios { anonymous, wait }
 import ./catalog { Urgency }
-import ./scene { numbered, put_budget, release, stall, with_server }
+import ./scene { numbered, release, set_budget, stall, with_server }
 
 with scenarios
 
@@ -35,7 +35,7 @@ test "pieces reach the front in order, and nobody waits for one that has left" (
 
 test "routine downloads that began on a larger budget don't keep a critical notice out" {
   with_server(() => {
-    expect put_budget(20_000_000, 30).status() == 200
+    set_budget(20_000_000, 30)
     map = numbered("map", 300_000)
     release("bins", [("map", map)], "routine")
     release("flood", [("text", "Leave now")])
@@ -43,7 +43,7 @@ test "routine downloads that began on a larger budget don't keep a critical noti
       () => tasks.map_index(100, _ => anonymous().with_timeout(40s).get("/notices/bins")),
       () => {
         wait(100ms)
-        expect put_budget(1_250_000, 30).status() == 200
+        set_budget(1_250_000, 30)
         wait(5s)
         anonymous().get("/notices/flood")
       },
@@ -64,7 +64,7 @@ test "whatever is under way, plain text and any more urgent notice get in" (
 ) {
   set_time_limit(5m)
   with_server(() => {
-    expect put_budget(100_000_000_000, 30).status() == 200
+    set_budget(100_000_000_000, 30)
     var readers = List<Text>(), most_urgent = Urgency.routine
     for urgency in Urgency.all {
       release("{urgency.name}-map", [("map", numbered("map", 1_000_000))], urgency.name)
@@ -76,7 +76,7 @@ test "whatever is under way, plain text and any more urgent notice get in" (
       }
     }
 
-    expect put_budget(budget, 30).status() == 200
+    set_budget(budget, 30)
     _ = tasks.all(
       () => tasks.map(readers, reader => scenarios.write_bytes(reader, [], 12s).body.size),
       () => {
@@ -93,7 +93,7 @@ test "whatever is under way, plain text and any more urgent notice get in" (
 
 test "a crowd for the list doesn't keep people from a notice that's on it" {
   with_server(() => {
-    expect put_budget(50_000, 30).status() == 200
+    set_budget(50_000, 30)
     for i in 0..20 { release("zone-{i}", [("text", "Leave now")], "important") }
     (_, reply) = tasks.all(
       () => tasks.map_index(400, i => {

@@ -2,8 +2,8 @@
 import tasks
 import server/scenarios { Reply, anonymous, kill, start, wait }
 import ./scene {
-  add_edition, get_past_correction, new_draft_in, numbered, publish_draft, put_budget, release,
-  release_evac, release_in, resuming, staff, wishing, with_server,
+  add_edition, get_past_correction, new_draft_in, numbered, publish_draft, release, release_evac,
+  release_in, resuming, set_budget, staff, wishing, with_server,
 }
 
 with scenarios
@@ -91,12 +91,10 @@ test "a client that has one language is still sent another" {
   })
 }
 
-// The share is 10,000 bytes a second, so a piece is 500.
-fn set_small_budget() { expect put_budget(20_000, 50).status() == 200 }
-
+// Here and below, the share is 10,000 bytes a second, so a piece is 500.
 test "in a crowd, a reader steps down within their language, and then gets a retry time" {
   with_server(() => {
-    set_small_budget()
+    set_budget(20_000, 50)
     release_in("en", "evac", [("text-en", 100), ("map-vi", 30_000), ("leaflet-vi", 4_000)])
     replies = tasks.map_index(120, _ => wishing("vi, en").get("/notices/evac"))
     outcomes = replies.map(reply => if reply.status() == 503 {
@@ -124,7 +122,7 @@ fn in_long_queue(ask: concurrent fn() -> Reply) -> Reply {
 test "a resume is measured against the lightest edition of its own version and language" {
   (bytes, status) = each((4_000, 206), (4_001, 503))
   with_server(() => {
-    set_small_budget()
+    set_budget(20_000, 50)
     release_in("en", "evac", [("text-en", 100), ("map-vi", 30_000), ("leaflet-vi", 4_000)])
     began = wishing("vi").call("HEAD", "/notices/evac", "")
     release_in("en", "evac", [("text-en", 100), ("text-vi", 100)])
@@ -176,7 +174,7 @@ test "through any history, a reader gets the current version in their language i
 ) {
   set_time_limit(5m)
   with_server(() => {
-    set_small_budget()
+    set_budget(20_000, 50)
     var main = Wording.en, last = 0, files = List<(Wording, Text)>(), begun = List<Reply>()
     for i, step in [Step.publish(:en), :add(:es, 900), :download(:es)] + steps {
       var wished = List<Wording>()

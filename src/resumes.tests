@@ -4,7 +4,7 @@ import server/scenarios { Reply, TestClient, anonymous, wait }
 import ./budget { Audience }
 import ./catalog { Urgency }
 import ./scene {
-  new_responder, numbered, put_budget, release, resuming, size_of, staff, with_server,
+  new_responder, numbered, release, resuming, set_budget, size_of, staff, with_server,
 }
 
 with scenarios
@@ -142,7 +142,7 @@ test "whatever is resumed, refused or broken off, just the bytes that were sent 
 ) {
   set_time_limit(5m)
   with_server(() => {
-    expect put_budget(20_000, 50).status() == 200
+    set_budget(20_000, 50)
     client = if audience is :public { anonymous() } else { new_responder("medic") }
     release("crew", [("map", numbered("map", 30_000))], urgencies.0.name)
     began = look_at(client, "crew")

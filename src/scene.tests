@@ -142,6 +142,17 @@ pub fn put_budget(bytes_per_second: Int, responder_percent: Int) -> Reply {
   staff().put("/budget", body.put("responder_percent", responder_percent).finish())
 }
 
+pub fn set_budget(bytes_per_second: Int, responder_percent: Int) {
+  expect put_budget(bytes_per_second, responder_percent).status() == 200
+}
+
+// A scene on a tenth of the first budget has its crowds and its larger files cut to match, and the
+// scripts in slow/ have the same cases at their full size. The public's piece is 4,375 bytes.
+pub fn set_tenth_budget() { set_budget(125_000, 30) }
+
+// The public's share of that.
+pub const tenth_share = 87_500
+
 // Each client asks for the notice, and reads none of the reply. Their connections are numbered.
 pub fn stall(name: Str, count: Int, first_number: Int = 0) {
   request = "GET /notices/{name} HTTP/1.1\r\nhost: localhost\r\n\r\n"

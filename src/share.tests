@@ -4,15 +4,14 @@ import server/scenarios { Reply, TestClient, anonymous, wait }
 import ./catalog { Urgency }
 import ./scene {
   Arrival, add_edition, allowed_bytes, expect_within, in_browser, new_draft, new_draft_in,
-  new_responder, numbered, publish_draft, put_budget, release, resuming, size_of, staff,
-  staff_routes, stall, steadily, with_key, with_server, with_settings,
+  new_responder, numbered, publish_draft, release, resuming, set_budget, set_tenth_budget, size_of,
+  staff, staff_routes, stall, steadily, tenth_share, with_key, with_server, with_settings,
 }
 
 with scenarios
 
+// This is of a budget of 50,000, with 30% for responders.
 const public_share = 35_000
-
-fn set_small_budget() { expect put_budget(50_000, 30).status() == 200 }
 
 // For `time`, each of `count` clients asks again as soon as it's answered, and then hangs up.
 // Returns the replies in order, with as much of each client's last as had arrived.
@@ -57,7 +56,7 @@ test "ten clients that fetch a short text with long names are within the share" 
   )
 
   with_server(() => {
-    set_small_budget()
+    set_budget(50_000, 30)
     release(name, [(edition, numbered("go", 160))])
     client = if range.is_empty() { anonymous() } else { anonymous().with_header("range", range) }
     arrivals = flood(client, 10, 10s, (asker, _) => asker.get("/notices/{name}"))
@@ -92,7 +91,7 @@ fn notice_bytes(arrivals: [Arrival]) -> Int {
 test "500 clients that ask again at once are within the share, and don't slow a responder" {
   set_time_limit(2m)
   with_server(() => {
-    set_small_budget()
+    set_budget(50_000, 30)
     release_flood()
     medic = new_responder("medic")
     (arrivals, for_medic) = tasks.all(
@@ -120,11 +119,11 @@ test "beside a stalled crowd, those who read are within the share, and a quarter
   (stalled, wanted, since) =
     each(("routine", "critical", 0s), ("routine", "routine", 0s), ("critical", "routine", 10s))
   with_server(() => {
-    expect put_budget(100_000_000_000, 30).status() == 200
+    set_budget(100_000_000_000, 30)
     release("atlas", [("map", numbered("map", 200_000))], stalled)
     release("flood", [("text", numbered("go", 1_500))], wanted)
     stall("atlas", 2_100)
-    set_small_budget()
+    set_budget(50_000, 30)
 
     arrivals = flood(anonymous(), 300, 30s, (client, _) => client.get("/notices/flood"))
     expect_within(public_share, arrivals)
@@ -137,7 +136,7 @@ test "100 clients that repeat a request for a short reply are within the share" 
   set_time_limit(2m)
   status = each(200, 304, 404, 428, 410, 416)
   with_server(() => {
-    set_small_budget()
+    set_budget(50_000, 30)
     release("flood", [("text", numbered("go", 2_000))])
     withdraw("fire")
     tag = anonymous().get("/notices/flood").header("etag")
@@ -163,7 +162,7 @@ test "100 clients that repeat a request for a short reply are within the share" 
 
 test "a flood for a withdrawn notice doesn't keep anyone from a current one" {
   with_server(() => {
-    set_small_budget()
+    set_budget(50_000, 30)
     release("flood", [("text", numbered("go", 2_000))])
     withdraw("fire")
     (_, got) = tasks.all(
@@ -190,7 +189,7 @@ test "replies to other paths and malformed requests are counted, and staff's and
   )
 
   with_server(() => {
-    set_small_budget()
+    set_budget(50_000, 30)
     began = Clock.monotonic()
     replies = tasks.map_index(100, _ => client.get(path))
     expect Clock.monotonic() - began < 50ms
@@ -200,12 +199,11 @@ test "replies to other paths and malformed requests are counted, and staff's and
   })
 }
 
-// This is a tenth of the first budget, and of the crowds in slow/crowds.py.
 test "strangers who try a staff route in a surge are within the share, and don't hold up staff" {
   set_time_limit(2m)
   path = each("/status", "/notices/evac/versions")
   with_server(() => {
-    expect put_budget(125_000, 30).status() == 200
+    set_tenth_budget()
     release("evac", [("text", numbered("go", 2_000))])
     began = Clock.monotonic()
     (notices, strangers, for_staff) = tasks.all(
@@ -214,7 +212,7 @@ test "strangers who try a staff route in a surge are within the share, and don't
       () => steadily(2, 20s, () => staff().with_timeout(10ms).get("/status")),
     )
 
-    allowed = allowed_bytes(87_500, Clock.monotonic() - began)
+    allowed = allowed_bytes(tenth_share, Clock.monotonic() - began)
     expect strangers.all(reply => reply.status() == 401)
     expect for_staff.all(reply => reply.status() == 200)
     expect notices.sum(size_of) + strangers.sum(size_of) <= allowed
@@ -270,11 +268,10 @@ test "while their pages fit in the share, all of the browsers in a surge get one
   })
 }
 
-// This is a tenth of the first budget.
 test "pages leave room for the replies that can't wait" {
   set_time_limit(2m)
   with_server(() => {
-    expect put_budget(125_000, 30).status() == 200
+    set_tenth_budget()
     release("evac", [("text", numbered("go", 2_000))])
     began = Clock.monotonic()
     (browsers, strangers) = tasks.all(
@@ -283,7 +280,7 @@ test "pages leave room for the replies that can't wait" {
     )
 
     expect browsers.sum(size_of) + strangers.sum(size_of)
-      <= allowed_bytes(87_500, Clock.monotonic() - began)
+      <= allowed_bytes(tenth_share, Clock.monotonic() - began)
   })
 }
 
@@ -292,7 +289,7 @@ test "whatever the path and its query, the reply is charged at least its real si
   path = each("//notices/flood", "/notices//flood", "//", "/notices/flood/", "/notices/..", "/a%zz")
   query = each("", "?" + "q".repeat(1_000), "?" + "é".repeat(200))
   with_server(() => {
-    expect put_budget(10_000, 99).status() == 200
+    set_budget(10_000, 99)
     began = Clock.monotonic()
     sent = size_of(anonymous().get("{path}{query}"))
     next = size_of(anonymous().get("/notices/flood"))
@@ -302,7 +299,7 @@ test "whatever the path and its query, the reply is charged at least its real si
 
 test "a flood for other paths leaves no long queue behind it" {
   with_server(() => {
-    set_small_budget()
+    set_budget(50_000, 30)
     for _ in 0..20 {
       _ = tasks.map_index(100, _ => anonymous().get("/favicon.ico"))
     }
@@ -314,7 +311,7 @@ test "a flood for other paths leaves no long queue behind it" {
 
 test "short replies that are waiting don't hold up a shutdown" {
   with_server(() => {
-    expect put_budget(10_000, 99).status() == 200
+    set_budget(10_000, 99)
     since = scenarios.checkpoint()
     _ = tasks.all(
       () => tasks.map_index(20, _ => anonymous().get("/notices/fire")),
@@ -449,8 +446,7 @@ fn Setting.with_notice(self, share: Int, scene: fn(TestClient, Str, Reply)) {
     (path, client) = (@publish(), @caller.client("r".repeat(@name_size)))
     began = client.get(path)
     percent = share / 100
-    expect put_budget(10_000, if @caller is :responder { percent } else { 100 - percent }).status()
-      == 200
+    set_budget(10_000, if @caller is :responder { percent } else { 100 - percent })
     wait(1s)
     scene(client, path, began)
   })
@@ -504,7 +500,7 @@ test "a staff route's reply comes at once, and is charged to the public unless i
   (caller, is_behind_tls) = (each(Caller.all), each(false, true))
   with_settings(if is_behind_tls { ["STET_BEHIND_PROXY=https"] } else { [] }, () => {
     client = caller.client("medic")
-    expect put_budget(10_000, 99).status() == 200
+    set_budget(10_000, 99)
     alone = timed(() => anonymous().get("/notices/fire")).at
     for (method, path) in staff_routes {
       for manner in Manner.all {

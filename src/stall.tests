@@ -2,7 +2,7 @@
 import tasks
 import server/scenarios { anonymous, wait }
 import ./catalog { Urgency }
-import ./scene { new_responder, numbered, put_budget, release, resuming, staff, stall, with_server }
+import ./scene { new_responder, numbered, release, resuming, set_budget, staff, stall, with_server }
 
 with scenarios
 
@@ -16,7 +16,7 @@ fn text() -> Text { numbered("go", 1_500) }
 // On this budget there's never a queue. Each urgency has a notice that's only a map, and one that's
 // only text.
 fn set_up() {
-  expect put_budget(100_000_000_000, 30).status() == 200
+  set_budget(100_000_000_000, 30)
   for urgency in Urgency.all {
     release("{urgency.name}-map", [("map", map())], urgency.name)
     release("{urgency.name}-text", [("text", text())], urgency.name)

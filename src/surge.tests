@@ -1,13 +1,13 @@
 // Scenes in which far more people ask than the budget can serve.
 import tasks
 import server/scenarios { Reply, TestClient, anonymous, kill, set_disk_fault, start, wait }
-import ./scene { new_responder, numbered, put_budget, release, resuming, staff, with_server }
+import ./scene { new_responder, numbered, release, resuming, set_budget, staff, with_server }
 
 with scenarios
 
 // Each audience gets 10,000 bytes a second, which is ten of the texts with their headers.
 fn set_up() {
-  expect put_budget(20_000, 50).status() == 200
+  set_budget(20_000, 50)
   release_flood("old")
 }
 
@@ -157,7 +157,7 @@ test "a steady demand settles on the edition that fits, and a new version keeps 
 test "a larger crowd is spread over more time" {
   with_server(() => {
     set_up()
-    expect put_budget(10_000, 90).status() == 200
+    set_budget(10_000, 90)
     (_, late) = tasks.all(
       () => crowd(100, "/notices/flood"),
       () => {

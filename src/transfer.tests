@@ -1,5 +1,5 @@
 import server/scenarios { Reply, TestClient, anonymous, wait }
-import ./scene { new_responder, numbered, put_budget, release, staff, with_server }
+import ./scene { new_responder, numbered, put_budget, release, set_budget, staff, with_server }
 
 with scenarios
 
@@ -12,7 +12,7 @@ fn timed_get(client: TestClient, path: Str) -> (Reply, Duration) {
 // With its headers, this is 40,000 bytes: 2 s of the responders' share, or 0.5 s of the public's.
 fn set_up() -> Text {
   map = numbered("map", 40_000 - 512)
-  expect put_budget(100_000, 20).status() == 200
+  set_budget(100_000, 20)
   release("flood", [("map", map)])
   map
 }

@@ -2,14 +2,14 @@
 import tasks
 import server/scenarios { Reply, anonymous, wait }
 import ./catalog { Urgency }
-import ./scene { numbered, put_budget, release, resuming, staff, steadily, upload, with_server }
+import ./scene {
+  numbered, release, resuming, set_budget, set_tenth_budget, staff, steadily, upload, with_server,
+}
 
 with scenarios
 
-// This is a tenth of the first budget, and the crowds and the larger files are cut to match.
-// slow/missed.py has the same cases at their full size.
 fn set_up(has_map: Bool) {
-  expect put_budget(125_000, 30).status() == 200
+  set_tenth_budget()
   release("atlas", [("map", numbered("atlas", 3_000_000))], "routine")
   release("evac", [("text", numbered("go", 2_000))])
   if has_map {
@@ -104,7 +104,7 @@ test "a retry time is spread by just the notices that are at least as urgent" {
   set_time_limit(2m)
   (asked, other, is_resume) = (each(Urgency.all), each(Urgency.all), each(false, true))
   with_server(() => {
-    expect put_budget(20_000, 50).status() == 200
+    set_budget(20_000, 50)
     release("evac", [("text", numbered("go", 488))], asked.name)
     release("atlas", [("map", numbered("atlas", 200_000))], other.name)
     began = anonymous().get("/notices/evac")
