@@ -3,8 +3,8 @@ import html
 import tasks
 import server/scenarios { Reply, TestClient, anonymous, wait }
 import ./scene {
-  add_edition, in_browser, new_draft_in, new_responder, numbered, publish_draft, release,
-  release_in, resuming, set_budget, staff, wishing, with_server,
+  add_edition, edition_or_retry, history, in_browser, new_draft_in, new_responder, numbered,
+  publish_draft, release, release_in, resuming, set_budget, staff, wishing, with_server,
 }
 
 with scenarios
@@ -182,7 +182,7 @@ test "a crowd of browsers whose pages are left open all get the notice in their 
 
 // A more urgent crowd lengthens the queue, and one of the reader's editions is itself HTML.
 test "at any load, a browser gets the edition and the language that another client would" {
-  (crowd, edition) = each((0, "map-es"), (8, "page-es"), (15, "text-es"), (60, "none"))
+  (crowd, edition) = each((0, "map-es"), (8, "page-es"), (15, "text-es"), (60, "retry"))
   reader = each(wishing("es"), in_browser(wishing("es")))
   with_server(() => {
     set_budget(20_000, 50)
@@ -206,7 +206,7 @@ test "at any load, a browser gets the edition and the language that another clie
       },
     )
 
-    expect edition == if reply.status() == 503 { "none" } else { reply.header("notice-edition") }
+    expect edition_or_retry(reply) == edition
   })
 }
 
@@ -215,8 +215,7 @@ test "a page counts in the history as any retry time does" {
   while_busy(() => {
     expect client.get("/notices/roads").status() == 503
     wait(40s)
-    history = staff().get("/history")
-    expect history.text_at("entries.0.notice") == "roads"
-    expect history.text_at("entries.0.why").ends_with("and 1 a time to retry.")
+    expect history(["notice"]).last() == "roads"
+    expect history(["why"]).last() is some(why) and why.ends_with("and 1 a time to retry.")
   })
 }

@@ -3,8 +3,8 @@ import tasks
 import server/scenarios { Reply, TestClient, anonymous, wait }
 import ./catalog { Urgency }
 import ./scene {
-  Arrival, expect_within, in_browser, new_draft, numbered, publish_draft, release, resuming,
-  set_budget, set_tenth_budget, staff, tenth_share, upload, with_server,
+  expect_within, in_browser, new_draft, numbered, publish_draft, release, resuming, set_budget,
+  set_tenth_budget, staff, steadily_timed, tenth_share, upload, with_server,
 }
 
 with scenarios
@@ -36,11 +36,7 @@ test "browsers that are waiting when a notice is corrected get the new text or r
     set_up()
     began = Clock.monotonic()
     (arrivals, published_at) = tasks.all(
-      () => tasks.map_index(80 * 25, i => {
-        wait(i * 1s / 80)
-        reply = in_browser(anonymous()).get("/notices/evac")
-        Arrival { at: Clock.monotonic() - began, reply }
-      }),
+      () => steadily_timed(80, 25s, _ => in_browser(anonymous()).get("/notices/evac")),
       () => {
         wait(15s)
         publish_second()
@@ -57,7 +53,7 @@ test "browsers that are waiting when a notice is corrected get the new text or r
     }
 
     expect arrivals.any(each => each.reply.body == second_text())
-    expect_within(tenth_share, arrivals.sorted_by(each => each.at))
+    expect_within(tenth_share, arrivals)
   })
 }
 

@@ -2,8 +2,8 @@
 import tasks
 import server/scenarios { TestClient, anonymous, consistently, kill, start, wait }
 import ./scene {
-  add_edition, new_draft_in, new_responder, publish_draft, release, release_evac, release_in,
-  resuming, set_budget, staff, wishing, with_server,
+  add_edition, history, new_draft_in, new_responder, on_offer, publish_draft, release, release_evac,
+  release_in, resuming, rows, set_budget, staff, wishing, with_server,
 }
 
 with scenarios
@@ -19,21 +19,7 @@ fn after_spanish_surge() {
   wait(3s)
 }
 
-fn on_offer(language: Str, client: TestClient = anonymous()) -> Text {
-  client.call("HEAD", "/notices/evac?lang={language}", "").header("notice-edition")
-}
-
-// Returns these fields of each row of a list in a reply to staff, as JSON without its quotes.
-fn rows(path: Str, list: Str, fields: [Str]) -> List<Text> {
-  reply = staff().get(path)
-  List.filled_by(reply.int_at("{list}.size"), i => {
-    fields.map(field => reply.json_at("{list}.{i}.{field}")).join(" ").replace("\"", "")
-  })
-}
-
-fn history() -> List<Text> {
-  rows("/history", "entries", ["notice", "language", "event", "offered"]).reversed()
-}
+fn moves() -> List<Text> { history(["notice", "language", "event", "offered"]) }
 
 fn status() -> List<Text> {
   rows("/status", "public.notices", ["name", "language", "richest", "offered"])
@@ -43,9 +29,9 @@ test "a surge in one language lowers only that one's ceiling, and a restart keep
   with_server(() => {
     after_spanish_surge()
     for _ in 0..2 {
-      expect history() == ["evac es reduced text-es"]
+      expect moves() == ["evac es reduced text-es"]
       expect status() == ["evac es map-es text-es"]
-      expect on_offer("es") == "text-es" and on_offer("en") == "map-en"
+      expect on_offer("evac?lang=es") == "text-es" and on_offer("evac?lang=en") == "map-en"
       kill()
       start([])
     }
@@ -63,9 +49,9 @@ test "languages that are reduced in the same second each have an entry and a row
     )
 
     wait(3s)
-    expect history()
+    expect moves()
       == ["evac en reduced text-en", "evac es reduced text-es", "flood null reduced text"]
-    expect Set.of(rows("/history", "entries", ["at"])).size == 1
+    expect Set.of(history(["at"])).size == 1
     expect status() == ["evac en map-en text-en", "evac es map-es text-es", "flood null map text"]
     expect rows("/status", "public.notices", ["requests.richest"]) == ["30", "30", "30"]
   })
@@ -76,7 +62,7 @@ test "a request counts at its own language's sizes" {
     release_in("en", "evac", [("map-en", 3_000_000), ("map-es", 800_000), ("text-es", 2_300)])
     thirty_ask(wishing("es"))
     wait(3s)
-    expect history() == [] and status() == ["evac es map-es map-es"]
+    expect moves() == [] and status() == ["evac es map-es map-es"]
   })
 }
 
@@ -90,7 +76,7 @@ test "ceilings carry over to a new version by language" {
       ("text-es", 10),
     ])
     for _ in 0..2 {
-      expect on_offer("es") == "text-es" and on_offer("en") == "map-en"
+      expect on_offer("evac?lang=es") == "text-es" and on_offer("evac?lang=en") == "map-en"
       wait(2s)
     }
   })
@@ -111,7 +97,7 @@ test "resumes of a language that's gone still count, at the notice's urgency" {
 
     _ = medic.with_header("range", "bytes=0-0").get("/notices/evac")
     wait(2s)
-    expect on_offer("en", medic) == "text-en"
+    expect on_offer("evac?lang=en", medic) == "text-en"
   })
 }
 
@@ -121,21 +107,25 @@ test "a translation that arrives in a surge starts at its text, for that audienc
     after_spanish_surge()
     add_edition("evac", 1, "text-vi", 2_500)
     add_edition("evac", 1, "map-vi", 3_000_000)
-    expect on_offer("vi") == "text-vi" and on_offer("vi", new_responder("medic")) == "map-vi"
+    expect on_offer("evac?lang=vi") == "text-vi"
+      and on_offer("evac?lang=vi", new_responder("medic")) == "map-vi"
     if restarts_after < forever {
       wait(restarts_after)
       kill()
       start([])
     }
 
-    expect consistently(13s, () => on_offer("vi") == "text-vi" and on_offer("en") == "map-en")
+    expect consistently(
+      13s,
+      () => on_offer("evac?lang=vi") == "text-vi" and on_offer("evac?lang=en") == "map-en",
+    )
     expect status() == ["evac es map-es text-es", "evac vi map-vi text-vi"]
     wait(7s)
-    expect on_offer("vi") == "map-vi"
+    expect on_offer("evac?lang=vi") == "map-vi"
 
     // A restart forgets the Spanish requests, so then that map comes back too.
     spanish: List<Text> = if restarts_after < forever { ["evac es restored map-es"] } else { [] }
-    expect history() == ["evac es reduced text-es"] + spanish + ["evac vi restored map-vi"]
+    expect moves() == ["evac es reduced text-es"] + spanish + ["evac vi restored map-vi"]
   })
 }
 
@@ -212,7 +202,7 @@ test "through any changes, a language keeps its ceiling or starts under the lowe
       )
       languages = next
       for language in languages {
-        expect on_offer(language)
+        expect on_offer("evac?lang={language}")
           == if held.has(language) { "text-{language}" } else { "map-{language}" }
       }
     }

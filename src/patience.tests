@@ -4,7 +4,7 @@ import server/scenarios { Reply, TestClient, anonymous, wait }
 import ./catalog { Urgency }
 import ./scene {
   Arrival, expect_within, in_browser, numbered, release, release_in, set_budget, set_tenth_budget,
-  size_of, steadily, tenth_share, with_server,
+  size_of, steadily, steadily_timed, tenth_share, with_server,
 }
 
 with scenarios
@@ -34,7 +34,7 @@ fn surge(
     arrivals
   })
 
-  by_person.flat_map(arrivals => arrivals).sorted_by(arrival => arrival.at)
+  by_person.flat_map(arrivals => arrivals)
 }
 
 fn whole_bytes(text: Str, arrivals: [Arrival], from: Duration, until: Duration) -> Int {
@@ -101,6 +101,12 @@ type Milliseconds = Int where 1 <= it <= 5_000
 // What half of a crowd does, while the other half waits 5 s for the notice.
 type Others = wait_too | ask_for_missing | hang_up_at_once | give_up(Milliseconds)
 
+// What the person with this number does. The two halves are mixed unevenly, so that neither always
+// arrives just as a gap opens.
+fn Others.or_waiting(self, number: Int) -> Others {
+  if number * number / 7 % 2 == 0 { :wait_too } else { self }
+}
+
 // The library misses some hang-ups in the first 2 ms, while a simulation delays the request's
 // start. Those can't be told from readers, so they're left to `give_up`.
 fn Others.ask(self, client: TestClient) -> Reply {
@@ -126,20 +132,14 @@ test "whatever others do, those who wait 5 s get a quarter of the share" (
     text = numbered("go", size)
     release("evac", [("text", text)], urgency.name)
     client = if is_browser { in_browser(anonymous()) } else { anonymous() }
-    began = Clock.monotonic()
-    results = tasks.map_index(60 * 30, i => {
-      wait(i * 1s / 60)
+    arrivals = steadily_timed(60, 30s, i => others.or_waiting(i).ask(client))
+    expect_within(small_share, arrivals.filter(each => not each.reply.header_text.is_empty()))
 
-      // The two halves are mixed unevenly, so that neither always arrives just as a gap opens.
-      does: Others = if i * i / 7 % 2 == 0 { :wait_too } else { others }
-      reply = does.ask(client)
-      (does, Arrival { at: Clock.monotonic() - began, reply })
-    })
+    var waited = List<Arrival>()
+    for i, arrival in arrivals {
+      if others.or_waiting(i) is :wait_too { waited.push(arrival) }
+    }
 
-    arrivals = results.map(result => result.1).filter(each => not each.reply.header_text.is_empty())
-    expect_within(small_share, arrivals.sorted_by(arrival => arrival.at))
-
-    waited = results.filter_map(((does, arrival)) => if does is :wait_too { arrival } else { none })
     for from in [5s, 10s, 15s, 20s] {
       expect whole_bytes(text, waited, from, from + 10s)
         >= small_share * 10 / if others is :give_up(_) { 8 } else { 4 }

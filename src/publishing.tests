@@ -1,7 +1,7 @@
 import tasks
 import server/scenarios { anonymous, kill, power_loss, start }
 import ./scene {
-  new_draft, new_draft_in, publish_draft, release, staff, upload, upload_in, with_server,
+  new_draft, new_draft_in, publish_draft, release, rows, staff, upload, upload_in, with_server,
 }
 
 with scenarios
@@ -80,10 +80,7 @@ test "of two uploads under one name at once, only one is kept" {
   })
 }
 
-fn statuses_of(name: Str) -> List<Text> {
-  listed = staff().get("/notices/{name}/versions")
-  List.filled_by(listed.int_at("versions.size"), i => listed.text_at("versions.{i}.status"))
-}
+fn statuses_of(name: Str) -> List<Text> { rows("/notices/{name}/versions", "versions", ["status"]) }
 
 test "publishing supersedes the last version, and can't be turned back" {
   with_server(() => {

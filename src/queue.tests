@@ -2,7 +2,7 @@
 import tasks
 import server/scenarios { anonymous, wait }
 import ./catalog { Urgency }
-import ./scene { numbered, release, set_budget, stall, with_server }
+import ./scene { numbered, release, set_budget, stall, steadily, with_server }
 
 with scenarios
 
@@ -96,10 +96,7 @@ test "a crowd for the list doesn't keep people from a notice that's on it" {
     set_budget(50_000, 30)
     for i in 0..20 { release("zone-{i}", [("text", "Leave now")], "important") }
     (_, reply) = tasks.all(
-      () => tasks.map_index(400, i => {
-        wait(i * 25ms)
-        anonymous().get("/notices")
-      }),
+      () => steadily(40, 10s, () => anonymous().get("/notices")),
       () => {
         wait(8s)
         anonymous().get("/notices/zone-1")

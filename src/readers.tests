@@ -2,8 +2,8 @@
 import tasks
 import server/scenarios { Reply, anonymous, kill, start, wait }
 import ./scene {
-  add_edition, get_past_correction, new_draft_in, numbered, publish_draft, release, release_evac,
-  release_in, resuming, set_budget, staff, wishing, with_server,
+  add_edition, edition_or_retry, get_past_correction, new_draft_in, numbered, publish_draft,
+  release, release_evac, release_in, resuming, set_budget, staff, wishing, with_server,
 }
 
 with scenarios
@@ -97,13 +97,7 @@ test "in a crowd, a reader steps down within their language, and then gets a ret
     set_budget(20_000, 50)
     release_in("en", "evac", [("text-en", 100), ("map-vi", 30_000), ("leaflet-vi", 4_000)])
     replies = tasks.map_index(120, _ => wishing("vi, en").get("/notices/evac"))
-    outcomes = replies.map(reply => if reply.status() == 503 {
-      "retry"
-    } else {
-      reply.header("notice-edition")
-    })
-
-    expect Set.of(outcomes) == Set.of(["map-vi", "leaflet-vi", "retry"])
+    expect Set.of(replies.map(edition_or_retry)) == Set.of(["map-vi", "leaflet-vi", "retry"])
   })
 }
 

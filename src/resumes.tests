@@ -4,7 +4,8 @@ import server/scenarios { Reply, TestClient, anonymous, wait }
 import ./budget { Audience }
 import ./catalog { Urgency }
 import ./scene {
-  new_responder, numbered, release, resuming, set_budget, size_of, staff, with_server,
+  history, look_at, new_responder, numbered, on_offer, release, resuming, set_budget, size_of,
+  staff, with_server,
 }
 
 with scenarios
@@ -15,27 +16,16 @@ fn release_map(name: Str, urgency: Str = "critical") {
   release(name, [("map", map()), ("text", numbered("go", 2_000))], urgency)
 }
 
-// A HEAD names the edition on offer and its tag, and isn't demand.
-fn look_at(client: TestClient, name: Str) -> Reply { client.call("HEAD", "/notices/{name}", "") }
-
-fn on_offer(client: TestClient, name: Str) -> Text {
-  look_at(client, name).header("notice-edition")
-}
-
-// Returns the reason for each reduction in the history, newest first.
+// Returns the reason for each reduction in the history.
 fn reductions() -> List<Text> {
-  listed = staff().get("/history")
-  List
-    .filled_by(listed.int_at("entries.size"), i => "entries.{i}")
-    .filter(entry => listed.text_at("{entry}.event") == "reduced")
-    .map(entry => listed.text_at("{entry}.why"))
+  history(["event", "why"]).filter_map(entry => copy try entry.strip_prefix("reduced "))
 }
 
 test "four one-byte resumes of a map show in the status, and cost nobody the map" {
   with_server(() => {
     release_map("crew")
     medic = new_responder("medic")
-    client = resuming(medic, look_at(medic, "crew"), "5-5")
+    client = resuming(medic, look_at("crew", medic), "5-5")
     for _ in 0..4 { expect client.get("/notices/crew").status() == 206 }
     wait(3s)
 
@@ -50,7 +40,7 @@ test "a crew that has to resume after every 300,000 bytes costs nobody the map" 
   with_server(() => {
     release_map("crew")
     medic = new_responder("medic").with_timeout(850ms)
-    began = look_at(medic, "crew")
+    began = look_at("crew", medic)
     var got = copy medic.get("/notices/crew").body.first_bytes(300_000)
     while got.size < 3_000_000 {
       got.add(resuming(medic, began, "{got.size}-").get("/notices/crew").body.first_bytes(300_000))
@@ -66,7 +56,7 @@ test "a crew that has to resume after every 300,000 bytes costs nobody the map" 
 // and is given a third.
 fn beside_resumes(time: Duration, scene: concurrent fn(TestClient)) {
   medic = new_responder("medic")
-  client = resuming(medic, look_at(medic, "crew"), "1-")
+  client = resuming(medic, look_at("crew", medic), "1-")
   until = Clock.monotonic() + time
   _ = tasks.all(
     () => tasks.map_index(2, _ => {
@@ -92,7 +82,7 @@ test "resumes that fill the share take the map from new downloads, and the histo
       taken = why.cut_text("Resumes of notices at least this urgent took ").1?.cut(' ').0
       expect taken?.replace(",", "").to_int() is some(bytes) and 11_100_000 <= bytes <= 11_300_000
       for _ in 0..80 {
-        expect on_offer(engine, "crew") == "text"
+        expect on_offer("crew", engine) == "text"
         wait(1s)
       }
     })
@@ -106,7 +96,7 @@ test "resumes of a routine notice that fill the share don't lower a critical one
     release_map("flood")
     beside_resumes(70s, engine => {
       expect engine.get("/notices/flood").body == map()
-      expect on_offer(engine, "flood") == "map" and reductions() == []
+      expect on_offer("flood", engine) == "map" and reductions() == []
     })
   })
 }
@@ -145,7 +135,7 @@ test "whatever is resumed, refused or broken off, just the bytes that were sent 
     set_budget(20_000, 50)
     client = if audience is :public { anonymous() } else { new_responder("medic") }
     release("crew", [("map", numbered("map", 30_000))], urgencies.0.name)
-    began = look_at(client, "crew")
+    began = look_at("crew", client)
     if fate is not :current { release("crew", [("text", "Go")], urgencies.0.name) }
     if fate is :withdrawn { _ = staff().delete("/notices/crew/versions/2") }
     sent = bursts.flat_map(burst => burst.send(client, began))

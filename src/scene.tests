@@ -124,6 +124,30 @@ pub fn get_past_correction(client: TestClient, path: Str) -> Reply {
   if reply.status() == 503 { client.get(path) } else { reply }
 }
 
+// A HEAD names the edition on offer and its tag, and isn't demand. `name` may have a query.
+pub fn look_at(name: Str, client: TestClient = anonymous()) -> Reply {
+  client.call("HEAD", "/notices/{name}", "")
+}
+
+pub fn edition_or_retry(reply: Reply) -> Text {
+  if reply.status() == 503 { "retry" } else { reply.header("notice-edition") }
+}
+
+pub fn on_offer(name: Str, client: TestClient = anonymous()) -> Text {
+  edition_or_retry(look_at(name, client))
+}
+
+// Returns these fields of each row of a list in a reply to staff, as JSON without its quotes.
+pub fn rows(path: Str, list: Str, fields: [Str]) -> List<Text> {
+  reply = staff().get(path)
+  List.filled_by(reply.int_at("{list}.size"), i => {
+    fields.map(field => reply.json_at("{list}.{i}.{field}")).join(" ").replace("\"", "")
+  })
+}
+
+// Oldest first.
+pub fn history(fields: [Str]) -> List<Text> { rows("/history", "entries", fields).reversed() }
+
 // Returns a file of `size` bytes that doesn't repeat itself, so a piece out of place shows.
 pub fn numbered(word: Str, size: Int) -> Text {
   var text = ""
@@ -160,13 +184,32 @@ pub fn stall(name: Str, count: Int, first_number: Int = 0) {
   wait(1s)
 }
 
-// Calls `ask` this many times a second, without waiting for the replies, and returns them all.
-pub fn steadily(per_second: Int, time: Duration, ask: concurrent fn() -> Reply) -> List<Reply> {
+// `at` is the time since the first request.
+pub data Arrival { at: Duration, reply: Reply }
+
+pub fn timed(ask: fn() -> Reply) -> Arrival {
+  began = Clock.monotonic()
+  reply = ask()
+  Arrival { at: Clock.monotonic() - began, reply }
+}
+
+// Calls `ask` this many times a second, without waiting for the replies, and returns them all in
+// the order that they were asked for. It's given each call's number.
+pub fn steadily_timed(
+  per_second: Int,
+  time: Duration,
+  ask: concurrent fn(Int) -> Reply,
+) -> List<Arrival> {
   began = Clock.monotonic()
   tasks.map_index(per_second * time.seconds(), i => {
     wait(began + i * 1s / per_second - Clock.monotonic())
-    ask()
+    reply = ask(i)
+    Arrival { at: Clock.monotonic() - began, reply }
   })
+}
+
+pub fn steadily(per_second: Int, time: Duration, ask: concurrent fn() -> Reply) -> List<Reply> {
+  steadily_timed(per_second, time, _ => ask()).map(arrival => arrival.reply)
 }
 
 // `header_text` has the status line, but not the two line breaks that end the headers.
@@ -177,12 +220,9 @@ pub fn allowed_bytes(rate: Int, time: Duration) -> Int {
   (time + 100ms).micros() * rate / 1_000_000
 }
 
-// `at` is the time since the first request.
-pub data Arrival { at: Duration, reply: Reply }
-
 pub fn expect_within(share: Int, arrivals: [Arrival]) {
   var total = 0
-  for arrival in arrivals {
+  for arrival in arrivals.sorted_by(each => each.at) {
     total += size_of(arrival.reply)
     expect total <= allowed_bytes(share, arrival.at)
   }

@@ -5,7 +5,8 @@ import ./catalog { Urgency }
 import ./scene {
   Arrival, add_edition, allowed_bytes, expect_within, in_browser, new_draft, new_draft_in,
   new_responder, numbered, publish_draft, release, resuming, set_budget, set_tenth_budget, size_of,
-  staff, staff_routes, stall, steadily, tenth_share, with_key, with_server, with_settings,
+  staff, staff_routes, stall, steadily, steadily_timed, tenth_share, timed, with_key, with_server,
+  with_settings,
 }
 
 with scenarios
@@ -14,7 +15,7 @@ with scenarios
 const public_share = 35_000
 
 // For `time`, each of `count` clients asks again as soon as it's answered, and then hangs up.
-// Returns the replies in order, with as much of each client's last as had arrived.
+// Returns the replies, with as much of each client's last as had arrived.
 fn flood(
   client: TestClient,
   count: Int,
@@ -37,7 +38,7 @@ fn flood(
     arrivals
   })
 
-  by_client.flat_map(arrivals => arrivals).sorted_by(arrival => arrival.at)
+  by_client.flat_map(arrivals => arrivals)
 }
 
 fn whole_replies(arrivals: [Arrival]) -> List<Reply> {
@@ -72,12 +73,6 @@ fn release_flood() {
 fn withdraw(name: Str) {
   release(name, [("text", "Go")])
   expect staff().delete("/notices/{name}/versions/1").status() == 204
-}
-
-fn timed(ask: fn() -> Reply) -> Arrival {
-  began = Clock.monotonic()
-  reply = ask()
-  Arrival { at: Clock.monotonic() - began, reply }
 }
 
 // Returns the bytes of the replies that carried an edition.
@@ -236,14 +231,8 @@ test "2,800 browsers a second are within the share, and each retries by itself" 
   title = each("Go now", longest_title[..])
   with_server(() => {
     release_titled(title)
-    began = Clock.monotonic()
-    arrivals = tasks.map_index(2_800 * 2, i => {
-      wait(i * 1s / 2_800)
-      reply = in_browser(anonymous()).get("/notices/evac")
-      Arrival { at: Clock.monotonic() - began, reply }
-    })
-
-    expect_within(875_000, arrivals.sorted_by(arrival => arrival.at))
+    arrivals = steadily_timed(2_800, 2s, _ => in_browser(anonymous()).get("/notices/evac"))
+    expect_within(875_000, arrivals)
     expect notice_bytes(arrivals) >= 875_000 * 2 / 4
 
     refused = arrivals.map(each => each.reply).filter(reply => reply.status() != 200)

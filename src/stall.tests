@@ -2,7 +2,9 @@
 import tasks
 import server/scenarios { anonymous, wait }
 import ./catalog { Urgency }
-import ./scene { new_responder, numbered, release, resuming, set_budget, staff, stall, with_server }
+import ./scene {
+  history, new_responder, numbered, release, resuming, set_budget, staff, stall, with_server,
+}
 
 with scenarios
 
@@ -110,11 +112,10 @@ test "the status and the history blame open downloads, and not a queue" {
       == `{"richest":1,"lighter_for_demand":0,"lighter_for_queue":0,"lighter_for_streams":3,`
         + `"resumed":0,"told_to_retry":2,"retry_for_streams":2}`
     wait(30s)
-    history = staff().get("/history")
-    expect history.int_at("entries.size") == 1
-    expect history.text_at("entries.0.why")
-      == "In 30 s, too many open downloads gave 3 a lighter edition than was on offer, "
-        + "and 2 a time to retry."
+    expect history(["why"]) == [
+      "In 30 s, too many open downloads gave 3 a lighter edition than was on offer, "
+        + "and 2 a time to retry.",
+    ]
   })
 }
 

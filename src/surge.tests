@@ -1,7 +1,10 @@
 // Scenes in which far more people ask than the budget can serve.
 import tasks
 import server/scenarios { Reply, TestClient, anonymous, kill, set_disk_fault, start, wait }
-import ./scene { new_responder, numbered, release, resuming, set_budget, staff, with_server }
+import ./scene {
+  edition_or_retry, history, new_responder, numbered, on_offer, release, resuming, set_budget,
+  staff, with_server,
+}
 
 with scenarios
 
@@ -21,10 +24,6 @@ fn release_flood(word: Str) {
 
 fn crowd(size: Int, path: Str) -> List<Reply> { tasks.map_index(size, _ => anonymous().get(path)) }
 
-fn outcome(reply: Reply) -> Text {
-  if reply.status() == 503 { "retry" } else { reply.header("notice-edition") }
-}
-
 test "a sudden crowd gets lighter editions and then retry times, and a responder gets the map" {
   with_server(() => {
     set_up()
@@ -37,8 +36,8 @@ test "a sudden crowd gets lighter editions and then retry times, and a responder
       },
     )
 
-    expect outcome(for_medic) == "map"
-    expect Set.of(replies.map(outcome)) == Set.of(["map", "leaflet", "text", "retry"])
+    expect edition_or_retry(for_medic) == "map"
+    expect Set.of(replies.map(edition_or_retry)) == Set.of(["map", "leaflet", "text", "retry"])
     delays = replies
       .filter(reply => reply.status() == 503)
       .map(reply => reply.header("retry-after").to_int())
@@ -116,9 +115,6 @@ test "a resume queues no higher than its notice now ranks" {
   })
 }
 
-// A HEAD shows the edition on offer, and doesn't add to the demand.
-fn on_offer(client: TestClient) -> Text { outcome(client.call("HEAD", "/notices/flood", "")) }
-
 test "after a surge the editions come back one at a time, and responders never lost theirs" {
   with_server(() => {
     set_up()
@@ -135,7 +131,7 @@ test "after a surge the editions come back one at a time, and responders never l
       (62s, "map"),
     ] {
       wait(began + at - Clock.monotonic())
-      expect on_offer(anonymous()) == edition and on_offer(medic) == "map"
+      expect on_offer("flood") == edition and on_offer("flood", medic) == "map"
     }
   })
 }
@@ -176,8 +172,8 @@ test "a larger crowd is spread over more time" {
 test "the status shows what's on offer, and how each recent request was answered" {
   with_server(() => {
     set_up()
-    outcomes = crowd(120, "/notices/flood").map(outcome)
-    expect outcome(anonymous().get("/notices/flood")) == "text"
+    outcomes = crowd(120, "/notices/flood").map(edition_or_retry)
+    expect edition_or_retry(anonymous().get("/notices/flood")) == "text"
     wait(1s)
 
     status = staff().get("/status")
@@ -199,14 +195,6 @@ test "the status shows what's on offer, and how each recent request was answered
   })
 }
 
-// Oldest first.
-fn history_field(field: Str) -> List<Text> {
-  listed = staff().get("/history")
-  List
-    .filled_by(listed.int_at("entries.size"), i => listed.text_at("entries.{i}.{field}"))
-    .reversed()
-}
-
 test "the history says what was reduced and why, and outlasts a crash" {
   with_server(() => {
     set_up()
@@ -215,9 +203,9 @@ test "the history says what was reduced and why, and outlasts a crash" {
     kill()
     start([])
 
-    expect history_field("event") == ["reduced", "crowded", "restored", "restored"]
-    expect history_field("offered") == ["text", "text", "leaflet", "map"]
-    why = history_field("why")
+    expect history(["event"]) == ["reduced", "crowded", "restored", "restored"]
+    expect history(["offered"]) == ["text", "text", "leaflet", "map"]
+    why = history(["why"])
     expect why[0]
       == "At 120 requests in 30 s, map takes 122,048 bytes/s. "
         + "The share is 10,000 bytes/s, and other notices take 0."
@@ -234,12 +222,12 @@ test "with a full disk it still steps down, and saves the history once there's r
     began = Clock.monotonic()
     _ = crowd(120, "/notices/flood")
     wait(2s)
-    expect on_offer(anonymous()) == "text" and history_field("event").is_empty()
+    expect on_offer("flood") == "text" and history(["event"]).is_empty()
 
     // The first restoration is due at 45 s.
     set_disk_fault(:ok)
     wait(began + 44s - Clock.monotonic())
-    expect history_field("event") == ["reduced", "crowded"]
+    expect history(["event"]) == ["reduced", "crowded"]
   })
 }
 
@@ -250,7 +238,7 @@ test "a restart keeps the ceilings, and they still rise a step at a time" {
     for edition in ["text", "leaflet", "map"] {
       kill()
       start([])
-      expect on_offer(anonymous()) == edition
+      expect on_offer("flood") == edition
       wait(18s)
     }
   })
@@ -265,7 +253,7 @@ test "a withdrawn notice's ceiling doesn't come back at a restart" {
     release_flood("new")
     kill()
     start([])
-    expect on_offer(anonymous()) == "map"
+    expect on_offer("flood") == "map"
   })
 }
 
@@ -293,13 +281,13 @@ test "whatever came before, a restart doesn't change what's on offer" (steps: St
     }
 
     var offered = ""
-    while offered != on_offer(anonymous()) {
-      offered = on_offer(anonymous())
+    while offered != on_offer("flood") {
+      offered = on_offer("flood")
       wait(2s)
     }
 
     kill()
     start([])
-    expect on_offer(anonymous()) == offered
+    expect on_offer("flood") == offered
   })
 }

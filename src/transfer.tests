@@ -1,13 +1,9 @@
 import server/scenarios { Reply, TestClient, anonymous, wait }
-import ./scene { new_responder, numbered, put_budget, release, set_budget, staff, with_server }
+import ./scene {
+  new_responder, numbered, put_budget, release, set_budget, staff, timed, with_server,
+}
 
 with scenarios
-
-fn timed_get(client: TestClient, path: Str) -> (Reply, Duration) {
-  began = Clock.monotonic()
-  reply = client.get(path)
-  (reply, Clock.monotonic() - began)
-}
 
 // With its headers, this is 40,000 bytes: 2 s of the responders' share, or 0.5 s of the public's.
 fn set_up() -> Text {
@@ -21,17 +17,16 @@ test "a crowd gets its own share and no more, and doesn't slow a responder" {
   with_server(() => {
     map = set_up()
     medic = new_responder("medic")
-    (_, alone) = timed_get(medic, "/notices/flood")
-    expect 1900ms <= alone <= 2s
+    expect 1900ms <= timed(() => medic.get("/notices/flood")).at <= 2s
     wait(1s)
 
-    results = tasks.map_index(
-      11,
-      i => timed_get(if i == 10 { medic } else { anonymous() }, "/notices/flood"),
-    )
-    expect results.all(((reply, _)) => reply.body == map)
-    expect 1900ms <= results[10].1 <= 2s and results[10].0.header("notice-share") == "responders"
-    expect results[..10].map(((_, took)) => took).max() is some(slowest) and 4900ms <= slowest <= 5s
+    got = tasks.map_index(11, i => {
+      timed(() => (if i == 10 { medic } else { anonymous() }).get("/notices/flood"))
+    })
+
+    expect got.all(each => each.reply.body == map)
+    expect 1900ms <= got[10].at <= 2s and got[10].reply.header("notice-share") == "responders"
+    expect got[..10].map(each => each.at).max() is some(slowest) and 4900ms <= slowest <= 5s
   })
 }
 
@@ -47,15 +42,16 @@ test "staff and a wrong key download as the public" {
 test "a new budget applies to a download that's under way" {
   with_server(() => {
     map = set_up()
-    ((reply, took), _) = tasks.all(
-      () => timed_get(new_responder("medic"), "/notices/flood"),
+    medic = new_responder("medic")
+    (got, _) = tasks.all(
+      () => timed(() => medic.get("/notices/flood")),
       () => {
         wait(1s)
         put_budget(10_000, 20)
       },
     )
 
-    expect reply.body == map and 9s <= took <= 11s
+    expect got.reply.body == map and 9s <= got.at <= 11s
   })
 }
 

@@ -3,7 +3,8 @@ import tasks
 import server/scenarios { Reply, anonymous, wait }
 import ./catalog { Urgency }
 import ./scene {
-  numbered, release, resuming, set_budget, set_tenth_budget, staff, steadily, upload, with_server,
+  history, numbered, release, resuming, set_budget, set_tenth_budget, staff, steadily, upload,
+  with_server,
 }
 
 with scenarios
@@ -74,13 +75,11 @@ test "the history leaves a less urgent atlas out of what other notices take" {
     }
 
     wait(3s)
-    history = staff().get("/history")
-    expect history.int_at("entries.size") == 1
-    expect ["notice", "event", "offered"].map(field => history.text_at("entries.0.{field}"))
-      == ["evac", "reduced", "text"]
-    expect history.text_at("entries.0.why")
-      == "At 1 request in 30 s, map takes 1,000,017 bytes/s. "
-        + "The share is 875,000 bytes/s, and other notices take {taken}."
+    expect history(["notice", "event", "offered"]) == ["evac reduced text"]
+    expect history(["why"]) == [
+      "At 1 request in 30 s, map takes 1,000,017 bytes/s. "
+        + "The share is 875,000 bytes/s, and other notices take {taken}.",
+    ]
   })
 }
 
