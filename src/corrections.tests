@@ -3,8 +3,8 @@ import tasks
 import server/scenarios { Reply, TestClient, anonymous, wait }
 import ./catalog { Urgency }
 import ./scene {
-  expect_within, in_browser, new_draft, numbered, publish_draft, release, resuming, set_budget,
-  set_tenth_budget, staff, steadily_timed, tenth_share, upload, with_server,
+  expect_within, in_browser, is_page, new_draft, numbered, publish_draft, release, resuming,
+  set_budget, set_tenth_budget, staff, steadily_timed, tenth_share, upload, with_server,
 }
 
 with scenarios
@@ -77,7 +77,7 @@ test "a browser that's waiting when a new version comes gets the retry page" {
   with_server(() => {
     set_up()
     reply = changed_while_waiting(in_browser(anonymous()), publish_second)
-    expect refreshes(reply) and reply.body.contains("Keep this page open")
+    expect refreshes(reply) and is_page(reply)
   })
 }
 
@@ -102,7 +102,7 @@ test "that page has the new title, and the status counts the request once, as it
       expect_one_request_as_richest()
     })
 
-    expect refreshes(reply) and reply.body.contains("Keep this page open")
+    expect refreshes(reply) and is_page(reply)
     expect reply.body.contains("Leave now") and not reply.body.contains("Stay home")
     wait(2s)
     expect_one_request_as_richest()

@@ -1,6 +1,6 @@
 // Scenes in which the languages of one notice share the link.
 import tasks
-import server/scenarios { TestClient, anonymous, consistently, kill, start, wait }
+import server/scenarios { TestClient, consistently, kill, start, wait }
 import ./scene {
   add_edition, history, new_draft_in, new_responder, on_offer, publish_draft, release, release_evac,
   release_in, resuming, rows, set_budget, staff, wishing, with_server,

@@ -118,6 +118,8 @@ pub fn in_browser(client: TestClient) -> TestClient {
   client.with_header("accept", "text/html,application/xhtml+xml,application/xml;q=0.9,*/*;q=0.8")
 }
 
+pub fn is_page(reply: Reply) -> Bool { reply.body.contains("Keep this page open") }
+
 // For a download that races with one new version, which may cost it one retry.
 pub fn get_past_correction(client: TestClient, path: Str) -> Reply {
   reply = client.get(path)
@@ -214,6 +216,14 @@ pub fn steadily(per_second: Int, time: Duration, ask: concurrent fn() -> Reply) 
 
 // `header_text` has the status line, but not the two line breaks that end the headers.
 pub fn size_of(reply: Reply) -> Int { reply.header_text.size + 4 + reply.bytes().size }
+
+// Returns the bytes of the replies that carried an edition.
+pub fn notice_bytes(arrivals: [Arrival]) -> Int {
+  arrivals
+    .map(each => each.reply)
+    .filter(reply => reply.header_text.contains("notice-edition:") and not reply.body.is_empty())
+    .sum(size_of)
+}
 
 // The most that `rate` allows in this time, with the credit of 0.1 s.
 pub fn allowed_bytes(rate: Int, time: Duration) -> Int {

@@ -1,6 +1,6 @@
 // Scenes in which far more people ask than the budget can serve.
 import tasks
-import server/scenarios { Reply, TestClient, anonymous, kill, set_disk_fault, start, wait }
+import server/scenarios { Reply, anonymous, kill, set_disk_fault, start, wait }
 import ./scene {
   edition_or_retry, history, new_responder, numbered, on_offer, release, resuming, set_budget,
   staff, with_server,

@@ -1,4 +1,4 @@
-import server/scenarios { Reply, TestClient, anonymous, wait }
+import server/scenarios { anonymous, wait }
 import ./scene {
   new_responder, numbered, put_budget, release, set_budget, staff, timed, with_server,
 }

@@ -1,5 +1,5 @@
 // How many bytes a reply takes on the link. The library adds headers as it sends, and doesn't say
-// which, so this allows for each that it may add. src/share.tests compares the result with the
+// which, so this allows for each that it may add. src/charges.tests compares the result with the
 // bytes that arrive.
 import error
 import server/http { Request, Response }
