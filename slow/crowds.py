@@ -4,30 +4,19 @@
 Run it in an empty folder, with PROGRAM naming the built server and PORT a free port.
 """
 import asyncio
-import contextlib
 import os
 import sys
 import time
 
 sys.dont_write_bytecode = True
 sys.path.append(os.path.join(os.path.dirname(__file__), "../test"))
-from load import as_staff, release, start, translate
-from surge import Crowd, prepare_for_crowd
-
-SHARE = 875_000
+from helpers.crowd import FIRST_SHARE, Crowd, prepare_for_crowd
+from helpers.server import as_staff, release, running_afresh, translate
 
 
-@contextlib.contextmanager
-def server_with(sizes, urgency="critical"):
-    server = start(DATA=f"data-{time.monotonic_ns()}", STET_MEMORY="1G")
-    try:
-        for name, size in sizes.items():
-            release(name, {"only": os.urandom(size)})
-            as_staff("PATCH", f"/notices/{name}/versions/1", {"urgency": urgency})
-        yield
-    finally:
-        server.kill()
-        server.wait()
+def release_sized(sizes, urgency="critical"):
+    for name, size in sizes.items():
+        release(name, {"only": os.urandom(size)}, urgency=urgency)
 
 
 def release_in_languages(en, es, vi):
@@ -36,34 +25,24 @@ def release_in_languages(en, es, vi):
     translate("evac", vi, {"list-vi": os.urandom(60_000)})
 
 
-async def steadily(crowd, path, per_second, since, until):
-    """Each person asks once. Returns their tasks, which may not have ended."""
-    people = []
-    for number in range(per_second * (until - since)):
-        if (early := since + number / per_second - crowd.elapsed()) > 0:
-            await asyncio.sleep(early)
-        people.append(asyncio.create_task(crowd.ask_once(path)))
-    return people
-
-
 async def crowd_and_others(per_second, wanted, other, language=None):
     """Returns how many of the 100 got all of their notice, and the crowd's part of the share."""
-    crowd, others = Crowd(SHARE), Crowd(SHARE)
+    crowd, others = Crowd(), Crowd()
     people, few = await asyncio.gather(
-        steadily(crowd, f"/notices/{wanted}", per_second, 0, 60),
-        steadily(others, f"/notices/{other}", 2, 10, 60),
+        crowd.steadily(per_second, 0, 60, lambda: crowd.ask_once(f"/notices/{wanted}")),
+        others.steadily(2, 10, 60, lambda: others.ask_once(f"/notices/{other}")),
     )
-    assert crowd.total + others.total <= SHARE * (crowd.elapsed() + 0.1)
-    part = crowd.notice_bytes / (SHARE * crowd.elapsed())
+    assert crowd.total + others.total <= FIRST_SHARE * (crowd.elapsed() + 0.1)
+    part = crowd.notice_bytes / (FIRST_SHARE * crowd.elapsed())
     await asyncio.gather(*few)
-    assert others.languages <= {language} and others.statuses <= {"200", "503"}
+    assert others.languages <= {language} and others.statuses <= {200, 503}
     assert not [each for each in people if each.done() and each.exception()]
     print(f"{per_second}/s for {wanted} took {part:.0%}, and {others.served} got {other}")
     return others.served, part
 
 
 async def crowd_and_strangers(path):
-    crowd, strangers = Crowd(SHARE), Crowd(SHARE)
+    crowd, strangers = Crowd(), Crowd()
 
     def slowest_for_staff():
         times = []
@@ -75,20 +54,21 @@ async def crowd_and_strangers(path):
         return max(times)
 
     _, refused, slowest = await asyncio.gather(
-        steadily(crowd, "/notices/evac", 800, 0, 20),
-        steadily(strangers, path, 1_000, 0, 20),
+        crowd.steadily(800, 0, 20, lambda: crowd.ask_once("/notices/evac")),
+        strangers.steadily(1_000, 0, 20, lambda: strangers.ask_once(path)),
         asyncio.to_thread(slowest_for_staff),
     )
     await asyncio.gather(*refused)
-    whole = SHARE * (crowd.elapsed() + 0.1)
+    whole = FIRST_SHARE * (crowd.elapsed() + 0.1)
     used, in_notices = (crowd.total + strangers.total) / whole, crowd.notice_bytes / whole
     print(f"{path}: {used:.0%} of the share, {in_notices:.0%} in notices; staff: {slowest:.2f} s")
-    assert strangers.statuses == {"401"} and used <= 1 and in_notices >= 0.25 and slowest < 1
+    assert strangers.statuses == {401} and used <= 1 and in_notices >= 0.25 and slowest < 1
 
 
 prepare_for_crowd()
 for path in ["/status", "/notices/evac/versions"]:
-    with server_with({"evac": 2_000}):
+    with running_afresh(STET_MEMORY="1G"):
+        release_sized({"evac": 2_000})
         asyncio.run(crowd_and_strangers(path))
 
 for urgency, size, per_second in [
@@ -97,14 +77,16 @@ for urgency, size, per_second in [
     ("critical", 300, 1_500),
     ("critical", 3_000_000, 800),
 ]:
-    with server_with({"evac": size, "shelters": 60_000}, urgency):
+    with running_afresh(STET_MEMORY="1G"):
+        release_sized({"evac": size, "shelters": 60_000}, urgency)
         served, part = asyncio.run(crowd_and_others(per_second, "evac", "shelters"))
         assert served >= 10 and part > 0.5
 
-with server_with({"evac": 2_000, "shelters": 60_000}):
+with running_afresh(STET_MEMORY="1G"):
+    release_sized({"evac": 2_000, "shelters": 60_000})
     assert asyncio.run(crowd_and_others(800, "shelters", "evac"))[0] == 100
 
 for suffix in ["", "-abcdefgh-abcdefgh-abcdefgh-abcde"]:
-    with server_with({}):
+    with running_afresh(STET_MEMORY="1G"):
         release_in_languages(f"en{suffix}", f"es{suffix}", f"vi{suffix}")
         assert asyncio.run(crowd_and_others(800, "evac", "evac?lang=vi", f"vi{suffix}"))[0] >= 10

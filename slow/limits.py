@@ -9,9 +9,8 @@ import sys
 
 sys.dont_write_bytecode = True
 sys.path.append(os.path.join(os.path.dirname(__file__), "../test"))
-from languages import TAGS, release_full_page
-from load import as_staff, release
-from surge import BROWSER, EDITIONS, impatient_clients, measure, new_people
+from helpers.crowd import BROWSER, EDITIONS, impatient_clients, measure, new_people
+from helpers.server import TAGS, release, release_full_page
 
 MEMORY = {"STET_MEMORY": "1G"}
 
@@ -33,10 +32,7 @@ def use_longest_tag():
 
 def use_longest_title():
     """Each of its characters takes six bytes in a page."""
-    as_staff("POST", "/notices/flood/versions", {"title": '"' * 200, "urgency": "critical"})
-    for name, size in EDITIONS.items():
-        as_staff("PUT", f"/notices/flood/versions/2/editions/{name}", os.urandom(size))
-    as_staff("POST", "/notices/flood/versions/2/publish")
+    release("flood", {name: os.urandom(size) for name, size in EDITIONS.items()}, title='"' * 200)
 
 
 def report(name, crowd, is_within):

@@ -6,19 +6,15 @@ import sys
 import time
 
 sys.dont_write_bytecode = True
-from languages import timed
-from load import PORT, as_staff, call, release, start
-from surge import BROWSER, new_people
+from helpers.crowd import BROWSER, new_people
+from helpers.server import PORT, call, release, running, timed
 
 TITLE = '"' * 200  # Each of its characters takes six bytes in a page.
 
 
 def check_largest():
-    server = start()
-    try:
-        as_staff("POST", "/notices/roads/versions", {"title": TITLE, "urgency": "routine"})
-        as_staff("PUT", "/notices/roads/versions/1/editions/text", b"Closed")
-        as_staff("POST", "/notices/roads/versions/1/publish")
+    with running():
+        release("roads", {"text": b"Closed"}, urgency="routine", title=TITLE)
         release("evac", {"map": bytes(3_000_000)})
         crowd = [socket.create_connection(("127.0.0.1", PORT)) for _ in range(60)]
         for client in crowd:
@@ -36,9 +32,6 @@ def check_largest():
             reply, page = timed(what, lambda: call("GET", "/notices/roads", headers=accept))
             assert reply.status == 503 and reply.headers["refresh"] == reply.headers["retry-after"]
             assert TITLE in html.unescape(page.decode()) and len(page) < 1_500
-    finally:
-        server.kill()
-        server.wait()
 
 
 def check_surge():

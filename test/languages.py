@@ -4,30 +4,12 @@ import sys
 import time
 
 sys.dont_write_bytecode = True
-from load import as_staff, call, release, set_budget, start, translate
-
-NAMES = [f"area-{number:02}" for number in range(50)]
-TAGS = [f"l{number:07}-abcdefgh-abcdefgh-abcdefgh" for number in range(64)]
-
-
-def release_full_page():
-    for name in NAMES:
-        release(name, {TAGS[0]: TAGS[0]}, TAGS[0])
-        for tag in TAGS[1:]:
-            translate(name, tag, {tag: tag})
-
-
-def timed(what, ask):
-    began = time.monotonic()
-    answer = ask()
-    print(f"{what}: {(time.monotonic() - began) * 1000:.1f} ms")
-    return answer
+from helpers.server import NAMES, TAGS, as_staff, call, release_full_page, running, set_budget, timed
 
 
 def main():
-    server = start(STET_MEMORY="1G")
-    try:
-        set_budget(100_000_000_000)
+    with running(STET_MEMORY="1G"):
+        set_budget(100_000_000_000, 50)
         release_full_page()
         listed = timed("the list", lambda: as_staff("GET", "/notices"))["notices"]
         assert [each["languages"] for each in listed] == [TAGS] * 50
@@ -49,9 +31,6 @@ def main():
         time.sleep(2)
         rows = timed("the status", lambda: as_staff("GET", "/status"))["public"]["notices"]
         assert [row["language"] for row in rows if row["name"] == NAMES[-1]] == TAGS
-    finally:
-        server.kill()
 
 
-if __name__ == "__main__":
-    main()
+main()

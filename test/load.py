@@ -1,65 +1,15 @@
 #!/usr/bin/env python3
 """Tries the built server with real sockets: the largest edition, a flood, and stalled clients."""
 import hashlib
-import http.client
-import json
 import os
 import select
 import socket
-import subprocess
+import sys
 import time
 from concurrent.futures import ThreadPoolExecutor
 
-PORT = int(os.environ["PORT"])
-STAFF = "a-long-token-for-sam"
-LARGEST = 50_000_000
-
-
-def start(**settings):
-    env = {**os.environ, "STAFF_TOKENS": f"sam:{STAFF}", **settings}
-    server = subprocess.Popen([os.environ["PROGRAM"]], env=env, stdout=subprocess.PIPE)
-    assert server.stdout.readline(), "the server didn't start"
-    return server
-
-
-def call(method, path, body=None, key=None, headers=None):
-    headers = dict(headers or {})
-    if key:
-        headers["authorization"] = f"Bearer {key}"
-    if isinstance(body, dict):
-        body, headers["content-type"] = json.dumps(body), "application/json"
-    connection = http.client.HTTPConnection("127.0.0.1", PORT, timeout=40)
-    try:
-        connection.request(method, path, body, headers)
-        reply = connection.getresponse()
-        return reply, reply.read()
-    finally:
-        connection.close()
-
-
-def as_staff(method, path, body=None):
-    reply, contents = call(method, path, body, STAFF)
-    assert reply.status < 300, (path, reply.status, contents)
-    return json.loads(contents) if contents else None
-
-
-def release(name, editions, language=None):
-    new = {"title": name, "urgency": "critical", "language": language}
-    draft = as_staff("POST", f"/notices/{name}/versions", new)
-    version = f"/notices/{name}/versions/{draft['number']}"
-    for edition, contents in editions.items():
-        as_staff("PUT", f"{version}/editions/{edition}", contents)
-    return as_staff("POST", f"{version}/publish")
-
-
-def translate(name, language, editions):
-    for edition, contents in editions.items():
-        path = f"/notices/{name}/versions/1/editions/{edition}"
-        assert call("PUT", path, contents, STAFF, {"content-language": language})[0].status == 201
-
-
-def set_budget(bytes_per_second):
-    as_staff("PUT", "/budget", {"bytes_per_second": bytes_per_second, "responder_percent": 50})
+sys.dont_write_bytecode = True
+from helpers.server import LARGEST, PORT, STAFF, as_staff, call, release, running, set_budget
 
 
 def check_largest_edition(atlas, responder):
@@ -76,7 +26,7 @@ def check_flood(responder):
     share, seconds = 100_000, 5
     editions = {"map": os.urandom(200_000), "text": os.urandom(9_000)}
     release("flood", editions)
-    set_budget(2 * share)
+    set_budget(2 * share, 50)
     began = time.monotonic()
 
     def keep_asking(_):
@@ -110,7 +60,7 @@ def check_flood(responder):
 
 
 def check_stalled_crowd(responder):
-    set_budget(100_000_000_000)
+    set_budget(100_000_000_000, 50)
     stalled = []
     for _ in range(900):
         client = socket.socket()
@@ -126,7 +76,7 @@ def check_stalled_crowd(responder):
     assert call("GET", "/notices/flood", key=responder)[0].status == 200
 
     # On this share of 1,000 bytes/s, refusals take the rest of the streams that the public may hold.
-    as_staff("PUT", "/budget", {"bytes_per_second": 100_000, "responder_percent": 99})
+    set_budget(100_000, 99)
     answered = select.poll()
     for _ in range(400):
         stalled.append(socket.create_connection(("127.0.0.1", PORT)))
@@ -149,28 +99,22 @@ def check_stalled_crowd(responder):
 
 def main():
     atlas = os.urandom(LARGEST)
-    server = start()
-    try:
+    with running():
         responder = as_staff("POST", "/responders", {"name": "medic"})["key"]
-        set_budget(100_000_000_000)
+        set_budget(100_000_000_000, 50)
         saved = release("atlas", {"map": atlas})["editions"][0]
         assert saved["sha256"] == hashlib.sha256(atlas).hexdigest()
-        server.kill()
-        server.wait()
 
-        server = start()
+    with running() as server:
         check_largest_edition(atlas, responder)
         check_flood(responder)
         server.terminate()
         assert server.wait(15) == 0
 
-        # With this much memory, the server has room for fewer downloads than will stall.
-        server = start(STET_MEMORY="256M")
+    # With this much memory, the server has room for fewer downloads than will stall.
+    with running(STET_MEMORY="256M"):
         check_stalled_crowd(responder)
         as_staff("DELETE", "/notices/atlas/versions/1")
-    finally:
-        server.kill()
 
 
-if __name__ == "__main__":
-    main()
+main()

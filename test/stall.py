@@ -2,14 +2,13 @@
 """Has 2,000 clients ask the built server for a large routine notice, and then stop reading."""
 import http.client
 import os
-import resource
 import socket
 import sys
 import time
 from concurrent.futures import ThreadPoolExecutor
 
 sys.dont_write_bytecode = True
-from load import PORT, as_staff, call, release, start
+from helpers.server import PORT, allow_many_files, as_staff, call, release, running, set_budget
 
 MAP, TEXT, LEAFLET = os.urandom(20_000_000), os.urandom(1_500), os.urandom(3_000_000)
 
@@ -38,15 +37,12 @@ def read_slowly(path):
 
 
 def main():
-    most_files = resource.getrlimit(resource.RLIMIT_NOFILE)[1]
-    resource.setrlimit(resource.RLIMIT_NOFILE, (most_files, most_files))
-    server = start(STET_MEMORY="1G")
-    try:
+    allow_many_files()
+    with running(STET_MEMORY="1G"):
         release("flood", {"text": TEXT})
         for name, contents in [("bins", MAP), ("roads", LEAFLET)]:
-            release(name, {"map": contents})
-            as_staff("PATCH", f"/notices/{name}/versions/1", {"urgency": "routine"})
-        as_staff("PUT", "/budget", {"bytes_per_second": 125_000_000, "responder_percent": 30})
+            release(name, {"map": contents}, urgency="routine")
+        set_budget(125_000_000, 30)
 
         with ThreadPoolExecutor(2) as pool:
             slow_read = pool.submit(read_slowly, "/notices/roads")
@@ -59,9 +55,6 @@ def main():
         # The crowd is still connected, but has had to make room even for its own notice.
         assert call("GET", "/notices/bins")[1] == MAP
         assert all(entry["notice"] != "flood" for entry in as_staff("GET", "/history")["entries"])
-    finally:
-        server.kill()
 
 
-if __name__ == "__main__":
-    main()
+main()

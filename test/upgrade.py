@@ -9,7 +9,7 @@ import sys
 import tarfile
 
 sys.dont_write_bytecode = True
-from load import STAFF, as_staff, call, release, start
+from helpers.server import STAFF, as_staff, call, release, running
 
 MAP, TEXT = b"The map. " * 1200, b"Leave by the north road."
 MAP_TAG = '"1-0664a1f1282078b9666e8b8bd71c196f"'
@@ -43,21 +43,15 @@ def main():
     with tarfile.open(os.path.join(os.path.dirname(__file__), "fixtures/before-languages.tar.gz")) as old:
         old.extractall()
 
-    server = start()
-    try:
+    with running():
         check_old_notice()
         check_resume_and_history()
         release("evac", {"map": MAP, "text": TEXT}, language="en")
         check_new_version()
-        server.kill()
-        server.wait()
 
-        server = start()
+    with running():
         check_new_version()
         check_resume_and_history()
-    finally:
-        server.kill()
 
 
-if __name__ == "__main__":
-    main()
+main()

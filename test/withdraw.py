@@ -4,12 +4,11 @@ import os
 import sys
 
 sys.dont_write_bytecode = True
-from load import LARGEST, STAFF, as_staff, call, release, start
+from helpers.server import LARGEST, STAFF, as_staff, call, release, running
 
 
 def main():
-    server = start(STET_MEMORY="1G")
-    try:
+    with running(STET_MEMORY="1G"):
         atlas = os.urandom(LARGEST)
         release("atlas", {f"map-{number}": atlas for number in range(16)}, language="en")
         one_more = call("PUT", "/notices/atlas/versions/1/editions/es", b"!", STAFF, {"content-language": "es"})
@@ -24,9 +23,6 @@ def main():
 
         release("atlas", {"text": b"Use the south road"})
         assert call("GET", "/notices/atlas")[1] == b"Use the south road"
-    finally:
-        server.kill()
 
 
-if __name__ == "__main__":
-    main()
+main()
