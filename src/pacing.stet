@@ -1,11 +1,11 @@
 // Makes a reply wait until its audience's share has room for it. A piece of an edition goes through
 // up to four stages, in this order, and stays in each until it's through them all.
 //
-// 1. It's next in line. Only as many pieces may be as there are places, so however many downloads
-//    are under way, a piece that skips this stage gets one of the next free places.
+// 1. It's next in line. This stage holds only as many pieces as there are places. So however many
+//    downloads are under way, a piece that skips it gets one of the next free places.
 // 2. It has a place. Each urgency has its own, which are taken in turn. So all of its downloads go
 //    on, and they fill only their part of the queue.
-// 3. It's in the `Queue`, whose length decides who else gets in. A caller can still leave for free.
+// 3. It's in the `Queue`, whose length decides who else gets in. A hang-up here costs nothing.
 // 4. At the front of that, it books a turn on the `Link`, which can't be given back. It's sent when
 //    the turn comes.
 //
@@ -29,7 +29,7 @@ import ./wire
 // Making up for a flood long after its bytes have gone would help nobody.
 pub const longest_unpaced_backlog = 1s
 
-// Where a piece begins to wait.
+// Where a piece begins to wait. `Content.first_stage` chooses it.
 pub type Stage = next_in_line(Urgency) | place(Urgency) | queue | short_line
 
 // Returns how many more of the `size` bytes may now be sent, after `head_bytes` of headers.

@@ -60,7 +60,7 @@ pub data Span { first: Int, upto: Int }
 // been sent nothing.
 pub type Delivery = sent | replaced
 
-// A body has to fail, or the library would send its headers.
+// How `send_body` stops for one of those. If it just returned, the library would send the headers.
 type Replaced {}
 
 // Sends all of `content`, or else `part` of it.
